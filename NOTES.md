@@ -1,0 +1,34 @@
+# Notes
+
+## Open questions
+- **Does changing your picks keep your place in line?** The brief doesn't say. For now, changing the dishes or their order counts as a new submission and goes to the back, and changing only a note doesn't. Otherwise someone could hold a place with any dish, and later take a portion from a person who asked for it first.
+- **May a coordinator extend a cutoff that has passed?** For now, no, since the brief says "never after the cutoff". They can move it until then.
+- **May a price change after people have picked the dish?** For now, yes, until the order is placed, since the coordinator has to pay what the restaurant asks. People pay the corrected price.
+- **Who is paid when coordinators cover for each other?** For now, whoever posted the menu.
+
+## Rules that always hold
+
+### Who may see and do what
+- A visitor can only join or sign in. Someone who has joined sees no lunches until a coordinator lets them in.
+- A coworker sees the menus, how many people are in line, how many scarce portions are left, and their own picks, lunch and bill. They never see another person's picks, notes or bill.
+- A coordinator orders lunch like anyone else. They also post menus, mark dishes as sold out or limited, place the order, record payments and let people in, and they see everyone's picks and bills.
+- An admin is a coordinator who also gives out roles.
+
+### Picks
+- Picks are a first choice and up to two backups. They're different dishes from that lunch's menu, and each has its own note.
+- Nobody can make, change or withdraw someone else's picks, not even an admin.
+- Nobody's picks change at or after the cutoff, even from a page that was opened earlier. The server's clock decides.
+- A cutoff that has passed can't be moved.
+- Nobody jumps the line.
+- A dish that someone has picked can't be removed or renamed.
+
+### Who gets what
+- Portions go out in the order that people submitted. Each person gets their highest choice that's still available, or is listed as having no lunch.
+- No dish is ordered more often than the restaurant has portions.
+- Nobody gets a dish that they didn't pick, or loses one to someone behind them in line.
+
+### Money
+- A person pays for the dish that they get, and an even share of delivery and tip. Someone with no lunch pays nothing.
+- The bills add up to the order's total, to the cent.
+- While an order stands as placed, its dishes, prices and portions don't change.
+- Only a coordinator can change a lunch or a bill.
