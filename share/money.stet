@@ -1,0 +1,7 @@
+// Sums of money, which are exact to the cent.
+
+pub type Money = Decimal(2)
+pub type Price = Money where 0 <= it <= 9_999, "Enter an amount from 0 to 9,999."
+
+// Any currency that has hundredths will do. Changing it doesn't convert what's saved.
+pub const currency = "USD"
