@@ -1,10 +1,29 @@
 // Who may see and do what. Queries and mutations get their rows from these functions, and don't
 // test the user themselves.
+import calls
 import server/backend { User }
 import ./lunch { Lunch }
+import ./roles { Role }
 import ./state { State }
 
+// A caller who has been let in. Only this module can make one, so an export can't skip the check,
+// or ask as someone else.
+pub check Viewer { pub readonly id: Text, pub readonly is_coordinator: Bool }
+
+pub fn viewer(user: User) -> Viewer {
+  claim succeeds == (user.role >= Role.coworker.rank())
+  claim if succeeds {
+    result.id == user.id and result.is_coordinator == (user.role >= Role.coordinator.rank())
+  }
+
+  if user.role < Role.coworker.rank() {
+    fail calls.forbidden("A lunch coordinator has to let you in first.").with_code("waiting")
+  }
+
+  Viewer { id: user.id, is_coordinator: user.role >= Role.coordinator.rank() }
+}
+
 // The lunches whose cutoff is after `since`, soonest first, with their ids.
-pub fn lunches_since(db: State, _user: User, since: Moment) -> List<(Text, Lunch)> {
+pub fn lunches_since(db: State, _viewer: Viewer, since: Moment) -> List<(Text, Lunch)> {
   db.lunches.all_by(it => it.cutoff).after(since).to_list()
 }

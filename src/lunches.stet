@@ -10,7 +10,7 @@ const time_on_first_screen = 12h
 
 // Today's lunches and any that are still to come, soonest first.
 export query current(user: User, now: Now, db: State) -> List<Listing> {
-  access.lunches_since(db, user, now - time_on_first_screen).map(((id, lunch)) => {
+  access.lunches_since(db, access.viewer(user), now - time_on_first_screen).map(((id, lunch)) => {
     Listing { id, restaurant: lunch.menu.restaurant, cutoff: lunch.menu.cutoff }
   })
 }

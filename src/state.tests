@@ -17,10 +17,10 @@ fn is_allowed(user_id: Str, role: Int = 0, make_edit: fn(edit State)) -> Bool {
 test "only staff can set someone else's name" {
   expect is_allowed("ann", current => current.names.put("ann", "Ann"))
   expect not is_allowed("bo", current => current.names.put("ann", "Ann"))
-  expect is_allowed("bo", Role.staff.rank(), current => current.names.put("ann", "Ann"))
+  expect is_allowed("bo", Role.coordinator.rank(), current => current.names.put("ann", "Ann"))
 }
 
 test "only a coordinator can change a lunch" {
-  expect is_allowed("dana", Role.staff.rank(), current => current.lunches.remove("monday"))
+  expect is_allowed("dana", Role.coordinator.rank(), current => current.lunches.remove("monday"))
   expect not is_allowed("ann", current => current.lunches.remove("monday"))
 }
