@@ -1,7 +1,7 @@
 // Who may see and do what. Queries and mutations get their rows from these functions, and don't
 // test the user themselves.
 import calls
-import server/backend { User }
+import server/backend { Staff, User }
 import ./lunch { Lunch }
 import ./roles { Role }
 import ./state { State }
@@ -21,6 +21,15 @@ pub fn viewer(user: User) -> Viewer {
   }
 
   Viewer { id: user.id, is_coordinator: user.role >= Role.coordinator.rank() }
+}
+
+pub fn coordinator(staff: Staff) -> Viewer { viewer(User.of_staff(staff)) }
+
+// ## Lunches
+// Everyone who has been let in may see every lunch.
+
+pub fn lunch(db: State, _viewer: Viewer, id: Str) -> Lunch {
+  db.lunches.get(id) else fail calls.not_found("There's no such lunch.")
 }
 
 // The lunches whose cutoff is after `since`, soonest first, with their ids.

@@ -1,9 +1,12 @@
+import calls { Edit }
 import server/access_test { Customer }
 import server/scenarios { anonymous }
 import server/two_worlds
 import ./account { joined, signed_in }
 import ./main { play }
+import ./office { thai_menu }
 import ./people { invited }
+import ./menus
 
 // This fails if a user can see or change what's another's, or use what's only for staff. It finds
 // each export by itself, so keep it when you replace the example. If the app is meant to share
@@ -50,10 +53,12 @@ fn set_up_users(name: Str) -> Customer {
   expect signed_out.post("/_calls/sign_out", "").status() == 204
   ((coordinator, _), (leaver, leaver_id)) =
     (invited("coordinator-{name}", :coordinator), invited("left-{name}", :coordinator))
+  lunch_id = coordinator.send(Server.menus.post(thai_menu()))
+  _ = coordinator.send(Server.menus.update(lunch_id, Edit.of(thai_menu(), thai_menu())))
   Customer {
     people: [user],
     staff: [copy admin, copy coordinator],  // They may see every user's data.
-    staff_only: ["/_calls/people/*"],
+    staff_only: ["/_calls/menus/*", "/_calls/people/*"],
     refused: [
       (signed_out, "/_calls/account/me"),
       (coordinator, only_for_admins),

@@ -2,3 +2,6 @@
 import ./menu { Menu }
 
 pub data Lunch { coordinator_id: Text, menu: Menu }
+
+// Whether picks may still change.
+pub fn Lunch.is_open(self, now: Moment) -> Bool { now < @menu.cutoff }

@@ -1,4 +1,6 @@
 // What a coordinator posts. A form shows the message that follows each `where`.
+import calls
+import unicode
 import ../share/money { Price }
 
 pub type Name = Text
@@ -12,10 +14,27 @@ pub type DishId = Int
 
 pub data Dish { key id: DishId, name: Name, description: Remark = "", price: Price }
 
+pub type Dishes = List<Dish>
+  where 1 <= it.size <= 100 and it.all(dish => it.count(other => other.id == dish.id) == 1),
+    "List from 1 to 100 dishes."
+
 pub data Menu {
   restaurant: Name,
   phone: Phone = "",
   cutoff: Moment,
   how_to_pay: Remark = "",
-  dishes: List<Dish>,
+  dishes: Dishes,
+}
+
+// Two dishes with one name couldn't be told apart on the phone.
+pub fn Menu.check_names(self) {
+  var names = Set<Text>()
+  for index, dish in @dishes {
+    name = unicode.name_key(dish.name)
+    if names.has(name) {
+      fail calls.invalid("That dish is already on the menu.", field: "dishes[{index}].name")
+    }
+
+    names.add(name)
+  }
 }

@@ -50,7 +50,7 @@ pub State is saved_state.Stored {
 
     only_own_name = names.all_changes(before.names, (member_id, _, _) => member_id == tx.user_id)
     tx.guard_rule(
-      "only staff can set someone else's name",
+      "only a coordinator can set someone else's name",
       only_own_name or tx.role >= Role.coordinator.rank(),
     )
 
@@ -60,5 +60,13 @@ pub State is saved_state.Stored {
       lunches.all_changes(before.lunches, (_, _, _) => is_coordinator),
     )
     proved require kept_lunches
+
+    cutoffs_are_final = lunches.all_changes(before.lunches, (_, old_lunch, new_lunch) => {
+      cutoff = old_lunch?.menu.cutoff else return true
+      tx.now < cutoff or new_lunch?.menu.cutoff == cutoff
+    })
+
+    kept_cutoffs = tx.keeps_rule("a cutoff that has passed can't be moved", cutoffs_are_final)
+    proved require kept_cutoffs
   }
 }

@@ -1,0 +1,59 @@
+// How a coordinator posts a menu and corrects it.
+import calls { Edit }
+import server/backend { Staff, Tx }
+import ./access
+import ./lunch { Lunch }
+import ./menu
+import ./state { State }
+
+pub type Menu = menu.Menu
+
+export query one(staff: Staff, db: State, id: Text) -> Menu {
+  access.lunch(db, access.coordinator(staff), id).menu
+}
+
+// Returns the new lunch's id.
+export mutation post(staff: Staff, edit db: State, edit tx: Tx, posted: Menu) -> Text {
+  posted.check_names()
+  check_is_ahead(posted.cutoff, tx.now)
+  id = tx.new_id()
+  db.lunches.insert(id, Lunch { coordinator_id: staff.id, menu: posted })
+  id
+}
+
+export mutation update(
+  staff: Staff,
+  edit db: State,
+  edit tx: Tx,
+  id: Text,
+  change: Edit<Menu>,
+) -> Menu {
+  var lunch = access.lunch(db, access.coordinator(staff), id)
+  edited = change.over(lunch.menu)
+  edited.check_names()
+  if edited.cutoff != lunch.menu.cutoff {
+    if not lunch.is_open(tx.now) {
+      fail calls.invalid("The cutoff has passed, so it can't be moved.", field: "cutoff")
+    }
+
+    check_is_ahead(edited.cutoff, tx.now)
+  }
+
+  lunch.menu = edited
+  db.lunches.put(id, lunch)
+  edited
+}
+
+// Brings the cutoff forward to this moment, for when everyone has picked.
+export mutation close_now(staff: Staff, edit db: State, edit tx: Tx, id: Text) {
+  var lunch = access.lunch(db, access.coordinator(staff), id)
+  if not lunch.is_open(tx.now) { return }
+  lunch.menu.cutoff = tx.now
+  db.lunches.put(id, lunch)
+}
+
+fn check_is_ahead(cutoff: Moment, now: Moment) {
+  if cutoff <= now {
+    fail calls.invalid("That time has already passed.", field: "cutoff")
+  }
+}

@@ -1,0 +1,64 @@
+import server/scenarios
+import ./lunches
+import ./main { play }
+import ./office { Office, coworker, monday_at, thai_menu, wait_until }
+
+with scenarios
+
+test "a lunch is on the first screen from when it's posted until the evening" {
+  play(() => {
+    (office, ann) = (Office(), coworker("Ann"))
+    earlier = Menu { ..thai_menu(), restaurant: "Deli", cutoff: monday_at("10:00") }
+    _ = office.dana.send(Server.menus.post(earlier))
+    expect ann.send(Server.lunches.current()).map(it => it.restaurant) == ["Deli", "Thai Garden"]
+    wait_until("22:30")
+    expect ann.send(Server.lunches.current()).map(it => it.restaurant) == ["Thai Garden"]
+  })
+}
+
+test "a coworker can't post, edit or close a lunch" {
+  play(() => {
+    (office, ann) = (Office(), coworker("Ann"))
+    unchanged = Edit.of(thai_menu(), thai_menu())
+    expect ann.send(Server.menus.post(thai_menu())) fails e and e.kind is :forbidden
+    expect ann.send(Server.menus.update(office.id, unchanged)) fails e and e.kind is :forbidden
+    expect ann.send(Server.menus.close_now(office.id)) fails e and e.kind is :forbidden
+  })
+}
+
+test "a menu can't have a cutoff in the past, or the same dish twice" {
+  play(() => {
+    office = Office()
+    late = Menu { ..thai_menu(), cutoff: monday_at("08:59") }
+    expect office.dana.send(Server.menus.post(late)) fails e
+      and e.message == "That time has already passed."
+    expect office.edit_menu(it => it.cutoff = late.cutoff) fails e
+      and e.message == "That time has already passed."
+    expect office.edit_menu(it => it.dishes[3].name = " PAD THAI") fails e
+      and e.message == "That dish is already on the menu."
+  })
+}
+
+test "a cutoff can be moved until it passes, and a price can be corrected afterward" {
+  play(() => {
+    office = Office()
+    office.edit_menu(it => it.cutoff = monday_at("11:30"))
+    wait_until("11:30")
+    expect office.edit_menu(it => it.cutoff = monday_at("12:00")) fails e
+      and e.message == "The cutoff has passed, so it can't be moved."
+    office.edit_menu(it => it.dishes[0].price = 13.00)
+    expect office.menu().dishes[0].price == 13.00
+  })
+}
+
+test "closing early brings the cutoff forward, and closing again leaves it there" {
+  play(() => {
+    office = Office()
+    office.dana.send(Server.menus.close_now(office.id))
+    closed_at = office.menu().cutoff
+    expect monday_at("09:00") <= closed_at <= Clock.now()
+    wait_until("10:00")
+    office.dana.send(Server.menus.close_now(office.id))
+    expect office.menu().cutoff == closed_at
+  })
+}

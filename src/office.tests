@@ -1,0 +1,53 @@
+// The office in which most scenes play. A scene starts on Monday 2027-03-01, just after 09:00 UTC.
+import calls { Edit }
+import time
+import server/scenarios { TestClient, wait }
+import ./menu { Dish, Menu }
+import ./menus
+import ./people { invited }
+
+pub const pad_thai = 1
+pub const curry = 2
+pub const rolls = 3
+pub const soup = 4
+
+pub fn monday_at(clock: Str) -> Moment {
+  time.parse("2027-03-01T{clock}:00Z") else panic("that isn't a time of day")
+}
+
+pub fn thai_menu() -> Menu {
+  Menu {
+    restaurant: "Thai Garden",
+    phone: "555-0142",
+    cutoff: monday_at("11:00"),
+    how_to_pay: "Cash, or Venmo @dana",
+    dishes: [
+      Dish { id: pad_thai, name: "Pad thai", description: "Noodles and peanuts", price: 12.50 },
+      Dish { id: curry, name: "Green curry", price: 14.25 },
+      Dish { id: rolls, name: "Spring rolls", price: 7.00 },
+      Dish { id: soup, name: "Tom yum", price: 9.75 },
+    ],
+  }
+}
+
+// Dana is a coordinator, and has posted `thai_menu` as the lunch that has this id.
+pub data Office { dana: TestClient, id: Text }
+
+pub fn Office.new() -> Office {
+  (dana, _) = invited("Dana", :coordinator)
+  id = dana.send(Server.menus.post(thai_menu()))
+  Office { dana, id }
+}
+
+pub fn coworker(name: Str) -> TestClient { invited(name).0 }
+
+pub fn wait_until(clock: Str) { wait(monday_at(clock) - Clock.now()) }
+
+pub fn Office.menu(self) -> Menu { @dana.send(Server.menus.one(@id)) }
+
+pub fn Office.edit_menu(self, make_edit: fn(edit Menu)) {
+  saved = @menu()
+  var edited = copy saved
+  make_edit(edit edited)
+  _ = @dana.send(Server.menus.update(@id, Edit.of(saved, edited)))
+}
