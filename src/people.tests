@@ -1,6 +1,6 @@
-import test_tabs { open_tab }
-import server/scenarios { TestClient, anonymous, checkpoint }
-import ./account { joined, mailed_code, signed_in }
+import test_tabs { css, open_tab }
+import server/scenarios { TestClient, anonymous, becomes_true, checkpoint }
+import ./account { join_by_form, joined, mailed_code, signed_in }
 import ./main { play }
 import ./people
 import ./reset
@@ -24,8 +24,9 @@ fn id_of(staff: TestClient, name: Str) -> Text {
 test "an admin invites someone as a coordinator, demotes them, and disables them"
     with scenarios, test_tabs {
   play(() => {
-    (office, since) = (signed_in("admin").open_tab("/account"), checkpoint())
+    (office, since) = (signed_in("admin").open_tab("/"), checkpoint())
     office.click("People")
+    office.click("Invite someone")
     office.type("Their name", "ann")
     office.type("Their email", "ann@example.com")
     office.type("Their role", "coordinator")
@@ -34,9 +35,11 @@ test "an admin invites someone as a coordinator, demotes them, and disables them
 
     ann = signed_in("ann")
     expect ann.send(Server.people.list()).size == 2
-    office.click("Make ann@example.com coworker")
+    office.click("Manage ann@example.com")
+    office.click("Make coworker")
     expect ann.send(Server.people.list()) fails e and e.kind is :forbidden
-    office.click("Disable ann@example.com")
+    office.click("Manage ann@example.com")
+    office.click("Disable")
     expect ann.send(Server.people.list()) fails e and e.kind is :signed_out
   })
 }
@@ -79,5 +82,19 @@ test "letting in someone who has a role already doesn't demote them" with scenar
     (dana, dana_id) = invited("dana", :coordinator)
     signed_in("admin").send(Server.people.let_in(dana_id))
     expect dana.send(Server.account.me()).is_coordinator
+  })
+}
+
+test "a newcomer's page opens by itself when they're let in" with scenarios, test_tabs {
+  play(() => {
+    newcomer = open_tab("/")
+    join_by_form(newcomer, "cy")
+    expect newcomer.is_visible("You're nearly in")
+
+    office = signed_in("admin").open_tab("/people")
+    expect office.texts(css("nav .badge")) == ["1"]
+    office.click("Let in cy@example.com")
+    expect office.count(css("nav .badge")) == 0
+    expect becomes_true(5s, () => newcomer.is_visible("No menu yet"))
   })
 }

@@ -2,11 +2,11 @@
 // import that file here.
 import calls { CallError }
 import site
-import ./layout { Layout }
+import ./layout { Layout, Placeholder }
 import ./account_screen
 import ./people_screen
 import ./reset_screens
-import ./sign_in { SignInForm }
+import ./sign_in { WaitingRoom, Welcome }
 import ./today_screen
 
 // The page's settings, which an ordinary app leaves as they are.
@@ -17,9 +17,12 @@ const config = site.Config {}
 view ErrorPage(error: CallError) at else in Layout {
   // If a session has just ended, the layout is already offering a sign-in.
   if error.kind is :signed_out and not Server.session_ended {
-    <SignInForm/>
+    <Welcome/>
+  } else if error.code == "waiting" {
+    <WaitingRoom/>
   } else {
-    <h1>{error.message}</h1>
-    <a href="/">"Go to today's lunch"</a>
+    <main>
+      <Placeholder title={error.message}><a href="/">"Go to today's lunch"</a></Placeholder>
+    </main>
   }
 }
