@@ -2,7 +2,10 @@
 // test the user themselves.
 import calls
 import server/backend { Staff, User }
+import server/private_rows { Private }
 import ./lunch { Lunch }
+import ./menu { DishId }
+import ./picks { Picks }
 import ./roles { Role }
 import ./state { State }
 
@@ -25,6 +28,13 @@ pub fn viewer(user: User) -> Viewer {
 
 pub fn coordinator(staff: Staff) -> Viewer { viewer(User.of_staff(staff)) }
 
+// Returns what's in a private row, or none if the viewer may not see it.
+pub fn open<T: Copy + Owned>(viewer: Viewer, stored: Private<T>) -> T? {
+  claim (result is not none) == (viewer.is_coordinator or stored.owner == viewer.id)
+
+  stored.read(private_rows.read_as(if viewer.is_coordinator { stored.owner } else { viewer.id }))
+}
+
 // ## Lunches
 // Everyone who has been let in may see every lunch.
 
@@ -35,4 +45,35 @@ pub fn lunch(db: State, _viewer: Viewer, id: Str) -> Lunch {
 // The lunches whose cutoff is after `since`, soonest first, with their ids.
 pub fn lunches_since(db: State, _viewer: Viewer, since: Moment) -> List<(Text, Lunch)> {
   db.lunches.all_by(it => it.cutoff).after(since).to_list()
+}
+
+// ## Picks
+
+pub fn own_picks(db: State, viewer: Viewer, lunch_id: Str) -> Picks? {
+  open(viewer, try db.picks.get((lunch_id, viewer.id)))
+}
+
+pub data Entry { person_id: Text, picks: Picks }
+
+// A place in line. Everyone's lunch depends on the dishes that were picked ahead of them, but who
+// is in the place, and their notes, are none unless the viewer may see them.
+pub data Place { ticket: Int, dish_ids: List<DishId>, entry: Entry? }
+
+pub fn place(viewer: Viewer, stored: Private<Picks>) -> Place {
+  claim (result.entry is not none) == (viewer.is_coordinator or stored.owner == viewer.id)
+
+  saved = stored.read(private_rows.read_as(stored.owner)) else panic("its owner may read it")
+  Place {
+    ticket: saved.ticket,
+    dish_ids: picks.dish_ids(saved.choices),
+    entry: open(viewer, stored).map(visible => Entry { person_id: stored.owner, picks: visible }),
+  }
+}
+
+// Everyone who has picked, in the order that they submitted.
+pub fn line(db: State, viewer: Viewer, lunch_id: Str) -> List<Place> {
+  claim every index in 1..result.size { result[index - 1].ticket <= result[index].ticket }
+
+  places = db.picks.all().under(lunch_id).values().map(stored => place(viewer, stored))
+  places.sorted_by(it => it.ticket)
 }

@@ -4,7 +4,7 @@ import server/scenarios { anonymous }
 import server/two_worlds
 import ./account { joined, signed_in }
 import ./main { play }
-import ./office { thai_menu }
+import ./office { Office, coworker, curry, rolls, soup, thai_menu }
 import ./people { invited }
 import ./menus
 
@@ -16,7 +16,10 @@ test "each route keeps users apart" with scenarios {
   access_test.run(play, set_up_users, [
     :shared("/_calls/account/join"),
     :shared("/_calls/reset/*"),
+    // The whole office orders from one lunch. The tests below check what these replies give away.
     :shared("/_calls/lunches/current"),
+    :shared("/_calls/lunches/one"),
+    :shared_input("/_calls/picking/*", "id"),
   ])
 }
 
@@ -33,6 +36,22 @@ test "only staff can tell what a member's email address is" with scenarios {
       () => admin.post_call(Server.people.invite("Ann", "ann@example.com", :coworker)),
       () => admin.post_call(Server.people.invite("Ann", "amy@example.com", :coworker)),
     )
+    Office().pick(bo, [curry])
+  })
+}
+
+test "a coworker can't tell what another has picked or noted" with scenarios {
+  set_time_limit(5m)
+  two_worlds.run(play, worlds => {
+    (office, ann, bo) = (Office(), coworker("Ann"), coworker("Bo"))
+    (one, other) = (office.picking(ann, [curry], ["No nuts"]), office.picking(ann, [soup, rolls]))
+    _ = worlds.secretly_either(
+      owner: ann,
+      outsiders: [copy bo, anonymous()],
+      () => ann.post_call(one),
+      () => ann.post_call(other),
+    )
+    office.pick(bo, [curry])
   })
 }
 
@@ -53,8 +72,11 @@ fn set_up_users(name: Str) -> Customer {
   expect signed_out.post("/_calls/sign_out", "").status() == 204
   ((coordinator, _), (leaver, leaver_id)) =
     (invited("coordinator-{name}", :coordinator), invited("left-{name}", :coordinator))
-  lunch_id = coordinator.send(Server.menus.post(thai_menu()))
-  _ = coordinator.send(Server.menus.update(lunch_id, Edit.of(thai_menu(), thai_menu())))
+  office = Office { dana: copy coordinator, id: coordinator.send(Server.menus.post(thai_menu())) }
+  office.edit_menu(it => it.phone = "555-0143")
+  office.pick(user, [soup])
+  user.send(office.withdrawing(user))
+  office.pick(user, [curry], ["A note from {name}"])
   Customer {
     people: [user],
     staff: [copy admin, copy coordinator],  // They may see every user's data.

@@ -1,6 +1,9 @@
 // The lunches that have been posted, as everyone in the office sees them.
 import server/backend { Now, User }
 import ./access
+import ./account
+import ./menu { Menu }
+import ./picks { Choices }
 import ./state { State }
 
 pub data Listing { key id: Text, restaurant: Text, cutoff: Moment }
@@ -13,4 +16,37 @@ export query current(user: User, now: Now, db: State) -> List<Listing> {
   access.lunches_since(db, access.viewer(user), now - time_on_first_screen).map(((id, lunch)) => {
     Listing { id, restaurant: lunch.menu.restaurant, cutoff: lunch.menu.cutoff }
   })
+}
+
+// The first place in line is 1.
+pub data OwnPicks { choices: Choices, place: Int, submitted_at: Moment }
+
+// A lunch as one person sees it.
+pub data LunchView {
+  key id: Text,
+  menu: Menu,
+  coordinator: Text,
+  is_open: Bool,
+  people_in_line: Int,
+  mine: OwnPicks?,
+}
+
+export query one(user: User, now: Now, db: State, id: Text) -> LunchView {
+  viewer = access.viewer(user)
+  lunch = access.lunch(db, viewer, id)
+  line = access.line(db, viewer, id)
+  LunchView {
+    id,
+    menu: lunch.menu,
+    coordinator: account.name_of(db, lunch.coordinator_id),
+    is_open: lunch.is_open(now),
+    people_in_line: line.size,
+    mine: own_picks(line, viewer.id),
+  }
+}
+
+fn own_picks(line: [access.Place], person_id: Str) -> OwnPicks? {
+  index = try line.find_where(place => place.entry?.person_id == person_id)
+  picks = (try line[index].entry).picks
+  OwnPicks { choices: picks.choices, place: index + 1, submitted_at: picks.submitted_at }
 }

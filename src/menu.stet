@@ -26,6 +26,9 @@ pub data Menu {
   dishes: Dishes,
 }
 
+pub fn Menu.has(self, id: DishId) -> Bool { @dishes.any(dish => dish.id == id) }
+pub fn Menu.dish(self, id: DishId) -> Dish? { @dishes.first_where(dish => dish.id == id) }
+
 // Two dishes with one name couldn't be told apart on the phone.
 pub fn Menu.check_names(self) {
   var names = Set<Text>()

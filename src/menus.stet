@@ -28,9 +28,11 @@ export mutation update(
   id: Text,
   change: Edit<Menu>,
 ) -> Menu {
-  var lunch = access.lunch(db, access.coordinator(staff), id)
+  viewer = access.coordinator(staff)
+  var lunch = access.lunch(db, viewer, id)
   edited = change.over(lunch.menu)
   edited.check_names()
+  check_picked_dishes_stay(access.line(db, viewer, id), lunch.menu, edited)
   if edited.cutoff != lunch.menu.cutoff {
     if not lunch.is_open(tx.now) {
       fail calls.invalid("The cutoff has passed, so it can't be moved.", field: "cutoff")
@@ -55,5 +57,15 @@ export mutation close_now(staff: Staff, edit db: State, edit tx: Tx, id: Text) {
 fn check_is_ahead(cutoff: Moment, now: Moment) {
   if cutoff <= now {
     fail calls.invalid("That time has already passed.", field: "cutoff")
+  }
+}
+
+fn check_picked_dishes_stay(line: [access.Place], saved: Menu, edited: Menu) {
+  for dish in saved.dishes {
+    if edited.dish(dish.id)?.name != dish.name and line.any(place => place.dish_ids.has(dish.id)) {
+      fail calls.invalid(
+        "Someone has picked {dish.name}, so it can't be removed or renamed. Mark it as sold out instead."
+      )
+    }
   }
 }

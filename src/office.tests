@@ -1,10 +1,13 @@
 // The office in which most scenes play. A scene starts on Monday 2027-03-01, just after 09:00 UTC.
-import calls { Edit }
+import calls { Edit, ExportCall, Seen }
 import time
 import server/scenarios { TestClient, wait }
-import ./menu { Dish, Menu }
+import ./lunches { LunchView }
+import ./menu { Dish, DishId, Menu }
 import ./menus
 import ./people { invited }
+import ./picking
+import ./picks { Choice, Choices }
 
 pub const pad_thai = 1
 pub const curry = 2
@@ -50,4 +53,36 @@ pub fn Office.edit_menu(self, make_edit: fn(edit Menu)) {
   var edited = copy saved
   make_edit(edit edited)
   _ = @dana.send(Server.menus.update(@id, Edit.of(saved, edited)))
+}
+
+pub fn Office.seen_by(self, person: TestClient) -> LunchView {
+  person.send(Server.lunches.one(@id))
+}
+
+// The call that this person's page would make now. `notes` go with the first of the dishes.
+pub fn Office.picking(
+  self,
+  person: TestClient,
+  dishes: [DishId],
+  notes: [Str] = [],
+) -> ExportCall<Choices> {
+  seen = @seen_by(person)
+  choices = List.filled_by(dishes.size, rank => Choice {
+    dish_id: dishes[rank],
+    note: notes.get(rank) else "",
+  })
+
+  Server.picking.submit(
+    @id,
+    Seen.of(seen.menu.dishes),
+    Edit.of(seen.mine?.choices else [], choices),
+  )
+}
+
+pub fn Office.pick(self, person: TestClient, dishes: [DishId], notes: [Str] = []) {
+  _ = person.send(@picking(person, dishes, notes))
+}
+
+pub fn Office.withdrawing(self, person: TestClient) -> ExportCall<()> {
+  Server.picking.withdraw(@id, Seen.of(@seen_by(person).mine?.choices else []))
 }

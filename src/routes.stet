@@ -6,6 +6,7 @@ import ./account_mail
 import ./lunches
 import ./menus
 import ./people
+import ./picking
 import ./reset
 import ./state { database }
 
@@ -22,6 +23,7 @@ pub fn add(edit router: backend.Router) {
   lunches.add_routes(edit router)
   menus.add_routes(edit router)
   people.add_routes(edit router)
+  picking.add_routes(edit router)
   reset.add_routes(edit router)
   backend.add_sign_out(edit router, database)
   router.background(() => account_mail.send_codes(database))

@@ -1,10 +1,13 @@
 // What the server saves, and the rules that it follows. Rows are held in memory, and each change is
 // synced to a log on disk before the reply is sent.
 import server/members
+import server/private_rows { Private }
 import server/saved_state
 import server/store
 import ./lunch { Lunch }
+import ./picks { Picks }
 import ./roles { Role }
+import ./rules
 
 // A form shows the message that follows each `where`.
 pub type UserName = Text
@@ -20,6 +23,10 @@ pub type State {
   // By user id. Show these to others, and not email addresses.
   pub names: store.Table<Text, UserName> = store.Table(),
   pub lunches: store.Table<Text, Lunch, store.InMemory, LunchIndexes> = store.Table(),  // by id
+
+  // By lunch and person, who owns the row. A note may tell of an allergy or a faith.
+  pub picks: store.Table<(Text, Text), Private<Picks>> = store.Table(),
+  pub last_ticket: Int = 0,
 }
 
 pub State is store.Tables
@@ -43,30 +50,46 @@ pub State is saved_state.Stored {
   staff_role = Role.coordinator.rank()  // The lowest rank for an export that takes `Staff`.
 
   // This runs after every change, whichever mutation, job or sign-up made it. If a rule is broken,
-  // nothing is saved. To add a rule, copy one of these, and test it in state.tests.
+  // nothing is saved. Where there's a `proved require`, `stet prove` shows that no change can be.
   fn rules(before: State, after: State, edit tx: saved_state.Tx) {
-    // A new table won't compile until it's listed here. Give it a rule, or write `name: _`.
-    State { names, lunches } = after
+    // A new table won't compile until it's listed here, as a reminder to give it a rule.
+    State { names: _, lunches: _, picks: _, last_ticket: _ } = after
 
-    only_own_name = names.all_changes(before.names, (member_id, _, _) => member_id == tx.user_id)
     tx.guard_rule(
       "only a coordinator can set someone else's name",
-      only_own_name or tx.role >= Role.coordinator.rank(),
+      rules.names_are_own(before, after, tx),
     )
 
-    is_coordinator = tx.role >= Role.coordinator.rank()
     kept_lunches = tx.keeps_rule(
       "only a coordinator can change a lunch",
-      lunches.all_changes(before.lunches, (_, _, _) => is_coordinator),
+      rules.lunches_are_for_coordinators(before, after, tx),
     )
     proved require kept_lunches
 
-    cutoffs_are_final = lunches.all_changes(before.lunches, (_, old_lunch, new_lunch) => {
-      cutoff = old_lunch?.menu.cutoff else return true
-      tx.now < cutoff or new_lunch?.menu.cutoff == cutoff
-    })
-
-    kept_cutoffs = tx.keeps_rule("a cutoff that has passed can't be moved", cutoffs_are_final)
+    kept_cutoffs = tx.keeps_rule(
+      "a cutoff that has passed can't be moved",
+      rules.past_cutoffs_stay(before, after, tx),
+    )
     proved require kept_cutoffs
+
+    kept_owners =
+      tx.keeps_rule("nobody changes someone else's picks", rules.picks_are_own(before, after, tx))
+    proved require kept_owners
+
+    kept_time =
+      tx.keeps_rule("no picks change after the cutoff", rules.picks_are_in_time(before, after, tx))
+    proved require kept_time
+
+    kept_line = tx.keeps_rule("nobody jumps the line", rules.nobody_jumps_the_line(before, after))
+    proved require kept_line
+
+    kept_menu =
+      tx.keeps_rule("picks come from the menu", rules.picks_are_on_the_menu(before, after))
+    proved require kept_menu
+
+    tx.guard_rule(
+      "a picked dish can't be removed or renamed",
+      rules.picked_dishes_stay(before, after),
+    )
   }
 }

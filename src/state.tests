@@ -1,11 +1,13 @@
 // These tests break each rule in `State.rules` on purpose. The mutations never do, so nothing else
 // would notice if a rule were weakened or removed.
-import ./office { monday_at, thai_menu }
+import ./office { curry, monday_at, soup, thai_menu }
+import ./picks { Choice }
 
-// Monday's lunch has its cutoff at 11:00.
+// Monday's lunch has its cutoff at 11:00, and Ann has picked the curry.
 fn monday() -> State {
   var db = State {}
   db.lunches.insert("monday", Lunch { coordinator_id: "dana", menu: thai_menu() })
+  submit(edit db, "ann", curry)
   db
 }
 
@@ -27,6 +29,16 @@ fn edit_lunch(edit db: State, make_edit: fn(edit Lunch)) {
   expect db.lunches.update("monday", make_edit)
 }
 
+fn put_picks(edit db: State, person: Str, dish_id: Int, ticket: Int, note: Str = "") {
+  picks = Picks { ticket, submitted_at: monday_at("09:00"), choices: [Choice { dish_id, note }] }
+  db.picks.put(("monday", person), Private(person, picks))
+}
+
+fn submit(edit db: State, person: Str, dish_id: Int) {
+  db.last_ticket += 1
+  put_picks(edit db, person, dish_id, db.last_ticket)
+}
+
 test "only a coordinator can set someone else's name" {
   expect broken_by(each("ann", "dana"), "10:00", db => db.names.put("ann", "Ann")) is none
   expect broken_by("bo", "10:00", db => db.names.put("ann", "Ann"))
@@ -44,4 +56,43 @@ test "a cutoff that has passed can't be moved" {
   expect broken_by("dana", "10:59", db => edit_lunch(edit db, it => it.menu.cutoff = noon)) is none
   expect broken_by("dana", "11:00", db => edit_lunch(edit db, it => it.menu.cutoff = noon))
     == "a cutoff that has passed can't be moved"
+}
+
+test "nobody changes someone else's picks" {
+  (other, rule) = (each("bo", "dana"), "nobody changes someone else's picks")
+  expect broken_by("ann", "10:00", db => submit(edit db, "ann", soup)) is none
+  expect broken_by(other, "10:00", db => submit(edit db, "ann", soup)) == rule
+  expect broken_by(other, "10:00", db => submit(edit db, "cy", soup)) == rule
+  expect broken_by(other, "10:00", db => db.picks.remove(("monday", "ann"))) == rule
+}
+
+test "no picks change after the cutoff" {
+  rule = "no picks change after the cutoff"
+  expect broken_by("bo", "10:59", db => submit(edit db, "bo", soup)) is none
+  expect broken_by("bo", "11:00", db => submit(edit db, "bo", soup)) == rule
+  expect broken_by("ann", "11:00", db => put_picks(edit db, "ann", curry, 1, "mild")) == rule
+  expect broken_by("ann", "11:00", db => db.picks.remove(("monday", "ann"))) == rule
+}
+
+test "nobody jumps the line" {
+  rule = "nobody jumps the line"
+  expect broken_by("ann", "10:00", db => put_picks(edit db, "ann", curry, 1, "mild")) is none
+  expect broken_by("ann", "10:00", db => put_picks(edit db, "ann", soup, 1)) == rule
+  expect broken_by("bo", "10:00", db => put_picks(edit db, "bo", curry, 1)) == rule
+  expect broken_by("bo", "10:00", db => db.last_ticket = 0) == rule
+}
+
+test "picks come from the menu, and a picked dish stays on it" {
+  expect broken_by("bo", "10:00", db => submit(edit db, "bo", 99)) == "picks come from the menu"
+
+  rule = "a picked dish can't be removed or renamed"
+  expect broken_by("dana", "10:00", db => edit_lunch(edit db, it => it.menu.dishes.truncate(2)))
+    is none
+  expect broken_by("dana", "10:00", db => edit_lunch(edit db, it => it.menu.dishes.truncate(1)))
+    == rule
+  expect broken_by(
+    "dana",
+    "10:00",
+    db => edit_lunch(edit db, it => it.menu.dishes[1].name = "Tripe"),
+  ) == rule
 }

@@ -1,0 +1,76 @@
+// The tests behind `State.rules`. Each compares the State before a change with the State after it.
+import server/private_rows { Private }
+import server/saved_state { Tx }
+import ./picks { Picks, dish_ids }
+import ./roles { Role }
+import ./state { State }
+
+fn is_coordinator(tx: Tx) -> Bool { tx.role >= Role.coordinator.rank() }
+
+// A claim in main.stet keeps anything but `State.rules` from reaching this.
+fn look_inside<T: Copy + Owned>(stored: Private<T>) -> T {
+  stored.read(private_rows.read_as(stored.owner)) else panic("its owner may read it")
+}
+
+pub fn names_are_own(before: State, after: State, tx: Tx) -> Bool {
+  is_coordinator(tx) or after.names.all_changes(before.names, (id, _, _) => id == tx.user_id)
+}
+
+// ## Lunches
+
+pub fn lunches_are_for_coordinators(before: State, after: State, tx: Tx) -> Bool {
+  after.lunches.all_changes(before.lunches, (_, _, _) => is_coordinator(tx))
+}
+
+pub fn past_cutoffs_stay(before: State, after: State, tx: Tx) -> Bool {
+  after.lunches.all_changes(before.lunches, (_, old_lunch, new_lunch) => {
+    cutoff = old_lunch?.menu.cutoff else return true
+    tx.now < cutoff or new_lunch?.menu.cutoff == cutoff
+  })
+}
+
+pub fn picked_dishes_stay(before: State, after: State) -> Bool {
+  after.lunches.all_changes(before.lunches, (id, old_lunch, new_lunch) => {
+    picked = after.picks.all().under(id).values().flat_map(it => dish_ids(look_inside(it).choices))
+    picked.all(dish => old_lunch?.menu.dish(dish)?.name == new_lunch?.menu.dish(dish)?.name)
+  })
+}
+
+// ## Picks
+
+pub fn picks_are_own(before: State, after: State, tx: Tx) -> Bool {
+  after.picks.all_changes(before.picks, (key, _, new_row) => {
+    (_, person_id) = key
+    person_id == tx.user_id and (new_row is none or new_row?.owner == person_id)
+  })
+}
+
+pub fn picks_are_in_time(before: State, after: State, tx: Tx) -> Bool {
+  after.picks.all_changes(before.picks, (key, _, _) => {
+    (lunch_id, _) = key
+    before.lunches.get(lunch_id) is some(lunch) and tx.now < lunch.menu.cutoff
+  })
+}
+
+pub fn picks_are_on_the_menu(before: State, after: State) -> Bool {
+  after.picks.all_changes(before.picks, (key, _, new_row) => {
+    (lunch_id, _) = key
+    picks = look_inside(new_row else return true)
+    after.lunches.get(lunch_id) is some(lunch)
+      and picks.choices.all(choice => lunch.menu.has(choice.dish_id))
+  })
+}
+
+// Picks either keep their dishes and their ticket, or get a ticket that's behind all earlier ones.
+pub fn nobody_jumps_the_line(before: State, after: State) -> Bool {
+  before.last_ticket <= after.last_ticket
+    and after.picks.all_changes(before.picks, (_, old_row, new_row) => {
+      picks = look_inside(new_row else return true)
+      before.last_ticket < picks.ticket <= after.last_ticket
+        or (old_row is some(earlier) and is_same_submission(look_inside(earlier), picks))
+    })
+}
+
+fn is_same_submission(a: Picks, b: Picks) -> Bool {
+  a.ticket == b.ticket and dish_ids(a.choices) == dish_ids(b.choices)
+}
