@@ -47,6 +47,11 @@ pub fn lunches_since(db: State, _viewer: Viewer, since: Moment) -> List<(Text, L
   db.lunches.all_by(it => it.cutoff).after(since).to_list()
 }
 
+// The newest comes first.
+pub fn latest_lunches(db: State, _viewer: Viewer, count: Int) -> List<(Text, Lunch)> {
+  db.lunches.all_by(it => it.cutoff).reversed().limit(count).to_list()
+}
+
 // ## Picks
 
 pub fn own_picks(db: State, viewer: Viewer, lunch_id: Str) -> Picks? {

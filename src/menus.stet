@@ -1,5 +1,6 @@
 // How a coordinator posts a menu and corrects it.
 import calls { Edit }
+import unicode
 import server/backend { Staff, Tx }
 import ./access
 import ./lunch { Lunch }
@@ -10,6 +11,25 @@ pub type Menu = menu.Menu
 
 export query one(staff: Staff, db: State, id: Text) -> Menu {
   access.lunch(db, access.coordinator(staff), id).menu
+}
+
+// What a new menu can start from: the latest from each recent restaurant, and how this coordinator
+// last asked to be paid.
+pub data Recent { menus: List<Menu>, how_to_pay: menu.Remark }
+
+const lunches_to_look_back = 60
+const restaurants_to_offer = 10
+
+export query recent(staff: Staff, db: State) -> Recent {
+  lunches = access.latest_lunches(db, access.coordinator(staff), lunches_to_look_back)
+  var menus = Map<Text, Menu>()
+  for (_, lunch) in lunches {
+    if menus.size == restaurants_to_offer { break }
+    _ = menus.get_or_insert(unicode.name_key(lunch.menu.restaurant), lunch.menu)
+  }
+
+  own = lunches.first_where(((_, lunch)) => lunch.coordinator_id == staff.id)
+  Recent { menus: menus.values(), how_to_pay: own?.1.menu.how_to_pay else "" }
 }
 
 // Returns the new lunch's id.

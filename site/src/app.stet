@@ -4,6 +4,7 @@ import calls { CallError }
 import site
 import ./layout { Layout, Placeholder }
 import ./account_screen
+import ./menu_screens
 import ./people_screen
 import ./reset_screens
 import ./sign_in { WaitingRoom, Welcome }

@@ -38,6 +38,7 @@ pub view Shell(children: view()) in Layout {
       <nav>
         <a href="/" aria-current={current("")}><Icon name={icons.utensils}/>"Today"</a>
         if @me.is_coordinator {
+          <a href="/post" aria-current={current("post")}><Icon name={icons.plus}/>"Post a menu"</a>
           <a href="/people" aria-current={current("people")}>
             <Icon name={icons.users}/>"People"<WaitingCount/>
           </a>

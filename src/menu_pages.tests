@@ -1,0 +1,75 @@
+// Posting and correcting a menu, through the page.
+import test_tabs { css }
+import server/scenarios
+import ./lunches
+import ./main { play }
+import ./menus
+import ./office { Office, coworker, monday_at, thai_menu, wait_until }
+import ./people { invited }
+
+with scenarios
+with test_tabs
+
+test "a coordinator types one dish, pastes two more and posts the menu" {
+  play(() => {
+    (dana, _) = invited("Dana", :coordinator)
+    tab = dana.open_tab("/")
+    tab.click("Post a menu")
+    tab.type("Restaurant", "Deli")
+    tab.type("Dish 1", "Reuben")
+    tab.type("Price 1", "-1")
+    tab.click("Paste a list")
+    tab.type(css("textarea"), "Club sandwich $9.25\nSoup 5")
+    tab.click("Add these dishes")
+    tab.click("Post menu")
+    expect tab.is_visible("Enter an amount from 0 to 9,999.")
+    tab.type("Price 1", "11")
+    tab.type("Dish 3", "reuben")
+    tab.click("Post menu")
+    expect tab.is_visible("That dish is already on the menu.")
+    tab.type("Dish 3", "Soup")
+    tab.set_network(each(:ok, :lost_reply(1)))
+    tab.click("Post menu")
+    scenarios.wait(45s)
+
+    [posted] = dana.send(Server.lunches.current()) else panic("it's posted once")
+    menu = dana.send(Server.menus.one(posted.id))
+    expect menu.cutoff == monday_at("11:00")
+    expect menu.dishes.map(it => "{it.name} {it.price}")
+      == ["Reuben 11.00", "Club sandwich 9.25", "Soup 5.00"]
+  })
+}
+
+test "after today's cutoff, an earlier menu is posted again for tomorrow" {
+  play(() => {
+    office = Office()
+    wait_until("15:00")
+    tab = office.dana.open_tab("/post")
+    tab.click("Thai Garden")
+    tab.click("Post menu")
+    tomorrows = office.dana.send(Server.lunches.current())[1].id
+    expect office.dana.send(Server.menus.one(tomorrows))
+      == menus.Menu { ..thai_menu(), cutoff: monday_at("11:00") + 24h }
+  })
+}
+
+test "a price is corrected after the lunch was closed early" {
+  play(() => {
+    office = Office()
+    office.dana.send(Server.menus.close_now(office.id))
+    tab = office.dana.open_tab("/lunches/{office.id}/edit")
+    expect tab.is_disabled("Cutoff")
+    tab.type("Price 2", "15")
+    tab.click("Save menu")
+    expect office.menu().dishes[1].price == 15.00
+  })
+}
+
+test "a coworker isn't offered the form for a menu" {
+  play(() => {
+    tab = coworker("Ann").open_tab("/")
+    expect tab.is_visible("No menu yet") and not tab.is_visible("Post a menu")
+    tab.visit("/post")
+    expect not tab.is_visible("Post menu")
+  })
+}
