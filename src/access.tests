@@ -74,13 +74,14 @@ fn set_up_users(name: Str) -> Customer {
     (invited("coordinator-{name}", :coordinator), invited("left-{name}", :coordinator))
   office = Office { dana: copy coordinator, id: coordinator.send(Server.menus.post(thai_menu())) }
   office.edit_menu(it => it.phone = "555-0143")
+  office.limit(rolls, 2)
   office.pick(user, [soup])
   user.send(office.withdrawing(user))
   office.pick(user, [curry], ["A note from {name}"])
   Customer {
     people: [user],
     staff: [copy admin, copy coordinator],  // They may see every user's data.
-    staff_only: ["/_calls/menus/*", "/_calls/people/*"],
+    staff_only: ["/_calls/calling/*", "/_calls/menus/*", "/_calls/people/*"],
     refused: [
       (signed_out, "/_calls/account/me"),
       (coordinator, only_for_admins),

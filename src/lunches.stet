@@ -3,6 +3,7 @@ import server/backend { Now, User }
 import ./access
 import ./account
 import ./menu { Menu }
+import ./order { Meal, Outcome, Stock }
 import ./picks { Choices }
 import ./state { State }
 
@@ -18,8 +19,8 @@ export query current(user: User, now: Now, db: State) -> List<Listing> {
   })
 }
 
-// The first place in line is 1.
-pub data OwnPicks { choices: Choices, place: Int, submitted_at: Moment }
+// The first place in line is 1. `meal` is none if all of the choices have run out.
+pub data OwnPicks { choices: Choices, place: Int, submitted_at: Moment, meal: Meal? }
 
 // A lunch as one person sees it.
 pub data LunchView {
@@ -28,6 +29,7 @@ pub data LunchView {
   coordinator: Text,
   is_open: Bool,
   people_in_line: Int,
+  scarce: List<Stock>,
   mine: OwnPicks?,
 }
 
@@ -35,18 +37,19 @@ export query one(user: User, now: Now, db: State, id: Text) -> LunchView {
   viewer = access.viewer(user)
   lunch = access.lunch(db, viewer, id)
   line = access.line(db, viewer, id)
+  outcome = Outcome(lunch, line)
   LunchView {
     id,
     menu: lunch.menu,
     coordinator: account.name_of(db, lunch.coordinator_id),
     is_open: lunch.is_open(now),
     people_in_line: line.size,
-    mine: own_picks(line, viewer.id),
+    scarce: outcome.scarce,
+    mine: outcome.serving_for(viewer.id).map(serving => OwnPicks {
+      choices: serving.picks.choices,
+      place: serving.place,
+      submitted_at: serving.picks.submitted_at,
+      meal: serving.meal,
+    }),
   }
-}
-
-fn own_picks(line: [access.Place], person_id: Str) -> OwnPicks? {
-  index = try line.find_where(place => place.entry?.person_id == person_id)
-  picks = (try line[index].entry).picks
-  OwnPicks { choices: picks.choices, place: index + 1, submitted_at: picks.submitted_at }
 }

@@ -2,12 +2,14 @@
 import calls { Edit, ExportCall, Seen }
 import time
 import server/scenarios { TestClient, wait }
+import ./calling
 import ./lunches { LunchView }
 import ./menu { Dish, DishId, Menu }
 import ./menus
 import ./people { invited }
 import ./picking
 import ./picks { Choice, Choices }
+import ./portions { Portions }
 
 pub const pad_thai = 1
 pub const curry = 2
@@ -85,4 +87,20 @@ pub fn Office.pick(self, person: TestClient, dishes: [DishId], notes: [Str] = []
 
 pub fn Office.withdrawing(self, person: TestClient) -> ExportCall<()> {
   Server.picking.withdraw(@id, Seen.of(@seen_by(person).mine?.choices else []))
+}
+
+pub fn Office.limit(self, dish: DishId, limit: Portions?) {
+  @dana.send(Server.calling.set_limit(@id, dish, limit))
+}
+
+pub data Crowd { eli: TestClient, ann: TestClient, cy: TestClient, bo: TestClient }
+
+// Four coworkers submit, in an order that isn't that of their names or their accounts.
+pub fn Office.crowd(self) -> Crowd {
+  (ann, bo, cy, eli) = (coworker("Ann"), coworker("Bo"), coworker("Cy"), coworker("Eli"))
+  @pick(eli, [curry, soup], ["Mild"])
+  @pick(ann, [curry, soup, pad_thai], ["mild ", "Extra lime", "No peanuts"])
+  @pick(cy, [curry, soup])
+  @pick(bo, [pad_thai])
+  Crowd { eli, ann, cy, bo }
 }

@@ -30,7 +30,7 @@ pub fn share_out(line: [List<DishId>], limits: Limits) -> List<DishId?> {
 }
 
 // Returns none for a dish that has no limit.
-pub fn portions_left(dish: DishId, given: [DishId?], limits: Limits) -> Int? {
+fn portions_left(dish: DishId, given: [DishId?], limits: Limits) -> Int? {
   limit = try limits.get(dish)
   limit - given.count(it => it == dish)
 }

@@ -1,0 +1,56 @@
+import tasks
+import server/scenarios
+import ./main { play }
+import ./office { Office, coworker, curry, rolls, soup }
+
+with scenarios
+
+fn read_aloud(office: Office) -> List<Text> {
+  office.dana.send(Server.calling.sheet(office.id)).lines.map(line => {
+    notes = line.variations.map(it => ", {it.count} {it.note}").join("")
+    "{line.count} {line.name}{notes}: {line.cost}"
+  })
+}
+
+test "the list is redone as dishes run out, and as they come back" {
+  play(() => {
+    office = Office()
+    _ = office.crowd()
+    as_picked: List<Text> = ["1 Pad thai: 12.50", "3 Green curry, 2 Mild: 42.75"]
+    expect read_aloud(office) == as_picked
+
+    office.limit(curry, 1)
+    expect read_aloud(office)
+      == ["1 Pad thai: 12.50", "1 Green curry, 1 Mild: 14.25", "2 Tom yum, 1 Extra lime: 19.50"]
+    office.limit(soup, 0)
+    expect read_aloud(office) == ["2 Pad thai, 1 No peanuts: 25.00", "1 Green curry, 1 Mild: 14.25"]
+    office.limit(curry, none)
+    expect read_aloud(office) == as_picked
+  })
+}
+
+test "four people race for two portions, and the first two in line get them" {
+  play(() => {
+    office = Office()
+    office.limit(curry, 2)
+    people = ["Ann", "Bo", "Cy", "Eli"].map(name => coworker(name))
+    call = office.picking(people[0], [curry, rolls])
+    simulate(only: [], () => {
+      _ = tasks.map_index(people.size, it => people[it].send(call))
+    })
+
+    for person in people {
+      mine = office.seen_by(person).mine else panic("everyone has picked")
+      expect mine.meal?.dish.id == if mine.place <= 2 { curry } else { rolls }
+    }
+  })
+}
+
+test "only a coordinator reads the call sheet or sets a limit, and only for a real dish" {
+  play(() => {
+    (office, ann) = (Office(), coworker("Ann"))
+    expect ann.send(Server.calling.sheet(office.id)) fails e and e.kind is :forbidden
+    expect ann.send(Server.calling.set_limit(office.id, curry, 0)) fails e and e.kind is :forbidden
+    expect office.limit(99, 0) fails e and e.message == "That dish is no longer on the menu."
+  })
+}

@@ -1,0 +1,87 @@
+// What the line comes to, given what the restaurant has: each person's meal, and the list to read
+// aloud. None of this is saved, so it can't fall behind the picks or the limits.
+import unicode
+import ../share/money { Money }
+import ./access { Place }
+import ./lunch { Lunch }
+import ./menu { Dish, DishId, Menu }
+import ./picks { Choice, Picks }
+import ./portions
+
+// `rank` is 0 for a first choice, and 1 or 2 for a backup.
+pub data Meal { dish: Dish, note: Text, rank: Int }
+
+// The first place in line is 1. `meal` is none for someone who gets no lunch.
+pub data Serving { person_id: Text, place: Int, picks: Picks, meal: Meal? }
+
+// A scarce dish. `left` is what remains once everyone in line has been served.
+pub data Stock { key dish_id: DishId, limit: Int, left: Int }
+
+// `servings` has only the people whom the viewer may see, in line order.
+pub data Outcome { servings: List<Serving> = [], scarce: List<Stock> = [] }
+
+pub fn Outcome.new(lunch: Lunch, line: [Place]) -> Outcome {
+  given = portions.share_out(line.map(place => place.dish_ids), lunch.limits)
+  var outcome = Outcome {}
+  for index, place in line {
+    access.Entry { person_id, picks } = place.entry else continue
+    meal = given[index].map(dish_id => meal_of(dish_id, picks.choices, lunch.menu))
+    outcome.servings.push(Serving { person_id, place: index + 1, picks, meal })
+  }
+
+  for dish_id, limit in lunch.limits {
+    outcome.scarce.push(Stock { dish_id, limit, left: limit - given.count(it => it == dish_id) })
+  }
+
+  outcome
+}
+
+fn meal_of(dish_id: DishId, choices: [Choice], menu: Menu) -> Meal {
+  rank = choices.find_where(it => it.dish_id == dish_id) else panic("only picks are given out")
+  dish = menu.dish(dish_id) else panic("a picked dish stays on the menu")
+  Meal { dish, note: unicode.trim(choices[rank].note), rank }
+}
+
+pub fn Outcome.serving_for(self, person_id: Str) -> Serving? {
+  @servings.first_where(serving => serving.person_id == person_id)
+}
+
+// ## The list to read aloud
+
+// Some of a dish's portions, which have the same note.
+pub data Variation { note: Text, count: Int }
+
+// `count` includes the variations.
+pub data OrderLine {
+  key dish_id: DishId,
+  name: Text,
+  count: Int,
+  variations: List<Variation>,
+  cost: Money,
+}
+
+// Goes in the menu's order, so that a line doesn't move while it's being read.
+pub fn Outcome.lines(self, menu: Menu) -> List<OrderLine> {
+  meals = @servings.filter_map(serving => serving.meal)
+  menu.dishes.filter_map(dish => {
+    notes = meals.filter(meal => meal.dish.id == dish.id).map(meal => meal.note)
+    if notes.is_empty() { return none }
+    some(OrderLine {
+      dish_id: dish.id,
+      name: dish.name,
+      count: notes.size,
+      variations: variations_in(notes),
+      cost: dish.price * notes.size,
+    })
+  })
+}
+
+fn variations_in(notes: [Text]) -> List<Variation> {
+  var variations = Map<Text, Variation>()
+  for note in notes {
+    if note.is_empty() { continue }
+    variations.get_or_insert(unicode.lower(note), Variation { note, count: 0 }).count += 1
+  }
+
+  variations.values()
+}
