@@ -12,7 +12,8 @@
 h1, h2, h3, p, li { overflow-wrap: anywhere }
 .brand { font-family: var(--font-heading); font-size: 1.15rem }
 .person { display: inline-flex; align-items: center; gap: .6rem }
-.menu-editor { max-width: 56rem }
+.menu-editor { max-width: 60rem }
+.menu-editor form { max-width: none; gap: .75rem }
 
 .placeholder { display: grid; justify-items: center; gap: 1rem; padding: 14vh 1rem; text-align: center }
 .placeholder > svg, .welcome .mark { width: 5rem; height: 5rem; padding: 1.1rem; border-radius: 50%; background: var(--selected); color: var(--primary-text) }

@@ -19,6 +19,7 @@ test "each route keeps users apart" with scenarios {
     // The whole office orders from one lunch. The tests below check what these replies give away.
     :shared("/_calls/lunches/current"),
     :shared("/_calls/lunches/one"),
+    :shared("/_calls/lunches/today"),
     :shared_input("/_calls/picking/*", "id"),
   ])
 }

@@ -2,6 +2,7 @@
 import server/backend { Now, User }
 import ./access
 import ./account
+import ./lunch { Lunch }
 import ./menu { Menu }
 import ./order { Meal, Outcome, Stock }
 import ./picks { Choices }
@@ -35,7 +36,18 @@ pub data LunchView {
 
 export query one(user: User, now: Now, db: State, id: Text) -> LunchView {
   viewer = access.viewer(user)
-  lunch = access.lunch(db, viewer, id)
+  view_of(db, viewer, now, id, access.lunch(db, viewer, id))
+}
+
+// The lunch that the first screen shows.
+export query today(user: User, now: Now, db: State) -> LunchView? {
+  viewer = access.viewer(user)
+  lunches = access.lunches_since(db, viewer, now - time_on_first_screen)
+  (id, lunch) = try lunches.first()
+  view_of(db, viewer, now, id, lunch)
+}
+
+fn view_of(db: State, viewer: access.Viewer, now: Moment, id: Str, lunch: Lunch) -> LunchView {
   line = access.line(db, viewer, id)
   outcome = Outcome(lunch, line)
   LunchView {

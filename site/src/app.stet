@@ -4,11 +4,11 @@ import calls { CallError }
 import site
 import ./layout { Layout, Placeholder }
 import ./account_screen
+import ./lunch_screens
 import ./menu_screens
 import ./people_screen
 import ./reset_screens
 import ./sign_in { WaitingRoom, Welcome }
-import ./today_screen
 
 // The page's settings, which an ordinary app leaves as they are.
 const config = site.Config {}

@@ -1,0 +1,131 @@
+// Picking a lunch, through the page.
+import test_tabs { BrowserTab, css, open_blank_tab }
+import server/scenarios { becomes_true, wait }
+import ./account { sign_in_by_form }
+import ./main { play }
+import ./menus
+import ./office { Office, coworker, curry, monday_at, pad_thai, rolls, soup, thai_menu, wait_until }
+
+with scenarios
+with test_tabs
+
+fn ranking(tab: BrowserTab) -> List<Text> { tab.texts(css(".choice p")) }
+
+test "a coworker picks three dishes, reorders them with their notes, and submits" {
+  play(() => {
+    (office, ann) = (Office(), coworker("Ann"))
+    tab = ann.open_tab("/")
+    expect tab.texts(css(".dish .price")) == ["$12.50", "$14.25", "$7.00", "$9.75"]
+    expect tab.is_disabled("Submit my picks")
+    for dish in ["Tom yum", "Green curry", "Pad thai", "Spring rolls"] { tab.click(dish) }
+    expect tab.is_visible("You have two backups already. Remove one first.")
+    tab.type("Note for Tom yum", "Extra lime")
+    tab.press_in("Move Tom yum", "space")
+    tab.press("down")
+    tab.press("space")
+    expect ranking(tab) == ["First choice Green curry", "Backup 1 Tom yum", "Backup 2 Pad thai"]
+
+    tab.click("Submit my picks")
+    saved = office.seen_by(ann).mine?.choices else []
+    expect saved.map(it => "{it.dish_id}:{it.note}")
+      == ["{curry}:", "{soup}:Extra lime", "{pad_thai}:"]
+  })
+}
+
+test "picks are saved with no complaint, whatever the network does" {
+  play(() => {
+    (_, tab) = (Office(), coworker("Ann").open_tab("/"))
+    tab.click("Tom yum")
+    tab.set_network(each(:lost_request(1), :lost_reply(1), :repeat(5s)))
+    tab.click("Submit my picks")
+    wait(45s)
+    expect tab.is_visible("First choice · Number 1 of 1 in line")
+    expect tab.is_disabled("Save changes") and tab.count(css(".form-error")) == 0
+  })
+}
+
+test "the screen follows a coworker's lunch down their backups" {
+  play(() => {
+    office = Office()
+    crowd = office.crowd()
+    (ann, cy) = (crowd.ann.open_tab("/"), crowd.cy.open_tab("/"))
+    expect ann.texts(css(".verdict h2, .verdict q, .bill strong"))
+      == ["Green curry", "mild", "$14.25"]
+    expect ann.is_visible("First choice · Number 2 of 4 in line")
+
+    office.limit(curry, 1)
+    office.limit(soup, 0)
+    office.limit(pad_thai, 5)
+    wait(3s)
+    expect ann.texts(css(".verdict h2, .verdict q, .bill strong"))
+      == ["Pad thai", "No peanuts", "$12.50"]
+    expect ann.is_visible("Backup 2 · Number 2 of 4 in line")
+    expect ann.texts(css(".dish .badge:not(.rank)")) == ["3 of 5 left", "0 of 1 left", "Sold out"]
+    expect cy.is_visible("No lunch for you, as things stand")
+  })
+}
+
+test "a coworker is warned before a change costs their place, and can undo it or withdraw" {
+  play(() => {
+    (office, ann) = (Office(), coworker("Ann"))
+    office.pick(ann, [curry, rolls])
+    (tab, warning) = (ann.open_tab("/"), "Changing your dishes moves you to the back of the line.")
+    tab.type("Note for Green curry", "Mild")
+    expect not tab.is_visible(warning)
+    tab.click("Remove Green curry")
+    expect tab.is_visible(warning)
+    tab.click("Undo changes")
+    expect ranking(tab) == ["First choice Green curry", "Backup 1 Spring rolls"]
+
+    tab.click("Skip this lunch")
+    tab.click("Withdraw my picks")
+    expect ranking(tab).is_empty() and office.seen_by(ann).mine is none
+  })
+}
+
+test "picks that leave the page before the cutoff and arrive after it are refused" {
+  play(() => {
+    (office, ann) = (Office(), coworker("Ann"))
+    wait_until("10:59")
+    tab = ann.open_tab("/")
+    tab.click("Green curry")
+    wait(58s)
+    tab.set_network(:late_request(5s))
+    tab.click("Submit my picks")
+    wait(15s)
+    expect tab.has_text(css("body"), "The cutoff has passed, so your picks weren't changed.")
+    expect tab.is_visible("You're not in this order")
+    expect office.seen_by(ann).mine is none
+  })
+}
+
+test "a page that's left open locks itself at the cutoff, which it shows in local time" {
+  play(() => {
+    (office, ann) = (Office(), coworker("Ann"))
+    office.pick(ann, [curry, rolls])
+    wait_until("10:59")
+    tab = open_blank_tab()
+    tab.set_time_zone("Europe/Berlin")
+    tab.visit("/")
+    sign_in_by_form(tab, "ann", "a-password")
+    expect tab.has_text(css(".progress"), "Picks close at 12:00")
+      and tab.is_visible("Skip this lunch")
+    wait(65s)
+    expect tab.has_text(css(".progress"), "Picks closed at 12:00")
+    expect tab.is_disabled("Tom yum") and not tab.is_visible("Skip this lunch")
+    expect ranking(tab) == ["First choice Green curry", "Backup 1 Spring rolls"]
+  })
+}
+
+test "tomorrow's menu is a link from today's, and has picks of its own" {
+  play(() => {
+    (office, ann) = (Office(), coworker("Ann"))
+    office.pick(ann, [curry])
+    tomorrows = menus.Menu { ..thai_menu(), restaurant: "Deli", cutoff: monday_at("11:00") + 24h }
+    _ = office.dana.send(Server.menus.post(tomorrows))
+    tab = ann.open_tab("/")
+    expect tab.texts(css("h1")) == ["Thai Garden"]
+    tab.click("Tue, Mar 2 · Deli")
+    expect tab.texts(css("h1")) == ["Deli"] and ranking(tab).is_empty()
+  })
+}
