@@ -3,34 +3,37 @@ import calls
 import server/backend { Staff }
 import ./access
 import ./account
-import ./menu { DishId }
-import ./order { Meal, OrderLine, Outcome }
+import ./menu { DishId, Menu }
+import ./order { Meal, OrderLine, Outcome, Serving }
 import ./portions { Portions }
 import ./state { State }
 
 // Someone who isn't getting their first choice. `missed` has the names of the dishes that ran out.
 pub data Fallback { key person_id: Text, name: Text, missed: List<Text>, meal: Meal? }
 
-pub data CallSheet { lines: List<OrderLine>, fallbacks: List<Fallback> }
+// `picked` has every dish that's someone's first choice or backup.
+pub data CallSheet { lines: List<OrderLine>, picked: List<DishId>, fallbacks: List<Fallback> }
 
 export query sheet(staff: Staff, db: State, id: Text) -> CallSheet {
   viewer = access.coordinator(staff)
   lunch = access.lunch(db, viewer, id)
-  outcome = Outcome(lunch, access.line(db, viewer, id))
-  fallbacks = outcome.servings.filter(serving => serving.meal?.rank != 0).map(serving => {
-    choices = serving.picks.choices
-    missed = choices[..(serving.meal?.rank else choices.size)]
-    Fallback {
-      person_id: serving.person_id,
-      name: account.name_of(db, serving.person_id),
-      missed: missed
-        .filter_map(choice => lunch.menu.dish(choice.dish_id))
-        .map(dish => "{dish.name}"),
-      meal: serving.meal,
-    }
-  })
+  line = access.line(db, viewer, id)
+  outcome = Outcome(lunch, line)
+  CallSheet {
+    lines: outcome.lines(lunch.menu),
+    picked: lunch.menu.dishes
+      .map(dish => dish.id)
+      .filter(dish_id => order.is_picked(dish_id, line)),
+    fallbacks: outcome.servings.filter_map(serving => fallback_of(db, lunch.menu, serving)),
+  }
+}
 
-  CallSheet { lines: outcome.lines(lunch.menu), fallbacks }
+fn fallback_of(db: State, menu: Menu, serving: Serving) -> Fallback? {
+  Serving { person_id, picks, meal, .. } = serving
+  if meal?.rank == 0 { return none }
+  ran_out = picks.choices[..(meal?.rank else picks.choices.size)]
+  missed = ran_out.filter_map(choice => menu.dish(choice.dish_id)).map(dish => Text(dish.name))
+  Fallback { person_id, name: account.name_of(db, person_id), missed, meal }
 }
 
 // A limit of 0 is sold out, and none is plenty.

@@ -28,6 +28,7 @@ pub data LunchView {
   key id: Text,
   menu: Menu,
   coordinator: Text,
+  may_manage: Bool,
   is_open: Bool,
   people_in_line: Int,
   scarce: List<Stock>,
@@ -54,6 +55,7 @@ fn view_of(db: State, viewer: access.Viewer, now: Moment, id: Str, lunch: Lunch)
     id,
     menu: lunch.menu,
     coordinator: account.name_of(db, lunch.coordinator_id),
+    may_manage: viewer.is_coordinator,
     is_open: lunch.is_open(now),
     people_in_line: line.size,
     scarce: outcome.scarce,

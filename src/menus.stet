@@ -5,6 +5,7 @@ import server/backend { Staff, Tx }
 import ./access
 import ./lunch { Lunch }
 import ./menu
+import ./order
 import ./state { State }
 
 pub type Menu = menu.Menu
@@ -82,7 +83,7 @@ fn check_is_ahead(cutoff: Moment, now: Moment) {
 
 fn check_picked_dishes_stay(line: [access.Place], saved: Menu, edited: Menu) {
   for dish in saved.dishes {
-    if edited.dish(dish.id)?.name != dish.name and line.any(place => place.dish_ids.has(dish.id)) {
+    if edited.dish(dish.id)?.name != dish.name and order.is_picked(dish.id, line) {
       fail calls.invalid(
         "Someone has picked {dish.name}, so it can't be removed or renamed. Mark it as sold out instead."
       )

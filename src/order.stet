@@ -15,7 +15,7 @@ pub data Meal { dish: Dish, note: Text, rank: Int }
 pub data Serving { person_id: Text, place: Int, picks: Picks, meal: Meal? }
 
 // A scarce dish. `left` is what remains once everyone in line has been served.
-pub data Stock { key dish_id: DishId, limit: Int, left: Int }
+pub data Stock { key dish_id: DishId, limit: portions.Portions, left: Int }
 
 // `servings` has only the people whom the viewer may see, in line order.
 pub data Outcome { servings: List<Serving> = [], scarce: List<Stock> = [] }
@@ -44,6 +44,10 @@ fn meal_of(dish_id: DishId, choices: [Choice], menu: Menu) -> Meal {
 
 pub fn Outcome.serving_for(self, person_id: Str) -> Serving? {
   @servings.first_where(serving => serving.person_id == person_id)
+}
+
+pub fn is_picked(dish_id: DishId, line: [Place]) -> Bool {
+  line.any(place => place.dish_ids.has(dish_id))
 }
 
 // ## The list to read aloud

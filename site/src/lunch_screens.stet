@@ -1,20 +1,29 @@
 // One lunch. The first screen has today's, and every lunch also has an address of its own.
 import locale
 import widgets/relative_time { RelativeTime }
+import widgets/tabs
 import ../../src/account
 import ../../src/lunches { Listing, LunchView }
+import ./call_sheet { CallSheet }
 import ./layout { Placeholder, Shell }
+import ./lunch_actions { LunchActions }
 import ./picker { ClosedPicker, Picker }
 import ./wording { short_day }
 import ./your_lunch { YourLunch }
 
-view TodayScreen() at "/" in Shell {
+// A coordinator's tabs. Everyone else has only the first.
+table Section | label: Str {
+  menu        | "Menu"
+  call        | "Call sheet"
+}
+
+view TodayScreen(edit section: Section = :menu) at "/" in Shell {
   live todays = await Server.lunches.today()
   live current = await Server.lunches.current()
   live me = await Server.account.me()
 
   if @todays is some(lunch) {
-    <LunchPage lunch={lunch} current={@current} key={lunch.id}/>
+    <LunchPage lunch={lunch} current={@current} section={edit @section} key={lunch.id}/>
   } else {
     <main>
       <Placeholder title="No menu yet">
@@ -27,14 +36,14 @@ view TodayScreen() at "/" in Shell {
   }
 }
 
-view LunchScreen(id: Text) at "/lunches/{id}" in Shell {
+view LunchScreen(id: Text, edit section: Section = :menu) at "/lunches/{id}" in Shell {
   live lunch = await Server.lunches.one(id)
   live current = await Server.lunches.current()
 
-  <LunchPage lunch={@lunch} current={@current}/>
+  <LunchPage lunch={@lunch} current={@current} section={edit @section}/>
 }
 
-view LunchPage(lunch: LunchView, current: [Listing]) {
+view LunchPage(lunch: LunchView, current: [Listing], edit section: Section) {
   <title>{lunch.menu.restaurant}</title>
   <main class="flow lunch">
     if current.any(listing => listing.id != lunch.id) {
@@ -48,15 +57,46 @@ view LunchPage(lunch: LunchView, current: [Listing]) {
           "{lunch.people_in_line.with_noun("person", "people")} in line"
         </p>
       </hgroup>
-      <Progress lunch={lunch}/>
+      <div class="row">
+        <Progress lunch={lunch}/>
+        if lunch.may_manage { <LunchActions lunch={lunch}/> }
+      </div>
     </header>
+    if lunch.may_manage {
+      <Sections lunch={lunch} section={edit @section}/>
+    } else {
+      <MenuSection lunch={lunch}/>
+    }
+  </main>
+}
+
+view Sections(lunch: LunchView, edit section: Section) {
+  <tabs.Tabs
+    id="sections"
+    aria-label="Sections"
+    items={Section.all}
+    selected={@section}
+    on.select={@section = value}
+  >
+    view label(tab) { {tab.label} }
+  </tabs.Tabs>
+  <tabs.Panel id="sections">
+    match @section {
+      :menu => <MenuSection lunch={lunch}/>
+      :call => <CallSheet lunch={lunch}/>
+    }
+  </tabs.Panel>
+}
+
+view MenuSection(lunch: LunchView) {
+  <div class="stack">
     <YourLunch lunch={lunch}/>
     if lunch.is_open {
       <Picker lunch={lunch} key={lunch.id}/>
     } else {
       <ClosedPicker lunch={lunch}/>
     }
-  </main>
+  </div>
 }
 
 view Switcher(current: [Listing], shown: Str) {

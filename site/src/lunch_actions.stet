@@ -1,0 +1,23 @@
+// What a coordinator can do to a lunch as a whole.
+import icons { Icon }
+import widgets/dialog
+import widgets/menus as popup
+import ../../src/lunches { LunchView }
+import ../../src/menus
+
+pub view LunchActions(lunch: LunchView) {
+  fn close_now() {
+    detail = "Nobody will be able to pick or change their picks, and you can't reopen them."
+    if await dialog.confirm("Close picks now?", detail, accept: "Close picks") {
+      await Server.menus.close_now(lunch.id)
+    }
+  }
+
+  <popup.Menu aria-label="Manage this lunch">
+    view label() { "Manage"<Icon name={icons.chevron_down}/> }
+    <popup.MenuLink href="/lunches/{lunch.id}/edit">"Edit the menu"</popup.MenuLink>
+    if lunch.is_open {
+      <popup.MenuItem on.click={await close_now()}>"Close picks now"</popup.MenuItem>
+    }
+  </popup.Menu>
+}

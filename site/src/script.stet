@@ -1,0 +1,60 @@
+// The list to read aloud. The coordinator ticks each line as they say it. If a dish then runs out,
+// the lines that it changes lose their ticks, so they know just what to say again.
+import ../../src/menu { Dish }
+import ../../src/order { OrderLine }
+import ./wording { amount }
+
+// Each line as it was when it was ticked, by lunch and dish. It's outside the view so that it lasts
+// through a visit to the menu editor.
+var said = Map<(Text, Int), OrderLine>()
+
+pub view Script(lunch_id: Text, dishes: [Dish], lines: [OrderLine]) {
+  <ul class="script" aria-label="The order">
+    for dish in dishes {
+      was = @said.get((lunch_id, dish.id))
+      line = lines.first_where(it => it.dish_id == dish.id) else none_of(dish)
+
+      // A dish that has been asked for stays on the list, so that it can be called off.
+      if line.count == 0 and was is none { continue }
+      <ScriptLine line={line} was={was} on.tick={tick(lunch_id, line, value)}/>
+    }
+  </ul>
+}
+
+fn none_of(dish: Dish) -> OrderLine {
+  OrderLine { dish_id: dish.id, name: dish.name, count: 0, variations: [], cost: 0 }
+}
+
+fn tick(lunch_id: Str, line: OrderLine, is_said: Bool) {
+  key = (Text(lunch_id), line.dish_id)
+  if is_said { @said[key] = line } else { _ = @said.swap_remove(key) }
+}
+
+view ScriptLine(line: OrderLine, was: OrderLine?, on.tick: Bool) {
+  live is_said = was?.count == line.count and was?.variations == line.variations
+
+  <li class.said={@is_said}>
+    <label>
+      <input
+        type="checkbox"
+        aria-label="Said {line.name}"
+        checked={@is_said}
+        on.change={on.tick(checked)}
+      />
+      <strong>"{line.count} × {line.name}"</strong>
+      <span class="cost">{amount(line.cost)}</span>
+    </label>
+    for variation in line.variations key variation.note {
+      <p class="variation">"{variation.count} × “{variation.note}”"</p>
+    }
+    if was is some(earlier) and not @is_said {
+      <p class="badge warning">
+        if earlier.count == line.count {
+          "Say again: the notes have changed"
+        } else {
+          "Say again: you asked for {earlier.count}"
+        }
+      </p>
+    }
+  </li>
+}

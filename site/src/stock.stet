@@ -1,0 +1,52 @@
+// Where the coordinator marks what the restaurant is short of.
+import ../../src/calling
+import ../../src/lunches { LunchView }
+import ../../src/menu { Dish }
+import ../../src/portions { Portions }
+
+// `picked` has every dish that's someone's first choice or backup.
+pub view StockPanel(lunch: LunchView, picked: [Int]) {
+  live unpicked = lunch.menu.dishes.filter(dish => not picked.has(dish.id))
+
+  <div class="card stack">
+    <hgroup>
+      <h2>"What have they run out of?"</h2>
+      <p>"Mark a dish as sold out, or type how many portions they have."</p>
+    </hgroup>
+    for dish in lunch.menu.dishes if picked.has(dish.id) { <StockRow lunch={lunch} dish={dish}/> }
+    if not @unpicked.is_empty() {
+      <details>
+        <summary>"{@unpicked.size.with_noun("dish", "dishes")} that nobody has picked"</summary>
+        <div class="stack">
+          for dish in @unpicked { <StockRow lunch={lunch} dish={dish}/> }
+        </div>
+      </details>
+    }
+  </div>
+}
+
+view StockRow(lunch: LunchView, dish: Dish) {
+  live limit: Portions? = lunch.scarce.first_where(stock => stock.dish_id == dish.id)?.limit
+
+  fn set_limit(new_limit: Portions?) {
+    await Server.calling.set_limit(lunch.id, dish.id, new_limit)
+  }
+
+  <div class="stock">
+    <span>{dish.name}</span>
+    <input
+      inputmode="numeric"
+      aria-label="Portions of {dish.name}"
+      placeholder="Plenty"
+      value={@limit}
+      on.change={await set_limit(value)}
+    />
+    <button
+      aria-label="{dish.name} is sold out"
+      aria-pressed={@limit == 0}
+      on.click={await set_limit(if @limit == 0 { none } else { some(0) })}
+    >
+      "Sold out"
+    </button>
+  </div>
+}

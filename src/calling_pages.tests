@@ -1,0 +1,83 @@
+// Phoning the restaurant, through the page.
+import test_tabs { BrowserTab, css }
+import server/scenarios { wait }
+import ./main { play }
+import ./office { Office, coworker, curry, soup }
+
+with scenarios
+with test_tabs
+
+fn open_call_sheet(office: Office) -> BrowserTab {
+  tab = office.dana.open_tab("/")
+  tab.click("Call sheet")
+  tab
+}
+
+fn script(tab: BrowserTab) -> List<Text> { tab.texts(css(".script strong, .script p")) }
+
+test "the coordinator marks what has run out, and reads the new list" {
+  play(() => {
+    office = Office()
+    _ = office.crowd()
+    tab = open_call_sheet(office)
+    expect script(tab) == ["1 × Pad thai", "3 × Green curry", "2 × “Mild”"]
+    expect tab.texts(css(".total span")) == ["4 lunches", "$55.25"]
+
+    tab.type("Portions of Green curry", "1")
+    tab.press("enter")
+    tab.click("Tom yum is sold out")
+    expect script(tab) == ["2 × Pad thai", "1 × “No peanuts”", "1 × Green curry", "1 × “Mild”"]
+    expect tab.texts(css(".cost, .total span")) == ["$25.00", "$14.25", "3 lunches", "$39.25"]
+    expect tab.texts(css("[aria-label='No lunch'] div"))
+      == ["Cy Missed out on Green curry and Tom yum"]
+    expect tab.texts(css("[aria-label='Getting a backup'] div"))
+      == ["Ann gets Pad thai Missed out on Green curry and Tom yum"]
+
+    tab.click("Tom yum is sold out")
+    expect tab.texts(css(".total span")) == ["4 lunches", "$46.25"]
+    tab.type("Portions of Green curry", "")
+    tab.press("enter")
+    expect tab.texts(css(".total span")) == ["4 lunches", "$55.25"]
+  })
+}
+
+test "a line that changes after it was said has to be said again" {
+  play(() => {
+    office = Office()
+    _ = office.crowd()
+    office.limit(curry, 1)
+    tab = open_call_sheet(office)
+    for dish in ["Pad thai", "Green curry", "Tom yum"] { tab.click("Said {dish}") }
+    office.limit(soup, 0)
+    wait(3s)
+    expect tab.texts(css(".script strong, .script .badge")) == [
+      "2 × Pad thai",
+      "Say again: you asked for 1",
+      "1 × Green curry",
+      "0 × Tom yum",
+      "Say again: you asked for 2",
+    ]
+    expect tab.is_checked("Said Green curry") and not tab.is_checked("Said Pad thai")
+  })
+}
+
+test "the coordinator closes picks early, with nobody in line" {
+  play(() => {
+    office = Office()
+    tab = open_call_sheet(office)
+    expect tab.is_visible("There's nothing to order.")
+    tab.click("Manage this lunch")
+    tab.click("Close picks now")
+    tab.click("Close picks")
+    expect tab.has_text(css(".progress"), "Picks closed at 9:00")
+  })
+}
+
+test "a coworker is offered none of the coordinator's tools, even at their address" {
+  play(() => {
+    office = Office()
+    tab = coworker("Ann").open_tab("/lunches/{office.id}?section=call")
+    expect tab.is_visible("Your picks")
+    expect not tab.is_visible("Call sheet") and not tab.is_visible("Manage this lunch")
+  })
+}
