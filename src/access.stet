@@ -3,6 +3,7 @@
 import calls
 import server/backend { Staff, User }
 import server/private_rows { Private }
+import ./bill { Bill }
 import ./lunch { Lunch }
 import ./menu { DishId }
 import ./picks { Picks }
@@ -81,4 +82,10 @@ pub fn line(db: State, viewer: Viewer, lunch_id: Str) -> List<Place> {
 
   places = db.picks.all().under(lunch_id).values().map(stored => place(viewer, stored))
   places.sorted_by(it => it.ticket)
+}
+
+// ## Bills
+
+pub fn bill(db: State, viewer: Viewer, lunch_id: Str, person_id: Str) -> Bill? {
+  open(viewer, try db.bills.get((lunch_id, person_id)))
 }

@@ -1,12 +1,11 @@
 import calls { Edit }
 import server/access_test { Customer }
-import server/scenarios { anonymous }
+import server/scenarios { TestClient, anonymous }
 import server/two_worlds
 import ./account { joined, signed_in }
 import ./main { play }
 import ./office { Office, coworker, curry, rolls, soup, thai_menu }
 import ./people { invited }
-import ./menus
 
 // This fails if a user can see or change what's another's, or use what's only for staff. It finds
 // each export by itself, so keep it when you replace the example. If the app is meant to share
@@ -37,7 +36,9 @@ test "only staff can tell what a member's email address is" with scenarios {
       () => admin.post_call(Server.people.invite("Ann", "ann@example.com", :coworker)),
       () => admin.post_call(Server.people.invite("Ann", "amy@example.com", :coworker)),
     )
-    Office().pick(bo, [curry])
+    office = Office()
+    office.pick(bo, [curry])
+    for outsider in [bo, anonymous()] { _ = outsider.post_call(office.placing(0)) }
   })
 }
 
@@ -73,16 +74,11 @@ fn set_up_users(name: Str) -> Customer {
   expect signed_out.post("/_calls/sign_out", "").status() == 204
   ((coordinator, _), (leaver, leaver_id)) =
     (invited("coordinator-{name}", :coordinator), invited("left-{name}", :coordinator))
-  office = Office { dana: copy coordinator, id: coordinator.send(Server.menus.post(thai_menu())) }
-  office.edit_menu(it => it.phone = "555-0143")
-  office.limit(rolls, 2)
-  office.pick(user, [soup])
-  user.send(office.withdrawing(user))
-  office.pick(user, [curry], ["A note from {name}"])
+  have_lunches(coordinator, user, name)
   Customer {
     people: [user],
     staff: [copy admin, copy coordinator],  // They may see every user's data.
-    staff_only: ["/_calls/calling/*", "/_calls/menus/*", "/_calls/people/*"],
+    staff_only: ["/_calls/calling/*", "/_calls/menus/*", "/_calls/ordering/*", "/_calls/people/*"],
     refused: [
       (signed_out, "/_calls/account/me"),
       (coordinator, only_for_admins),
@@ -90,4 +86,18 @@ fn set_up_users(name: Str) -> Customer {
     ],
     leavers: [(leaver, admin.new_call(Server.people.set_disabled(leaver_id, true)))],
   }
+}
+
+// Leaves one lunch that has been ordered, and one that's still open.
+fn have_lunches(coordinator: TestClient, user: TestClient, name: Str) {
+  ordered = Office.led_by(coordinator)
+  ordered.pick(user, [soup], ["An earlier note from {name}"])
+  ordered.place_order(3.00)
+
+  open = Office.led_by(coordinator)
+  open.edit_menu(it => it.phone = "555-0143")
+  open.limit(rolls, 2)
+  open.pick(user, [soup])
+  user.send(open.withdrawing(user))
+  open.pick(user, [curry], ["A note from {name}"])
 }

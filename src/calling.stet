@@ -45,6 +45,7 @@ export mutation set_limit(
   limit: Portions?,
 ) {
   var lunch = access.lunch(db, access.coordinator(staff), id)
+  lunch.check_is_undecided()
   if not lunch.menu.has(dish_id) { fail calls.invalid("That dish is no longer on the menu.") }
   if limit is some(portions) {
     lunch.limits[dish_id] = portions

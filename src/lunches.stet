@@ -1,8 +1,9 @@
 // The lunches that have been posted, as everyone in the office sees them.
 import server/backend { Now, User }
+import ../share/money { Money }
 import ./access
 import ./account
-import ./lunch { Lunch }
+import ./lunch { Lunch, Phase }
 import ./menu { Menu }
 import ./order { Meal, Outcome, Stock }
 import ./picks { Choices }
@@ -23,16 +24,19 @@ export query current(user: User, now: Now, db: State) -> List<Listing> {
 // The first place in line is 1. `meal` is none if all of the choices have run out.
 pub data OwnPicks { choices: Choices, place: Int, submitted_at: Moment, meal: Meal? }
 
+pub data OwnBill { due: Money, paid: Money }
+
 // A lunch as one person sees it.
 pub data LunchView {
   key id: Text,
   menu: Menu,
   coordinator: Text,
   may_manage: Bool,
-  is_open: Bool,
+  phase: Phase,
   people_in_line: Int,
   scarce: List<Stock>,
   mine: OwnPicks?,
+  bill: OwnBill?,
 }
 
 export query one(user: User, now: Now, db: State, id: Text) -> LunchView {
@@ -56,7 +60,7 @@ fn view_of(db: State, viewer: access.Viewer, now: Moment, id: Str, lunch: Lunch)
     menu: lunch.menu,
     coordinator: account.name_of(db, lunch.coordinator_id),
     may_manage: viewer.is_coordinator,
-    is_open: lunch.is_open(now),
+    phase: lunch.phase(now),
     people_in_line: line.size,
     scarce: outcome.scarce,
     mine: outcome.serving_for(viewer.id).map(serving => OwnPicks {
@@ -65,5 +69,7 @@ fn view_of(db: State, viewer: access.Viewer, now: Moment, id: Str, lunch: Lunch)
       submitted_at: serving.picks.submitted_at,
       meal: serving.meal,
     }),
+    bill: access.bill(db, viewer, id, viewer.id)
+      .map(bill => OwnBill { due: bill.due, paid: bill.paid }),
   }
 }

@@ -51,6 +51,7 @@ export mutation update(
 ) -> Menu {
   viewer = access.coordinator(staff)
   var lunch = access.lunch(db, viewer, id)
+  lunch.check_is_undecided()
   edited = change.over(lunch.menu)
   edited.check_names()
   check_picked_dishes_stay(access.line(db, viewer, id), lunch.menu, edited)

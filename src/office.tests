@@ -2,10 +2,12 @@
 import calls { Edit, ExportCall, Seen }
 import time
 import server/scenarios { TestClient, wait }
+import ../share/money { Price }
 import ./calling
 import ./lunches { LunchView }
 import ./menu { Dish, DishId, Menu }
 import ./menus
+import ./ordering
 import ./people { invited }
 import ./picking
 import ./picks { Choice, Choices }
@@ -38,10 +40,10 @@ pub fn thai_menu() -> Menu {
 // Dana is a coordinator, and has posted `thai_menu` as the lunch that has this id.
 pub data Office { dana: TestClient, id: Text }
 
-pub fn Office.new() -> Office {
-  (dana, _) = invited("Dana", :coordinator)
-  id = dana.send(Server.menus.post(thai_menu()))
-  Office { dana, id }
+pub fn Office.new() -> Office { Office.led_by(invited("Dana", :coordinator).0) }
+
+pub fn Office.led_by(dana: TestClient) -> Office {
+  Office { dana, id: dana.send(Server.menus.post(thai_menu())) }
 }
 
 pub fn coworker(name: Str) -> TestClient { invited(name).0 }
@@ -91,6 +93,15 @@ pub fn Office.withdrawing(self, person: TestClient) -> ExportCall<()> {
 
 pub fn Office.limit(self, dish: DishId, limit: Portions?) {
   @dana.send(Server.calling.set_limit(@id, dish, limit))
+}
+
+pub fn Office.placing(self, extra: Price) -> ExportCall<()> {
+  Server.ordering.place(@id, Seen.of(@dana.send(Server.calling.sheet(@id)).lines), extra)
+}
+
+pub fn Office.place_order(self, extra: Price) {
+  @dana.send(Server.menus.close_now(@id))
+  @dana.send(@placing(extra))
 }
 
 pub data Crowd { eli: TestClient, ann: TestClient, cy: TestClient, bo: TestClient }

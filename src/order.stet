@@ -1,8 +1,9 @@
 // What the line comes to, given what the restaurant has: each person's meal, and the list to read
 // aloud. None of this is saved, so it can't fall behind the picks or the limits.
 import unicode
-import ../share/money { Money }
+import ../share/money { Money, Price }
 import ./access { Place }
+import ./bill
 import ./lunch { Lunch }
 import ./menu { Dish, DishId, Menu }
 import ./picks { Choice, Picks }
@@ -44,6 +45,15 @@ fn meal_of(dish_id: DishId, choices: [Choice], menu: Menu) -> Meal {
 
 pub fn Outcome.serving_for(self, person_id: Str) -> Serving? {
   @servings.first_where(serving => serving.person_id == person_id)
+}
+
+// What to charge each person who gets a lunch, by their id.
+pub fn Outcome.charges(self, extra: Price) -> Map<Text, Money> {
+  fed = @servings.filter(serving => serving.meal is not none)
+  amounts = bill.charges(fed.filter_map(serving => serving.meal?.dish.price), extra)
+  var charges = Map<Text, Money>()
+  for index, serving in fed { charges[serving.person_id] = amounts[index] }
+  charges
 }
 
 pub fn is_picked(dish_id: DishId, line: [Place]) -> Bool {

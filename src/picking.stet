@@ -49,9 +49,10 @@ export mutation withdraw(user: User, edit db: State, edit tx: Tx, id: Text, seen
 
 fn open_lunch(db: State, viewer: Viewer, id: Str, now: Moment) -> Lunch {
   lunch = access.lunch(db, viewer, id)
-  if not lunch.is_open(now) {
-    fail calls.invalid("The cutoff has passed, so your picks weren't changed.")
+  match lunch.phase(now) {
+    :picking => lunch
+    :canceled => fail calls.invalid("This lunch has been canceled.")
+    :calling | :ordered =>
+      fail calls.invalid("The cutoff has passed, so your picks weren't changed.")
   }
-
-  lunch
 }

@@ -6,6 +6,7 @@ import ./account_mail
 import ./calling
 import ./lunches
 import ./menus
+import ./ordering
 import ./people
 import ./picking
 import ./reset
@@ -24,6 +25,7 @@ pub fn add(edit router: backend.Router) {
   calling.add_routes(edit router)
   lunches.add_routes(edit router)
   menus.add_routes(edit router)
+  ordering.add_routes(edit router)
   people.add_routes(edit router)
   picking.add_routes(edit router)
   reset.add_routes(edit router)

@@ -2,6 +2,7 @@
 import server/private_rows { Private }
 import server/saved_state { Tx }
 import ./picks { Picks, dish_ids }
+import ./portions
 import ./roles { Role }
 import ./state { State }
 
@@ -29,6 +30,12 @@ pub fn past_cutoffs_stay(before: State, after: State, tx: Tx) -> Bool {
   })
 }
 
+pub fn placed_orders_stay(before: State, after: State) -> Bool {
+  after.lunches.all_changes(before.lunches, (_, old_lunch, new_lunch) => {
+    old_lunch?.stage != :ordered or new_lunch?.stage == :reopened
+  })
+}
+
 pub fn picked_dishes_stay(before: State, after: State) -> Bool {
   after.lunches.all_changes(before.lunches, (id, old_lunch, new_lunch) => {
     picked = after.picks.all().under(id).values().flat_map(it => dish_ids(look_inside(it).choices))
@@ -48,7 +55,9 @@ pub fn picks_are_own(before: State, after: State, tx: Tx) -> Bool {
 pub fn picks_are_in_time(before: State, after: State, tx: Tx) -> Bool {
   after.picks.all_changes(before.picks, (key, _, _) => {
     (lunch_id, _) = key
-    before.lunches.get(lunch_id) is some(lunch) and tx.now < lunch.menu.cutoff
+    before.lunches.get(lunch_id) is some(lunch)
+      and lunch.stage is :posted
+      and tx.now < lunch.menu.cutoff
   })
 }
 
@@ -73,4 +82,31 @@ pub fn nobody_jumps_the_line(before: State, after: State) -> Bool {
 
 fn is_same_submission(a: Picks, b: Picks) -> Bool {
   a.ticket == b.ticket and dish_ids(a.choices) == dish_ids(b.choices)
+}
+
+// ## Bills
+
+pub fn bills_are_for_coordinators(before: State, after: State, tx: Tx) -> Bool {
+  after.bills.all_changes(before.bills, (_, _, _) => is_coordinator(tx))
+}
+
+pub fn bills_add_up(before: State, after: State) -> Bool {
+  after.lunches.all_changes(before.lunches, (id, _, _) => is_billed_in_full(after, id))
+    and after.bills.all_changes(before.bills, (key, _, _) => {
+      (id, _) = key
+
+      // If the lunch has just been ordered, the line above has tested it.
+      before.lunches.get(id)?.stage != :ordered or is_billed_in_full(after, id)
+    })
+}
+
+// This works out the total for itself, and not with order.stet, whose answer it's checking.
+fn is_billed_in_full(db: State, id: Str) -> Bool {
+  lunch = db.lunches.get(id) else return true
+  if lunch.stage is not :ordered { return true }
+
+  line = db.picks.all().under(id).values().map(it => look_inside(it)).sorted_by(it => it.ticket)
+  given = portions.share_out(line.map(it => dish_ids(it.choices)), lunch.limits)
+  food = lunch.menu.dishes.sum(dish => dish.price * given.count(it => it == dish.id))
+  db.bills.all().under(id).values().sum(it => look_inside(it).due) == food + lunch.extra
 }

@@ -4,6 +4,7 @@ import server/members
 import server/private_rows { Private }
 import server/saved_state
 import server/store
+import ./bill { Bill }
 import ./lunch { Lunch }
 import ./picks { Picks }
 import ./roles { Role }
@@ -27,6 +28,9 @@ pub type State {
   // By lunch and person, who owns the row. A note may tell of an allergy or a faith.
   pub picks: store.Table<(Text, Text), Private<Picks>> = store.Table(),
   pub last_ticket: Int = 0,
+
+  // By lunch and person too. There's one for everyone in line once an order has been placed.
+  pub bills: store.Table<(Text, Text), Private<Bill>> = store.Table(),
 }
 
 pub State is store.Tables
@@ -53,7 +57,7 @@ pub State is saved_state.Stored {
   // nothing is saved. Where there's a `proved require`, `stet prove` shows that no change can be.
   fn rules(before: State, after: State, edit tx: saved_state.Tx) {
     // A new table won't compile until it's listed here, as a reminder to give it a rule.
-    State { names: _, lunches: _, picks: _, last_ticket: _ } = after
+    State { names: _, lunches: _, picks: _, last_ticket: _, bills: _ } = after
 
     tx.guard_rule(
       "only a coordinator can set someone else's name",
@@ -91,5 +95,17 @@ pub State is saved_state.Stored {
       "a picked dish can't be removed or renamed",
       rules.picked_dishes_stay(before, after),
     )
+
+    kept_orders =
+      tx.keeps_rule("a placed order doesn't change", rules.placed_orders_stay(before, after))
+    proved require kept_orders
+
+    kept_bills = tx.keeps_rule(
+      "only a coordinator can change a bill",
+      rules.bills_are_for_coordinators(before, after, tx),
+    )
+    proved require kept_bills
+
+    tx.guard_rule("the bills add up to the order", rules.bills_add_up(before, after))
   }
 }

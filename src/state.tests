@@ -96,3 +96,47 @@ test "picks come from the menu, and a picked dish stays on it" {
     db => edit_lunch(edit db, it => it.menu.dishes[1].name = "Tripe"),
   ) == rule
 }
+
+fn put_bill(edit db: State, bill: Bill) { db.bills.put(("monday", "ann"), Private("ann", bill)) }
+
+fn place_order(edit db: State, bill: Bill) {
+  edit_lunch(edit db, it => {
+    it.stage = :ordered
+    it.extra = 2.00
+  })
+
+  put_bill(edit db, bill)
+}
+
+fn ordered() -> State {
+  var db = monday()
+  place_order(edit db, Bill { due: 16.25 })
+  db
+}
+
+test "a placed order doesn't change, even if the clock is set back" {
+  expect broken_by(
+    "dana",
+    "12:00",
+    ordered(),
+    db => edit_lunch(edit db, it => it.stage = :reopened),
+  ) is none
+  expect broken_by("dana", "12:00", ordered(), db => edit_lunch(edit db, it => it.limits[soup] = 0))
+    == "a placed order doesn't change"
+  expect broken_by("bo", "10:00", ordered(), db => submit(edit db, "bo", soup))
+    == "no picks change after the cutoff"
+}
+
+test "only a coordinator can change a bill" {
+  paid = Bill { due: 16.25, paid: 16.25 }
+  expect broken_by("dana", "12:00", ordered(), db => put_bill(edit db, paid)) is none
+  expect broken_by("ann", "12:00", ordered(), db => put_bill(edit db, paid))
+    == "only a coordinator can change a bill"
+}
+
+test "the bills add up to the order" {
+  (wrong, rule) = (Bill { due: each(16.24, 16.26) }, "the bills add up to the order")
+  expect broken_by("dana", "12:00", db => place_order(edit db, Bill { due: 16.25 })) is none
+  expect broken_by("dana", "12:00", db => place_order(edit db, wrong)) == rule
+  expect broken_by("dana", "12:00", ordered(), db => put_bill(edit db, wrong)) == rule
+}

@@ -19,7 +19,7 @@ pub view CallSheet(lunch: LunchView) {
         <h2>"Read this aloud"</h2>
         <PhoneLink number={lunch.menu.phone}/>
       </div>
-      if lunch.is_open {
+      if lunch.phase is :picking {
         <p class="alert warning">"People are still picking, so this list may change."</p>
       }
       if sheet.lines.is_empty() { <p class="empty">"There's nothing to order."</p> }

@@ -16,7 +16,7 @@ pub view LunchActions(lunch: LunchView) {
   <popup.Menu aria-label="Manage this lunch">
     view label() { "Manage"<Icon name={icons.chevron_down}/> }
     <popup.MenuLink href="/lunches/{lunch.id}/edit">"Edit the menu"</popup.MenuLink>
-    if lunch.is_open {
+    if lunch.phase is :picking {
       <popup.MenuItem on.click={await close_now()}>"Close picks now"</popup.MenuItem>
     }
   </popup.Menu>

@@ -91,7 +91,7 @@ view Sections(lunch: LunchView, edit section: Section) {
 view MenuSection(lunch: LunchView) {
   <div class="stack">
     <YourLunch lunch={lunch}/>
-    if lunch.is_open {
+    if lunch.phase is :picking {
       <Picker lunch={lunch} key={lunch.id}/>
     } else {
       <ClosedPicker lunch={lunch}/>
@@ -116,7 +116,7 @@ view Switcher(current: [Listing], shown: Str) {
 view Progress(lunch: LunchView) {
   live cutoff = lunch.menu.cutoff
 
-  if lunch.is_open {
+  if lunch.phase is :picking {
     <p class="status success progress">
       <span>"Picks close at {locale.moment_time(@cutoff)}, "<RelativeTime at={@cutoff}/></span>
     </p>

@@ -79,7 +79,7 @@ view EditMenuScreen(id: Text) at "/lunches/{id}/edit" in Shell {
         router.push("/lunches/{id}")
       }
     >
-      <MenuFields menu={edit @draft} is_open={@lunch.is_open}/>
+      <MenuFields menu={edit @draft} is_open={@lunch.phase is :picking}/>
       <footer>
         <button type="button" on.click={router.push("/lunches/{id}")}>"Cancel"</button>
         <button class="primary">"Save menu"</button>

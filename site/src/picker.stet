@@ -83,7 +83,7 @@ view Dishes(lunch: LunchView, picked: [Int], on.press: Int) {
         dish={dish}
         rank={picked.find(dish.id)}
         stock={lunch.scarce.first_where(stock => stock.dish_id == dish.id)}
-        disabled={not lunch.is_open}
+        disabled={lunch.phase is not :picking}
         on.click={on.press(dish.id)}
       />
     }

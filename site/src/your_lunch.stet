@@ -20,7 +20,7 @@ pub view YourLunch(lunch: LunchView) {
     } else {
       <NoLunch title="No lunch for you, as things stand">"All of your picks have run out."</NoLunch>
     }
-  } else if not lunch.is_open {
+  } else if lunch.phase is not :picking {
     <NoLunch title="You're not in this order">
       "The cutoff has passed, and you had no picks in."
     </NoLunch>

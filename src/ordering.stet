@@ -1,0 +1,74 @@
+// How a lunch ends: its order is placed, which sends out the bills, or it's canceled.
+import calls { Seen }
+import server/backend { Staff, Tx }
+import server/private_rows { Private }
+import ../share/money { Money, Price }
+import ./access { Viewer }
+import ./bill { Bill }
+import ./lunch { Lunch }
+import ./order { OrderLine, Outcome }
+import ./state { State }
+
+// `read_aloud` is the list that the coordinator gave the restaurant. `extra` is delivery and tip.
+export mutation place(
+  staff: Staff,
+  edit db: State,
+  edit tx: Tx,
+  id: Text,
+  read_aloud: Seen<List<OrderLine>>,
+  extra: Price,
+) {
+  viewer = access.coordinator(staff)
+  var lunch = access.lunch(db, viewer, id)
+  lunch.check_is_undecided()
+  if lunch.is_open(tx.now) {
+    fail calls.invalid("People are still picking. Close picks first.")
+  }
+
+  outcome = Outcome(lunch, access.line(db, viewer, id))
+  lines = outcome.lines(lunch.menu)
+  read_aloud.check_unchanged(
+    lines,
+    "The list has just changed. Check it with the restaurant, and try again.",
+  )
+  if lines.is_empty() {
+    fail calls.invalid("There's nothing to order. Cancel the lunch instead.")
+  }
+
+  write_bills(edit db, viewer, id, lunch, outcome.charges(extra))
+  lunch.stage = :ordered
+  lunch.extra = extra
+  db.lunches.put(id, lunch)
+}
+
+// For when the restaurant calls back. Picks stay closed, and the bills stand until it's placed
+// again.
+export mutation reopen(staff: Staff, edit db: State, id: Text) {
+  var lunch = access.lunch(db, access.coordinator(staff), id)
+  if lunch.stage is :ordered { lunch.stage = :reopened }
+  lunch.check_is_undecided()
+  db.lunches.put(id, lunch)
+}
+
+export mutation cancel(staff: Staff, edit db: State, id: Text) {
+  viewer = access.coordinator(staff)
+  var lunch = access.lunch(db, viewer, id)
+  lunch.check_is_undecided()
+  write_bills(edit db, viewer, id, lunch, Map())
+  lunch.stage = :canceled
+  db.lunches.put(id, lunch)
+}
+
+// Anyone who isn't in `charges` is charged nothing. What they've paid is kept.
+fn write_bills(edit db: State, viewer: Viewer, id: Str, lunch: Lunch, charges: Map<Text, Money>) {
+  for (_, person_id) in db.picks.all().under(id).keys() {
+    due = charges.get(person_id) else 0
+    paid = if person_id == lunch.coordinator_id {
+      due  // They've paid the restaurant.
+    } else {
+      access.bill(db, viewer, id, person_id)?.paid else 0
+    }
+
+    db.bills.put((id, person_id), Private(person_id, Bill { due, paid }))
+  }
+}
