@@ -1,6 +1,7 @@
 // What a coordinator sees and does while they're on the phone to the restaurant.
 import calls
 import server/backend { Staff }
+import ../share/money { Money }
 import ./access
 import ./account
 import ./menu { DishId, Menu }
@@ -12,7 +13,12 @@ import ./state { State }
 pub data Fallback { key person_id: Text, name: Text, missed: List<Text>, meal: Meal? }
 
 // `picked` has every dish that's someone's first choice or backup.
-pub data CallSheet { lines: List<OrderLine>, picked: List<DishId>, fallbacks: List<Fallback> }
+pub data CallSheet {
+  lines: List<OrderLine>,
+  picked: List<DishId>,
+  fallbacks: List<Fallback>,
+  extra: Money,
+}
 
 export query sheet(staff: Staff, db: State, id: Text) -> CallSheet {
   viewer = access.coordinator(staff)
@@ -25,6 +31,7 @@ export query sheet(staff: Staff, db: State, id: Text) -> CallSheet {
       .map(dish => dish.id)
       .filter(dish_id => order.is_picked(dish_id, line)),
     fallbacks: outcome.servings.filter_map(serving => fallback_of(db, lunch.menu, serving)),
+    extra: lunch.extra,
   }
 }
 

@@ -1,8 +1,10 @@
 // Phoning the restaurant, through the page.
 import test_tabs { BrowserTab, css }
 import server/scenarios { wait }
+import ./account { signed_in }
+import ./calling
 import ./main { play }
-import ./office { Office, coworker, curry, soup }
+import ./office { Office, coworker, curry, soup, wait_until }
 
 with scenarios
 with test_tabs
@@ -58,6 +60,66 @@ test "a line that changes after it was said has to be said again" {
       "Say again: you asked for 2",
     ]
     expect tab.is_checked("Said Green curry") and not tab.is_checked("Said Pad thai")
+  })
+}
+
+test "once the order is placed, each person sees what they get and what to pay" {
+  play(() => {
+    office = Office()
+    crowd = office.crowd()
+    office.limit(curry, 1)
+    wait_until("11:05")
+    (tab, ann) = (open_call_sheet(office), crowd.ann.open_tab("/"))
+    tab.click("Tom yum is sold out")
+    tab.type("Delivery and tip", "5")
+    tab.set_network(each(:ok, :lost_reply(1)))
+    tab.click("I've placed the order")
+    wait(45s)
+    expect tab.is_visible("It comes to $44.25, with $5.00 for delivery and tip.")
+    expect not tab.is_visible("Tom yum is sold out") and not tab.is_visible("Manage this lunch")
+    expect ann.texts(css(".verdict h2, .bill > *")) == [
+      "Pad thai",
+      "Pay Dana $14.17",
+      "$12.50 + $1.67 for delivery and tip",
+      "Cash, or Venmo @dana",
+    ]
+    expect crowd.cy.open_tab("/").texts(css(".verdict h2, .bill > *"))
+      == ["No lunch for you this time"]
+
+    tab.click("Reopen the order")
+    expect tab.value("Delivery and tip") == "5.00"
+  })
+}
+
+test "another coordinator's change stops the order from being placed unread" {
+  play(() => {
+    office = Office()
+    _ = office.crowd()
+    wait_until("11:05")
+    tab = open_call_sheet(office)
+    signed_in("admin").send(Server.calling.set_limit(office.id, curry, 0))
+    wait(3s)
+    tab.click("I've placed the order")
+    expect tab.has_text(css("body"), "has changed since")
+    tab.click("I've placed the order")
+    expect tab.is_visible("It comes to $41.75, with $0.00 for delivery and tip.")
+  })
+}
+
+test "a canceled lunch says so, and gives way to the one that replaces it" {
+  play(() => {
+    office = Office()
+    (tab, ann) = (open_call_sheet(office), office.crowd().ann.open_tab("/"))
+    wait(3s)
+    tab.click("Manage this lunch")
+    tab.click("Cancel this lunch")
+    tab.click("Cancel lunch")
+    wait(3s)
+    expect ann.texts(css(".verdict h2, .bill")) == ["This lunch was canceled"]
+    _ = Office.led_by(office.dana)
+    wait(3s)
+    expect ann.is_visible("Submit my picks")
+      and ann.is_visible("Mon, Mar 1 · Thai Garden (canceled)")
   })
 }
 

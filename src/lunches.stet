@@ -9,7 +9,7 @@ import ./order { Meal, Outcome, Stock }
 import ./picks { Choices }
 import ./state { State }
 
-pub data Listing { key id: Text, restaurant: Text, cutoff: Moment }
+pub data Listing { key id: Text, restaurant: Text, cutoff: Moment, is_canceled: Bool }
 
 // A lunch stays on the first screen for the rest of its day, whatever the office's time zone.
 const time_on_first_screen = 12h
@@ -17,7 +17,12 @@ const time_on_first_screen = 12h
 // Today's lunches and any that are still to come, soonest first.
 export query current(user: User, now: Now, db: State) -> List<Listing> {
   access.lunches_since(db, access.viewer(user), now - time_on_first_screen).map(((id, lunch)) => {
-    Listing { id, restaurant: lunch.menu.restaurant, cutoff: lunch.menu.cutoff }
+    Listing {
+      id,
+      restaurant: lunch.menu.restaurant,
+      cutoff: lunch.menu.cutoff,
+      is_canceled: lunch.stage is :canceled,
+    }
   })
 }
 
@@ -44,11 +49,11 @@ export query one(user: User, now: Now, db: State, id: Text) -> LunchView {
   view_of(db, viewer, now, id, access.lunch(db, viewer, id))
 }
 
-// The lunch that the first screen shows.
+// The lunch that the first screen shows, which is only a canceled one if there's no other.
 export query today(user: User, now: Now, db: State) -> LunchView? {
   viewer = access.viewer(user)
   lunches = access.lunches_since(db, viewer, now - time_on_first_screen)
-  (id, lunch) = try lunches.first()
+  (id, lunch) = try lunches.min_by(((_, it)) => (it.stage is :canceled, it.menu.cutoff))
   view_of(db, viewer, now, id, lunch)
 }
 

@@ -4,7 +4,7 @@ import server/backend { Tx, User }
 import server/private_rows { Private }
 import ./access { Viewer }
 import ./lunch { Lunch }
-import ./menu { Dish }
+import ./menu { Dishes }
 import ./picks { Choices, Picks, dish_ids }
 import ./state { State }
 
@@ -14,7 +14,7 @@ export mutation submit(
   edit db: State,
   edit tx: Tx,
   id: Text,
-  dishes_seen: Seen<List<Dish>>,
+  dishes_seen: Seen<Dishes>,
   change: Edit<Choices>,
 ) -> Choices {
   viewer = access.viewer(user)

@@ -83,6 +83,20 @@ test "a coworker is warned before a change costs their place, and can undo it or
   })
 }
 
+test "a price that changes while someone is picking stops them once" {
+  play(() => {
+    (office, ann) = (Office(), coworker("Ann"))
+    tab = ann.open_tab("/")
+    tab.click("Pad thai")
+    office.edit_menu(it => it.dishes[0].price = 19.00)
+    wait(3s)
+    tab.click("Submit my picks")
+    expect tab.has_text(css("body"), "has changed since") and office.seen_by(ann).mine is none
+    tab.click("Submit my picks")
+    expect tab.texts(css(".bill strong")) == ["$19.00"]
+  })
+}
+
 test "picks that leave the page before the cutoff and arrive after it are refused" {
   play(() => {
     (office, ann) = (Office(), coworker("Ann"))

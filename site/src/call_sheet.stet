@@ -1,15 +1,25 @@
 // What the coordinator has open while they phone the restaurant.
 import avatar { Avatar }
+import calls
 import icons { Icon }
 import locale
+import ../../share/money { Money }
 import ../../src/calling { Fallback }
 import ../../src/lunches { LunchView }
+import ../../src/order { OrderLine }
+import ../../src/ordering
+import ./layout { Field }
 import ./script { Script }
 import ./stock { StockPanel }
 import ./wording { amount }
 
 pub view CallSheet(lunch: LunchView) {
   live loaded = Server.calling.sheet(lunch.id)
+
+  if lunch.phase is :canceled {
+    <p class="empty">"This lunch was canceled, so there's nothing to order."</p>
+    return
+  }
 
   sheet = @loaded else return
 
@@ -28,15 +38,41 @@ pub view CallSheet(lunch: LunchView) {
         <span>{sheet.lines.sum(line => line.count).with_noun("lunch", "lunches")}</span>
         <span>{amount(sheet.lines.sum(line => line.cost))}</span>
       </p>
+      if lunch.phase is :calling and not sheet.lines.is_empty() {
+        <PlaceOrder lunch_id={lunch.id} lines={sheet.lines} extra={sheet.extra}/>
+      }
     </div>
     <div class="stack">
-      <StockPanel lunch={lunch} picked={sheet.picked}/>
+      if lunch.phase is :ordered {
+        <Placed lunch_id={lunch.id} food={sheet.lines.sum(line => line.cost)} extra={sheet.extra}/>
+      } else {
+        <StockPanel lunch={lunch} picked={sheet.picked}/>
+      }
       <Fallbacks title="No lunch" people={sheet.fallbacks.filter(it => it.meal is none)}/>
       <Fallbacks
         title="Getting a backup"
         people={sheet.fallbacks.filter(it => it.meal is not none)}
       />
     </div>
+  </div>
+}
+
+view PlaceOrder(lunch_id: Str, lines: List<OrderLine>, extra: Money) {
+  live decision = calls.deciding_on(lines)
+
+  <form on.submit={await Server.ordering.place(lunch_id, @decision.seen, form)}>
+    <Field label="Delivery and tip" name="extra" inputmode="decimal" value="{extra}" required/>
+    <small class="muted">"It's shared evenly by everyone who gets a lunch."</small>
+    <button class="primary"><Icon name={icons.check}/>"I've placed the order"</button>
+  </form>
+}
+
+view Placed(lunch_id: Str, food: Money, extra: Money) {
+  <div class="card stack placed" role="status">
+    <h2>"The order is placed"</h2>
+    <p>"It comes to {amount(food + extra)}, with {amount(extra)} for delivery and tip."</p>
+    <p class="muted">"If the restaurant calls back, reopen it and mark what has changed."</p>
+    <button on.click={await Server.ordering.reopen(lunch_id)}>"Reopen the order"</button>
   </div>
 }
 

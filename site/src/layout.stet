@@ -74,15 +74,7 @@ view AccountMenu(name: Str) {
 
 // An input and its label. If what's typed is refused, Stet puts the reason after the label, inside
 // the div.
-pub view Field(label: Str, hint: Str = "", ...input) {
-  <div>
-    <label>
-      {label}
-      <input .../>
-      if not hint.is_empty() { <small>{hint}</small> }
-    </label>
-  </div>
-}
+pub view Field(label: Str, ...input) {<div><label>{label} <input .../></label></div>}
 
 // Fills a screen that has nothing to list.
 pub view Placeholder(title: Str, children: view()) {

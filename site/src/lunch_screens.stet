@@ -59,7 +59,7 @@ view LunchPage(lunch: LunchView, current: [Listing], edit section: Section) {
       </hgroup>
       <div class="row">
         <Progress lunch={lunch}/>
-        if lunch.may_manage { <LunchActions lunch={lunch}/> }
+        if lunch.may_manage and lunch.phase is :picking | :calling { <LunchActions lunch={lunch}/> }
       </div>
     </header>
     if lunch.may_manage {
@@ -108,19 +108,21 @@ view Switcher(current: [Listing], shown: Str) {
         aria-current={if listing.id == shown { "page" }}
       >
         "{short_day(listing.cutoff)} · {listing.restaurant}"
+        if listing.is_canceled { " (canceled)" }
       </a>
     }
   </nav>
 }
 
 view Progress(lunch: LunchView) {
-  live cutoff = lunch.menu.cutoff
+  live time = locale.moment_time(lunch.menu.cutoff)
 
-  if lunch.phase is :picking {
-    <p class="status success progress">
-      <span>"Picks close at {locale.moment_time(@cutoff)}, "<RelativeTime at={@cutoff}/></span>
+  match lunch.phase {
+    :picking => <p class="status success progress">
+      <span>"Picks close at {@time}, "<RelativeTime at={lunch.menu.cutoff}/></span>
     </p>
-  } else {
-    <p class="status warning progress">"Picks closed at {locale.moment_time(@cutoff)}"</p>
+    :calling => <p class="status warning progress">"Picks closed at {@time}. Not ordered yet"</p>
+    :ordered => <p class="status success progress">"Ordered"</p>
+    :canceled => <p class="status danger progress">"Canceled"</p>
   }
 }

@@ -1,5 +1,5 @@
 // The menu, with the person's picks beside it. It's a form until the cutoff.
-import calls { Seen }
+import calls
 import editing { Draft }
 import icons { Icon }
 import locale
@@ -15,6 +15,7 @@ import ./wording { rank_name }
 
 pub view Picker(lunch: LunchView) {
   live saved: Choices = lunch.mine?.choices else []
+  live menu_read = calls.deciding_on(lunch.menu.dishes)
   var draft = Draft.of(@saved)
   live picked: List<Int> = @draft.filter_map(choice => choice.dish_id.value())
   live is_changed = @draft.value() != @saved
@@ -35,7 +36,7 @@ pub view Picker(lunch: LunchView) {
     edits={edit @draft}
     key={lunch.id}
     on.submit={
-      await Server.picking.submit(lunch.id, Seen.of(lunch.menu.dishes), form)
+      await Server.picking.submit(lunch.id, @menu_read.seen, form)
       toasts.show("Your picks are in.", kind: :success)
     }
   >

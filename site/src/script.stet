@@ -11,7 +11,7 @@ var said = Map<(Text, Int), OrderLine>()
 pub view Script(lunch_id: Text, dishes: [Dish], lines: [OrderLine]) {
   <ul class="script" aria-label="The order">
     for dish in dishes {
-      was = @said.get((lunch_id, dish.id))
+      was = copy @said.get((lunch_id, dish.id))
       line = lines.first_where(it => it.dish_id == dish.id) else none_of(dish)
 
       // A dish that has been asked for stays on the list, so that it can be called off.

@@ -1,35 +1,75 @@
-// The answer to "what am I getting?", at the top of a lunch's screen.
+// The answer to "what am I getting, and what do I pay?", at the top of a lunch's screen.
 import icons { Icon }
-import ../../src/lunches { LunchView }
+import ../../src/lunches { LunchView, OwnBill }
 import ./wording { amount, rank_name }
 
 pub view YourLunch(lunch: LunchView) {
-  if lunch.mine is some(mine) {
-    place = "Number {mine.place} of {lunch.people_in_line} in line"
-    if mine.meal is some(meal) {
-      <div class="verdict" role="status">
-        <Icon name={icons.utensils}/>
-        <div>
-          <p>"As things stand, you're getting"</p>
-          <h2>{meal.dish.name}</h2>
-          if not meal.note.is_empty() { <p><q>{meal.note}</q></p> }
-          <p>"{rank_name(meal.rank)} · {place}"</p>
-        </div>
-        <div class="bill"><strong>{amount(meal.dish.price)}</strong></div>
+  live is_final = lunch.phase is :ordered
+
+  if lunch.phase is :canceled {
+    <NoLunch lunch={lunch} title="This lunch was canceled" reason="Nothing is being ordered."/>
+  } else if lunch.mine is some(mine) and mine.meal is some(meal) {
+    <div class="verdict" class.final={@is_final} role="status">
+      <Icon name={icons.utensils}/>
+      <div>
+        <p>
+          if @is_final { "You're getting" } else { "As things stand, you're getting" }
+        </p>
+        <h2>{meal.dish.name}</h2>
+        if not meal.note.is_empty() { <p><q>{meal.note}</q></p> }
+        <p>"{rank_name(meal.rank)} · Number {mine.place} of {lunch.people_in_line} in line"</p>
       </div>
+      <div class="bill">
+        if @is_final and lunch.bill is some(bill) {
+          <Balance lunch={lunch} bill={bill}/>
+          if bill.due > meal.dish.price {
+            <p>
+              "{amount(meal.dish.price)} + {amount(bill.due - meal.dish.price)} for delivery and tip"
+            </p>
+          }
+          if bill.due > bill.paid { <p class="how">{lunch.menu.how_to_pay}</p> }
+        } else {
+          <strong>{amount(meal.dish.price)}</strong>
+          <p>"plus a share of any delivery and tip"</p>
+        }
+      </div>
+    </div>
+  } else if lunch.mine is not none {
+    title = if @is_final {
+      "No lunch for you this time"
     } else {
-      <NoLunch title="No lunch for you, as things stand">"All of your picks have run out."</NoLunch>
+      "No lunch for you, as things stand"
     }
+    <NoLunch lunch={lunch} title={title} reason="All of your picks have run out."/>
   } else if lunch.phase is not :picking {
-    <NoLunch title="You're not in this order">
-      "The cutoff has passed, and you had no picks in."
-    </NoLunch>
+    <NoLunch
+      lunch={lunch}
+      title="You're not in this order"
+      reason="You had no picks in at the cutoff."
+    />
   }
 }
 
-view NoLunch(title: Str, children: view()) {
+view NoLunch(lunch: LunchView, title: Str, reason: Str) {
   <div class="verdict nothing" role="status">
     <Icon name={icons.utensils_crossed}/>
-    <div><h2>{title}</h2><p>children()</p></div>
+    <div><h2>{title}</h2><p>{reason}</p></div>
+    if lunch.bill is some(bill) and bill.paid > bill.due {
+      <div class="bill"><Balance lunch={lunch} bill={bill}/></div>
+    }
   </div>
+}
+
+view Balance(lunch: LunchView, bill: OwnBill) {
+  <strong>
+    if bill.paid > bill.due {
+      "{lunch.coordinator} owes you {amount(bill.paid - bill.due)}"
+    } else if bill.paid == bill.due {
+      "Paid {amount(bill.paid)}"
+    } else if bill.paid > 0 {
+      "Pay {lunch.coordinator} {amount(bill.due - bill.paid)} more"
+    } else {
+      "Pay {lunch.coordinator} {amount(bill.due)}"
+    }
+  </strong>
 }
