@@ -78,7 +78,10 @@ fn set_up_users(name: Str) -> Customer {
   Customer {
     people: [user],
     staff: [copy admin, copy coordinator],  // They may see every user's data.
-    staff_only: ["/_calls/calling/*", "/_calls/menus/*", "/_calls/ordering/*", "/_calls/people/*"],
+    staff_only: [
+      "/_calls/calling/*", "/_calls/menus/*", "/_calls/ordering/*", "/_calls/payments/*",
+      "/_calls/people/*",
+    ],
     refused: [
       (signed_out, "/_calls/account/me"),
       (coordinator, only_for_admins),

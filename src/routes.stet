@@ -7,6 +7,7 @@ import ./calling
 import ./lunches
 import ./menus
 import ./ordering
+import ./payments
 import ./people
 import ./picking
 import ./reset
@@ -26,6 +27,7 @@ pub fn add(edit router: backend.Router) {
   lunches.add_routes(edit router)
   menus.add_routes(edit router)
   ordering.add_routes(edit router)
+  payments.add_routes(edit router)
   people.add_routes(edit router)
   picking.add_routes(edit router)
   reset.add_routes(edit router)

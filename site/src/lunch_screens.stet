@@ -5,6 +5,7 @@ import widgets/tabs
 import ../../src/account
 import ../../src/lunches { Listing, LunchView }
 import ./call_sheet { CallSheet }
+import ./handout { Handout }
 import ./layout { Placeholder, Shell }
 import ./lunch_actions { LunchActions }
 import ./picker { ClosedPicker, Picker }
@@ -15,6 +16,7 @@ import ./your_lunch { YourLunch }
 table Section | label: Str {
   menu        | "Menu"
   call        | "Call sheet"
+  handout     | "Hand out"
 }
 
 view TodayScreen(edit section: Section = :menu) at "/" in Shell {
@@ -84,6 +86,7 @@ view Sections(lunch: LunchView, edit section: Section) {
     match @section {
       :menu => <MenuSection lunch={lunch}/>
       :call => <CallSheet lunch={lunch}/>
+      :handout => <Handout lunch={lunch}/>
     }
   </tabs.Panel>
 }
