@@ -89,3 +89,12 @@ pub fn line(db: State, viewer: Viewer, lunch_id: Str) -> List<Place> {
 pub fn bill(db: State, viewer: Viewer, lunch_id: Str, person_id: Str) -> Bill? {
   open(viewer, try db.bills.get((lunch_id, person_id)))
 }
+
+// The lunch and the person for each bill that isn't settled. A coworker gets only their own.
+pub fn unsettled(db: State, viewer: Viewer) -> List<(Text, Text)> {
+  if viewer.is_coordinator {
+    db.bills.all_by(it => it.unsettled).keys()
+  } else {
+    db.bills.all_with_key(it => it.unsettled, viewer.id).keys()
+  }
+}

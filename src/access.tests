@@ -57,6 +57,19 @@ test "a coworker can't tell what another has picked or noted" with scenarios {
   })
 }
 
+test "a coworker can't tell whether another has paid" with scenarios {
+  set_time_limit(5m)
+  two_worlds.run(play, worlds => {
+    (office, ann, bo) = (Office(), coworker("Ann"), coworker("Bo"))
+    office.pick(ann, [curry])
+    office.pick(bo, [soup])
+    office.place_order(0)
+    paying = office.recording_payment(14.25)
+    _ = worlds.secretly(owner: ann, outsiders: [copy bo], () => office.dana.post_call(paying))
+    for call in [paying, office.withdrawing(ann)] { _ = bo.post_call(call) }
+  })
+}
+
 // List what a lower role may use after `except`, so that a route that's added later is refused too.
 const only_for_admins = """
   /_calls/people/* except /_calls/people/list /_calls/people/invite /_calls/people/withdraw

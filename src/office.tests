@@ -8,6 +8,7 @@ import ./lunches { LunchView }
 import ./menu { Dish, DishId, Menu }
 import ./menus
 import ./ordering
+import ./payments { BillView, Payment }
 import ./people { invited }
 import ./picking
 import ./picks { Choice, Choices }
@@ -102,6 +103,15 @@ pub fn Office.placing(self, extra: Price) -> ExportCall<()> {
 pub fn Office.place_order(self, extra: Price) {
   @dana.send(Server.menus.close_now(@id))
   @dana.send(@placing(extra))
+}
+
+// The bill of whoever is first in line.
+pub fn Office.first_bill(self) -> BillView {
+  copy @dana.send(Server.payments.diners(@id))[0].bill else panic("nothing has been ordered")
+}
+
+pub fn Office.recording_payment(self, paid: Payment) -> ExportCall<()> {
+  Server.payments.record(Seen.of(@first_bill()), paid)
 }
 
 pub data Crowd { eli: TestClient, ann: TestClient, cy: TestClient, bo: TestClient }

@@ -61,7 +61,7 @@ export mutation record(staff: Staff, edit db: State, seen: Seen<BillView>, paid:
   db.bills.put((lunch_id, person_id), Private(person_id, Bill { due: saved.due, paid }))
 }
 
-fn bill_view(db: State, viewer: Viewer, lunch_id: Str, person_id: Str) -> BillView? {
+pub fn bill_view(db: State, viewer: Viewer, lunch_id: Str, person_id: Str) -> BillView? {
   Bill { due, paid } = try access.bill(db, viewer, lunch_id, person_id)
   BillView { lunch_id, person_id, due, paid }
 }

@@ -8,10 +8,6 @@ import ./ordering
 
 with scenarios
 
-fn first_bill(office: Office) -> BillView {
-  copy office.dana.send(Server.payments.diners(office.id))[0].bill else panic("it's been ordered")
-}
-
 test "the coordinator hands out the food, and ticks off who has paid" with test_tabs {
   play(() => {
     office = Office()
@@ -44,7 +40,7 @@ test "if an order changes after someone has paid, both sides see the difference"
     (office, ann) = (Office(), coworker("Ann"))
     office.pick(ann, [curry, soup])
     office.place_order(0)
-    office.dana.send(Server.payments.record(Seen.of(first_bill(office)), 14.25))
+    office.dana.send(office.recording_payment(14.25))
     reopening = Server.ordering.reopen(office.id)
 
     office.dana.send(reopening)
@@ -71,16 +67,13 @@ test "of two coordinators who settle one bill at once, the second is told" {
     office = Office()
     office.pick(coworker("Ann"), [curry])
     office.place_order(0)
-    (both, call) = (
-      [copy office.dana, signed_in("admin")],
-      Server.payments.record(Seen.of(first_bill(office)), 14.25),
-    )
+    (both, call) = ([copy office.dana, signed_in("admin")], office.recording_payment(14.25))
     simulate(only: [], () => {
       replies = tasks.map_index(2, it => both[it].post_call(call))
       expect replies.count(reply => reply.contains("That bill has just changed.")) == 1
     })
 
-    expect first_bill(office).paid == 14.25
+    expect office.first_bill().paid == 14.25
   })
 }
 
@@ -89,7 +82,7 @@ test "a coworker can't settle a bill, and the collector's own can't be unsettled
     (office, ann) = (Office(), coworker("Ann"))
     office.pick(office.dana, [curry])
     office.place_order(0)
-    call = Server.payments.record(Seen.of(first_bill(office)), 0)
+    call = office.recording_payment(0)
     expect ann.send(call) fails e and e.kind is :forbidden
     expect ann.send(Server.payments.diners(office.id)) fails e and e.kind is :forbidden
     expect office.dana.send(call) fails e and e.message.starts_with("They paid the restaurant")

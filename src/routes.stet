@@ -4,6 +4,7 @@ import server/http
 import ./account
 import ./account_mail
 import ./calling
+import ./debts
 import ./lunches
 import ./menus
 import ./ordering
@@ -24,6 +25,7 @@ pub fn config() -> http.Config {
 pub fn add(edit router: backend.Router) {
   account.add_routes(edit router)
   calling.add_routes(edit router)
+  debts.add_routes(edit router)
   lunches.add_routes(edit router)
   menus.add_routes(edit router)
   ordering.add_routes(edit router)

@@ -20,6 +20,15 @@ pub LunchIndexes is store.Indexes<Text, Lunch> {
   fn add_keys(edit self, _id: Text, lunch: Lunch) { @cutoff.add(lunch.menu.cutoff) }
 }
 
+pub data BillIndexes { unsettled: store.Index<Text> }  // by person
+
+pub BillIndexes is store.Indexes<(Text, Text), Private<Bill>> {
+  fn add_keys(edit self, _key: (Text, Text), stored: Private<Bill>) {
+    Bill { due, paid } = stored.read_for_index(@unsettled)
+    if due != paid { @unsettled.add(stored.owner) }
+  }
+}
+
 pub type State {
   // By user id. Show these to others, and not email addresses.
   pub names: store.Table<Text, UserName> = store.Table(),
@@ -30,7 +39,7 @@ pub type State {
   pub last_ticket: Int = 0,
 
   // By lunch and person too. There's one for everyone in line once an order has been placed.
-  pub bills: store.Table<(Text, Text), Private<Bill>> = store.Table(),
+  pub bills: store.Table<(Text, Text), Private<Bill>, store.InMemory, BillIndexes> = store.Table(),
 }
 
 pub State is store.Tables

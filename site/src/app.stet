@@ -4,6 +4,7 @@ import calls { CallError }
 import site
 import ./layout { Layout, Placeholder }
 import ./account_screen
+import ./bills_screen
 import ./lunch_screens
 import ./menu_screens
 import ./people_screen

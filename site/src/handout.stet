@@ -1,8 +1,8 @@
 // Who gets which box when the food comes, and who has paid.
-import avatar { Avatar }
 import extra/data_table
 import ../../src/lunches { LunchView }
 import ../../src/payments { BillView, Diner }
+import ./layout { NameTag }
 import ./settle { Settle }
 import ./wording { amount }
 
@@ -49,9 +49,7 @@ view Takings(bills: [BillView]) {
 
 view DinerCell(diner: Diner, field: Str) {
   match field {
-    "name" => <span class="person">
-      <Avatar name={diner.name}/><span class="name">{diner.name}</span>
-    </span>
+    "name" => <NameTag name={diner.name}/>
     "place" => "{diner.place}"
     "dish" => if diner.dish is some(dish) {
       <span class="meal">

@@ -37,6 +37,7 @@ pub view Shell(children: view()) in Layout {
       <a class="brand" href="/"><Icon name={icons.soup}/>"Office Lunch"</a>
       <nav>
         <a href="/" aria-current={current("")}><Icon name={icons.utensils}/>"Today"</a>
+        <a href="/bills" aria-current={current("bills")}><Icon name={icons.receipt}/>"Bills"</a>
         if @me.is_coordinator {
           <a href="/post" aria-current={current("post")}><Icon name={icons.plus}/>"Post a menu"</a>
           <a href="/people" aria-current={current("people")}>
@@ -75,6 +76,10 @@ view AccountMenu(name: Str) {
 // An input and its label. If what's typed is refused, Stet puts the reason after the label, inside
 // the div.
 pub view Field(label: Str, ...input) {<div><label>{label} <input .../></label></div>}
+
+pub view NameTag(name: Str) {
+  <span class="person"><Avatar name={name}/><span class="name">{name}</span></span>
+}
 
 // Fills a screen that has nothing to list.
 pub view Placeholder(title: Str, children: view()) {

@@ -1,5 +1,4 @@
 // The coordinators' list of accounts. Anyone else is refused, and gets the error page.
-import avatar { Avatar }
 import icons { Icon }
 import extra/data_table { DataTable }
 import widgets/dialog
@@ -7,7 +6,7 @@ import widgets/menus
 import ../../src/account
 import ../../src/people { Person }
 import ../../src/roles { Role }
-import ./layout { Field, Shell }
+import ./layout { Field, NameTag, Shell }
 
 const roles_to_give: List<Role> = [:coworker, :coordinator, :admin]
 
@@ -35,7 +34,7 @@ view PeopleScreen() at "/people" in Shell {
     <DataTable table={@table} label="People">
       view cell(person, field) {
         match field {
-          "name" => <span class="person"><Avatar name={person.name}/>{person.name}</span>
+          "name" => <NameTag name={person.name}/>
           "role" => <Standing person={person}/>
           "actions" => if person.may_change { <Manage person={person} is_admin={@me.is_admin}/> }
           else => "{person.email}"

@@ -1,0 +1,32 @@
+import test_tabs { css }
+import server/scenarios { wait }
+import ./main { play }
+import ./office { Office, coworker, curry, rolls, soup }
+
+with scenarios
+
+test "unpaid bills add up across lunches, and a coworker sees only their own" with test_tabs {
+  play(() => {
+    (first, ann, bo) = (Office(), coworker("Ann"), coworker("Bo"))
+    first.pick(ann, [curry])
+    first.pick(bo, [soup])
+    first.place_order(0)
+    wait(1m)
+    second = Office.led_by(first.dana)
+    second.pick(ann, [rolls])
+    second.place_order(1.00)
+    wait(48h)
+
+    (hers, danas) = (ann.open_tab("/bills"), first.dana.open_tab("/bills"))
+    expect hers.texts(css(".stats dd, .balance")) == ["$22.25", "Pay Dana $14.25", "Pay Dana $8.00"]
+    expect not hers.is_visible("Owed by others") and danas.is_visible("Owed by others")
+    expect danas.texts(css(".stats dd")) == ["$0.00", "$32.00"]
+    expect danas.texts(css("table .name")) == ["Ann", "Ann", "Bo"]
+
+    danas.click("Collect $14.25: Ann")
+    wait(2s)
+    expect hers.texts(css(".stats dd, .balance")) == ["$8.00", "Pay Dana $8.00"]
+    danas.click("Undo")
+    expect danas.texts(css(".stats dd")) == ["$0.00", "$32.00"]
+  })
+}
