@@ -48,6 +48,8 @@ pub fn lunches_since(db: State, _viewer: Viewer, since: Moment) -> List<(Text, L
   db.lunches.all_by(it => it.cutoff).after(since).to_list()
 }
 
+pub fn lunch_count(db: State, _viewer: Viewer) -> Size { db.lunches.size() }
+
 // The newest comes first.
 pub fn latest_lunches(db: State, _viewer: Viewer, count: Int) -> List<(Text, Lunch)> {
   db.lunches.all_by(it => it.cutoff).reversed().limit(count).to_list()

@@ -16,6 +16,7 @@ test "each route keeps users apart" with scenarios {
     :shared("/_calls/account/join"),
     :shared("/_calls/reset/*"),
     // The whole office orders from one lunch. The tests below check what these replies give away.
+    :shared("/_calls/history/page"),
     :shared("/_calls/lunches/current"),
     :shared("/_calls/lunches/one"),
     :shared("/_calls/lunches/today"),
@@ -66,7 +67,12 @@ test "a coworker can't tell whether another has paid" with scenarios {
     office.place_order(0)
     paying = office.recording_payment(14.25)
     _ = worlds.secretly(owner: ann, outsiders: [copy bo], () => office.dana.post_call(paying))
-    for call in [paying, office.withdrawing(ann)] { _ = bo.post_call(call) }
+    _ = bo.post_call(paying)
+
+    // The test can't make up a withdrawal that works by itself.
+    later = Office.led_by(office.dana)
+    later.pick(bo, [curry])
+    bo.send(later.withdrawing(bo))
   })
 }
 

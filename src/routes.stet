@@ -5,6 +5,7 @@ import ./account
 import ./account_mail
 import ./calling
 import ./debts
+import ./history
 import ./lunches
 import ./menus
 import ./ordering
@@ -26,6 +27,7 @@ pub fn add(edit router: backend.Router) {
   account.add_routes(edit router)
   calling.add_routes(edit router)
   debts.add_routes(edit router)
+  history.add_routes(edit router)
   lunches.add_routes(edit router)
   menus.add_routes(edit router)
   ordering.add_routes(edit router)

@@ -5,6 +5,7 @@ import site
 import ./layout { Layout, Placeholder }
 import ./account_screen
 import ./bills_screen
+import ./history_screen
 import ./lunch_screens
 import ./menu_screens
 import ./people_screen

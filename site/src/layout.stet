@@ -38,6 +38,9 @@ pub view Shell(children: view()) in Layout {
       <nav>
         <a href="/" aria-current={current("")}><Icon name={icons.utensils}/>"Today"</a>
         <a href="/bills" aria-current={current("bills")}><Icon name={icons.receipt}/>"Bills"</a>
+        <a href="/history" aria-current={current("history")}>
+          <Icon name={icons.calendar_days}/>"History"
+        </a>
         if @me.is_coordinator {
           <a href="/post" aria-current={current("post")}><Icon name={icons.plus}/>"Post a menu"</a>
           <a href="/people" aria-current={current("people")}>

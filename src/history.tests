@@ -1,0 +1,44 @@
+import test_tabs { css }
+import server/scenarios { wait }
+import ./main { play }
+import ./office { Office, coworker, curry, soup }
+import ./ordering
+
+with scenarios
+
+test "the history has what someone really got, and nothing for a canceled lunch" with test_tabs {
+  play(() => {
+    (ordered, ann) = (Office(), coworker("Ann"))
+    ordered.pick(ann, [curry, soup])
+    ordered.limit(curry, 0)
+    ordered.place_order(1.00)
+    canceled = Office.led_by(ordered.dana)
+    canceled.pick(ann, [curry])
+    canceled.edit_menu(it => it.restaurant = "Deli")
+    canceled.dana.send(Server.ordering.cancel(canceled.id))
+    wait(48h)
+
+    tab = ann.open_tab("/history")
+    expect tab.texts(css("tbody :is(th, td)")).chunks(5).map(row => row.join(" | ")) == [
+      "Deli | Mar 1, 2027 | Canceled | – | –",
+      "Thai Garden | Mar 1, 2027 | Ordered | Tom yum | $10.75",
+    ]
+    tab.click("Thai Garden")
+    expect tab.is_visible("Pay Dana $10.75")
+  })
+}
+
+test "each page starts where the last one ends" {
+  play(() => {
+    first = Office()
+    for _ in 0..25 { _ = Office.led_by(first.dana) }
+
+    // A Query takes a number that no page could have for the first page.
+    pages = [1, 2, 3, Int.max_value()].map(number => first.dana.send(Server.history.page(Query {
+      page: number,
+    })))
+
+    expect pages.map(it => it.rows.size) == [25, 1, 0, 25]
+    expect pages[1].rows[0].id == first.id and pages[1].total == 26
+  })
+}
