@@ -22,13 +22,13 @@ test "the coordinator marks what has run out, and reads the new list" {
     office = Office()
     _ = office.crowd()
     tab = open_call_sheet(office)
-    expect script(tab) == ["1 × Pad thai", "3 × Green curry", "2 × “Mild”"]
+    expect script(tab) == ["1 × Pad thai", "3 × Green curry", "2 of them: “Mild”"]
     expect tab.texts(css(".total span")) == ["4 lunches", "$55.25"]
 
     tab.type("Portions of Green curry", "1")
     tab.press("enter")
     tab.click("Tom yum is sold out")
-    expect script(tab) == ["2 × Pad thai", "1 × “No peanuts”", "1 × Green curry", "1 × “Mild”"]
+    expect script(tab) == ["2 × Pad thai", "1 of them: “No peanuts”", "1 × Green curry", "“Mild”"]
     expect tab.texts(css(".cost, .total span")) == ["$25.00", "$14.25", "3 lunches", "$39.25"]
     expect tab.texts(css("[aria-label='No lunch'] div"))
       == ["Cy Missed out on Green curry and Tom yum"]

@@ -12,7 +12,7 @@ pub view Handout(lunch: LunchView) {
   live columns = [
     data_table.column("name", "Name"),
     data_table.column("place", "Place in line"),
-    data_table.column("dish", "Lunch", cell_class: "wrap"),
+    data_table.column("dish", "Lunch", width: 420, cell_class: "wrap"),
     data_table.column("bill.due", "Bill"),
     data_table.column("payment", "Payment", has_data: false),
   ]

@@ -5,6 +5,7 @@ aside > :global(button) { width: 100%; justify-content: center }
 .choice { display: grid; flex: 1; grid-template-columns: 1fr auto; gap: .35rem; align-items: center; min-width: 0; padding-block: .4rem }
 .choice p { margin: 0 }
 .choice small { display: block; font-weight: 600; color: var(--primary-text) }
+.closed .choice { gap: 0; padding: 0 }
 .note { grid-column: 1 / -1; overflow-wrap: anywhere }
 .note input { width: 100% }
 .next { padding: 1rem; border: 1px dashed var(--input); border-radius: var(--radius); text-align: center; color: var(--muted-foreground) }

@@ -163,7 +163,7 @@ pub view ClosedPicker(lunch: LunchView) {
             <p>
               <small>{rank_name(rank)}</small>" "<strong>{dish_name(lunch, choice.dish_id)}</strong>
             </p>
-            if not choice.note.is_blank() { <q class="note muted">{choice.note}</q> }
+            if not choice.note.is_blank() { <q class="note muted">{choice.note.trim()}</q> }
           </div>
         }
         <p class="muted">"Submitted at {locale.moment_time(mine.submitted_at)}."</p>

@@ -45,7 +45,7 @@ view ScriptLine(line: OrderLine, was: OrderLine?, on.tick: Bool) {
       <span class="cost">{amount(line.cost)}</span>
     </label>
     for variation in line.variations key variation.note {
-      <p class="variation">"{variation.count} × “{variation.note}”"</p>
+      <p class="variation">"{how_many(variation.count, line.count)}“{variation.note}”"</p>
     }
     if was is some(earlier) and not @is_said {
       <p class="badge warning">
@@ -58,3 +58,11 @@ view ScriptLine(line: OrderLine, was: OrderLine?, on.tick: Bool) {
     }
   </li>
 }
+
+// Makes it plain that a note is about some of the line's portions, and doesn't add more.
+fn how_many(count: Int, out_of: Int) -> Text {
+  if count < out_of { return "{count} of them: " }
+  if count > 1 { "All of them: " } else { "" }
+}
+
+expect [how_many(1, 1), how_many(1, 2), how_many(2, 2)] == ["", "1 of them: ", "All of them: "]
