@@ -70,6 +70,6 @@ test "a coworker isn't offered the form for a menu" {
     tab = coworker("Ann").open_tab("/")
     expect tab.is_visible("No menu yet") and not tab.is_visible("Post a menu")
     tab.visit("/post")
-    expect not tab.is_visible("Post menu")
+    expect tab.texts(css("h1")) == ["You don't have permission to do that."]
   })
 }

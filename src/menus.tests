@@ -62,3 +62,22 @@ test "closing early brings the cutoff forward, and closing again leaves it there
     expect office.menu().cutoff == closed_at
   })
 }
+
+test "the largest menu can be posted, corrected, picked from and ordered" {
+  play(() => {
+    (office, ann, remark) = (Office(), coworker("Ann"), "🌶".repeat(200))
+    dishes = List.filled_by(100, id => menu.Dish {
+      id,
+      name: "{id.zero_pad(2)}{"🍜".repeat(78)}",
+      description: remark,
+      price: 9_999,
+    })
+
+    office.edit_menu(it => it.dishes = dishes)
+    office.edit_menu(it => it.how_to_pay = remark)
+    office.pick(ann, [99, 98, 97], [remark, remark, remark])
+    office.place_order(9_999)
+    office.dana.send(office.recording_payment(19_998))
+    expect office.first_bill().due == 19_998 and office.first_bill().paid == 19_998
+  })
+}

@@ -143,3 +143,13 @@ test "tomorrow's menu is a link from today's, and has picks of its own" {
     expect tab.texts(css("h1")) == ["Deli"] and ranking(tab).is_empty()
   })
 }
+
+test "pressing and typing at random never breaks the page" {
+  set_time_limit(5m)
+  play(() => {
+    office = Office()
+    ann = office.crowd().ann
+    tab = if each(true, false) { ann.open_tab("/") } else { office.dana.open_tab("/?section=call") }
+    tab.run_random_steps(60)
+  })
+}
