@@ -43,6 +43,7 @@ action offer_undo(news: Text, before: BillView, paid: Money) {
   restart if running
 
   if await toasts.show_with_button(news, "Undo", kind: :success) {
+    // allow(unchecked-edit): this is the bill as our own save left it, and no refresh changes it
     await Server.payments.record(Seen.of(BillView { ..before, paid }), as_payment(before.paid))
   }
 }
