@@ -63,6 +63,19 @@ test "a line that changes after it was said has to be said again" {
   })
 }
 
+test "a line has to be said again if only its notes have changed" {
+  play(() => {
+    office = Office()
+    office.pick(coworker("Ann"), [curry, soup], ["", "No shrimp"])
+    office.pick(coworker("Bo"), [soup])
+    office.limit(soup, 1)
+    tab = open_call_sheet(office)
+    tab.click("Said Tom yum")
+    tab.click("Green curry is sold out")
+    expect script(tab) == ["1 × Tom yum", "“No shrimp”", "Say again: the notes have changed"]
+  })
+}
+
 test "once the order is placed, each person sees what they get and what to pay" {
   play(() => {
     office = Office()

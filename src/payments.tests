@@ -51,6 +51,8 @@ test "if an order changes after someone has paid, both sides see the difference"
     office.limit(curry, 0)
     office.place_order(0)
     expect ann.open_tab("/").is_visible("Dana owes you $4.50")
+    expect ann.open_tab("/bills").texts(css(".stats dd, .balance"))
+      == ["$0.00", "Dana owes you $4.50"]
 
     office.dana.send(reopening)
     office.dana.send(Server.ordering.cancel(office.id))

@@ -24,6 +24,7 @@ test "a coworker picks three dishes, reorders them with their notes, and submits
     tab.press("down")
     tab.press("space")
     expect ranking(tab) == ["First choice Green curry", "Backup 1 Tom yum", "Backup 2 Pad thai"]
+    expect tab.texts(css(".dish .rank")) == ["Backup 2", "First choice", "Backup 1"]
 
     tab.click("Submit my picks")
     saved = office.seen_by(ann).mine?.choices else []
@@ -40,6 +41,7 @@ test "picks are saved with no complaint, whatever the network does" {
     tab.click("Submit my picks")
     wait(45s)
     expect tab.is_visible("First choice · Number 1 of 1 in line")
+    expect tab.is_visible("Mon, Mar 1 · Dana is ordering · 1 person in line")
     expect tab.is_disabled("Save changes") and tab.count(css(".form-error")) == 0
   })
 }
