@@ -22,8 +22,6 @@ pub view Welcome() {
 pub view WaitingRoom() {
   live me = Server.account.me()
 
-  task live { await Server.follow_changes() }
-
   task go_in {
     run while @me?.is_waiting == false
 
@@ -33,7 +31,6 @@ pub view WaitingRoom() {
   <main>
     <Placeholder title="You're nearly in">
       <p>"Ask your lunch coordinator to let you in. The menu will open here as soon as they do."</p>
-      <button on.click={Server.sign_out("/")}>"Sign out"</button>
     </Placeholder>
   </main>
 }
