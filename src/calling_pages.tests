@@ -100,7 +100,7 @@ test "once the order is placed, each person sees what they get and what to pay" 
       == ["No lunch for you this time"]
 
     tab.click("Reopen the order")
-    expect tab.value("Delivery and tip") == "5.00"
+    expect tab.value("Delivery and tip") == "5.00" and tab.is_checked("Said Pad thai")
   })
 }
 

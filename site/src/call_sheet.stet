@@ -44,7 +44,7 @@ pub view CallSheet(lunch: LunchView) {
     </div>
     <div class="stack">
       if lunch.phase is :ordered {
-        <Placed lunch_id={lunch.id} food={sheet.lines.sum(line => line.cost)} extra={sheet.extra}/>
+        <Placed lunch_id={lunch.id} lines={sheet.lines} extra={sheet.extra}/>
       } else {
         <StockPanel lunch={lunch} picked={sheet.picked}/>
       }
@@ -67,12 +67,20 @@ view PlaceOrder(lunch_id: Str, lines: List<OrderLine>, extra: Money) {
   </form>
 }
 
-view Placed(lunch_id: Str, food: Money, extra: Money) {
+view Placed(lunch_id: Str, lines: List<OrderLine>, extra: Money) {
+  live total = lines.sum(line => line.cost) + extra
+
+  // The restaurant has heard all of this, so only what changes from here has to be said.
+  fn reopen() {
+    script.tick_all(lunch_id, lines)
+    await Server.ordering.reopen(lunch_id)
+  }
+
   <div class="card stack placed" role="status">
     <h2>"The order is placed"</h2>
-    <p>"It comes to {amount(food + extra)}, with {amount(extra)} for delivery and tip."</p>
+    <p>"It comes to {amount(@total)}, with {amount(extra)} for delivery and tip."</p>
     <p class="muted">"If the restaurant calls back, reopen it and mark what has changed."</p>
-    <button on.click={await Server.ordering.reopen(lunch_id)}>"Reopen the order"</button>
+    <button on.click={await reopen()}>"Reopen the order"</button>
   </div>
 }
 

@@ -30,6 +30,11 @@ fn tick(lunch_id: Str, line: OrderLine, is_said: Bool) {
   if is_said { @said[key] = line } else { _ = @said.swap_remove(key) }
 }
 
+pub fn tick_all(lunch_id: Str, lines: [OrderLine]) {
+  @said.retain((key, _) => key.0 != lunch_id)
+  for line in lines { tick(lunch_id, line, true) }
+}
+
 view ScriptLine(line: OrderLine, was: OrderLine?, on.tick: Bool) {
   live is_said = was?.count == line.count and was?.variations == line.variations
 
