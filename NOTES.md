@@ -32,3 +32,18 @@
 - The bills add up to the order's total, to the cent.
 - While an order stands as placed, its dishes, prices and portions don't change.
 - Only a coordinator can change a lunch or a bill.
+
+## Other rules that a user would notice
+- A lunch's day is the day of its cutoff. Times are shown in each reader's own zone.
+- The first screen has the earliest lunch whose cutoff is to come or under 12 hours ago, and links to any others. It passes over a canceled one.
+- A coordinator can close picks early, which brings the cutoff forward for good.
+- A menu has 1 to 100 dishes, with different names and prices of up to 9,999. Prices are taken to include tax. A note has up to 200 characters.
+- Dishes can be marked sold out or limited before the cutoff too. A sold-out dish can still be picked, in case it comes back.
+- An earlier person's backup comes before a later person's first choice.
+- Withdrawing gives up your place in line. The picks and bills of someone whose account is disabled stay.
+- Notes that differ only in capitals or in spaces at their ends are read aloud together.
+- Ticks on the call sheet are only in that browser tab, and go at a reload.
+- An order can be placed only after the cutoff, and only if someone gets a lunch. The odd cents of delivery and tip go to the front of the line.
+- Reopening an order doesn't reopen picks. Its bills stand until it's placed again or canceled, and whoever has paid then owes or is owed the difference.
+- Canceling is final. A placed order has to be reopened first.
+- The bill of the coordinator who posted the menu counts as paid.
