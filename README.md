@@ -29,7 +29,7 @@ NOTES.md has the rules and the open questions.
 **Proved of the function that decides,** for every input:
 - Given the line, each person gets their highest choice that's left, and goes without only if none is. No dish goes over its limit, and nobody gets a dish that they didn't pick, or loses one to someone behind them (src/portions.stet).
 - Given the dishes' prices, the charges add up to those plus delivery and tip, which is shared evenly to within a cent (src/bill.stet).
-- A bill, a note, or who is in a place in line, is opened only for its owner or a coordinator (src/access.stet).
+- A bill, a note, or who is in a place in line, is given out only to its owner or a coordinator (src/access.stet).
 
 Feeding those functions the right rows, and showing their answers to the right person, is only tested.
 

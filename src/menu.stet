@@ -26,7 +26,13 @@ pub data Menu {
   dishes: Dishes,
 }
 
-pub fn Menu.has(self, id: DishId) -> Bool { @dishes.any(dish => dish.id == id) }
+pub fn Menu.has(self, id: DishId) -> Bool {
+  // The rules and the code both call this, so only this claim would notice a mistake in it.
+  claim result == any listed in @dishes { listed.id == id }
+
+  @dishes.any(dish => dish.id == id)
+}
+
 pub fn Menu.dish(self, id: DishId) -> Dish? { @dishes.first_where(dish => dish.id == id) }
 
 // Two dishes with one name couldn't be told apart on the phone.

@@ -13,7 +13,13 @@ pub type Choices = List<Choice>
 // The lowest ticket is first in line. The time is only for show, since two can be equal.
 pub data Picks { ticket: Int, submitted_at: Moment, choices: Choices }
 
-pub fn dish_ids(choices: [Choice]) -> List<DishId> { choices.map(choice => choice.dish_id) }
+pub fn dish_ids(choices: [Choice]) -> List<DishId> {
+  // The rules and the code both call this, so only this claim would notice a mistake in it.
+  claim result.size == choices.size
+    and every rank in 0..choices.size { result[rank] == choices[rank].dish_id }
+
+  choices.map(choice => choice.dish_id)
+}
 
 expect Choices.of([1, 2, 3].map(dish_id => Choice { dish_id })) is not none
 expect Choices.of([1, 2, 3, 4].map(dish_id => Choice { dish_id })) is none
