@@ -15,12 +15,38 @@ h1, h2, h3, p, li { overflow-wrap: anywhere }
 .menu-editor { max-width: 60rem }
 .menu-editor form { max-width: none; gap: .75rem }
 
-.placeholder { display: grid; justify-items: center; gap: 1rem; padding: 14vh 1rem; text-align: center }
-.placeholder > svg, .welcome .mark { width: 5rem; height: 5rem; padding: 1.1rem; border-radius: 50%; background: var(--selected); color: var(--primary-text) }
+.placeholder {
+  display: grid;
+  justify-items: center;
+  gap: 1rem;
+  padding: 14vh 1rem;
+  text-align: center;
+}
+
+.placeholder > svg, .welcome .mark {
+  width: 5rem;
+  height: 5rem;
+  padding: 1.1rem;
+  border-radius: 50%;
+  background: var(--selected);
+  color: var(--primary-text);
+}
+
 .placeholder > * { margin: 0 }
 .placeholder p { max-width: 28rem; color: var(--muted-foreground) }
 
-.welcome { display: grid; grid-template-columns: repeat(auto-fit, minmax(min(20rem, 100%), 1fr)); gap: 2rem 4rem; place-content: center; align-items: center; max-width: 58rem; min-height: 100dvh; margin-inline: auto; padding: 1.5rem }
+.welcome {
+  display: grid;
+  grid-template-columns: repeat(auto-fit, minmax(min(20rem, 100%), 1fr));
+  gap: 2rem 4rem;
+  place-content: center;
+  align-items: center;
+  max-width: 58rem;
+  min-height: 100dvh;
+  margin-inline: auto;
+  padding: 1.5rem;
+}
+
 .welcome h1 { font-size: clamp(2rem, 5vw, 3rem); line-height: 1.1 }
 .welcome .pitch { font-size: 1.15rem; color: var(--muted-foreground) }
 

@@ -1,4 +1,18 @@
-.dish { display: grid; grid-template: auto 1fr auto / 1fr auto; gap: .25rem .75rem; align-items: start; width: 100%; padding: .9rem 1rem; border: 1px solid var(--border); border-radius: var(--radius); background: var(--card); text-align: start; white-space: normal; overflow-wrap: anywhere }
+.dish {
+  display: grid;
+  grid-template: auto 1fr auto / 1fr auto;
+  gap: .25rem .75rem;
+  align-items: start;
+  width: 100%;
+  padding: .9rem 1rem;
+  border: 1px solid var(--border);
+  border-radius: var(--radius);
+  background: var(--card);
+  text-align: start;
+  white-space: normal;
+  overflow-wrap: anywhere;
+}
+
 .dish:disabled { opacity: 1; color: inherit; cursor: default }
 .dish:enabled:hover { border-color: var(--primary) }
 .dish[aria-pressed=true] { border-color: var(--primary); box-shadow: 0 0 0 1px var(--primary) }
