@@ -34,11 +34,11 @@ export query recent(staff: Staff, db: State) -> Recent {
 }
 
 // Returns the new lunch's id.
-export mutation post(staff: Staff, edit db: State, edit tx: Tx, posted: Menu) -> Text {
+export mutation post(_: Staff, edit db: State, edit tx: Tx, posted: Menu) -> Text {
   posted.check_names()
   check_is_ahead(posted.cutoff, tx.now)
   id = tx.new_id()
-  db.lunches.insert(id, Lunch { coordinator_id: staff.id, menu: posted })
+  db.lunches.insert(id, Lunch { coordinator_id: tx.user_id, menu: posted })
   id
 }
 

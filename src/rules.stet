@@ -1,6 +1,7 @@
 // The tests behind `State.rules`. Each compares the State before a change with the State after it.
 import server/private_rows { Private }
 import server/saved_state { Tx }
+import ./lunch { Lunch, Stage }
 import ./picks { Picks, dish_ids }
 import ./portions
 import ./roles { Role }
@@ -30,10 +31,46 @@ pub fn past_cutoffs_stay(before: State, after: State, tx: Tx) -> Bool {
   })
 }
 
+// A lunch is never removed, and its bills are always owed to whoever posted it.
+pub fn lunches_stay_with_their_posters(before: State, after: State, tx: Tx) -> Bool {
+  after.lunches.all_changes(before.lunches, (_, old_lunch, new_lunch) => {
+    new_lunch?.coordinator_id == (old_lunch?.coordinator_id else tx.user_id)
+  })
+}
+
+// No step leads back to `posted`, in which picks may change, and none leads on from `canceled`.
+table may_follow(from: Stage?, to: Stage) -> Bool {
+  none            | :posted                            => true
+  some(:posted)   | :posted or :ordered or :canceled   => true
+  some(:ordered)  | :ordered or :reopened              => true
+  some(:reopened) | :reopened or :ordered or :canceled => true
+  _               | _                                  => false
+}
+
+pub fn stages_go_in_order(before: State, after: State) -> Bool {
+  after.lunches.all_changes(before.lunches, (_, old_lunch, new_lunch) => {
+    new_lunch is some(lunch) and may_follow(old_lunch?.stage, lunch.stage)
+  })
+}
+
+// This is about the first placing, which `may_follow` puts before any other.
+pub fn orders_wait_for_the_cutoff(before: State, after: State, tx: Tx) -> Bool {
+  after.lunches.all_changes(before.lunches, (_, old_lunch, new_lunch) => {
+    was = old_lunch else return true
+    was.stage != :posted or new_lunch?.stage != :ordered or was.menu.cutoff <= tx.now
+  })
+}
+
+// The change that reopens an order changes nothing else about it.
 pub fn placed_orders_stay(before: State, after: State) -> Bool {
   after.lunches.all_changes(before.lunches, (_, old_lunch, new_lunch) => {
-    old_lunch?.stage != :ordered or new_lunch?.stage == :reopened
+    was = old_lunch else return true
+    was.stage != :ordered or new_lunch == Lunch { ..was, stage: :reopened }
   })
+}
+
+pub fn canceled_lunches_stay(before: State, after: State) -> Bool {
+  after.lunches.all_old_rows(before.lunches, was => was.stage != :canceled)
 }
 
 pub fn picked_dishes_stay(before: State, after: State) -> Bool {

@@ -79,6 +79,12 @@ pub State is saved_state.Stored {
     )
     proved require kept_lunches
 
+    kept_posters = tx.keeps_rule(
+      "a lunch stays with whoever posted it",
+      rules.lunches_stay_with_their_posters(before, after, tx),
+    )
+    proved require kept_posters
+
     kept_cutoffs = tx.keeps_rule(
       "a cutoff that has passed can't be moved",
       rules.past_cutoffs_stay(before, after, tx),
@@ -108,6 +114,19 @@ pub State is saved_state.Stored {
     kept_orders =
       tx.keeps_rule("a placed order doesn't change", rules.placed_orders_stay(before, after))
     proved require kept_orders
+
+    kept_canceled = tx.keeps_rule("canceling is final", rules.canceled_lunches_stay(before, after))
+    proved require kept_canceled
+
+    kept_stages =
+      tx.keeps_rule("a lunch's stages go in order", rules.stages_go_in_order(before, after))
+    proved require kept_stages
+
+    kept_waiting = tx.keeps_rule(
+      "no order is placed before the cutoff",
+      rules.orders_wait_for_the_cutoff(before, after, tx),
+    )
+    proved require kept_waiting
 
     kept_bills = tx.keeps_rule(
       "only a coordinator can change a bill",

@@ -1,5 +1,6 @@
 // These tests break each rule in `State.rules` on purpose. The mutations never do, so nothing else
 // would notice if a rule were weakened or removed.
+import ./lunch { Stage }
 import ./office { curry, monday_at, soup, thai_menu }
 import ./picks { Choice }
 
@@ -125,6 +126,64 @@ test "a placed order doesn't change, even if the clock is set back" {
     == "a placed order doesn't change"
   expect broken_by("bo", "10:00", ordered(), db => submit(edit db, "bo", soup))
     == "no picks change after the cutoff"
+}
+
+fn set_stage(edit db: State, stage: Stage) { edit_lunch(edit db, it => it.stage = stage) }
+
+// Monday's lunch at each stage. Ann has paid nothing.
+fn monday_when(stage: Stage) -> State {
+  var db = if stage is :ordered | :reopened { ordered() } else { monday() }
+  set_stage(edit db, stage)
+  db
+}
+
+test "reopening an order changes nothing else about it" {
+  sneaked_in = each("price", "limit", "tip")
+  broken = broken_by("dana", "12:00", ordered(), db => edit_lunch(edit db, it => {
+    it.stage = :reopened
+    match sneaked_in {
+      "price" => it.menu.dishes[1].price = 20
+      "limit" => it.limits[curry] = 0
+      else => it.extra = 9.00
+    }
+  }))
+
+  expect broken == "a placed order doesn't change"
+}
+
+test "canceling is final" {
+  (canceled, stage) = (monday_when(:canceled), each(Stage.posted, :ordered, :reopened))
+  expect broken_by("dana", "12:00", canceled, db => set_stage(edit db, stage))
+    == "canceling is final"
+  expect broken_by("dana", "12:00", canceled, db => edit_lunch(edit db, it => it.extra = 1.00))
+    == "canceling is final"
+}
+
+test "a lunch's stages go in order" {
+  (reopened, rule) = (monday_when(:reopened), "a lunch's stages go in order")
+  expect broken_by("dana", "10:00", db => set_stage(edit db, :canceled)) is none
+  expect broken_by("dana", "10:00", db => set_stage(edit db, :reopened)) == rule
+  expect broken_by("dana", "12:00", reopened, db => set_stage(edit db, :posted)) == rule
+
+  born_ordered = Lunch { coordinator_id: "dana", menu: thai_menu(), stage: :ordered }
+  expect broken_by("dana", "10:00", db => db.lunches.insert("other", born_ordered)) == rule
+}
+
+test "no order is placed before the cutoff" {
+  bill = Bill { due: 16.25 }
+  expect broken_by("dana", "11:00", db => place_order(edit db, bill)) is none
+  expect broken_by("dana", "10:59", db => place_order(edit db, bill))
+    == "no order is placed before the cutoff"
+}
+
+test "a lunch stays with whoever posted it" {
+  rule = "a lunch stays with whoever posted it"
+  danas = Lunch { coordinator_id: "dana", menu: thai_menu() }
+  anns = Lunch { ..danas, coordinator_id: "ann" }
+  expect broken_by("dana", "10:00", db => db.lunches.put("other", danas)) is none
+  expect broken_by("dana", "10:00", db => db.lunches.put("other", anns)) == rule
+  expect broken_by("dana", "10:00", db => db.lunches.put("monday", anns)) == rule
+  expect broken_by("dana", "10:00", db => db.lunches.remove("monday")) == rule
 }
 
 test "only a coordinator can change a bill" {
