@@ -29,9 +29,15 @@ pub fn viewer(user: User) -> Viewer {
 
 pub fn coordinator(staff: Staff) -> Viewer { viewer(User.of_staff(staff)) }
 
+// What's in a private row. Only a claim can call this.
+pub spec fn inside<T: Copy + Owned>(stored: Private<T>) -> T? {
+  stored.read(private_rows.read_as(stored.owner))
+}
+
 // Returns what's in a private row, or none if the viewer may not see it.
 pub fn open<T: Copy + Owned>(viewer: Viewer, stored: Private<T>) -> T? {
   claim (result is not none) == (viewer.is_coordinator or stored.owner == viewer.id)
+  claim result is none or identical(result, inside(stored))
 
   stored.read(private_rows.read_as(if viewer.is_coordinator { stored.owner } else { viewer.id }))
 }
@@ -67,8 +73,21 @@ pub data Entry { person_id: Text, picks: Picks }
 // is in the place, and their notes, are none unless the viewer may see them.
 pub data Place { ticket: Int, dish_ids: List<DishId>, entry: Entry? }
 
+// A place has its row's ticket and dishes, and shows the rest just to its owner or a coordinator.
+pub spec fn Place.is_for(self, viewer: Viewer, stored: Private<Picks>) -> Bool {
+  saved = inside(stored) else return false
+  may_see = viewer.is_coordinator or stored.owner == viewer.id
+  @ticket == saved.ticket
+    and @dish_ids == saved.choices.map(choice => choice.dish_id)
+    and if @entry is some(entry) {
+      may_see and entry.person_id == stored.owner and entry.picks == saved
+    } else {
+      not may_see
+    }
+}
+
 pub fn place(viewer: Viewer, stored: Private<Picks>) -> Place {
-  claim (result.entry is not none) == (viewer.is_coordinator or stored.owner == viewer.id)
+  claim result.is_for(viewer, stored)
 
   saved = stored.read(private_rows.read_as(stored.owner)) else panic("its owner may read it")
   Place {
@@ -81,6 +100,19 @@ pub fn place(viewer: Viewer, stored: Private<Picks>) -> Place {
 // Everyone who has picked, in the order that they submitted.
 pub fn line(db: State, viewer: Viewer, lunch_id: Str) -> List<Place> {
   claim every index in 1..result.size { result[index - 1].ticket <= result[index].ticket }
+
+  // Nobody is left out, made up or there twice.
+  claim every person_id: Text {
+    if db.picks.row((lunch_id, person_id)) is some(stored) {
+      any found in result { found.is_for(viewer, stored) }
+    }
+  }
+
+  claim every found in result {
+    any (key, stored) in db.picks.entries() { key.0 == lunch_id and found.is_for(viewer, stored) }
+  }
+
+  claim result.size == db.picks.count_in(:under(lunch_id))
 
   places = db.picks.all().under(lunch_id).values().map(stored => place(viewer, stored))
   places.sorted_by(it => it.ticket)

@@ -33,7 +33,12 @@ pub fn Menu.has(self, id: DishId) -> Bool {
   @dishes.any(dish => dish.id == id)
 }
 
-pub fn Menu.dish(self, id: DishId) -> Dish? { @dishes.first_where(dish => dish.id == id) }
+pub fn Menu.dish(self, id: DishId) -> Dish? {
+  // The same goes for this.
+  claim if result is some(found) { found.id == id and @dishes.has(found) } else { not @has(id) }
+
+  @dishes.first_where(dish => dish.id == id)
+}
 
 // Two dishes with one name couldn't be told apart on the phone.
 pub fn Menu.check_names(self) {

@@ -22,6 +22,30 @@ pub data Stock { key dish_id: DishId, limit: portions.Portions, left: Int }
 pub data Outcome { servings: List<Serving> = [], scarce: List<Stock> = [] }
 
 pub fn Outcome.new(lunch: Lunch, line: [Place]) -> Outcome {
+  spec shares = portions.share_out(line.map(place => place.dish_ids), lunch.limits)
+
+  // Each serving has the person who is in its place, and the dish that was shared out to it.
+  claim every serving in result.servings { serving.is_right(line, shares, lunch.menu) }
+
+  // Everyone whom the viewer may see is served, once, and in order.
+  claim every index, place in line {
+    place.entry is none or any serving in result.servings { serving.place == index + 1 }
+  }
+
+  claim every later in 0..result.servings.size {
+    every earlier in 0..later {
+      result.servings[earlier].place < result.servings[later].place
+    }
+  }
+
+  // Each scarce dish is listed, with what's left of it.
+  claim result.scarce.size == lunch.limits.size
+  claim every dish_id, limit in lunch.limits {
+    any stock in result.scarce {
+      stock.dish_id == dish_id and stock.limit == limit and stock.left == limit - shares.count(it => it == dish_id)
+    }
+  }
+
   given = portions.share_out(line.map(place => place.dish_ids), lunch.limits)
   var outcome = Outcome {}
   for index, place in line {
@@ -37,13 +61,39 @@ pub fn Outcome.new(lunch: Lunch, line: [Place]) -> Outcome {
   outcome
 }
 
+spec fn Serving.is_right(self, line: [Place], shares: [DishId?], menu: Menu) -> Bool {
+  1 <= @place <= line.size
+    and @place <= shares.size
+    and line[@place - 1].entry is some(entry)
+    and @person_id == entry.person_id
+    and @picks == entry.picks
+    and @meal?.dish.id == shares[@place - 1]
+    and if @meal is some(meal) { meal.is_as_asked(entry.picks.choices, menu) }
+}
+
+// The dish has the menu's name and price, and the note is the one that they wrote for that dish.
+spec fn Meal.is_as_asked(self, choices: [Choice], menu: Menu) -> Bool {
+  menu.dishes.has(@dish)
+    and choices.get(@rank) is some(choice)
+    and choice.dish_id == @dish.id
+    and @note == unicode.trim(choice.note)
+}
+
 fn meal_of(dish_id: DishId, choices: [Choice], menu: Menu) -> Meal {
+  claim result.dish.id == dish_id and result.is_as_asked(choices, menu)
+
   rank = choices.find_where(it => it.dish_id == dish_id) else panic("only picks are given out")
   dish = menu.dish(dish_id) else panic("a picked dish stays on the menu")
   Meal { dish, note: unicode.trim(choices[rank].note), rank }
 }
 
 pub fn Outcome.serving_for(self, person_id: Str) -> Serving? {
+  claim if result is some(found) {
+    found.person_id == person_id and @servings.has(found)
+  } else {
+    every other in @servings { other.person_id != person_id }
+  }
+
   @servings.first_where(serving => serving.person_id == person_id)
 }
 
