@@ -1,12 +1,15 @@
 // What a coordinator sees and does while they're on the phone to the restaurant.
 import calls
+import unicode
 import server/backend { Staff }
 import ../share/money { Money }
 import ./access
 import ./account
+import ./lunch { Lunch }
 import ./menu { DishId, Menu }
 import ./order { Meal, OrderLine, Outcome, Serving }
 import ./portions { Portions }
+import ./roles { Role }
 import ./state { State }
 
 // Someone who isn't getting their first choice. `missed` has the names of the dishes that ran out.
@@ -21,18 +24,43 @@ pub data CallSheet {
 }
 
 export query sheet(staff: Staff, db: State, id: Text) -> CallSheet {
+  claim if succeeds and staff.role >= Role.coordinator.rank() {
+    db.lunches.row(id) is some(saved)
+      and is_whole_order(result.lines, saved, access.line(db, access.coordinator(staff), id))
+  }
+
   viewer = access.coordinator(staff)
   lunch = access.lunch(db, viewer, id)
   line = access.line(db, viewer, id)
   outcome = Outcome(lunch, line)
+  lines = outcome.lines(lunch.menu)
+  prove every serving in outcome.servings {
+    if serving.meal is some(meal) { order.is_asked_for(meal.dish.id, meal.note, lines) }
+  }
+
   CallSheet {
-    lines: outcome.lines(lunch.menu),
+    lines,
     picked: lunch.menu.dishes
       .map(dish => dish.id)
       .filter(dish_id => order.is_picked(dish_id, line)),
     fallbacks: outcome.servings.filter_map(serving => fallback_of(db, lunch.menu, serving)),
     extra: lunch.extra,
   }
+}
+
+// The list has as many of each dish as were shared out, and each person's note for the one they
+// get.
+spec fn is_whole_order(lines: [OrderLine], lunch: Lunch, line: [access.Place]) -> Bool {
+  shares = portions.share_out(line.map(place => place.dish_ids), lunch.limits)
+  (every asked in lines { asked.count == shares.count(it => it == asked.dish_id) })
+    and every index, place in line {
+      if shares[index] is some(dish_id) {
+        place.entry is some(entry) and any choice in entry.picks.choices {
+          choice.dish_id == dish_id
+            and order.is_asked_for(dish_id, unicode.trim(choice.note), lines)
+        }
+      }
+    }
 }
 
 fn fallback_of(db: State, menu: Menu, serving: Serving) -> Fallback? {

@@ -54,3 +54,17 @@ test "only a coordinator reads the call sheet or sets a limit, and only for a re
     expect office.limit(99, 0) fails e and e.message == "That dish is no longer on the menu."
   })
 }
+
+test "each note is said with its own dish, and only notes that read the same are said together" {
+  play(() => {
+    office = Office()
+    office.limit(rolls, 0)
+    for index, note in ["NO CRÈME", "\u{a0}no crème", "no creme", " \u{a0}"] {
+      office.pick(coworker("diner{index}"), [rolls, curry], ["For the rolls", note])
+    }
+
+    office.pick(office.dana, [soup], ["no crème"])
+    expect read_aloud(office)
+      == ["4 Green curry, 2 NO CRÈME, 1 no creme: 57.00", "1 Tom yum, 1 no crème: 9.75"]
+  })
+}

@@ -40,6 +40,8 @@ pub fn Menu.dish(self, id: DishId) -> Dish? {
   @dishes.first_where(dish => dish.id == id)
 }
 
+pub proof fn Menu.lists_each_dish_once(self) { claim @dishes.all_distinct(dish => dish.id) }
+
 // Two dishes with one name couldn't be told apart on the phone.
 pub fn Menu.check_names(self) {
   var names = Set<Text>()

@@ -38,11 +38,19 @@ pub fn Outcome.new(lunch: Lunch, line: [Place]) -> Outcome {
     }
   }
 
+  // A viewer who sees everyone sees every portion that's shared out.
+  claim if line.all(place => place.entry is not none) {
+    result.servings.map(serving => serving.meal?.dish.id) == shares
+      and every index, serving in result.servings { serving.place == index + 1 }
+  }
+
   // Each scarce dish is listed, with what's left of it.
   claim result.scarce.size == lunch.limits.size
   claim every dish_id, limit in lunch.limits {
     any stock in result.scarce {
-      stock.dish_id == dish_id and stock.limit == limit and stock.left == limit - shares.count(it => it == dish_id)
+      stock.dish_id == dish_id
+        and stock.limit == limit
+        and stock.left == limit - shares.count(it => it == dish_id)
     }
   }
 
@@ -126,6 +134,40 @@ pub data OrderLine {
 
 // Goes in the menu's order, so that a line doesn't move while it's being read.
 pub fn Outcome.lines(self, menu: Menu) -> List<OrderLine> {
+  spec served = @servings.filter_map(serving => serving.meal)
+
+  // Each line is for a dish that someone gets, and has all of its portions and their notes.
+  claim every line in result {
+    any dish in menu.dishes { line.is_for(dish, notes_with(dish.id, served)) }
+  }
+
+  claim every line in result {
+    line.count == @servings.count(it => it.meal?.dish.id == line.dish_id)
+  } by {
+    has_a_note_for_each_portion(line.dish_id, @servings)
+  }
+
+  // No lunch is left off the list, or ordered twice.
+  claim every meal in served {
+    if menu.has(meal.dish.id) {
+      any line in result { line.dish_id == meal.dish.id }
+    }
+  }
+
+  claim result.all_distinct(line => line.dish_id)
+
+  // Nobody's note goes unsaid, or is said only of another dish.
+  claim every meal in served {
+    if menu.has(meal.dish.id) { is_asked_for(meal.dish.id, meal.note, result) }
+  } by {
+    prove notes_with(meal.dish.id, served).has(meal.note)
+    prove any line in result {
+      line.dish_id == meal.dish.id
+        and are_tallied(notes_with(meal.dish.id, served), line.variations)
+    }
+  }
+
+  proof menu.lists_each_dish_once()
   meals = @servings.filter_map(serving => serving.meal)
   menu.dishes.filter_map(dish => {
     notes = meals.filter(meal => meal.dish.id == dish.id).map(meal => meal.note)
@@ -140,9 +182,72 @@ pub fn Outcome.lines(self, menu: Menu) -> List<OrderLine> {
   })
 }
 
+pub spec fn is_asked_for(dish_id: DishId, note: Str, lines: [OrderLine]) -> Bool {
+  any line in lines {
+    line.dish_id == dish_id
+      and (note.is_empty() or any said in line.variations { sound_alike(said.note, note) })
+  }
+}
+
+// One for each portion of the dish, which may be empty.
+spec fn notes_with(dish_id: DishId, meals: [Meal]) -> [Text] {
+  meals.filter(meal => meal.dish.id == dish_id).map(meal => meal.note)
+}
+
+proof fn has_a_note_for_each_portion(dish_id: DishId, servings: [Serving]) {
+  claim notes_with(dish_id, servings.filter_map(serving => serving.meal)).size
+    == servings.count(it => it.meal?.dish.id == dish_id)
+
+  if servings.size > 0 {
+    has_a_note_for_each_portion(dish_id, servings[..servings.size - 1])
+  }
+}
+
+spec fn OrderLine.is_for(self, dish: Dish, notes: [Text]) -> Bool {
+  @dish_id == dish.id
+    and @name == dish.name
+    and @count == notes.size
+    and @count > 0
+    and @cost.units == dish.price.units * @count
+    and are_tallied(notes, @variations)
+}
+
+spec fn sound_alike(a: Str, b: Str) -> Bool { unicode.lowered(a) == unicode.lowered(b) }
+
+spec fn times_written(lowercase: [u8], notes: [Text]) -> Int {
+  notes.count(note => not note.is_empty() and unicode.lowered(note) == lowercase)
+}
+
+// Each note is said once, with the number of people who wrote it, and nothing else is said.
+spec fn are_tallied(notes: [Text], variations: [Variation]) -> Bool {
+  (every note in notes {
+    note.is_empty() or any said in variations { sound_alike(said.note, note) }
+  })
+    and (every index, said in variations {
+      not said.note.is_empty()
+        and notes.has(said.note)
+        and said.count == times_written(unicode.lowered(said.note), notes)
+        and every earlier in 0..index { not sound_alike(variations[earlier].note, said.note) }
+    })
+}
+
 fn variations_in(notes: [Text]) -> List<Variation> {
+  claim are_tallied(notes, result)
+
   var variations = Map<Text, Variation>()
-  for note in notes {
+  for done, note in notes {
+    invariant every earlier in notes[..done] {
+      earlier.is_empty() or any key, _ in variations { key == unicode.lowered(earlier) }
+    }
+
+    invariant every key: Text {
+      (variations.get(key)?.count else 0) == times_written(key, notes[..done])
+    }
+
+    invariant every key, said in variations {
+      key == unicode.lowered(said.note) and not said.note.is_empty() and notes.has(said.note)
+    }
+
     if note.is_empty() { continue }
     variations.get_or_insert(unicode.lower(note), Variation { note, count: 0 }).count += 1
   }
