@@ -27,7 +27,14 @@ pub fn viewer(user: User) -> Viewer {
   Viewer { id: user.id, is_coordinator: user.role >= Role.coordinator.rank() }
 }
 
-pub fn coordinator(staff: Staff) -> Viewer { viewer(User.of_staff(staff)) }
+// An order that was placed by a lesser viewer would leave out everyone else's lunch and payments.
+pub fn coordinator(staff: Staff) -> Viewer {
+  claim succeeds == (staff.role >= Role.coordinator.rank())
+  claim if succeeds { result.is_coordinator }
+
+  roles.check_at_least(staff.role, :coordinator)
+  viewer(User.of_staff(staff))
+}
 
 // What's in a private row. Only a claim can call this.
 pub spec fn inside<T: Copy + Owned>(stored: Private<T>) -> T? {
@@ -119,6 +126,8 @@ pub fn line(db: State, viewer: Viewer, lunch_id: Str) -> List<Place> {
 }
 
 // ## Bills
+
+pub spec fn saved_bill(db: State, key: (Text, Text)) -> Bill? { inside(try db.bills.row(key)) }
 
 pub fn bill(db: State, viewer: Viewer, lunch_id: Str, person_id: Str) -> Bill? {
   open(viewer, try db.bills.get((lunch_id, person_id)))

@@ -9,7 +9,6 @@ import ./lunch { Lunch }
 import ./menu { DishId, Menu }
 import ./order { Meal, OrderLine, Outcome, Serving }
 import ./portions { Portions }
-import ./roles { Role }
 import ./state { State }
 
 // Someone who isn't getting their first choice. `missed` has the names of the dishes that ran out.
@@ -24,7 +23,7 @@ pub data CallSheet {
 }
 
 export query sheet(staff: Staff, db: State, id: Text) -> CallSheet {
-  claim if succeeds and staff.role >= Role.coordinator.rank() {
+  claim if succeeds {
     db.lunches.row(id) is some(saved)
       and is_whole_order(result.lines, saved, access.line(db, access.coordinator(staff), id))
   }

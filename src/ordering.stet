@@ -61,7 +61,25 @@ export mutation cancel(staff: Staff, edit db: State, id: Text) {
 
 // Anyone who isn't in `charges` is charged nothing. What they've paid is kept.
 fn write_bills(edit db: State, viewer: Viewer, id: Str, lunch: Lunch, charges: Map<Text, Money>) {
-  for (_, person_id) in db.picks.all().under(id).keys() {
+  proved require viewer.is_coordinator
+  claim every key: (Text, Text) {
+    if key.0 == id and db.picks.row(key) is not none {
+      is_rebilled(old db, db, key, lunch, charges)
+    } else {
+      identical(db.bills.row(key), (old db).bills.row(key))
+    }
+  }
+
+  keys = db.picks.all().under(id).keys()
+  for done, (_, person_id) in keys {
+    invariant every key: (Text, Text) {
+      if keys[..done].has(key) {
+        is_rebilled(old db, db, key, lunch, charges)
+      } else {
+        identical(db.bills.row(key), (old db).bills.row(key))
+      }
+    }
+
     due = charges.get(person_id) else 0
     paid = if person_id == lunch.coordinator_id {
       due  // They've paid the restaurant.
@@ -71,4 +89,23 @@ fn write_bills(edit db: State, viewer: Viewer, id: Str, lunch: Lunch, charges: M
 
     db.bills.put((id, person_id), Private(person_id, Bill { due, paid }))
   }
+}
+
+spec fn is_rebilled(
+  was: State,
+  db: State,
+  key: (Text, Text),
+  lunch: Lunch,
+  charges: Map<Text, Money>,
+) -> Bool {
+  (_, person_id) = key
+  Bill { due, paid } = access.saved_bill(db, key) else return false
+  db.bills.row(key)?.owner == person_id
+    and due == (charges.get(person_id) else 0)
+    and paid
+      == if person_id == lunch.coordinator_id {
+        due
+      } else {
+        access.saved_bill(was, key)?.paid else 0
+      }
 }

@@ -1,6 +1,7 @@
 // The tests behind `State.rules`. Each compares the State before a change with the State after it.
 import server/private_rows { Private }
 import server/saved_state { Tx }
+import ./bill { Bill }
 import ./lunch { Lunch, Stage }
 import ./picks { Picks, dish_ids }
 import ./portions
@@ -16,6 +17,13 @@ fn look_inside<T: Copy + Owned>(stored: Private<T>) -> T {
 
 pub fn names_are_own(before: State, after: State, tx: Tx) -> Bool {
   is_coordinator(tx) or after.names.all_changes(before.names, (id, _, _) => id == tx.user_id)
+}
+
+// A row is found by its key and shown to its owner, so a mismatch would show it to someone else.
+// It's inline so that the proof of `State.is_valid` can see what it tests.
+pub inline fn owners_match_keys(before: State, after: State) -> Bool {
+  after.picks.all_changes(before.picks, (key, _, row) => row is none or row?.owner == key.1)
+    and after.bills.all_changes(before.bills, (key, _, row) => row is none or row?.owner == key.1)
 }
 
 // ## Lunches
@@ -125,6 +133,39 @@ fn is_same_submission(a: Picks, b: Picks) -> Bool {
 
 pub fn bills_are_for_coordinators(before: State, after: State, tx: Tx) -> Bool {
   after.bills.all_changes(before.bills, (_, _, _) => is_coordinator(tx))
+}
+
+// A bill is never removed, since what was paid would go with it.
+pub fn bills_are_for_people_in_line(before: State, after: State) -> Bool {
+  after.bills.all_changes(before.bills, (key, old_row, new_row) => {
+    new_row is not none and (old_row is not none or after.picks.has(key))
+  })
+}
+
+// Whether this change places, reopens or cancels the lunch.
+fn moves_on(before: State, after: State, lunch_id: Str) -> Bool {
+  before.lunches.get(lunch_id)?.stage != after.lunches.get(lunch_id)?.stage
+}
+
+fn bill_in(row: Private<Bill>?) -> Bill { look_inside(row else return Bill {}) }
+
+pub fn charges_stay(before: State, after: State) -> Bool {
+  after.bills.all_changes(before.bills, (key, old_row, new_row) => {
+    (lunch_id, _) = key
+    bill_in(new_row).due == bill_in(old_row).due
+      or (moves_on(before, after, lunch_id)
+        and after.lunches.get(lunch_id)?.stage is some(:ordered | :canceled))
+  })
+}
+
+// Whoever posted the menu pays the restaurant, so their own bill is always settled.
+pub fn payments_stay(before: State, after: State) -> Bool {
+  after.bills.all_changes(before.bills, (key, old_row, new_row) => {
+    ((lunch_id, person_id), now) = (key, bill_in(new_row))
+    if after.lunches.get(lunch_id)?.coordinator_id == person_id { return now.paid == now.due }
+    now.paid == bill_in(old_row).paid
+      or (old_row is not none and not moves_on(before, after, lunch_id))
+  })
 }
 
 pub fn bills_add_up(before: State, after: State) -> Bool {

@@ -135,5 +135,41 @@ pub State is saved_state.Stored {
     proved require kept_bills
 
     tx.guard_rule("the bills add up to the order", rules.bills_add_up(before, after))
+
+    kept_billed = tx.keeps_rule(
+      "a bill is for someone in line, and is never removed",
+      rules.bills_are_for_people_in_line(before, after),
+    )
+    proved require kept_billed
+
+    kept_charges = tx.keeps_rule(
+      "only placing or canceling changes what's due",
+      rules.charges_stay(before, after),
+    )
+    proved require kept_charges
+
+    kept_payments = tx.keeps_rule("what has been paid is kept", rules.payments_stay(before, after))
+    proved require kept_payments
+  }
+
+  // This runs after every change too, and a new release runs it on all the rows that it starts
+  // with.
+  fn invariants(before: State, after: State, edit checks: saved_state.Checks) {
+    kept_keys = checks.keeps_rule(
+      "a row's owner is the person in its key",
+      rules.owners_match_keys(before, after),
+    )
+    proved require kept_keys
+    proved require if before.is_valid() and checks.have_passed() { after.is_valid() }
   }
 }
+
+// What a claim may suppose of the saved rows, since `invariants` proves that it's always true.
+pub spec fn State.is_valid(self) -> Bool {
+  every key: (Text, Text) {
+    (if @picks.row(key) is some(stored) { stored.owner == key.1 })
+      and (if @bills.row(key) is some(stored) { stored.owner == key.1 })
+  }
+}
+
+pub proof fn new_state_is_valid() { claim State {}.is_valid() }

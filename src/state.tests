@@ -199,3 +199,54 @@ test "the bills add up to the order" {
   expect broken_by("dana", "12:00", db => place_order(edit db, wrong)) == rule
   expect broken_by("dana", "12:00", ordered(), db => put_bill(edit db, wrong)) == rule
 }
+
+test "a bill is for someone in line, and is never removed" {
+  rule = "a bill is for someone in line, and is never removed"
+  bos = Private("bo", Bill {})
+  expect broken_by("dana", "12:00", ordered(), db => db.bills.put(("monday", "bo"), bos)) == rule
+  expect broken_by(
+    "dana",
+    "12:00",
+    monday_when(:reopened),
+    db => db.bills.remove(("monday", "ann")),
+  ) == rule
+}
+
+test "a row's owner is the person in its key" {
+  bos = Private("bo", Bill { due: 16.25 })
+  expect broken_by("dana", "12:00", ordered(), db => db.bills.put(("monday", "ann"), bos))
+    == "a row's owner is the person in its key"
+}
+
+test "only placing or canceling changes what's due" {
+  (reopened, rule) = (monday_when(:reopened), "only placing or canceling changes what's due")
+  expect broken_by("dana", "12:00", reopened, db => put_bill(edit db, Bill {})) == rule
+  expect broken_by("dana", "12:00", db => put_bill(edit db, Bill { due: 1.00 })) == rule
+  expect broken_by("dana", "12:00", ordered(), db => move_on(edit db, :reopened, Bill {})) == rule
+}
+
+fn move_on(edit db: State, stage: Stage, bill: Bill) {
+  set_stage(edit db, stage)
+  put_bill(edit db, bill)
+}
+
+test "reopening, placing again or canceling keeps what has been paid" {
+  (from, to) = each((Stage.ordered, Stage.reopened), (:reopened, :ordered), (:reopened, :canceled))
+  var before = monday_when(from)
+  put_bill(edit before, Bill { due: 16.25, paid: 10.00 })
+  kept = Bill { due: if to is :canceled { 0 } else { 16.25 }, paid: 10.00 }
+  changed = Bill { ..kept, paid: each(0, 16.25) }
+  expect broken_by("dana", "12:00", before, db => move_on(edit db, to, kept)) is none
+  expect broken_by("dana", "12:00", before, db => move_on(edit db, to, changed))
+    == "what has been paid is kept"
+}
+
+test "a new bill is unpaid, unless it's that of whoever posted the menu" {
+  (settled, unpaid) = (Bill { due: 16.25, paid: 16.25 }, Bill { due: 16.25 })
+  var posted_by_ann = monday()
+  edit_lunch(edit posted_by_ann, it => it.coordinator_id = "ann")
+  rule = "what has been paid is kept"
+  expect broken_by("dana", "12:00", db => place_order(edit db, settled)) == rule
+  expect broken_by("dana", "12:00", posted_by_ann, db => place_order(edit db, settled)) is none
+  expect broken_by("dana", "12:00", posted_by_ann, db => place_order(edit db, unpaid)) == rule
+}
