@@ -120,8 +120,25 @@ pub fn line(db: State, viewer: Viewer, lunch_id: Str) -> List<Place> {
   }
 
   claim result.size == db.picks.count_in(:under(lunch_id))
+  claim if db.is_valid() and viewer.is_coordinator {
+    result.all_distinct(it => it.entry?.person_id)
+  }
 
-  places = db.picks.all().under(lunch_id).values().map(stored => place(viewer, stored))
+  rows = db.picks.all().under(lunch_id).to_list()
+  places = rows.map(((_, stored)) => place(viewer, stored))
+  prove rows.all_distinct(row => row.0)
+  prove every (key, stored) in rows {
+    key.0 == lunch_id and identical(db.picks.row(key), some(stored))
+  }
+
+  prove if db.is_valid() and viewer.is_coordinator {
+    every index, row in rows { places[index].entry?.person_id == row.0.1 }
+  }
+
+  prove if db.is_valid() and viewer.is_coordinator {
+    places.all_distinct(it => it.entry?.person_id)
+  }
+
   places.sorted_by(it => it.ticket)
 }
 

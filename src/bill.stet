@@ -19,6 +19,10 @@ pub fn charges(prices: [Price], extra: Price) -> List<Money> {
     0 <= result[place].units - prices[place].units - extra.units / prices.size <= 1
   }
 
+  claim every place in 1..prices.size {
+    result[place].units - prices[place].units <= result[place - 1].units - prices[place - 1].units
+  }
+
   var charged = List<Money>()
   if prices.is_empty() { return charged }
   (share, odd_cents) = (extra.units / prices.size, extra.units % prices.size)

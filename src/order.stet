@@ -107,11 +107,51 @@ pub fn Outcome.serving_for(self, person_id: Str) -> Serving? {
 
 // What to charge each person who gets a lunch, by their id.
 pub fn Outcome.charges(self, extra: Price) -> Map<Text, Money> {
+  claim if @servings.all_distinct(serving => serving.person_id) {
+    every serving in @servings {
+      @is_fair_charge(result.get(serving.person_id) else 0, serving, extra)
+    }
+  }
+
   fed = @servings.filter(serving => serving.meal is not none)
-  amounts = bill.charges(fed.filter_map(serving => serving.meal?.dish.price), extra)
+  amounts = bill.charges(fed.map(serving => serving.meal?.dish.price else 0), extra)
+  prove fed.size == @servings.count(other => other.meal is not none)
+  prove every index, serving in fed { @is_fair_charge(amounts[index], serving, extra) }
+  prove if @servings.all_distinct(it => it.person_id) { fed.all_distinct(it => it.person_id) }
   var charges = Map<Text, Money>()
-  for index, serving in fed { charges[serving.person_id] = amounts[index] }
+  for index, serving in fed {
+    invariant every id, _ in charges {
+      any earlier in fed[..index] { earlier.person_id == id }
+    }
+
+    invariant if fed.all_distinct(it => it.person_id) {
+      every earlier in 0..index { charges.get(fed[earlier].person_id) == amounts[earlier] }
+    }
+
+    charges[serving.person_id] = amounts[index]
+  }
+
+  prove if @servings.all_distinct(it => it.person_id) {
+    every serving in fed {
+      @is_fair_charge(charges.get(serving.person_id) else 0, serving, extra)
+    }
+  }
+
+  prove if @servings.all_distinct(it => it.person_id) {
+    every serving in @servings {
+      serving.meal is not none or not charges.has(serving.person_id)
+    }
+  }
+
   charges
+}
+
+// Their own dish and an even share of the rest, give or take a cent, or nothing if they've no
+// lunch.
+pub spec fn Outcome.is_fair_charge(self, due: Money, serving: Serving, extra: Price) -> Bool {
+  meal = serving.meal else return due == 0
+  eating = @servings.count(other => other.meal is not none)
+  eating > 0 and 0 <= due.units - meal.dish.price.units - extra.units / eating <= 1
 }
 
 pub fn is_picked(dish_id: DishId, line: [Place]) -> Bool {

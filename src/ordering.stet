@@ -18,6 +18,17 @@ export mutation place(
   read_aloud: Seen<List<OrderLine>>,
   extra: Price,
 ) {
+  claim if succeeds and (old db).is_valid() {
+    (old db).lunches.row(id) is some(was)
+      and db.lunches.row(id) == Lunch { ..was, stage: :ordered, extra }
+      and bills_everyone(
+        db,
+        id,
+        Outcome(was, access.line(old db, access.coordinator(staff), id)),
+        extra,
+      )
+  }
+
   viewer = access.coordinator(staff)
   var lunch = access.lunch(db, viewer, id)
   lunch.check_is_undecided()
@@ -26,6 +37,11 @@ export mutation place(
   }
 
   outcome = Outcome(lunch, access.line(db, viewer, id))
+  prove if db.is_valid() { outcome.servings.all_distinct(it => it.person_id) }
+  prove if db.is_valid() {
+    every serving in outcome.servings { db.picks.row((id, serving.person_id)) is not none }
+  }
+
   lines = outcome.lines(lunch.menu)
   read_aloud.check_unchanged(
     lines,
@@ -41,6 +57,13 @@ export mutation place(
   db.lunches.put(id, lunch)
 }
 
+spec fn bills_everyone(db: State, id: Text, outcome: Outcome, extra: Price) -> Bool {
+  every serving in outcome.servings {
+    access.saved_bill(db, (id, serving.person_id)) is some(saved)
+      and outcome.is_fair_charge(saved.due, serving, extra)
+  }
+}
+
 // For when the restaurant calls back. Picks stay closed, and the bills stand until it's placed
 // again.
 export mutation reopen(staff: Staff, edit db: State, id: Text) {
@@ -51,6 +74,12 @@ export mutation reopen(staff: Staff, edit db: State, id: Text) {
 }
 
 export mutation cancel(staff: Staff, edit db: State, id: Text) {
+  claim if succeeds {
+    db.lunches.row(id)?.stage == :canceled and every person_id: Text {
+      db.picks.row((id, person_id)) is none or access.saved_bill(db, (id, person_id))?.due == 0
+    }
+  }
+
   viewer = access.coordinator(staff)
   var lunch = access.lunch(db, viewer, id)
   lunch.check_is_undecided()

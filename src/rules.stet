@@ -188,3 +188,39 @@ fn is_billed_in_full(db: State, id: Str) -> Bool {
   food = lunch.menu.dishes.sum(dish => dish.price * given.count(it => it == dish.id))
   db.bills.all().under(id).values().sum(it => look_inside(it).due) == food + lunch.extra
 }
+
+// `charges_stay` covers the changes that leave the lunch alone.
+pub fn bills_are_for_own_lunches(before: State, after: State) -> Bool {
+  after.lunches.all_changes(before.lunches, (id, _, new_lunch) => {
+    lunch = new_lunch else return true
+    match lunch.stage {
+      :ordered => is_billed_fairly(after, id, lunch)
+      :canceled => after.bills.all().under(id).values().all(it => look_inside(it).due == 0)
+      :posted | :reopened => true
+    }
+  })
+}
+
+// This doesn't use order.stet either, or bill.stet.
+fn is_billed_fairly(db: State, id: Str, lunch: Lunch) -> Bool {
+  line = db.picks.all()
+    .under(id)
+    .values()
+    .map(it => (it.owner, look_inside(it)))
+    .sorted_by(((_, it)) => it.ticket)
+  given = portions.share_out(line.map(((_, it)) => dish_ids(it.choices)), lunch.limits)
+  eating = given.count(it => it is not none)
+  for place, (person_id, _) in line {
+    due = look_inside(db.bills.get((id, person_id)) else return false).due
+    is_fair = if given[place] is some(dish_id) {
+      lunch.menu.dish(dish_id) is some(dish)
+        and 0 <= (due - dish.price).units - lunch.extra.units / eating <= 1
+    } else {
+      due == 0
+    }
+
+    if not is_fair { return false }
+  }
+
+  true
+}

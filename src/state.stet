@@ -150,6 +150,11 @@ pub State is saved_state.Stored {
 
     kept_payments = tx.keeps_rule("what has been paid is kept", rules.payments_stay(before, after))
     proved require kept_payments
+
+    tx.guard_rule(
+      "each person is billed for their own lunch",
+      rules.bills_are_for_own_lunches(before, after),
+    )
   }
 
   // This runs after every change too, and a new release runs it on all the rows that it starts

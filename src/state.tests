@@ -1,5 +1,6 @@
 // These tests break each rule in `State.rules` on purpose. The mutations never do, so nothing else
 // would notice if a rule were weakened or removed.
+import ../share/money { Money, Price }
 import ./lunch { Stage }
 import ./office { curry, monday_at, soup, thai_menu }
 import ./picks { Choice }
@@ -249,4 +250,38 @@ test "a new bill is unpaid, unless it's that of whoever posted the menu" {
   expect broken_by("dana", "12:00", db => place_order(edit db, settled)) == rule
   expect broken_by("dana", "12:00", posted_by_ann, db => place_order(edit db, settled)) is none
   expect broken_by("dana", "12:00", posted_by_ann, db => place_order(edit db, unpaid)) == rule
+}
+
+test "each person is billed for their own lunch, even if the total is right" {
+  var before = monday()
+  submit(edit before, "bo", soup)
+  submit(edit before, "cy", curry)
+  edit_lunch(edit before, it => it.limits[curry] = 1)
+  rule = "each person is billed for their own lunch"
+
+  // Ann's curry is 14.25, Bo's soup is 9.75, Cy gets nothing, and delivery is 2.00.
+  expect broken_by_billing(before, [15.25, 10.75, 0]) is none
+  expect broken_by_billing(before, [10.75, 15.25, 0]) == rule
+  expect broken_by_billing(before, [15.26, 10.74, 0]) == rule
+  expect broken_by_billing(before, [0, 10.75, 15.25]) == rule
+  expect broken_by_billing(before, [15.25, 10.75]) == rule
+  expect broken_by_billing(before, [15.26, 10.75, 0], extra: 2.01) is none
+  expect broken_by_billing(before, [15.25, 10.75, 0.01], extra: 2.01) == rule
+}
+
+// `dues` are for Ann, Bo and Cy.
+fn broken_by_billing(before: State, dues: [Money], extra: Price = 2.00) -> Text? {
+  broken_by("dana", "12:00", before, db => {
+    set_stage(edit db, :ordered)
+    edit_lunch(edit db, it => it.extra = extra)
+    for index, due in dues {
+      person = ["ann", "bo", "cy"][index]
+      db.bills.put(("monday", person), Private(person, Bill { due }))
+    }
+  })
+}
+
+test "nobody is billed for a canceled lunch" {
+  expect broken_by("dana", "12:00", monday_when(:reopened), db => set_stage(edit db, :canceled))
+    == "each person is billed for their own lunch"
 }
