@@ -70,6 +70,8 @@ pub fn latest_lunches(db: State, _viewer: Viewer, count: Int) -> List<(Text, Lun
 
 // ## Picks
 
+pub spec fn saved_picks(db: State, key: (Text, Text)) -> Picks? { inside(try db.picks.row(key)) }
+
 pub fn own_picks(db: State, viewer: Viewer, lunch_id: Str) -> Picks? {
   open(viewer, try db.picks.get((lunch_id, viewer.id)))
 }

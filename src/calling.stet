@@ -9,6 +9,7 @@ import ./lunch { Lunch }
 import ./menu { DishId, Menu }
 import ./order { Meal, OrderLine, Outcome, Serving }
 import ./portions { Portions }
+import ./roles { Role }
 import ./state { State }
 
 // Someone who isn't getting their first choice. `missed` has the names of the dishes that ran out.
@@ -78,6 +79,16 @@ export mutation set_limit(
   dish_id: DishId,
   limit: Portions?,
 ) {
+  // Until the order is placed, a limit is saved as it was sent, and the other dishes keep theirs.
+  claim if staff.role >= Role.coordinator.rank()
+      and (old db).lunches.row(id) is some(was)
+      and was.stage is :posted | :reopened
+      and was.menu.has(dish_id) {
+    succeeds and db.lunches.row(id) is some(now) and every each_id: DishId {
+      now.limits.get(each_id) == if each_id == dish_id { limit } else { was.limits.get(each_id) }
+    }
+  }
+
   var lunch = access.lunch(db, access.coordinator(staff), id)
   lunch.check_is_undecided()
   if not lunch.menu.has(dish_id) { fail calls.invalid("That dish is no longer on the menu.") }

@@ -7,6 +7,7 @@ import ./access { Viewer }
 import ./bill { Bill }
 import ./lunch { Lunch }
 import ./order { OrderLine, Outcome }
+import ./roles { Role }
 import ./state { State }
 
 // `read_aloud` is the list that the coordinator gave the restaurant. `extra` is delivery and tip.
@@ -18,6 +19,16 @@ export mutation place(
   read_aloud: Seen<List<OrderLine>>,
   extra: Price,
 ) {
+  // Once picks are closed, a list that's up to date and has something on it is never refused.
+  claim if staff.role >= Role.coordinator.rank() and (old db).lunches.row(id) is some(was) {
+    succeeds
+      == ((was.stage == :reopened or (was.stage == :posted and was.menu.cutoff <= old tx.now))
+        and read_aloud.value
+          == Outcome(was, access.line(old db, access.coordinator(staff), id)).lines(was.menu)
+        and read_aloud.value.size > 0)
+  }
+
+  // Everyone in line is billed for the lunch that they get.
   claim if succeeds and (old db).is_valid() {
     (old db).lunches.row(id) is some(was)
       and db.lunches.row(id) == Lunch { ..was, stage: :ordered, extra }

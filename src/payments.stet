@@ -8,6 +8,7 @@ import ./access { Viewer }
 import ./account
 import ./bill { Bill }
 import ./order { Outcome }
+import ./roles { Role }
 import ./state { State }
 
 // The most that a bill can be is the highest price, and as much again for delivery.
@@ -49,6 +50,21 @@ export query diners(staff: Staff, db: State, id: Text) -> List<Diner> {
 
 // `paid` is all that they've paid for this lunch, so a payment can't be counted twice.
 export mutation record(staff: Staff, edit db: State, seen: Seen<BillView>, paid: Payment) {
+  spec key = (seen.value.lunch_id, seen.value.person_id)
+
+  // A payment is taken just if the bill is as the coordinator saw it, and isn't the collector's.
+  claim if staff.role >= Role.coordinator.rank() and (old db).lunches.row(key.0) is some(lunch) {
+    succeeds
+      == (key.1 != lunch.coordinator_id
+        and access.saved_bill(old db, key) == Bill { due: seen.value.due, paid: seen.value.paid })
+  }
+
+  // It's saved on that bill, and on no other.
+  claim if succeeds {
+    access.saved_bill(db, key) == Bill { due: seen.value.due, paid }
+      and db.bills.differs_only_at((old db).bills, key)
+  }
+
   viewer = access.coordinator(staff)
   BillView { lunch_id, person_id, .. } = seen.value
   saved =

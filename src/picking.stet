@@ -6,6 +6,7 @@ import ./access { Viewer }
 import ./lunch { Lunch }
 import ./menu { Dishes }
 import ./picks { Choices, Picks, dish_ids }
+import ./roles { Role }
 import ./state { State }
 
 // `dishes_seen` keeps someone from picking by a name or a price that has since been changed.
@@ -17,6 +18,30 @@ export mutation submit(
   dishes_seen: Seen<Dishes>,
   change: Edit<Choices>,
 ) -> Choices {
+  spec earlier_picks = access.saved_picks(old db, (id, user.id))
+  spec earlier_choices = earlier_picks?.choices else []
+
+  // Picks from the menu that come in time, from a page that's up to date, are never refused.
+  claim if (old db).is_valid()
+      and (old db).lunches.row(id) is some(lunch)
+      and may_pick(user, lunch, old tx.now)
+      and dishes_seen.value == lunch.menu.dishes
+      and change.over(earlier_choices) returns sent
+      and sent.size > 0
+      and sent.all(choice => lunch.menu.has(choice.dish_id)) {
+    succeeds
+  }
+
+  // They're saved as they were sent, and keep their place in line if only the notes have changed.
+  claim if succeeds and (old db).is_valid() {
+    access.saved_picks(db, (id, user.id)) is some(now)
+      and now.choices == change.over(earlier_choices)
+      and now.choices == result
+      and if dish_ids(earlier_choices) == dish_ids(result) { earlier_picks?.ticket == now.ticket }
+  }
+
+  claim leaves_other_picks(old db, db, (id, user.id))
+
   viewer = access.viewer(user)
   menu = open_lunch(db, viewer, id, tx.now).menu
   dishes_seen.check_unchanged(menu.dishes, "The menu has just changed. Check it, and try again.")
@@ -40,11 +65,30 @@ export mutation submit(
 }
 
 export mutation withdraw(user: User, edit db: State, edit tx: Tx, id: Text, seen: Seen<Choices>) {
+  claim if (old db).is_valid()
+      and (old db).lunches.row(id) is some(lunch)
+      and may_pick(user, lunch, old tx.now)
+      and access.saved_picks(old db, (id, user.id))?.choices == seen.value {
+    succeeds and db.picks.row((id, user.id)) is none
+  }
+
+  claim leaves_other_picks(old db, db, (id, user.id))
+
   viewer = access.viewer(user)
   _ = open_lunch(db, viewer, id, tx.now)
   saved = access.own_picks(db, viewer, id) else return
   seen.check_unchanged(saved.choices)
   db.picks.remove((id, viewer.id))
+}
+
+spec fn may_pick(user: User, lunch: Lunch, now: Moment) -> Bool {
+  user.role >= Role.coworker.rank() and lunch.stage == :posted and now < lunch.menu.cutoff
+}
+
+spec fn leaves_other_picks(was: State, db: State, key: (Text, Text)) -> Bool {
+  every other: (Text, Text) {
+    other == key or identical(db.picks.row(other), was.picks.row(other))
+  }
 }
 
 fn open_lunch(db: State, viewer: Viewer, id: Str, now: Moment) -> Lunch {

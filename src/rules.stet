@@ -111,6 +111,7 @@ pub fn picks_are_on_the_menu(before: State, after: State) -> Bool {
     (lunch_id, _) = key
     picks = look_inside(new_row else return true)
     after.lunches.get(lunch_id) is some(lunch)
+      and not picks.choices.is_empty()
       and picks.choices.all(choice => lunch.menu.has(choice.dish_id))
   })
 }

@@ -86,6 +86,11 @@ test "nobody jumps the line" {
 
 test "picks come from the menu, and a picked dish stays on it" {
   expect broken_by("bo", "10:00", db => submit(edit db, "bo", 99)) == "picks come from the menu"
+  expect broken_by("bo", "10:00", db => {
+    db.last_ticket = 2
+    nothing = Picks { ticket: 2, submitted_at: monday_at("10:00"), choices: [] }
+    db.picks.put(("monday", "bo"), Private("bo", nothing))
+  }) == "picks come from the menu"
 
   rule = "a picked dish can't be removed or renamed"
   expect broken_by("dana", "10:00", db => edit_lunch(edit db, it => it.menu.dishes.truncate(2)))
