@@ -72,6 +72,14 @@ pub fn latest_lunches(db: State, _viewer: Viewer, count: Int) -> List<(Text, Lun
 
 pub spec fn saved_picks(db: State, key: (Text, Text)) -> Picks? { inside(try db.picks.row(key)) }
 
+pub spec fn has_been_picked(db: State, lunch_id: Str, dish_id: DishId) -> Bool {
+  any (key, stored) in db.picks.entries() {
+    key.0 == lunch_id
+      and inside(stored) is some(saved)
+      and saved.choices.any(it => it.dish_id == dish_id)
+  }
+}
+
 pub fn own_picks(db: State, viewer: Viewer, lunch_id: Str) -> Picks? {
   open(viewer, try db.picks.get((lunch_id, viewer.id)))
 }

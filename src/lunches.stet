@@ -3,6 +3,7 @@ import server/backend { Now, User }
 import ../share/money { Money }
 import ./access
 import ./account
+import ./bill { Bill }
 import ./lunch { Lunch, Phase }
 import ./menu { Menu }
 import ./order { Meal, Outcome, Stock }
@@ -58,8 +59,34 @@ export query today(user: User, now: Now, db: State) -> LunchView? {
 }
 
 fn view_of(db: State, viewer: access.Viewer, now: Moment, id: Str, lunch: Lunch) -> LunchView {
+  // Each person is shown their own picks, meal and bill, and that goes for a coordinator too.
+  claim if db.is_valid() {
+    result.mine?.choices == access.saved_picks(db, (id, viewer.id))?.choices
+  }
+
+  claim if result.mine is some(mine) {
+    any serving in Outcome(lunch, access.line(db, viewer, id)).servings {
+      serving.person_id == viewer.id and serving.place == mine.place and serving.meal == mine.meal
+    }
+  }
+
+  claim if db.is_valid() {
+    result.bill.map(it => Bill { due: it.due, paid: it.paid })
+      == access.saved_bill(db, (id, viewer.id))
+  }
+
   line = access.line(db, viewer, id)
   outcome = Outcome(lunch, line)
+  prove every serving in outcome.servings {
+    if db.is_valid() {
+      access.saved_picks(db, (id, serving.person_id)) == serving.picks
+    }
+  }
+
+  prove if db.is_valid() and db.picks.row((id, viewer.id)) is not none {
+    any serving in outcome.servings { serving.person_id == viewer.id }
+  }
+
   LunchView {
     id,
     menu: lunch.menu,

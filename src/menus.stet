@@ -49,12 +49,23 @@ export mutation update(
   id: Text,
   change: Edit<Menu>,
 ) -> Menu {
+  // The menu is saved as it was sent, and what has been marked as sold out stays so.
+  claim if succeeds {
+    (old db).lunches.row(id) is some(was)
+      and db.lunches.row(id) == Lunch { ..was, menu: change.over(was.menu) }
+  }
+
   viewer = access.coordinator(staff)
   var lunch = access.lunch(db, viewer, id)
   lunch.check_is_undecided()
   edited = change.over(lunch.menu)
   edited.check_names()
-  check_picked_dishes_stay(access.line(db, viewer, id), lunch.menu, edited)
+  line = access.line(db, viewer, id)
+  prove every dish in lunch.menu.dishes {
+    if access.has_been_picked(db, id, dish.id) { order.is_picked(dish.id, line) }
+  }
+
+  check_picked_dishes_stay(line, lunch.menu, edited)
   if edited.cutoff != lunch.menu.cutoff {
     if not lunch.is_open(tx.now) {
       fail calls.invalid("The cutoff has passed, so it can't be moved.", field: "cutoff")
@@ -83,6 +94,10 @@ fn check_is_ahead(cutoff: Moment, now: Moment) {
 }
 
 fn check_picked_dishes_stay(line: [access.Place], saved: Menu, edited: Menu) {
+  claim succeeds == every dish in saved.dishes {
+    edited.dish(dish.id)?.name == dish.name or not order.is_picked(dish.id, line)
+  }
+
   for dish in saved.dishes {
     if edited.dish(dish.id)?.name != dish.name and order.is_picked(dish.id, line) {
       fail calls.invalid(

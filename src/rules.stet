@@ -1,8 +1,10 @@
 // The tests behind `State.rules`. Each compares the State before a change with the State after it.
 import server/private_rows { Private }
 import server/saved_state { Tx }
+import ./access
 import ./bill { Bill }
 import ./lunch { Lunch, Stage }
+import ./menu { DishId }
 import ./picks { Picks, dish_ids }
 import ./portions
 import ./roles { Role }
@@ -83,9 +85,20 @@ pub fn canceled_lunches_stay(before: State, after: State) -> Bool {
 
 pub fn picked_dishes_stay(before: State, after: State) -> Bool {
   after.lunches.all_changes(before.lunches, (id, old_lunch, new_lunch) => {
-    picked = after.picks.all().under(id).values().flat_map(it => dish_ids(look_inside(it).choices))
-    picked.all(dish => old_lunch?.menu.dish(dish)?.name == new_lunch?.menu.dish(dish)?.name)
+    was = old_lunch else return true
+    was.menu.dishes.all(dish => {
+      new_lunch?.menu.dish(dish.id)?.name == dish.name or not is_picked(after, id, dish.id)
+    })
   })
+}
+
+fn is_picked(db: State, lunch_id: Str, dish_id: DishId) -> Bool {
+  claim if result { access.has_been_picked(db, lunch_id, dish_id) }
+
+  db.picks.all()
+    .under(lunch_id)
+    .to_list()
+    .any(((_, row)) => look_inside(row).choices.any(it => it.dish_id == dish_id))
 }
 
 // ## Picks

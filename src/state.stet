@@ -106,10 +106,11 @@ pub State is saved_state.Stored {
       tx.keeps_rule("picks come from the menu", rules.picks_are_on_the_menu(before, after))
     proved require kept_menu
 
-    tx.guard_rule(
+    kept_dishes = tx.keeps_rule(
       "a picked dish can't be removed or renamed",
       rules.picked_dishes_stay(before, after),
     )
+    proved require kept_dishes
 
     kept_orders =
       tx.keeps_rule("a placed order doesn't change", rules.placed_orders_stay(before, after))
