@@ -38,6 +38,7 @@
 - The first screen has the earliest lunch whose cutoff is to come or under 12 hours ago, and links to any others. It passes over a canceled one.
 - A coordinator can close picks early, which brings the cutoff forward for good.
 - A menu has 1 to 100 dishes, with different names and prices of up to 9,999. Prices are taken to include tax. A note has up to 200 characters.
+- A pasted price that has a mark for thousands, such as 1,250, is left for the coordinator to type.
 - Dishes can be marked sold out or limited before the cutoff too. A sold-out dish can still be picked, in case it comes back.
 - An earlier person's backup comes before a later person's first choice.
 - Withdrawing gives up your place in line. The picks and bills of someone whose account is disabled stay.

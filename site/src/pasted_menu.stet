@@ -20,7 +20,11 @@ fn dish_in(line: Str) -> PastedDish {
 }
 
 fn price_in(word: Str) -> Money? {
-  Money.read(word.replace("$", "").replace("€", "").replace("£", "").replace(",", "."))
+  number = word.replace("$", "").replace("€", "").replace("£", "").replace(",", ".")
+
+  // In "1,250" or "1.250" the mark is more likely for thousands than for cents.
+  if number.cut('.') is (_, some(cents)) and cents.size > 2 { return none }
+  Money.read(number)
 }
 
 // Removes the dots or the dash that lead from a name to its price.
@@ -37,6 +41,11 @@ fn without_leader(name: Str) -> Text {
 test "a price is read from the end of each line" {
   line = each("Pad thai 12.50", "Pad thai\t$12.5", " Pad thai – 12,50€", "Pad thai ..... $ 12.50")
   expect dishes_in("\n{line}\n \n") == [PastedDish { name: "Pad thai", price: 12.50 }]
+}
+
+test "a price in the thousands isn't taken for dollars and cents" {
+  line = each("Party tray 1,250", "Party tray 1.200", "Party tray $1,250.00")
+  expect dishes_in(line) == [PastedDish { name: line, price: none }]
 }
 
 expect dishes_in("Chicken 65 curry") == [PastedDish { name: "Chicken 65 curry", price: none }]
