@@ -4,7 +4,9 @@ import server/scenarios { wait }
 import ./account { signed_in }
 import ./calling
 import ./main { play }
+import ./menus
 import ./office { Office, coworker, curry, soup, wait_until }
+import ./ordering
 
 with scenarios
 with test_tabs
@@ -49,6 +51,7 @@ test "a line that changes after it was said has to be said again" {
     _ = office.crowd()
     office.limit(curry, 1)
     tab = open_call_sheet(office)
+    expect tab.value("Portions of Green curry") == "1"
     for dish in ["Pad thai", "Green curry", "Tom yum"] { tab.click("Said {dish}") }
     office.limit(soup, 0)
     wait(3s)
@@ -73,6 +76,57 @@ test "a line has to be said again if only its notes have changed" {
     tab.click("Said Tom yum")
     tab.click("Green curry is sold out")
     expect script(tab) == ["1 × Tom yum", "“No shrimp”", "Say again: the notes have changed"]
+  })
+}
+
+test "every note for a dish is on the screen" {
+  play(() => {
+    office = Office()
+    _ = office.crowd()
+    office.pick(office.dana, [curry], ["Shellfish allergy"])
+    expect script(open_call_sheet(office))
+      == ["1 × Pad thai", "4 × Green curry", "2 of them: “Mild”", "1 of them: “Shellfish allergy”"]
+  })
+}
+
+test "a tick can be taken back, and belongs to its own lunch" {
+  play(() => {
+    (office, ann) = (Office(), coworker("Ann"))
+    deli = Office.led_by(office.dana)
+    deli.edit_menu(it => it.restaurant = "Deli")
+    office.pick(ann, [curry])
+    deli.pick(ann, [curry])
+    deli.place_order(0)
+    tab = office.dana.open_tab("/lunches/{office.id}?section=call")
+    tab.click("Said Green curry")
+    is_said = each(true, false)
+    if not is_said { tab.click("Said Green curry") }
+
+    // Reopening ticks all of the deli's lines.
+    for target in ["Mon, Mar 1 · Deli", "Call sheet", "Reopen the order"] { tab.click(target) }
+    expect tab.is_checked("Said Green curry")
+    for target in ["Mon, Mar 1 · Thai Garden", "Call sheet"] { tab.click(target) }
+    expect tab.is_checked("Said Green curry") == is_said
+  })
+}
+
+test "nothing is shown as settled before it is" {
+  play(() => {
+    (office, ann) = (Office(), coworker("Ann"))
+    office.pick(ann, [curry])
+    (tab, hers) = (open_call_sheet(office), ann.open_tab("/"))
+    warning = "People are still picking, so this list may change."
+    expect tab.is_visible(warning)
+
+    office.dana.send(Server.menus.close_now(office.id))
+    wait(3s)
+    expect not tab.is_visible(warning) and hers.is_visible("As things stand, you're getting")
+    office.place_order(1.00)
+    wait(3s)
+    expect hers.is_visible("You're getting") and hers.is_visible("Pay Dana $15.25")
+    office.dana.send(Server.ordering.reopen(office.id))
+    wait(3s)
+    expect hers.is_visible("As things stand, you're getting")
   })
 }
 
@@ -129,6 +183,7 @@ test "a canceled lunch says so, and gives way to the one that replaces it" {
     tab.click("Cancel lunch")
     wait(3s)
     expect ann.texts(css(".verdict h2, .bill")) == ["This lunch was canceled"]
+    expect script(tab).is_empty()
     _ = Office.led_by(office.dana)
     wait(3s)
     expect ann.is_visible("Submit my picks")

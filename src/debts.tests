@@ -19,6 +19,7 @@ test "unpaid bills add up across lunches, and a coworker sees only their own" wi
 
     (hers, danas) = (ann.open_tab("/bills"), first.dana.open_tab("/bills"))
     expect hers.texts(css(".stats dd, .balance")) == ["$22.25", "Pay Dana $14.25", "Pay Dana $8.00"]
+    expect hers.texts(css(".list small")) == ["Cash, or Venmo @dana", "Cash, or Venmo @dana"]
     expect not hers.is_visible("Owed by others") and danas.is_visible("Owed by others")
     expect danas.texts(css(".stats dd")) == ["$0.00", "$32.00"]
     expect danas.texts(css("table .name")) == ["Ann", "Ann", "Bo"]

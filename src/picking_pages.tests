@@ -118,7 +118,7 @@ test "picks that leave the page before the cutoff and arrive after it are refuse
 test "a page that's left open locks itself at the cutoff, which it shows in local time" {
   play(() => {
     (office, ann) = (Office(), coworker("Ann"))
-    office.pick(ann, [curry, rolls])
+    office.pick(ann, [curry, rolls], ["Mild", "No sauce"])
     wait_until("10:59")
     tab = open_blank_tab()
     tab.set_time_zone("Europe/Berlin")
@@ -129,6 +129,7 @@ test "a page that's left open locks itself at the cutoff, which it shows in loca
     wait(65s)
     expect tab.has_text(css(".progress"), "Picks closed at 12:00")
     expect tab.is_disabled("Tom yum") and not tab.is_visible("Skip this lunch")
+    expect tab.texts(css(".choice .note")) == ["Mild", "No sauce"]
     expect ranking(tab) == ["First choice Green curry", "Backup 1 Spring rolls"]
   })
 }
