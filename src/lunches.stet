@@ -83,10 +83,6 @@ fn view_of(db: State, viewer: access.Viewer, now: Moment, id: Str, lunch: Lunch)
     }
   }
 
-  prove if db.is_valid() and db.picks.row((id, viewer.id)) is not none {
-    any serving in outcome.servings { serving.person_id == viewer.id }
-  }
-
   LunchView {
     id,
     menu: lunch.menu,

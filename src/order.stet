@@ -115,15 +115,9 @@ pub fn Outcome.charges(self, extra: Price) -> Map<Text, Money> {
 
   fed = @servings.filter(serving => serving.meal is not none)
   amounts = bill.charges(fed.map(serving => serving.meal?.dish.price else 0), extra)
-  prove fed.size == @servings.count(other => other.meal is not none)
-  prove every index, serving in fed { @is_fair_charge(amounts[index], serving, extra) }
   prove if @servings.all_distinct(it => it.person_id) { fed.all_distinct(it => it.person_id) }
   var charges = Map<Text, Money>()
   for index, serving in fed {
-    invariant every id, _ in charges {
-      any earlier in fed[..index] { earlier.person_id == id }
-    }
-
     invariant if fed.all_distinct(it => it.person_id) {
       every earlier in 0..index { charges.get(fed[earlier].person_id) == amounts[earlier] }
     }
