@@ -19,6 +19,7 @@ pub fn charges(prices: [Price], extra: Price) -> List<Money> {
     0 <= result[place].units - prices[place].units - extra.units / prices.size <= 1
   }
 
+  // The odd cents go to the front of the line.
   claim every place in 1..prices.size {
     result[place].units - prices[place].units <= result[place - 1].units - prices[place - 1].units
   }

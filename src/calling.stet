@@ -52,7 +52,8 @@ export query sheet(staff: Staff, db: State, id: Text) -> CallSheet {
 // get.
 spec fn is_whole_order(lines: [OrderLine], lunch: Lunch, line: [access.Place]) -> Bool {
   shares = portions.share_out(line.map(place => place.dish_ids), lunch.limits)
-  (every asked in lines { asked.count == shares.count(it => it == asked.dish_id) })
+  lines.all_distinct(asked => asked.dish_id)
+    and (every asked in lines { asked.count == shares.count(it => it == asked.dish_id) })
     and every index, place in line {
       if shares[index] is some(dish_id) {
         place.entry is some(entry) and any choice in entry.picks.choices {

@@ -114,7 +114,8 @@ pub fn Outcome.charges(self, extra: Price) -> Map<Text, Money> {
   }
 
   fed = @servings.filter(serving => serving.meal is not none)
-  amounts = bill.charges(fed.map(serving => serving.meal?.dish.price else 0), extra)
+  amounts =
+    bill.charges(fed.map(serving => serving.meal?.dish.price else panic("they have a meal")), extra)
   prove if @servings.all_distinct(it => it.person_id) { fed.all_distinct(it => it.person_id) }
   var charges = Map<Text, Money>()
   for index, serving in fed {

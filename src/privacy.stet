@@ -9,11 +9,17 @@ import ./lunches { LunchView }
 import ./roles { Role }
 import ./state { State }
 
-type Reply = shown(LunchView) | refused(CallError) | failed(error.Error)
+type Reply = shown(LunchView?) | refused(CallError) | failed(error.Error)
+
+// The first screen asks with no id.
+fn ask(user: User, now: Now, db: State, asked_id: Text?) -> LunchView? {
+  id = asked_id else return lunches.today(user, now, db)
+  lunches.one(user, now, db, id)
+}
 
 // A refusal can give a secret away too, so it's compared like any other reply.
-fn reply_to(user: User, now: Now, db: State, id: Text) -> Reply {
-  :shown(lunches.one(user, now, db, id) catch refusal {
+fn reply_to(user: User, now: Now, db: State, asked_id: Text?) -> Reply {
+  :shown(ask(user, now, db, asked_id) catch refusal {
     return match refusal {
       CallError(why) => :refused(why)
       error.Error(why) => :failed(why)
@@ -25,7 +31,7 @@ pub fn others_bills_change_no_reply(
   edit db: State,
   user: User,
   now: Now,
-  asked_id: Text,
+  asked_id: Text?,
   lunch_id: Text,
   person_id: Text,
   other_bill: Bill,
