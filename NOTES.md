@@ -30,8 +30,14 @@
 ### Money
 - A person pays for the dish that they get, and an even share of delivery and tip. Someone with no lunch pays nothing.
 - The bills add up to the order's total, to the cent.
-- While an order stands as placed, its dishes, prices and portions don't change.
-- Only a coordinator can change a lunch or a bill.
+- A bill belongs to one person in line, and is owed to whoever posted the menu. That coordinator's own bill counts as paid.
+- What's due changes only as an order is placed or canceled. Reopening, placing again and canceling keep what each person has paid, so they then owe or are owed the difference.
+
+### Orders
+- Only a coordinator can change a lunch or a bill, and neither is ever removed.
+- An order is placed only once the cutoff has come.
+- While an order stands as placed, its dishes, prices and portions don't change. Reopening it changes none of those, and doesn't reopen picks.
+- Canceling is final, and nobody is charged for a canceled lunch.
 
 ## Other rules that a user would notice
 - A lunch's day is the day of its cutoff. Times are shown in each reader's own zone.
@@ -44,7 +50,5 @@
 - Withdrawing gives up your place in line. The picks and bills of someone whose account is disabled stay.
 - Notes that differ only in capitals or in spaces at their ends are read aloud together.
 - Ticks on the call sheet are only in that browser tab, and go at a reload.
-- An order can be placed only after the cutoff, and only if someone gets a lunch. The odd cents of delivery and tip go to the front of the line.
-- Reopening an order doesn't reopen picks. Its bills stand until it's placed again or canceled, and whoever has paid then owes or is owed the difference.
-- Canceling is final. A placed order has to be reopened first.
-- The bill of the coordinator who posted the menu counts as paid.
+- An order can be placed only if someone gets a lunch. The odd cents of delivery and tip go to the front of the line.
+- A placed order has to be reopened before it's canceled.

@@ -17,25 +17,35 @@ To check it, run `stet prove --thorough` and `stet test --thorough --scripts`. T
 
 ## What's proved, and what's tested
 
-NOTES.md has the rules and the open questions.
+NOTES.md has the rules and the open questions. The proofs take Stet's store and sign-in on trust. They stop at the server's replies, and say nothing of a request that panics.
 
-**Proved of every change that the server can make** (src/state.stet and src/rules.stet), taking Stet's store and sign-in on trust:
+**Proved of every change that the server can make,** and checked as it's saved (src/state.stet and src/rules.stet). They don't cover rows that another release saved, apart from the last, which a new release checks as it starts.
 - Nobody makes, changes or withdraws someone else's picks.
 - No picks change at or after the cutoff, and a cutoff that has passed isn't moved.
-- New picks, and picks whose dishes have changed, go to the back of the line. They're dishes from that lunch's menu.
-- Only a coordinator or an admin changes a lunch or a bill.
-- A placed order's menu and portions don't change unless it's reopened.
+- New picks, and picks whose dishes have changed, go to the back of the line. They're dishes from that lunch's menu, which can't then be removed or renamed.
+- Only a coordinator or an admin changes a lunch or a bill. Neither is ever removed, and a lunch stays with whoever posted it.
+- An order is first placed only once its cutoff has come. It then doesn't change until it's reopened, which changes nothing else about it and doesn't reopen picks. Canceling is final.
+- A bill is only made for someone in line. What's due changes only as an order is placed or canceled. Placing, reopening and canceling keep what each person has paid, apart from whoever posted the menu, whose bill is always settled.
+- Picks and bills belong to the person they're filed under.
 
-**Proved of the function that decides,** for every input:
-- Given the line, each person gets their highest choice that's left, and goes without only if none is. No dish goes over its limit, and nobody gets a dish that they didn't pick, or loses one to someone behind them (src/portions.stet).
-- Given the dishes' prices, the charges add up to those plus delivery and tip, which is shared evenly to within a cent (src/bill.stet).
-- A bill, a note, or who is in a place in line, is given out only to its owner or a coordinator (src/access.stet).
+**Proved of today's queries and mutations,** for every input. One that's added later needs claims of its own.
+- The line has everyone who has picked, once, in order, with the dishes that they picked. A bill, a note, or who is in a place in line, is given out only to its owner or a coordinator (src/access.stet).
+- Each person gets their highest choice that's left, and goes without only if none is. No dish goes over its limit, and nobody gets a dish that they didn't pick, or loses one to someone behind them (src/portions.stet).
+- Each meal has the note that its owner wrote for that dish. The list to read aloud has each meal exactly once, with that note, give or take capitals and spaces at its ends (src/order.stet and src/calling.stet).
+- Placing an order bills each person for their own dish, and a share of delivery and tip that's even to within a cent. Someone with no lunch is billed nothing, and so is everyone in line for a canceled lunch (src/ordering.stet).
+- Valid picks that come before the cutoff, from a page that's up to date, are accepted and saved as they were sent. Changing only a note keeps your place (src/picking.stet). A valid withdrawal, limit, order or payment isn't refused by its mutation either, and is saved as sent.
+- Given who is asking, the reply for a lunch's screen has their own picks, meal and bill (src/lunches.stet). For a coworker, neither that reply nor a refusal depends on anyone else's bill (src/privacy.stet).
 
-Feeding those functions the right rows, and showing their answers to the right person, is only tested.
+**Checked on every change, and not proved of all of them:**
+- A placed order's saved bills add up to its total. The arithmetic is proved (src/bill.stet), but not the sum of what's saved.
+- Each person is billed for their own lunch, whichever mutation places or cancels it.
+- Only a coordinator sets someone else's name.
 
-**Checked on every change, and not proved:** a placed order's saved bills add up to its total, and a picked dish isn't removed or renamed.
-
-**Only tested:** the list to read aloud, payments and refunds, that newcomers see no lunches, and everything on the page. The tests play several people at once, with stale pages, lost replies, crashes and random requests. Others compare a coworker's replies in two worlds, to show that they can't learn another's picks or payments. Once a dish is limited, everyone can see how many portions are left, which in a very short line can give away who has one.
+**Only tested:**
+- The hand-out list, the call sheet's list of who missed out, the unsettled bills and the history. src/model.tests compares these, and the proved replies, with a plain model on generated days.
+- That a valid menu, an early close, a reopening or a cancellation is accepted, and that newcomers see no lunches.
+- That no reply gives away another's picks, and that no other reply gives away their payments. These tests compare a coworker's replies in two worlds. Once a dish is limited, everyone can see how many portions are left, which in a very short line can give away who has one.
+- Accounts, and everything on the page. The tests play several people at once, with stale pages, lost replies, crashes and random requests.
 
 ## The code
 
