@@ -173,6 +173,18 @@ test "another coordinator's change stops the order from being placed unread" {
   })
 }
 
+test "a dish stays sold out when two coordinators both mark it" {
+  play(() => {
+    office = Office()
+    _ = office.crowd()
+    (danas, admins) = (open_call_sheet(office), signed_in("admin").open_tab("/?section=call"))
+    admins.click("Green curry is sold out")
+    wait(1s)
+    danas.click("Green curry is sold out")
+    expect script(danas) == ["1 × Pad thai", "3 × Tom yum", "1 of them: “Extra lime”"]
+  })
+}
+
 test "a canceled lunch says so, and gives way to the one that replaces it" {
   play(() => {
     office = Office()
