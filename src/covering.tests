@@ -1,0 +1,98 @@
+// Two coordinators work on one order, and Dana acts just after the admin has changed it. Her screen
+// may not have the change yet, or may have drawn it too recently for her to notice.
+import test_tabs { BrowserTab, css }
+import server/scenarios { wait }
+import ./account { signed_in }
+import ./main { play }
+import ./office { Office, coworker, curry, soup }
+import ./ordering
+import ./portions { Portions }
+
+with scenarios
+with test_tabs
+
+fn curry_limit(office: Office) -> Portions? {
+  office.seen_by(office.dana).scarce.first_where(it => it.dish_id == curry)?.limit
+}
+
+fn type_curry_limit(tab: BrowserTab, text: Str) {
+  tab.type("Portions of Green curry", text)
+  tab.press("enter")
+}
+
+// Returns Dana's call sheet, which was opened before the admin made the change.
+fn overtaken(office: Office, change: fn(Office)) -> BrowserTab {
+  tab = office.dana.open_tab("/?section=call")
+  tab.set_network(each(:ok, :offline))
+  change(Office { dana: signed_in("admin"), id: office.id })
+  wait(1s)
+  tab
+}
+
+fn expect_to_be_told(tab: BrowserTab) {
+  tab.set_network(:ok)
+  wait(10s)
+  expect tab.has_text(css("body"), "has changed since")
+    or tab.has_text(css("body"), "has just changed")
+}
+
+test "whatever another coordinator has just marked stands until it has been read" {
+  set_time_limit(2m)
+  play(() => {
+    limits: [Portions?] = [none, 0, 2]
+    (earlier, latest) = (limits[each(0..3)], limits[each(0..3)])
+    if earlier == latest { return }
+    office = Office()
+    office.pick(coworker("Ann"), [curry, soup])
+    office.limit(curry, earlier)
+    tab = overtaken(office, admins => admins.limit(curry, latest))
+
+    if each(true, false) {
+      tab.click("Green curry is sold out")
+    } else {
+      type_curry_limit(tab, "5")
+    }
+
+    expect_to_be_told(tab)
+    expect curry_limit(office) == latest
+
+    type_curry_limit(tab, "7")
+    expect curry_limit(office) == 7
+  })
+}
+
+// Reopening ticks the lines that the restaurant has heard, so they have to be the latest ones.
+test "an order that has just been placed again stands until it has been read" {
+  play(() => {
+    office = Office()
+    office.pick(coworker("Ann"), [curry, soup])
+    office.place_order(0)
+    tab = office.dana.open_tab("/?section=call")
+    tab.set_network(:offline)
+    admins = Office { dana: signed_in("admin"), id: office.id }
+    admins.dana.send(Server.ordering.reopen(office.id))
+    admins.limit(curry, 0)
+    admins.place_order(0)
+
+    tab.click("Reopen the order")
+    expect_to_be_told(tab)
+    expect office.seen_by(office.dana).phase is :ordered
+
+    tab.click("Reopen the order")
+    expect tab.texts(css(".script strong")) == ["1 × Tom yum"] and tab.is_checked("Said Tom yum")
+  })
+}
+
+test "a coordinator's own quick changes are all taken, even on a slow network" {
+  play(() => {
+    office = Office()
+    office.pick(coworker("Ann"), [curry, soup])
+    tab = office.dana.open_tab("/?section=call")
+    tab.set_network(each(:ok, :late_request(2s), :lost_reply(1)))
+    type_curry_limit(tab, "3")
+    last = each(0, 1)
+    if last == 0 { tab.click("Green curry is sold out") } else { type_curry_limit(tab, "1") }
+    wait(45s)
+    expect curry_limit(office) == last
+  })
+}
