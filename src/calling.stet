@@ -1,5 +1,5 @@
 // What a coordinator sees and does while they're on the phone to the restaurant.
-import calls
+import calls { Seen }
 import unicode
 import server/backend { Staff }
 import ../share/money { Money }
@@ -72,27 +72,42 @@ fn fallback_of(db: State, menu: Menu, serving: Serving) -> Fallback? {
   Fallback { person_id, name: account.name_of(db, person_id), missed, meal }
 }
 
-// A limit of 0 is sold out, and none is plenty.
+// A limit of 0 is sold out, and none is plenty. `seen` is the limit that this one replaces.
 export mutation set_limit(
   staff: Staff,
   edit db: State,
   id: Text,
   dish_id: DishId,
+  seen: Seen<Portions?>,
   limit: Portions?,
 ) {
   // Until the order is placed, a limit is saved as it was sent, and the other dishes keep theirs.
   claim if staff.role >= Role.coordinator.rank()
       and (old db).lunches.row(id) is some(was)
       and was.stage is :posted | :reopened
-      and was.menu.has(dish_id) {
+      and was.menu.has(dish_id)
+      and seen.value == was.limits.get(dish_id) {
     succeeds and db.lunches.row(id) is some(now) and every each_id: DishId {
       now.limits.get(each_id) == if each_id == dish_id { limit } else { was.limits.get(each_id) }
     }
   }
 
+  // Nobody replaces a limit that they haven't seen, and nothing else about any lunch changes.
+  claim if succeeds {
+    (old db).lunches.row(id) is some(was)
+      and seen.value == was.limits.get(dish_id)
+      and db.lunches.row(id) is some(now)
+      and now == Lunch { ..was, limits: now.limits }
+      and db.lunches.differs_only_at((old db).lunches, id)
+  }
+
   var lunch = access.lunch(db, access.coordinator(staff), id)
   lunch.check_is_undecided()
   if not lunch.menu.has(dish_id) { fail calls.invalid("That dish is no longer on the menu.") }
+  seen.check_unchanged(
+    lunch.limits.get(dish_id),
+    "That dish has just changed. Check it, and try again.",
+  )
   if limit is some(portions) {
     lunch.limits[dish_id] = portions
   } else {

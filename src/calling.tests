@@ -50,7 +50,7 @@ test "only a coordinator reads the call sheet or sets a limit, and only for a re
   play(() => {
     (office, ann) = (Office(), coworker("Ann"))
     expect ann.send(Server.calling.sheet(office.id)) fails e and e.kind is :forbidden
-    expect ann.send(Server.calling.set_limit(office.id, curry, 0)) fails e and e.kind is :forbidden
+    expect ann.send(office.limiting(curry, 0)) fails e and e.kind is :forbidden
     expect office.limit(99, 0) fails e and e.message == "That dish is no longer on the menu."
   })
 }

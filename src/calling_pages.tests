@@ -124,7 +124,7 @@ test "nothing is shown as settled before it is" {
     office.place_order(1.00)
     wait(3s)
     expect hers.is_visible("You're getting") and hers.is_visible("Pay Dana $15.25")
-    office.dana.send(Server.ordering.reopen(office.id))
+    office.dana.send(office.reopening())
     wait(3s)
     expect hers.is_visible("As things stand, you're getting")
   })
@@ -164,7 +164,7 @@ test "another coordinator's change stops the order from being placed unread" {
     _ = office.crowd()
     wait_until("11:05")
     tab = open_call_sheet(office)
-    signed_in("admin").send(Server.calling.set_limit(office.id, curry, 0))
+    signed_in("admin").send(office.limiting(curry, 0))
     wait(3s)
     tab.click("I've placed the order")
     expect tab.has_text(css("body"), "has changed since")

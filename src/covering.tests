@@ -11,22 +11,9 @@ import ./portions { Portions }
 with scenarios
 with test_tabs
 
-fn curry_limit(office: Office) -> Portions? {
-  office.seen_by(office.dana).scarce.first_where(it => it.dish_id == curry)?.limit
-}
-
 fn type_curry_limit(tab: BrowserTab, text: Str) {
   tab.type("Portions of Green curry", text)
   tab.press("enter")
-}
-
-// Returns Dana's call sheet, which was opened before the admin made the change.
-fn overtaken(office: Office, change: fn(Office)) -> BrowserTab {
-  tab = office.dana.open_tab("/?section=call")
-  tab.set_network(each(:ok, :offline))
-  change(Office { dana: signed_in("admin"), id: office.id })
-  wait(1s)
-  tab
 }
 
 fn expect_to_be_told(tab: BrowserTab) {
@@ -45,7 +32,10 @@ test "whatever another coordinator has just marked stands until it has been read
     office = Office()
     office.pick(coworker("Ann"), [curry, soup])
     office.limit(curry, earlier)
-    tab = overtaken(office, admins => admins.limit(curry, latest))
+    tab = office.dana.open_tab("/?section=call")
+    tab.set_network(each(:ok, :offline))
+    signed_in("admin").send(office.limiting(curry, latest))
+    wait(1s)
 
     if each(true, false) {
       tab.click("Green curry is sold out")
@@ -54,10 +44,10 @@ test "whatever another coordinator has just marked stands until it has been read
     }
 
     expect_to_be_told(tab)
-    expect curry_limit(office) == latest
+    expect office.limit_of(curry) == latest
 
     type_curry_limit(tab, "7")
-    expect curry_limit(office) == 7
+    expect office.limit_of(curry) == 7
   })
 }
 
@@ -70,7 +60,7 @@ test "an order that has just been placed again stands until it has been read" {
     tab = office.dana.open_tab("/?section=call")
     tab.set_network(:offline)
     admins = Office { dana: signed_in("admin"), id: office.id }
-    admins.dana.send(Server.ordering.reopen(office.id))
+    admins.dana.send(office.reopening())
     admins.limit(curry, 0)
     admins.place_order(0)
 
@@ -93,6 +83,6 @@ test "a coordinator's own quick changes are all taken, even on a slow network" {
     last = each(0, 1)
     if last == 0 { tab.click("Green curry is sold out") } else { type_curry_limit(tab, "1") }
     wait(45s)
-    expect curry_limit(office) == last
+    expect office.limit_of(curry) == last
   })
 }

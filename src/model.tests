@@ -136,7 +136,7 @@ fn send_step(office: Office, people: [TestClient], step: Step) {
     :raise_price(food) => office.edit_menu(it => it.dishes[food - 1].price += 1.01)
     :close => office.dana.send(Server.menus.close_now(office.id))
     :place(odd_cents) => office.dana.send(office.placing(Money.units(300 + odd_cents)))
-    :reopen => office.dana.send(Server.ordering.reopen(office.id))
+    :reopen => office.dana.send(office.reopening())
     :cancel => office.dana.send(Server.ordering.cancel(office.id))
     :pay(who, is_in_full) => {
       diners = office.dana.send(Server.payments.diners(office.id))

@@ -92,9 +92,15 @@ pub fn Office.withdrawing(self, person: TestClient) -> ExportCall<()> {
   Server.picking.withdraw(@id, Seen.of(@seen_by(person).mine?.choices else []))
 }
 
-pub fn Office.limit(self, dish: DishId, limit: Portions?) {
-  @dana.send(Server.calling.set_limit(@id, dish, limit))
+pub fn Office.limit_of(self, dish: DishId) -> Portions? {
+  @seen_by(@dana).scarce.first_where(it => it.dish_id == dish)?.limit
 }
+
+pub fn Office.limiting(self, dish: DishId, limit: Portions?) -> ExportCall<()> {
+  Server.calling.set_limit(@id, dish, Seen.of(@limit_of(dish)), limit)
+}
+
+pub fn Office.limit(self, dish: DishId, limit: Portions?) { @dana.send(@limiting(dish, limit)) }
 
 pub fn Office.placing(self, extra: Price) -> ExportCall<()> {
   Server.ordering.place(@id, Seen.of(@dana.send(Server.calling.sheet(@id)).lines), extra)
@@ -103,6 +109,10 @@ pub fn Office.placing(self, extra: Price) -> ExportCall<()> {
 pub fn Office.place_order(self, extra: Price) {
   @dana.send(Server.menus.close_now(@id))
   @dana.send(@placing(extra))
+}
+
+pub fn Office.reopening(self) -> ExportCall<()> {
+  Server.ordering.reopen(@id, Seen.of(@dana.send(Server.calling.sheet(@id)).lines))
 }
 
 // The bill of whoever is first in line.

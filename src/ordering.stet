@@ -76,11 +76,24 @@ spec fn bills_everyone(db: State, id: Text, outcome: Outcome, extra: Price) -> B
 }
 
 // For when the restaurant calls back. Picks stay closed, and the bills stand until it's placed
-// again.
-export mutation reopen(staff: Staff, edit db: State, id: Text) {
-  var lunch = access.lunch(db, access.coordinator(staff), id)
+// again. `placed` is the list that the coordinator takes the restaurant to have.
+export mutation reopen(staff: Staff, edit db: State, id: Text, placed: Seen<List<OrderLine>>) {
+  // An order is reopened just if the coordinator has seen it as it was placed.
+  claim if staff.role >= Role.coordinator.rank()
+      and (old db).lunches.row(id) is some(was)
+      and was.stage == :ordered {
+    succeeds
+        == (placed.value
+          == Outcome(was, access.line(old db, access.coordinator(staff), id)).lines(was.menu))
+      and if succeeds { db.lunches.row(id)?.stage == :reopened }
+  }
+
+  viewer = access.coordinator(staff)
+  var lunch = access.lunch(db, viewer, id)
   if lunch.stage is :ordered { lunch.stage = :reopened }
   lunch.check_is_undecided()
+  lines = Outcome(lunch, access.line(db, viewer, id)).lines(lunch.menu)
+  placed.check_unchanged(lines, "The order has just changed. Check it, and try again.")
   db.lunches.put(id, lunch)
 }
 

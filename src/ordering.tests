@@ -64,7 +64,7 @@ test "a placed order has to be reopened to change, which doesn't reopen the pick
     expect office.place_order(9.00) fails e and e.message == placed
     expect office.dana.send(Server.ordering.cancel(office.id)) fails e and e.message == placed
 
-    office.dana.send(Server.ordering.reopen(office.id))
+    office.dana.send(office.reopening())
     expect office.pick(ann, [rolls]) fails e and e.message.starts_with("The cutoff has passed")
     office.limit(curry, 0)
     office.place_order(0)
@@ -77,7 +77,7 @@ test "if a dish sells out just as the order is placed, only one of the two happe
     (office, ann) = (Office(), coworker("Ann"))
     office.pick(ann, [curry, soup])
     office.dana.send(Server.menus.close_now(office.id))
-    both = [office.placing(0), Server.calling.set_limit(office.id, curry, 0)]
+    both = [office.placing(0), office.limiting(curry, 0)]
     simulate(only: [], () => {
       replies = tasks.map_index(2, it => office.dana.post_call(both[it]))
       expect replies.count(reply => reply.status() == 200) == 1
@@ -93,7 +93,7 @@ test "a canceled lunch takes no picks, and stays canceled" {
     canceled = "This lunch has been canceled."
     expect office.pick(ann, [soup]) fails e and e.message == canceled
     expect office.place_order(0) fails e and e.message == canceled
-    expect office.dana.send(Server.ordering.reopen(office.id)) fails e and e.message == canceled
+    expect office.dana.send(office.reopening()) fails e and e.message == canceled
     expect dues(office, [ann]) == [0]
   })
 }
@@ -101,11 +101,7 @@ test "a canceled lunch takes no picks, and stays canceled" {
 test "a coworker can't place, reopen or cancel an order" {
   play(() => {
     (office, ann) = (Office(), coworker("Ann"))
-    for call in [
-      office.placing(0),
-      Server.ordering.reopen(office.id),
-      Server.ordering.cancel(office.id),
-    ] {
+    for call in [office.placing(0), office.reopening(), Server.ordering.cancel(office.id)] {
       expect ann.send(call) fails e and e.kind is :forbidden
     }
   })

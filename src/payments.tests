@@ -41,20 +41,19 @@ test "if an order changes after someone has paid, both sides see the difference"
     office.pick(ann, [curry, soup])
     office.place_order(0)
     office.dana.send(office.recording_payment(14.25))
-    reopening = Server.ordering.reopen(office.id)
 
-    office.dana.send(reopening)
+    office.dana.send(office.reopening())
     office.place_order(2.00)
     expect ann.open_tab("/").is_visible("Pay Dana $2.00 more")
 
-    office.dana.send(reopening)
+    office.dana.send(office.reopening())
     office.limit(curry, 0)
     office.place_order(0)
     expect ann.open_tab("/").is_visible("Dana owes you $4.50")
     expect ann.open_tab("/bills").texts(css(".stats dd, .balance"))
       == ["$0.00", "Dana owes you $4.50"]
 
-    office.dana.send(reopening)
+    office.dana.send(office.reopening())
     office.dana.send(Server.ordering.cancel(office.id))
     expect ann.open_tab("/").is_visible("Dana owes you $14.25")
     tab = office.dana.open_tab("/?section=handout")

@@ -69,11 +69,13 @@ view PlaceOrder(lunch_id: Str, lines: List<OrderLine>, extra: Money) {
 
 view Placed(lunch_id: Str, lines: List<OrderLine>, extra: Money) {
   live total = lines.sum(line => line.cost) + extra
+  live decision = calls.deciding_on(lines)
 
   // The restaurant has heard all of this, so only what changes from here has to be said.
   fn reopen() {
-    script.tick_all(lunch_id, lines)
-    await Server.ordering.reopen(lunch_id)
+    placed = @decision.seen
+    await Server.ordering.reopen(lunch_id, placed)
+    script.tick_all(lunch_id, placed.value)
   }
 
   <div class="card stack placed" role="status">

@@ -1,4 +1,5 @@
 // Where the coordinator marks what the restaurant is short of.
+import calls
 import ../../src/calling
 import ../../src/lunches { LunchView }
 import ../../src/menu { Dish }
@@ -27,9 +28,14 @@ pub view StockPanel(lunch: LunchView, picked: [Int]) {
 
 view StockRow(lunch: LunchView, dish: Dish) {
   live limit: Portions? = lunch.scarce.first_where(stock => stock.dish_id == dish.id)?.limit
+  live decision = calls.deciding_on(@limit)
 
   fn set_limit(new_limit: Portions?) {
-    await Server.calling.set_limit(lunch.id, dish.id, new_limit)
+    on_its_way = Server.calling.set_limit.pending.last_where(call => call.args.id == lunch.id and call.args.dish_id == dish.id)
+
+    // allow(unchecked-edit): a quick correction replaces our own last limit, which isn't drawn yet
+    seen = if on_its_way is some(call) { calls.Seen.of(call.args.limit) } else { @decision.seen }
+    await Server.calling.set_limit(lunch.id, dish.id, seen, new_limit)
   }
 
   <div class="stock">
