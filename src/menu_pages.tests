@@ -53,6 +53,18 @@ test "after today's cutoff, an earlier menu is posted again for tomorrow" {
   })
 }
 
+test "an earlier menu replaces dishes that were typed only if the coordinator agrees" {
+  play(() => {
+    tab = Office().dana.open_tab("/post")
+    tab.type("Dish 1", "Reuben")
+    tab.click("Thai Garden")
+    expect tab.value("Dish 1") == "Reuben"
+    (answer, first_dish) = each(("Replace them", "Pad thai"), ("Keep them", "Reuben"))
+    tab.click(answer)
+    expect tab.value("Dish 1") == first_dish
+  })
+}
+
 test "a price is corrected after the lunch was closed early" {
   play(() => {
     office = Office()
