@@ -66,3 +66,29 @@ test "pasting dishes keeps a row that has anything in it" {
     expect tab.value(field) == "11" and tab.value("Dish 2") == "Rice"
   })
 }
+
+test "corrections to a menu that were canceled don't come back" {
+  play(() => {
+    office = Office()
+    tab = office.dana.open_tab("/lunches/{office.id}/edit")
+    tab.type("Price 1", "15")
+    wait(2s)
+    for target in ["Cancel", "Manage this lunch", "Edit the menu"] { tab.click(target) }
+    expect tab.value("Price 1") == "12.50"
+  })
+}
+
+test "picks that missed the cutoff aren't carried over to the next lunch" {
+  play(() => {
+    office = Office()
+    Office.led_by(office.dana).edit_menu(it => it.cutoff = it.cutoff + 24h)
+    tab = office.dana.open_tab("/")
+    tab.click("Tom yum")
+    expect tab.count(css(".choice")) == 1
+    wait(2s)
+    tab.close()
+    wait(24h)
+    next_day = office.dana.open_tab("/")
+    expect next_day.count(css(".choice")) == 0 and next_day.is_disabled("Submit my picks")
+  })
+}

@@ -12,8 +12,8 @@ import ./people_screen
 import ./reset_screens
 import ./sign_in { WaitingRoom, Welcome }
 
-// The page's settings, which an ordinary app leaves as they are.
-const config = site.Config {}
+// Unsent picks are kept on the device, which may be shared, and their notes are private.
+const config = site.Config { erase_unsent_at_sign_out: true }
 
 // This takes a screen's place if there's no such address, or if a query that the screen awaits is
 // refused.

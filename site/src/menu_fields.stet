@@ -2,6 +2,7 @@
 import editing { Draft }
 import icons { Icon }
 import widgets/dialog
+import ../../src/menu { Dish }
 import ../../src/menus { Menu }
 import ./layout { Field }
 import ./pasted_menu
@@ -10,7 +11,7 @@ pub view MenuFields(edit menu: Draft<Menu>, is_open: Bool) {
   var is_pasting = false
 
   fn add_pasted(text: Str) {
-    @menu.dishes.retain(dish => not dish.name.text().is_blank())
+    @menu.dishes.retain(dish => is_begun(dish))
     for pasted in pasted_menu.dishes_in(text) {
       edit dish = @menu.dishes.add()
       dish.id.set(new_dish_id())
@@ -83,6 +84,10 @@ pub view MenuFields(edit menu: Draft<Menu>, is_open: Bool) {
   if @is_pasting {
     <PasteDialog on.add={add_pasted(value)} on.close={@is_pasting = false}/>
   }
+}
+
+pub fn is_begun(dish: Draft<Dish>) -> Bool {
+  [dish.name.text(), dish.description.text(), dish.price.text()].any(typed => not typed.is_blank())
 }
 
 // It's random so that two coordinators who add dishes at once don't choose the same one.

@@ -4,10 +4,11 @@ import editing { Draft }
 import locale
 import router
 import time
+import widgets/dialog
 import ../../src/lunches
 import ../../src/menus { Menu }
 import ./layout { Shell }
-import ./menu_fields { MenuFields }
+import ./menu_fields { MenuFields, is_begun }
 
 view PostMenuScreen() at "/post" in Shell {
   live recent = await Server.menus.recent()
@@ -19,6 +20,11 @@ view PostMenuScreen() at "/post" in Shell {
   })
 
   fn start_from(earlier: Menu) {
+    has_own_dishes = @draft.dishes.any(dish => is_begun(dish)) and not @recent.menus.any(it => @draft.dishes.value() == it.dishes)
+    if has_own_dishes and not await dialog.confirm("Replace the dishes that you've entered?", accept: "Replace them", decline: "Keep them", is_destructive: true) {
+      return
+    }
+
     @draft.restaurant.set(earlier.restaurant)
     @draft.phone.set(earlier.phone)
     @draft.dishes.set(earlier.dishes)
@@ -39,7 +45,7 @@ view PostMenuScreen() at "/post" in Shell {
         <div class="row">
           <span class="muted">"Start from an earlier menu:"</span>
           for earlier in @recent.menus key earlier.restaurant {
-            <button type="button" class="small" on.click={start_from(earlier)}>
+            <button type="button" class="small" on.click={await start_from(earlier)}>
               {earlier.restaurant}
             </button>
           }
@@ -80,8 +86,17 @@ view EditMenuScreen(id: Text) at "/lunches/{id}/edit" in Shell {
       }
     >
       <MenuFields menu={edit @draft} is_open={@lunch.phase is :picking}/>
+      <drafts.Autosave name="menu"/>
       <footer>
-        <button type="button" on.click={router.push("/lunches/{id}")}>"Cancel"</button>
+        <button
+          type="button"
+          on.click={
+            form.reset()
+            router.push("/lunches/{id}")
+          }
+        >
+          "Cancel"
+        </button>
         <button class="primary">"Save menu"</button>
       </footer>
     </form>

@@ -1,5 +1,6 @@
 // The menu, with the person's picks beside it. It's a form until the cutoff.
 import calls
+import drafts
 import editing { Draft }
 import icons { Icon }
 import locale
@@ -50,6 +51,7 @@ pub view Picker(lunch: LunchView) {
       if @loses_place {
         <p class="alert warning">"Changing your dishes moves you to the back of the line."</p>
       }
+      <drafts.Autosave name="picks {lunch.id}"/>
       <button class="primary" disabled={@picked.is_empty() or not @is_changed}>
         if @saved.is_empty() { "Submit my picks" } else { "Save changes" }
       </button>
