@@ -79,6 +79,19 @@ test "a line has to be said again if only its notes have changed" {
   })
 }
 
+test "a dish that has to be called off is still on the list after a reload" {
+  play(() => {
+    office = Office()
+    office.pick(coworker("Ann"), [curry, soup])
+    office.limit(curry, 0)
+    tab = open_call_sheet(office)
+    tab.click("Said Tom yum")
+    tab.click("Green curry is sold out")
+    tab.reload()
+    expect script(tab) == ["1 × Green curry", "0 × Tom yum", "Say again: you asked for 1"]
+  })
+}
+
 test "every note for a dish is on the screen" {
   play(() => {
     office = Office()
