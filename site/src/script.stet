@@ -1,41 +1,56 @@
 // The list to read aloud. The coordinator ticks each line as they say it. If a dish then runs out,
 // the lines that it changes lose their ticks, so they know just what to say again.
+import json { Json }
+import storage
+import ../../share/money { Money }
 import ../../src/menu { Dish }
-import ../../src/order { OrderLine }
+import ../../src/order { OrderLine, Variation }
 import ./wording { amount }
 
-// Each line as it was when it was ticked, by lunch and dish. It's outside the view so that it lasts
-// through a visit to the menu editor.
-var said = Map<(Text, Int), OrderLine>()
+// A line as it was when it was ticked. The restaurant knows a dish by its name, and not its id.
+data Said { lunch_id: Text, name: Text, count: Int, variations: List<Variation> }
+
+Said is Json
+
+// A phone may reload the tab while it's in the background for the call.
+live said = storage.slot("said", List<Said>(), area: :session)
 
 pub view Script(lunch_id: Text, dishes: [Dish], lines: [OrderLine]) {
+  live heard = @said.value.filter(it => it.lunch_id == lunch_id)
+  live off_the_menu = @heard.map(it => it.name).filter(name => dishes.all(it => it.name != name))
+
   <ul class="script" aria-label="The order">
-    for dish in dishes {
-      was = copy @said.get((lunch_id, dish.id))
-      line = lines.first_where(it => it.dish_id == dish.id) else none_of(dish)
+    for name in dishes.map(dish => Text(dish.name)) + @off_the_menu {
+      was = @heard.first_where(it => it.name == name)
+      line = lines.first_where(it => it.name == name)
 
       // A dish that has been asked for stays on the list, so that it can be called off.
-      if line.count == 0 and was is none { continue }
-      <ScriptLine line={line} was={was} on.tick={tick(lunch_id, line, value)}/>
+      if line is none and was is none { continue }
+      to_say = saying(lunch_id, name, line)
+      <ScriptLine line={to_say} cost={line?.cost else 0} was={was} on.tick={tick(to_say, value)}/>
     }
   </ul>
 }
 
-fn none_of(dish: Dish) -> OrderLine {
-  OrderLine { dish_id: dish.id, name: dish.name, count: 0, variations: [], cost: 0 }
+fn saying(lunch_id: Str, name: Str, line: OrderLine?) -> Said {
+  Said { lunch_id, name, count: line?.count else 0, variations: line?.variations else [] }
 }
 
-fn tick(lunch_id: Str, line: OrderLine, is_said: Bool) {
-  key = (Text(lunch_id), line.dish_id)
-  if is_said { @said[key] = line } else { _ = @said.swap_remove(key) }
+fn tick(line: Said, is_said: Bool) {
+  @said.change(all => {
+    all.retain(it => it.lunch_id != line.lunch_id or it.name != line.name)
+    if is_said { all.push(line) }
+  })
 }
 
 pub fn tick_all(lunch_id: Str, lines: [OrderLine]) {
-  @said.retain((key, _) => key.0 != lunch_id)
-  for line in lines { tick(lunch_id, line, true) }
+  @said.change(all => {
+    all.retain(it => it.lunch_id != lunch_id)
+    for line in lines { all.push(saying(lunch_id, line.name, line)) }
+  })
 }
 
-view ScriptLine(line: OrderLine, was: OrderLine?, on.tick: Bool) {
+view ScriptLine(line: Said, cost: Money, was: Said?, on.tick: Bool) {
   live is_said = was?.count == line.count and was?.variations == line.variations
 
   <li class.said={@is_said}>
@@ -47,7 +62,7 @@ view ScriptLine(line: OrderLine, was: OrderLine?, on.tick: Bool) {
         on.change={on.tick(checked)}
       />
       <strong>"{line.count} × {line.name}"</strong>
-      <span class="cost">{amount(line.cost)}</span>
+      <span class="cost">{amount(cost)}</span>
     </label>
     for variation in line.variations key variation.note {
       <p class="variation">"{how_many(variation.count, line.count)}“{variation.note}”"</p>
