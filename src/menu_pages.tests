@@ -77,6 +77,19 @@ test "a price is corrected after the lunch was closed early" {
   })
 }
 
+test "a price is still saved if a later cutoff, typed beside it, comes too late" {
+  play(() => {
+    office = Office()
+    wait_until("10:59")
+    tab = office.dana.open_tab("/lunches/{office.id}/edit")
+    tab.type("Cutoff", "2027-03-01T11:30")
+    tab.type("Price 2", "15")
+    wait_until("11:01")
+    tab.click("Save menu")
+    expect office.menu().dishes[1].price == 15.00 and office.menu().cutoff == monday_at("11:00")
+  })
+}
+
 test "a coworker isn't offered the form for a menu" {
   play(() => {
     tab = coworker("Ann").open_tab("/")
