@@ -90,6 +90,27 @@ test "a price is still saved if a later cutoff, typed beside it, comes too late"
   })
 }
 
+test "however picks close during an edit, the editor says so and saves everything else" {
+  play(() => {
+    office = Office()
+    wait_until("10:58")
+    tab = office.dana.open_tab("/lunches/{office.id}/edit")
+    tab.type("Cutoff", each("2027-03-01T10:59", "2027-03-01T11:00", "2027-03-02T11:00", ""))
+    tab.type("Their phone", "555-0199")
+    notice = "Picks have closed, so the cutoff can't be moved."
+    expect not tab.is_visible(notice)
+
+    is_closed_early = each(false, true)
+    if is_closed_early { office.dana.send(Server.menus.close_now(office.id)) }
+    wait_until("11:01")
+    expected = menus.Menu { ..office.menu(), phone: "555-0199" }
+    was_told = tab.is_visible(notice)
+    if is_closed_early { tab.click("Save menu") }  // Someone else's change stops the first press.
+    tab.click("Save menu")
+    expect office.menu() == expected and was_told
+  })
+}
+
 test "a coworker isn't offered the form for a menu" {
   play(() => {
     tab = coworker("Ann").open_tab("/")
