@@ -72,7 +72,15 @@ view PostMenuScreen() at "/post" in Shell {
 view EditMenuScreen(id: Text) at "/lunches/{id}/edit" in Shell {
   live menu = await Server.menus.one(id)
   live lunch = await Server.lunches.one(id)
+  live is_open = @lunch.phase is :picking
   var draft = Draft.of(@menu)
+
+  // A new time that was left in the locked field would get every save refused.
+  task put_cutoff_back {
+    run while not @is_open and @draft.cutoff.value() != @menu.cutoff
+
+    @draft.cutoff.set(@menu.cutoff)
+  }
 
   <title>"Edit the menu"</title>
   <main class="flow menu-editor">
@@ -85,7 +93,8 @@ view EditMenuScreen(id: Text) at "/lunches/{id}/edit" in Shell {
         router.push("/lunches/{id}")
       }
     >
-      <MenuFields menu={edit @draft} is_open={@lunch.phase is :picking}/>
+      if not @is_open { <p class="alert warning">"Picks have closed, so the cutoff can't be moved."</p> }
+      <MenuFields menu={edit @draft} is_open={@is_open}/>
       <drafts.Autosave name="menu"/>
       <footer>
         <button
