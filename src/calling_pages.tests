@@ -2,11 +2,9 @@
 import test_tabs { BrowserTab, css }
 import server/scenarios { wait }
 import ./account { signed_in }
-import ./calling
 import ./main { play }
 import ./menus
 import ./office { Office, coworker, curry, soup, wait_until }
-import ./ordering
 
 with scenarios
 with test_tabs

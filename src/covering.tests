@@ -5,7 +5,6 @@ import server/scenarios { wait }
 import ./account { signed_in }
 import ./main { play }
 import ./office { Office, coworker, curry, soup }
-import ./ordering
 import ./portions { Portions }
 
 with scenarios

@@ -4,7 +4,6 @@ import ./lunches { OwnBill }
 import ./main { play }
 import ./menus
 import ./office { Crowd, Office, coworker, curry, rolls, soup, wait_until }
-import ./calling
 
 with scenarios
 

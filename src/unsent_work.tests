@@ -1,7 +1,6 @@
 // What someone has entered, and not yet saved, outlasts whatever interrupts them.
 import test_tabs { BrowserTab, css }
 import server/scenarios { wait }
-import ./lunches
 import ./main { play }
 import ./office { Office, curry, rolls, soup }
 

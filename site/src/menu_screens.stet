@@ -20,8 +20,15 @@ view PostMenuScreen() at "/post" in Shell {
   })
 
   fn start_from(earlier: Menu) {
-    has_own_dishes = @draft.dishes.any(dish => is_begun(dish)) and not @recent.menus.any(it => @draft.dishes.value() == it.dishes)
-    if has_own_dishes and not await dialog.confirm("Replace the dishes that you've entered?", accept: "Replace them", decline: "Keep them", is_destructive: true) {
+    has_own_dishes = @draft.dishes.any(dish => is_begun(dish))
+      and not @recent.menus.any(it => @draft.dishes.value() == it.dishes)
+    if has_own_dishes
+        and not await dialog.confirm(
+          "Replace the dishes that you've entered?",
+          accept: "Replace them",
+          decline: "Keep them",
+          is_destructive: true,
+        ) {
       return
     }
 
@@ -93,7 +100,9 @@ view EditMenuScreen(id: Text) at "/lunches/{id}/edit" in Shell {
         router.push("/lunches/{id}")
       }
     >
-      if not @is_open { <p class="alert warning">"Picks have closed, so the cutoff can't be moved."</p> }
+      if not @is_open {
+        <p class="alert warning">"Picks have closed, so the cutoff can't be moved."</p>
+      }
       <MenuFields menu={edit @draft} is_open={@is_open}/>
       <drafts.Autosave name="menu"/>
       <footer>

@@ -21,8 +21,8 @@ pub view Script(lunch_id: Text, dishes: [Dish], lines: [OrderLine]) {
 
   <ul class="script" aria-label="The order">
     for name in dishes.map(dish => Text(dish.name)) + @off_the_menu {
-      was = @heard.first_where(it => it.name == name)
-      line = lines.first_where(it => it.name == name)
+      was: read Said? = @heard.first_where(it => it.name == name)
+      line: read OrderLine? = lines.first_where(it => it.name == name)
 
       // A dish that has been asked for stays on the list, so that it can be called off.
       if line is none and was is none { continue }
@@ -32,7 +32,7 @@ pub view Script(lunch_id: Text, dishes: [Dish], lines: [OrderLine]) {
   </ul>
 }
 
-fn saying(lunch_id: Str, name: Str, line: OrderLine?) -> Said {
+fn saying(lunch_id: Str, name: Str, line: read OrderLine?) -> Said {
   Said { lunch_id, name, count: line?.count else 0, variations: line?.variations else [] }
 }
 

@@ -31,7 +31,9 @@ view StockRow(lunch: LunchView, dish: Dish) {
   live decision = calls.deciding_on(@limit)
 
   fn set_limit(new_limit: Portions?) {
-    on_its_way = Server.calling.set_limit.pending.last_where(call => call.args.id == lunch.id and call.args.dish_id == dish.id)
+    on_its_way = Server.calling.set_limit.pending.last_where(
+      call => call.args.id == lunch.id and call.args.dish_id == dish.id
+    )
 
     // allow(unchecked-edit): a quick correction replaces our own last limit, which isn't drawn yet
     seen = if on_its_way is some(call) { calls.Seen.of(call.args.limit) } else { @decision.seen }
