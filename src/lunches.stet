@@ -15,9 +15,21 @@ pub data Listing { key id: Text, restaurant: Text, cutoff: Moment, is_canceled: 
 // A lunch stays on the first screen for the rest of its day, whatever the office's time zone.
 const time_on_first_screen = 12h
 
+fn on_first_screen(db: State, viewer: access.Viewer, now: Now) -> List<(Text, Lunch)> {
+  // Everyone is told that a lunch is off only when it's near enough to matter.
+  claim every (_, lunch) in result { lunch.stage != :canceled or lunch.menu.cutoff <= now + 24h }
+
+  // No other lunch of today's, or that's still to come, is left out.
+  claim every row in access.lunches_since(db, viewer, now - 12h) {
+    if row.1.stage != :canceled or row.1.menu.cutoff <= now + 24h { result.has(row) }
+  }
+
+  access.lunches_since(db, viewer, now - time_on_first_screen)
+}
+
 // Today's lunches and any that are still to come, soonest first.
 export query current(user: User, now: Now, db: State) -> List<Listing> {
-  access.lunches_since(db, access.viewer(user), now - time_on_first_screen).map(((id, lunch)) => {
+  on_first_screen(db, access.viewer(user), now).map(((id, lunch)) => {
     Listing {
       id,
       restaurant: lunch.menu.restaurant,
@@ -53,7 +65,7 @@ export query one(user: User, now: Now, db: State, id: Text) -> LunchView {
 // The lunch that the first screen shows, which is only a canceled one if there's no other.
 export query today(user: User, now: Now, db: State) -> LunchView? {
   viewer = access.viewer(user)
-  lunches = access.lunches_since(db, viewer, now - time_on_first_screen)
+  lunches = on_first_screen(db, viewer, now)
   (id, lunch) = try lunches.min_by(((_, it)) => (it.stage is :canceled, it.menu.cutoff))
   view_of(db, viewer, now, id, lunch)
 }
