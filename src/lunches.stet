@@ -15,6 +15,9 @@ pub data Listing { key id: Text, restaurant: Text, cutoff: Moment, is_canceled: 
 // A lunch stays on the first screen for the rest of its day, whatever the office's time zone.
 const time_on_first_screen = 12h
 
+// A lunch that was posted for a wrong date, and canceled, can never be moved or removed.
+const notice_of_canceling = 24h
+
 fn on_first_screen(db: State, viewer: access.Viewer, now: Now) -> List<(Text, Lunch)> {
   // Everyone is told that a lunch is off only when it's near enough to matter.
   claim every (_, lunch) in result { lunch.stage != :canceled or lunch.menu.cutoff <= now + 24h }
@@ -24,7 +27,9 @@ fn on_first_screen(db: State, viewer: access.Viewer, now: Now) -> List<(Text, Lu
     if row.1.stage != :canceled or row.1.menu.cutoff <= now + 24h { result.has(row) }
   }
 
-  access.lunches_since(db, viewer, now - time_on_first_screen)
+  access.lunches_since(db, viewer, now - time_on_first_screen).filter(
+    ((_, lunch)) => lunch.stage is not :canceled or lunch.menu.cutoff <= now + notice_of_canceling
+  )
 }
 
 // Today's lunches and any that are still to come, soonest first.
