@@ -1,3 +1,4 @@
+import calls { Edit }
 import test_tabs { css }
 import server/scenarios { wait }
 import ./main { play }
@@ -29,5 +30,16 @@ test "unpaid bills add up across lunches, and a coworker sees only their own" wi
     expect hers.texts(css(".stats dd, .balance")) == ["$8.00", "Pay Dana $8.00"]
     danas.click("Undo")
     expect danas.texts(css(".stats dd")) == ["$0.00", "$32.00"]
+  })
+}
+
+test "two people who have one name can be told apart when one of them pays" with test_tabs {
+  play(() => {
+    (office, ann, bo) = (Office(), coworker("Ann"), coworker("Bo"))
+    for person in [ann, copy bo] { office.pick(person, [curry]) }
+    office.place_order(0)
+    _ = bo.send(Server.account.rename(Edit.of("Bo", "Ann")))
+    people = office.dana.open_tab("/bills").texts(css("table .person"))
+    expect people.size == 2 and people[0] != people[1]
   })
 }
