@@ -12,6 +12,8 @@
 h1, h2, h3, p, li { overflow-wrap: anywhere }
 .brand { font-family: var(--font-heading); font-size: 1.15rem }
 .person { display: inline-flex; align-items: center; gap: .6rem }
+.person > :last-child { white-space: normal; overflow-wrap: anywhere }
+.email { display: block }
 .menu-editor { max-width: 60rem }
 .menu-editor form { max-width: none; gap: .75rem }
 

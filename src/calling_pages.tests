@@ -31,9 +31,9 @@ test "the coordinator marks what has run out, and reads the new list" {
     expect script(tab) == ["2 × Pad thai", "1 of them: “No peanuts”", "1 × Green curry", "“Mild”"]
     expect tab.texts(css(".cost, .total span")) == ["$25.00", "$14.25", "3 lunches", "$39.25"]
     expect tab.texts(css("[aria-label='No lunch'] div"))
-      == ["Cy Missed out on Green curry and Tom yum"]
+      == ["Cy cy@example.com Missed out on Green curry and Tom yum"]
     expect tab.texts(css("[aria-label='Getting a backup'] div"))
-      == ["Ann gets Pad thai Missed out on Green curry and Tom yum"]
+      == ["Ann gets Pad thai ann@example.com Missed out on Green curry and Tom yum"]
 
     tab.click("Tom yum is sold out")
     expect tab.texts(css(".total span")) == ["4 lunches", "$46.25"]

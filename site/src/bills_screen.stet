@@ -59,7 +59,7 @@ view OwnDebt(debt: Debt) {
 
 view OthersDebts(debts: List<Debt>) {
   live columns = [
-    data_table.column("name", "Name"),
+    data_table.column("name", "Name", width: 320),
     data_table.column("day", "Day"),
     data_table.column("restaurant", "Restaurant"),
     data_table.column("collector", "Owed to", filter: true),
@@ -75,7 +75,7 @@ view OthersDebts(debts: List<Debt>) {
   <DataTable table={@table} label="Unsettled bills" empty="Everyone has paid.">
     view cell(debt, field) {
       match field {
-        "name" => <NameTag name={debt.name}/>
+        "name" => <NameTag name={debt.name} email_of={debt.bill.person_id}/>
         "day" => "{short_day(debt.day)}"
         "restaurant" => <a href="/lunches/{debt.bill.lunch_id}?section=handout">
           {debt.restaurant}

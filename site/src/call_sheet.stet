@@ -8,7 +8,7 @@ import ../../src/calling { Fallback }
 import ../../src/lunches { LunchView }
 import ../../src/order { OrderLine }
 import ../../src/ordering
-import ./layout { Field }
+import ./layout { EmailOf, Field }
 import ./script { Script }
 import ./stock { StockPanel }
 import ./wording { amount }
@@ -105,6 +105,7 @@ view Fallbacks(title: Str, people: [Fallback]) {
           <div>
             <strong>{person.name}</strong>
             if person.meal is some(meal) { " gets {meal.dish.name}" }
+            <EmailOf person_id={person.person_id}/>
             <small>"Missed out on {locale.list(person.missed)}"</small>
           </div>
         </li>

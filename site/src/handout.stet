@@ -10,9 +10,9 @@ pub view Handout(lunch: LunchView) {
   live diners = Server.payments.diners(lunch.id)
   live bills = (@diners else []).filter(it => not it.is_collector).filter_map(it => it.bill)
   live columns = [
-    data_table.column("name", "Name"),
+    data_table.column("name", "Name", width: 280),
     data_table.column("place", "Place in line"),
-    data_table.column("dish", "Lunch", width: 420, cell_class: "wrap"),
+    data_table.column("dish", "Lunch", width: 320, cell_class: "wrap"),
     data_table.column("bill.due", "Bill"),
     data_table.column("payment", "Payment", has_data: false),
   ]
@@ -49,7 +49,7 @@ view Takings(bills: [BillView]) {
 
 view DinerCell(diner: Diner, field: Str) {
   match field {
-    "name" => <NameTag name={diner.name}/>
+    "name" => <NameTag name={diner.name} email_of={diner.id}/>
     "place" => "{diner.place}"
     "dish" => if diner.dish is some(dish) {
       <span class="meal">

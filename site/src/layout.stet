@@ -80,8 +80,23 @@ view AccountMenu(name: Str) {
 // the div.
 pub view Field(label: Str, ...input) {<div><label>{label} <input .../></label></div>}
 
-pub view NameTag(name: Str) {
-  <span class="person"><Avatar name={name}/><span class="name">{name}</span></span>
+pub view NameTag(name: Str, email_of: Str? = none) {
+  <span class="person">
+    <Avatar name={name}/>
+    <span>
+      <span class="name">{name}</span>
+      if email_of is some(person_id) { <EmailOf person_id={person_id}/> }
+    </span>
+  </span>
+}
+
+// Tells a coordinator who is who, since two people may have one name. All rows share one request.
+pub view EmailOf(person_id: Str) {
+  live everyone = Server.people.list()
+
+  for person in @everyone else [] if person.id == person_id {
+    <small class="email muted">{person.email}</small>
+  }
 }
 
 // Fills a screen that has nothing to list.

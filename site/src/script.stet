@@ -50,7 +50,7 @@ pub fn tick_all(lunch_id: Str, lines: [OrderLine]) {
   })
 }
 
-view ScriptLine(line: Said, cost: Money, was: Said?, on.tick: Bool) {
+view ScriptLine(line: Said, cost: Money, was: read Said?, on.tick: Bool) {
   live is_said = was?.count == line.count and was?.variations == line.variations
 
   <li class.said={@is_said}>
