@@ -68,7 +68,10 @@ fn fallback_of(db: State, menu: Menu, serving: Serving) -> Fallback? {
   Serving { person_id, picks, meal, .. } = serving
   if meal?.rank == 0 { return none }
   ran_out = picks.choices[..(meal?.rank else picks.choices.size)]
-  missed = ran_out.filter_map(choice => menu.dish(choice.dish_id)).map(dish => Text(dish.name))
+  missed = ran_out.map(choice => {
+    Text(menu.dish(choice.dish_id)?.name else panic("a picked dish stays on the menu"))
+  })
+
   Fallback { person_id, name: account.name_of(db, person_id), missed, meal }
 }
 

@@ -24,10 +24,10 @@ pub Debt is fields.Fields
 // Every bill that the user may see and that isn't settled, however old, and oldest first.
 export query unsettled(user: User, db: State) -> List<Debt> {
   viewer = access.viewer(user)
-  debts = access.unsettled(db, viewer).filter_map(((lunch_id, person_id)) => {
-    bill = try bill_view(db, viewer, lunch_id, person_id)
+  debts = access.unsettled(db, viewer).map(((lunch_id, person_id)) => {
+    bill = bill_view(db, viewer, lunch_id, person_id) else panic("they may see these bills")
     lunch = access.lunch(db, viewer, lunch_id)
-    some(Debt {
+    Debt {
       name: account.name_of(db, person_id),
       is_mine: person_id == viewer.id,
       restaurant: lunch.menu.restaurant,
@@ -36,7 +36,7 @@ export query unsettled(user: User, db: State) -> List<Debt> {
       how_to_pay: lunch.menu.how_to_pay,
       balance: bill.due - bill.paid,
       bill,
-    })
+    }
   })
 
   debts.sorted_by(debt => debt.day)
