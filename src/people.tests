@@ -64,6 +64,19 @@ test "an admin can disable another, even the first, but not themselves" with sce
   })
 }
 
+test "an invitation can be withdrawn until it's accepted, and its link then stops working"
+    with scenarios {
+  play(() => {
+    ((dana, _), (_, ann_id), since) = (invited("dana", :coordinator), invited("ann"), checkpoint())
+    dana.send(Server.people.invite("cy", "cy@example.com", :coworker))
+    accepting = Server.reset.set_password(mailed_code("cy", since), "a-password")
+    dana.send(Server.people.withdraw(id_of(dana, "cy")))
+    expect anonymous().send(accepting) fails e and e.kind is :invalid
+    expect dana.send(Server.people.withdraw(ann_id)) fails e and e.code == "in_use"
+    expect dana.send(Server.people.list()).map(it => it.name) == ["Admin", "dana", "ann"]
+  })
+}
+
 test "a newcomer sees nothing until a coordinator lets them in" with scenarios {
   play(() => {
     (newcomer, (ann, _), (dana, _)) = (joined("cy"), invited("ann"), invited("dana", :coordinator))
