@@ -1,10 +1,16 @@
 # Notes
 
 ## Open questions
-- **Does changing your picks keep your place in line?** The brief doesn't say. For now, changing the dishes or their order counts as a new submission and goes to the back, and changing only a note doesn't. Otherwise someone could hold a place with any dish, and later take a portion from a person who asked for it first.
+- **Can picks close the day before a lunch?** For now a lunch's day is that of its cutoff. So Tuesday's lunch, closed at 16:00 on Monday, is dated Monday, and on Tuesday the first screen says "No menu yet". It's then found under History. The alternative is to give a lunch a day of its own.
+- **Does changing your picks keep your place in line?** The brief doesn't say. For now, changing the dishes or their order counts as a new submission and goes to the back, and changing only a note doesn't. Otherwise someone could hold a place with any dish, and later take a portion from a person who asked for it first. But adding a backup can then cost you a scarce first choice. The alternative is a place in line for each choice.
 - **May a coordinator extend a cutoff that has passed?** For now, no, since the brief says "never after the cutoff". They can move it until then.
-- **May a price change after people have picked the dish?** For now, yes, until the order is placed, since the coordinator has to pay what the restaurant asks. People pay the corrected price.
-- **Who is paid when coordinators cover for each other?** For now, whoever posted the menu.
+- **May a price change after people have picked the dish?** For now, yes, until the order is placed, since the coordinator has to pay what the restaurant asks. People pay the corrected price, however high, and after the cutoff they can't withdraw. The restaurant and a dish's description can change too. The alternative is to fix them all at the first pick.
+- **Who is paid when coordinators cover for each other?** For now, whoever posted the menu, even if another placed the order and paid the restaurant. The alternative is whoever places it.
+- **May a coordinator record payments that are owed to another?** For now, yes, so they can mark their own debt as paid. The alternative is to refuse that one.
+- **Should a disabled account's picks still count?** For now, yes, since nobody may change another's picks. So someone who has left can take the last portion, and is billed for it. The alternative is to pass over them.
+- **Should coworkers see how many portions are left?** For now, yes, though in a short line it gives away who has one. The alternative is to show only the limit.
+- **Does a renamed dish keep its limit?** For now, yes, which suits a typo. But a new dish that's typed over a sold-out one is then sold out too. The alternative is to clear it.
+- **If today's lunch is canceled and tomorrow's is posted, which comes first?** For now tomorrow's, and only a link says that today's is off. The alternative is to give way only to a lunch on the same day.
 
 ## Rules that always hold
 
@@ -35,13 +41,14 @@
 
 ### Orders
 - Only a coordinator can change a lunch or a bill, and neither is ever removed.
+- Nobody replaces a dish's limit, or places or reopens an order, without having been shown it as it stands.
 - An order is placed only once the cutoff has come.
 - While an order stands as placed, its dishes, prices and portions don't change. Reopening it changes none of those, and doesn't reopen picks.
 - Canceling is final, and nobody is charged for a canceled lunch.
 
 ## Other rules that a user would notice
 - A lunch's day is the day of its cutoff. Times are shown in each reader's own zone.
-- The first screen has the earliest lunch whose cutoff is to come or under 12 hours ago, and links to any others. It passes over a canceled one.
+- The first screen has the earliest lunch whose cutoff is to come or under 12 hours ago, and links to any others. It passes over a canceled one, and leaves one out until a day before its cutoff.
 - A coordinator can close picks early, which brings the cutoff forward for good.
 - A menu has 1 to 100 dishes, with different names and prices of up to 9,999. Prices are taken to include tax. A note has up to 200 characters.
 - A pasted price that has a mark for thousands, such as 1,250, is left for the coordinator to type.
@@ -49,6 +56,8 @@
 - An earlier person's backup comes before a later person's first choice.
 - Withdrawing gives up your place in line. The picks and bills of someone whose account is disabled stay.
 - Notes that differ only in capitals or in spaces at their ends are read aloud together.
-- Ticks on the call sheet are only in that browser tab, and go at a reload.
+- Ticks on the call sheet are only in that browser tab, and last until it's closed. A dish that was ticked stays listed so that it can be called off, even if it has left the menu.
+- Unsent picks and menus come back when their screen is next opened on that device. Signing out erases them.
+- A coordinator's lists show each person's email address, since names needn't differ.
 - An order can be placed only if someone gets a lunch. The odd cents of delivery and tip go to the front of the line.
-- A placed order has to be reopened before it's canceled.
+- A placed order has to be reopened before it's canceled. Its bills stand while it's reopened.

@@ -33,8 +33,10 @@ NOTES.md has the rules and the open questions. The proofs take Stet's store and 
 - Each person gets their highest choice that's left, and goes without only if none is. No dish goes over its limit, and nobody gets a dish that they didn't pick, or loses one to someone behind them (src/portions.stet).
 - Each meal has the note that its owner wrote for that dish. The list to read aloud has each meal exactly once, with that note, give or take capitals and spaces at its ends (src/order.stet and src/calling.stet).
 - Placing an order bills each person for their own dish, and a share of delivery and tip that's even to within a cent. Someone with no lunch is billed nothing, and so is everyone in line for a canceled lunch (src/ordering.stet).
-- Valid picks that come before the cutoff, from a page that's up to date, are accepted and saved as they were sent. Changing only a note keeps your place (src/picking.stet). A valid withdrawal, limit, order or payment isn't refused by its mutation either, and is saved as sent.
+- Valid picks that come before the cutoff, from a page that's up to date, are accepted and saved as they were sent. Changing only a note keeps your place (src/picking.stet). A valid withdrawal, limit, order or payment from such a page isn't refused by its mutation either, and is saved as sent.
+- A dish's limit is replaced only by a request that names the saved one, and nothing else about any lunch changes (src/calling.stet). A coordinator's request reopens a placed order just if it has the order's list. That the page sends what it showed is only tested.
 - Given who is asking, the reply for a lunch's screen has their own picks, meal and bill (src/lunches.stet). For a coworker, neither that reply nor a refusal depends on anyone else's bill (src/privacy.stet).
+- Of the lunches that are found for the first screen, just the canceled ones that are over a day away are left out (src/lunches.stet). Finding them, and which comes first, are only tested.
 
 **Checked on every change, and not proved of all of them:**
 - A placed order's saved bills add up to its total. The arithmetic is proved (src/bill.stet), but not the sum of what's saved.
@@ -43,9 +45,9 @@ NOTES.md has the rules and the open questions. The proofs take Stet's store and 
 
 **Only tested:**
 - The hand-out list, the call sheet's list of who missed out, the unsettled bills and the history. src/model.tests compares these, and the proved replies, with a plain model on generated days.
-- That a valid menu, an early close, a reopening or a cancellation is accepted, and that newcomers see no lunches.
+- That a valid menu, an early close or a cancellation is accepted, and that newcomers see no lunches.
 - That no reply gives away another's picks, and that no other reply gives away their payments. These tests compare a coworker's replies in two worlds. Once a dish is limited, everyone can see how many portions are left, which in a very short line can give away who has one.
-- Accounts, and everything on the page. The tests play several people at once, with stale pages, lost replies, crashes and random requests.
+- Accounts, and everything on the page. The tests play several people at once, with stale pages, lost replies, crashes and random requests. src/phone_call.tests plays generated calls, and checks how many of each dish the restaurant ends up with.
 
 ## The code
 
