@@ -45,7 +45,11 @@ test "only staff can tell what a member's email address is" with scenarios {
     )
     office = Office()
     office.pick(bo, [curry])
-    for outsider in [bo, anonymous()] { _ = outsider.post_call(office.placing(0)) }
+    for outsider in [bo, anonymous()] {
+      for call in [office.placing(0), office.limiting(curry, 0), office.reopening()] {
+        _ = outsider.post_call(call)
+      }
+    }
   })
 }
 
