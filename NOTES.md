@@ -2,15 +2,7 @@
 
 ## Open questions
 - **Can picks close the day before a lunch?** For now a lunch's day is that of its cutoff. So Tuesday's lunch, closed at 16:00 on Monday, is dated Monday, and on Tuesday the first screen says "No menu yet". It's then found under History. The alternative is to give a lunch a day of its own.
-- **Does changing your picks keep your place in line?** The brief doesn't say. For now, changing the dishes or their order counts as a new submission and goes to the back, and changing only a note doesn't. Otherwise someone could hold a place with any dish, and later take a portion from a person who asked for it first. But adding a backup can then cost you a scarce first choice. The alternative is a place in line for each choice.
-- **May a coordinator extend a cutoff that has passed?** For now, no, since the brief says "never after the cutoff". They can move it until then.
-- **May a price change after people have picked the dish?** For now, yes, until the order is placed, since the coordinator has to pay what the restaurant asks. People pay the corrected price, however high, and after the cutoff they can't withdraw. The restaurant and a dish's description can change too. The alternative is to fix them all at the first pick.
 - **Who is paid when coordinators cover for each other?** For now, whoever posted the menu, even if another placed the order and paid the restaurant. The alternative is whoever places it.
-- **May a coordinator record payments that are owed to another?** For now, yes, so they can mark their own debt as paid. The alternative is to refuse that one.
-- **Should a disabled account's picks still count?** For now, yes, since nobody may change another's picks. So someone who has left can take the last portion, and is billed for it. The alternative is to pass over them.
-- **Should coworkers see how many portions are left?** For now, yes, though in a short line it gives away who has one. The alternative is to show only the limit.
-- **Does a renamed dish keep its limit?** For now, yes, which suits a typo. But a new dish that's typed over a sold-out one is then sold out too. The alternative is to clear it.
-- **If today's lunch is canceled and tomorrow's is posted, which comes first?** For now tomorrow's, and only a link says that today's is off. The alternative is to give way only to a lunch on the same day.
 
 ## Rules that always hold
 
@@ -18,6 +10,7 @@
 - A visitor can only join or sign in. Someone who has joined sees no lunches until a coordinator lets them in.
 - A coworker sees the menus, how many people are in line, how many scarce portions are left, and their own picks, lunch and bill. They never see another person's picks, notes or bill.
 - A coordinator orders lunch like anyone else. They also post menus, mark dishes as sold out or limited, place the order, record payments and let people in, and they see everyone's picks and bills.
+- Any coordinator may record any payment, including their own to another coordinator.
 - An admin is a coordinator who also gives out roles.
 
 ### Picks
@@ -25,7 +18,7 @@
 - Nobody can make, change or withdraw someone else's picks, not even an admin.
 - Nobody's picks change at or after the cutoff, even from a page that was opened earlier. The server's clock decides.
 - A cutoff that has passed can't be moved.
-- Nobody jumps the line.
+- Nobody jumps the line. Changing the dishes or their order goes to the back of it, even to add a backup. Changing only a note doesn't.
 - A dish that someone has picked can't be removed or renamed.
 
 ### Who gets what
@@ -49,12 +42,15 @@
 ## Other rules that a user would notice
 - A lunch's day is the day of its cutoff. Times are shown in each reader's own zone.
 - The first screen has the earliest lunch whose cutoff is to come or under 12 hours ago, and links to any others. It passes over a canceled one, and leaves one out until a day before its cutoff.
+- When the first screen passes over a canceled lunch to show one that's no earlier, a notice at its top gives the canceled one's restaurant and day.
 - A coordinator can close picks early, which brings the cutoff forward for good.
 - A menu has 1 to 100 dishes, with different names and prices of up to 9,999. Prices are taken to include tax. A note has up to 200 characters.
+- The restaurant, descriptions and prices can be corrected until the order is placed, and people pay the corrected price.
+- If the dish that someone is getting costs more or less than when they last sent their picks, even to change a note, the lunch's screen has both prices beside what they pay. Picks that were saved without their prices show only the current one.
 - A pasted price that has a mark for thousands, such as 1,250, is left for the coordinator to type.
-- Dishes can be marked sold out or limited before the cutoff too. A sold-out dish can still be picked, in case it comes back.
+- Dishes can be marked sold out or limited before the cutoff too. A sold-out dish can still be picked, in case it comes back. A renamed dish keeps its limit.
 - An earlier person's backup comes before a later person's first choice.
-- Withdrawing gives up your place in line. The picks and bills of someone whose account is disabled stay.
+- Withdrawing gives up your place in line. A disabled account's picks still count, and its bills stay.
 - Notes that differ only in capitals or in spaces at their ends are read aloud together.
 - Ticks on the call sheet are only in that browser tab, and last until it's closed. A dish that was ticked stays listed so that it can be called off, even if it has left the menu.
 - Unsent picks and menus come back when their screen is next opened on that device. Signing out erases them.
