@@ -58,7 +58,7 @@ test "an order that has just been placed again stands until it has been read" {
     office.place_order(0)
     tab = office.dana.open_tab("/?section=call")
     tab.set_network(:offline)
-    admins = Office { dana: signed_in("admin"), id: office.id }
+    admins = office.run_by(signed_in("admin"))
     admins.dana.send(office.reopening())
     admins.limit(curry, 0)
     admins.place_order(0)

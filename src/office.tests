@@ -47,6 +47,9 @@ pub fn Office.led_by(dana: TestClient) -> Office {
   Office { dana, id: dana.send(Server.menus.post(thai_menu())) }
 }
 
+// The same lunch, with another coordinator doing Dana's part.
+pub fn Office.run_by(self, coordinator: TestClient) -> Office { Office { dana: coordinator, id: @id } }
+
 pub fn coworker(name: Str) -> TestClient { invited(name).0 }
 
 pub fn wait_until(clock: Str) { wait(monday_at(clock) - Clock.now()) }
