@@ -32,7 +32,7 @@ export query unsettled(user: User, db: State) -> List<Debt> {
       is_mine: person_id == viewer.id,
       restaurant: lunch.menu.restaurant,
       day: lunch.menu.cutoff,
-      collector: account.name_of(db, lunch.coordinator_id),
+      collector: account.name_of(db, lunch.collector_id()),
       how_to_pay: lunch.menu.how_to_pay,
       balance: bill.due - bill.paid,
       bill,

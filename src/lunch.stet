@@ -18,6 +18,9 @@ pub data Lunch {
   extra: Price = 0,  // for delivery and tip
 }
 
+// Who pays the restaurant, and is owed the bills.
+pub fn Lunch.collector_id(self) -> Text { @coordinator_id }
+
 pub fn Lunch.phase(self, now: Moment) -> Phase {
   match @stage {
     :posted if now < @menu.cutoff => :picking

@@ -103,7 +103,7 @@ fn view_of(db: State, viewer: access.Viewer, now: Moment, id: Str, lunch: Lunch)
   LunchView {
     id,
     menu: lunch.menu,
-    coordinator: account.name_of(db, lunch.coordinator_id),
+    coordinator: account.name_of(db, lunch.collector_id()),
     may_manage: viewer.is_coordinator,
     phase: lunch.phase(now),
     people_in_line: line.size,

@@ -48,7 +48,9 @@ pub fn Office.led_by(dana: TestClient) -> Office {
 }
 
 // The same lunch, with another coordinator doing Dana's part.
-pub fn Office.run_by(self, coordinator: TestClient) -> Office { Office { dana: coordinator, id: @id } }
+pub fn Office.run_by(self, coordinator: TestClient) -> Office {
+  Office { dana: coordinator, id: @id }
+}
 
 pub fn coworker(name: Str) -> TestClient { invited(name).0 }
 

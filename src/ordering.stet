@@ -134,7 +134,7 @@ fn write_bills(edit db: State, viewer: Viewer, id: Str, lunch: Lunch, charges: M
     }
 
     due = charges.get(person_id) else 0
-    paid = if person_id == lunch.coordinator_id {
+    paid = if person_id == lunch.collector_id() {
       due  // They've paid the restaurant.
     } else {
       access.bill(db, viewer, id, person_id)?.paid else 0
@@ -156,7 +156,7 @@ spec fn is_rebilled(
   db.bills.row(key)?.owner == person_id
     and due == (charges.get(person_id) else 0)
     and paid
-      == if person_id == lunch.coordinator_id {
+      == if person_id == lunch.collector_id() {
         due
       } else {
         access.saved_bill(was, key)?.paid else 0

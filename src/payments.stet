@@ -43,7 +43,7 @@ export query diners(staff: Staff, db: State, id: Text) -> List<Diner> {
       dish: meal.map(it => Text(it.dish.name)),
       note: meal?.note else "",
       bill: bill_view(db, viewer, id, serving.person_id),
-      is_collector: serving.person_id == lunch.coordinator_id,
+      is_collector: serving.person_id == lunch.collector_id(),
     }
   })
 }
@@ -55,7 +55,7 @@ export mutation record(staff: Staff, edit db: State, seen: Seen<BillView>, paid:
   // A payment is taken just if the bill is as the coordinator saw it, and isn't the collector's.
   claim if staff.role >= Role.coordinator.rank() and (old db).lunches.row(key.0) is some(lunch) {
     succeeds
-      == (key.1 != lunch.coordinator_id
+      == (key.1 != lunch.collector_id()
         and access.saved_bill(old db, key) == Bill { due: seen.value.due, paid: seen.value.paid })
   }
 
@@ -70,7 +70,7 @@ export mutation record(staff: Staff, edit db: State, seen: Seen<BillView>, paid:
   saved =
     bill_view(db, viewer, lunch_id, person_id) else fail calls.not_found("There's no such bill.")
   seen.check_unchanged(saved, "That bill has just changed. Check it, and try again.")
-  if person_id == access.lunch(db, viewer, lunch_id).coordinator_id {
+  if person_id == access.lunch(db, viewer, lunch_id).collector_id() {
     fail calls.invalid("They paid the restaurant, so they owe nothing.")
   }
 

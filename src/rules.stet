@@ -41,10 +41,24 @@ pub fn past_cutoffs_stay(before: State, after: State, tx: Tx) -> Bool {
   })
 }
 
-// A lunch is never removed, and its bills are always owed to whoever posted it.
+// A lunch is never removed, and always says who posted it.
 pub fn lunches_stay_with_their_posters(before: State, after: State, tx: Tx) -> Bool {
   after.lunches.all_changes(before.lunches, (_, old_lunch, new_lunch) => {
     new_lunch?.coordinator_id == (old_lunch?.coordinator_id else tx.user_id)
+  })
+}
+
+// Whoever first places the order is paid for it, and no other change alters who is. Placing it
+// again isn't a first time, since `may_follow` never leads back to `posted`.
+pub fn first_to_order_is_paid(before: State, after: State, tx: Tx) -> Bool {
+  after.lunches.all_changes(before.lunches, (_, old_lunch, new_lunch) => {
+    collector_id = new_lunch?.collector_id()
+    was = old_lunch else return collector_id == tx.user_id
+    if was.stage == :posted and new_lunch?.stage == :ordered {
+      collector_id == tx.user_id
+    } else {
+      collector_id == was.collector_id()
+    }
   })
 }
 
@@ -172,11 +186,11 @@ pub fn charges_stay(before: State, after: State) -> Bool {
   })
 }
 
-// Whoever posted the menu pays the restaurant, so their own bill is always settled.
+// The collector pays the restaurant, so their own bill is always settled.
 pub fn payments_stay(before: State, after: State) -> Bool {
   after.bills.all_changes(before.bills, (key, old_row, new_row) => {
     ((lunch_id, person_id), now) = (key, bill_in(new_row))
-    if after.lunches.get(lunch_id)?.coordinator_id == person_id { return now.paid == now.due }
+    if after.lunches.get(lunch_id)?.collector_id() == person_id { return now.paid == now.due }
     now.paid == bill_in(old_row).paid
       or (old_row is not none and not moves_on(before, after, lunch_id))
   })

@@ -129,6 +129,12 @@ pub State is saved_state.Stored {
     )
     proved require kept_waiting
 
+    kept_collectors = tx.keeps_rule(
+      "whoever first places an order is paid for it",
+      rules.first_to_order_is_paid(before, after, tx),
+    )
+    proved require kept_collectors
+
     kept_bills = tx.keeps_rule(
       "only a coordinator can change a bill",
       rules.bills_are_for_coordinators(before, after, tx),
