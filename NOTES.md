@@ -2,7 +2,6 @@
 
 ## Open questions
 - **Can picks close the day before a lunch?** For now a lunch's day is that of its cutoff. So Tuesday's lunch, closed at 16:00 on Monday, is dated Monday, and on Tuesday the first screen says "No menu yet". It's then found under History. The alternative is to give a lunch a day of its own.
-- **Who is paid when coordinators cover for each other?** For now, whoever posted the menu, even if another placed the order and paid the restaurant. The alternative is whoever places it.
 
 ## Rules that always hold
 
@@ -29,7 +28,9 @@
 ### Money
 - A person pays for the dish that they get, and an even share of delivery and tip. Someone with no lunch pays nothing.
 - The bills add up to the order's total, to the cent.
-- A bill belongs to one person in line, and is owed to whoever posted the menu. That coordinator's own bill counts as paid.
+- A bill belongs to one person in line, and is owed to the coordinator who first placed the order. That coordinator's own bill counts as paid, and the poster is billed like anyone else. An order from before the app recorded who placed it is owed to its poster.
+- Once an order has been placed, who is paid for it never changes, and every screen that says whom to pay names that person.
+- A coordinator who is first to place someone else's lunch is told beforehand that everyone will pay them, and is asked how. Their answer replaces the poster's instructions, even if it's blank.
 - What's due changes only as an order is placed or canceled. Reopening, placing again and canceling keep what each person has paid, so they then owe or are owed the difference.
 
 ### Orders
@@ -56,4 +57,6 @@
 - Unsent picks and menus come back when their screen is next opened on that device. Signing out erases them.
 - A coordinator's lists show each person's email address, since names needn't differ.
 - An order can be placed only if someone gets a lunch. The odd cents of delivery and tip go to the front of the line.
+- Until an order is placed, the poster is named as the one who is ordering. While it's reopened, the menu editor has the instructions of whoever is paid.
+- A new menu suggests the instructions that its coordinator wrote on the last one that they posted, whoever placed it.
 - A placed order has to be reopened before it's canceled. Its bills stand while it's reopened.

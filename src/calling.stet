@@ -15,12 +15,14 @@ import ./state { State }
 // Someone who isn't getting their first choice. `missed` has the names of the dishes that ran out.
 pub data Fallback { key person_id: Text, name: Text, missed: List<Text>, meal: Meal? }
 
-// `picked` has every dish that's someone's first choice or backup.
+// `picked` has every dish that's someone's first choice or backup. `is_covering` is whether placing
+// the order would have everyone pay the viewer, and not the poster.
 pub data CallSheet {
   lines: List<OrderLine>,
   picked: List<DishId>,
   fallbacks: List<Fallback>,
   extra: Money,
+  is_covering: Bool,
 }
 
 export query sheet(staff: Staff, db: State, id: Text) -> CallSheet {
@@ -45,6 +47,7 @@ export query sheet(staff: Staff, db: State, id: Text) -> CallSheet {
       .filter(dish_id => order.is_picked(dish_id, line)),
     fallbacks: outcome.servings.filter_map(serving => fallback_of(db, lunch.menu, serving)),
     extra: lunch.extra,
+    is_covering: lunch.would_be_covered_by(viewer.id),
   }
 }
 

@@ -1,12 +1,21 @@
 // Who is paid for a lunch when one coordinator covers for another.
+import tasks
 import test_tabs { css }
-import server/scenarios
+import server/scenarios { TestClient, wait }
+import ./account { signed_in }
 import ./main { play }
-import ./office { Office, coworker, curry }
+import ./office { Office, coworker, curry, soup, wait_until }
 import ./people { invited }
 
 with scenarios
 with test_tabs
+
+const warning = "Someone else posted this menu. If you place the order, everyone will pay you."
+const question = "How do you want to be paid? (optional)"
+
+fn told_to_pay(person: TestClient, screen: Str) -> List<Text> {
+  person.open_tab(screen).texts(css(".bill strong, .bill .how, .list small, .balance"))
+}
 
 test "people pay the coordinator who placed the order" {
   play(() => {
@@ -14,5 +23,114 @@ test "people pay the coordinator who placed the order" {
     office.pick(ann, [curry])
     office.run_by(eli).place_order(0)
     expect ann.open_tab("/").texts(css(".bill strong")) == ["Pay Eli $14.25"]
+
+    // He left his instructions blank, which doesn't bring Dana's back.
+    for screen in ["/", "/bills"] {
+      expect not ann.open_tab(screen).has_text(css("body"), "Venmo")
+    }
+  })
+}
+
+test "Eli covers for Dana, and is still paid once she has placed the order again" {
+  set_time_limit(2m)
+  play(() => {
+    (office, (eli, _), ann) = (Office(), invited("Eli", :coordinator), coworker("Ann"))
+    office.edit_menu(it => {
+      it.how_to_pay = "Dana's desk"
+      it.dishes[3].price = 8.00
+    })
+
+    office.pick(ann, [curry])
+    office.pick(eli, [soup])
+    office.pick(office.dana, [soup])
+    elis = eli.open_tab("/?section=call")
+    for target in ["Manage this lunch", "Close picks now", "Close picks"] { elis.click(target) }
+    expect elis.is_visible(warning)
+    elis.type("Delivery and tip", "3.01")
+    elis.type(question, "Eli's jar")
+    elis.click("I've placed the order")
+
+    expect told_to_pay(ann, "/") == ["Pay Eli $15.26", "Eli's jar"]
+    expect told_to_pay(ann, "/bills") == ["Eli's jar", "Pay Eli $15.26"]
+    expect told_to_pay(office.dana, "/") == ["Pay Eli $9.00", "Eli's jar"]
+    expect told_to_pay(eli, "/") == ["Paid $9.00"]
+    expect eli.open_tab("/bills").count(css("td", text: "Eli")) == 2
+    elis.click("Hand out")
+    expect elis.texts(css("tbody td:last-child"))
+      == ["Collect $15.26", "Pays the restaurant", "Collect $9.00"]
+    elis.click("Collect $15.26: Ann")
+
+    danas = office.dana.open_tab("/?section=call")
+    for target in ["Reopen the order", "Green curry is sold out"] { danas.click(target) }
+    expect not danas.is_visible(warning) and not danas.is_visible(question)
+    danas.click("I've placed the order")
+    for screen in ["/", "/bills"] { expect told_to_pay(ann, screen) == ["Eli owes you $15.26"] }
+    expect told_to_pay(office.dana, "/") == ["Pay Eli $9.50", "Eli's jar"]
+    expect told_to_pay(eli, "/") == ["Paid $9.51"]
+  })
+}
+
+test "an order that's owed to its poster stays so when another places it again" {
+  play(() => {
+    (office, (eli, _), ann) = (Office(), invited("Eli", :coordinator), coworker("Ann"))
+    office.pick(ann, [curry])
+    wait_until("11:00")
+    danas = office.dana.open_tab("/?section=call")
+    expect not danas.is_visible(warning) and not danas.is_visible(question)
+    danas.click("I've placed the order")
+
+    elis = eli.open_tab("/?section=call")
+    elis.click("Reopen the order")
+    expect not elis.is_visible(warning) and not elis.is_visible(question)
+    elis.click("I've placed the order")
+    expect told_to_pay(ann, "/") == ["Pay Dana $14.25", "Cash, or Venmo @dana"]
+  })
+}
+
+test "someone who was told that they'd be paid is stopped if another has got there first" {
+  play(() => {
+    (office, (eli, _), ann) = (Office(), invited("Eli", :coordinator), coworker("Ann"))
+    office.pick(ann, [curry])
+    wait_until("11:00")
+    tab = eli.open_tab("/?section=call")
+    tab.type(question, "Eli's jar")
+    tab.set_network(:late_request(5s))
+    tab.click("I've placed the order")
+    office.place_order(0)
+    office.dana.send(office.reopening())
+    tab.set_network(:ok)
+    wait(20s)
+    expect tab.has_text(css("body"), "Who is paid for this lunch has just changed.")
+    expect not tab.is_visible(warning) and office.seen_by(ann).phase is :calling
+
+    tab.click("I've placed the order")
+    expect told_to_pay(ann, "/") == ["Pay Dana $14.25", "Cash, or Venmo @dana"]
+  })
+}
+
+test "of two coordinators who place an order at once, the one who isn't refused is paid" {
+  play(() => {
+    (office, ann, names) = (Office(), coworker("Ann"), ["Eli", "Fay"])
+    office.pick(ann, [curry])
+    wait_until("11:00")
+    both = names.map(name => invited(name, :coordinator).0)
+    placings = List.filled_by(2, it => office.run_by(both[it]).placing(0, "{names[it]}'s jar"))
+    simulate(only: [], () => {
+      replies = tasks.map_index(2, it => both[it].post_call(placings[it]))
+      [first] = [0, 1].filter(it => replies[it].status() == 200) else panic("just one is accepted")
+      seen = office.seen_by(ann)
+      expect seen.coordinator == names[first] and seen.menu.how_to_pay == "{names[first]}'s jar"
+    })
+  })
+}
+
+test "the poster's next menu starts with their own instructions, and not their cover's" {
+  play(() => {
+    office = Office()
+    office.pick(coworker("Ann"), [curry])
+    office.run_by(signed_in("admin")).place_order(0, "The admin's jar")
+    tab = office.dana.open_tab("/post")
+    tab.click("Thai Garden")
+    expect tab.value("How to pay") == "Cash, or Venmo @dana"
   })
 }

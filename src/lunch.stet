@@ -1,7 +1,7 @@
 // One day's order from one restaurant, as it's saved.
 import calls
 import ../share/money { Price }
-import ./menu { Menu }
+import ./menu { Menu, Remark }
 import ./portions { Limits }
 
 // What a coordinator last did with the lunch.
@@ -10,16 +10,26 @@ pub type Stage = posted | ordered | reopened | canceled
 // Where it stands for everyone, which also depends on the time.
 pub type Phase = picking | calling | ordered | canceled
 
+// A coordinator who was first to place someone else's lunch. The menu then says how to pay them,
+// and what it said before is kept only to suggest for the poster's next one.
+pub data Cover { person_id: Text, posters_how_to_pay: Remark }
+
 pub data Lunch {
-  coordinator_id: Text,
+  coordinator_id: Text,  // who posted it
   menu: Menu,
   limits: Limits = Map(),
   stage: Stage = :posted,
   extra: Price = 0,  // for delivery and tip
+  cover: Cover? = none,
 }
 
 // Who pays the restaurant, and is owed the bills.
-pub fn Lunch.collector_id(self) -> Text { @coordinator_id }
+pub fn Lunch.collector_id(self) -> Text { @cover?.person_id else @coordinator_id }
+
+// Whether this coordinator would take the poster's place by placing the order.
+pub fn Lunch.would_be_covered_by(self, person_id: Str) -> Bool {
+  @stage is :posted and person_id != @coordinator_id
+}
 
 pub fn Lunch.phase(self, now: Moment) -> Phase {
   match @stage {

@@ -53,7 +53,7 @@ pub data OwnBill { due: Money, paid: Money }
 pub data LunchView {
   key id: Text,
   menu: Menu,
-  coordinator: Text,
+  coordinator: Text,  // who is paid
   may_manage: Bool,
   phase: Phase,
   people_in_line: Int,
@@ -91,6 +91,9 @@ fn view_of(db: State, viewer: access.Viewer, now: Moment, id: Str, lunch: Lunch)
     result.bill.map(it => Bill { due: it.due, paid: it.paid })
       == access.saved_bill(db, (id, viewer.id))
   }
+
+  // They're told to pay whoever the bills are owed to, as the saved menu says.
+  claim result.coordinator == account.name_of(db, lunch.collector_id()) and result.menu == lunch.menu
 
   line = access.line(db, viewer, id)
   outcome = Outcome(lunch, line)

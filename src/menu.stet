@@ -22,7 +22,7 @@ pub data Menu {
   restaurant: Name,
   phone: Phone = "",
   cutoff: Moment,
-  how_to_pay: Remark = "",
+  how_to_pay: Remark = "",  // the lunch's collector
   dishes: Dishes,
 }
 

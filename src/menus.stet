@@ -15,7 +15,7 @@ export query one(staff: Staff, db: State, id: Text) -> Menu {
 }
 
 // What a new menu can start from: the latest from each recent restaurant, and how this coordinator
-// last asked to be paid.
+// asked to be paid on the last one that they posted.
 pub data Recent { menus: List<Menu>, how_to_pay: menu.Remark }
 
 const lunches_to_look_back = 60
@@ -30,7 +30,8 @@ export query recent(staff: Staff, db: State) -> Recent {
   }
 
   own = lunches.first_where(((_, lunch)) => lunch.coordinator_id == staff.id)
-  Recent { menus: menus.values(), how_to_pay: own?.1.menu.how_to_pay else "" }
+  how_to_pay = own.map(((_, lunch)) => lunch.cover?.posters_how_to_pay else lunch.menu.how_to_pay)
+  Recent { menus: menus.values(), how_to_pay: how_to_pay else "" }
 }
 
 // Returns the new lunch's id.

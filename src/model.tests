@@ -13,14 +13,16 @@ import ./menus
 import ./office { Office, coworker, curry, soup, thai_menu }
 import ./ordering
 import ./payments
+import ./people { invited }
 
 type Small = Int where 0 <= it <= 3
-type Who = Int where 0 <= it <= 3
+type Who = Int where 0 <= it <= 4
 type Food = Int where 1 <= it <= 4
 type Wishes = List<(Food, Small)> where it.size <= 3
 
-const names: [Str] = ["Dana", "Ann", "Bo", "Cy"]
+const names: [Str] = ["Dana", "Ann", "Bo", "Cy", "Eli"]
 const dana = 0
+const eli = 4  // the other coordinator
 const notes: [Str] = ["", "No nuts", " no NUTS", "Mild"]
 
 type Step =
@@ -29,7 +31,7 @@ type Step =
   | limit(Food, Small?)
   | raise_price(Food)
   | close
-  | place(odd_cents: Small)
+  | place(odd_cents: Small, is_by_eli: Bool)
   | reopen
   | cancel
   | pay(Who, is_in_full: Bool)
@@ -45,7 +47,10 @@ data Model {
   prices: List<Int> = [0, 1250, 1425, 700, 975],
   is_closed: Bool = false,
   stage: Stage = :posted,
+  placed_by: List<Int> = [],
 }
+
+fn Model.payee(self) -> Int { @placed_by.first() else dana }
 
 // People step up to the counter in turn, and take the first of their dishes that's there.
 fn Model.plates(self) -> List<Plate?> {
@@ -70,7 +75,7 @@ fn Model.send_bills(edit self, plates: [Plate?], extra: Int) {
   for cent in 0..extra { dues[eating[cent % eating.size]] += 1 }
   for place, due in dues {
     @line[place].due = due
-    if @line[place].who == dana { @line[place].paid = due }
+    if @line[place].who == @payee() { @line[place].paid = due }
   }
 }
 
@@ -94,7 +99,9 @@ fn Model.take_step(edit self, step: Step) -> Bool {
     :limit(food, none) if is_undecided => _ = @limits.swap_remove(food)
     :raise_price(food) if is_undecided => @prices[food] += 101
     :close => @is_closed = true
-    :place(odd_cents) if is_undecided and @is_closed and @plates().any(it => it is not none) => {
+    :place(odd_cents, is_by_eli)
+        if is_undecided and @is_closed and @plates().any(it => it is not none) => {
+      @placed_by.push(if is_by_eli { eli } else { dana })
       @send_bills(@plates(), 300 + odd_cents)
       @stage = :ordered
     }
@@ -103,7 +110,7 @@ fn Model.take_step(edit self, step: Step) -> Bool {
       @send_bills(@line.map(_ => none), 0)
       @stage = :canceled
     }
-    :pay(who, is_in_full) if who != dana => {
+    :pay(who, is_in_full) if who != @payee() => {
       place = @line.find_where(it => it.who == who) else return false
       due = @line[place].due else return false
       @line[place].paid = if is_in_full { due } else { 500 }
@@ -135,7 +142,12 @@ fn send_step(office: Office, people: [TestClient], step: Step) {
     :limit(food, portions) => office.limit(food, portions)
     :raise_price(food) => office.edit_menu(it => it.dishes[food - 1].price += 1.01)
     :close => office.dana.send(Server.menus.close_now(office.id))
-    :place(odd_cents) => office.dana.send(office.placing(Money.units(300 + odd_cents)))
+    :place(odd_cents, is_by_eli) => {
+      who = if is_by_eli { eli } else { dana }
+      people[who].send(
+        office.run_by(people[who]).placing(Money.units(300 + odd_cents), "{names[who]}'s jar")
+      )
+    }
     :reopen => office.dana.send(office.reopening())
     :cancel => office.dana.send(Server.ordering.cancel(office.id))
     :pay(who, is_in_full) => {
@@ -190,7 +202,7 @@ fn check_handout(office: Office, model: Model) {
     expect diner.name == names[person.who] and diner.place == place + 1
     expect diner.dish == plate.map(it => dish_name(it.food)) and diner.note == (plate?.note else "")
     expect diner.bill?.due.units == person.due and (diner.bill?.paid.units else 0) == person.paid
-    expect diner.is_collector == (person.who == dana)
+    expect diner.is_collector == (person.who == model.payee())
   }
 }
 
@@ -213,7 +225,12 @@ fn check_own_screens(office: Office, model: Model, who: Int, client: TestClient)
   listed = client.send(Server.debts.unsettled()).filter(it => it.bill.lunch_id == office.id)
   expect listed.filter(it => it.is_mine).map(it => it.balance.units) == [owed].filter(it => it != 0)
   others_owing = model.line.count(it => it.who != who and (it.due else 0) != it.paid)
-  expect listed.count(it => not it.is_mine) == if who == dana { others_owing } else { 0 }
+  expect listed.count(it => not it.is_mine)
+    == if who == dana or who == eli { others_owing } else { 0 }
+
+  to_pay = if model.payee() == eli { "Eli: Eli's jar" } else { "Dana: Cash, or Venmo @dana" }
+  expect "{seen.coordinator}: {seen.menu.how_to_pay}" == to_pay
+  for debt in listed { expect "{debt.collector}: {debt.how_to_pay}" == to_pay }
 
   past = client.send(Server.history.page(Query {})).rows.first_where(it => it.id == office.id)
   eaten = if model.stage is :ordered { plate } else { none }
@@ -230,23 +247,30 @@ test "the server agrees with a plain model of the day" (
   once_placed: Steps,
   once_reopened: Steps,
   at_the_end: Steps,
+  are_placed_by_eli: (Bool, Bool),
 ) with scenarios {
   set_time_limit(5m)
   var day: List<Step> = [:pick(2, [(curry, 1), (soup, 3)]), :pick(1, [(curry, 2)])]
-  day += while_picking + [Step.close, :place(1), :pay(1, true)]
+  day += while_picking + [Step.close, :place(1, are_placed_by_eli.0), :pay(1, true)]
   day += once_placed + [Step.reopen, :limit(curry, 1)]
-  day += once_reopened + [Step.place(2)] + at_the_end
+  day += once_reopened + [Step.place(2, are_placed_by_eli.1)] + at_the_end
 
   play(() => {
     office = Office()
-    people = [copy office.dana, coworker("Ann"), coworker("Bo"), coworker("Cy")]
+    people = [
+      copy office.dana,
+      coworker("Ann"),
+      coworker("Bo"),
+      coworker("Cy"),
+      invited("Eli", :coordinator).0,
+    ]
     var model = Model {}, other_model = Model {}
     other = Office.led_by(office.dana)
     for step in [
       Step.pick(1, [(soup, 3)]),
       :pick(dana, [(curry, 0)]),
       :close,
-      :place(3),
+      :place(3, false),
       :pay(1, false),
     ] {
       expect other_model.take_step(step)

@@ -107,13 +107,14 @@ pub fn Office.limiting(self, dish: DishId, limit: Portions?) -> ExportCall<()> {
 
 pub fn Office.limit(self, dish: DishId, limit: Portions?) { @dana.send(@limiting(dish, limit)) }
 
-pub fn Office.placing(self, extra: Price) -> ExportCall<()> {
-  Server.ordering.place(@id, Seen.of(@dana.send(Server.calling.sheet(@id)).lines), extra)
+pub fn Office.placing(self, extra: Price, how_to_pay: Str = "") -> ExportCall<()> {
+  sheet = @dana.send(Server.calling.sheet(@id))
+  Server.ordering.place(@id, Seen.of(sheet.lines), Seen.of(sheet.is_covering), extra, Text(how_to_pay))
 }
 
-pub fn Office.place_order(self, extra: Price) {
+pub fn Office.place_order(self, extra: Price, how_to_pay: Str = "") {
   @dana.send(Server.menus.close_now(@id))
-  @dana.send(@placing(extra))
+  @dana.send(@placing(extra, how_to_pay))
 }
 
 pub fn Office.reopening(self) -> ExportCall<()> {

@@ -5,33 +5,54 @@ import server/private_rows { Private }
 import ../share/money { Money, Price }
 import ./access { Viewer }
 import ./bill { Bill }
-import ./lunch { Lunch }
+import ./lunch { Cover, Lunch }
+import ./menu { Menu, Remark }
 import ./order { OrderLine, Outcome }
 import ./roles { Role }
 import ./state { State }
 
 // `read_aloud` is the list that the coordinator gave the restaurant. `extra` is delivery and tip.
+// `is_covering` is whether they were told that everyone will pay them, and asked for `how_to_pay`.
 export mutation place(
   staff: Staff,
   edit db: State,
   edit tx: Tx,
   id: Text,
   read_aloud: Seen<List<OrderLine>>,
+  is_covering: Seen<Bool>,
   extra: Price,
+  how_to_pay: Remark = "",
 ) {
-  // Once picks are closed, a list that's up to date and has something on it is never refused.
+  // Once picks are closed, a sheet that's up to date and has something on it is never refused.
   claim if staff.role >= Role.coordinator.rank() and (old db).lunches.row(id) is some(was) {
     succeeds
       == ((was.stage == :reopened or (was.stage == :posted and was.menu.cutoff <= old tx.now))
         and read_aloud.value
           == Outcome(was, access.line(old db, access.coordinator(staff), id)).lines(was.menu)
-        and read_aloud.value.size > 0)
+        and read_aloud.value.size > 0
+        and is_covering.value == (was.stage == :posted and was.coordinator_id != old tx.user_id))
+  }
+
+  // The poster's instructions give way just to those of a coordinator who is covering.
+  claim if succeeds {
+    (old db).lunches.row(id) is some(was)
+      and db.lunches.row(id)
+        == if is_covering.value {
+          Lunch {
+            ..was,
+            stage: :ordered,
+            extra,
+            menu: Menu { ..was.menu, how_to_pay },
+            cover: Cover { person_id: old tx.user_id, posters_how_to_pay: was.menu.how_to_pay },
+          }
+        } else {
+          Lunch { ..was, stage: :ordered, extra }
+        }
   }
 
   // Everyone in line is billed for the lunch that they get.
   claim if succeeds and (old db).is_valid() {
     (old db).lunches.row(id) is some(was)
-      and db.lunches.row(id) == Lunch { ..was, stage: :ordered, extra }
       and bills_everyone(
         db,
         id,
@@ -60,6 +81,15 @@ export mutation place(
   )
   if lines.is_empty() {
     fail calls.invalid("There's nothing to order. Cancel the lunch instead.")
+  }
+
+  is_covering.check_unchanged(
+    lunch.would_be_covered_by(tx.user_id),
+    "Who is paid for this lunch has just changed. Check it, and try again.",
+  )
+  if is_covering.value {
+    lunch.cover = Cover { person_id: tx.user_id, posters_how_to_pay: lunch.menu.how_to_pay }
+    lunch.menu.how_to_pay = how_to_pay
   }
 
   write_bills(edit db, viewer, id, lunch, outcome.charges(extra))

@@ -1,7 +1,7 @@
 // These tests break each rule in `State.rules` on purpose. The mutations never do, so nothing else
 // would notice if a rule were weakened or removed.
 import ../share/money { Money, Price }
-import ./lunch { Stage }
+import ./lunch { Cover, Stage }
 import ./office { curry, monday_at, soup, thai_menu }
 import ./picks { Choice }
 
@@ -13,14 +13,14 @@ fn monday() -> State {
   db
 }
 
-// Returns the rule that this edit would break, if any. Dana is the only coordinator.
+// Returns the rule that this edit would break, if any. Dana and Eli are the coordinators.
 fn broken_by(
   user_id: Str,
   clock: Str,
   before: State = monday(),
   make_edit: fn(edit State),
 ) -> Text? {
-  role = if user_id == "dana" { Role.coordinator } else { Role.coworker }
+  role = if user_id is "dana" | "eli" { Role.coordinator } else { Role.coworker }
   var after = copy before, tx = saved_state.fake_tx(user_id, monday_at(clock), role.rank())
   make_edit(edit after)
   saved_state.run_rules(before, after, edit tx)
@@ -247,14 +247,50 @@ test "reopening, placing again or canceling keeps what has been paid" {
     == "what has been paid is kept"
 }
 
-test "a new bill is unpaid, unless it's that of whoever posted the menu" {
-  (settled, unpaid) = (Bill { due: 16.25, paid: 16.25 }, Bill { due: 16.25 })
-  var posted_by_ann = monday()
-  edit_lunch(edit posted_by_ann, it => it.coordinator_id = "ann")
-  rule = "what has been paid is kept"
-  expect broken_by("dana", "12:00", db => place_order(edit db, settled)) == rule
-  expect broken_by("dana", "12:00", posted_by_ann, db => place_order(edit db, settled)) is none
-  expect broken_by("dana", "12:00", posted_by_ann, db => place_order(edit db, unpaid)) == rule
+fn make_collector(edit db: State, person_id: Str) {
+  edit_lunch(edit db, it => it.cover = Cover { person_id, posters_how_to_pay: "" })
+}
+
+test "whoever first places an order is paid for it" {
+  (placer, collector) = (each("dana", "eli"), each("dana", "eli", "bo"))
+  broken = broken_by(placer, "12:00", db => {
+    place_order(edit db, Bill { due: 16.25 })
+    if collector != "dana" { make_collector(edit db, collector) }
+  })
+
+  expect broken
+    == if placer == collector { none } else { "whoever first places an order is paid for it" }
+}
+
+test "no other change alters who is paid" {
+  (from, to) = each(
+    (Stage.posted, Stage.posted),
+    (:posted, :canceled),
+    (:reopened, :reopened),
+    (:reopened, :ordered),
+    (:reopened, :canceled),
+  )
+  broken = broken_by("eli", "12:00", monday_when(from), db => {
+    set_stage(edit db, to)
+    make_collector(edit db, "eli")
+  })
+
+  expect broken == "whoever first places an order is paid for it"
+}
+
+test "a new bill is unpaid, unless it's that of whoever places the order" {
+  var before = monday()
+  before.picks.remove(("monday", "ann"))
+  (diner, placer, is_settled) = (each("ann", "dana", "eli"), each("dana", "eli"), each(true, false))
+  submit(edit before, diner, curry)
+  broken = broken_by(placer, "12:00", before, db => {
+    set_stage(edit db, :ordered)
+    if placer != "dana" { make_collector(edit db, placer) }
+    bill = Bill { due: 14.25, paid: if is_settled { 14.25 } else { 0 } }
+    db.bills.put(("monday", diner), Private(diner, bill))
+  })
+
+  expect broken == if is_settled == (diner == placer) { none } else { "what has been paid is kept" }
 }
 
 test "each person is billed for their own lunch, even if the total is right" {

@@ -16,7 +16,7 @@
 }
 
 form { gap: .5rem }
-form :global(input) { width: 8rem }
+form :global(input[name=extra]) { width: 8rem }
 form button { margin-top: .5rem }
 .placed { border-color: transparent; background: var(--success-soft) }
 

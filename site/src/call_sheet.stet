@@ -39,7 +39,7 @@ pub view CallSheet(lunch: LunchView) {
         <span>{amount(sheet.lines.sum(line => line.cost))}</span>
       </p>
       if lunch.phase is :calling and not sheet.lines.is_empty() {
-        <PlaceOrder lunch_id={lunch.id} lines={sheet.lines} extra={sheet.extra}/>
+        <PlaceOrder lunch_id={lunch.id} lines={sheet.lines} extra={sheet.extra} is_covering={sheet.is_covering}/>
       }
     </div>
     <div class="stack">
@@ -57,12 +57,17 @@ pub view CallSheet(lunch: LunchView) {
   </div>
 }
 
-view PlaceOrder(lunch_id: Str, lines: List<OrderLine>, extra: Money) {
+view PlaceOrder(lunch_id: Str, lines: List<OrderLine>, extra: Money, is_covering: Bool) {
   live decision = calls.deciding_on(lines)
+  live covering = calls.deciding_on(is_covering)
 
-  <form on.submit={await Server.ordering.place(lunch_id, @decision.seen, form)}>
+  <form on.submit={await Server.ordering.place(lunch_id, @decision.seen, @covering.seen, form)}>
     <Field label="Delivery and tip" name="extra" inputmode="decimal" value="{extra}" required/>
     <small class="muted">"It's shared evenly by everyone who gets a lunch."</small>
+    if is_covering {
+      <p class="alert warning">"Someone else posted this menu. If you place the order, everyone will pay you."</p>
+      <Field label="How do you want to be paid? (optional)" name="how_to_pay" placeholder="Cash at my desk, or Venmo"/>
+    }
     <button class="primary"><Icon name={icons.check}/>"I've placed the order"</button>
   </form>
 }
