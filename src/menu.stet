@@ -22,6 +22,7 @@ pub data Menu {
   restaurant: Name,
   phone: Phone = "",
   cutoff: Moment,
+  lunchtime: Moment? = none,
   how_to_pay: Remark = "",  // the lunch's collector
   dishes: Dishes,
 }

@@ -1,0 +1,74 @@
+// Posts generated lunches over several days, and checks how they're dated, sorted and chosen.
+import extra/data_table { Query }
+import server/scenarios { TestClient, wait }
+import ./debts
+import ./history
+import ./lunches
+import ./main { play }
+import ./office { Office, coworker, curry, monday_at }
+import ./ordering
+import ./people { invited }
+
+// In steps of six hours, so that ties are common.
+type Quarters = Int where 0 <= it <= 6
+
+// An ordered lunch was closed early.
+type Fate = open | ordered | canceled
+data Plan { until_cutoff: Quarters, then_until_lunch: Quarters?, fate: Fate }
+type Plans = List<Plan> where it.size <= 5
+
+data Posted { restaurant: Text, day: Moment, fate: Fate }
+
+// Returns them soonest first.
+fn post_all(plans: [Plan], diner: TestClient) -> List<Posted> {
+  (dana, _) = invited("Dana", :coordinator)
+  var posted = List<Posted>()
+  for index, plan in plans {
+    (office, restaurant) = (Office.led_by(dana), "Cafe {index}")
+    cutoff = monday_at("11:00") + 6h * plan.until_cutoff
+    lunchtime = plan.then_until_lunch.map(quarters => cutoff + 6h * quarters)
+    office.edit_menu(it => {
+      it.restaurant = restaurant
+      it.cutoff = cutoff
+      it.lunchtime = lunchtime
+    })
+
+    office.pick(diner, [curry])
+    match plan.fate {
+      :open => {}
+      :ordered => office.place_order(0)
+      :canceled => dana.send(Server.ordering.cancel(office.id))
+    }
+
+    posted.push(Posted { restaurant, day: lunchtime else office.menu().cutoff, fate: plan.fate })
+  }
+
+  posted.sorted_by(it => it.day)
+}
+
+test "every list goes by lunchtime, or by the cutoff if there's none" (
+  plans: Plans,
+  later: Quarters,
+) with scenarios {
+  set_time_limit(5m)
+  play(() => {
+    ann = coworker("Ann")
+    posted = post_all(plans, ann)
+    wait(6h * later)
+
+    expect ann.send(Server.history.page(Query {})).rows.map(it => (it.restaurant, it.day))
+      == posted.reversed().map(it => (it.restaurant, it.day))
+    expect ann.send(Server.debts.unsettled()).map(it => (it.restaurant, it.day))
+      == posted.filter(it => it.fate is :ordered).map(it => (it.restaurant, it.day))
+
+    now = Clock.now()
+    current =
+      posted.filter(it => now < it.day + 12h and (it.fate is not :canceled or it.day - 24h <= now))
+    expect ann.send(Server.lunches.current()).map(it => it.restaurant)
+      == current.map(it => it.restaurant)
+
+    first = current.find_where(it => it.fate is not :canceled) else 0
+    shown = ann.send(Server.lunches.today())
+    expect shown?.menu.restaurant == current.get(first)?.restaurant
+  })
+}
