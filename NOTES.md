@@ -1,7 +1,7 @@
 # Notes
 
 ## Open questions
-- **Can picks close the day before a lunch?** For now a lunch's day is that of its cutoff. So Tuesday's lunch, closed at 16:00 on Monday, is dated Monday, and on Tuesday the first screen says "No menu yet". It's then found under History. The alternative is to give a lunch a day of its own.
+There are none.
 
 ## Rules that always hold
 
@@ -17,6 +17,7 @@
 - Nobody can make, change or withdraw someone else's picks, not even an admin.
 - Nobody's picks change at or after the cutoff, even from a page that was opened earlier. The server's clock decides.
 - A cutoff that has passed can't be moved.
+- Lunchtime is never before the cutoff, and setting or changing it never lets picks change after the cutoff.
 - Nobody jumps the line. Changing the dishes or their order goes to the back of it, even to add a backup. Changing only a note doesn't.
 - A dish that someone has picked can't be removed or renamed.
 
@@ -41,10 +42,11 @@
 - Canceling is final, and nobody is charged for a canceled lunch.
 
 ## Other rules that a user would notice
-- A lunch's day is the day of its cutoff. Times are shown in each reader's own zone.
-- The first screen has the earliest lunch whose cutoff is to come or under 12 hours ago, and links to any others. It passes over a canceled one, and leaves one out until a day before its cutoff.
+- A menu may have a lunchtime, which can be corrected whenever the rest of it can. Reusing a menu doesn't copy it.
+- A lunch is dated and sorted by its lunchtime, or by its cutoff if it has none. A cutoff on another day is shown with its date. Times are shown in each reader's own zone.
+- The first screen has the earliest lunch that by that time is still to come or under 12 hours ago, and links to any others. It passes over a canceled one, and leaves one out until a day before it.
 - When the first screen passes over a canceled lunch to show one that's no earlier, a notice at its top gives the canceled one's restaurant and day.
-- A coordinator can close picks early, which brings the cutoff forward for good.
+- A coordinator can close picks early, which brings the cutoff forward for good, and doesn't move lunchtime.
 - A menu has 1 to 100 dishes, with different names and prices of up to 9,999. Prices are taken to include tax. A note has up to 200 characters.
 - The restaurant, descriptions and prices can be corrected until the order is placed, and people pay the corrected price.
 - If the dish that someone is getting costs more or less than when they last sent their picks, even to change a note, the lunch's screen has both prices beside what they pay. Picks that were saved without their prices show only the current one.

@@ -56,16 +56,16 @@ pub fn lunch(db: State, _viewer: Viewer, id: Str) -> Lunch {
   db.lunches.get(id) else fail calls.not_found("There's no such lunch.")
 }
 
-// The lunches whose cutoff is after `since`, soonest first, with their ids.
+// The lunches that are dated after `since`, soonest first, with their ids.
 pub fn lunches_since(db: State, _viewer: Viewer, since: Moment) -> List<(Text, Lunch)> {
-  db.lunches.all_by(it => it.cutoff).after(since).to_list()
+  db.lunches.all_by(it => it.day).after(since).to_list()
 }
 
 pub fn lunch_count(db: State, _viewer: Viewer) -> Size { db.lunches.size() }
 
 // The newest comes first.
 pub fn latest_lunches(db: State, _viewer: Viewer, count: Int) -> List<(Text, Lunch)> {
-  db.lunches.all_by(it => it.cutoff).reversed().limit(count).to_list()
+  db.lunches.all_by(it => it.day).reversed().limit(count).to_list()
 }
 
 // ## Picks

@@ -31,7 +31,7 @@ export query unsettled(user: User, db: State) -> List<Debt> {
       name: account.name_of(db, person_id),
       is_mine: person_id == viewer.id,
       restaurant: lunch.menu.restaurant,
-      day: lunch.menu.cutoff,
+      day: lunch.menu.day(),
       collector: account.name_of(db, lunch.collector_id()),
       how_to_pay: lunch.menu.how_to_pay,
       balance: bill.due - bill.paid,

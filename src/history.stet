@@ -35,7 +35,7 @@ fn summary(db: State, viewer: Viewer, now: Moment, id: Str, lunch: Lunch) -> Pas
   meal = if lunch.stage is :ordered { serving?.meal } else { none }
   PastLunch {
     id,
-    day: lunch.menu.cutoff,
+    day: lunch.menu.day(),
     restaurant: lunch.menu.restaurant,
     phase: lunch.phase(now),
     dish: meal.map(it => Text(it.dish.name)),

@@ -10,7 +10,7 @@ import ./order { Meal, Outcome, Stock }
 import ./picks { Choices }
 import ./state { State }
 
-pub data Listing { key id: Text, restaurant: Text, cutoff: Moment, is_canceled: Bool }
+pub data Listing { key id: Text, restaurant: Text, day: Moment, is_canceled: Bool }
 
 // A lunch stays on the first screen for the rest of its day, whatever the office's time zone.
 const time_on_first_screen = 12h
@@ -20,15 +20,15 @@ const notice_of_canceling = 24h
 
 fn on_first_screen(db: State, viewer: access.Viewer, now: Now) -> List<(Text, Lunch)> {
   // Everyone is told that a lunch is off only when it's near enough to matter.
-  claim every (_, lunch) in result { lunch.stage != :canceled or lunch.menu.cutoff <= now + 24h }
+  claim every (_, lunch) in result { lunch.stage != :canceled or lunch.menu.day() <= now + 24h }
 
   // No other lunch of today's, or that's still to come, is left out.
   claim every row in access.lunches_since(db, viewer, now - 12h) {
-    if row.1.stage != :canceled or row.1.menu.cutoff <= now + 24h { result.has(row) }
+    if row.1.stage != :canceled or row.1.menu.day() <= now + 24h { result.has(row) }
   }
 
   access.lunches_since(db, viewer, now - time_on_first_screen).filter(
-    ((_, lunch)) => lunch.stage is not :canceled or lunch.menu.cutoff <= now + notice_of_canceling
+    ((_, lunch)) => lunch.stage is not :canceled or lunch.menu.day() <= now + notice_of_canceling
   )
 }
 
@@ -38,7 +38,7 @@ export query current(user: User, now: Now, db: State) -> List<Listing> {
     Listing {
       id,
       restaurant: lunch.menu.restaurant,
-      cutoff: lunch.menu.cutoff,
+      day: lunch.menu.day(),
       is_canceled: lunch.stage is :canceled,
     }
   })
@@ -53,6 +53,7 @@ pub data OwnBill { due: Money, paid: Money }
 pub data LunchView {
   key id: Text,
   menu: Menu,
+  day: Moment,
   coordinator: Text,  // who is paid
   may_manage: Bool,
   phase: Phase,
@@ -71,7 +72,7 @@ export query one(user: User, now: Now, db: State, id: Text) -> LunchView {
 export query today(user: User, now: Now, db: State) -> LunchView? {
   viewer = access.viewer(user)
   lunches = on_first_screen(db, viewer, now)
-  (id, lunch) = try lunches.min_by(((_, it)) => (it.stage is :canceled, it.menu.cutoff))
+  (id, lunch) = try lunches.min_by(((_, it)) => (it.stage is :canceled, it.menu.day()))
   view_of(db, viewer, now, id, lunch)
 }
 
@@ -106,6 +107,7 @@ fn view_of(db: State, viewer: access.Viewer, now: Moment, id: Str, lunch: Lunch)
   LunchView {
     id,
     menu: lunch.menu,
+    day: lunch.menu.day(),
     coordinator: account.name_of(db, lunch.collector_id()),
     may_manage: viewer.is_coordinator,
     phase: lunch.phase(now),

@@ -1,8 +1,10 @@
-// A lunch whose picks close on an earlier day than it's eaten.
+// A menu's lunchtime, through the page.
 import test_tabs { css }
 import server/scenarios { wait }
+import ./lunches
 import ./main { play }
 import ./office { Office, coworker, curry, monday_at, soup, wait_until }
+import ./menus
 
 with scenarios
 with test_tabs
@@ -38,5 +40,76 @@ test "a lunch that closes on Monday is shown on Tuesday, and dated Tuesday" {
     expect ann.open_tab("/").texts(css("h1")) == ["Thai Garden"]
     wait(2m)
     expect ann.open_tab("/").texts(css("h1")) == ["No menu yet"]
+  })
+}
+
+test "a lunchtime before the cutoff is refused at its field, and it can be left blank" {
+  play(() => {
+    (office, ann) = (Office(), coworker("Ann"))
+    (editor, refusal) = ("/lunches/{office.id}/edit", "Lunchtime can't be before the cutoff.")
+    tab = office.dana.open_tab(editor)
+    tab.type("Cutoff", "2027-03-01T16:00")
+    tab.type("Lunchtime (optional)", "2027-03-01T15:59")
+    tab.click("Save menu")
+    expect tab.texts(css(".field-error")) == [refusal] and tab.is_focused("Lunchtime (optional)")
+    tab.type("Lunchtime (optional)", "2027-03-01T16:00")
+    tab.click("Save menu")
+    expect office.menu().lunchtime == monday_at("16:00")
+
+    tab.visit(editor)
+    tab.type("Cutoff", "2027-03-01T16:01")
+    tab.click("Save menu")
+    expect tab.texts(css(".field-error")) == [refusal]
+    tab.type("Cutoff", "2027-03-01T16:00")
+    tab.type("Lunchtime (optional)", "")
+    tab.click("Save menu")
+    expect tab.is_visible("Mon, Mar 1 · Dana is ordering · 0 people in line")
+    tab.close()
+
+    wait(monday_at("03:59") + 24h - Clock.now())
+    expect ann.open_tab("/").texts(css("h1")) == ["Thai Garden"]
+    wait(2m)
+    expect ann.open_tab("/").texts(css("h1")) == ["No menu yet"]
+  })
+}
+
+test "a reused menu has no lunchtime, and one that's refused can be mended at the cutoff" {
+  play(() => {
+    office = Office()
+    office.edit_menu(it => it.lunchtime = monday_at("12:30"))
+    tab = office.dana.open_tab("/post")
+    tab.click("Thai Garden")
+    expect tab.value("Lunchtime (optional)") == ""
+    tab.type("Lunchtime (optional)", "2027-03-01T10:30")
+    tab.click("Post menu")
+    expect tab.texts(css(".field-error")) == ["Lunchtime can't be before the cutoff."]
+    tab.type("Cutoff", "2027-03-01T10:00")
+    tab.click("Post menu")
+    expect office.dana.send(Server.lunches.current()).map(it => it.day)
+      == [monday_at("10:30"), monday_at("12:30")]
+  })
+}
+
+test "closing picks doesn't move lunchtime, and correcting lunchtime doesn't reopen them" {
+  play(() => {
+    (office, ann, tuesday) = (Office(), coworker("Ann"), monday_at("12:30") + 24h)
+    office.edit_menu(it => it.lunchtime = tuesday)
+    office.pick(ann, [curry])
+    expect ann.open_tab("/").has_text(css(".progress"), "Picks close on Mon, Mar 1 at 11:00")
+    if each(true, false) {
+      office.dana.send(Server.menus.close_now(office.id))
+    } else {
+      wait_until("11:00")
+    }
+
+    expect office.menu().lunchtime == tuesday
+
+    tab = office.dana.open_tab("/lunches/{office.id}/edit")
+    tab.type("Lunchtime (optional)", "2027-03-03T13:00")
+    tab.click("Save menu")
+    expect tab.has_text(css("hgroup p"), "Wed, Mar 3 · Lunch at 1:00")
+    expect office.pick(ann, [soup]) fails e and e.message.starts_with("The cutoff has passed")
+    expect ann.send(office.withdrawing(ann)) fails e
+      and e.message.starts_with("The cutoff has passed")
   })
 }

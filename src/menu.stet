@@ -27,6 +27,17 @@ pub data Menu {
   dishes: Dishes,
 }
 
+// What a lunch is dated and sorted by. It has no say in when picks close.
+pub fn Menu.day(self) -> Moment { @lunchtime else @cutoff }
+
+pub fn Menu.check_lunchtime(self) {
+  claim fails == (@lunchtime is some(lunchtime) and lunchtime < @cutoff)
+
+  if @day() < @cutoff {
+    fail calls.invalid("Lunchtime can't be before the cutoff.", field: "lunchtime")
+  }
+}
+
 pub fn Menu.has(self, id: DishId) -> Bool {
   // The rules and the code both call this, so only this claim would notice a mistake in it.
   claim result == any listed in @dishes { listed.id == id }

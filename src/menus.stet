@@ -37,6 +37,7 @@ export query recent(staff: Staff, db: State) -> Recent {
 // Returns the new lunch's id.
 export mutation post(_: Staff, edit db: State, edit tx: Tx, posted: Menu) -> Text {
   posted.check_names()
+  posted.check_lunchtime()
   check_is_ahead(posted.cutoff, tx.now)
   id = tx.new_id()
   db.lunches.insert(id, Lunch { coordinator_id: tx.user_id, menu: posted })
@@ -75,6 +76,7 @@ export mutation update(
     check_is_ahead(edited.cutoff, tx.now)
   }
 
+  edited.check_lunchtime()
   lunch.menu = edited
   db.lunches.put(id, lunch)
   edited
@@ -82,6 +84,13 @@ export mutation update(
 
 // Brings the cutoff forward to this moment, for when everyone has picked.
 export mutation close_now(staff: Staff, edit db: State, edit tx: Tx, id: Text) {
+  // Only the cutoff moves, so lunchtime stays where it is.
+  claim if succeeds {
+    (old db).lunches.row(id) is some(was)
+      and db.lunches.row(id) is some(now)
+      and now == Lunch { ..was, menu: Menu { ..was.menu, cutoff: now.menu.cutoff } }
+  }
+
   var lunch = access.lunch(db, access.coordinator(staff), id)
   if not lunch.is_open(tx.now) { return }
   lunch.menu.cutoff = tx.now

@@ -30,6 +30,7 @@ type Step =
   | withdraw(Who)
   | limit(Food, Small?)
   | raise_price(Food)
+  | set_lunchtime(days_after_cutoff: Small?)
   | close
   | place(odd_cents: Small, is_by_eli: Bool)
   | reopen
@@ -98,6 +99,7 @@ fn Model.take_step(edit self, step: Step) -> Bool {
     :limit(food, some(portions)) if is_undecided => @limits[food] = portions
     :limit(food, none) if is_undecided => _ = @limits.swap_remove(food)
     :raise_price(food) if is_undecided => @prices[food] += 101
+    :set_lunchtime(_) if is_undecided => {}
     :close => @is_closed = true
     :place(odd_cents, is_by_eli)
         if is_undecided and @is_closed and @plates().any(it => it is not none) => {
@@ -141,6 +143,8 @@ fn send_step(office: Office, people: [TestClient], step: Step) {
     :withdraw(who) => people[who].send(office.withdrawing(people[who]))
     :limit(food, portions) => office.limit(food, portions)
     :raise_price(food) => office.edit_menu(it => it.dishes[food - 1].price += 1.01)
+    :set_lunchtime(days) =>
+      office.edit_menu(it => it.lunchtime = days.map(count => it.cutoff + 24h * count))
     :close => office.dana.send(Server.menus.close_now(office.id))
     :place(odd_cents, is_by_eli) => {
       who = if is_by_eli { eli } else { dana }

@@ -41,6 +41,14 @@ pub fn past_cutoffs_stay(before: State, after: State, tx: Tx) -> Bool {
   })
 }
 
+pub fn lunchtimes_follow_cutoffs(before: State, after: State) -> Bool {
+  after.lunches.all_changes(before.lunches, (_, _, new_lunch) => {
+    lunch = new_lunch else return true
+    lunchtime = lunch.menu.lunchtime else return true
+    lunch.menu.cutoff <= lunchtime
+  })
+}
+
 // A lunch is never removed, and always says who posted it.
 pub fn lunches_stay_with_their_posters(before: State, after: State, tx: Tx) -> Bool {
   after.lunches.all_changes(before.lunches, (_, old_lunch, new_lunch) => {

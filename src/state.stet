@@ -14,10 +14,10 @@ import ./rules
 pub type UserName = Text
   where not it.is_blank() and it.char_count() <= 100, "Enter a name of up to 100 characters."
 
-pub data LunchIndexes { cutoff: store.Index<Moment> }
+pub data LunchIndexes { day: store.Index<Moment> }
 
 pub LunchIndexes is store.Indexes<Text, Lunch> {
-  fn add_keys(edit self, _id: Text, lunch: Lunch) { @cutoff.add(lunch.menu.cutoff) }
+  fn add_keys(edit self, _id: Text, lunch: Lunch) { @day.add(lunch.menu.day()) }
 }
 
 pub data BillIndexes { unsettled: store.Index<Text> }  // by person
@@ -90,6 +90,12 @@ pub State is saved_state.Stored {
       rules.past_cutoffs_stay(before, after, tx),
     )
     proved require kept_cutoffs
+
+    kept_lunchtimes = tx.keeps_rule(
+      "lunchtime isn't before the cutoff",
+      rules.lunchtimes_follow_cutoffs(before, after),
+    )
+    proved require kept_lunchtimes
 
     kept_owners =
       tx.keeps_rule("nobody changes someone else's picks", rules.picks_are_own(before, after, tx))

@@ -60,6 +60,17 @@ test "a cutoff that has passed can't be moved" {
     == "a cutoff that has passed can't be moved"
 }
 
+test "lunchtime isn't before the cutoff" {
+  for (clock, is_allowed) in [("10:59", false), ("11:00", true)] {
+    broken = broken_by(
+      "dana",
+      "10:00",
+      db => edit_lunch(edit db, it => it.menu.lunchtime = monday_at(clock)),
+    )
+    expect broken == if is_allowed { none } else { "lunchtime isn't before the cutoff" }
+  }
+}
+
 test "nobody changes someone else's picks" {
   (other, rule) = (each("bo", "dana"), "nobody changes someone else's picks")
   expect broken_by("ann", "10:00", db => submit(edit db, "ann", soup)) is none

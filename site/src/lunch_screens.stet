@@ -55,7 +55,9 @@ view LunchPage(lunch: LunchView, current: [Listing], edit section: Section) {
       <hgroup>
         <h1>{lunch.menu.restaurant}</h1>
         <p>
-          "{short_day(lunch.menu.cutoff)} · {lunch.coordinator} is ordering · "
+          "{short_day(lunch.day)} · "
+          if lunch.menu.lunchtime is some(lunchtime) { "Lunch at {locale.moment_time(lunchtime)} · " }
+          "{lunch.coordinator} is ordering · "
           "{lunch.people_in_line.with_noun("person", "people")} in line"
         </p>
       </hgroup>
@@ -110,7 +112,7 @@ view Switcher(current: [Listing], shown: Str) {
         href="/lunches/{listing.id}"
         aria-current={if listing.id == shown { "page" }}
       >
-        "{short_day(listing.cutoff)} · {listing.restaurant}"
+        "{short_day(listing.day)} · {listing.restaurant}"
         if listing.is_canceled { " (canceled)" }
       </a>
     }
@@ -118,14 +120,22 @@ view Switcher(current: [Listing], shown: Str) {
 }
 
 view Progress(lunch: LunchView) {
-  live time = locale.moment_time(lunch.menu.cutoff)
+  live when = closing_time(lunch)
 
   match lunch.phase {
     :picking => <p class="status success progress">
-      <span>"Picks close at {@time}, "<RelativeTime at={lunch.menu.cutoff}/></span>
+      <span>"Picks close {@when}, "<RelativeTime at={lunch.menu.cutoff}/></span>
     </p>
-    :calling => <p class="status warning progress">"Picks closed at {@time}. Not ordered yet"</p>
+    :calling => <p class="status warning progress">"Picks closed {@when}. Not ordered yet"</p>
     :ordered => <p class="status success progress">"Ordered"</p>
     :canceled => <p class="status danger progress">"Canceled"</p>
   }
+}
+
+// A time by itself would be taken for one on the lunch's own day.
+fn closing_time(lunch: LunchView) -> Text {
+  cutoff = lunch.menu.cutoff
+  time = "at {locale.moment_time(cutoff)}"
+  if locale.local_date(cutoff) == locale.local_date(lunch.day) { return time }
+  "on {short_day(cutoff)} {time}"
 }

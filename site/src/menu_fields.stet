@@ -32,6 +32,7 @@ pub view MenuFields(edit menu: Draft<Menu>, is_open: Bool) {
       required
       disabled={not is_open}
     />
+    <Field label="Lunchtime (optional)" type="datetime-local" value={edit @menu.lunchtime}/>
   </div>
   <Field label="How to pay" placeholder="Cash at my desk, or Venmo" value={edit @menu.how_to_pay}/>
 
