@@ -1,4 +1,6 @@
 // Posts generated lunches over several days, and checks how they're dated, sorted and chosen.
+import test_tabs { css }
+import time
 import extra/data_table { Query }
 import server/scenarios { TestClient, wait }
 import ./debts
@@ -49,7 +51,7 @@ fn post_all(plans: [Plan], diner: TestClient) -> List<Posted> {
 test "every list goes by lunchtime, or by the cutoff if there's none" (
   plans: Plans,
   later: Quarters,
-) with scenarios {
+) with scenarios, test_tabs {
   set_time_limit(5m)
   play(() => {
     ann = coworker("Ann")
@@ -70,5 +72,16 @@ test "every list goes by lunchtime, or by the cutoff if there's none" (
     first = current.find_where(it => it.fate is not :canceled) else 0
     shown = ann.send(Server.lunches.today())
     expect shown?.menu.restaurant == current.get(first)?.restaurant
+
+    // There's a notice of each canceled lunch that's passed over for one that's no earlier.
+    var notices = List<Text>()
+    for index, Posted { restaurant, day, fate } in current {
+      if fate is not :canceled or index == first or current[first].day < day { continue }
+      date = time.date(day).day
+      weekday = ["Mon", "Tue", "Wed", "Thu"][date - 1]
+      notices.push("Lunch from {restaurant} on {weekday}, Mar {date} was canceled.")
+    }
+
+    expect ann.open_tab("/").texts(css(".passed-over")) == notices
   })
 }

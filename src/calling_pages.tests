@@ -205,12 +205,13 @@ test "a canceled lunch says so, and gives way to the one that replaces it" {
     tab.click("Cancel this lunch")
     tab.click("Cancel lunch")
     wait(3s)
-    expect ann.texts(css(".verdict h2, .bill")) == ["This lunch was canceled"]
+    expect ann.texts(css(".passed-over, .verdict h2, .bill")) == ["This lunch was canceled"]
     expect script(tab).is_empty()
     _ = Office.led_by(office.dana)
     wait(3s)
     expect ann.is_visible("Submit my picks")
       and ann.is_visible("Mon, Mar 1 · Thai Garden (canceled)")
+    expect ann.is_visible("Lunch from Thai Garden on Mon, Mar 1 was canceled.")
   })
 }
 

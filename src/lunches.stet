@@ -94,7 +94,8 @@ fn view_of(db: State, viewer: access.Viewer, now: Moment, id: Str, lunch: Lunch)
   }
 
   // They're told to pay whoever the bills are owed to, as the saved menu says.
-  claim result.coordinator == account.name_of(db, lunch.collector_id()) and result.menu == lunch.menu
+  claim result.coordinator == account.name_of(db, lunch.collector_id())
+    and result.menu == lunch.menu
 
   line = access.line(db, viewer, id)
   outcome = Outcome(lunch, line)

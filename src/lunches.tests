@@ -1,7 +1,7 @@
-import test_tabs
-import server/scenarios { anonymous }
+import test_tabs { css }
+import server/scenarios { anonymous, wait }
 import ./main { play }
-import ./office { Office, coworker }
+import ./office { Office, coworker, wait_until }
 import ./ordering
 import ./people { invited }
 
@@ -19,5 +19,24 @@ test "a menu for the wrong year leaves the first screen once it's canceled"
     office.edit_menu(it => it.cutoff = it.cutoff + 24h * 366)
     office.dana.send(Server.ordering.cancel(office.id))
     expect coworker("Ann").open_tab("/").is_visible("No menu yet")
+  })
+}
+
+test "tomorrow's menu is shown under a notice that today's lunch is off" with scenarios, test_tabs {
+  play(() => {
+    (thai, ann) = (Office(), coworker("Ann"))
+    pizza = Office.led_by(thai.dana)
+    pizza.edit_menu(it => {
+      it.restaurant = "Pizza Place"
+      it.cutoff = it.cutoff + 24h
+    })
+
+    thai.dana.send(Server.ordering.cancel(thai.id))
+    wait_until("12:00")
+    (tab, top) = (ann.open_tab("/"), css(".passed-over, h1"))
+    expect tab.texts(top) == ["Lunch from Thai Garden on Mon, Mar 1 was canceled.", "Pizza Place"]
+    tab.close()
+    wait(21h)
+    expect ann.open_tab("/").texts(top) == ["Pizza Place"]
   })
 }

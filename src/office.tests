@@ -109,7 +109,13 @@ pub fn Office.limit(self, dish: DishId, limit: Portions?) { @dana.send(@limiting
 
 pub fn Office.placing(self, extra: Price, how_to_pay: Str = "") -> ExportCall<()> {
   sheet = @dana.send(Server.calling.sheet(@id))
-  Server.ordering.place(@id, Seen.of(sheet.lines), Seen.of(sheet.is_covering), extra, Text(how_to_pay))
+  Server.ordering.place(
+    @id,
+    Seen.of(sheet.lines),
+    Seen.of(sheet.is_covering),
+    extra,
+    Text(how_to_pay),
+  )
 }
 
 pub fn Office.place_order(self, extra: Price, how_to_pay: Str = "") {

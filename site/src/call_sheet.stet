@@ -39,7 +39,12 @@ pub view CallSheet(lunch: LunchView) {
         <span>{amount(sheet.lines.sum(line => line.cost))}</span>
       </p>
       if lunch.phase is :calling and not sheet.lines.is_empty() {
-        <PlaceOrder lunch_id={lunch.id} lines={sheet.lines} extra={sheet.extra} is_covering={sheet.is_covering}/>
+        <PlaceOrder
+          lunch_id={lunch.id}
+          lines={sheet.lines}
+          extra={sheet.extra}
+          is_covering={sheet.is_covering}
+        />
       }
     </div>
     <div class="stack">
@@ -65,8 +70,14 @@ view PlaceOrder(lunch_id: Str, lines: List<OrderLine>, extra: Money, is_covering
     <Field label="Delivery and tip" name="extra" inputmode="decimal" value="{extra}" required/>
     <small class="muted">"It's shared evenly by everyone who gets a lunch."</small>
     if is_covering {
-      <p class="alert warning">"Someone else posted this menu. If you place the order, everyone will pay you."</p>
-      <Field label="How do you want to be paid? (optional)" name="how_to_pay" placeholder="Cash at my desk, or Venmo"/>
+      <p class="alert warning">
+        "Someone else posted this menu. If you place the order, everyone will pay you."
+      </p>
+      <Field
+        label="How do you want to be paid? (optional)"
+        name="how_to_pay"
+        placeholder="Cash at my desk, or Venmo"
+      />
     }
     <button class="primary"><Icon name={icons.check}/>"I've placed the order"</button>
   </form>

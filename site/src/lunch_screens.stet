@@ -25,7 +25,15 @@ view TodayScreen(edit section: Section = :menu) at "/" in Shell {
   live me = await Server.account.me()
 
   if @todays is some(lunch) {
-    <LunchPage lunch={lunch} current={@current} section={edit @section} key={lunch.id}/>
+    passed_over =
+      @current.filter(it => it.is_canceled and it.id != lunch.id and it.day <= lunch.day)
+    <LunchPage
+      lunch={lunch}
+      current={@current}
+      passed_over={passed_over}
+      section={edit @section}
+      key={lunch.id}
+    />
   } else {
     <main>
       <Placeholder title="No menu yet">
@@ -45,9 +53,19 @@ view LunchScreen(id: Text, edit section: Section = :menu) at "/lunches/{id}" in 
   <LunchPage lunch={@lunch} current={@current} section={edit @section}/>
 }
 
-view LunchPage(lunch: LunchView, current: [Listing], edit section: Section) {
+view LunchPage(
+  lunch: LunchView,
+  current: [Listing],
+  edit section: Section,
+  passed_over: [Listing] = [],
+) {
   <title>{lunch.menu.restaurant}</title>
   <main class="flow lunch">
+    for listing in passed_over {
+      <p class="alert danger passed-over" role="status">
+        "Lunch from {listing.restaurant} on {short_day(listing.day)} was canceled."
+      </p>
+    }
     if current.any(listing => listing.id != lunch.id) {
       <Switcher current={current} shown={lunch.id}/>
     }
@@ -56,7 +74,9 @@ view LunchPage(lunch: LunchView, current: [Listing], edit section: Section) {
         <h1>{lunch.menu.restaurant}</h1>
         <p>
           "{short_day(lunch.day)} · "
-          if lunch.menu.lunchtime is some(lunchtime) { "Lunch at {locale.moment_time(lunchtime)} · " }
+          if lunch.menu.lunchtime is some(lunchtime) {
+            "Lunch at {locale.moment_time(lunchtime)} · "
+          }
           "{lunch.coordinator} is ordering · "
           "{lunch.people_in_line.with_noun("person", "people")} in line"
         </p>
