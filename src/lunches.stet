@@ -45,7 +45,14 @@ export query current(user: User, now: Now, db: State) -> List<Listing> {
 }
 
 // The first place in line is 1. `meal` is none if all of the choices have run out.
-pub data OwnPicks { choices: Choices, place: Int, submitted_at: Moment, meal: Meal? }
+// `earlier_price` is what its dish cost when the picks were last sent, if that has changed.
+pub data OwnPicks {
+  choices: Choices,
+  place: Int,
+  submitted_at: Moment,
+  meal: Meal?,
+  earlier_price: Money?,
+}
 
 pub data OwnBill { due: Money, paid: Money }
 
@@ -84,7 +91,10 @@ fn view_of(db: State, viewer: access.Viewer, now: Moment, id: Str, lunch: Lunch)
 
   claim if result.mine is some(mine) {
     any serving in Outcome(lunch, access.line(db, viewer, id)).servings {
-      serving.person_id == viewer.id and serving.place == mine.place and serving.meal == mine.meal
+      serving.person_id == viewer.id
+        and serving.place == mine.place
+        and serving.meal == mine.meal
+        and serving.earlier_price() == mine.earlier_price
     }
   }
 
@@ -119,6 +129,7 @@ fn view_of(db: State, viewer: access.Viewer, now: Moment, id: Str, lunch: Lunch)
       place: serving.place,
       submitted_at: serving.picks.submitted_at,
       meal: serving.meal,
+      earlier_price: serving.earlier_price(),
     }),
     bill: access.bill(db, viewer, id, viewer.id)
       .map(bill => OwnBill { due: bill.due, paid: bill.paid }),

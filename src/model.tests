@@ -29,7 +29,7 @@ type Step =
   | pick(Who, Wishes)
   | withdraw(Who)
   | limit(Food, Small?)
-  | raise_price(Food)
+  | correct_price(Food, is_up: Bool)
   | set_lunchtime(days_after_cutoff: Small?)
   | close
   | place(odd_cents: Small, is_by_eli: Bool)
@@ -39,7 +39,14 @@ type Step =
   | restart
 
 // Amounts are in cents.
-data Waiting { who: Who, wishes: List<(Food, Small)>, due: Int? = none, paid: Int = 0 }
+data Waiting {
+  who: Who,
+  wishes: List<(Food, Small)>,
+  prices_seen: List<Int>,
+  due: Int? = none,
+  paid: Int = 0,
+}
+
 data Plate { food: Food, note: Text, rank: Int }
 
 data Model {
@@ -90,15 +97,16 @@ fn Model.take_step(edit self, step: Step) -> Bool {
       if @line.find_where(it => it.who == who and foods(it.wishes) == foods(wishes))
           is some(place) {
         @line[place].wishes = wishes
+        @line[place].prices_seen = @prices
       } else {
         @line.retain(it => it.who != who)
-        @line.push(Waiting { who, wishes })
+        @line.push(Waiting { who, wishes, prices_seen: @prices })
       }
     }
     :withdraw(who) if is_open => @line.retain(it => it.who != who)
     :limit(food, some(portions)) if is_undecided => @limits[food] = portions
     :limit(food, none) if is_undecided => _ = @limits.swap_remove(food)
-    :raise_price(food) if is_undecided => @prices[food] += 101
+    :correct_price(food, is_up) if is_undecided => @prices[food] += if is_up { 21 } else { -21 }
     :set_lunchtime(_) if is_undecided => {}
     :close => @is_closed = true
     :place(odd_cents, is_by_eli)
@@ -142,7 +150,8 @@ fn send_step(office: Office, people: [TestClient], step: Step) {
     }
     :withdraw(who) => people[who].send(office.withdrawing(people[who]))
     :limit(food, portions) => office.limit(food, portions)
-    :raise_price(food) => office.edit_menu(it => it.dishes[food - 1].price += 1.01)
+    :correct_price(food, is_up) =>
+      office.edit_menu(it => it.dishes[food - 1].price += if is_up { 0.21 } else { -0.21 })
     :set_lunchtime(days) =>
       office.edit_menu(it => it.lunchtime = days.map(count => it.cutoff + 24h * count))
     :close => office.dana.send(Server.menus.close_now(office.id))
@@ -218,6 +227,9 @@ fn check_own_screens(office: Office, model: Model, who: Int, client: TestClient)
   seen = office.seen_by(client)
   expect seen.people_in_line == model.line.size and seen.mine?.place == place.map(it => it + 1)
   expect seen.mine?.meal?.dish.id == plate?.food and seen.mine?.meal?.note == plate?.note
+  (price_then, price_now) =
+    (person?.prices_seen.get(plate?.food else 0), model.prices[plate?.food else 0])
+  expect seen.mine?.earlier_price?.units == if price_then == price_now { none } else { price_then }
   expect seen.bill?.due.units == person?.due
     and (seen.bill?.paid.units else 0) == (person?.paid else 0)
   expect Map.of(

@@ -95,6 +95,13 @@ fn meal_of(dish_id: DishId, choices: [Choice], menu: Menu) -> Meal {
   Meal { dish, note: unicode.trim(choices[rank].note), rank }
 }
 
+// What their dish cost when they last sent their picks, if that's known and has changed since.
+pub fn Serving.earlier_price(self) -> Money? {
+  meal = try @meal
+  price = try @picks.prices.get(meal.rank)
+  if price == meal.dish.price { none } else { price }
+}
+
 pub fn Outcome.serving_for(self, person_id: Str) -> Serving? {
   claim if result is some(found) {
     found.person_id == person_id and @servings.has(found)

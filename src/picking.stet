@@ -40,6 +40,15 @@ export mutation submit(
       and if dish_ids(earlier_choices) == dish_ids(result) { earlier_picks?.ticket == now.ticket }
   }
 
+  // Each is saved with the price that was on their page, even if only the notes have changed.
+  claim if succeeds {
+    access.saved_picks(db, (id, user.id)) is some(now) and every rank, choice in now.choices {
+      any dish in dishes_seen.value {
+        dish.id == choice.dish_id and now.prices.get(rank) == dish.price
+      }
+    }
+  }
+
   claim leaves_other_picks(old db, db, (id, user.id))
 
   viewer = access.viewer(user)
@@ -53,11 +62,12 @@ export mutation submit(
     fail calls.invalid("One of your picks is no longer on the menu. Remove it, and try again.")
   }
 
+  prices = choices.map(choice => menu.dish(choice.dish_id)?.price else panic("it's on the menu"))
   picks = if saved is some(earlier) and dish_ids(earlier.choices) == dish_ids(choices) {
-    Picks { ..earlier, choices }
+    Picks { ..earlier, choices, prices }
   } else {
     db.last_ticket += 1
-    Picks { ticket: db.last_ticket, submitted_at: tx.now, choices }
+    Picks { ticket: db.last_ticket, submitted_at: tx.now, choices, prices }
   }
 
   db.picks.put((id, viewer.id), Private(viewer.id, picks))

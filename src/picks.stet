@@ -1,5 +1,6 @@
 // What one person has asked for from one lunch, as it's saved.
 import ../share/choosing { max_choices }
+import ../share/money { Price }
 import ./menu { DishId, Remark }
 
 pub data Choice { key dish_id: DishId, note: Remark = "" }
@@ -11,7 +12,8 @@ pub type Choices = List<Choice>
     "Pick a first choice and up to two different backups."
 
 // The lowest ticket is first in line. The time is only for show, since two can be equal.
-pub data Picks { ticket: Int, submitted_at: Moment, choices: Choices }
+// `prices` has what each choice cost when they were last sent. Older releases saved none.
+pub data Picks { ticket: Int, submitted_at: Moment, choices: Choices, prices: List<Price> = [] }
 
 pub fn dish_ids(choices: [Choice]) -> List<DishId> {
   // The rules and the code both call this, so only this claim would notice a mistake in it.

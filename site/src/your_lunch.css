@@ -20,7 +20,7 @@
 .verdict > div { flex: 1 1 12rem; min-width: 0 }
 .final { background: var(--success-soft) }
 .final > :global(svg) { color: var(--success) }
-.how { color: var(--foreground) }
+.how, .repriced { color: var(--foreground) }
 .nothing { background: var(--secondary) }
 h2, .bill strong { margin: 0; font: 700 1.7rem / 1.25 var(--font-heading) }
 p { margin: 0; color: var(--muted-foreground) }

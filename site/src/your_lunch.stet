@@ -32,6 +32,11 @@ pub view YourLunch(lunch: LunchView) {
           <strong>{amount(meal.dish.price)}</strong>
           <p>"plus a share of any delivery and tip"</p>
         }
+        if mine.earlier_price is some(earlier) {
+          <p class="repriced">
+            "This dish is now {amount(meal.dish.price)}. It was {amount(earlier)} when you picked."
+          </p>
+        }
       </div>
     </div>
   } else if lunch.mine is not none {

@@ -1,0 +1,44 @@
+// What people are told when a price is corrected after they've picked.
+import test_tabs { css }
+import server/scenarios { TestClient }
+import ./main { play }
+import ./office { Office, coworker, curry, soup, wait_until }
+
+with scenarios
+with test_tabs
+
+fn bill_of(person: TestClient) -> List<Text> {
+  person.open_tab("/").texts(css(".bill strong, .bill .repriced"))
+}
+
+test "whoever gets a dish whose price was corrected sees both prices, and pays the new one" {
+  play(() => {
+    (office, ann, bo) = (Office(), coworker("Ann"), coworker("Bo"))
+    office.pick(ann, [curry])
+    office.pick(bo, [soup, curry])
+    wait_until("11:05")
+    office.edit_menu(it => it.dishes[1].price = 15.50)
+    remark = "This dish is now $15.50. It was $14.25 when you picked."
+    expect bill_of(ann) == ["$15.50", remark] and bill_of(bo) == ["$9.75"]
+
+    office.limit(soup, 0)
+    expect bill_of(bo) == ["$15.50", remark]
+    office.place_order(0)
+    for person in [ann, bo] { expect bill_of(person) == ["Pay Dana $15.50", remark] }
+  })
+}
+
+test "a price is compared with the one when picks were last sent, even to change a note" {
+  play(() => {
+    (office, ann) = (Office(), coworker("Ann"))
+    office.pick(ann, [curry])
+    office.edit_menu(it => it.dishes[1].price = 15.50)
+    office.pick(ann, [curry], ["Mild"])
+    expect bill_of(ann) == ["$15.50"]
+
+    office.edit_menu(it => it.dishes[1].price = 14.25)
+    expect bill_of(ann) == ["$14.25", "This dish is now $14.25. It was $15.50 when you picked."]
+    office.edit_menu(it => it.dishes[1].price = 15.50)
+    expect bill_of(ann) == ["$15.50"]
+  })
+}
