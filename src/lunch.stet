@@ -28,7 +28,7 @@ pub fn Lunch.collector_id(self) -> Text { @cover?.person_id else @coordinator_id
 
 // Whether this coordinator would take the poster's place by placing the order.
 pub fn Lunch.would_be_covered_by(self, person_id: Str) -> Bool {
-  @stage is :posted and person_id != @coordinator_id
+  @stage is :posted and person_id != @collector_id()
 }
 
 pub fn Lunch.phase(self, now: Moment) -> Phase {

@@ -97,6 +97,12 @@ fn meal_of(dish_id: DishId, choices: [Choice], menu: Menu) -> Meal {
 
 // What their dish cost when they last sent their picks, if that's known and has changed since.
 pub fn Serving.earlier_price(self) -> Money? {
+  claim if @meal is some(given) and @picks.prices.get(given.rank) is some(sent) {
+    (result else given.dish.price) == sent and result != given.dish.price
+  } else {
+    result is none
+  }
+
   meal = try @meal
   price = try @picks.prices.get(meal.rank)
   if price == meal.dish.price { none } else { price }

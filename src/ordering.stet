@@ -30,7 +30,7 @@ export mutation place(
         and read_aloud.value
           == Outcome(was, access.line(old db, access.coordinator(staff), id)).lines(was.menu)
         and read_aloud.value.size > 0
-        and is_covering.value == (was.stage == :posted and was.coordinator_id != old tx.user_id))
+        and is_covering.value == (was.stage == :posted and was.collector_id() != old tx.user_id))
   }
 
   // The poster's instructions give way just to those of a coordinator who is covering.

@@ -41,12 +41,15 @@ pub fn past_cutoffs_stay(before: State, after: State, tx: Tx) -> Bool {
   })
 }
 
+// No lunch starts out too early, or becomes so.
 pub fn lunchtimes_follow_cutoffs(before: State, after: State) -> Bool {
-  after.lunches.all_changes(before.lunches, (_, _, new_lunch) => {
-    lunch = new_lunch else return true
-    lunchtime = lunch.menu.lunchtime else return true
-    lunch.menu.cutoff <= lunchtime
+  after.lunches.all_changes(before.lunches, (_, old_lunch, new_lunch) => {
+    is_too_early(old_lunch) or not is_too_early(new_lunch)
   })
+}
+
+fn is_too_early(row: Lunch?) -> Bool {
+  row is some(lunch) and lunch.menu.lunchtime is some(lunchtime) and lunchtime < lunch.menu.cutoff
 }
 
 // A lunch is never removed, and always says who posted it.
