@@ -1,7 +1,9 @@
 #!/bin/sh
 # Posts the largest menu to the built server, kills it, and reads the menu back from a new one.
+# Then starts it on data that the first release saved.
+cd "$(dirname "$0")/.." || exit
 exec python3 - <<'PYTHON'
-import contextlib, json, os, socket, subprocess, tempfile, time, urllib.request
+import contextlib, json, os, socket, subprocess, tempfile, time, urllib.request, zipfile
 
 with socket.socket() as probe:
     probe.bind(("127.0.0.1", 0))
@@ -54,4 +56,41 @@ with tempfile.TemporaryDirectory() as data:
         lunch_id = call("menus/post", posted=menu)
     with server(data):
         assert call("lunches/one", id=lunch_id)["menu"]["dishes"] == dishes
+
+
+def sign_in(name):
+    call("account/sign_in", email=f"{name}@example.com", password=admin["password"])
+
+
+def unsettled():
+    debts = call("debts/unsettled")
+    return sorted((it["name"], it["balance"], it["collector"], it["how_to_pay"]) for it in debts)
+
+
+# Dana posted Curry at 14.25 and Soup at 8.00. Ann picked Curry, and Eli and Dana picked Soup. Eli
+# placed the order, with 3.01 for delivery, when bills were still owed to the poster.
+with tempfile.TemporaryDirectory() as data:
+    zipfile.ZipFile("test/first-release-data.zip").extractall(data)
+    with server(data):
+        sign_in("eli")
+        to_dana = ("Dana", "Dana's desk")
+        assert unsettled() == [("Ann", 15.26, *to_dana), ("Eli", 9.00, *to_dana)]
+        debt = call("debts/unsettled")[0]
+        lunch_id = debt["bill"]["lunch_id"]
+        menu = call("menus/one", id=lunch_id)
+        assert debt["day"] == menu["cutoff"]
+
+        call("ordering/reopen", id=lunch_id, placed=call("calling/sheet", id=lunch_id)["lines"])
+        curry, soup = menu["dishes"]
+        corrected = menu | {"dishes": [curry | {"price": 15.50}, soup]}
+        call("menus/update", id=lunch_id, change={"was": menu, "now": corrected})
+        sheet = call("calling/sheet", id=lunch_id)
+        assert not sheet["is_covering"]
+        call("ordering/place", id=lunch_id, read_aloud=sheet["lines"], is_covering=False, extra=3.01)
+        assert unsettled() == [("Ann", 16.51, *to_dana), ("Eli", 9.00, *to_dana)]
+
+        # Ann's picks were saved without their prices.
+        sign_in("ann")
+        mine = call("lunches/one", id=lunch_id)["mine"]
+        assert mine["meal"]["dish"]["price"] == 15.50 and mine.get("earlier_price") is None
 PYTHON
