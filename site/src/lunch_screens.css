@@ -8,4 +8,5 @@
   border-radius: 2rem;
   background: var(--card);
   font-weight: 600;
+  white-space: normal;
 }
