@@ -1,7 +1,7 @@
 # Notes
 
 ## Open questions
-There are none.
+- **Should Bills and History show both prices too?** For now only the lunch's screen does, which they link to, since neither has a dish's price. The alternative is to repeat the remark beside each amount.
 
 ## Rules that always hold
 

@@ -2,10 +2,10 @@
 
 A daily office lunch order in which everyone names backups, so a sold-out dish is settled without chasing anyone down.
 
-1. A coordinator **posts a menu** and a cutoff. They can type it, paste it or reuse an earlier one.
+1. A coordinator **posts a menu** with a cutoff and, if they like, a lunchtime. They can type it, paste it or reuse an earlier one.
 2. Coworkers **pick** a first choice and up to two backups, with a note for each.
 3. The coordinator phones the restaurant with the **call sheet** open. As they mark dishes sold out or limited, the list is redone, and flags each line that they've ticked and now have to say again.
-4. Everyone sees **what they're getting and what to pay**. The coordinator hands out the food and records payments, and unpaid bills stay listed until they're settled.
+4. Everyone sees **what they're getting and what to pay** whoever first placed the order. The coordinator hands out the food and records payments, and unpaid bills stay listed until they're settled.
 
 ## Starting it
 
@@ -21,11 +21,12 @@ NOTES.md has the rules and the open questions. The proofs take Stet's store and 
 
 **Proved of every change that the server can make,** and checked as it's saved (src/state.stet and src/rules.stet). They don't cover rows that another release saved, apart from the last, which a new release checks as it starts.
 - Nobody makes, changes or withdraws someone else's picks.
-- No picks change at or after the cutoff, and a cutoff that has passed isn't moved.
+- No picks change at or after the cutoff, and a cutoff that has passed isn't moved. Lunchtime has no say in either, and is never put before the cutoff.
 - New picks, and picks whose dishes have changed, go to the back of the line. They're dishes from that lunch's menu, which can't then be removed or renamed.
 - Only a coordinator or an admin changes a lunch or a bill. Neither is ever removed, and a lunch stays with whoever posted it.
 - An order is first placed only once its cutoff has come. It then doesn't change until it's reopened, which changes nothing else about it and doesn't reopen picks. Canceling is final.
-- A bill is only made for someone in line. What's due changes only as an order is placed or canceled. Placing, reopening and canceling keep what each person has paid, apart from whoever posted the menu, whose bill is always settled.
+- The coordinator who first places an order becomes the one who is paid for it, and no other change alters who that is.
+- A bill is only made for someone in line. What's due changes only as an order is placed or canceled. Placing, reopening and canceling keep what each person has paid, apart from the coordinator who is paid, whose bill is always settled.
 - Picks and bills belong to the person they're filed under.
 
 **Proved of today's queries and mutations,** for every input. One that's added later needs claims of its own.
@@ -33,10 +34,12 @@ NOTES.md has the rules and the open questions. The proofs take Stet's store and 
 - Each person gets their highest choice that's left, and goes without only if none is. No dish goes over its limit, and nobody gets a dish that they didn't pick, or loses one to someone behind them (src/portions.stet).
 - Each meal has the note that its owner wrote for that dish. The list to read aloud has each meal exactly once, with that note, give or take capitals and spaces at its ends (src/order.stet and src/calling.stet).
 - Placing an order bills each person for their own dish, and a share of delivery and tip that's even to within a cent. Someone with no lunch is billed nothing, and so is everyone in line for a canceled lunch (src/ordering.stet).
-- Valid picks that come before the cutoff, from a page that's up to date, are accepted and saved as they were sent. Changing only a note keeps your place (src/picking.stet). A valid withdrawal, limit, order or payment from such a page isn't refused by its mutation either, and is saved as sent.
+- The first order for someone else's lunch is accepted only from a page that knew it to be so, and its instructions for paying replace the poster's (src/ordering.stet). That the page warns the coordinator is only tested.
+- Valid picks that come before the cutoff, from a page that's up to date, are accepted and saved as they were sent, with that page's prices. Changing only a note keeps your place (src/picking.stet). A valid withdrawal, limit, order or payment from such a page isn't refused by its mutation either, and is saved as sent.
 - A dish's limit is replaced only by a request that names the saved one, and nothing else about any lunch changes (src/calling.stet). A coordinator's request reopens a placed order just if it has the order's list. That the page sends what it showed is only tested.
-- Given who is asking, the reply for a lunch's screen has their own picks, meal and bill (src/lunches.stet). For a coworker, neither that reply nor a refusal depends on anyone else's bill (src/privacy.stet).
-- Of the lunches that are found for the first screen, just the canceled ones that are over a day away are left out (src/lunches.stet). Finding them, and which comes first, are only tested.
+- Given who is asking, the reply for a lunch's screen has their own picks, meal and bill, the saved menu and the name of whoever is paid. It has the price at which they picked their dish just if that was saved and has changed (src/lunches.stet). For a coworker, neither that reply nor a refusal depends on anyone else's bill (src/privacy.stet).
+- Closing picks early changes nothing about that lunch but its cutoff (src/menus.stet).
+- Of the lunches that are found for the first screen, just the canceled ones that are over a day away are left out (src/lunches.stet). Finding and dating them, and which comes first, are only tested.
 
 **Checked on every change, and not proved of all of them:**
 - A placed order's saved bills add up to its total. The arithmetic is proved (src/bill.stet), but not the sum of what's saved.
@@ -45,6 +48,8 @@ NOTES.md has the rules and the open questions. The proofs take Stet's store and 
 
 **Only tested:**
 - The hand-out list, the call sheet's list of who missed out, the unsettled bills and the history. src/model.tests compares these, and the proved replies, with a plain model on generated days.
+- That lunches are dated, sorted and chosen by their lunchtimes, and which canceled ones get a notice. src/calendar.tests tries generated calendars.
+- That the first release's data opens with the same bills, still owed to their posters (test/restart.sh).
 - That a valid menu, an early close or a cancellation is accepted, and that newcomers see no lunches.
 - That no reply gives away another's picks, and that no other reply gives away their payments. These tests compare a coworker's replies in two worlds. Once a dish is limited, everyone can see how many portions are left, which in a very short line can give away who has one.
 - Accounts, and everything on the page. The tests play several people at once, with stale pages, lost replies, crashes and random requests. src/phone_call.tests plays generated calls, and checks how many of each dish the restaurant ends up with.
