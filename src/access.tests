@@ -128,6 +128,7 @@ fn have_lunches(coordinator: TestClient, user: TestClient, name: Str) {
 
   open = Office.led_by(coordinator)
   open.edit_menu(it => it.phone = "555-0143")
+  open.edit_menu(it => it.lunchtime = it.cutoff + 24h)
   open.limit(rolls, 2)
   open.pick(user, [soup])
   user.send(open.withdrawing(user))
