@@ -1,15 +1,16 @@
 # Notes
 
 ## Open questions
-- **Should Bills and History show both prices too?** For now only the lunch's screen does, which they link to, since neither has a dish's price. The alternative is to repeat the remark beside each amount.
+- **Can a tab be opened with someone who hasn't accepted their invitation?** For now it can't, since withdrawing the invitation removes their account, and its entries would be left with no name. The alternative is to allow it, and refuse to withdraw that invitation.
+- **Should one press settle a tab of over 99,999.00?** For now it doesn't, since no entry can be that large, so the coordinator types it in parts. The alternative is a press that makes several entries.
 
 ## Rules that always hold
 
 ### Who may see and do what
 - A visitor can only join or sign in. Someone who has joined sees no lunches until a coordinator lets them in.
-- A coworker sees the menus, how many people are in line, how many scarce portions are left, and their own picks, lunch and bill. They never see another person's picks, notes or bill.
-- A coordinator orders lunch like anyone else. They also post menus, mark dishes as sold out or limited, place the order, record payments and let people in, and they see everyone's picks and bills.
-- Any coordinator may record any payment, including their own to another coordinator.
+- A coworker sees the menus, how many people are in line, how many scarce portions are left, and their own picks, lunch, bills and tabs. They never see another person's picks, notes or bill, and never learn anything of another person's tab.
+- A coordinator orders lunch like anyone else. They also post menus, mark dishes as sold out or limited, place the order and let people in, and they see everyone's picks, bills and tabs.
+- Only a coordinator makes or voids an entry. They may on any tab, including their own with another coordinator.
 - An admin is a coordinator who also gives out roles.
 
 ### Picks
@@ -29,10 +30,21 @@
 ### Money
 - A person pays for the dish that they get, and an even share of delivery and tip. Someone with no lunch pays nothing.
 - The bills add up to the order's total, to the cent.
-- A bill belongs to one person in line, and is owed to the coordinator who first placed the order. That coordinator's own bill counts as paid, and the poster is billed like anyone else. An order from before the app recorded who placed it is owed to its poster.
+- A bill belongs to one person in line, and is owed to the coordinator who first placed the order. That coordinator's own bill counts as paid and is on no tab, and the poster is billed like anyone else. An order from before the app recorded who placed it is owed to its poster.
 - Once an order has been placed, who is paid for it never changes, and every screen that says whom to pay names that person.
 - A coordinator who is first to place someone else's lunch is told beforehand that everyone will pay them, and is asked how. Their answer replaces the poster's instructions, even if it's blank.
-- What's due changes only as an order is placed or canceled. Reopening, placing again and canceling keep what each person has paid, so they then owe or are owed the difference.
+- What's due changes only as an order is placed or canceled.
+
+### Tabs
+- A person has a tab with each coordinator whom they pay. Its balance is always its bills, less its payments, plus its refunds, to the cent, leaving out voided entries. Below zero it's credit.
+- Tabs never offset each other. Money paid to one coordinator never covers another's bill.
+- A tab's payments, less its refunds, cover its bills oldest first, by the lunch's date and time. If a bill changes or is canceled, the entries stay, and cover the bills afresh.
+- An entry is a payment or a refund of 0.01 to 99,999.00, with a note of up to 200 characters, and says who made it and when.
+- No entry is ever lost, altered or counted twice, whatever happens to a lunch. A mistake is voided, for good, and the entry then says by whom and when.
+- A payment may exceed the balance, or open a tab between anyone who has been let in and a current coordinator other than themselves. Disabling or demoting someone leaves their tabs, which can still be settled.
+- A refund can't exceed the credit, and no entry is voided if the tab's refunds would then exceed its payments.
+- Nobody makes or voids an entry from a page that's out of date about that tab.
+- What was paid on each bill before there were tabs is one payment on its tab, with no author.
 
 ### Orders
 - Only a coordinator can change a lunch or a bill, and neither is ever removed.
@@ -46,11 +58,13 @@
 - A lunch is dated and sorted by its lunchtime, or by its cutoff if it has none. A cutoff on another day is shown with its date. Times are shown in each reader's own zone.
 - The first screen has the earliest lunch that by that time is still to come or under 12 hours ago, and links to any others. It passes over a canceled one, and leaves one out until a day before it.
 - When the first screen passes over a canceled lunch to show one that's no earlier, a notice at its top gives the canceled one's restaurant and day.
+- A cutoff that's under a day away is given in hours and minutes, counting a part of a minute as a whole one.
 - A coordinator can close picks early, which brings the cutoff forward for good, and doesn't move lunchtime.
 - A menu has 1 to 100 dishes, with different names and prices of up to 9,999. Prices are taken to include tax. A note has up to 200 characters.
 - The restaurant, descriptions and prices can be corrected until the order is placed, and people pay the corrected price.
-- If the dish that someone is getting costs more or less than when they last sent their picks, even to change a note, the lunch's screen has both prices beside what they pay. Picks that were saved without their prices show only the current one.
+- If the dish that someone is getting costs more or less than when they last sent their picks, even to change a note, the lunch's screen has both prices beside what they pay. Picks that were saved without their prices show only the current one. Bills, History and statements don't repeat both prices.
 - A pasted price that has a mark for thousands, such as 1,250, is left for the coordinator to type.
+- A dish can be marked sold out from its own line of the list to read aloud.
 - Dishes can be marked sold out or limited before the cutoff too. A sold-out dish can still be picked, in case it comes back. A renamed dish keeps its limit.
 - An earlier person's backup comes before a later person's first choice.
 - Withdrawing gives up your place in line. A disabled account's picks still count, and its bills stay.
@@ -62,3 +76,10 @@
 - Until an order is placed, the poster is named as the one who is ordering. While it's reopened, the menu editor has the instructions of whoever is paid.
 - A new menu suggests the instructions that its coordinator wrote on the last one that they posted, whoever placed it.
 - A placed order has to be reopened before it's canceled. Its bills stand while it's reopened.
+- Of two lunches with the same date and time, the one that was posted first is covered first.
+- Bills has a row for each tab that isn't at zero, with the paying instructions from its latest lunch that wasn't canceled. Credit isn't taken off the totals owed. Tabs at zero are folded away below, with their statements.
+- A statement lists every bill, even one of 0.00 for a lunch that was canceled or missed.
+- A lunch's screen shows your bill, what's left of it and your whole balance with that coordinator. With no bill, it shows the balance unless that's zero.
+- In Hand out and Bills, one press collects a tab's whole balance or refunds its whole credit. Undo voids that entry, unless the tab has changed since. Hand out offers this once the lunch has bills, and its totals are those of its own lunch.
+- A page is out of date about a tab once its balance has changed, it has a new bill, or an entry has been made or voided.
+- A disabled coworker counts as having been let in. A disabled coordinator isn't a current one.
