@@ -142,6 +142,20 @@ test "a page that's left open locks itself at the cutoff, which it shows in loca
   })
 }
 
+test "a cutoff that's under a day away is given in hours and minutes, which keep up" {
+  play(() => {
+    (office, ann) = (Office(), coworker("Ann"))
+    wait_until("09:15")
+    tab = ann.open_tab("/")
+    expect tab.has_text(css(".progress"), "in 1 hour 45 minutes")
+    wait(62s)
+    expect tab.has_text(css(".progress"), "in 1 hour 44 minutes")
+    office.edit_menu(it => it.cutoff = it.cutoff + 48h)
+    wait(3s)
+    expect tab.has_text(css(".progress"), "in 2 days")
+  })
+}
+
 test "tomorrow's menu is a link from today's, and has picks of its own" {
   play(() => {
     (office, ann) = (Office(), coworker("Ann"))

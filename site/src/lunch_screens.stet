@@ -1,10 +1,10 @@
 // One lunch. The first screen has today's, and every lunch also has an address of its own.
 import locale
-import widgets/relative_time { RelativeTime }
 import widgets/tabs
 import ../../src/account
 import ../../src/lunches { Listing, LunchView }
 import ./call_sheet { CallSheet }
+import ./countdown { Countdown }
 import ./handout { Handout }
 import ./layout { Placeholder, Shell }
 import ./lunch_actions { LunchActions }
@@ -144,7 +144,7 @@ view Progress(lunch: LunchView) {
 
   match lunch.phase {
     :picking => <p class="status success progress">
-      <span>"Picks close {@when}, "<RelativeTime at={lunch.menu.cutoff}/></span>
+      <span>"Picks close {@when}, "<Countdown until={lunch.menu.cutoff}/></span>
     </p>
     :calling => <p class="status warning progress">"Picks closed {@when}. Not ordered yet"</p>
     :ordered => <p class="status success progress">"Ordered"</p>
