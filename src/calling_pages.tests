@@ -3,6 +3,7 @@ import test_tabs { BrowserTab, css }
 import server/scenarios { wait }
 import ./account { signed_in }
 import ./main { play }
+import ./menu { Dish }
 import ./menus
 import ./office { Office, coworker, curry, soup, wait_until }
 
@@ -40,6 +41,42 @@ test "the coordinator marks what has run out, and reads the new list" {
     tab.type("Portions of Green curry", "")
     tab.press("enter")
     expect tab.texts(css(".total span")) == ["4 lunches", "$55.25"]
+  })
+}
+
+test "on a phone, the first of 12 dishes is marked sold out from its own line" {
+  set_time_limit(2m)
+  play(() => {
+    office = Office()
+    dishes = List.filled_by(13, id => Dish { id, name: "Dish {id}", price: 10 })
+    office.edit_menu(it => it.dishes = dishes)
+    for id in 0..12 { office.pick(coworker("diner{id}"), [id, 12]) }
+    tab = office.dana.open_tab("/?section=call")
+    tab.resize(390, 800)
+    (line, button) = (tab.bounding_box("Said Dish 0"), tab.bounding_box("Sold out: Dish 0"))
+    expect (button.y - line.y).abs() < line.height and button.x + button.width <= 390
+
+    tab.click("Sold out: Dish 0")
+    expect script(tab) == dishes[1..].map(dish => "1 × {dish.name}")
+    expect office.limit_of(0) == 0
+  })
+}
+
+test "a dish that was marked from its line is called off, and can be brought back in the panel" {
+  play(() => {
+    office = Office()
+    office.pick(coworker("Ann"), [curry, soup])
+    tab = open_call_sheet(office)
+    for target in ["Said Green curry", "Sold out: Green curry"] { tab.click(target) }
+    expect script(tab) == ["0 × Green curry", "Say again: you asked for 1", "1 × Tom yum"]
+    tab.click("Green curry is sold out")
+    expect script(tab) == ["1 × Green curry"]
+    tab.click("Sold out: Green curry")
+    expect office.limit_of(curry) == 0
+
+    office.place_order(0)
+    wait(3s)
+    expect not tab.is_visible("Sold out: Tom yum")
   })
 }
 

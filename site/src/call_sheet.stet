@@ -33,7 +33,7 @@ pub view CallSheet(lunch: LunchView) {
         <p class="alert warning">"People are still picking, so this list may change."</p>
       }
       if sheet.lines.is_empty() { <p class="empty">"There's nothing to order."</p> }
-      <Script lunch_id={lunch.id} dishes={lunch.menu.dishes} lines={sheet.lines}/>
+      <Script lunch={lunch} lines={sheet.lines}/>
       <p class="total">
         <span>{sheet.lines.sum(line => line.count).with_noun("lunch", "lunches")}</span>
         <span>{amount(sheet.lines.sum(line => line.cost))}</span>

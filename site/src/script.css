@@ -1,6 +1,8 @@
 .script { margin: 0; padding: 0; list-style: none }
 li { margin: 0; padding-block: .8rem; border-top: 1px dashed var(--border) }
-label { display: flex; gap: .9rem; align-items: center; width: 100%; cursor: pointer }
+.line, label { display: flex; gap: .9rem; align-items: center }
+.line > :global(button) { flex: none }
+label { flex: 1; min-width: 0; cursor: pointer }
 input { flex: none; width: 1.4rem; height: 1.4rem; margin: 0 }
 strong { flex: 1; font-size: 1.35rem; line-height: 1.25 }
 p { margin: .25rem 0 0 2.3rem }

@@ -3,8 +3,9 @@
 import json { Json }
 import storage
 import ../../share/money { Money }
-import ../../src/menu { Dish }
+import ../../src/lunches { LunchView }
 import ../../src/order { OrderLine, Variation }
+import ./stock { SoldOutButton }
 import ./wording { amount }
 
 // A line as it was when it was ticked. The restaurant knows a dish by its name, and not its id.
@@ -15,19 +16,25 @@ Said is Json
 // A phone may reload the tab while it's in the background for the call.
 live said = storage.slot("said", List<Said>(), area: :session)
 
-pub view Script(lunch_id: Text, dishes: [Dish], lines: [OrderLine]) {
-  live heard = @said.value.filter(it => it.lunch_id == lunch_id)
-  live off_the_menu = @heard.map(it => it.name).filter(name => dishes.all(it => it.name != name))
+pub view Script(lunch: LunchView, lines: [OrderLine]) {
+  live dishes = lunch.menu.dishes
+  live heard = @said.value.filter(it => it.lunch_id == lunch.id)
+  live off_the_menu = @heard.map(it => it.name).filter(name => @dishes.all(it => it.name != name))
 
   <ul class="script" aria-label="The order">
-    for name in dishes.map(dish => Text(dish.name)) + @off_the_menu {
+    for name in @dishes.map(dish => Text(dish.name)) + @off_the_menu {
       was: read Said? = @heard.first_where(it => it.name == name)
       line: read OrderLine? = lines.first_where(it => it.name == name)
 
       // A dish that has been asked for stays on the list, so that it can be called off.
       if line is none and was is none { continue }
-      to_say = saying(lunch_id, name, line)
-      <ScriptLine line={to_say} cost={line?.cost else 0} was={was} on.tick={tick(to_say, value)}/>
+      to_say = saying(lunch.id, name, line)
+      <ScriptLine line={to_say} cost={line?.cost else 0} was={was} on.tick={tick(to_say, value)}>
+        if lunch.phase is not :ordered
+            and @dishes.first_where(it => it.name == name) is some(dish) {
+          <SoldOutButton lunch={lunch} dish={dish}/>
+        }
+      </ScriptLine>
     }
   </ul>
 }
@@ -50,20 +57,23 @@ pub fn tick_all(lunch_id: Str, lines: [OrderLine]) {
   })
 }
 
-view ScriptLine(line: Said, cost: Money, was: read Said?, on.tick: Bool) {
+view ScriptLine(line: Said, cost: Money, was: read Said?, on.tick: Bool, children: view()) {
   live is_said = was?.count == line.count and was?.variations == line.variations
 
   <li class.said={@is_said}>
-    <label>
-      <input
-        type="checkbox"
-        aria-label="Said {line.name}"
-        checked={@is_said}
-        on.change={on.tick(checked)}
-      />
-      <strong>"{line.count} × {line.name}"</strong>
-      <span class="cost">{amount(cost)}</span>
-    </label>
+    <div class="line">
+      <label>
+        <input
+          type="checkbox"
+          aria-label="Said {line.name}"
+          checked={@is_said}
+          on.change={on.tick(checked)}
+        />
+        <strong>"{line.count} × {line.name}"</strong>
+        <span class="cost">{amount(cost)}</span>
+      </label>
+      children()
+    </div>
     for variation in line.variations key variation.note {
       <p class="variation">"{how_many(variation.count, line.count)}“{variation.note}”"</p>
     }

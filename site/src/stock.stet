@@ -26,11 +26,11 @@ pub view StockPanel(lunch: LunchView, picked: [Int]) {
   </div>
 }
 
-view StockRow(lunch: LunchView, dish: Dish) {
-  live limit: Portions? = lunch.scarce.first_where(stock => stock.dish_id == dish.id)?.limit
+helper dish_stock(lunch: LunchView, dish: Dish) {
+  pub live limit: Portions? = lunch.scarce.first_where(stock => stock.dish_id == dish.id)?.limit
   live decision = calls.deciding_on(@limit)
 
-  fn set_limit(new_limit: Portions?) {
+  pub fn set_limit(new_limit: Portions?) {
     on_its_way = Server.calling.set_limit.pending.last_where(
       call => call.args.id == lunch.id and call.args.dish_id == dish.id
     )
@@ -39,6 +39,10 @@ view StockRow(lunch: LunchView, dish: Dish) {
     seen = if on_its_way is some(call) { calls.Seen.of(call.args.limit) } else { @decision.seen }
     await Server.calling.set_limit(lunch.id, dish.id, seen, new_limit)
   }
+}
+
+view StockRow(lunch: LunchView, dish: Dish) {
+  live stock = dish_stock(lunch, dish)
 
   <div class="stock">
     <span>{dish.name}</span>
@@ -46,15 +50,29 @@ view StockRow(lunch: LunchView, dish: Dish) {
       inputmode="numeric"
       aria-label="Portions of {dish.name}"
       placeholder="Plenty"
-      value={@limit}
-      on.change={await set_limit(value)}
+      value={@stock.limit}
+      on.change={await @stock.set_limit(value)}
     />
     <button
       aria-label="{dish.name} is sold out"
-      aria-pressed={@limit == 0}
-      on.click={await set_limit(if @limit == 0 { none } else { some(0) })}
+      aria-pressed={@stock.limit == 0}
+      on.click={await @stock.set_limit(if @stock.limit == 0 { none } else { some(0) })}
     >
       "Sold out"
     </button>
   </div>
+}
+
+// For a dish's line in the list to read aloud, since on a phone the panel is below that whole list.
+pub view SoldOutButton(lunch: LunchView, dish: Dish) {
+  live stock = dish_stock(lunch, dish)
+
+  <button
+    class="small"
+    aria-label="Sold out: {dish.name}"
+    disabled={@stock.limit == 0}
+    on.click={await @stock.set_limit(0)}
+  >
+    "Sold out"
+  </button>
 }
