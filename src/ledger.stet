@@ -1,0 +1,84 @@
+// What a tab comes to, and which of its lunches are paid. None of this is saved, so it can't fall
+// behind the bills or the entries.
+import ../share/money { Money }
+import ./entry { Entry }
+
+// What's due for one lunch.
+pub data Charge { lunch_id: Text, due: Money }
+
+// One person's bills to one coordinator, oldest first, and the entries between the two. An entry's
+// number is its position.
+pub data Ledger { bills: List<Charge> = [], entries: List<Entry> = [] }
+
+pub fn Ledger.is_empty(self) -> Bool { @bills.is_empty() and @entries.is_empty() }
+
+// The payments, less the refunds.
+pub fn Ledger.paid(self) -> Money {
+  claim result.units == @total_of(:payment) - @total_of(:refund)
+
+  @entries.sum(entry => entry.paid())
+}
+
+// In cents, and leaving out what has been voided.
+pub spec fn Ledger.total_of(self, kind: entry.Kind) -> Int {
+  @entries.sum(it => if it.kind == kind and it.voided is none { it.amount.units } else { 0 })
+}
+
+// Below zero it's credit.
+pub fn Ledger.balance(self) -> Money {
+  claim result.units
+    == @bills.sum(bill => bill.due.units) - @total_of(:payment) + @total_of(:refund)
+
+  @bills.sum(bill => bill.due) - @paid()
+}
+
+// This goes up with each bill, entry and void, none of which is ever taken back. So it tells a
+// payment that was made and voided from none at all, which the balance can't.
+pub fn Ledger.revision(self) -> Int {
+  @bills.size + @entries.size + @entries.count(entry => entry.voided is not none)
+}
+
+// What's left to pay of each bill.
+pub fn Ledger.left_to_pay(self) -> List<Money> { cover(@bills.map(bill => bill.due), @paid()) }
+
+// Returns what's left of each of the `dues` once `paid` has gone to them in turn.
+fn cover(dues: [Money], paid: Money) -> List<Money> {
+  spec is_usual = paid >= 0 and every due in dues { due >= 0 }
+  claim result.size == dues.size
+
+  // Nobody is asked for more than a lunch cost, and nothing goes to one while an older is unpaid.
+  claim if is_usual {
+    every index, due in dues {
+      0 <= result[index] <= due
+        and (result[index] == due or every older in 0..index { result[older] == 0 })
+    }
+  }
+
+  // What's left of the lunches is just what's owed, so no cent is asked for twice or let off.
+  claim if is_usual {
+    result.sum(left => left.units) == max(dues.sum(due => due.units) - paid.units, 0)
+  }
+
+  var left = List<Money>(), unspent = paid
+  for done, due in dues {
+    invariant if is_usual {
+      unspent >= 0
+        and (unspent == 0 or every earlier in left { earlier == 0 })
+        and left.sum(it => it.units) == max(dues[..done].sum(it => it.units) - paid.units, 0)
+        and unspent.units == max(paid.units - dues[..done].sum(it => it.units), 0)
+    }
+
+    invariant if is_usual {
+      every index in 0..done {
+        0 <= left[index] <= dues[index]
+          and (left[index] == dues[index] or every older in 0..index { left[older] == 0 })
+      }
+    }
+
+    spent = min(due, unspent)
+    left.push(due - spent)
+    unspent -= spent
+  }
+
+  left
+}
