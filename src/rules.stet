@@ -3,6 +3,7 @@ import server/private_rows { Private }
 import server/saved_state { Tx }
 import ./access
 import ./bill { Bill }
+import ./entry { Entry, Stamp }
 import ./lunch { Lunch, Stage }
 import ./menu { DishId }
 import ./picks { Picks, dish_ids }
@@ -26,6 +27,10 @@ pub fn names_are_own(before: State, after: State, tx: Tx) -> Bool {
 pub inline fn owners_match_keys(before: State, after: State) -> Bool {
   after.picks.all_changes(before.picks, (key, _, row) => row is none or row?.owner == key.1)
     and after.bills.all_changes(before.bills, (key, _, row) => row is none or row?.owner == key.1)
+    and after.entries.all_changes(
+      before.entries,
+      (key, _, row) => row is none or row?.owner == key.0,
+    )
 }
 
 // ## Lunches
@@ -262,4 +267,46 @@ fn is_billed_fairly(db: State, id: Str, lunch: Lunch) -> Bool {
   }
 
   true
+}
+
+// ## Entries
+
+fn stamp_of(tx: Tx) -> Stamp { Stamp { person_id: tx.user_id, at: tx.now } }
+
+pub fn entries_stay(before: State, after: State, tx: Tx) -> Bool {
+  after.entries.all_changes(before.entries, (_, old_row, new_row) => {
+    was = look_inside(old_row else return true)
+    now = look_inside(new_row else return false)
+    is_coordinator(tx) and was.voided is none and now == Entry { ..was, voided: stamp_of(tx) }
+  })
+}
+
+pub fn entries_are_signed(before: State, after: State, tx: Tx) -> Bool {
+  after.entries.all_changes(before.entries, (_, old_row, new_row) => {
+    if old_row is not none { return true }
+    Entry { made, voided, .. } = look_inside(new_row else return true)
+    voided is none and is_coordinator(tx) and made == stamp_of(tx)
+  })
+}
+
+pub fn tabs_have_two_people(before: State, after: State) -> Bool {
+  after.entries.all_changes(
+    before.entries,
+    (key, old_row, _) => old_row is not none or key.0 != key.1,
+  )
+}
+
+pub fn entries_have_no_gaps(before: State, after: State) -> Bool {
+  after.entries.all_changes(before.entries, (key, _, _) => {
+    (person_id, collector_id, number) = key
+    0 <= number < after.entries.count_under((person_id, collector_id))
+  })
+}
+
+pub fn refunds_are_covered(before: State, after: State) -> Bool {
+  after.entries.all_changes(before.entries, (key, _, new_row) => {
+    // A new payment can't break this, so its tab isn't added up.
+    if look_inside(new_row else return true).paid() > 0 { return true }
+    after.entries.all().under((key.0, key.1)).values().sum(it => look_inside(it).paid()) >= 0
+  })
 }

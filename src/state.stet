@@ -5,6 +5,7 @@ import server/private_rows { Private }
 import server/saved_state
 import server/store
 import ./bill { Bill }
+import ./entry { Entry }
 import ./lunch { Lunch }
 import ./picks { Picks }
 import ./roles { Role }
@@ -40,6 +41,10 @@ pub type State {
 
   // By lunch and person too. There's one for everyone in line once an order has been placed.
   pub bills: store.Table<(Text, Text), Private<Bill>, store.InMemory, BillIndexes> = store.Table(),
+
+  // By the person who pays, who owns the row, the coordinator who is paid, and a number. Each tab
+  // counts from 0, since gaps in its numbers would tell of the entries on others.
+  pub entries: store.Table<(Text, Text, Int), Private<Entry>> = store.Table(),
 }
 
 pub State is store.Tables
@@ -66,7 +71,7 @@ pub State is saved_state.Stored {
   // nothing is saved. Where there's a `proved require`, `stet prove` shows that no change can be.
   fn rules(before: State, after: State, edit tx: saved_state.Tx) {
     // A new table won't compile until it's listed here, as a reminder to give it a rule.
-    State { names: _, lunches: _, picks: _, last_ticket: _, bills: _ } = after
+    State { names: _, lunches: _, picks: _, last_ticket: _, bills: _, entries: _ } = after
 
     tx.guard_rule(
       "only a coordinator can set someone else's name",
@@ -168,6 +173,28 @@ pub State is saved_state.Stored {
       "each person is billed for their own lunch",
       rules.bills_are_for_own_lunches(before, after),
     )
+
+    kept_entries = tx.keeps_rule(
+      "an entry stays as it is, until a coordinator voids it for good",
+      rules.entries_stay(before, after, tx),
+    )
+    proved require kept_entries
+
+    kept_authors = tx.keeps_rule(
+      "only a coordinator makes an entry, in their own name",
+      rules.entries_are_signed(before, after, tx),
+    )
+    proved require kept_authors
+
+    kept_pairs =
+      tx.keeps_rule("nobody has a tab with themselves", rules.tabs_have_two_people(before, after))
+    proved require kept_pairs
+
+    tx.guard_rule("a tab's entries are numbered from 0", rules.entries_have_no_gaps(before, after))
+    tx.guard_rule(
+      "a tab's refunds don't exceed its payments",
+      rules.refunds_are_covered(before, after),
+    )
   }
 
   // This runs after every change too, and a new release runs it on all the rows that it starts
@@ -184,10 +211,13 @@ pub State is saved_state.Stored {
 
 // What a claim may suppose of the saved rows, since `invariants` proves that it's always true.
 pub spec fn State.is_valid(self) -> Bool {
-  every key: (Text, Text) {
+  (every key: (Text, Text) {
     (if @picks.row(key) is some(stored) { stored.owner == key.1 })
       and (if @bills.row(key) is some(stored) { stored.owner == key.1 })
-  }
+  })
+    and every key: (Text, Text, Int) {
+      if @entries.row(key) is some(stored) { stored.owner == key.0 }
+    }
 }
 
 pub proof fn new_state_is_valid() { claim State {}.is_valid() }

@@ -1,6 +1,7 @@
 // These tests break each rule in `State.rules` on purpose. The mutations never do, so nothing else
 // would notice if a rule were weakened or removed.
-import ../share/money { Money, Price }
+import ../share/money { Amount, Money, Price }
+import ./entry { Kind, Stamp }
 import ./lunch { Cover, Stage }
 import ./office { curry, monday_at, soup, thai_menu }
 import ./picks { Choice }
@@ -336,4 +337,71 @@ fn broken_by_billing(before: State, dues: [Money], extra: Price = 2.00) -> Text?
 test "nobody is billed for a canceled lunch" {
   expect broken_by("dana", "12:00", monday_when(:reopened), db => set_stage(edit db, :canceled))
     == "each person is billed for their own lunch"
+}
+
+fn at_noon(person_id: Str) -> Stamp { Stamp { person_id, at: monday_at("12:00") } }
+
+fn by_dana(kind: Kind, amount: Amount) -> Entry { Entry { kind, amount, made: at_noon("dana") } }
+
+// On Ann's tab with Dana.
+fn put_entry(edit db: State, number: Int, entry: Entry) {
+  db.entries.put(("ann", "dana", number), Private("ann", entry))
+}
+
+fn tab_with(entries: [Entry]) -> State {
+  var db = ordered()
+  for number, entry in entries { put_entry(edit db, number, entry) }
+  db
+}
+
+// Returns the rule that Ann's tab would break if this user saved the entry at noon.
+fn broken_by_entry(user_id: Str, saved: [Entry], number: Int, entry: Entry) -> Text? {
+  broken_by(user_id, "12:00", tab_with(saved), db => put_entry(edit db, number, entry))
+}
+
+test "an entry stays as it is, until a coordinator voids it for good" {
+  (paid, rule) =
+    (by_dana(:payment, 20), "an entry stays as it is, until a coordinator voids it for good")
+  voided = Entry { ..paid, voided: at_noon("eli") }
+  expect broken_by_entry("eli", [paid], 0, voided) is none
+  expect broken_by_entry("dana", [paid], 0, voided) == rule
+  expect broken_by_entry("ann", [paid], 0, Entry { ..paid, voided: at_noon("ann") }) == rule
+  expect broken_by_entry("eli", [paid], 0, Entry { ..voided, note: "Cash" }) == rule
+  expect broken_by_entry("dana", [paid], 0, by_dana(:payment, 21)) == rule
+  expect broken_by_entry("eli", [voided], 0, paid) == rule
+  expect broken_by_entry("dana", [voided], 0, Entry { ..paid, voided: at_noon("dana") }) == rule
+  expect broken_by("dana", "12:00", tab_with([paid]), db => db.entries.remove(("ann", "dana", 0)))
+    == rule
+}
+
+test "only a coordinator makes an entry, in their own name" {
+  (paid, rule) = (by_dana(:payment, 20), "only a coordinator makes an entry, in their own name")
+  expect broken_by_entry("dana", [], 0, paid) is none
+  expect broken_by_entry("eli", [], 0, paid) == rule
+  expect broken_by_entry("ann", [], 0, Entry { ..paid, made: at_noon("ann") }) == rule
+  expect broken_by_entry("dana", [], 0, Entry { ..paid, made: none }) == rule
+  expect broken_by_entry("dana", [], 0, Entry { ..paid, voided: at_noon("eli") }) == rule
+  expect broken_by("dana", "12:01", db => put_entry(edit db, 0, paid)) == rule
+}
+
+test "an entry belongs to the person who pays, who isn't the one who is paid" {
+  danas = Private("dana", by_dana(:payment, 20))
+  expect broken_by("dana", "12:00", db => db.entries.put(("dana", "dana", 0), danas))
+    == "nobody has a tab with themselves"
+  expect broken_by("dana", "12:00", db => db.entries.put(("ann", "dana", 0), danas))
+    == "a row's owner is the person in its key"
+}
+
+test "a tab's entries are numbered from 0" {
+  paid = by_dana(:payment, 20)
+  expect broken_by_entry("dana", [paid], 1, paid) is none
+  expect broken_by_entry("dana", [paid], each(-1, 2), paid) == "a tab's entries are numbered from 0"
+}
+
+test "a tab's refunds don't exceed its payments" {
+  (paid, rule) = (by_dana(:payment, 20), "a tab's refunds don't exceed its payments")
+  expect broken_by_entry("dana", [paid], 1, by_dana(:refund, 20)) is none
+  expect broken_by_entry("dana", [paid], 1, by_dana(:refund, 20.01)) == rule
+  voided = Entry { ..paid, voided: at_noon("dana") }
+  expect broken_by_entry("dana", [paid, by_dana(:refund, 0.01)], 0, voided) == rule
 }
