@@ -4,6 +4,8 @@ import calls
 import server/backend { Staff, User }
 import server/private_rows { Private }
 import ./bill { Bill }
+import ./entry
+import ./ledger { Charge, Ledger }
 import ./lunch { Lunch }
 import ./menu { DishId }
 import ./picks { Picks }
@@ -167,4 +169,43 @@ pub fn unsettled(db: State, viewer: Viewer) -> List<(Text, Text)> {
   } else {
     db.bills.all_with_key(it => it.unsettled, viewer.id).keys()
   }
+}
+
+// ## Tabs
+// A coworker sees only their own, even if they once were the coordinator to whom another is owed.
+
+pub fn ledger(db: State, viewer: Viewer, person_id: Str, collector_id: Str) -> Ledger? {
+  if person_id == collector_id or not (viewer.is_coordinator or person_id == viewer.id) {
+    return none
+  }
+
+  Ledger {
+    bills: charges(db, viewer, person_id, collector_id),
+    entries: entries(db, viewer, person_id, collector_id),
+  }
+}
+
+// The same for a tab that a request names. To a coordinator, any two accounts have an empty one.
+pub fn tab(db: State, viewer: Viewer, person_id: Str, collector_id: Str) -> Ledger {
+  may_be_new = viewer.is_coordinator and db.names.has(person_id) and db.names.has(collector_id)
+  if ledger(db, viewer, person_id, collector_id) is some(found)
+      and (may_be_new or not found.is_empty()) {
+    return found
+  }
+
+  fail calls.not_found("There's no such tab.")
+}
+
+fn charges(db: State, viewer: Viewer, person_id: Str, collector_id: Str) -> List<Charge> {
+  lunch_ids = db.lunches.all_by(it => it.collector_and_day).under(collector_id).keys()
+  lunch_ids
+    .map(lunch_id => (lunch_id, bill(db, viewer, lunch_id, person_id)))
+    .filter_map(((lunch_id, found)) => found.map(it => Charge { lunch_id, due: it.due }))
+}
+
+fn entries(db: State, viewer: Viewer, person_id: Str, collector_id: Str) -> List<entry.Entry> {
+  List.filled_by(db.entries.count_under((person_id, collector_id)), number => {
+    stored = db.entries.get((person_id, collector_id, number)) else panic("they have no gaps")
+    open(viewer, stored) else panic("the viewer may see this tab")
+  })
 }

@@ -7,6 +7,8 @@ import ./account { joined, signed_in }
 import ./main { play }
 import ./office { Office, coworker, curry, rolls, soup, thai_menu }
 import ./people { invited }
+import ./tabs
+import ./week { Tab, Week }
 
 // This fails if a user can see or change what's another's, or use what's only for staff. It finds
 // each export by itself. If the app is meant to share something, list that here.
@@ -86,6 +88,36 @@ test "a coworker can't tell whether another has paid" with scenarios {
   })
 }
 
+test "a coworker can't tell whether another has a tab, or what has been voided on it"
+    with scenarios {
+  set_time_limit(5m)
+  is_voiding = each(false, true)
+  two_worlds.run(play, worlds => {
+    week = Week()
+    (anns, bos) = (week.tab(week.ann, week.dana), week.tab(week.bo, week.dana))
+    _ = week.bill(week.bo, 8.00, day: 0)
+    if is_voiding { anns.enter(:payment, 20.00, "cash") }
+    (entering, voiding) = (anns.entering(:payment, 20.00, "cash"), anns.voiding(0))
+    _ = worlds.secretly(owner: week.ann.client, outsiders: [copy week.bo.client], () => {
+      if is_voiding {
+        week.dana.client.post_call(voiding)
+      } else {
+        week.dana.client.post_call(entering)
+      }
+    })
+
+    bos.enter(:payment, 5.00)
+    _ = week.bo.client.post_call(entering)
+    _ = week.bo.client.post_call(voiding)
+    _ = week.bo.client.post_call(Server.tabs.statement(week.ann.id, week.dana.id))
+
+    // The test can't make up a withdrawal that works by itself.
+    later = week.post(day: 1)
+    later.pick(week.bo.client, [curry])
+    week.bo.client.send(later.withdrawing(week.bo.client))
+  })
+}
+
 // List what a lower role may use after `except`, so that a route that's added later is refused too.
 const only_for_admins = """
   /_calls/people/* except /_calls/people/list /_calls/people/invite /_calls/people/withdraw
@@ -99,22 +131,24 @@ const only_once_let_in = """
 // This is called for each of two users, on one server. If the test can't make an export work, it
 // prints a line to add here, and a release waits for that.
 fn set_up_users(name: Str) -> Customer {
-  (user, signed_out, admin) = (invited(name).0, joined("old-{name}"), signed_in("admin"))
+  ((user, user_id), signed_out, admin) = (invited(name), joined("old-{name}"), signed_in("admin"))
   expect signed_out.post("/_calls/sign_out", "").status() == 204
   ((coordinator, _), (leaver, leaver_id)) =
     (invited("coordinator-{name}", :coordinator), invited("left-{name}", :coordinator))
+  newcomer = joined("new-{name}")
   have_lunches(coordinator, user, name)
+  have_entries(Tab { keeper: coordinator, person_id: user_id, collector_id: leaver_id }, name)
   Customer {
     people: [user],
     staff: [copy admin, copy coordinator],  // They may see every user's data.
     staff_only: [
-      "/_calls/calling/*", "/_calls/menus/*", "/_calls/ordering/*", "/_calls/payments/*",
-      "/_calls/people/*",
+      "/_calls/calling/*", "/_calls/entries/*", "/_calls/menus/*", "/_calls/ordering/*",
+      "/_calls/payments/*", "/_calls/people/*",
     ],
     refused: [
       (signed_out, "/_calls/account/me"),
       (coordinator, only_for_admins),
-      (joined("new-{name}"), only_once_let_in),
+      (newcomer, only_once_let_in),
     ],
     leavers: [(leaver, admin.new_call(Server.people.set_disabled(leaver_id, true)))],
   }
@@ -133,4 +167,12 @@ fn have_lunches(coordinator: TestClient, user: TestClient, name: Str) {
   open.pick(user, [soup])
   user.send(open.withdrawing(user))
   open.pick(user, [curry], ["A note from {name}"])
+}
+
+// Leaves the tab in credit, with each kind of entry. It has no bills, so these can be replayed.
+fn have_entries(tab: Tab, name: Str) {
+  tab.enter(:payment, 20.00, "Cash from {name}")
+  tab.enter(:payment, 1.00)
+  tab.void(1)
+  tab.enter(:refund, 2.00)
 }

@@ -5,6 +5,7 @@ import ./account
 import ./account_mail
 import ./calling
 import ./debts
+import ./entries
 import ./history
 import ./lunches
 import ./menus
@@ -14,6 +15,7 @@ import ./people
 import ./picking
 import ./reset
 import ./state { database }
+import ./tabs
 
 // To keep one user from filling the server, add `calls_per_tenant` (`stet doc OVERLOAD`).
 pub fn config() -> http.Config {
@@ -27,6 +29,7 @@ pub fn add(edit router: backend.Router) {
   account.add_routes(edit router)
   calling.add_routes(edit router)
   debts.add_routes(edit router)
+  entries.add_routes(edit router)
   history.add_routes(edit router)
   lunches.add_routes(edit router)
   menus.add_routes(edit router)
@@ -35,6 +38,7 @@ pub fn add(edit router: backend.Router) {
   people.add_routes(edit router)
   picking.add_routes(edit router)
   reset.add_routes(edit router)
+  tabs.add_routes(edit router)
   backend.add_sign_out(edit router, database)
   router.background(() => account_mail.send_codes(database))
   router.background(() => account_mail.send_links(database))

@@ -15,10 +15,13 @@ import ./rules
 pub type UserName = Text
   where not it.is_blank() and it.char_count() <= 100, "Enter a name of up to 100 characters."
 
-pub data LunchIndexes { day: store.Index<Moment> }
+pub data LunchIndexes { day: store.Index<Moment>, collector_and_day: store.Index<(Text, Moment)> }
 
 pub LunchIndexes is store.Indexes<Text, Lunch> {
-  fn add_keys(edit self, _id: Text, lunch: Lunch) { @day.add(lunch.menu.day()) }
+  fn add_keys(edit self, _id: Text, lunch: Lunch) {
+    @day.add(lunch.menu.day())
+    @collector_and_day.add((lunch.collector_id(), lunch.menu.day()))
+  }
 }
 
 pub data BillIndexes { unsettled: store.Index<Text> }  // by person

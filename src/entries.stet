@@ -1,0 +1,80 @@
+// How a coordinator enters a payment or a refund, and voids one. The app itself moves no money.
+import calls { Seen }
+import server/backend { Staff, Tx }
+import server/members { Member }
+import server/private_rows { Private }
+import ../share/money { Amount }
+import ./access { Viewer }
+import ./entry { Entry, Kind, Stamp }
+import ./ledger { Ledger }
+import ./menu { Remark }
+import ./roles { Role }
+import ./state { State }
+import ./tabs { Standing }
+
+// What it takes to void the entry that was just made.
+pub data Receipt { standing: Standing, number: Int }
+
+export mutation enter(
+  staff: Staff,
+  edit db: State,
+  edit tx: Tx,
+  seen: Seen<Standing>,
+  kind: Kind,
+  amount: Amount,
+  note: Remark = "",
+) -> Receipt {
+  Standing { person_id, collector_id, .. } = seen.value
+  var ledger = ledger_as_seen(db, access.coordinator(staff), seen)
+  if ledger.is_empty() {
+    check_may_open(tx.members.get(person_id), tx.members.get(collector_id))
+  }
+
+  if kind is :refund and ledger.balance() + amount > 0 {
+    fail calls.invalid("A refund can't be more than the credit.", field: "amount")
+  }
+
+  number = ledger.entries.size
+  entry = Entry { kind, amount, note, made: Stamp { person_id: tx.user_id, at: tx.now } }
+  db.entries.insert((person_id, collector_id, number), Private(person_id, entry))
+  ledger.entries.push(entry)
+  Receipt { standing: Standing(person_id, collector_id, ledger), number }
+}
+
+export mutation void(staff: Staff, edit db: State, edit tx: Tx, seen: Seen<Standing>, number: Int) {
+  Standing { person_id, collector_id, .. } = seen.value
+  ledger = ledger_as_seen(db, access.coordinator(staff), seen)
+  saved = ledger.entries.get(number) else fail calls.not_found("There's no such entry.")
+  if saved.voided is not none { fail calls.invalid("That entry has already been voided.") }
+  if ledger.paid() - saved.paid() < 0 {
+    fail calls.invalid("More would then have been refunded than paid. Void the refund first.")
+  }
+
+  voided = Entry { ..saved, voided: Stamp { person_id: tx.user_id, at: tx.now } }
+  db.entries.put((person_id, collector_id, number), Private(person_id, voided))
+}
+
+fn ledger_as_seen(db: State, viewer: Viewer, seen: Seen<Standing>) -> Ledger {
+  Standing { person_id, collector_id, .. } = seen.value
+  ledger = access.tab(db, viewer, person_id, collector_id)
+  seen.check_unchanged(
+    Standing(person_id, collector_id, ledger),
+    "That tab has just changed. Check it, and try again.",
+  )
+
+  ledger
+}
+
+// An invitation can still be withdrawn, which would leave the tab with no account.
+fn check_may_open(person: Member?, collector: Member?) {
+  if not (person is some(payer) and payer.role >= Role.coworker.rank() and not payer.invited) {
+    fail calls.invalid("A tab can only be opened for someone who has joined and been let in.")
+  }
+
+  if not (collector is some(payee)
+      and payee.role >= Role.coordinator.rank()
+      and not payee.invited
+      and not payee.disabled) {
+    fail calls.invalid("A tab can only be opened with a current coordinator.")
+  }
+}

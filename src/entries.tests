@@ -1,0 +1,202 @@
+import tasks
+import server/scenarios { kill, start, wait }
+import ../share/money { Price }
+import ./account { joined, signed_in }
+import ./main { play }
+import ./office { curry, soup }
+import ./ordering
+import ./people { id_of, invited }
+import ./tabs
+import ./week { Tab, Week }
+
+with scenarios
+
+test "payments of any size cover the oldest lunches, and only those of their own coordinator" {
+  play(() => {
+    week = Week.with_anns_three_bills()
+    (with_dana, with_eli) = (week.tab(week.ann, week.dana), week.tab(week.ann, week.eli))
+    expect with_dana.balance() == 34.75
+    with_dana.kept_by(week.eli).enter(:payment, 20.00, "cash")
+    expect with_dana.balance() == 14.75 and with_dana.left() == [0, 2.25, 12.50]
+
+    with_dana.enter(:payment, 30.00)
+    expect with_dana.balance() == -15.25
+    _ = week.bill(week.ann, 9.00, day: 3, placer: week.eli)
+    expect with_eli.left() == [9.00] and with_dana.balance() == -15.25
+    _ = week.bill(week.ann, 14.25, day: 4)
+    expect with_dana.balance() == -1.00 and with_dana.left() == [0, 0, 0, 0]
+
+    expect with_dana.enter(:refund, 1.01) fails e
+      and e.message == "A refund can't be more than the credit."
+    with_dana.enter(:refund, 1.00)
+    expect with_dana.kept_by(week.ann).balance() == 0
+    with_dana.void(1)
+    expect with_dana.balance() == 30.00 and with_dana.left() == [0, 3.25, 12.50, 14.25]
+    expect with_dana.void(0) fails e and e.message.ends_with("Void the refund first.")
+    expect with_dana.void(1) fails e and e.message == "That entry has already been voided."
+    expect with_dana.void(each(-1, 3)) fails e and e.kind is :not_found
+    expect with_dana.entries()
+      == ["payment 20.00 by Eli", "payment 30.00 by Dana, voided by Dana", "refund 1.00 by Dana"]
+    expect with_eli.balance() == 9.00
+  })
+}
+
+test "a payment stays, and covers the bills afresh, whatever happens to its lunch" {
+  play(() => {
+    week = Week()
+    (monday, tab) = (week.post(day: 0), week.tab(week.bo, week.dana))
+    monday.pick(week.bo.client, [curry, soup])
+    monday.place_order(0)
+    _ = week.bill(week.bo, 8.00, day: 1)
+    tab.enter(:payment, 14.25)
+    entries = tab.statement().entries
+
+    monday.dana.send(monday.reopening())
+    expect tab.balance() == 8.00 and tab.statement().entries == entries
+    monday.limit(curry, 0)
+    monday.place_order(0)
+    expect tab.balance() == 3.50 and tab.left() == [0, 3.50] and tab.statement().entries == entries
+    monday.dana.send(monday.reopening())
+    monday.dana.send(Server.ordering.cancel(monday.id))
+    expect tab.balance() == -6.25 and tab.left() == [0, 0] and tab.statement().entries == entries
+  })
+}
+
+test "bills are covered by their lunches' dates, and then in the order that they were posted" {
+  play(() => {
+    week = Week()
+    lunches: [(Price, Int)] = [(3.00, 2), (4.00, 1), (2.00, 1), (1.00, 0)]
+    for (due, day) in lunches { _ = week.bill(week.ann, due, day) }
+
+    tab = week.tab(week.ann, week.dana)
+    tab.enter(:payment, 5.50)
+    expect tab.statement().bills.map(it => (it.due, it.left))
+      == [(1.00, 0), (4.00, 0), (2.00, 1.50), (3.00, 3.00)]
+  })
+}
+
+test "someone who has never ordered can pay ahead, but only a coordinator" {
+  play(() => {
+    week = Week()
+    tab = week.tab(week.bo, week.dana)
+    tab.enter(:payment, 50.00)
+    expect tab.kept_by(week.bo).balance() == -50.00
+
+    reading = Server.tabs.statement(week.bo.id, week.dana.id)
+    seen = week.dana.client.post_call(reading).json_at("standing")
+    for (amount, status) in [("0.00", 400), ("-5.00", 400), ("100000.00", 400), ("99999.00", 200)] {
+      body = `{"kind":"payment","amount":` + amount + `,"seen":` + seen + "}"
+      expect week.dana.client.post("/_calls/entries/enter", body).status() == status
+    }
+
+    expect week.tab(week.dana, week.dana).enter(:payment, 5) fails e and e.kind is :not_found
+    expect week.tab(week.bo, week.ann).enter(:payment, 5) fails e
+      and e.message == "A tab can only be opened with a current coordinator."
+    expect week.tab(week.ann, week.dana).enter(:refund, 5) fails e and e.kind is :invalid
+
+    expect tab.kept_by(week.bo).enter(:payment, 5) fails e and e.kind is :forbidden
+    expect tab.kept_by(week.bo).void(0) fails e and e.kind is :forbidden
+    expect tab.kept_by(week.ann).statement() fails e and e.kind is :not_found
+  })
+}
+
+test "two coordinators who owe each other have two tabs, and none with themselves" {
+  play(() => {
+    week = Week()
+    _ = week.bill(week.eli, 8.00, day: 0)
+    _ = week.bill(week.dana, 9.00, day: 1, placer: week.eli)
+    _ = week.bill(week.dana, 7.00, day: 2)
+    expect week.tab(week.eli, week.dana).left() == [8.00]
+    expect week.tab(week.dana, week.eli).left() == [9.00]
+    expect week.tab(week.dana, week.dana).statement() fails e and e.kind is :not_found
+  })
+}
+
+test "a tab outlasts a role or an account, but a new one needs a current coordinator" {
+  play(() => {
+    (week, admin) = (Week(), signed_in("admin"))
+    _ = week.bill(week.ann, 9.00, day: 0, placer: week.eli)
+    admin.send(Server.people.set_disabled(week.ann.id, true))
+    if each(true, false) {
+      admin.send(Server.people.set_disabled(week.eli.id, true))
+    } else {
+      admin.send(Server.people.set_role(week.eli.id, :coworker))
+      expect week.tab(week.ann, week.eli).kept_by(week.eli).statement() fails e
+        and e.kind is :not_found
+    }
+
+    tab = week.tab(week.ann, week.eli)
+    tab.enter(:payment, 10.00)
+    tab.enter(:refund, 1.00)
+    expect tab.balance() == 0
+    expect week.tab(week.bo, week.eli).enter(:payment, 5) fails e and e.kind is :invalid
+    week.tab(week.ann, week.dana).enter(:payment, 5)
+  })
+}
+
+test "no tab is opened for someone who is waiting, or whose invitation is still out" {
+  play(() => {
+    (week, admin) = (Week(), signed_in("admin"))
+    _ = joined("cy")
+    admin.send(Server.people.invite("Fay", "fay@example.com", :coordinator))
+    (cy, fay, dana) = (id_of(admin, "cy"), id_of(admin, "fay"), week.dana.id)
+    for (person_id, collector_id) in [(cy, dana), (fay, dana), (dana, fay)] {
+      tab = Tab { keeper: admin, person_id, collector_id }
+      expect tab.enter(:payment, 5) fails e and e.message.starts_with("A tab can only be opened")
+    }
+  })
+}
+
+test "an entry or a void is refused if the tab has changed, even if it has changed back" {
+  play(() => {
+    week = Week()
+    (monday, tab) = (week.bill(week.ann, 14.25, day: 0), week.tab(week.ann, week.dana))
+    tab.enter(:payment, 1.00)
+    (entering, voiding) = (tab.entering(:payment, 10.00), tab.voiding(0))
+    match each("paid", "paid and voided", "billed", "billed again") {
+      "paid" => tab.enter(:payment, 10.00)
+      "paid and voided" => {
+        tab.enter(:payment, 10.00)
+        tab.void(1)
+      }
+      "billed" => _ = week.bill(week.ann, 8.00, day: 1)
+      else => {
+        monday.dana.send(monday.reopening())
+        monday.place_order(0.01)
+      }
+    }
+
+    stale = "That tab has just changed. Check it, and try again."
+    expect week.eli.client.send(entering) fails e and e.message == stale
+    expect week.eli.client.send(voiding) fails e and e.message == stale
+  })
+}
+
+test "of two coordinators who enter one payment at once, the second is told" {
+  play(() => {
+    week = Week()
+    tab = week.tab(week.ann, week.dana)
+    (both, call) = ([copy week.dana.client, copy week.eli.client], tab.entering(:payment, 14.25))
+    simulate(only: [], () => {
+      replies = tasks.map_index(2, it => both[it].post_call(call))
+      expect replies.count(reply => reply.contains("That tab has just changed.")) == 1
+    })
+
+    expect tab.balance() == -14.25
+  })
+}
+
+test "a payment is saved once, even if the server crashes or its disk fails" {
+  play(() => {
+    week = Week()
+    tab = week.tab(week.ann, week.dana)
+    (same_call, call) =
+      (week.dana.client.with_header("idempotency-key", "k1"), tab.entering(:payment, 4.25))
+    _ = simulate(() => same_call.post_call(call))
+    _ = same_call.send(call)
+    kill()
+    start([])
+    _ = same_call.send(call)
+    expect tab.entries() == ["payment 4.25 by Dana"]
+  })
+}

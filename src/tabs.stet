@@ -1,0 +1,91 @@
+// Each person's tab with each coordinator whom they pay, and its statement.
+import fields
+import server/backend { User }
+import ../share/money { Money }
+import ./access
+import ./account
+import ./entry { Kind, Stamp }
+import ./ledger { Ledger }
+import ./state { State }
+
+// Where a tab stands. A page sends this back with an entry, to show that it's up to date.
+pub data Standing { person_id: Text, collector_id: Text, balance: Money, revision: Int }
+
+pub Standing is fields.Fields
+
+pub fn Standing.new(person_id: Str, collector_id: Str, ledger: Ledger) -> Standing {
+  Standing { person_id, collector_id, balance: ledger.balance(), revision: ledger.revision() }
+}
+
+pub data BillLine {
+  key lunch_id: Text,
+  day: Moment,
+  restaurant: Text,
+  is_canceled: Bool,
+  due: Money,
+  left: Money,
+}
+
+pub data Signature { person_id: Text, name: Text, at: Moment }
+
+// `made` is none for a payment from before there were tabs.
+pub data EntryLine {
+  key number: Int,
+  kind: Kind,
+  amount: Money,
+  note: Text,
+  made: Signature?,
+  voided: Signature?,
+}
+
+pub BillLine is fields.Fields
+pub Signature is fields.Fields
+pub EntryLine is fields.Fields
+
+// Both lists go oldest first.
+pub data Statement {
+  name: Text,
+  collector: Text,
+  standing: Standing,
+  bills: List<BillLine>,
+  entries: List<EntryLine>,
+}
+
+// A coordinator also gets the empty statement of a tab that they may be about to open.
+export query statement(user: User, db: State, person_id: Text, collector_id: Text) -> Statement {
+  viewer = access.viewer(user)
+  ledger = access.tab(db, viewer, person_id, collector_id)
+  left = ledger.left_to_pay()
+  Statement {
+    name: account.name_of(db, person_id),
+    collector: account.name_of(db, collector_id),
+    standing: Standing(person_id, collector_id, ledger),
+    bills: List.filled_by(ledger.bills.size, index => {
+      bill = ledger.bills[index]
+      lunch = access.lunch(db, viewer, bill.lunch_id)
+      BillLine {
+        lunch_id: bill.lunch_id,
+        day: lunch.menu.day(),
+        restaurant: lunch.menu.restaurant,
+        is_canceled: lunch.stage is :canceled,
+        due: bill.due,
+        left: left[index],
+      }
+    }),
+    entries: List.filled_by(ledger.entries.size, number => {
+      saved = ledger.entries[number]
+      EntryLine {
+        number,
+        kind: saved.kind,
+        amount: saved.amount,
+        note: saved.note,
+        made: saved.made.map(stamp => signature(db, stamp)),
+        voided: saved.voided.map(stamp => signature(db, stamp)),
+      }
+    }),
+  }
+}
+
+fn signature(db: State, stamp: Stamp) -> Signature {
+  Signature { person_id: stamp.person_id, name: account.name_of(db, stamp.person_id), at: stamp.at }
+}

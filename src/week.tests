@@ -1,0 +1,91 @@
+// An office with a week of lunches, for scenes about tabs. Day 0 is Monday.
+import calls { ExportCall, Seen }
+import server/scenarios { TestClient }
+import ../share/money { Amount, Money, Price }
+import ./entries { Receipt }
+import ./entry { Kind }
+import ./menu { Menu }
+import ./menus
+import ./office { Office, curry, monday_at, thai_menu }
+import ./people { invited }
+import ./roles { Role }
+import ./tabs { Statement }
+
+pub data Account { client: TestClient, id: Text }
+
+fn Account.new(name: Str, role: Role) -> Account {
+  (client, id) = invited(name, role)
+  Account { client, id }
+}
+
+// Dana and Eli are coordinators, and Ann and Bo are coworkers.
+pub data Week { dana: Account, eli: Account, ann: Account, bo: Account }
+
+pub fn Week.new() -> Week {
+  Week {
+    dana: Account("Dana", :coordinator),
+    eli: Account("Eli", :coordinator),
+    ann: Account("Ann", :coworker),
+    bo: Account("Bo", :coworker),
+  }
+}
+
+// She owes Dana 14.25 for Monday, 8.00 for Tuesday and 12.50 for Wednesday.
+pub fn Week.with_anns_three_bills() -> Week {
+  week = Week()
+  dues: [Price] = [14.25, 8.00, 12.50]
+  for day, due in dues { _ = week.bill(week.ann, due, day) }
+  week
+}
+
+pub fn Week.post(self, day: Int) -> Office {
+  menu = Menu { ..thai_menu(), lunchtime: monday_at("12:30") + 24h * day }
+  Office { dana: @dana.client, id: @dana.client.send(Server.menus.post(menu)) }
+}
+
+// Orders a lunch for just this person. Dana places it, unless another `placer` is given.
+pub fn Week.bill(self, diner: Account, due: Price, day: Int, placer: Account? = none) -> Office {
+  office = @post(day)
+  office.edit_menu(it => it.dishes[1].price = due)
+  office.pick(diner.client, [curry])
+  office.run_by(placer?.client else @dana.client).place_order(0, "Eli's jar")
+  office
+}
+
+// A tab, and who reads it and makes its entries.
+pub data Tab { keeper: TestClient, person_id: Text, collector_id: Text }
+
+pub fn Week.tab(self, person: Account, collector: Account) -> Tab {
+  Tab { keeper: @dana.client, person_id: person.id, collector_id: collector.id }
+}
+
+pub fn Tab.kept_by(self, keeper: Account) -> Tab { Tab { ..self, keeper: keeper.client } }
+
+pub fn Tab.statement(self) -> Statement {
+  @keeper.send(Server.tabs.statement(@person_id, @collector_id))
+}
+
+pub fn Tab.balance(self) -> Money { @statement().standing.balance }
+
+pub fn Tab.left(self) -> List<Money> { @statement().bills.map(bill => bill.left) }
+
+pub fn Tab.entries(self) -> List<Text> {
+  @statement().entries.map(it => {
+    voided = if it.voided is some(voider) { ", voided by {voider.name}" } else { "" }
+    "{it.kind.name} {it.amount} by {it.made?.name else "nobody"}{voided}"
+  })
+}
+
+pub fn Tab.entering(self, kind: Kind, amount: Amount, note: Str = "") -> ExportCall<Receipt> {
+  Server.entries.enter(Seen.of(@statement().standing), kind, amount, Text(note))
+}
+
+pub fn Tab.enter(self, kind: Kind, amount: Amount, note: Str = "") {
+  _ = @keeper.send(@entering(kind, amount, note))
+}
+
+pub fn Tab.voiding(self, number: Int) -> ExportCall<()> {
+  Server.entries.void(Seen.of(@statement().standing), number)
+}
+
+pub fn Tab.void(self, number: Int) { @keeper.send(@voiding(number)) }
