@@ -8,7 +8,7 @@ import ./main { play }
 import ./office { Office, coworker, curry, rolls, soup, thai_menu }
 import ./people { invited }
 import ./tabs
-import ./week { Tab, Week }
+import ./week { TabKeeper, Week }
 
 // This fails if a user can see or change what's another's, or use what's only for staff. It finds
 // each export by itself. If the app is meant to share something, list that here.
@@ -137,7 +137,7 @@ fn set_up_users(name: Str) -> Customer {
     (invited("coordinator-{name}", :coordinator), invited("left-{name}", :coordinator))
   newcomer = joined("new-{name}")
   have_lunches(coordinator, user, name)
-  have_entries(Tab { keeper: coordinator, person_id: user_id, collector_id: leaver_id }, name)
+  have_entries(TabKeeper { keeper: coordinator, person_id: user_id, collector_id: leaver_id }, name)
   Customer {
     people: [user],
     staff: [copy admin, copy coordinator],  // They may see every user's data.
@@ -170,7 +170,7 @@ fn have_lunches(coordinator: TestClient, user: TestClient, name: Str) {
 }
 
 // Leaves the tab in credit, with each kind of entry. It has no bills, so these can be replayed.
-fn have_entries(tab: Tab, name: Str) {
+fn have_entries(tab: TabKeeper, name: Str) {
   tab.enter(:payment, 20.00, "Cash from {name}")
   tab.enter(:payment, 1.00)
   tab.void(1)

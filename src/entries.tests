@@ -7,7 +7,7 @@ import ./office { curry, soup }
 import ./ordering
 import ./people { id_of, invited }
 import ./tabs
-import ./week { Tab, Week }
+import ./week { TabKeeper, Week }
 
 with scenarios
 
@@ -83,7 +83,7 @@ test "someone who has never ordered can pay ahead, but only a coordinator" {
     expect tab.kept_by(week.bo).balance() == -50.00
 
     reading = Server.tabs.statement(week.bo.id, week.dana.id)
-    seen = week.dana.client.post_call(reading).json_at("standing")
+    seen = week.dana.client.post_call(reading).json_at("tab.standing")
     for (amount, status) in [("0.00", 400), ("-5.00", 400), ("100000.00", 400), ("99999.00", 200)] {
       body = `{"kind":"payment","amount":` + amount + `,"seen":` + seen + "}"
       expect week.dana.client.post("/_calls/entries/enter", body).status() == status
@@ -141,7 +141,7 @@ test "no tab is opened for someone who is waiting, or whose invitation is still 
     admin.send(Server.people.invite("Fay", "fay@example.com", :coordinator))
     (cy, fay, dana) = (id_of(admin, "cy"), id_of(admin, "fay"), week.dana.id)
     for (person_id, collector_id) in [(cy, dana), (fay, dana), (dana, fay)] {
-      tab = Tab { keeper: admin, person_id, collector_id }
+      tab = TabKeeper { keeper: admin, person_id, collector_id }
       expect tab.enter(:payment, 5) fails e and e.message.starts_with("A tab can only be opened")
     }
   })

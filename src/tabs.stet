@@ -17,6 +17,18 @@ pub fn Standing.new(person_id: Str, collector_id: Str, ledger: Ledger) -> Standi
   Standing { person_id, collector_id, balance: ledger.balance(), revision: ledger.revision() }
 }
 
+pub data Tab { name: Text, collector: Text, standing: Standing }
+
+pub Tab is fields.Fields
+
+pub fn Tab.new(db: State, person_id: Str, collector_id: Str, ledger: Ledger) -> Tab {
+  Tab {
+    name: account.name_of(db, person_id),
+    collector: account.name_of(db, collector_id),
+    standing: Standing(person_id, collector_id, ledger),
+  }
+}
+
 pub data BillLine {
   key lunch_id: Text,
   day: Moment,
@@ -43,13 +55,7 @@ pub Signature is fields.Fields
 pub EntryLine is fields.Fields
 
 // Both lists go oldest first.
-pub data Statement {
-  name: Text,
-  collector: Text,
-  standing: Standing,
-  bills: List<BillLine>,
-  entries: List<EntryLine>,
-}
+pub data Statement { tab: Tab, bills: List<BillLine>, entries: List<EntryLine> }
 
 // A coordinator also gets the empty statement of a tab that they may be about to open.
 export query statement(user: User, db: State, person_id: Text, collector_id: Text) -> Statement {
@@ -57,9 +63,7 @@ export query statement(user: User, db: State, person_id: Text, collector_id: Tex
   ledger = access.tab(db, viewer, person_id, collector_id)
   left = ledger.left_to_pay()
   Statement {
-    name: account.name_of(db, person_id),
-    collector: account.name_of(db, collector_id),
-    standing: Standing(person_id, collector_id, ledger),
+    tab: Tab(db, person_id, collector_id, ledger),
     bills: List.filled_by(ledger.bills.size, index => {
       bill = ledger.bills[index]
       lunch = access.lunch(db, viewer, bill.lunch_id)

@@ -53,39 +53,41 @@ pub fn Week.bill(self, diner: Account, due: Price, day: Int, placer: Account? = 
 }
 
 // A tab, and who reads it and makes its entries.
-pub data Tab { keeper: TestClient, person_id: Text, collector_id: Text }
+pub data TabKeeper { keeper: TestClient, person_id: Text, collector_id: Text }
 
-pub fn Week.tab(self, person: Account, collector: Account) -> Tab {
-  Tab { keeper: @dana.client, person_id: person.id, collector_id: collector.id }
+pub fn Week.tab(self, person: Account, collector: Account) -> TabKeeper {
+  TabKeeper { keeper: @dana.client, person_id: person.id, collector_id: collector.id }
 }
 
-pub fn Tab.kept_by(self, keeper: Account) -> Tab { Tab { ..self, keeper: keeper.client } }
+pub fn TabKeeper.kept_by(self, keeper: Account) -> TabKeeper {
+  TabKeeper { ..self, keeper: keeper.client }
+}
 
-pub fn Tab.statement(self) -> Statement {
+pub fn TabKeeper.statement(self) -> Statement {
   @keeper.send(Server.tabs.statement(@person_id, @collector_id))
 }
 
-pub fn Tab.balance(self) -> Money { @statement().standing.balance }
+pub fn TabKeeper.balance(self) -> Money { @statement().tab.standing.balance }
 
-pub fn Tab.left(self) -> List<Money> { @statement().bills.map(bill => bill.left) }
+pub fn TabKeeper.left(self) -> List<Money> { @statement().bills.map(bill => bill.left) }
 
-pub fn Tab.entries(self) -> List<Text> {
+pub fn TabKeeper.entries(self) -> List<Text> {
   @statement().entries.map(it => {
     voided = if it.voided is some(voider) { ", voided by {voider.name}" } else { "" }
     "{it.kind.name} {it.amount} by {it.made?.name else "nobody"}{voided}"
   })
 }
 
-pub fn Tab.entering(self, kind: Kind, amount: Amount, note: Str = "") -> ExportCall<Receipt> {
-  Server.entries.enter(Seen.of(@statement().standing), kind, amount, Text(note))
+pub fn TabKeeper.entering(self, kind: Kind, amount: Amount, note: Str = "") -> ExportCall<Receipt> {
+  Server.entries.enter(Seen.of(@statement().tab.standing), kind, amount, Text(note))
 }
 
-pub fn Tab.enter(self, kind: Kind, amount: Amount, note: Str = "") {
+pub fn TabKeeper.enter(self, kind: Kind, amount: Amount, note: Str = "") {
   _ = @keeper.send(@entering(kind, amount, note))
 }
 
-pub fn Tab.voiding(self, number: Int) -> ExportCall<()> {
-  Server.entries.void(Seen.of(@statement().standing), number)
+pub fn TabKeeper.voiding(self, number: Int) -> ExportCall<()> {
+  Server.entries.void(Seen.of(@statement().tab.standing), number)
 }
 
-pub fn Tab.void(self, number: Int) { @keeper.send(@voiding(number)) }
+pub fn TabKeeper.void(self, number: Int) { @keeper.send(@voiding(number)) }

@@ -11,6 +11,7 @@ import ./menu_screens
 import ./people_screen
 import ./reset_screens
 import ./sign_in { WaitingRoom, Welcome }
+import ./statement_screen
 
 // Unsent picks are kept on the device, which may be shared, and their notes are private.
 const config = site.Config { erase_unsent_at_sign_out: true }

@@ -1,8 +1,15 @@
 // Words and figures that several screens show.
 import locale
 import ../../share/money { Money, currency }
+import ../../src/tabs { Tab }
 
 pub fn amount(sum: Money) -> Text { locale.money(sum, currency) }
+
+pub fn who_owes(tab: Tab) -> Text {
+  balance = tab.standing.balance
+  if balance > 0 { return "{tab.name} owes {tab.collector} {amount(balance)}" }
+  if balance < 0 { "{tab.name} has {amount(-balance)} in credit" } else { "Settled up" }
+}
 
 pub table rank_name(rank: Int) -> Str {
   0    => "First choice"

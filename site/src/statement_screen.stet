@@ -1,0 +1,127 @@
+// All of one tab's bills and entries.
+import calls
+import locale
+import extra/data_table
+import widgets/dialog
+import ../../src/account
+import ../../src/entries
+import ../../src/tabs { BillLine, EntryLine, Signature, Standing }
+import ./layout { EmailOf, Shell }
+import ./tab_buttons { TabButtons }
+import ./wording { amount, who_owes }
+
+view StatementScreen(
+  person_id: Text,
+  collector_id: Text,
+) at "/tabs/{person_id}/{collector_id}" in Shell {
+  live me = await Server.account.me()
+  live statement = await Server.tabs.statement(person_id, collector_id)
+  live tab = @statement.tab
+
+  <title>"Statement"</title>
+  <main class="flow">
+    <header>
+      <hgroup>
+        <h1>"{@tab.name}'s tab with {@tab.collector}"</h1>
+        if @me.is_coordinator { <EmailOf person_id={person_id}/> }
+        <p class="balance">{who_owes(@tab)}</p>
+      </hgroup>
+      if @me.is_coordinator { <TabButtons tab={@tab}/> }
+    </header>
+    <section class="bills"><h2>"Bills"</h2><Bills bills={@statement.bills}/></section>
+    <section class="entries">
+      <h2>"Payments and refunds"</h2>
+      <Entries lines={@statement.entries} standing={@tab.standing} may_void={@me.is_coordinator}/>
+    </section>
+  </main>
+}
+
+view Bills(bills: List<BillLine>) {
+  live columns = [
+    data_table.column("restaurant", "Restaurant", sortable: false),
+    data_table.column("day", "Day", sortable: false),
+    data_table.column("due", "Bill", sortable: false, numeric: true),
+    data_table.column("left", "Left to pay", sortable: false, numeric: true),
+  ]
+  live table = data_table.table(bills.reversed(), bill => bill.lunch_id, @columns)
+
+  <data_table.Table table={@table} label="Bills" empty="There are no bills on this tab.">
+    view cell(bill, field) {
+      match field {
+        "restaurant" => <a href="/lunches/{bill.lunch_id}">
+          {bill.restaurant}
+          if bill.is_canceled { " (canceled)" }
+        </a>
+        "day" => "{locale.moment_date(bill.day)}"
+        "due" => "{amount(bill.due)}"
+        else => "{amount(bill.left)}"
+      }
+    }
+  </data_table.Table>
+  <data_table.Footer table={@table}/>
+}
+
+view Entries(lines: List<EntryLine>, standing: Standing, may_void: Bool) {
+  live decision = calls.deciding_on(standing)
+  live columns = [
+    data_table.column("amount", "Entry", sortable: false),
+    data_table.column("note", "Note", sortable: false, cell_class: "wrap"),
+    data_table.column("made", "Entered", has_data: false),
+    data_table.column("voided", "Voided", has_data: false),
+  ]
+  live table = data_table.table(lines.reversed(), line => "{line.number}", @columns)
+
+  fn void(line: EntryLine) {
+    detail = "It will stay on the statement, and count for nothing. You can't undo this."
+    number = line.number
+    if await dialog.confirm(
+      "Void this {described(line)}?",
+      detail,
+      accept: "Void it",
+      is_destructive: true,
+    ) {
+      await Server.entries.void(@decision.seen, number)
+    }
+  }
+
+  <data_table.Table
+    table={@table}
+    label="Payments and refunds"
+    empty="Nothing has been paid on this tab."
+  >
+    view cell(line, field) {
+      match field {
+        "amount" => <span class="entry" class.voided={line.voided is not none}>
+          {described(line)}
+        </span>
+        "note" => "{line.note}"
+        "made" => if line.made is some(made) {
+          <Signed signature={made} shows_email={may_void}/>
+        } else {
+          <span class="muted">"From before tabs"</span>
+        }
+        else => if line.voided is some(voided) {
+          <Signed signature={voided} shows_email={may_void}/>
+        } else if may_void {
+          <button
+            class="ghost small"
+            aria-label="Void the {described(line)}"
+            on.click={await void(line)}
+          >
+            "Void"
+          </button>
+        }
+      }
+    }
+  </data_table.Table>
+  <data_table.Footer table={@table}/>
+}
+
+fn described(line: EntryLine) -> Text { "{line.kind.name} of {amount(line.amount)}" }
+
+view Signed(signature: Signature, shows_email: Bool) {
+  <span>
+    "{signature.name}, {locale.date_time(signature.at)}"
+    if shows_email { <EmailOf person_id={signature.person_id}/> }
+  </span>
+}
