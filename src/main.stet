@@ -13,13 +13,19 @@ import server/http
 import server/private_rows
 import server/saved_state
 import ./access
+import ./carry_over
 import ./people
 import ./privacy
 import ./routes
 import ./state { database }
 
 // Only these can look inside a private row. This doesn't cover a copy of what they return.
-claim never uses private_rows.read_as except [access.open, access.place, state.State.rules]
+claim never uses private_rows.read_as except [
+  access.open,
+  access.place,
+  carry_over.add_payments,
+  state.State.rules,
+]
 
 fn main() {
   system.private_file_modes()  // so that this machine's other users can't read what it saves
@@ -31,6 +37,7 @@ fn main() {
     // After a deploy, a returning visitor then downloads only what has changed in the scripts.
     earlier_pages.remember(edit page, database.upload_folder().path)
     people.add_first_admin()
+    carry_over.run()
 
     // Up to four cores serve requests. They share what's provided above, and each has its own
     // copy of anything that's created inside this call (stet doc SERVICE.cores).

@@ -281,11 +281,13 @@ pub fn entries_stay(before: State, after: State, tx: Tx) -> Bool {
   })
 }
 
+// Only the change that carries over the old payments makes any with no author.
 pub fn entries_are_signed(before: State, after: State, tx: Tx) -> Bool {
   after.entries.all_changes(before.entries, (_, old_row, new_row) => {
     if old_row is not none { return true }
-    Entry { made, voided, .. } = look_inside(new_row else return true)
-    voided is none and is_coordinator(tx) and made == stamp_of(tx)
+    Entry { kind, made, voided, .. } = look_inside(new_row else return true)
+    is_carried_over = made is none and kind is :payment and after.has_tabs and not before.has_tabs
+    voided is none and (is_carried_over or (is_coordinator(tx) and made == stamp_of(tx)))
   })
 }
 

@@ -48,6 +48,7 @@ pub type State {
   // By the person who pays, who owns the row, the coordinator who is paid, and a number. Each tab
   // counts from 0, since gaps in its numbers would tell of the entries on others.
   pub entries: store.Table<(Text, Text, Int), Private<Entry>> = store.Table(),
+  pub has_tabs: Bool = false,  // whether carry_over.stet has done its work
 }
 
 pub State is store.Tables
@@ -74,7 +75,8 @@ pub State is saved_state.Stored {
   // nothing is saved. Where there's a `proved require`, `stet prove` shows that no change can be.
   fn rules(before: State, after: State, edit tx: saved_state.Tx) {
     // A new table won't compile until it's listed here, as a reminder to give it a rule.
-    State { names: _, lunches: _, picks: _, last_ticket: _, bills: _, entries: _ } = after
+    State { names: _, lunches: _, picks: _, last_ticket: _, bills: _, entries: _, has_tabs: _ } =
+      after
 
     tx.guard_rule(
       "only a coordinator can set someone else's name",
@@ -188,6 +190,10 @@ pub State is saved_state.Stored {
       rules.entries_are_signed(before, after, tx),
     )
     proved require kept_authors
+
+    kept_tabs =
+      tx.keeps_rule("old payments are carried over once", after.has_tabs or not before.has_tabs)
+    proved require kept_tabs
 
     kept_pairs =
       tx.keeps_rule("nobody has a tab with themselves", rules.tabs_have_two_people(before, after))

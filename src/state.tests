@@ -350,6 +350,7 @@ fn put_entry(edit db: State, number: Int, entry: Entry) {
 
 fn tab_with(entries: [Entry]) -> State {
   var db = ordered()
+  db.has_tabs = true
   for number, entry in entries { put_entry(edit db, number, entry) }
   db
 }
@@ -382,6 +383,20 @@ test "only a coordinator makes an entry, in their own name" {
   expect broken_by_entry("dana", [], 0, Entry { ..paid, made: none }) == rule
   expect broken_by_entry("dana", [], 0, Entry { ..paid, voided: at_noon("eli") }) == rule
   expect broken_by("dana", "12:01", db => put_entry(edit db, 0, paid)) == rule
+}
+
+test "old payments are carried over once" {
+  (kind, was_done, is_done) = (each(Kind.payment, :refund), each(false, true), each(false, true))
+  var before = tab_with([by_dana(:payment, 20)])
+  before.has_tabs = was_done
+  broken = broken_by("", "12:00", before, db => {
+    db.has_tabs = is_done
+    put_entry(edit db, 1, Entry { kind, amount: 8, made: none })
+  })
+
+  expect (broken is none) == (kind is :payment and is_done and not was_done)
+  expect broken_by("dana", "12:00", tab_with([]), db => db.has_tabs = false)
+    == "old payments are carried over once"
 }
 
 test "an entry belongs to the person who pays, who isn't the one who is paid" {

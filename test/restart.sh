@@ -1,6 +1,6 @@
 #!/bin/sh
 # Posts the largest menu to the built server, kills it, and reads the menu back from a new one.
-# Then starts it on data that the first release saved.
+# Then starts it on data that earlier releases saved.
 cd "$(dirname "$0")/.." || exit
 exec python3 - <<'PYTHON'
 import contextlib, json, os, socket, subprocess, tempfile, time, urllib.request, zipfile
@@ -93,4 +93,25 @@ with tempfile.TemporaryDirectory() as data:
         sign_in("ann")
         mine = call("lunches/one", id=lunch_id)["mine"]
         assert mine["meal"]["dish"]["price"] == 15.50 and mine.get("earlier_price") is None
+
+
+def statement(name, collector):
+    ids = {person["name"]: person["id"] for person in call("people/list")}
+    found = call("tabs/statement", person_id=ids[name], collector_id=ids[collector])
+    return (
+        found["tab"]["standing"]["balance"],
+        [bill["left"] for bill in found["bills"]],
+        [(entry["kind"], entry["amount"], entry.get("made")) for entry in found["entries"]],
+    )
+
+
+# Ann's 14.25 to Dana for Monday is unpaid, and her 8.00 for Tuesday is paid. Dana ate on both days.
+# Ann also paid Eli 15.26 for Wednesday's lunch, which was then canceled.
+with tempfile.TemporaryDirectory() as data:
+    zipfile.ZipFile("test/data-before-tabs.zip").extractall(data)
+    for _ in range(2):
+        with server(data):
+            sign_in("dana")
+            assert statement("Ann", "Dana") == (14.25, [6.25, 8.00], [("payment", 8.00, None)])
+            assert statement("Ann", "Eli") == (-15.26, [0], [("payment", 15.26, None)])
 PYTHON
