@@ -29,7 +29,7 @@ pub fn viewer(user: User) -> Viewer {
   Viewer { id: user.id, is_coordinator: user.role >= Role.coordinator.rank() }
 }
 
-// An order that was placed by a lesser viewer would leave out everyone else's lunch and payments.
+// An order that was placed by a lesser viewer would leave out everyone else's lunch.
 pub fn coordinator(staff: Staff) -> Viewer {
   claim succeeds == (staff.role >= Role.coordinator.rank())
   claim if succeeds { result.is_coordinator }
@@ -162,18 +162,31 @@ pub fn bill(db: State, viewer: Viewer, lunch_id: Str, person_id: Str) -> Bill? {
   open(viewer, try db.bills.get((lunch_id, person_id)))
 }
 
-// The lunch and the person for each bill that isn't settled. A coworker gets only their own.
-pub fn unsettled(db: State, viewer: Viewer) -> List<(Text, Text)> {
-  if viewer.is_coordinator {
-    db.bills.all_by(it => it.unsettled).keys()
-  } else {
-    db.bills.all_with_key(it => it.unsettled, viewer.id).keys()
-  }
-}
-
 // ## Tabs
 // A coworker sees only their own, even if they once were the coordinator to whom another is owed.
 
+// The person and the coordinator of each tab that has a bill or an entry.
+pub fn tab_ids(db: State, viewer: Viewer) -> Set<(Text, Text)> {
+  (bill_keys, entry_keys) = if viewer.is_coordinator {
+    (db.bills.all().keys(), db.entries.all().keys())
+  } else {
+    (
+      db.bills.all_with_key(it => it.person, viewer.id).keys(),
+      db.entries.all().under(viewer.id).keys(),
+    )
+  }
+
+  var ids = Set<(Text, Text)>()
+  for (lunch_id, person_id) in bill_keys {
+    collector_id = db.lunches.read(lunch_id, it => it.collector_id()) else panic("lunches stay")
+    if person_id != collector_id { ids.add((person_id, collector_id)) }
+  }
+
+  for (person_id, collector_id, _) in entry_keys { ids.add((person_id, collector_id)) }
+  ids
+}
+
+// Returns none if the viewer may not see it. Nobody has one with themselves.
 pub fn ledger(db: State, viewer: Viewer, person_id: Str, collector_id: Str) -> Ledger? {
   if person_id == collector_id or not (viewer.is_coordinator or person_id == viewer.id) {
     return none

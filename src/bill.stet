@@ -1,8 +1,11 @@
 // What one person is charged for one lunch, and how that's worked out.
+import server/store
 import ../share/money { Money, Price }
 
-// Both are amounts, so that if an order is changed after someone has paid, the difference shows.
-pub data Bill { due: Money = 0, paid: Money = 0 }
+// Payments are on tabs. Only carry_over.stet reads what earlier releases saved here.
+pub data Bill { due: Money = 0, paid_before_tabs: Money = 0 }
+
+pub Bill is store.Row { paid_before_tabs as "paid" }
 
 // Returns what each person pays, given the price of their dish. `extra` is for delivery and tip,
 // and its odd cents go to the front of the line.

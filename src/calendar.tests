@@ -3,13 +3,13 @@ import test_tabs { css }
 import time
 import extra/data_table { Query }
 import server/scenarios { TestClient, wait }
-import ./debts
 import ./history
 import ./lunches
 import ./main { play }
 import ./office { Office, coworker, curry, monday_at }
 import ./ordering
 import ./people { invited }
+import ./tabs
 
 // In steps of six hours, so that ties are common.
 type Quarters = Int where 0 <= it <= 6
@@ -60,8 +60,16 @@ test "every list goes by lunchtime, or by the cutoff if there's none" (
 
     expect ann.send(Server.history.page(Query {})).rows.map(it => (it.restaurant, it.day))
       == posted.reversed().map(it => (it.restaurant, it.day))
-    expect ann.send(Server.debts.unsettled()).map(it => (it.restaurant, it.day))
-      == posted.filter(it => it.fate is :ordered).map(it => (it.restaurant, it.day))
+    bills = ann.send(Server.tabs.list()).flat_map(row => {
+      ann.send(
+        Server.tabs.statement(row.tab.standing.person_id, row.tab.standing.collector_id)
+      ).bills
+    })
+
+    expect bills.map(it => (it.restaurant, it.day, it.is_canceled))
+      == posted
+        .filter(it => it.fate is not :open)
+        .map(it => (it.restaurant, it.day, it.fate is :canceled))
 
     now = Clock.now()
     current =

@@ -19,9 +19,9 @@ pub fn add_payments(edit db: State) {
   for ((lunch_id, person_id), stored) in db.bills.all().to_list() {
     bill = stored.read(private_rows.read_as(person_id)) else panic("it's filed under its owner")
     collector_id = db.lunches.read(lunch_id, it => it.collector_id()) else panic("lunches stay")
-    if bill.paid == 0 or person_id == collector_id { continue }
+    if bill.paid_before_tabs == 0 or person_id == collector_id { continue }
 
-    amount = Amount.of(bill.paid) else panic("at most 19,998 could be paid on a bill")
+    amount = Amount.of(bill.paid_before_tabs) else panic("at most 19,998 could be paid on a bill")
     number = db.entries.count_under((person_id, collector_id))
     payment = Entry { kind: :payment, amount, made: none }
     db.entries.insert((person_id, collector_id, number), Private(person_id, payment))

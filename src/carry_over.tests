@@ -24,7 +24,8 @@ test "what was paid on each bill becomes one payment on its tab, once" (lunches:
     before.lunches.insert(id, lunch)
     for who, paid in [old_lunch.ann, old_lunch.dana, old_lunch.eli] {
       (person, cents) = (people[who], paid else continue)
-      before.bills.insert((id, person), Private(person, Bill { due: 8, paid: Money.units(cents) }))
+      bill = Bill { due: 8, paid_before_tabs: Money.units(cents) }
+      before.bills.insert((id, person), Private(person, bill))
       if cents > 0 and person != collector { expected.push((person, collector, cents)) }
     }
   }

@@ -54,9 +54,9 @@ test "Eli covers for Dana, and is still paid once she has placed the order again
     expect told_to_pay(ann, "/bills") == ["Eli's jar", "Pay Eli $15.26"]
     expect told_to_pay(office.dana, "/") == ["Pay Eli $9.00", "Eli's jar"]
     expect told_to_pay(eli, "/") == ["Paid $9.00"]
-    expect eli.open_tab("/bills").count(css("td", text: "Eli")) == 2
+    expect eli.open_tab("/bills").texts(css(".collector")) == ["Eli", "Eli"]
     elis.click("Hand out")
-    expect elis.texts(css("tbody td:last-child"))
+    expect elis.texts(css(".tab-buttons > :first-child, td:last-child .muted"))
       == ["Collect $15.26", "Pays the restaurant", "Collect $9.00"]
     elis.click("Collect $15.26: Ann")
 
@@ -64,7 +64,9 @@ test "Eli covers for Dana, and is still paid once she has placed the order again
     for target in ["Reopen the order", "Green curry is sold out"] { danas.click(target) }
     expect not danas.is_visible(warning) and not danas.is_visible(question)
     danas.click("I've placed the order")
-    for screen in ["/", "/bills"] { expect told_to_pay(ann, screen) == ["Eli owes you $15.26"] }
+    expect ann.open_tab("/").texts(css(".your-tab > :last-child > *"))
+      == ["Your credit with Eli", "$15.26"]
+    expect told_to_pay(ann, "/bills") == ["Eli's jar", "$15.26 in credit"]
     expect told_to_pay(office.dana, "/") == ["Pay Eli $9.50", "Eli's jar"]
     expect told_to_pay(eli, "/") == ["Paid $9.51"]
   })

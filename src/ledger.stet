@@ -41,6 +41,11 @@ pub fn Ledger.revision(self) -> Int {
 // What's left to pay of each bill.
 pub fn Ledger.left_to_pay(self) -> List<Money> { cover(@bills.map(bill => bill.due), @paid()) }
 
+pub fn Ledger.left_of(self, lunch_id: Str) -> Money {
+  index = @bills.find_where(it => it.lunch_id == lunch_id) else panic("its bill is on this tab")
+  @left_to_pay()[index]
+}
+
 // Returns what's left of each of the `dues` once `paid` has gone to them in turn.
 fn cover(dues: [Money], paid: Money) -> List<Money> {
   spec is_usual = paid >= 0 and every due in dues { due >= 0 }

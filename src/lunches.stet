@@ -3,12 +3,12 @@ import server/backend { Now, User }
 import ../share/money { Money }
 import ./access
 import ./account
-import ./bill { Bill }
 import ./lunch { Lunch, Phase }
 import ./menu { Menu }
 import ./order { Meal, Outcome, Stock }
 import ./picks { Choices }
 import ./state { State }
+import ./tabs { Standing }
 
 pub data Listing { key id: Text, restaurant: Text, day: Moment, is_canceled: Bool }
 
@@ -54,7 +54,7 @@ pub data OwnPicks {
   earlier_price: Money?,
 }
 
-pub data OwnBill { due: Money, paid: Money }
+pub data OwnBill { due: Money, left: Money }
 
 // A lunch as one person sees it.
 pub data LunchView {
@@ -68,6 +68,7 @@ pub data LunchView {
   scarce: List<Stock>,
   mine: OwnPicks?,
   bill: OwnBill?,
+  tab: Standing?,  // their own with the coordinator who is paid, unless that's them
 }
 
 export query one(user: User, now: Now, db: State, id: Text) -> LunchView {
@@ -99,8 +100,7 @@ fn view_of(db: State, viewer: access.Viewer, now: Moment, id: Str, lunch: Lunch)
   }
 
   claim if db.is_valid() {
-    result.bill.map(it => Bill { due: it.due, paid: it.paid })
-      == access.saved_bill(db, (id, viewer.id))
+    result.bill?.due == access.saved_bill(db, (id, viewer.id))?.due
   }
 
   // They're told to pay whoever the bills are owed to, as the saved menu says.
@@ -115,6 +115,7 @@ fn view_of(db: State, viewer: access.Viewer, now: Moment, id: Str, lunch: Lunch)
     }
   }
 
+  ledger = access.ledger(db, viewer, viewer.id, lunch.collector_id())
   LunchView {
     id,
     menu: lunch.menu,
@@ -132,6 +133,7 @@ fn view_of(db: State, viewer: access.Viewer, now: Moment, id: Str, lunch: Lunch)
       earlier_price: serving.earlier_price(),
     }),
     bill: access.bill(db, viewer, id, viewer.id)
-      .map(bill => OwnBill { due: bill.due, paid: bill.paid }),
+      .map(bill => OwnBill { due: bill.due, left: ledger?.left_of(id) else 0 }),
+    tab: ledger.map(it => Standing(viewer.id, lunch.collector_id(), it)),
   }
 }

@@ -33,7 +33,8 @@ test "a lunch that closes on Monday is shown on Tuesday, and dated Tuesday" {
     tab.click("History")
     expect tab.is_visible("Mar 2, 2027")
     tab.click("Bills")
-    expect tab.is_visible("Thai Garden, Tue, Mar 2")
+    tab.click("Your tab with Dana")
+    expect tab.is_visible("Mar 2, 2027")
     tab.close()
 
     wait(monday_at("00:29") + 48h - Clock.now())

@@ -2,6 +2,7 @@ import server/scenarios
 import ./lunches
 import ./main { play }
 import ./office { Office, coworker, monday_at, thai_menu, wait_until }
+import ./payments { BillView }
 
 with scenarios
 
@@ -77,7 +78,7 @@ test "the largest menu can be posted, corrected, picked from and ordered" {
     office.edit_menu(it => it.how_to_pay = remark)
     office.pick(ann, [99, 98, 97], [remark, remark, remark])
     office.place_order(9_999)
-    office.dana.send(office.recording_payment(19_998))
-    expect office.first_bill().due == 19_998 and office.first_bill().paid == 19_998
+    _ = office.dana.send(office.recording_payment(19_998))
+    expect office.first_diner().bill == BillView { due: 19_998, left: 0 }
   })
 }

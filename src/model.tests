@@ -1,11 +1,10 @@
 // Plays generated days on the server and on a plain model of NOTES.md, and compares every list and
 // figure after each step. The model shares no logic with the server, so keep it that way.
-import calls { Seen }
 import extra/data_table { Query }
 import server/scenarios { TestClient, kill, start }
 import ../share/money { Money }
 import ./calling
-import ./debts
+import ./entry { Kind }
 import ./history
 import ./lunch { Stage }
 import ./main { play }
@@ -13,7 +12,9 @@ import ./menus
 import ./office { Office, coworker, curry, soup, thai_menu }
 import ./ordering
 import ./payments
-import ./people { invited }
+import ./people { id_of, invited }
+import ./tabs
+import ./week { TabKeeper }
 
 type Small = Int where 0 <= it <= 3
 type Who = Int where 0 <= it <= 4
@@ -25,6 +26,8 @@ const dana = 0
 const eli = 4  // the other coordinator
 const notes: [Str] = ["", "No nuts", " no NUTS", "Mild"]
 
+type Sum = whole_balance | small_payment | large_payment | small_refund
+
 type Step =
   | pick(Who, Wishes)
   | withdraw(Who)
@@ -35,17 +38,12 @@ type Step =
   | place(odd_cents: Small, is_by_eli: Bool)
   | reopen
   | cancel
-  | pay(Who, is_in_full: Bool)
+  | enter(Who, is_with_eli: Bool, Sum)
+  | void(Who, is_with_eli: Bool, number: Small)
   | restart
 
 // Amounts are in cents.
-data Waiting {
-  who: Who,
-  wishes: List<(Food, Small)>,
-  prices_seen: List<Int>,
-  due: Int? = none,
-  paid: Int = 0,
-}
+data Waiting { who: Who, wishes: List<(Food, Small)>, prices_seen: List<Int>, due: Int? = none }
 
 data Plate { food: Food, note: Text, rank: Int }
 
@@ -56,9 +54,15 @@ data Model {
   is_closed: Bool = false,
   stage: Stage = :posted,
   placed_by: List<Int> = [],
+  lunch_hour: Int? = none,
 }
 
 fn Model.payee(self) -> Int { @placed_by.first() else dana }
+
+// Hours count from the start of Monday, and a scene takes no time.
+fn Model.cutoff_hour(self) -> Int {
+  if @is_closed { 9 } else { 11 }
+}
 
 // People step up to the counter in turn, and take the first of their dishes that's there.
 fn Model.plates(self) -> List<Plate?> {
@@ -81,10 +85,7 @@ fn Model.send_bills(edit self, plates: [Plate?], extra: Int) {
   var dues = plates.map(plate => @prices[plate?.food else 0])
   eating = List.filled_by(plates.size, place => place).filter(place => plates[place] is not none)
   for cent in 0..extra { dues[eating[cent % eating.size]] += 1 }
-  for place, due in dues {
-    @line[place].due = due
-    if @line[place].who == @payee() { @line[place].paid = due }
-  }
+  for place, due in dues { @line[place].due = due }
 }
 
 // Returns whether the step is allowed.
@@ -107,7 +108,7 @@ fn Model.take_step(edit self, step: Step) -> Bool {
     :limit(food, some(portions)) if is_undecided => @limits[food] = portions
     :limit(food, none) if is_undecided => _ = @limits.swap_remove(food)
     :correct_price(food, is_up) if is_undecided => @prices[food] += if is_up { 21 } else { -21 }
-    :set_lunchtime(_) if is_undecided => {}
+    :set_lunchtime(days) if is_undecided => @lunch_hour = days.map(it => @cutoff_hour() + 24 * it)
     :close => @is_closed = true
     :place(odd_cents, is_by_eli)
         if is_undecided and @is_closed and @plates().any(it => it is not none) => {
@@ -120,16 +121,94 @@ fn Model.take_step(edit self, step: Step) -> Bool {
       @send_bills(@line.map(_ => none), 0)
       @stage = :canceled
     }
-    :pay(who, is_in_full) if who != @payee() => {
-      place = @line.find_where(it => it.who == who) else return false
-      due = @line[place].due else return false
-      @line[place].paid = if is_in_full { due } else { 500 }
-    }
     :restart => {}
     else => return false
   }
 
   true
+}
+
+// ## Tabs
+
+// A refund's cents are below zero.
+data Noted { who: Int, payee: Int, cents: Int, is_voided: Bool = false }
+
+// The lunches are in the order that they were posted.
+data Books { lunches: List<Model> = [Model {}, Model {}], entries: List<Noted> = [] }
+
+fn Books.entries_of(self, who: Int, payee: Int) -> List<Noted> {
+  @entries.filter(it => it.who == who and it.payee == payee)
+}
+
+fn Books.handed_over(self, who: Int, payee: Int) -> Int {
+  @entries_of(who, payee).filter(it => not it.is_voided).sum(it => it.cents)
+}
+
+// Each bill's lunch and what's due, oldest first.
+fn Books.bills_of(self, who: Int, payee: Int) -> List<(Int, Int)> {
+  [0, 1]
+    .sorted_by(it => @lunches[it].lunch_hour else @lunches[it].cutoff_hour())
+    .filter(it => @lunches[it].payee() == payee and who != payee)
+    .filter_map(
+      it => @lunches[it].line.first_where(person => person.who == who)?.due.map(due => (it, due))
+    )
+}
+
+fn Books.owed(self, who: Int, payee: Int) -> Int {
+  @bills_of(who, payee).sum(((_, due)) => due) - @handed_over(who, payee)
+}
+
+// Whatever is owed is owed for the newest lunches.
+fn Books.left_of(self, lunch: Int, who: Int) -> Int {
+  payee = @lunches[lunch].payee()
+  var owed = max(@owed(who, payee), 0)
+  for (billed_lunch, due) in @bills_of(who, payee).reversed() {
+    if billed_lunch == lunch { return min(due, owed) }
+    owed -= min(due, owed)
+  }
+
+  0
+}
+
+fn Books.has_tab(self, who: Int, payee: Int) -> Bool {
+  @bills_of(who, payee).size + @entries_of(who, payee).size > 0
+}
+
+fn eli_or_dana(is_eli: Bool) -> Int {
+  if is_eli { eli } else { dana }
+}
+
+// At zero, the whole balance is taken to be a refund of a cent, which is too much.
+table cents_of(sum: Sum, owed: Int) -> Int {
+  :whole_balance | 0 => -1
+  :whole_balance | _ => owed
+  :small_payment | _ => 500
+  :large_payment | _ => 3000
+  :small_refund  | _ => -500
+}
+
+// Returns whether the step is allowed.
+fn Books.take_step(edit self, lunch: Int, step: Step) -> Bool {
+  match step {
+    :enter(who, is_with_eli, sum) => {
+      payee = eli_or_dana(is_with_eli)
+      cents = cents_of(sum, @owed(who, payee))
+      if who == payee or (cents < 0 and cents < @owed(who, payee)) { return false }
+      @entries.push(Noted { who, payee, cents })
+      true
+    }
+    :void(who, is_with_eli, number) => {
+      payee = eli_or_dana(is_with_eli)
+      on_tab = List
+        .filled_by(@entries.size, it => it)
+        .filter(it => @entries[it].who == who and @entries[it].payee == payee)
+      at = on_tab.get(number) else return false
+      if @entries[at].is_voided or @entries[at].cents > @handed_over(who, payee) { return false }
+      @entries[at].is_voided = true
+      true
+    }
+    else => @lunches[lunch].take_step(step)
+  }
 }
 
 fn foods(wishes: [(Food, Small)]) -> List<Int> { wishes.map(((food, _)) => Int(food)) }
@@ -141,6 +220,11 @@ fn without_repeats(wishes: [(Food, Small)]) -> List<(Food, Small)> {
 fn dish_name(food: Int) -> Text { thai_menu().dishes[food - 1].name }
 
 // ## The server's side
+
+fn tab_of(office: Office, who: Int, payee: Int) -> TabKeeper {
+  (person_id, collector_id) = (id_of(office.dana, names[who]), id_of(office.dana, names[payee]))
+  TabKeeper { keeper: office.dana, person_id, collector_id }
+}
 
 fn send_step(office: Office, people: [TestClient], step: Step) {
   match step {
@@ -156,18 +240,19 @@ fn send_step(office: Office, people: [TestClient], step: Step) {
       office.edit_menu(it => it.lunchtime = days.map(count => it.cutoff + 24h * count))
     :close => office.dana.send(Server.menus.close_now(office.id))
     :place(odd_cents, is_by_eli) => {
-      who = if is_by_eli { eli } else { dana }
+      who = eli_or_dana(is_by_eli)
       people[who].send(
         office.run_by(people[who]).placing(Money.units(300 + odd_cents), "{names[who]}'s jar")
       )
     }
     :reopen => office.dana.send(office.reopening())
     :cancel => office.dana.send(Server.ordering.cancel(office.id))
-    :pay(who, is_in_full) => {
-      diners = office.dana.send(Server.payments.diners(office.id))
-      bill = diners.first_where(it => it.name == names[who])?.bill else fail calls.not_found()
-      office.dana.send(Server.payments.record(Seen.of(bill), if is_in_full { bill.due } else { 5 }))
+    :enter(who, is_with_eli, sum) => {
+      tab = tab_of(office, who, eli_or_dana(is_with_eli))
+      cents = cents_of(sum, tab.balance().units)
+      tab.enter(if cents < 0 { Kind.refund } else { Kind.payment }, Money.units(cents.abs()))
     }
+    :void(who, is_with_eli, number) => tab_of(office, who, eli_or_dana(is_with_eli)).void(number)
     :restart => {
       kill()
       start([])
@@ -206,7 +291,8 @@ fn check_call_sheet(office: Office, model: Model) {
   expect sheet.fallbacks.map(it => (it.name, it.missed, it.meal?.dish.id)) == fallbacks
 }
 
-fn check_handout(office: Office, model: Model) {
+fn check_handout(office: Office, books: Books, lunch: Int) {
+  model = books.lunches[lunch]
   diners = office.dana.send(Server.payments.diners(office.id))
   expect diners.size == model.line.size
   for place, person in model.line {
@@ -214,12 +300,15 @@ fn check_handout(office: Office, model: Model) {
       (diners[place], if model.stage is :canceled { none } else { model.plates()[place] })
     expect diner.name == names[person.who] and diner.place == place + 1
     expect diner.dish == plate.map(it => dish_name(it.food)) and diner.note == (plate?.note else "")
-    expect diner.bill?.due.units == person.due and (diner.bill?.paid.units else 0) == person.paid
-    expect diner.is_collector == (person.who == model.payee())
+    expect diner.bill?.due.units == person.due
+      and (diner.bill?.left.units else 0) == books.left_of(lunch, person.who)
+    expect diner.tab?.standing.balance.units
+      == if person.who == model.payee() { none } else { books.owed(person.who, model.payee()) }
   }
 }
 
-fn check_own_screens(office: Office, model: Model, who: Int, client: TestClient) {
+fn check_own_screens(office: Office, books: Books, lunch: Int, who: Int, client: TestClient) {
+  model = books.lunches[lunch]
   place = model.line.find_where(it => it.who == who)
   (person, plates) = (place.map(it => model.line[it]), model.plates())
   plate = if place is some(index) { plates[index] } else { none }
@@ -231,22 +320,16 @@ fn check_own_screens(office: Office, model: Model, who: Int, client: TestClient)
     (person?.prices_seen.get(plate?.food else 0), model.prices[plate?.food else 0])
   expect seen.mine?.earlier_price?.units == if price_then == price_now { none } else { price_then }
   expect seen.bill?.due.units == person?.due
-    and (seen.bill?.paid.units else 0) == (person?.paid else 0)
+    and (seen.bill?.left.units else 0) == books.left_of(lunch, who)
+  expect seen.tab?.balance.units
+    == if who == model.payee() { none } else { books.owed(who, model.payee()) }
   expect Map.of(
     seen.scarce,
     it => (it.dish_id, it.left + plates.count(got => got?.food == it.dish_id)),
   ) == model.limits
 
-  owed = (person?.due else 0) - (person?.paid else 0)
-  listed = client.send(Server.debts.unsettled()).filter(it => it.bill.lunch_id == office.id)
-  expect listed.filter(it => it.is_mine).map(it => it.balance.units) == [owed].filter(it => it != 0)
-  others_owing = model.line.count(it => it.who != who and (it.due else 0) != it.paid)
-  expect listed.count(it => not it.is_mine)
-    == if who == dana or who == eli { others_owing } else { 0 }
-
-  to_pay = if model.payee() == eli { "Eli: Eli's jar" } else { "Dana: Cash, or Venmo @dana" }
-  expect "{seen.coordinator}: {seen.menu.how_to_pay}" == to_pay
-  for debt in listed { expect "{debt.collector}: {debt.how_to_pay}" == to_pay }
+  expect seen.coordinator == names[model.payee()]
+    and seen.menu.how_to_pay == instructions(model.payee())
 
   past = client.send(Server.history.page(Query {})).rows.first_where(it => it.id == office.id)
   eaten = if model.stage is :ordered { plate } else { none }
@@ -254,10 +337,55 @@ fn check_own_screens(office: Office, model: Model, who: Int, client: TestClient)
   expect past?.cost?.units == if eaten is none { none } else { person?.due }
 }
 
+fn instructions(payee: Int) -> Text {
+  if payee == eli { "Eli's jar" } else { "Cash, or Venmo @dana" }
+}
+
+fn check_tabs(offices: [Office], books: Books, reader: Int, client: TestClient) {
+  var expected = List<(Text, Text, Bool, Int, Text)>()
+  for who in 0..names.size {
+    for payee in [dana, eli] {
+      if not books.has_tab(who, payee) or (who != reader and reader != dana and reader != eli) {
+        continue
+      }
+
+      has_eaten =
+        books.bills_of(who, payee).any(((it, _)) => books.lunches[it].stage is not :canceled)
+      how_to_pay = if has_eaten { instructions(payee) } else { "" }
+      expected.push((names[who], names[payee], who == reader, books.owed(who, payee), how_to_pay))
+    }
+  }
+
+  listed = client.send(Server.tabs.list())
+  expect listed.map(
+    it => (
+      it.tab.name,
+      it.tab.collector,
+      it.is_mine,
+      Int(it.tab.standing.balance.units),
+      it.how_to_pay,
+    )
+  ) == expected.sorted()
+
+  for row in listed.filter(it => it.is_mine) {
+    payee = eli_or_dana(row.tab.collector == "Eli")
+    statement =
+      client.send(Server.tabs.statement(row.tab.standing.person_id, row.tab.standing.collector_id))
+    expect statement.tab == row.tab
+    expect statement.bills.map(it => (it.lunch_id, Int(it.due.units), Int(it.left.units)))
+      == books.bills_of(reader, payee)
+        .map(((it, due)) => (offices[it].id, due, books.left_of(it, reader)))
+    expect statement.entries.map(
+      it => (it.kind is :refund, Int(it.amount.units), it.voided is not none)
+    ) == books.entries_of(reader, payee).map(it => (it.cents < 0, it.cents.abs(), it.is_voided))
+  }
+}
+
 type Steps = List<Step> where it.size <= 6
 
 // Random steps alone would seldom get as far as a refund, so they go between the steps of a full
-// day. A second lunch has the same people in line, and must be left as it was.
+// day. A second lunch has the same people in line, and may share their tabs. Its lunchtime is on
+// Tuesday, so it can be the older, the newer or tied.
 test "the server agrees with a plain model of the day" (
   while_picking: Steps,
   once_placed: Steps,
@@ -267,7 +395,8 @@ test "the server agrees with a plain model of the day" (
 ) with scenarios {
   set_time_limit(5m)
   var day: List<Step> = [:pick(2, [(curry, 1), (soup, 3)]), :pick(1, [(curry, 2)])]
-  day += while_picking + [Step.close, :place(1, are_placed_by_eli.0), :pay(1, true)]
+  day += while_picking
+    + [Step.close, :place(1, are_placed_by_eli.0), :enter(1, are_placed_by_eli.0, :whole_balance)]
   day += once_placed + [Step.reopen, :limit(curry, 1)]
   day += once_reopened + [Step.place(2, are_placed_by_eli.1)] + at_the_end
 
@@ -280,35 +409,39 @@ test "the server agrees with a plain model of the day" (
       coworker("Cy"),
       invited("Eli", :coordinator).0,
     ]
-    var model = Model {}, other_model = Model {}
-    other = Office.led_by(office.dana)
+    var books = Books {}
+    offices = [copy office, Office.led_by(office.dana)]
     for step in [
       Step.pick(1, [(soup, 3)]),
       :pick(dana, [(curry, 0)]),
+      :set_lunchtime(1),
       :close,
       :place(3, false),
-      :pay(1, false),
+      :enter(1, false, :small_payment),
     ] {
-      expect other_model.take_step(step)
-      send_step(other, people, step)
+      expect books.take_step(1, step)
+      send_step(offices[1], people, step)
     }
 
     for step in day {
-      if model.take_step(step) {
+      if books.take_step(0, step) {
         send_step(office, people, step)
       } else {
         expect send_step(office, people, step) fails e and e.kind is :invalid | :not_found
       }
 
-      compare(office, people, model)
+      compare(offices, people, books, lunch: 0)
     }
 
-    compare(other, people, other_model)
+    compare(offices, people, books, lunch: 1)
   })
 }
 
-fn compare(office: Office, people: [TestClient], model: Model) {
-  check_call_sheet(office, model)
-  check_handout(office, model)
-  for who, client in people { check_own_screens(office, model, who, client) }
+fn compare(offices: [Office], people: [TestClient], books: Books, lunch: Int) {
+  check_call_sheet(offices[lunch], books.lunches[lunch])
+  check_handout(offices[lunch], books, lunch)
+  for who, client in people {
+    check_own_screens(offices[lunch], books, lunch, who, client)
+    check_tabs(offices, books, who, client)
+  }
 }

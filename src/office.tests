@@ -2,13 +2,14 @@
 import calls { Edit, ExportCall, Seen }
 import time
 import server/scenarios { TestClient, wait }
-import ../share/money { Price }
+import ../share/money { Amount, Price }
 import ./calling
+import ./entries { Receipt }
 import ./lunches { LunchView }
 import ./menu { Dish, DishId, Menu }
 import ./menus
 import ./ordering
-import ./payments { BillView, Payment }
+import ./payments { Diner }
 import ./people { invited }
 import ./picking
 import ./picks { Choice, Choices }
@@ -127,13 +128,12 @@ pub fn Office.reopening(self) -> ExportCall<()> {
   Server.ordering.reopen(@id, Seen.of(@dana.send(Server.calling.sheet(@id)).lines))
 }
 
-// The bill of whoever is first in line.
-pub fn Office.first_bill(self) -> BillView {
-  copy @dana.send(Server.payments.diners(@id))[0].bill else panic("nothing has been ordered")
-}
+pub fn Office.first_diner(self) -> Diner { copy @dana.send(Server.payments.diners(@id))[0] }
 
-pub fn Office.recording_payment(self, paid: Payment) -> ExportCall<()> {
-  Server.payments.record(Seen.of(@first_bill()), paid)
+// A payment on the tab of whoever is first in line.
+pub fn Office.recording_payment(self, amount: Amount) -> ExportCall<Receipt> {
+  tab = @first_diner().tab else panic("the coordinator who is paid has no tab")
+  Server.entries.enter(Seen.of(tab.standing), :payment, amount, "")
 }
 
 pub data Crowd { eli: TestClient, ann: TestClient, cy: TestClient, bo: TestClient }

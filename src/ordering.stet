@@ -3,7 +3,7 @@ import calls { Seen }
 import server/backend { Staff, Tx }
 import server/private_rows { Private }
 import ../share/money { Money, Price }
-import ./access { Viewer }
+import ./access
 import ./bill { Bill }
 import ./lunch { Cover, Lunch }
 import ./menu { Menu, Remark }
@@ -92,7 +92,7 @@ export mutation place(
     lunch.menu.how_to_pay = how_to_pay
   }
 
-  write_bills(edit db, viewer, id, lunch, outcome.charges(extra))
+  write_bills(edit db, id, outcome.charges(extra))
   lunch.stage = :ordered
   lunch.extra = extra
   db.lunches.put(id, lunch)
@@ -137,17 +137,16 @@ export mutation cancel(staff: Staff, edit db: State, id: Text) {
   viewer = access.coordinator(staff)
   var lunch = access.lunch(db, viewer, id)
   lunch.check_is_undecided()
-  write_bills(edit db, viewer, id, lunch, Map())
+  write_bills(edit db, id, Map())
   lunch.stage = :canceled
   db.lunches.put(id, lunch)
 }
 
-// Anyone who isn't in `charges` is charged nothing. What they've paid is kept.
-fn write_bills(edit db: State, viewer: Viewer, id: Str, lunch: Lunch, charges: Map<Text, Money>) {
-  proved require viewer.is_coordinator
+// Anyone who isn't in `charges` is charged nothing.
+fn write_bills(edit db: State, id: Str, charges: Map<Text, Money>) {
   claim every key: (Text, Text) {
     if key.0 == id and db.picks.row(key) is not none {
-      is_rebilled(old db, db, key, lunch, charges)
+      is_billed(db, key, charges)
     } else {
       identical(db.bills.row(key), (old db).bills.row(key))
     }
@@ -157,38 +156,18 @@ fn write_bills(edit db: State, viewer: Viewer, id: Str, lunch: Lunch, charges: M
   for done, (_, person_id) in keys {
     invariant every key: (Text, Text) {
       if keys[..done].has(key) {
-        is_rebilled(old db, db, key, lunch, charges)
+        is_billed(db, key, charges)
       } else {
         identical(db.bills.row(key), (old db).bills.row(key))
       }
     }
 
-    due = charges.get(person_id) else 0
-    paid = if person_id == lunch.collector_id() {
-      due  // They've paid the restaurant.
-    } else {
-      access.bill(db, viewer, id, person_id)?.paid else 0
-    }
-
-    db.bills.put((id, person_id), Private(person_id, Bill { due, paid }))
+    db.bills.put((id, person_id), Private(person_id, Bill { due: charges.get(person_id) else 0 }))
   }
 }
 
-spec fn is_rebilled(
-  was: State,
-  db: State,
-  key: (Text, Text),
-  lunch: Lunch,
-  charges: Map<Text, Money>,
-) -> Bool {
+spec fn is_billed(db: State, key: (Text, Text), charges: Map<Text, Money>) -> Bool {
   (_, person_id) = key
-  Bill { due, paid } = access.saved_bill(db, key) else return false
   db.bills.row(key)?.owner == person_id
-    and due == (charges.get(person_id) else 0)
-    and paid
-      == if person_id == lunch.collector_id() {
-        due
-      } else {
-        access.saved_bill(was, key)?.paid else 0
-      }
+    and access.saved_bill(db, key)?.due == (charges.get(person_id) else 0)
 }

@@ -31,8 +31,8 @@ test "the coordinator pays their share, and doesn't owe it to themselves" {
     office.pick(office.dana, [rolls])
     office.pick(ann, [soup])
     office.place_order(2.00)
-    expect office.seen_by(office.dana).bill == OwnBill { due: 8.00, paid: 8.00 }
-    expect office.seen_by(ann).bill == OwnBill { due: 10.75, paid: 0 }
+    expect office.seen_by(office.dana).bill == OwnBill { due: 8.00, left: 0 }
+    expect office.seen_by(ann).bill == OwnBill { due: 10.75, left: 10.75 }
   })
 }
 

@@ -1,10 +1,10 @@
-import tasks
 import test_tabs { css }
-import server/scenarios { wait }
-import ./account { signed_in }
+import server/scenarios
 import ./main { play }
 import ./office { Office, coworker, curry, rolls, soup }
 import ./ordering
+import ./statement_pages { type_amount }
+import ./week { Week }
 
 with scenarios
 
@@ -27,11 +27,33 @@ test "the coordinator hands out the food, and ticks off who has paid" with test_
     tab.click("Collect $13.50: Ann")
     expect tab.texts(css(".stats dd")) == ["$13.50", "$28.76"]
     expect crowd.ann.open_tab("/").texts(css(".bill strong")) == ["Paid $13.50"]
-    wait(15s)
-    tab.click("Mark unpaid: Ann")
-    expect tab.texts(css(".stats dd")) == ["$0.00", "$42.26"]
     tab.click("Undo")
+    expect tab.texts(css(".stats dd")) == ["$0.00", "$42.26"]
+    type_amount(tab, "Ann", "20")
+    tab.click("Enter it")
     expect tab.texts(css(".stats dd")) == ["$13.50", "$28.76"]
+    expect tab.is_visible("Refund $6.50: Ann")
+  })
+}
+
+test "one press collects a whole tab, and the totals are those of the one lunch" with test_tabs {
+  play(() => {
+    week = Week.with_anns_three_bills()
+    anns = week.tab(week.ann, week.dana)
+    anns.enter(:payment, 20.00)
+    [_, tuesday, wednesday] = anns.statement().bills.map(it => it.lunch_id) else panic("three")
+    hers = week.ann.client.open_tab("/lunches/{tuesday}")
+    expect hers.texts(css(".bill strong, .your-tab dd"))
+      == ["Pay Dana $2.25 more", "$8.00", "$2.25", "$14.75"]
+    expect week.dana.client.open_tab("/lunches/{tuesday}?section=handout")
+        .texts(css(".stats dd, .left"))
+      == ["$5.75", "$2.25", "$2.25 left"]
+
+    tab = week.dana.client.open_tab("/lunches/{wednesday}?section=handout")
+    expect tab.texts(css(".stats dd, .left")) == ["$0.00", "$12.50"]
+    tab.click("Collect $14.75: Ann")
+    expect tab.texts(css(".stats dd, .left")) == ["$12.50", "$0.00", "Paid"]
+    expect anns.balance() == 0
   })
 }
 
@@ -40,52 +62,38 @@ test "if an order changes after someone has paid, both sides see the difference"
     (office, ann) = (Office(), coworker("Ann"))
     office.pick(ann, [curry, soup])
     office.place_order(0)
-    office.dana.send(office.recording_payment(14.25))
+    _ = office.dana.send(office.recording_payment(14.25))
 
     office.dana.send(office.reopening())
+    expect ann.open_tab("/").texts(css(".your-tab dd")) == ["$14.25", "$0.00", "$0.00"]
     office.place_order(2.00)
     expect ann.open_tab("/").is_visible("Pay Dana $2.00 more")
 
     office.dana.send(office.reopening())
     office.limit(curry, 0)
     office.place_order(0)
-    expect ann.open_tab("/").is_visible("Dana owes you $4.50")
-    expect ann.open_tab("/bills").texts(css(".stats dd, .balance"))
-      == ["$0.00", "Dana owes you $4.50"]
+    expect ann.open_tab("/").texts(css(".your-tab > :last-child > *"))
+      == ["Your credit with Dana", "$4.50"]
+    expect ann.open_tab("/bills").texts(css(".stats dd, .balance")) == ["$0.00", "$4.50 in credit"]
 
     office.dana.send(office.reopening())
     office.dana.send(Server.ordering.cancel(office.id))
-    expect ann.open_tab("/").is_visible("Dana owes you $14.25")
+    expect ann.open_tab("/").texts(css(".your-tab > :last-child > *"))
+      == ["Your credit with Dana", "$14.25"]
     tab = office.dana.open_tab("/?section=handout")
-    expect tab.texts(css(".stats dd, .meal")) == ["$14.25", "$0.00", "$14.25", "No lunch"]
+    expect tab.texts(css(".stats dd, .meal")) == ["$0.00", "$0.00", "No lunch"]
     tab.click("Refund $14.25: Ann")
-    expect tab.texts(css(".stats dd")) == ["$0.00", "$0.00"]
+    expect ann.open_tab("/").texts(css(".your-tab dd")) == ["$0.00", "$0.00", "$0.00"]
   })
 }
 
-test "of two coordinators who settle one bill at once, the second is told" {
-  play(() => {
-    office = Office()
-    office.pick(coworker("Ann"), [curry])
-    office.place_order(0)
-    (both, call) = ([copy office.dana, signed_in("admin")], office.recording_payment(14.25))
-    simulate(only: [], () => {
-      replies = tasks.map_index(2, it => both[it].post_call(call))
-      expect replies.count(reply => reply.contains("That bill has just changed.")) == 1
-    })
-
-    expect office.first_bill().paid == 14.25
-  })
-}
-
-test "a coworker can't settle a bill, and the collector's own can't be unsettled" {
+test "a coworker can't read the hand-out list, and the collector's own lunch is on no tab" {
   play(() => {
     (office, ann) = (Office(), coworker("Ann"))
     office.pick(office.dana, [curry])
     office.place_order(0)
-    call = office.recording_payment(0)
-    expect ann.send(call) fails e and e.kind is :forbidden
     expect ann.send(Server.payments.diners(office.id)) fails e and e.kind is :forbidden
-    expect office.dana.send(call) fails e and e.message.starts_with("They paid the restaurant")
+    expect office.first_diner().bill?.left == 0 and office.first_diner().tab is none
+    expect office.dana.send(Server.tabs.list()).is_empty()
   })
 }

@@ -4,7 +4,6 @@ import server/http
 import ./account
 import ./account_mail
 import ./calling
-import ./debts
 import ./entries
 import ./history
 import ./lunches
@@ -28,7 +27,6 @@ pub fn config() -> http.Config {
 pub fn add(edit router: backend.Router) {
   account.add_routes(edit router)
   calling.add_routes(edit router)
-  debts.add_routes(edit router)
   entries.add_routes(edit router)
   history.add_routes(edit router)
   lunches.add_routes(edit router)

@@ -179,7 +179,7 @@ pub fn bills_are_for_coordinators(before: State, after: State, tx: Tx) -> Bool {
   after.bills.all_changes(before.bills, (_, _, _) => is_coordinator(tx))
 }
 
-// A bill is never removed, since what was paid would go with it.
+// A bill is never removed, since it would vanish from its tab.
 pub fn bills_are_for_people_in_line(before: State, after: State) -> Bool {
   after.bills.all_changes(before.bills, (key, old_row, new_row) => {
     new_row is not none and (old_row is not none or after.picks.has(key))
@@ -199,16 +199,6 @@ pub fn charges_stay(before: State, after: State) -> Bool {
     bill_in(new_row).due == bill_in(old_row).due
       or (moves_on(before, after, lunch_id)
         and after.lunches.get(lunch_id)?.stage is some(:ordered | :canceled))
-  })
-}
-
-// The collector pays the restaurant, so their own bill is always settled.
-pub fn payments_stay(before: State, after: State) -> Bool {
-  after.bills.all_changes(before.bills, (key, old_row, new_row) => {
-    ((lunch_id, person_id), now) = (key, bill_in(new_row))
-    if after.lunches.get(lunch_id)?.collector_id() == person_id { return now.paid == now.due }
-    now.paid == bill_in(old_row).paid
-      or (old_row is not none and not moves_on(before, after, lunch_id))
   })
 }
 

@@ -24,13 +24,10 @@ pub LunchIndexes is store.Indexes<Text, Lunch> {
   }
 }
 
-pub data BillIndexes { unsettled: store.Index<Text> }  // by person
+pub data BillIndexes { person: store.Index<Text> }
 
 pub BillIndexes is store.Indexes<(Text, Text), Private<Bill>> {
-  fn add_keys(edit self, _key: (Text, Text), stored: Private<Bill>) {
-    Bill { due, paid } = stored.read_for_index(@unsettled)
-    if due != paid { @unsettled.add(stored.owner) }
-  }
+  fn add_keys(edit self, _key: (Text, Text), stored: Private<Bill>) { @person.add(stored.owner) }
 }
 
 pub type State {
@@ -170,9 +167,6 @@ pub State is saved_state.Stored {
       rules.charges_stay(before, after),
     )
     proved require kept_charges
-
-    kept_payments = tx.keeps_rule("what has been paid is kept", rules.payments_stay(before, after))
-    proved require kept_payments
 
     tx.guard_rule(
       "each person is billed for their own lunch",

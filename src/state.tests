@@ -148,7 +148,7 @@ test "a placed order doesn't change, even if the clock is set back" {
 
 fn set_stage(edit db: State, stage: Stage) { edit_lunch(edit db, it => it.stage = stage) }
 
-// Monday's lunch at each stage. Ann has paid nothing.
+// Monday's lunch at each stage.
 fn monday_when(stage: Stage) -> State {
   var db = if stage is :ordered | :reopened { ordered() } else { monday() }
   set_stage(edit db, stage)
@@ -205,9 +205,8 @@ test "a lunch stays with whoever posted it" {
 }
 
 test "only a coordinator can change a bill" {
-  paid = Bill { due: 16.25, paid: 16.25 }
-  expect broken_by("dana", "12:00", ordered(), db => put_bill(edit db, paid)) is none
-  expect broken_by("ann", "12:00", ordered(), db => put_bill(edit db, paid))
+  expect broken_by("dana", "12:00", db => put_bill(edit db, Bill {})) is none
+  expect broken_by("ann", "12:00", db => put_bill(edit db, Bill {}))
     == "only a coordinator can change a bill"
 }
 
@@ -248,17 +247,6 @@ fn move_on(edit db: State, stage: Stage, bill: Bill) {
   put_bill(edit db, bill)
 }
 
-test "reopening, placing again or canceling keeps what has been paid" {
-  (from, to) = each((Stage.ordered, Stage.reopened), (:reopened, :ordered), (:reopened, :canceled))
-  var before = monday_when(from)
-  put_bill(edit before, Bill { due: 16.25, paid: 10.00 })
-  kept = Bill { due: if to is :canceled { 0 } else { 16.25 }, paid: 10.00 }
-  changed = Bill { ..kept, paid: each(0, 16.25) }
-  expect broken_by("dana", "12:00", before, db => move_on(edit db, to, kept)) is none
-  expect broken_by("dana", "12:00", before, db => move_on(edit db, to, changed))
-    == "what has been paid is kept"
-}
-
 fn make_collector(edit db: State, person_id: Str) {
   edit_lunch(edit db, it => it.cover = Cover { person_id, posters_how_to_pay: "" })
 }
@@ -288,21 +276,6 @@ test "no other change alters who is paid" {
   })
 
   expect broken == "whoever first places an order is paid for it"
-}
-
-test "a new bill is unpaid, unless it's that of whoever places the order" {
-  var before = monday()
-  before.picks.remove(("monday", "ann"))
-  (diner, placer, is_settled) = (each("ann", "dana", "eli"), each("dana", "eli"), each(true, false))
-  submit(edit before, diner, curry)
-  broken = broken_by(placer, "12:00", before, db => {
-    set_stage(edit db, :ordered)
-    if placer != "dana" { make_collector(edit db, placer) }
-    bill = Bill { due: 14.25, paid: if is_settled { 14.25 } else { 0 } }
-    db.bills.put(("monday", diner), Private(diner, bill))
-  })
-
-  expect broken == if is_settled == (diner == placer) { none } else { "what has been paid is kept" }
 }
 
 test "each person is billed for their own lunch, even if the total is right" {

@@ -2,7 +2,7 @@
 import fields
 import server/backend { User }
 import ../share/money { Money }
-import ./access
+import ./access { Viewer }
 import ./account
 import ./entry { Kind, Stamp }
 import ./ledger { Ledger }
@@ -27,6 +27,36 @@ pub fn Tab.new(db: State, person_id: Str, collector_id: Str, ledger: Ledger) -> 
     collector: account.name_of(db, collector_id),
     standing: Standing(person_id, collector_id, ledger),
   }
+}
+
+pub data ListedTab { tab: Tab, is_mine: Bool, how_to_pay: Text }
+
+pub ListedTab is fields.Fields
+
+// Every tab that the user may see, even one that's at zero.
+export query list(user: User, db: State) -> List<ListedTab> {
+  viewer = access.viewer(user)
+  var listed = List<ListedTab>()
+  for (person_id, collector_id) in access.tab_ids(db, viewer) {
+    ledger = access.ledger(db, viewer, person_id, collector_id) else panic("they may see these")
+    listed.push(ListedTab {
+      tab: Tab(db, person_id, collector_id, ledger),
+      is_mine: person_id == viewer.id,
+      how_to_pay: latest_instructions(db, viewer, ledger),
+    })
+  }
+
+  listed.sorted_by(it => (it.tab.name[..], it.tab.collector[..]))
+}
+
+// A lunch that was posted for the wrong year, and canceled, would otherwise stay the latest.
+fn latest_instructions(db: State, viewer: Viewer, ledger: Ledger) -> Text {
+  for _, bill in reverse ledger.bills {
+    lunch = access.lunch(db, viewer, bill.lunch_id)
+    if lunch.stage is not :canceled { return lunch.menu.how_to_pay }
+  }
+
+  ""
 }
 
 pub data BillLine {

@@ -63,8 +63,8 @@ def sign_in(name):
 
 
 def unsettled():
-    debts = call("debts/unsettled")
-    return sorted((it["name"], it["balance"], it["collector"], it["how_to_pay"]) for it in debts)
+    tabs = [it["tab"] | it for it in call("tabs/list")]
+    return [(it["name"], it["standing"]["balance"], it["collector"], it["how_to_pay"]) for it in tabs]
 
 
 # Dana posted Curry at 14.25 and Soup at 8.00. Ann picked Curry, and Eli and Dana picked Soup. Eli
@@ -75,10 +75,11 @@ with tempfile.TemporaryDirectory() as data:
         sign_in("eli")
         to_dana = ("Dana", "Dana's desk")
         assert unsettled() == [("Ann", 15.26, *to_dana), ("Eli", 9.00, *to_dana)]
-        debt = call("debts/unsettled")[0]
-        lunch_id = debt["bill"]["lunch_id"]
+        anns = call("tabs/list")[0]["tab"]["standing"]
+        [bill] = call("tabs/statement", person_id=anns["person_id"], collector_id=anns["collector_id"])["bills"]
+        lunch_id = bill["lunch_id"]
         menu = call("menus/one", id=lunch_id)
-        assert debt["day"] == menu["cutoff"]
+        assert bill["day"] == menu["cutoff"]
 
         call("ordering/reopen", id=lunch_id, placed=call("calling/sheet", id=lunch_id)["lines"])
         curry, soup = menu["dishes"]
@@ -112,6 +113,7 @@ with tempfile.TemporaryDirectory() as data:
     for _ in range(2):
         with server(data):
             sign_in("dana")
+            assert unsettled() == [("Ann", 14.25, *to_dana), ("Ann", -15.26, "Eli", "")]
             assert statement("Ann", "Dana") == (14.25, [6.25, 8.00], [("payment", 8.00, None)])
             assert statement("Ann", "Eli") == (-15.26, [0], [("payment", 15.26, None)])
 PYTHON

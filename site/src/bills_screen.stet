@@ -1,17 +1,17 @@
-// All that's still owed, from every lunch.
+// Every tab that isn't at zero.
 import extra/data_table { DataTable }
 import ../../share/money { Money }
 import ../../src/account
-import ../../src/debts { Debt }
+import ../../src/tabs { ListedTab }
 import ./layout { NameTag, Shell }
-import ./settle { Settle }
-import ./wording { amount, short_day }
+import ./tab_buttons { TabButtons }
+import ./wording { amount, statement_of }
 
 view BillsScreen() at "/bills" in Shell {
   live me = await Server.account.me()
-  live unsettled = await Server.debts.unsettled()
-  live mine = @unsettled.filter(debt => debt.is_mine)
-  live others = @unsettled.filter(debt => not debt.is_mine)
+  live listed = await Server.tabs.list()
+  live mine = @listed.filter(row => row.is_mine and balance(row) != 0)
+  live others = @listed.filter(row => not row.is_mine and balance(row) != 0)
 
   <title>"Bills"</title>
   <main class="flow">
@@ -28,60 +28,68 @@ view BillsScreen() at "/bills" in Shell {
         <p class="muted">"You're all settled up."</p>
       } else {
         <ul class="list">
-          for debt in @mine key debt.bill.lunch_id { <OwnDebt debt={debt}/> }
+          for row in @mine key id_of(row) { <OwnTab row={row} may_enter={@me.is_coordinator}/> }
         </ul>
       }
     </section>
     if @me.is_coordinator {
-      <section><h2>"Everyone else's"</h2><OthersDebts debts={@others}/></section>
+      <section><h2>"Everyone else's"</h2><OthersTabs rows={@others}/></section>
     }
   </main>
 }
 
-// A refund isn't taken off, since it may be due from another coordinator.
-fn total_owed(debts: [Debt]) -> Money { debts.sum(debt => max(debt.balance, 0)) }
+fn balance(row: ListedTab) -> Money { row.tab.standing.balance }
 
-view OwnDebt(debt: Debt) {
-  <li>
+fn id_of(row: ListedTab) -> Text {
+  "{row.tab.standing.person_id} {row.tab.standing.collector_id}"
+}
+
+// Credit isn't taken off, since it never covers another tab.
+fn total_owed(rows: [ListedTab]) -> Money { rows.sum(row => max(balance(row), 0)) }
+
+view OwnTab(row: ListedTab, may_enter: Bool) {
+  <li class="own-tab">
     <div>
-      <a href="/lunches/{debt.bill.lunch_id}">"{debt.restaurant}, {short_day(debt.day)}"</a>
-      if debt.balance > 0 { <small>{debt.how_to_pay}</small> }
+      <a href={statement_of(row.tab.standing)}>"Your tab with {row.tab.collector}"</a>
+      if not row.how_to_pay.is_empty() { <small>{row.how_to_pay}</small> }
     </div>
     <strong class="balance">
-      if debt.balance > 0 {
-        "Pay {debt.collector} {amount(debt.balance)}"
+      if balance(row) > 0 {
+        "Pay {row.tab.collector} {amount(balance(row))}"
       } else {
-        "{debt.collector} owes you {amount(debt.balance.abs())}"
+        "{amount(-balance(row))} in credit"
       }
     </strong>
+    if may_enter { <TabButtons tab={row.tab}/> }
   </li>
 }
 
-view OthersDebts(debts: List<Debt>) {
+view OthersTabs(rows: List<ListedTab>) {
   live columns = [
-    data_table.column("name", "Name", width: 320),
-    data_table.column("day", "Day"),
-    data_table.column("restaurant", "Restaurant"),
-    data_table.column("collector", "Owed to", filter: true),
-    data_table.column("balance", "Payment"),
+    data_table.column("tab.name", "Name", width: 300),
+    data_table.column("tab.collector", "Pays", filter: true, cell_class: "wrap"),
+    data_table.column("tab.standing.balance", "Balance"),
+    data_table.column("payment", "Payment", has_data: false),
   ]
-  live table = data_table.table(
-    debts,
-    debt => "{debt.bill.lunch_id} {debt.bill.person_id}",
-    @columns,
-    default_sort: "name",
-  )
+  live table = data_table.table(rows, row => id_of(row), @columns, default_sort: "tab.name")
 
-  <DataTable table={@table} label="Unsettled bills" empty="Everyone has paid.">
-    view cell(debt, field) {
+  <DataTable table={@table} label="Tabs" empty="Everyone has paid.">
+    view cell(row, field) {
       match field {
-        "name" => <NameTag name={debt.name} email_of={debt.bill.person_id}/>
-        "day" => "{short_day(debt.day)}"
-        "restaurant" => <a href="/lunches/{debt.bill.lunch_id}?section=handout">
-          {debt.restaurant}
+        "tab.name" => <NameTag name={row.tab.name} email_of={row.tab.standing.person_id}/>
+        "tab.collector" => <span>
+          <span class="collector">{row.tab.collector}</span>
+          <small class="how muted">{row.how_to_pay}</small>
+        </span>
+        "tab.standing.balance" => <a
+          class="owed"
+          href={statement_of(row.tab.standing)}
+          title="Open the statement"
+        >
+          {amount(balance(row).abs())}
+          if balance(row) < 0 { " in credit" }
         </a>
-        "collector" => "{debt.collector}"
-        else => <Settle name={debt.name} bill={debt.bill}/>
+        else => <TabButtons tab={row.tab}/>
       }
     }
   </DataTable>

@@ -3,18 +3,18 @@ import extra/data_table
 import ../../src/lunches { LunchView }
 import ../../src/payments { BillView, Diner }
 import ./layout { NameTag }
-import ./settle { Settle }
+import ./tab_buttons { TabButtons }
 import ./wording { amount }
 
 pub view Handout(lunch: LunchView) {
   live diners = Server.payments.diners(lunch.id)
-  live bills = (@diners else []).filter(it => not it.is_collector).filter_map(it => it.bill)
+  live bills = (@diners else []).filter(it => it.tab is not none).filter_map(it => it.bill)
   live columns = [
     data_table.column("name", "Name", width: 280),
     data_table.column("place", "Place in line"),
     data_table.column("dish", "Lunch", width: 320, cell_class: "wrap"),
     data_table.column("bill.due", "Bill"),
-    data_table.column("payment", "Payment", has_data: false),
+    data_table.column("tab", "Whole tab", has_data: false),
   ]
   live table =
     data_table.table(@diners, diner => diner.id, @columns, default_sort: "place", is_paged: false)
@@ -33,17 +33,11 @@ pub view Handout(lunch: LunchView) {
   </div>
 }
 
+// These are for this lunch alone. What's paid beyond it belongs to the tab.
 view Takings(bills: [BillView]) {
-  live to_refund = bills.sum(bill => max(bill.paid - bill.due, 0))
-
   <dl class="stats">
-    <div><dt>"Collected"</dt><dd>{amount(bills.sum(bill => bill.paid))}</dd></div>
-    <div>
-      <dt>"Still to collect"</dt><dd>{amount(bills.sum(bill => max(bill.due - bill.paid, 0)))}</dd>
-    </div>
-    if @to_refund > 0 {
-      <div><dt>"To refund"</dt><dd>{amount(@to_refund)}</dd></div>
-    }
+    <div><dt>"Collected"</dt><dd>{amount(bills.sum(bill => bill.due - bill.left))}</dd></div>
+    <div><dt>"Still to collect"</dt><dd>{amount(bills.sum(bill => bill.left))}</dd></div>
   </dl>
 }
 
@@ -59,11 +53,20 @@ view DinerCell(diner: Diner, field: Str) {
     } else {
       <span class="meal badge danger">"No lunch"</span>
     }
-    "bill.due" => if diner.bill is some(bill) { <span class="due">{amount(bill.due)}</span> }
-    else => if diner.is_collector {
+    "bill.due" => if diner.bill is some(bill) {
+      <span>
+        <span class="due">{amount(bill.due)}</span>
+        if bill.left == 0 and bill.due > 0 {
+          " "<span class="left badge success">"Paid"</span>
+        } else if bill.left < bill.due {
+          " "<span class="left badge warning">"{amount(bill.left)} left"</span>
+        }
+      </span>
+    }
+    else => if diner.tab is some(tab) {
+      if diner.bill is not none { <TabButtons tab={tab}/> }
+    } else {
       <span class="muted">"Pays the restaurant"</span>
-    } else if diner.bill is some(bill) {
-      <Settle name={diner.name} bill={bill}/>
     }
   }
 }

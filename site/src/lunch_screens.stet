@@ -10,7 +10,7 @@ import ./layout { Placeholder, Shell }
 import ./lunch_actions { LunchActions }
 import ./picker { ClosedPicker, Picker }
 import ./wording { short_day }
-import ./your_lunch { YourLunch }
+import ./your_lunch { YourLunch, YourTab }
 
 // A coordinator's tabs. Everyone else has only the first.
 table Section | label: Str {
@@ -116,6 +116,7 @@ view Sections(lunch: LunchView, edit section: Section) {
 view MenuSection(lunch: LunchView) {
   <div class="stack">
     <YourLunch lunch={lunch}/>
+    <YourTab lunch={lunch}/>
     if lunch.phase is :picking {
       <Picker lunch={lunch} key={lunch.id}/>
     } else {

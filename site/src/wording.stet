@@ -1,7 +1,7 @@
 // Words and figures that several screens show.
 import locale
 import ../../share/money { Money, currency }
-import ../../src/tabs { Tab }
+import ../../src/tabs { Standing, Tab }
 
 pub fn amount(sum: Money) -> Text { locale.money(sum, currency) }
 
@@ -10,6 +10,8 @@ pub fn who_owes(tab: Tab) -> Text {
   if balance > 0 { return "{tab.name} owes {tab.collector} {amount(balance)}" }
   if balance < 0 { "{tab.name} has {amount(-balance)} in credit" } else { "Settled up" }
 }
+
+pub fn statement_of(tab: Standing) -> Href { "/tabs/{tab.person_id}/{tab.collector_id}" }
 
 pub table rank_name(rank: Int) -> Str {
   0    => "First choice"

@@ -1,13 +1,13 @@
 // The answer to "what am I getting, and what do I pay?", at the top of a lunch's screen.
 import icons { Icon }
 import ../../src/lunches { LunchView, OwnBill }
-import ./wording { amount, rank_name }
+import ./wording { amount, rank_name, statement_of }
 
 pub view YourLunch(lunch: LunchView) {
   live is_final = lunch.phase is :ordered
 
   if lunch.phase is :canceled {
-    <NoLunch lunch={lunch} title="This lunch was canceled" reason="Nothing is being ordered."/>
+    <NoLunch title="This lunch was canceled" reason="Nothing is being ordered."/>
   } else if lunch.mine is some(mine) and mine.meal is some(meal) {
     <div class="verdict" class.final={@is_final} role="status">
       <Icon name={icons.utensils}/>
@@ -21,13 +21,13 @@ pub view YourLunch(lunch: LunchView) {
       </div>
       <div class="bill">
         if @is_final and lunch.bill is some(bill) {
-          <Balance lunch={lunch} bill={bill}/>
+          <ToPay lunch={lunch} bill={bill}/>
           if bill.due > meal.dish.price {
             <p>
               "{amount(meal.dish.price)} + {amount(bill.due - meal.dish.price)} for delivery and tip"
             </p>
           }
-          if bill.due > bill.paid { <p class="how">{lunch.menu.how_to_pay}</p> }
+          if bill.left > 0 { <p class="how">{lunch.menu.how_to_pay}</p> }
         } else {
           <strong>{amount(meal.dish.price)}</strong>
           <p>"plus a share of any delivery and tip"</p>
@@ -45,36 +45,53 @@ pub view YourLunch(lunch: LunchView) {
     } else {
       "No lunch for you, as things stand"
     }
-    <NoLunch lunch={lunch} title={title} reason="All of your picks have run out."/>
+    <NoLunch title={title} reason="All of your picks have run out."/>
   } else if lunch.phase is not :picking {
-    <NoLunch
-      lunch={lunch}
-      title="You're not in this order"
-      reason="You had no picks in at the cutoff."
-    />
+    <NoLunch title="You're not in this order" reason="You had no picks in at the cutoff."/>
   }
 }
 
-view NoLunch(lunch: LunchView, title: Str, reason: Str) {
+view NoLunch(title: Str, reason: Str) {
   <div class="verdict nothing" role="status">
     <Icon name={icons.utensils_crossed}/>
     <div><h2>{title}</h2><p>{reason}</p></div>
-    if lunch.bill is some(bill) and bill.paid > bill.due {
-      <div class="bill"><Balance lunch={lunch} bill={bill}/></div>
-    }
   </div>
 }
 
-view Balance(lunch: LunchView, bill: OwnBill) {
+view ToPay(lunch: LunchView, bill: OwnBill) {
   <strong>
-    if bill.paid > bill.due {
-      "{lunch.coordinator} owes you {amount(bill.paid - bill.due)}"
-    } else if bill.paid == bill.due {
-      "Paid {amount(bill.paid)}"
-    } else if bill.paid > 0 {
-      "Pay {lunch.coordinator} {amount(bill.due - bill.paid)} more"
+    if bill.left == 0 {
+      "Paid {amount(bill.due)}"
+    } else if bill.left < bill.due {
+      "Pay {lunch.coordinator} {amount(bill.left)} more"
     } else {
       "Pay {lunch.coordinator} {amount(bill.due)}"
     }
   </strong>
+}
+
+// This stays while an order is reopened, since its bills stand.
+pub view YourTab(lunch: LunchView) {
+  tab = lunch.tab else return
+
+  if lunch.bill is none and tab.balance == 0 { return }
+
+  <dl class="stats your-tab">
+    if lunch.bill is some(bill) {
+      <div><dt>"Your bill"</dt><dd>{amount(bill.due)}</dd></div>
+      <div><dt>"Left to pay of it"</dt><dd>{amount(bill.left)}</dd></div>
+    }
+    <div>
+      <dt>
+        if tab.balance < 0 {
+          "Your credit with {lunch.coordinator}"
+        } else {
+          "All that you owe {lunch.coordinator}"
+        }
+      </dt>
+      <dd>
+        <a href={statement_of(tab)} title="Open the statement">{amount(tab.balance.abs())}</a>
+      </dd>
+    </div>
+  </dl>
 }

@@ -1,0 +1,2 @@
+.own-tab { flex-wrap: wrap }
+.how { display: block }

@@ -1,0 +1,103 @@
+import calls { Edit }
+import test_tabs { css }
+import server/scenarios { wait }
+import ./main { play }
+import ./office { Office, coworker, curry, rolls, soup }
+import ./ordering
+import ./statement_pages { type_amount }
+import ./week { Week }
+
+with scenarios
+
+test "unpaid bills add up across lunches, and a coworker sees only their own" with test_tabs {
+  play(() => {
+    (first, ann, bo) = (Office(), coworker("Ann"), coworker("Bo"))
+    first.pick(ann, [curry])
+    first.pick(bo, [soup])
+    first.place_order(0)
+    wait(1m)
+    second = Office.led_by(first.dana)
+    second.pick(ann, [rolls])
+    second.place_order(1.00)
+    wait(48h)
+
+    (hers, danas) = (ann.open_tab("/bills"), first.dana.open_tab("/bills"))
+    expect hers.texts(css(".stats dd, .balance")) == ["$22.25", "Pay Dana $22.25"]
+    expect hers.texts(css(".list small")) == ["Cash, or Venmo @dana"]
+    expect not hers.is_visible("Owed by others") and danas.is_visible("Owed by others")
+    expect danas.texts(css(".stats dd")) == ["$0.00", "$32.00"]
+    expect danas.texts(css("table .name")) == ["Ann", "Bo"]
+
+    danas.click("Collect $22.25: Ann")
+    wait(2s)
+    expect hers.texts(css(".stats dd, .balance")) == ["$0.00"]
+    expect danas.texts(css("table .name")) == ["Bo"]
+    danas.click("Undo")
+    expect danas.texts(css(".stats dd")) == ["$0.00", "$32.00"]
+  })
+}
+
+test "credit with one coordinator isn't taken off what's owed to another" with test_tabs {
+  play(() => {
+    week = Week.with_anns_three_bills()
+    expect week.ann.client.open_tab("/bills").texts(css(".balance")) == ["Pay Dana $34.75"]
+    danas = week.dana.client.open_tab("/bills")
+    type_amount(danas, "Ann", "50")
+    danas.click("Enter it")
+    _ = week.bill(week.ann, 9.00, day: 3, placer: week.eli)
+    _ = week.bill(week.dana, 2.00, day: 3, placer: week.eli)
+    expect week.ann.client.open_tab("/bills").texts(css(".stats dd, .balance"))
+      == ["$9.00", "$15.25 in credit", "Pay Eli $9.00"]
+
+    wait(3s)
+    expect danas.texts(css(".stats dd, .balance")) == ["$2.00", "$9.00", "Pay Eli $2.00"]
+    expect danas.texts(css(".collector, .how, .owed"))
+      == ["Dana", "Cash, or Venmo @dana", "$15.25 in credit", "Eli", "Eli's jar", "$9.00"]
+    danas.click("Collect $2.00: Dana")
+    expect danas.texts(css(".stats dd, .balance")) == ["$0.00", "$9.00"]
+  })
+}
+
+test "a tab has the instructions of its latest lunch that wasn't canceled" {
+  play(() => {
+    week = Week()
+    for day in [0, 2, 1, 366] {
+      office = week.post(day)
+      office.edit_menu(it => it.how_to_pay = "Day {day}")
+      office.pick(week.ann.client, [curry])
+      if day == 366 {
+        office.dana.send(Server.ordering.cancel(office.id))
+      } else {
+        office.place_order(0)
+      }
+    }
+
+    _ = week.bill(week.bo, 8.00, day: 3)
+    expect week.ann.client.send(Server.tabs.list()).map(it => it.how_to_pay) == ["Day 2"]
+  })
+}
+
+test "two people who have one name can be told apart when one of them pays" with test_tabs {
+  play(() => {
+    (office, ann, bo) = (Office(), coworker("Ann"), coworker("Bo"))
+    for person in [ann, copy bo] { office.pick(person, [curry]) }
+    office.place_order(0)
+    _ = bo.send(Server.account.rename(Edit.of("Bo", "Ann")))
+    people = office.dana.open_tab("/bills").texts(css("table .person"))
+    expect people.size == 2 and people[0] != people[1]
+  })
+}
+
+// A name can be copied, or imitated with other letters, but an address has been confirmed.
+test "each of a coordinator's lists says whose account a row is for" with test_tabs {
+  play(() => {
+    (office, bo) = (Office(), coworker("Bo"))
+    office.pick(bo, [curry, soup])
+    office.limit(curry, 0)
+    office.place_order(0)
+    _ = bo.send(Server.account.rename(Edit.of("Bo", "Dana")))
+    for screen in ["/bills", "/?section=handout", "/?section=call"] {
+      expect office.dana.open_tab(screen).texts(css(".email")) == ["bo@example.com"]
+    }
+  })
+}
