@@ -6,13 +6,16 @@ pub view Countdown(until: Moment) {
   var now = Clock.now()
 
   task keep_up {
+    restart on until
+
     loop {
-      await sleep(1s)
       @now = Clock.now()
+      until_next_minute = ((until - @now).ms() - 1).floor_mod(60_000) + 1
+      await sleep(Duration.from_ms(until_next_minute))
     }
   }
 
-  if 1m <= until - @now < 24h {
+  if 0s < until - @now <= 24h {
     "in {hours_and_minutes(until - @now)}"
   } else {
     <RelativeTime at={until}/>
