@@ -58,6 +58,46 @@ test "credit with one coordinator isn't taken off what's owed to another" with t
   })
 }
 
+test "a tab at zero has no row, and its statement can still be opened" with test_tabs {
+  play(() => {
+    week = Week.with_anns_three_bills()
+    week.tab(week.ann, week.dana).enter(:payment, 34.75)
+    expect not week.bo.client.open_tab("/bills").is_visible("1 settled tab")
+    for (reader, link) in [(week.ann, "Your tab with Dana"), (week.eli, "Ann's tab with Dana")] {
+      page = reader.client.open_tab("/bills")
+      expect page.count(css(".balance, .owed")) == 0
+      for target in ["1 settled tab", link] { page.click(target) }
+      expect page.texts(css("h1, .balance, .entry"))
+        == ["Ann's tab with Dana", "Settled up", "payment of $34.75"]
+    }
+  })
+}
+
+test "a coordinator opens a tab for someone who has never ordered" with test_tabs {
+  set_time_limit(2m)
+  play(() => {
+    week = Week()
+    expect not week.bo.client.open_tab("/bills").is_visible("Open a tab")
+    page = week.eli.client.open_tab("/bills")
+    page.click("Open a tab")
+    (payer, payee) = ("Who is paying", "Which coordinator they pay")
+    for (field, typed) in [(payer, "dana"), (payee, "dana")] {
+      page.type(field, typed)
+      page.press("enter")
+    }
+
+    page.click("Continue")
+    expect page.is_visible("Nobody has a tab with themselves.")
+    page.type(payer, "bo@")
+    page.press("enter")
+    page.click("Continue")
+    type_amount(page, "Bo", "50")
+    page.click("Enter it")
+    expect week.bo.client.open_tab("/bills").texts(css(".list a, .stats dd, .balance"))
+      == ["$0.00", "Your tab with Dana", "$50.00 in credit"]
+  })
+}
+
 test "a tab has the instructions of its latest lunch that wasn't canceled" {
   play(() => {
     week = Week()

@@ -1,9 +1,10 @@
-// Every tab that isn't at zero.
+// Every tab that the user may see. Those at zero are folded away.
 import extra/data_table { DataTable }
 import ../../share/money { Money }
 import ../../src/account
 import ../../src/tabs { ListedTab }
-import ./layout { NameTag, Shell }
+import ./layout { EmailOf, NameTag, Shell }
+import ./new_tab { NewTabButton }
 import ./tab_buttons { TabButtons }
 import ./wording { amount, statement_of }
 
@@ -12,10 +13,14 @@ view BillsScreen() at "/bills" in Shell {
   live listed = await Server.tabs.list()
   live mine = @listed.filter(row => row.is_mine and balance(row) != 0)
   live others = @listed.filter(row => not row.is_mine and balance(row) != 0)
+  live settled = @listed.filter(row => balance(row) == 0)
 
   <title>"Bills"</title>
   <main class="flow">
-    <h1>"Bills"</h1>
+    <header>
+      <h1>"Bills"</h1>
+      if @me.is_coordinator { <NewTabButton/> }
+    </header>
     <dl class="stats">
       <div><dt>"You owe"</dt><dd>{amount(total_owed(@mine))}</dd></div>
       if @me.is_coordinator {
@@ -35,6 +40,7 @@ view BillsScreen() at "/bills" in Shell {
     if @me.is_coordinator {
       <section><h2>"Everyone else's"</h2><OthersTabs rows={@others}/></section>
     }
+    if not @settled.is_empty() { <SettledTabs rows={@settled}/> }
   </main>
 }
 
@@ -62,6 +68,25 @@ view OwnTab(row: ListedTab, may_enter: Bool) {
     </strong>
     if may_enter { <TabButtons tab={row.tab}/> }
   </li>
+}
+
+view SettledTabs(rows: [ListedTab]) {
+  <details>
+    <summary>{rows.size.with_noun("settled tab", "settled tabs")}</summary>
+    <ul class="list">
+      for row in rows key id_of(row) {
+        <li>
+          <div>
+            <a href={statement_of(row.tab.standing)}>
+              if row.is_mine { "Your" } else { "{row.tab.name}'s" }
+              " tab with {row.tab.collector}"
+            </a>
+            if not row.is_mine { <EmailOf person_id={row.tab.standing.person_id}/> }
+          </div>
+        </li>
+      }
+    </ul>
+  </details>
 }
 
 view OthersTabs(rows: List<ListedTab>) {
