@@ -10,11 +10,11 @@ pub view Handout(lunch: LunchView) {
   live diners = Server.payments.diners(lunch.id)
   live bills = (@diners else []).filter(it => it.tab is not none).filter_map(it => it.bill)
   live columns = [
-    data_table.column("name", "Name", width: 280),
-    data_table.column("place", "Place in line"),
-    data_table.column("dish", "Lunch", width: 320, cell_class: "wrap"),
+    data_table.column("name", "Name", width: 260),
+    data_table.column("place", "Place in line", width: 130),
+    data_table.column("dish", "Lunch", width: 250, cell_class: "wrap"),
     data_table.column("bill.due", "Bill"),
-    data_table.column("tab", "Whole tab", has_data: false),
+    data_table.column("tab", "Whole tab", width: 300, has_data: false),
   ]
   live table =
     data_table.table(@diners, diner => diner.id, @columns, default_sort: "place", is_paged: false)

@@ -64,7 +64,7 @@ view Bills(bills: List<BillLine>) {
 view Entries(lines: List<EntryLine>, standing: Standing, may_void: Bool) {
   live decision = calls.deciding_on(standing)
   live columns = [
-    data_table.column("amount", "Entry", sortable: false),
+    data_table.column("kind", "Entry", sortable: false),
     data_table.column("note", "Note", sortable: false, cell_class: "wrap"),
     data_table.column("made", "Entered", has_data: false),
     data_table.column("voided", "Voided", has_data: false),
@@ -91,7 +91,7 @@ view Entries(lines: List<EntryLine>, standing: Standing, may_void: Bool) {
   >
     view cell(line, field) {
       match field {
-        "amount" => <span class="entry" class.voided={line.voided is not none}>
+        "kind" => <span class="entry" class.voided={line.voided is not none}>
           {described(line)}
         </span>
         "note" => "{line.note}"
@@ -103,11 +103,7 @@ view Entries(lines: List<EntryLine>, standing: Standing, may_void: Bool) {
         else => if line.voided is some(voided) {
           <Signed signature={voided} shows_email={may_void}/>
         } else if may_void {
-          <button
-            class="ghost small"
-            aria-label="Void the {described(line)}"
-            on.click={await void(line)}
-          >
+          <button class="small" aria-label="Void the {described(line)}" on.click={await void(line)}>
             "Void"
           </button>
         }
