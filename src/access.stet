@@ -10,7 +10,7 @@ import ./lunch { Lunch }
 import ./menu { DishId }
 import ./picks { Picks }
 import ./roles { Role }
-import ./state { State }
+import ./state { Lunches, State }
 
 // A caller who has been let in. Only this module can make one, so an export can't skip the check,
 // or ask as someone else.
@@ -165,6 +165,10 @@ pub fn bill(db: State, viewer: Viewer, lunch_id: Str, person_id: Str) -> Bill? {
 // ## Tabs
 // A coworker sees only their own, even if they once were the coordinator to whom another is owed.
 
+pub spec fn saved_entry(db: State, key: (Text, Text, Int)) -> entry.Entry? {
+  inside(try db.entries.row(key))
+}
+
 // The person and the coordinator of each tab that has a bill or an entry.
 pub fn tab_ids(db: State, viewer: Viewer) -> Set<(Text, Text)> {
   (bill_keys, entry_keys) = if viewer.is_coordinator {
@@ -188,6 +192,15 @@ pub fn tab_ids(db: State, viewer: Viewer) -> Set<(Text, Text)> {
 
 // Returns none if the viewer may not see it. Nobody has one with themselves.
 pub fn ledger(db: State, viewer: Viewer, person_id: Str, collector_id: Str) -> Ledger? {
+  claim (result is not none)
+    == (person_id != collector_id and (viewer.is_coordinator or person_id == viewer.id))
+
+  claim if db.is_valid() and result is some(found) {
+    are_bills_of(db, person_id, collector_id, found.bills)
+  }
+
+  claim if result is some(found) { are_entries_of(db, person_id, collector_id, found.entries) }
+
   if person_id == collector_id or not (viewer.is_coordinator or person_id == viewer.id) {
     return none
   }
@@ -200,6 +213,8 @@ pub fn ledger(db: State, viewer: Viewer, person_id: Str, collector_id: Str) -> L
 
 // The same for a tab that a request names. To a coordinator, any two accounts have an empty one.
 pub fn tab(db: State, viewer: Viewer, person_id: Str, collector_id: Str) -> Ledger {
+  claim if succeeds { ledger(db, viewer, person_id, collector_id) == result }
+
   may_be_new = viewer.is_coordinator and db.names.has(person_id) and db.names.has(collector_id)
   if ledger(db, viewer, person_id, collector_id) is some(found)
       and (may_be_new or not found.is_empty()) {
@@ -209,16 +224,92 @@ pub fn tab(db: State, viewer: Viewer, person_id: Str, collector_id: Str) -> Ledg
   fail calls.not_found("There's no such tab.")
 }
 
+// Each of their bills to this coordinator is there, oldest first, and no other bill is.
+spec fn are_bills_of(db: State, person_id: Text, collector_id: Text, bills: [Charge]) -> Bool {
+  (every charge in bills {
+    db.lunches.row(charge.lunch_id)?.collector_id() == collector_id
+      and saved_bill(db, (charge.lunch_id, person_id))?.due == charge.due
+  })
+    and (every lunch_id: Text {
+      if db.lunches.row(lunch_id)?.collector_id() == collector_id
+          and db.bills.row((lunch_id, person_id)) is not none {
+        any charge in bills { charge.lunch_id == lunch_id }
+      }
+    })
+    and every later in 0..bills.size {
+      every earlier in 0..later {
+        is_no_later(db.lunches, bills[earlier].lunch_id, bills[later].lunch_id)
+      }
+    }
+}
+
+spec fn is_no_later(lunches: Lunches, lunch_id: Text, other_id: Text) -> Bool {
+  lunches.row(lunch_id) is some(one)
+    and lunches.row(other_id) is some(other)
+    and one.menu.day() <= other.menu.day()
+}
+
+spec fn are_entries_of(
+  db: State,
+  person_id: Text,
+  collector_id: Text,
+  found: [entry.Entry],
+) -> Bool {
+  found.size == db.entries.count_in(:under((person_id, collector_id)))
+    and every number, listed in found {
+      saved_entry(db, (person_id, collector_id, number)) == listed
+    }
+}
+
+// Their ids, oldest first.
+fn lunches_owed_to(lunches: Lunches, collector_id: Str) -> List<Text> {
+  claim every id in result { lunches.row(id)?.collector_id() == collector_id }
+  claim every id: Text {
+    if lunches.row(id)?.collector_id() == collector_id { result.has(id) }
+  }
+
+  claim every later in 0..result.size {
+    every earlier in 0..later { is_no_later(lunches, result[earlier], result[later]) }
+  }
+
+  lunches.all_by(it => it.collector_and_day).under(collector_id).keys()
+}
+
 fn charges(db: State, viewer: Viewer, person_id: Str, collector_id: Str) -> List<Charge> {
-  lunch_ids = db.lunches.all_by(it => it.collector_and_day).under(collector_id).keys()
+  claim if db.is_valid() and (viewer.is_coordinator or person_id == viewer.id) {
+    are_bills_of(db, person_id, collector_id, result)
+  }
+
+  // A proof doesn't know that a walk in an index's order finds each row just once.
+  tested claim result.all_distinct(charge => charge.lunch_id)
+
+  lunch_ids = lunches_owed_to(db.lunches, collector_id)
   lunch_ids
-    .map(lunch_id => (lunch_id, bill(db, viewer, lunch_id, person_id)))
-    .filter_map(((lunch_id, found)) => found.map(it => Charge { lunch_id, due: it.due }))
+    .map(lunch_id => bill(db, viewer, lunch_id, person_id)
+      .map(it => Charge { lunch_id, due: it.due }))
+    .filter_map(found => found)
 }
 
 fn entries(db: State, viewer: Viewer, person_id: Str, collector_id: Str) -> List<entry.Entry> {
-  List.filled_by(db.entries.count_under((person_id, collector_id)), number => {
-    stored = db.entries.get((person_id, collector_id, number)) else panic("they have no gaps")
-    open(viewer, stored) else panic("the viewer may see this tab")
-  })
+  claim are_entries_of(db, person_id, collector_id, result)
+
+  entry_rows(db, viewer, person_id, collector_id)
+    .map(found => copy (found else panic("they have no gaps, and the viewer may see this tab")))
+}
+
+fn entry_rows(db: State, viewer: Viewer, person_id: Str, collector_id: Str) -> List<entry.Entry?> {
+  numbers = List.filled_by(db.entries.count_under((person_id, collector_id)), number => number)
+  numbers.map(number => open(viewer, try db.entries.get((person_id, collector_id, number))))
+}
+
+// Whether the viewer's own tab is read from the same rows in both.
+pub spec fn reads_alike(one: State, other: State, viewer: Viewer, collector_id: Text) -> Bool {
+  identical(
+    charges(one, viewer, viewer.id, collector_id),
+    charges(other, viewer, viewer.id, collector_id),
+  )
+    and identical(
+      entry_rows(one, viewer, viewer.id, collector_id),
+      entry_rows(other, viewer, viewer.id, collector_id),
+    )
 }

@@ -2,6 +2,7 @@
 import server/private_rows { Private }
 import server/rules
 import ../share/money { Amount }
+import ./access
 import ./entry { Entry }
 import ./state { State, database }
 
@@ -17,6 +18,8 @@ pub fn add_payments(edit db: State) {
   db.has_tabs = true
 
   for ((lunch_id, person_id), stored) in db.bills.all().to_list() {
+    invariant only_adds_old_payments(old db, db)
+
     bill = stored.read(private_rows.read_as(person_id)) else panic("it's filed under its owner")
     collector_id = db.lunches.read(lunch_id, it => it.collector_id()) else panic("lunches stay")
     if bill.paid_before_tabs == 0 or person_id == collector_id { continue }
@@ -25,5 +28,14 @@ pub fn add_payments(edit db: State) {
     number = db.entries.count_under((person_id, collector_id))
     payment = Entry { kind: :payment, amount, made: none }
     db.entries.insert((person_id, collector_id, number), Private(person_id, payment))
+  }
+}
+
+spec fn only_adds_old_payments(was: State, db: State) -> Bool {
+  every key: (Text, Text, Int) {
+    identical(db.entries.row(key), was.entries.row(key))
+      or (was.entries.row(key) is none
+        and access.saved_entry(db, key) is some(added)
+        and added == Entry { kind: :payment, amount: added.amount, made: none })
   }
 }

@@ -24,6 +24,30 @@ export mutation enter(
   amount: Amount,
   note: Remark = "",
 ) -> Receipt {
+  spec tab_id = (seen.value.person_id, seen.value.collector_id)
+
+  // It's taken just if the page is up to date, the tab is open or may be, and there's the credit
+  // for a refund.
+  claim if staff.role >= Role.coordinator.rank() {
+    succeeds
+      == (access.tab(old db, access.coordinator(staff), tab_id.0, tab_id.1) returns was
+        and is_as_seen(was, seen.value)
+        and (not was.is_empty()
+          or may_open((old tx.members).get(tab_id.0), (old tx.members).get(tab_id.1)))
+        and (kind == :payment or amount.units <= -was.balance().units))
+  }
+
+  // It's saved as it was sent, on that tab, and takes no other entry's place.
+  claim if succeeds {
+    (old db).entries.row((tab_id.0, tab_id.1, result.number)) is none
+      and access.saved_entry(db, (tab_id.0, tab_id.1, result.number))
+        == Entry { kind, amount, note, made: Stamp { person_id: old tx.user_id, at: old tx.now } }
+      and db.entries.differs_only_at((old db).entries, (tab_id.0, tab_id.1, result.number))
+  }
+
+  // Nobody is refunded into debt.
+  claim if succeeds and kind == :refund { result.standing.balance <= 0 }
+
   Standing { person_id, collector_id, .. } = seen.value
   var ledger = ledger_as_seen(db, access.coordinator(staff), seen)
   if ledger.is_empty() {
@@ -42,6 +66,30 @@ export mutation enter(
 }
 
 export mutation void(staff: Staff, edit db: State, edit tx: Tx, seen: Seen<Standing>, number: Int) {
+  spec key = (seen.value.person_id, seen.value.collector_id, number)
+
+  // It's voided just if the page is up to date, and the refunds wouldn't then exceed the payments.
+  claim if staff.role >= Role.coordinator.rank() {
+    succeeds
+      == (access.tab(old db, access.coordinator(staff), key.0, key.1) returns was
+        and is_as_seen(was, seen.value)
+        and was.entries.get(number) is some(mistake)
+        and mistake.voided is none
+        and if mistake.kind == :payment {
+          was.total_of(:refund) <= was.total_of(:payment) - mistake.amount.units
+        } else {
+          was.total_of(:refund) - mistake.amount.units <= was.total_of(:payment)
+        })
+  }
+
+  // That entry is marked, and no other is touched.
+  claim if succeeds {
+    access.saved_entry(old db, key) is some(was)
+      and access.saved_entry(db, key)
+        == Entry { ..was, voided: Stamp { person_id: old tx.user_id, at: old tx.now } }
+      and db.entries.differs_only_at((old db).entries, key)
+  }
+
   Standing { person_id, collector_id, .. } = seen.value
   ledger = ledger_as_seen(db, access.coordinator(staff), seen)
   saved = ledger.entries.get(number) else fail calls.not_found("There's no such entry.")
@@ -52,6 +100,18 @@ export mutation void(staff: Staff, edit db: State, edit tx: Tx, seen: Seen<Stand
 
   voided = Entry { ..saved, voided: Stamp { person_id: tx.user_id, at: tx.now } }
   db.entries.put((person_id, collector_id, number), Private(person_id, voided))
+}
+
+spec fn is_as_seen(ledger: Ledger, seen: Standing) -> Bool {
+  seen.balance == ledger.balance() and seen.revision == ledger.revision()
+}
+
+spec fn may_open(person: Member?, collector: Member?) -> Bool {
+  person is some(payer)
+    and collector is some(payee)
+    and payer.role >= Role.coworker.rank()
+    and payee.role >= Role.coordinator.rank()
+    and not (payer.invited or payee.invited or payee.disabled)
 }
 
 fn ledger_as_seen(db: State, viewer: Viewer, seen: Seen<Standing>) -> Ledger {

@@ -38,50 +38,52 @@ pub fn Ledger.revision(self) -> Int {
   @bills.size + @entries.size + @entries.count(entry => entry.voided is not none)
 }
 
-// What's left to pay of each bill.
-pub fn Ledger.left_to_pay(self) -> List<Money> { cover(@bills.map(bill => bill.due), @paid()) }
-
 pub fn Ledger.left_of(self, lunch_id: Str) -> Money {
+  claim any index, bill in @bills {
+    bill.lunch_id == lunch_id and result == @left_to_pay()[index]
+  }
+
   index = @bills.find_where(it => it.lunch_id == lunch_id) else panic("its bill is on this tab")
   @left_to_pay()[index]
 }
 
-// Returns what's left of each of the `dues` once `paid` has gone to them in turn.
-fn cover(dues: [Money], paid: Money) -> List<Money> {
-  spec is_usual = paid >= 0 and every due in dues { due >= 0 }
-  claim result.size == dues.size
+// What's left of each bill once what was paid has gone to them in turn.
+pub fn Ledger.left_to_pay(self) -> List<Money> {
+  spec net = @total_of(:payment) - @total_of(:refund)
+  spec is_usual = net >= 0 and every bill in @bills { bill.due >= 0 }
+  claim result.size == @bills.size
 
   // Nobody is asked for more than a lunch cost, and nothing goes to one while an older is unpaid.
   claim if is_usual {
-    every index, due in dues {
-      0 <= result[index] <= due
-        and (result[index] == due or every older in 0..index { result[older] == 0 })
+    every index, bill in @bills {
+      0 <= result[index] <= bill.due
+        and (result[index] == bill.due or every older in 0..index { result[older] == 0 })
     }
   }
 
   // What's left of the lunches is just what's owed, so no cent is asked for twice or let off.
   claim if is_usual {
-    result.sum(left => left.units) == max(dues.sum(due => due.units) - paid.units, 0)
+    result.sum(left => left.units) == max(@bills.sum(bill => bill.due.units) - net, 0)
   }
 
-  var left = List<Money>(), unspent = paid
-  for done, due in dues {
+  var left = List<Money>(), unspent = @paid()
+  for done, bill in @bills {
     invariant if is_usual {
       unspent >= 0
         and (unspent == 0 or every earlier in left { earlier == 0 })
-        and left.sum(it => it.units) == max(dues[..done].sum(it => it.units) - paid.units, 0)
-        and unspent.units == max(paid.units - dues[..done].sum(it => it.units), 0)
+        and left.sum(it => it.units) == max(@bills[..done].sum(it => it.due.units) - net, 0)
+        and unspent.units == max(net - @bills[..done].sum(it => it.due.units), 0)
     }
 
     invariant if is_usual {
       every index in 0..done {
-        0 <= left[index] <= dues[index]
-          and (left[index] == dues[index] or every older in 0..index { left[older] == 0 })
+        0 <= left[index] <= @bills[index].due
+          and (left[index] == @bills[index].due or every older in 0..index { left[older] == 0 })
       }
     }
 
-    spent = min(due, unspent)
-    left.push(due - spent)
+    spent = min(bill.due, unspent)
+    left.push(bill.due - spent)
     unspent -= spent
   }
 

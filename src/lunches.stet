@@ -3,6 +3,8 @@ import server/backend { Now, User }
 import ../share/money { Money }
 import ./access
 import ./account
+import ./bill { Bill }
+import ./ledger { Ledger }
 import ./lunch { Lunch, Phase }
 import ./menu { Menu }
 import ./order { Meal, Outcome, Stock }
@@ -103,6 +105,14 @@ fn view_of(db: State, viewer: access.Viewer, now: Moment, id: Str, lunch: Lunch)
     result.bill?.due == access.saved_bill(db, (id, viewer.id))?.due
   }
 
+  // What's left of it and their balance are those of their own tab with whoever is paid.
+  claim if access.ledger(db, viewer, viewer.id, lunch.collector_id()) is some(own) {
+    result.tab?.balance == own.balance()
+      and if result.bill is some(billed) { billed.left == own.left_of(id) }
+  } else {
+    result.tab is none and (result.bill?.left else 0) == 0
+  }
+
   // They're told to pay whoever the bills are owed to, as the saved menu says.
   claim result.coordinator == account.name_of(db, lunch.collector_id())
     and result.menu == lunch.menu
@@ -116,6 +126,8 @@ fn view_of(db: State, viewer: access.Viewer, now: Moment, id: Str, lunch: Lunch)
   }
 
   ledger = access.ledger(db, viewer, viewer.id, lunch.collector_id())
+  (bill, tab) =
+    own_money(access.bill(db, viewer, id, viewer.id), ledger, id, viewer.id, lunch.collector_id())
   LunchView {
     id,
     menu: lunch.menu,
@@ -132,8 +144,20 @@ fn view_of(db: State, viewer: access.Viewer, now: Moment, id: Str, lunch: Lunch)
       meal: serving.meal,
       earlier_price: serving.earlier_price(),
     }),
-    bill: access.bill(db, viewer, id, viewer.id)
-      .map(bill => OwnBill { due: bill.due, left: ledger?.left_of(id) else 0 }),
-    tab: ledger.map(it => Standing(viewer.id, lunch.collector_id(), it)),
+    bill,
+    tab,
   }
+}
+
+fn own_money(
+  saved: Bill?,
+  ledger: Ledger?,
+  id: Str,
+  person_id: Str,
+  collector_id: Str,
+) -> (OwnBill?, Standing?) {
+  (
+    saved.map(it => OwnBill { due: it.due, left: ledger?.left_of(id) else 0 }),
+    ledger.map(it => Standing(person_id, collector_id, it)),
+  )
 }

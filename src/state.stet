@@ -24,6 +24,8 @@ pub LunchIndexes is store.Indexes<Text, Lunch> {
   }
 }
 
+pub type Lunches = store.Table<Text, Lunch, store.InMemory, LunchIndexes>
+
 pub data BillIndexes { person: store.Index<Text> }
 
 pub BillIndexes is store.Indexes<(Text, Text), Private<Bill>> {
@@ -33,7 +35,7 @@ pub BillIndexes is store.Indexes<(Text, Text), Private<Bill>> {
 pub type State {
   // By user id. Show these to others, and not email addresses.
   pub names: store.Table<Text, UserName> = store.Table(),
-  pub lunches: store.Table<Text, Lunch, store.InMemory, LunchIndexes> = store.Table(),  // by id
+  pub lunches: Lunches = store.Table(),  // by id
 
   // By lunch and person, who owns the row. A note may tell of an allergy or a faith.
   pub picks: store.Table<(Text, Text), Private<Picks>> = store.Table(),

@@ -6,6 +6,7 @@ import ./access { Viewer }
 import ./account
 import ./entry { Kind, Stamp }
 import ./ledger { Ledger }
+import ./roles { Role }
 import ./state { State }
 
 // Where a tab stands. A page sends this back with an entry, to show that it's up to date.
@@ -89,6 +90,15 @@ pub data Statement { tab: Tab, bills: List<BillLine>, entries: List<EntryLine> }
 
 // A coordinator also gets the empty statement of a tab that they may be about to open.
 export query statement(user: User, db: State, person_id: Text, collector_id: Text) -> Statement {
+  // A coworker gets only their own.
+  claim if succeeds { user.id == person_id or user.role >= Role.coordinator.rank() }
+
+  // It has the tab's balance, each bill with what's left of it, and each entry.
+  claim if succeeds {
+    access.ledger(db, access.viewer(user), person_id, collector_id) is some(saved)
+      and result.is_of(saved)
+  }
+
   viewer = access.viewer(user)
   ledger = access.tab(db, viewer, person_id, collector_id)
   left = ledger.left_to_pay()
@@ -118,6 +128,28 @@ export query statement(user: User, db: State, person_id: Text, collector_id: Tex
       }
     }),
   }
+}
+
+spec fn Statement.is_of(self, ledger: Ledger) -> Bool {
+  @tab.standing.balance == ledger.balance()
+    and @bills.size == ledger.bills.size
+    and (every index, line in @bills {
+      line.lunch_id == ledger.bills[index].lunch_id
+        and line.due == ledger.bills[index].due
+        and line.left == ledger.left_to_pay()[index]
+    })
+    and @entries.size == ledger.entries.size
+    and every number, line in @entries {
+      line.number == number and line.is_of(ledger.entries[number])
+    }
+}
+
+spec fn EntryLine.is_of(self, saved: entry.Entry) -> Bool {
+  @kind == saved.kind
+    and @amount == saved.amount
+    and @note == saved.note
+    and @made.map(it => Stamp { person_id: it.person_id, at: it.at }) == saved.made
+    and @voided.map(it => Stamp { person_id: it.person_id, at: it.at }) == saved.voided
 }
 
 fn signature(db: State, stamp: Stamp) -> Signature {
