@@ -83,3 +83,6 @@
 - In Hand out and Bills, one press collects a tab's whole balance or refunds its whole credit. Undo voids that entry, unless the tab has changed since. Hand out offers this once the lunch has bills, and its totals are those of its own lunch.
 - A page is out of date about a tab once its balance has changed, it has a new bill, or an entry has been made or voided.
 - A disabled coworker counts as having been let in. A disabled coordinator isn't a current one.
+- A demoted coordinator no longer sees the tabs that are owed to them, which the others settle.
+- A coordinator opens a new tab from Bills, by entering its first payment on its empty statement.
+- A tab of over 99,999.00 is settled in parts, and no tab is opened with someone whose invitation is still out.

@@ -5,7 +5,8 @@ A daily office lunch order in which everyone names backups, so a sold-out dish i
 1. A coordinator **posts a menu** with a cutoff and, if they like, a lunchtime. They can type it, paste it or reuse an earlier one.
 2. Coworkers **pick** a first choice and up to two backups, with a note for each.
 3. The coordinator phones the restaurant with the **call sheet** open. As they mark dishes sold out or limited, the list is redone, and flags each line that they've ticked and now have to say again.
-4. Everyone sees **what they're getting and what to pay** whoever first placed the order. The coordinator hands out the food and records payments, and unpaid bills stay listed until they're settled.
+4. Everyone sees **what they're getting and what to pay** whoever first placed the order. The coordinator hands out the food.
+5. Each person has a **running tab** with each coordinator whom they pay, and can pay any amount at any time. Coordinators enter payments and refunds, which cover the oldest lunches first, and every tab has a statement.
 
 ## Starting it
 
@@ -26,8 +27,10 @@ NOTES.md has the rules and the open questions. The proofs take Stet's store and 
 - Only a coordinator or an admin changes a lunch or a bill. Neither is ever removed, and a lunch stays with whoever posted it.
 - An order is first placed only once its cutoff has come. It then doesn't change until it's reopened, which changes nothing else about it and doesn't reopen picks. Canceling is final.
 - The coordinator who first places an order becomes the one who is paid for it, and no other change alters who that is.
-- A bill is only made for someone in line. What's due changes only as an order is placed or canceled. Placing, reopening and canceling keep what each person has paid, apart from the coordinator who is paid, whose bill is always settled.
-- Picks and bills belong to the person they're filed under.
+- A bill is only made for someone in line. What's due changes only as an order is placed or canceled.
+- An entry is never removed or altered, except that a coordinator can void it, once, which saves who and when.
+- Only a coordinator makes an entry, and it has their account and the time. The one change that carries over old data may instead make payments with no author. No entry is between a person and themselves.
+- Picks, bills and entries belong to the person they're filed under.
 
 **Proved of today's queries and mutations,** for every input. One that's added later needs claims of its own.
 - The line has everyone who has picked, once, in order, with the dishes that they picked. A bill, a note, or who is in a place in line, is given out only to its owner or a coordinator (src/access.stet).
@@ -35,32 +38,39 @@ NOTES.md has the rules and the open questions. The proofs take Stet's store and 
 - Each meal has the note that its owner wrote for that dish. The list to read aloud has each meal exactly once, with that note, give or take capitals and spaces at its ends (src/order.stet and src/calling.stet).
 - Placing an order bills each person for their own dish, and a share of delivery and tip that's even to within a cent. Someone with no lunch is billed nothing, and so is everyone in line for a canceled lunch (src/ordering.stet).
 - The first order for someone else's lunch is accepted only from a page that knew it to be so, and its instructions for paying replace the poster's (src/ordering.stet). That the page warns the coordinator is only tested.
-- Valid picks that come before the cutoff, from a page that's up to date, are accepted and saved as they were sent, with that page's prices. Changing only a note keeps your place (src/picking.stet). A valid withdrawal, limit, order or payment from such a page isn't refused by its mutation either, and is saved as sent.
+- Valid picks that come before the cutoff, from a page that's up to date, are accepted and saved as they were sent, with that page's prices. Changing only a note keeps your place (src/picking.stet). A valid withdrawal, limit or order from such a page isn't refused by its mutation either, and is saved as sent.
 - A dish's limit is replaced only by a request that names the saved one, and nothing else about any lunch changes (src/calling.stet). A coordinator's request reopens a placed order just if it has the order's list. That the page sends what it showed is only tested.
-- Given who is asking, the reply for a lunch's screen has their own picks, meal and bill, the saved menu and the name of whoever is paid. It has the price at which they picked their dish just if that was saved and has changed (src/lunches.stet). For a coworker, neither that reply nor a refusal depends on anyone else's bill (src/privacy.stet).
+- Given who is asking, the reply for a lunch's screen has their own picks, meal and bill, what's left of that bill, their balance with whoever is paid, that person's name and the saved menu. It has the price at which they picked their dish just if that was saved and has changed (src/lunches.stet). For a coworker, neither that reply nor a refusal depends on anyone else's bill (src/privacy.stet).
+- A tab has each of that person's bills to that coordinator, oldest first, and each entry between the two, and nothing else. Nobody has one with themselves (src/access.stet). That no bill is on it twice, and the order of ties, are only tested.
+- Its balance is its bills, less its payments, plus its refunds, leaving out what's voided. What's left of its bills adds up to what's owed, and nothing goes to one while an older is unpaid, provided that no bill is below zero and refunds don't exceed payments (src/ledger.stet). A statement has those figures and each entry (src/tabs.stet). Its names, days and restaurants are only tested.
+- A coordinator's entry is accepted just if their page has the tab's balance and revision, the tab is open or may be opened, and any refund is within the credit. It's saved as sent, and touches no other entry. From such a page, an entry that stands is voided just if the refunds wouldn't then exceed the payments (src/entries.stet). That the revision changes with each new bill, entry and void, and that a retry counts once, are only tested.
+- A coworker gets only their own statements (src/tabs.stet), and no tab that's read for them depends on anyone else's bills or entries (src/privacy.stet).
 - Closing picks early changes nothing about that lunch but its cutoff (src/menus.stet).
 - Of the lunches that are found for the first screen, just the canceled ones that are over a day away are left out (src/lunches.stet). Finding and dating them, and which comes first, are only tested.
 
 **Checked on every change, and not proved of all of them:**
 - A placed order's saved bills add up to its total. The arithmetic is proved (src/bill.stet), but not the sum of what's saved.
 - Each person is billed for their own lunch, whichever mutation places or cancels it.
+- A tab's refunds don't exceed its payments, and its entries are numbered with no gaps.
 - Only a coordinator sets someone else's name.
 
 **Only tested:**
-- The hand-out list, the call sheet's list of who missed out, the unsettled bills and the history. src/model.tests compares these, and the proved replies, with a plain model on generated days.
+- The hand-out list, the call sheet's list of who missed out, which tabs Bills lists and with what instructions, and the history. src/model.tests compares these, and the proved replies, with a plain model on generated days.
 - That lunches are dated, sorted and chosen by their lunchtimes, and which canceled ones get a notice. src/calendar.tests tries generated calendars.
-- That the first release's data opens with the same bills, still owed to their posters (test/restart.sh).
+- That earlier releases' data opens with the same bills and balances, and that what was paid on each bill becomes one payment (test/restart.sh and src/carry_over.tests).
 - That a valid menu, an early close or a cancellation is accepted, and that newcomers see no lunches.
-- That no reply gives away another's picks, and that no other reply gives away their payments. These tests compare a coworker's replies in two worlds. Once a dish is limited, everyone can see how many portions are left, which in a very short line can give away who has one.
+- That no reply gives away another's picks, and that no other reply gives away their tabs. These tests compare a coworker's replies in two worlds. Once a dish is limited, everyone can see how many portions are left, which in a very short line can give away who has one.
 - Accounts, and everything on the page. The tests play several people at once, with stale pages, lost replies, crashes and random requests. src/phone_call.tests plays generated calls, and checks how many of each dish the restaurant ends up with.
 
 ## The code
 
-Start with src/portions.stet, which shares out the dishes, and src/state.stet, which has what's saved. src/access.stet says who may see what. The page is in site/src/, and src/office.tests sets up the office in which the tests play.
+Start with src/portions.stet, which shares out the dishes, and src/state.stet, which has what's saved. src/access.stet says who may see what, and src/ledger.stet what a tab comes to. The page is in site/src/, and src/office.tests sets up the office in which the tests play.
 
-The page uses Stet's look, data_table, sortable, icons, avatar, dialog, toasts, tabs, menus and relative_time. These parts might have fitted, and were left:
+The page uses Stet's look, data_table, sortable, icons, avatar, dialog, toasts, tabs, menus, combobox and relative_time. These parts might have fitted, and were left:
 - **data_table, for the list to read aloud and the menu editor.** The first is a script whose order mustn't change, and the second is a form whose rows are saved together.
-- **combobox.** People browse a menu for its prices and descriptions, so each dish is a card.
+- **data_table, for your own tabs and the settled ones.** Each is a short list of links.
+- **relative_time, for a cutoff that's under a day away.** It gives only the largest unit.
+- **combobox, for dishes.** People browse a menu for its prices and descriptions, so each dish is a card.
 - **tooltips and shortcuts.** The app is used for a minute a day, often on a phone.
 
 ## Putting it online
@@ -70,5 +80,6 @@ For a hosting service, run `stet release --verify --target x86_64-linux-gnu` and
 - HOST=0.0.0.0 serves other machines, and PORT is 8080 by default. HOSTS lists the names that people call it by, separated by commas, such as notes.example.com or a router's nas.lan or nas.fritz.box. The server refuses any other, apart from an address or a local name such as localhost.
 - STET_BEHIND_PROXY=https says that a proxy in front of it handles TLS. With no proxy, as on a local network, set it to `none`. Passwords and cookies then travel unencrypted.
 - DATA is the folder that it saves in, which has to be on a disk that lasts. After the first start, set DATA_THERE=1, so that it won't start empty if that disk is missing. Back it up with `out/backup --from FOLDER --to NEW_FOLDER`, and never with cp.
+- The first start of a release that has tabs moves what was paid on each bill to its tab. Take a backup before it, since an earlier release won't start on that data.
 - ADMIN_EMAIL and ADMIN_PASSWORD add an admin. Use an address that's yours, since its mail can reset the password. If no admin can sign in, a new address adds another.
 - SMTP is the mail relay's HOST:PORT, and SMTP_LOGIN is user:password@HOST if it needs a login. MAIL_FROM is the sender's address, and SITE_URL is where a mail's links lead.
