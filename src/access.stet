@@ -214,6 +214,12 @@ pub fn ledger(db: State, viewer: Viewer, person_id: Str, collector_id: Str) -> L
 // The same for a tab that a request names. To a coordinator, any two accounts have an empty one.
 pub fn tab(db: State, viewer: Viewer, person_id: Str, collector_id: Str) -> Ledger {
   claim if succeeds { ledger(db, viewer, person_id, collector_id) == result }
+  claim succeeds
+    == (ledger(db, viewer, person_id, collector_id) is some(saved)
+      and (saved.bills.size + saved.entries.size > 0
+        or (viewer.is_coordinator
+          and db.names.row(person_id) is not none
+          and db.names.row(collector_id) is not none)))
 
   may_be_new = viewer.is_coordinator and db.names.has(person_id) and db.names.has(collector_id)
   if ledger(db, viewer, person_id, collector_id) is some(found)
