@@ -76,7 +76,8 @@ with tempfile.TemporaryDirectory() as data:
         to_dana = ("Dana", "Dana's desk")
         assert unsettled() == [("Ann", 15.26, *to_dana), ("Eli", 9.00, *to_dana)]
         anns = call("tabs/list")[0]["tab"]["standing"]
-        [bill] = call("tabs/statement", person_id=anns["person_id"], collector_id=anns["collector_id"])["bills"]
+        ids = {key: anns[key] for key in ["person_id", "collector_id"]}
+        [bill] = call("tabs/statement", **ids)["bills"]
         lunch_id = bill["lunch_id"]
         menu = call("menus/one", id=lunch_id)
         assert bill["day"] == menu["cutoff"]
@@ -116,4 +117,12 @@ with tempfile.TemporaryDirectory() as data:
             assert unsettled() == [("Ann", 14.25, *to_dana), ("Ann", -15.26, "Eli", "")]
             assert statement("Ann", "Dana") == (14.25, [6.25, 8.00], [("payment", 8.00, None)])
             assert statement("Ann", "Eli") == (-15.26, [0], [("payment", 15.26, None)])
+
+    # The largest payment, and voiding one from before tabs, outlast a restart.
+    with server(data):
+        seen = call("tabs/list")[0]["tab"]["standing"]
+        receipt = call("entries/enter", seen=seen, kind="payment", amount=99999, note="🌶" * 200)
+        call("entries/void", seen=receipt["standing"], number=0)
+    with server(data):
+        assert unsettled()[0] == ("Ann", -99976.75, *to_dana)
 PYTHON
