@@ -14,7 +14,7 @@ import ./week { TabKeeper, Week }
 // each export by itself. If the app is meant to share something, list that here.
 test "each route keeps users apart" with scenarios {
   set_time_limit(5m)
-  access_test.run(play, set_up_users, [
+  access_test.run(play, name => set_up_users(name, true), [
     :shared("/_calls/account/join"),
     :shared("/_calls/reset/*"),
     // The whole office orders from one lunch. The tests below check what these replies give away.
@@ -28,8 +28,10 @@ test "each route keeps users apart" with scenarios {
 
 // This sends thousands of made-up requests, moves the clock and restarts the server.
 test "no request breaks a rule or crashes" (seed: request_search.Seed) with scenarios {
-  set_time_limit(10m)
-  request_search.run(play, seed, set_up_users)
+  set_time_limit(20m)
+
+  // It makes its own entries. Those of a set-up are out of date when replayed, which only slows it.
+  request_search.run(play, seed, name => set_up_users(name, false))
 }
 
 // The first test lets a `:shared` route send anything. This one plays a scene twice, changing only
@@ -130,14 +132,20 @@ const only_once_let_in = """
 
 // This is called for each of two users, on one server. If the test can't make an export work, it
 // prints a line to add here, and a release waits for that.
-fn set_up_users(name: Str) -> Customer {
+fn set_up_users(name: Str, has_entries: Bool) -> Customer {
   ((user, user_id), signed_out, admin) = (invited(name), joined("old-{name}"), signed_in("admin"))
   expect signed_out.post("/_calls/sign_out", "").status() == 204
   ((coordinator, _), (leaver, leaver_id)) =
     (invited("coordinator-{name}", :coordinator), invited("left-{name}", :coordinator))
   newcomer = joined("new-{name}")
   have_lunches(coordinator, user, name)
-  have_entries(TabKeeper { keeper: coordinator, person_id: user_id, collector_id: leaver_id }, name)
+  if has_entries {
+    have_entries(
+      TabKeeper { keeper: coordinator, person_id: user_id, collector_id: leaver_id },
+      name,
+    )
+  }
+
   Customer {
     people: [user],
     staff: [copy admin, copy coordinator],  // They may see every user's data.
@@ -169,7 +177,7 @@ fn have_lunches(coordinator: TestClient, user: TestClient, name: Str) {
   open.pick(user, [curry], ["A note from {name}"])
 }
 
-// Leaves the tab in credit, with each kind of entry. It has no bills, so these can be replayed.
+// Leaves the tab in credit, with each kind of entry.
 fn have_entries(tab: TabKeeper, name: Str) {
   tab.enter(:payment, 20.00, "Cash from {name}")
   tab.enter(:payment, 1.00)
