@@ -1,8 +1,8 @@
 # Notes
 
 ## Open questions
-- **Can a tab be opened with someone who hasn't accepted their invitation?** For now it can't, since withdrawing the invitation removes their account, and its entries would be left with no name. The alternative is to allow it, and refuse to withdraw that invitation.
-- **Should one press settle a tab of over 99,999.00?** For now it doesn't, since no entry can be that large, so the coordinator types it in parts. The alternative is a press that makes several entries.
+- **May a coworker see whose tab a payment was moved to or from?** The ticket wants the money traced, but a coworker never learns anything of another person's tab. For now only coordinators get the name, and a coworker reads "another tab". The note does go with the payment, and the coordinator is told so first.
+- **Can a payment be moved once some of it has been refunded?** For now it can't if the first tab's refunds would then exceed its payments, as with voiding. The coordinator voids the refund first.
 
 ## Rules that always hold
 
@@ -10,7 +10,7 @@
 - A visitor can only join or sign in. Someone who has joined sees no lunches until a coordinator lets them in.
 - A coworker sees the menus, how many people are in line, how many scarce portions are left, and their own picks, lunch, bills and tabs. They never see another person's picks, notes or bill, and never learn anything of another person's tab.
 - A coordinator orders lunch like anyone else. They also post menus, mark dishes as sold out or limited, place the order and let people in, and they see everyone's picks, bills and tabs.
-- Only a coordinator makes or voids an entry. They may on any tab, including their own with another coordinator.
+- Only a coordinator makes or voids an entry, or moves a payment. They may on any tab, including their own with another coordinator.
 - An admin is a coordinator who also gives out roles.
 
 ### Picks
@@ -36,14 +36,17 @@
 - What's due changes only as an order is placed or canceled.
 
 ### Tabs
-- A person has a tab with each coordinator whom they pay. Its balance is always its bills, less its payments, plus its refunds, to the cent, leaving out voided entries. Below zero it's credit.
+- A person has a tab with each coordinator whom they pay. Its balance is always its bills, less its payments, plus its refunds, to the cent, leaving out entries that were voided or moved away. Below zero it's credit.
 - Tabs never offset each other. Money paid to one coordinator never covers another's bill.
 - A tab's payments, less its refunds, cover its bills oldest first, by the lunch's date and time. If a bill changes or is canceled, the entries stay, and cover the bills afresh.
 - An entry is a payment or a refund of 0.01 to 99,999.00, with a note of up to 200 characters, and says who made it and when.
 - No entry is ever lost, altered or counted twice, whatever happens to a lunch. A mistake is voided, for good, and the entry then says by whom and when.
 - A payment may exceed the balance, or open a tab between anyone who has been let in and a current coordinator other than themselves. Disabling or demoting someone leaves their tabs, which can still be settled.
-- A refund can't exceed the credit, and no entry is voided if the tab's refunds would then exceed its payments.
-- Nobody makes or voids an entry from a page that's out of date about that tab.
+- A refund can't exceed the credit, and no entry is voided or moved if the tab's refunds would then exceed its payments.
+- A move raises one balance and lowers another by exactly the payment's amount, or changes nothing. No other tab changes. The amount, the note and the coordinator who was paid stay the same.
+- Any payment that still counts can be moved, even one from before tabs, to anyone else for whom a payment to that coordinator could be entered. That may open their tab, where it's a payment like any other. A refund can't be moved.
+- A moved payment stays on the first statement, where it can't be voided or moved again. Both statements say who moved it and when, and tell only a coordinator whose the other tab is.
+- Nobody makes or voids an entry from a page that's out of date about that tab. A move needs a page that's up to date about the tab that the payment leaves.
 - What was paid on each bill before there were tabs is one payment on its tab, with no author.
 
 ### Orders
@@ -64,7 +67,7 @@
 - The restaurant, descriptions and prices can be corrected until the order is placed, and people pay the corrected price.
 - If the dish that someone is getting costs more or less than when they last sent their picks, even to change a note, the lunch's screen has both prices beside what they pay. Picks that were saved without their prices show only the current one. Bills, History and statements don't repeat both prices.
 - A pasted price that has a mark for thousands, such as 1,250, is left for the coordinator to type.
-- A dish can be marked sold out from its own line of the list to read aloud.
+- A dish can be marked sold out from its own line of the list to read aloud, by a button that says "Mark sold out".
 - Dishes can be marked sold out or limited before the cutoff too. A sold-out dish can still be picked, in case it comes back. A renamed dish keeps its limit.
 - An earlier person's backup comes before a later person's first choice.
 - Withdrawing gives up your place in line. A disabled account's picks still count, and its bills stay.
@@ -81,7 +84,8 @@
 - A statement lists every bill, even one of 0.00 for a lunch that was canceled or missed.
 - A lunch's screen shows your bill, what's left of it and your whole balance with that coordinator. With no bill, it shows the balance unless that's zero.
 - In Hand out and Bills, one press collects a tab's whole balance or refunds its whole credit. Undo voids that entry, unless the tab has changed since. Hand out offers this once the lunch has bills, and its totals are those of its own lunch.
-- A page is out of date about a tab once its balance has changed, it has a new bill, or an entry has been made or voided.
+- A page is out of date about a tab once its balance has changed, it has a new bill, or an entry has been made, voided or moved.
+- On its new tab, a moved payment is listed as of the move. Who first entered it, and when, stay on the first statement. A move has no Undo, since the payment can be moved back.
 - A disabled coworker counts as having been let in. A disabled coordinator isn't a current one.
 - A demoted coordinator no longer sees the tabs that are owed to them, which the others settle.
 - A coordinator opens a new tab from Bills, by entering its first payment on its empty statement.
