@@ -53,10 +53,11 @@ test "on a phone, the first of 12 dishes is marked sold out from its own line" {
     for id in 0..12 { office.pick(coworker("diner{id}"), [id, 12]) }
     tab = office.dana.open_tab("/?section=call")
     tab.resize(390, 800)
-    (line, button) = (tab.bounding_box("Said Dish 0"), tab.bounding_box("Sold out: Dish 0"))
+    (line, button) = (tab.bounding_box("Said Dish 0"), tab.bounding_box("Mark sold out: Dish 0"))
     expect (button.y - line.y).abs() < line.height and button.x + button.width <= 390
+    expect tab.texts(css(".script button")) == List.filled(12, "Mark sold out")
 
-    tab.click("Sold out: Dish 0")
+    tab.click("Mark sold out: Dish 0")
     expect script(tab) == dishes[1..].map(dish => "1 × {dish.name}")
     expect office.limit_of(0) == 0
   })
@@ -67,16 +68,16 @@ test "a dish that was marked from its line is called off, and can be brought bac
     office = Office()
     office.pick(coworker("Ann"), [curry, soup])
     tab = open_call_sheet(office)
-    for target in ["Said Green curry", "Sold out: Green curry"] { tab.click(target) }
+    for target in ["Said Green curry", "Mark sold out: Green curry"] { tab.click(target) }
     expect script(tab) == ["0 × Green curry", "Say again: you asked for 1", "1 × Tom yum"]
     tab.click("Green curry is sold out")
     expect script(tab) == ["1 × Green curry"]
-    tab.click("Sold out: Green curry")
+    tab.click("Mark sold out: Green curry")
     expect office.limit_of(curry) == 0
 
     office.place_order(0)
     wait(3s)
-    expect not tab.is_visible("Sold out: Tom yum")
+    expect not tab.is_visible("Mark sold out: Tom yum")
   })
 }
 

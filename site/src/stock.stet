@@ -68,11 +68,11 @@ pub view SoldOutButton(lunch: LunchView, dish: Dish) {
   live stock = dish_stock(lunch, dish)
 
   <button
-    class="small"
-    aria-label="Sold out: {dish.name}"
+    class="small mark-sold-out"
+    aria-label="Mark sold out: {dish.name}"
     disabled={@stock.limit == 0}
     on.click={await @stock.set_limit(0)}
   >
-    "Sold out"
+    "Mark sold out"
   </button>
 }
