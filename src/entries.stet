@@ -74,7 +74,7 @@ export mutation void(staff: Staff, edit db: State, edit tx: Tx, seen: Seen<Stand
       == (access.tab(old db, access.coordinator(staff), key.0, key.1) returns was
         and is_as_seen(was, seen.value)
         and was.entries.get(number) is some(mistake)
-        and mistake.voided is none
+        and mistake.counts()
         and if mistake.kind == :payment {
           was.total_of(:refund) <= was.total_of(:payment) - mistake.amount.units
         } else {
@@ -94,6 +94,7 @@ export mutation void(staff: Staff, edit db: State, edit tx: Tx, seen: Seen<Stand
   ledger = ledger_as_seen(db, access.coordinator(staff), seen)
   saved = ledger.entries.get(number) else fail calls.not_found("There's no such entry.")
   if saved.voided is not none { fail calls.invalid("That entry has already been voided.") }
+  if saved.moved is not none { fail calls.invalid("That payment has already been moved.") }
   if ledger.paid() - saved.paid() < 0 {
     fail calls.invalid("More would then have been refunded than paid. Void the refund first.")
   }

@@ -19,9 +19,9 @@ pub fn Ledger.paid(self) -> Money {
   @entries.sum(entry => entry.paid())
 }
 
-// In cents, and leaving out what has been voided.
+// In cents, and leaving out what has been voided or moved away.
 pub spec fn Ledger.total_of(self, kind: entry.Kind) -> Int {
-  @entries.sum(it => if it.kind == kind and it.voided is none { it.amount.units } else { 0 })
+  @entries.sum(it => if it.kind == kind and it.counts() { it.amount.units } else { 0 })
 }
 
 // Below zero it's credit.
@@ -32,10 +32,10 @@ pub fn Ledger.balance(self) -> Money {
   @bills.sum(bill => bill.due) - @paid()
 }
 
-// This goes up with each bill, entry and void, none of which is ever taken back. So it tells a
-// payment that was made and voided from none at all, which the balance can't.
+// This goes up with each bill, entry, void and move, none of which is ever taken back. So it tells
+// a payment that was made and voided from none at all, which the balance can't.
 pub fn Ledger.revision(self) -> Int {
-  @bills.size + @entries.size + @entries.count(entry => entry.voided is not none)
+  @bills.size + @entries.size + @entries.count(entry => not entry.counts())
 }
 
 pub fn Ledger.left_of(self, lunch_id: Str) -> Money {

@@ -1,5 +1,5 @@
 import ../share/money { Amount }
-import ./entry { Kind, Stamp }
+import ./entry { Kind, Link, Move, Stamp }
 
 fn entered(kind: Kind, amount: Amount, is_voided: Bool = false) -> Entry {
   stamp = Stamp { person_id: "dana", at: Moment.epoch() }
@@ -25,6 +25,13 @@ test "a refund is taken back from the newest bills, and what's voided counts for
   )
 
   expect anns.balance() == 30.00 and anns.left_to_pay() == [0, 3.25, 12.50, 14.25]
+}
+
+test "a payment that has been moved away counts for nothing, and is a new revision" {
+  var anns = ledger_of([14.25], [entered(:payment, 8)])
+  (revision, made) = (anns.revision(), Stamp { person_id: "eli", at: Moment.epoch() })
+  anns.entries[0].moved = Move { made, to: Link { person_id: "bo", number: 0 } }
+  expect anns.balance() == 14.25 and anns.left_to_pay() == [14.25] and anns.revision() > revision
 }
 
 type Cents = Int where 0 <= it <= 9

@@ -3,7 +3,7 @@ import server/private_rows { Private }
 import server/saved_state { Tx }
 import ./access
 import ./bill { Bill }
-import ./entry { Entry, Stamp }
+import ./entry { Entry, Link, Stamp }
 import ./lunch { Lunch, Stage }
 import ./menu { DishId }
 import ./picks { Picks, dish_ids }
@@ -267,7 +267,9 @@ pub fn entries_stay(before: State, after: State, tx: Tx) -> Bool {
   after.entries.all_changes(before.entries, (_, old_row, new_row) => {
     was = look_inside(old_row else return true)
     now = look_inside(new_row else return false)
-    is_coordinator(tx) and was.voided is none and now == Entry { ..was, voided: stamp_of(tx) }
+    is_voided = now == Entry { ..was, voided: stamp_of(tx) }
+    is_moved = now == Entry { ..was, moved: now.moved } and now.moved?.made == stamp_of(tx)
+    is_coordinator(tx) and was.counts() and (is_voided or is_moved)
   })
 }
 
@@ -275,10 +277,36 @@ pub fn entries_stay(before: State, after: State, tx: Tx) -> Bool {
 pub fn entries_are_signed(before: State, after: State, tx: Tx) -> Bool {
   after.entries.all_changes(before.entries, (_, old_row, new_row) => {
     if old_row is not none { return true }
-    Entry { kind, made, voided, .. } = look_inside(new_row else return true)
+    added = look_inside(new_row else return true)
+    Entry { kind, made, .. } = added
     is_carried_over = made is none and kind is :payment and after.has_tabs and not before.has_tabs
-    voided is none and (is_carried_over or (is_coordinator(tx) and made == stamp_of(tx)))
+    added.counts() and (is_carried_over or (is_coordinator(tx) and made == stamp_of(tx)))
   })
+}
+
+// Neither half of a move is saved without the other, so a move can't make or lose money.
+pub fn moves_have_both_halves(before: State, after: State) -> Bool {
+  after.entries.all_changes(before.entries, (key, old_row, new_row) => {
+    (person_id, collector_id, number) = key
+    (here, saved) = (Link { person_id, number }, look_inside(new_row else return true))
+    if old_row is none {
+      origin = saved.moved_from else return true
+      return entry_at(before, collector_id, origin)?.counts() == true
+        and entry_at(after, collector_id, origin)?.moved?.to == here
+    }
+
+    move = saved.moved else return true
+    Entry { kind, amount, note, .. } = saved
+    kind is :payment
+      and move.to.person_id != person_id
+      and entry_at(before, collector_id, move.to) is none
+      and entry_at(after, collector_id, move.to)
+        == Entry { kind, amount, note, made: move.made, moved_from: here }
+  })
+}
+
+fn entry_at(db: State, collector_id: Str, link: Link) -> Entry? {
+  look_inside(try db.entries.get((link.person_id, collector_id, link.number)))
 }
 
 pub fn tabs_have_two_people(before: State, after: State) -> Bool {

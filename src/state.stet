@@ -176,7 +176,7 @@ pub State is saved_state.Stored {
     )
 
     kept_entries = tx.keeps_rule(
-      "an entry stays as it is, until a coordinator voids it for good",
+      "an entry stays as it is, until a coordinator voids or moves it for good",
       rules.entries_stay(before, after, tx),
     )
     proved require kept_entries
@@ -186,6 +186,12 @@ pub State is saved_state.Stored {
       rules.entries_are_signed(before, after, tx),
     )
     proved require kept_authors
+
+    kept_moves = tx.keeps_rule(
+      "a payment that leaves one tab arrives on another, as it was",
+      rules.moves_have_both_halves(before, after),
+    )
+    proved require kept_moves
 
     kept_tabs =
       tx.keeps_rule("old payments are carried over once", after.has_tabs or not before.has_tabs)

@@ -1,7 +1,7 @@
 // These tests break each rule in `State.rules` on purpose. The mutations never do, so nothing else
 // would notice if a rule were weakened or removed.
 import ../share/money { Amount, Money, Price }
-import ./entry { Kind, Stamp }
+import ./entry { Kind, Link, Move, Stamp }
 import ./lunch { Cover, Stage }
 import ./office { curry, monday_at, soup, thai_menu }
 import ./picks { Choice }
@@ -333,9 +333,10 @@ fn broken_by_entry(user_id: Str, saved: [Entry], number: Int, entry: Entry) -> T
   broken_by(user_id, "12:00", tab_with(saved), db => put_entry(edit db, number, entry))
 }
 
+const entries_stay = "an entry stays as it is, until a coordinator voids or moves it for good"
+
 test "an entry stays as it is, until a coordinator voids it for good" {
-  (paid, rule) =
-    (by_dana(:payment, 20), "an entry stays as it is, until a coordinator voids it for good")
+  (paid, rule) = (by_dana(:payment, 20), entries_stay)
   voided = Entry { ..paid, voided: at_noon("eli") }
   expect broken_by_entry("eli", [paid], 0, voided) is none
   expect broken_by_entry("dana", [paid], 0, voided) == rule
@@ -355,6 +356,7 @@ test "only a coordinator makes an entry, in their own name" {
   expect broken_by_entry("ann", [], 0, Entry { ..paid, made: at_noon("ann") }) == rule
   expect broken_by_entry("dana", [], 0, Entry { ..paid, made: none }) == rule
   expect broken_by_entry("dana", [], 0, Entry { ..paid, voided: at_noon("eli") }) == rule
+  expect broken_by_entry("dana", [], 0, moved_to_bo(paid, "dana")) == rule
   expect broken_by("dana", "12:01", db => put_entry(edit db, 0, paid)) == rule
 }
 
@@ -392,4 +394,71 @@ test "a tab's refunds don't exceed its payments" {
   expect broken_by_entry("dana", [paid], 1, by_dana(:refund, 20.01)) == rule
   voided = Entry { ..paid, voided: at_noon("dana") }
   expect broken_by_entry("dana", [paid, by_dana(:refund, 0.01)], 0, voided) == rule
+}
+
+fn first_of(person_id: Str) -> Link { Link { person_id, number: 0 } }
+
+fn moved_to_bo(entry: Entry, mover: Str = "eli") -> Entry {
+  Entry { ..entry, moved: Move { made: at_noon(mover), to: first_of("bo") } }
+}
+
+fn from_ann(entry: Entry, mover: Str = "eli") -> Entry {
+  Entry { ..entry, made: at_noon(mover), moved_from: first_of("ann") }
+}
+
+// Saves `left` as the first entry on Ann's tab with Dana, and `arrived` as the first on Bo's.
+fn broken_by_move(user_id: Str, saved: [Entry], left: Entry, arrived: Entry?) -> Text? {
+  broken_by(user_id, "12:00", tab_with(saved), db => {
+    put_entry(edit db, 0, left)
+    if arrived is some(entry) { db.entries.put(("bo", "dana", 0), Private("bo", entry)) }
+  })
+}
+
+test "only a coordinator moves a payment, once, in their own name, and if it isn't refunded" {
+  paid = by_dana(:payment, 20)
+  (left, arrived) = (moved_to_bo(paid), from_ann(paid))
+  expect broken_by_move("eli", [paid], left, arrived) is none
+  expect broken_by_move("dana", [paid], left, arrived) == entries_stay
+  expect broken_by_move("ann", [paid], moved_to_bo(paid, "ann"), from_ann(paid, "ann"))
+    == entries_stay
+  expect broken_by_move("eli", [by_dana(:payment, 21)], left, arrived) == entries_stay
+  expect broken_by_move("eli", [moved_to_bo(paid, "dana")], left, arrived) == entries_stay
+
+  voided = Entry { ..paid, voided: at_noon("eli") }
+  expect broken_by_move("eli", [voided], moved_to_bo(voided), arrived) == entries_stay
+  expect broken_by_entry("eli", [left], 0, each(paid, moved_to_bo(voided))) == entries_stay
+  expect broken_by_move("eli", [paid, by_dana(:refund, 0.01)], left, arrived)
+    == "a tab's refunds don't exceed its payments"
+}
+
+test "a payment that leaves one tab arrives on another, as it was" {
+  (paid, refund) = (by_dana(:payment, 20), by_dana(:refund, 20))
+  (left, arrived) = (moved_to_bo(paid), from_ann(paid))
+  rule = "a payment that leaves one tab arrives on another, as it was"
+  expect broken_by_move("eli", [paid], left, none) == rule
+  expect broken_by_move("eli", [paid], paid, arrived) == rule
+  expect broken_by_move("eli", [left], left, arrived) == rule
+  expect broken_by_move("eli", [paid], left, Entry { ..arrived, amount: 20.01 }) == rule
+  expect broken_by_move("eli", [paid], left, Entry { ..arrived, note: "Cash" }) == rule
+  expect broken_by_move("eli", [paid], left, Entry { ..arrived, moved_from: none }) == rule
+  expect broken_by_move("eli", [refund], moved_to_bo(refund), from_ann(refund)) == rule
+
+  // It arrives on Bo's tab with another coordinator, on a second tab too, or on Ann's own.
+  expect broken_by("eli", "12:00", tab_with([paid]), db => {
+    put_entry(edit db, 0, left)
+    db.entries.put(("bo", "eli", 0), Private("bo", arrived))
+  }) == rule
+
+  expect broken_by("eli", "12:00", tab_with([paid]), db => {
+    put_entry(edit db, 0, left)
+    for person in ["bo", "cy"] {
+      db.entries.put((person, "dana", 0), Private(person, arrived))
+    }
+  }) == rule
+
+  expect broken_by("eli", "12:00", tab_with([paid]), db => {
+    to = Link { person_id: "ann", number: 1 }
+    put_entry(edit db, 0, Entry { ..paid, moved: Move { made: at_noon("eli"), to } })
+    put_entry(edit db, 1, arrived)
+  }) == rule
 }
