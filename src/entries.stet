@@ -1,11 +1,12 @@
-// How a coordinator enters a payment or a refund, and voids one. The app itself moves no money.
+// How a coordinator enters a payment or a refund, voids one, and moves a payment to someone else's
+// tab. The app itself moves no money.
 import calls { Seen }
 import server/backend { Staff, Tx }
 import server/members { Member }
 import server/private_rows { Private }
 import ../share/money { Amount }
 import ./access { Viewer }
-import ./entry { Entry, Kind, Stamp }
+import ./entry { Entry, Kind, Link, Move, Stamp }
 import ./ledger { Ledger }
 import ./menu { Remark }
 import ./roles { Role }
@@ -92,15 +93,40 @@ export mutation void(staff: Staff, edit db: State, edit tx: Tx, seen: Seen<Stand
 
   Standing { person_id, collector_id, .. } = seen.value
   ledger = ledger_as_seen(db, access.coordinator(staff), seen)
-  saved = ledger.entries.get(number) else fail calls.not_found("There's no such entry.")
-  if saved.voided is not none { fail calls.invalid("That entry has already been voided.") }
-  if saved.moved is not none { fail calls.invalid("That payment has already been moved.") }
-  if ledger.paid() - saved.paid() < 0 {
-    fail calls.invalid("More would then have been refunded than paid. Void the refund first.")
-  }
-
+  saved = entry_to_take_back(ledger, number)
   voided = Entry { ..saved, voided: Stamp { person_id: tx.user_id, at: tx.now } }
   db.entries.put((person_id, collector_id, number), Private(person_id, voided))
+}
+
+// `payer_id` is whoever really paid. The page needn't have seen their tab.
+export mutation move(
+  staff: Staff,
+  edit db: State,
+  edit tx: Tx,
+  seen: Seen<Standing>,
+  number: Int,
+  payer_id: Text,
+) {
+  Standing { person_id, collector_id, .. } = seen.value
+  viewer = access.coordinator(staff)
+  saved = entry_to_take_back(ledger_as_seen(db, viewer, seen), number)
+  if saved.kind is :refund { fail calls.invalid("A refund can't be moved.") }
+  if payer_id == person_id or payer_id == collector_id {
+    fail calls.invalid("Choose someone other than the two people on this tab.", field: "payer_id")
+  }
+
+  payers_tab = access.tab(db, viewer, payer_id, collector_id)
+  if payers_tab.is_empty() {
+    check_may_open(tx.members.get(payer_id), tx.members.get(collector_id))
+  }
+
+  made = Stamp { person_id: tx.user_id, at: tx.now }
+  to = Link { person_id: payer_id, number: payers_tab.entries.size }
+  Entry { kind, amount, note, .. } = saved
+  left = Entry { ..saved, moved: Move { made, to } }
+  arrived = Entry { kind, amount, note, made, moved_from: Link { person_id, number } }
+  db.entries.put((person_id, collector_id, number), Private(person_id, left))
+  db.entries.insert((payer_id, collector_id, to.number), Private(payer_id, arrived))
 }
 
 spec fn is_as_seen(ledger: Ledger, seen: Standing) -> Bool {
@@ -124,6 +150,18 @@ fn ledger_as_seen(db: State, viewer: Viewer, seen: Seen<Standing>) -> Ledger {
   )
 
   ledger
+}
+
+// The entry that has this number, if its tab can do without it.
+fn entry_to_take_back(ledger: Ledger, number: Int) -> Entry {
+  saved = ledger.entries.get(number) else fail calls.not_found("There's no such entry.")
+  if saved.voided is not none { fail calls.invalid("That entry has already been voided.") }
+  if saved.moved is not none { fail calls.invalid("That payment has already been moved.") }
+  if ledger.paid() - saved.paid() < 0 {
+    fail calls.invalid("More would then have been refunded than paid. Void the refund first.")
+  }
+
+  saved
 }
 
 // An invitation can still be withdrawn, which would leave the tab with no account.

@@ -13,7 +13,7 @@ import ./tabs { Statement }
 
 pub data Account { client: TestClient, id: Text }
 
-fn Account.new(name: Str, role: Role) -> Account {
+pub fn Account.new(name: Str, role: Role) -> Account {
   (client, id) = invited(name, role)
   Account { client, id }
 }
@@ -91,3 +91,9 @@ pub fn TabKeeper.voiding(self, number: Int) -> ExportCall<()> {
 }
 
 pub fn TabKeeper.void(self, number: Int) { @keeper.send(@voiding(number)) }
+
+pub fn TabKeeper.moving(self, number: Int, payer_id: Str) -> ExportCall<()> {
+  Server.entries.move(Seen.of(@statement().tab.standing), number, Text(payer_id))
+}
+
+pub fn TabKeeper.move(self, number: Int, payer: Account) { @keeper.send(@moving(number, payer.id)) }
