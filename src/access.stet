@@ -4,7 +4,7 @@ import calls
 import server/backend { Staff, User }
 import server/private_rows { Private }
 import ./bill { Bill }
-import ./entry
+import ./entry { Link }
 import ./ledger { Charge, Ledger }
 import ./lunch { Lunch }
 import ./menu { DishId }
@@ -167,6 +167,11 @@ pub fn bill(db: State, viewer: Viewer, lunch_id: Str, person_id: Str) -> Bill? {
 
 pub spec fn saved_entry(db: State, key: (Text, Text, Int)) -> entry.Entry? {
   inside(try db.entries.row(key))
+}
+
+// Whose tab a payment was moved to or from. Even that there is such a tab is private.
+pub fn person_at(viewer: Viewer, link: Link) -> Text? {
+  if viewer.is_coordinator { link.person_id } else { none }
 }
 
 // The person and the coordinator of each tab that has a bill or an entry.

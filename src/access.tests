@@ -8,7 +8,7 @@ import ./main { play }
 import ./office { Office, coworker, curry, rolls, soup, thai_menu }
 import ./people { invited }
 import ./tabs
-import ./week { TabKeeper, Week }
+import ./week { Account, TabKeeper, Week }
 
 // This fails if a user can see or change what's another's, or use what's only for staff. It finds
 // each export by itself. If the app is meant to share something, list that here.
@@ -112,6 +112,36 @@ test "a coworker can't tell whether another has a tab, or what has been voided o
     _ = week.bo.client.post_call(entering)
     _ = week.bo.client.post_call(voiding)
     _ = week.bo.client.post_call(Server.tabs.statement(week.ann.id, week.dana.id))
+
+    // The test can't make up a withdrawal that works by itself.
+    later = week.post(day: 1)
+    later.pick(week.bo.client, [curry])
+    week.bo.client.send(later.withdrawing(week.bo.client))
+  })
+}
+
+test "a coworker can't tell whose tab a payment was moved to or from" with scenarios {
+  set_time_limit(5m)
+  is_leaving = each(false, true)
+  two_worlds.run(play, worlds => {
+    (week, cy) = (Week(), Account("Cy", :coworker))
+    (anns, bos, cys) =
+      (week.tab(week.ann, week.dana), week.tab(week.bo, week.dana), week.tab(cy, week.dana))
+    for tab in [anns, bos, cys, cys] { tab.enter(:payment, 20.00, "cash") }
+    (one, other) = if is_leaving {
+      (bos.moving(0, week.ann.id), bos.moving(0, cy.id))
+    } else {
+      (anns.moving(0, week.bo.id), cys.moving(1, week.bo.id))
+    }
+
+    _ = worlds.secretly_either(
+      owner: week.dana.client,
+      outsiders: [copy week.bo.client],
+      () => week.dana.client.post_call(one),
+      () => week.dana.client.post_call(other),
+    )
+    _ = bos.kept_by(week.bo).statement()
+    _ = week.bo.client.post_call(one)
 
     // The test can't make up a withdrawal that works by itself.
     later = week.post(day: 1)

@@ -8,11 +8,11 @@ import ./week { Account, TabKeeper, Week }
 with scenarios
 with test_tabs
 
-fn open(reader: Account, tab: TabKeeper) -> BrowserTab {
+pub fn open(reader: Account, tab: TabKeeper) -> BrowserTab {
   reader.client.open_tab("/tabs/{tab.person_id}/{tab.collector_id}")
 }
 
-fn rows(page: BrowserTab, section: Str) -> List<Text> {
+pub fn rows(page: BrowserTab, section: Str) -> List<Text> {
   cells = page.texts(css(".{section} tbody :is(th, td)"))
   cells.chunks(4).map(row => row.join(" | ").replace("\u{202f}", " "))
 }
@@ -49,8 +49,9 @@ test "a statement has what's left of each bill, and who made and voided each ent
     for target in ["Void the payment of $20.00", "Void it"] { danas.click(target) }
     wait(3s)
     expect hers.texts(css(".balance")) == ["Ann owes Dana $34.75"]
-    expect rows(hers, "entries")
-      == ["payment of $20.00 | cash | Eli, Mar 1, 2027, 9:30 AM | Dana, Mar 1, 2027, 9:45 AM"]
+    expect rows(hers, "entries") == [
+      "payment of $20.00 | cash | Eli, Mar 1, 2027, 9:30 AM | Voided Dana, Mar 1, 2027, 9:45 AM",
+    ]
     expect open(week.bo, tab).texts(css("h1")) == ["There's no such tab."]
   })
 }

@@ -4,7 +4,7 @@ import server/backend { User }
 import ../share/money { Money }
 import ./access { Viewer }
 import ./account
-import ./entry { Kind, Stamp }
+import ./entry { Kind, Link, Stamp }
 import ./ledger { Ledger }
 import ./roles { Role }
 import ./state { State }
@@ -71,7 +71,13 @@ pub data BillLine {
 
 pub data Signature { person_id: Text, name: Text, at: Moment }
 
-// `made` is none for a payment from before there were tabs.
+// The tab at the other end of a move, which is hidden from a coworker.
+pub type OtherTab = hidden | of(person_id: Text, name: Text)
+
+pub data MoveLine { made: Signature, to: OtherTab }
+
+// `made` is none for a payment from before there were tabs. For one that was moved here, it says
+// who moved it.
 pub data EntryLine {
   key number: Int,
   kind: Kind,
@@ -79,10 +85,14 @@ pub data EntryLine {
   note: Text,
   made: Signature?,
   voided: Signature?,
+  moved: MoveLine?,
+  moved_from: OtherTab?,
 }
 
 pub BillLine is fields.Fields
 pub Signature is fields.Fields
+pub OtherTab is fields.Fields
+pub MoveLine is fields.Fields
 pub EntryLine is fields.Fields
 
 // Both lists go oldest first.
@@ -125,6 +135,11 @@ export query statement(user: User, db: State, person_id: Text, collector_id: Tex
         note: saved.note,
         made: saved.made.map(stamp => signature(db, stamp)),
         voided: saved.voided.map(stamp => signature(db, stamp)),
+        moved: saved.moved.map(move => MoveLine {
+          made: signature(db, move.made),
+          to: other_tab(db, viewer, move.to),
+        }),
+        moved_from: saved.moved_from.map(link => other_tab(db, viewer, link)),
       }
     }),
   }
@@ -154,4 +169,9 @@ spec fn EntryLine.is_of(self, saved: entry.Entry) -> Bool {
 
 fn signature(db: State, stamp: Stamp) -> Signature {
   Signature { person_id: stamp.person_id, name: account.name_of(db, stamp.person_id), at: stamp.at }
+}
+
+fn other_tab(db: State, viewer: Viewer, link: Link) -> OtherTab {
+  person_id = access.person_at(viewer, link) else return :hidden
+  :of(person_id, account.name_of(db, person_id))
 }

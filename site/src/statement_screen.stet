@@ -5,7 +5,7 @@ import extra/data_table
 import widgets/dialog
 import ../../src/account
 import ../../src/entries
-import ../../src/tabs { BillLine, EntryLine, Signature, Standing }
+import ../../src/tabs { BillLine, EntryLine, OtherTab, Signature, Standing }
 import ./layout { EmailOf, Shell }
 import ./tab_buttons { TabButtons }
 import ./wording { amount, who_owes }
@@ -67,7 +67,7 @@ view Entries(lines: List<EntryLine>, standing: Standing, may_void: Bool) {
     data_table.column("kind", "Entry", sortable: false),
     data_table.column("note", "Note", sortable: false, cell_class: "wrap"),
     data_table.column("made", "Entered", has_data: false),
-    data_table.column("voided", "Voided", has_data: false),
+    data_table.column("voided", "Voided or moved", has_data: false),
   ]
   live table = data_table.table(lines.reversed(), line => "{line.number}", @columns)
 
@@ -91,17 +91,24 @@ view Entries(lines: List<EntryLine>, standing: Standing, may_void: Bool) {
   >
     view cell(line, field) {
       match field {
-        "kind" => <span class="entry" class.voided={line.voided is not none}>
+        "kind" => <span class="entry" class.struck={not counts(line)}>
           {described(line)}
         </span>
         "note" => "{line.note}"
         "made" => if line.made is some(made) {
+          if line.moved_from is some(other) {
+            <Moved way="from" other={other} collector_id={standing.collector_id}/>
+          }
           <Signed signature={made} shows_email={may_void}/>
         } else {
           <span class="muted">"From before tabs"</span>
         }
         else => if line.voided is some(voided) {
+          <div>"Voided"</div>
           <Signed signature={voided} shows_email={may_void}/>
+        } else if line.moved is some(move) {
+          <Moved way="to" other={move.to} collector_id={standing.collector_id}/>
+          <Signed signature={move.made} shows_email={may_void}/>
         } else if may_void {
           <button class="small" aria-label="Void the {described(line)}" on.click={await void(line)}>
             "Void"
@@ -114,6 +121,18 @@ view Entries(lines: List<EntryLine>, standing: Standing, may_void: Bool) {
 }
 
 fn described(line: EntryLine) -> Text { "{line.kind.name} of {amount(line.amount)}" }
+
+fn counts(line: EntryLine) -> Bool { line.voided is none and line.moved is none }
+
+view Moved(way: Str, other: OtherTab, collector_id: Str) {
+  <div>
+    "Moved {way} "
+    match other {
+      :hidden => "another tab"
+      :of(person_id, name) => <a href="/tabs/{person_id}/{collector_id}">"{name}'s tab"</a>
+    }
+  </div>
+}
 
 view Signed(signature: Signature, shows_email: Bool) {
   <span>
