@@ -9,8 +9,9 @@ import ./access { Viewer }
 import ./entry { Entry, Kind, Link, Move, Stamp }
 import ./ledger { Ledger }
 import ./menu { Remark }
+import ./people { Person }
 import ./roles { Role }
-import ./state { State }
+import ./state { State, database }
 import ./tabs { Standing }
 
 // What it takes to void the entry that was just made.
@@ -129,6 +130,16 @@ export mutation move(
   db.entries.insert((payer_id, collector_id, to.number), Private(payer_id, arrived))
 }
 
+// Everyone for whom a payment to this coordinator could be entered, and so moved.
+export query payers(staff: Staff, collector_id: Text) -> List<Person> {
+  open_tabs = access.tab_ids(database.state(), access.coordinator(staff))
+  takes_new_tabs = is_current_coordinator(database.members().get(collector_id))
+  people.list(staff).filter(person => {
+    may_be_opened = takes_new_tabs and may_start_paying(database.members().get(person.id))
+    person.id != collector_id and (may_be_opened or open_tabs.has((person.id, collector_id)))
+  })
+}
+
 spec fn is_as_seen(ledger: Ledger, seen: Standing) -> Bool {
   seen.balance == ledger.balance() and seen.revision == ledger.revision()
 }
@@ -164,16 +175,24 @@ fn entry_to_take_back(ledger: Ledger, number: Int) -> Entry {
   saved
 }
 
-// An invitation can still be withdrawn, which would leave the tab with no account.
 fn check_may_open(person: Member?, collector: Member?) {
-  if not (person is some(payer) and payer.role >= Role.coworker.rank() and not payer.invited) {
+  if not may_start_paying(person) {
     fail calls.invalid("A tab can only be opened for someone who has joined and been let in.")
   }
 
-  if not (collector is some(payee)
-      and payee.role >= Role.coordinator.rank()
-      and not payee.invited
-      and not payee.disabled) {
+  if not is_current_coordinator(collector) {
     fail calls.invalid("A tab can only be opened with a current coordinator.")
   }
+}
+
+// An invitation can still be withdrawn, which would leave the tab with no account.
+fn may_start_paying(account: Member?) -> Bool {
+  account is some(member) and member.role >= Role.coworker.rank() and not member.invited
+}
+
+fn is_current_coordinator(account: Member?) -> Bool {
+  account is some(member)
+    and member.role >= Role.coordinator.rank()
+    and not member.invited
+    and not member.disabled
 }

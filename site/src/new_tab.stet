@@ -41,7 +41,7 @@ view NewTabDialog(on.close) {
   </dialog.Dialog>
 }
 
-view PersonField(label: Str, name: HtmlName, people: [Person]) {
+pub view PersonField(label: Str, name: HtmlName, people: [Person]) {
   var search = ""
   live options = people
     .map(person => Option { value: person.id, label: "{person.name} ({person.email})" })

@@ -7,6 +7,7 @@ import ../../src/account
 import ../../src/entries
 import ../../src/tabs { BillLine, EntryLine, OtherTab, Signature, Standing }
 import ./layout { EmailOf, Shell }
+import ./new_tab { PersonField }
 import ./tab_buttons { TabButtons }
 import ./wording { amount, who_owes }
 
@@ -31,7 +32,7 @@ view StatementScreen(
     <section class="bills"><h2>"Bills"</h2><Bills bills={@statement.bills}/></section>
     <section class="entries">
       <h2>"Payments and refunds"</h2>
-      <Entries lines={@statement.entries} standing={@tab.standing} may_void={@me.is_coordinator}/>
+      <Entries lines={@statement.entries} standing={@tab.standing} may_change={@me.is_coordinator}/>
     </section>
   </main>
 }
@@ -61,7 +62,7 @@ view Bills(bills: List<BillLine>) {
   <data_table.Footer table={@table}/>
 }
 
-view Entries(lines: List<EntryLine>, standing: Standing, may_void: Bool) {
+view Entries(lines: List<EntryLine>, standing: Standing, may_change: Bool) {
   live decision = calls.deciding_on(standing)
   live columns = [
     data_table.column("kind", "Entry", sortable: false),
@@ -70,6 +71,7 @@ view Entries(lines: List<EntryLine>, standing: Standing, may_void: Bool) {
     data_table.column("voided", "Voided or moved", has_data: false),
   ]
   live table = data_table.table(lines.reversed(), line => "{line.number}", @columns)
+  var moving: EntryLine? = none
 
   fn void(line: EntryLine) {
     detail = "It will stay on the statement, and count for nothing. You can't undo this."
@@ -82,6 +84,11 @@ view Entries(lines: List<EntryLine>, standing: Standing, may_void: Bool) {
     ) {
       await Server.entries.void(@decision.seen, number)
     }
+  }
+
+  fn move(number: Int, payer_id: Text) {
+    await Server.entries.move(@decision.seen, number, payer_id)
+    @moving = none
   }
 
   <data_table.Table
@@ -99,25 +106,62 @@ view Entries(lines: List<EntryLine>, standing: Standing, may_void: Bool) {
           if line.moved_from is some(other) {
             <Moved way="from" other={other} collector_id={standing.collector_id}/>
           }
-          <Signed signature={made} shows_email={may_void}/>
+          <Signed signature={made} shows_email={may_change}/>
         } else {
           <span class="muted">"From before tabs"</span>
         }
         else => if line.voided is some(voided) {
           <div>"Voided"</div>
-          <Signed signature={voided} shows_email={may_void}/>
+          <Signed signature={voided} shows_email={may_change}/>
         } else if line.moved is some(move) {
           <Moved way="to" other={move.to} collector_id={standing.collector_id}/>
-          <Signed signature={move.made} shows_email={may_void}/>
-        } else if may_void {
-          <button class="small" aria-label="Void the {described(line)}" on.click={await void(line)}>
-            "Void"
-          </button>
+          <Signed signature={move.made} shows_email={may_change}/>
+        } else if may_change {
+          <div class="row buttons">
+            if line.kind is :payment {
+              <button class="small" aria-label="Move the {described(line)}" on.click={@moving = line}>
+                "Move"
+              </button>
+            }
+            <button class="small" aria-label="Void the {described(line)}" on.click={await void(line)}>
+              "Void"
+            </button>
+          </div>
         }
       }
     }
   </data_table.Table>
   <data_table.Footer table={@table}/>
+  if @moving is some(line) {
+    <MoveDialog
+      line={line}
+      standing={standing}
+      on.choose={await move(line.number, value)}
+      on.close={@moving = none}
+    />
+  }
+}
+
+view MoveDialog(line: EntryLine, standing: Standing, on.choose: Text, on.close) {
+  live payers = Server.entries.payers(standing.collector_id)
+  live others = (@payers else []).filter(person => person.id != standing.person_id)
+
+  fn choose(payer_id: Text) { await on.choose(payer_id) }
+
+  <dialog.Dialog aria-label="Move a payment" on.close={on.close()}>
+    <form data-never-store="" on.submit={await choose(form)}>
+      <hgroup>
+        <h2>"Move this {described(line)}"</h2>
+        <p>"It will stop counting on this tab, and count for the person you choose."</p>
+      </hgroup>
+      <PersonField label="Who really paid" name="payer_id" people={@others}/>
+      if not line.note.is_blank() { <p class="muted">"They will see its note: “{line.note}”"</p> }
+      <footer>
+        <button type="button" on.click={on.close()}>"Cancel"</button>
+        <button class="primary">"Move it"</button>
+      </footer>
+    </form>
+  </dialog.Dialog>
 }
 
 fn described(line: EntryLine) -> Text { "{line.kind.name} of {amount(line.amount)}" }
