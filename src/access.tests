@@ -6,7 +6,7 @@ import server/two_worlds
 import ./account { joined, signed_in }
 import ./main { play }
 import ./office { Office, coworker, curry, rolls, soup, thai_menu }
-import ./people { invited }
+import ./people { id_of, invited }
 import ./tabs
 import ./week { Account, TabKeeper, Week }
 
@@ -173,6 +173,7 @@ fn set_up_users(name: Str, has_entries: Bool) -> Customer {
     have_entries(
       TabKeeper { keeper: coordinator, person_id: user_id, collector_id: leaver_id },
       name,
+      id_of(admin, "coordinator-{name}"),
     )
   }
 
@@ -208,9 +209,11 @@ fn have_lunches(coordinator: TestClient, user: TestClient, name: Str) {
 }
 
 // Leaves the tab in credit, with each kind of entry.
-fn have_entries(tab: TabKeeper, name: Str) {
+fn have_entries(tab: TabKeeper, name: Str, other_payer_id: Str) {
   tab.enter(:payment, 20.00, "Cash from {name}")
   tab.enter(:payment, 1.00)
   tab.void(1)
   tab.enter(:refund, 2.00)
+  tab.enter(:payment, 3.00)
+  tab.keeper.send(tab.moving(3, other_payer_id))
 }

@@ -13,7 +13,7 @@ import ./office { Office, coworker, curry, soup, thai_menu }
 import ./ordering
 import ./payments
 import ./people { id_of, invited }
-import ./tabs
+import ./tabs { OtherTab }
 import ./week { TabKeeper }
 
 type Small = Int where 0 <= it <= 3
@@ -40,6 +40,7 @@ type Step =
   | cancel
   | enter(Who, is_with_eli: Bool, Sum)
   | void(Who, is_with_eli: Bool, number: Small)
+  | move(Who, is_with_eli: Bool, number: Small, payer: Who)
   | restart
 
 // Amounts are in cents.
@@ -131,7 +132,14 @@ fn Model.take_step(edit self, step: Step) -> Bool {
 // ## Tabs
 
 // A refund's cents are below zero.
-data Noted { who: Int, payee: Int, cents: Int, is_voided: Bool = false }
+data Noted {
+  who: Int,
+  payee: Int,
+  cents: Int,
+  is_voided: Bool = false,
+  came_from: Int? = none,
+  went_to: Int? = none,
+}
 
 // The lunches are in the order that they were posted.
 data Books { lunches: List<Model> = [Model {}, Model {}], entries: List<Noted> = [] }
@@ -141,7 +149,7 @@ fn Books.entries_of(self, who: Int, payee: Int) -> List<Noted> {
 }
 
 fn Books.handed_over(self, who: Int, payee: Int) -> Int {
-  @entries_of(who, payee).filter(it => not it.is_voided).sum(it => it.cents)
+  @entries_of(who, payee).filter(it => not it.is_voided and it.went_to is none).sum(it => it.cents)
 }
 
 // Each bill's lunch and what's due, oldest first.
@@ -174,6 +182,16 @@ fn Books.has_tab(self, who: Int, payee: Int) -> Bool {
   @bills_of(who, payee).size + @entries_of(who, payee).size > 0
 }
 
+// Where a tab's entry is in the books, if it still counts and no refund rests on it.
+fn Books.find_spare(self, who: Int, payee: Int, number: Int) -> Int? {
+  on_tab = List
+    .filled_by(@entries.size, it => it)
+    .filter(it => @entries[it].who == who and @entries[it].payee == payee)
+  at = try on_tab.get(number)
+  Noted { cents, is_voided, went_to, .. } = @entries[at]
+  if is_voided or went_to is not none or cents > @handed_over(who, payee) { none } else { at }
+}
+
 fn eli_or_dana(is_eli: Bool) -> Int {
   if is_eli { eli } else { dana }
 }
@@ -198,13 +216,17 @@ fn Books.take_step(edit self, lunch: Int, step: Step) -> Bool {
       true
     }
     :void(who, is_with_eli, number) => {
-      payee = eli_or_dana(is_with_eli)
-      on_tab = List
-        .filled_by(@entries.size, it => it)
-        .filter(it => @entries[it].who == who and @entries[it].payee == payee)
-      at = on_tab.get(number) else return false
-      if @entries[at].is_voided or @entries[at].cents > @handed_over(who, payee) { return false }
+      at = @find_spare(who, eli_or_dana(is_with_eli), number) else return false
       @entries[at].is_voided = true
+      true
+    }
+    :move(who, is_with_eli, number, payer) => {
+      payee = eli_or_dana(is_with_eli)
+      at = @find_spare(who, payee, number) else return false
+      cents = @entries[at].cents
+      if cents < 0 or payer == who or payer == payee { return false }
+      @entries[at].went_to = payer
+      @entries.push(Noted { who: payer, payee, cents, came_from: who })
       true
     }
     else => @lunches[lunch].take_step(step)
@@ -253,6 +275,10 @@ fn send_step(office: Office, people: [TestClient], step: Step) {
       tab.enter(if cents < 0 { Kind.refund } else { Kind.payment }, Money.units(cents.abs()))
     }
     :void(who, is_with_eli, number) => tab_of(office, who, eli_or_dana(is_with_eli)).void(number)
+    :move(who, is_with_eli, number, payer) => {
+      tab = tab_of(office, who, eli_or_dana(is_with_eli))
+      people[eli].send(tab.moving(number, id_of(office.dana, names[payer])))
+    }
     :restart => {
       kill()
       start([])
@@ -378,7 +404,22 @@ fn check_tabs(offices: [Office], books: Books, reader: Int, client: TestClient) 
     expect statement.entries.map(
       it => (it.kind is :refund, Int(it.amount.units), it.voided is not none)
     ) == books.entries_of(reader, payee).map(it => (it.cents < 0, it.cents.abs(), it.is_voided))
+    expect statement.entries.map(it => (name_on(it.moved_from), name_on(it.moved?.to)))
+      == books.entries_of(reader, payee)
+        .map(it => (name_for(reader, it.came_from), name_for(reader, it.went_to)))
   }
+}
+
+fn name_on(other: OtherTab?) -> Text? {
+  match try other {
+    :hidden => "someone"
+    :of(_, name) => name
+  }
+}
+
+fn name_for(reader: Int, other: Int?) -> Text? {
+  name = names[try other]
+  if reader == dana or reader == eli { name } else { "someone" }
 }
 
 type Steps = List<Step> where it.size <= 6
@@ -392,12 +433,13 @@ test "the server agrees with a plain model of the day" (
   once_reopened: Steps,
   at_the_end: Steps,
   are_placed_by_eli: (Bool, Bool),
+  real_payer: Who,
 ) with scenarios {
   set_time_limit(5m)
   var day: List<Step> = [:pick(2, [(curry, 1), (soup, 3)]), :pick(1, [(curry, 2)])]
   day += while_picking
     + [Step.close, :place(1, are_placed_by_eli.0), :enter(1, are_placed_by_eli.0, :whole_balance)]
-  day += once_placed + [Step.reopen, :limit(curry, 1)]
+  day += once_placed + [Step.reopen, :limit(curry, 1), :move(1, false, 0, real_payer)]
   day += once_reopened + [Step.place(2, are_placed_by_eli.1)] + at_the_end
 
   play(() => {
