@@ -108,9 +108,62 @@ export mutation move(
   number: Int,
   payer_id: Text,
 ) {
+  spec key = (seen.value.person_id, seen.value.collector_id, number)
+  claim if succeeds { staff.role >= Role.coordinator.rank() }
+  claim if fails { identical(db, old db) }
+
+  // It's moved just if the page is up to date, it's a payment that counts and that no refund rests
+  // on, and a payment could be entered for the second person.
+  claim if staff.role >= Role.coordinator.rank() {
+    succeeds
+      == (access.tab(old db, access.coordinator(staff), key.0, key.1) returns was
+        and is_as_seen(was, seen.value)
+        and was.entries.get(number) is some(mistake)
+        and mistake.kind == :payment
+        and mistake.counts()
+        and was.total_of(:refund) <= was.total_of(:payment) - mistake.amount.units
+        and payer_id != key.0
+        and access.tab(old db, access.coordinator(staff), payer_id, key.1) returns other
+        and (not other.is_empty()
+          or may_open((old tx.members).get(payer_id), (old tx.members).get(key.1))))
+  }
+
+  // That entry is marked, the second person gets its amount and note, and no other is touched.
+  claim if succeeds {
+    made = Stamp { person_id: old tx.user_id, at: old tx.now }
+    to = Link { person_id: payer_id, number: (old db).entries.count_in(:under((payer_id, key.1))) }
+    new_key = (payer_id, key.1, to.number)
+    access.saved_entry(old db, key) is some(was)
+      and access.saved_entry(db, key) == Entry { ..was, moved: Move { made, to } }
+      and (old db).entries.row(new_key) is none
+      and access.saved_entry(db, new_key) == Entry {
+        kind: :payment,
+        amount: was.amount,
+        note: was.note,
+        made,
+        moved_from: Link { person_id: key.0, number },
+      }
+      and every other: (Text, Text, Int) {
+        other == key
+          or other == new_key
+          or identical(db.entries.row(other), (old db).entries.row(other))
+      }
+  }
+
+  // No bill changes, and only the second tab has one more entry. move_balances.stet goes on from
+  // here.
+  claim identical(db.lunches, (old db).lunches) and identical(db.bills, (old db).bills)
+  claim if succeeds {
+    every tab: (Text, Text) {
+      db.entries.count_in(:under(tab)) - (old db).entries.count_in(:under(tab))
+        == if tab == (payer_id, key.1) { 1 } else { 0 }
+    }
+  }
+
   Standing { person_id, collector_id, .. } = seen.value
   viewer = access.coordinator(staff)
   saved = entry_to_take_back(ledger_as_seen(db, viewer, seen), number)
+  prove access.saved_entry(db, (person_id, collector_id, number)) == saved
   if saved.kind is :refund { fail calls.invalid("A refund can't be moved.") }
   if payer_id == person_id or payer_id == collector_id {
     fail calls.invalid("Choose someone other than the two people on this tab.", field: "payer_id")
@@ -123,6 +176,7 @@ export mutation move(
 
   made = Stamp { person_id: tx.user_id, at: tx.now }
   to = Link { person_id: payer_id, number: payers_tab.entries.size }
+  prove to.number == db.entries.count_in(:under((payer_id, collector_id)))
   Entry { kind, amount, note, .. } = saved
   left = Entry { ..saved, moved: Move { made, to } }
   arrived = Entry { kind, amount, note, made, moved_from: Link { person_id, number } }

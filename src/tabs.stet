@@ -106,7 +106,14 @@ export query statement(user: User, db: State, person_id: Text, collector_id: Tex
   // It has the tab's balance, each bill with what's left of it, and each entry.
   claim if succeeds {
     access.ledger(db, access.viewer(user), person_id, collector_id) is some(saved)
-      and result.is_of(saved)
+      and result.is_of(saved, user.role >= Role.coordinator.rank())
+  }
+
+  // A coworker isn't told whose tab a payment was moved to or from.
+  claim if succeeds and user.role < Role.coordinator.rank() {
+    every line in result.entries {
+      line.moved?.to is none | some(:hidden) and line.moved_from is none | some(:hidden)
+    }
   }
 
   viewer = access.viewer(user)
@@ -145,7 +152,7 @@ export query statement(user: User, db: State, person_id: Text, collector_id: Tex
   }
 }
 
-spec fn Statement.is_of(self, ledger: Ledger) -> Bool {
+spec fn Statement.is_of(self, ledger: Ledger, is_for_coordinator: Bool) -> Bool {
   @tab.standing.balance == ledger.balance()
     and @bills.size == ledger.bills.size
     and (every index, line in @bills {
@@ -155,16 +162,27 @@ spec fn Statement.is_of(self, ledger: Ledger) -> Bool {
     })
     and @entries.size == ledger.entries.size
     and every number, line in @entries {
-      line.number == number and line.is_of(ledger.entries[number])
+      line.number == number and line.is_of(ledger.entries[number], is_for_coordinator)
     }
 }
 
-spec fn EntryLine.is_of(self, saved: entry.Entry) -> Bool {
+spec fn EntryLine.is_of(self, saved: entry.Entry, is_for_coordinator: Bool) -> Bool {
   @kind == saved.kind
     and @amount == saved.amount
     and @note == saved.note
     and @made.map(it => Stamp { person_id: it.person_id, at: it.at }) == saved.made
     and @voided.map(it => Stamp { person_id: it.person_id, at: it.at }) == saved.voided
+    and @moved.map(it => Stamp { person_id: it.made.person_id, at: it.made.at })
+      == saved.moved?.made
+    and (@moved_from is none) == (saved.moved_from is none)
+    and if is_for_coordinator {
+      owner_of(@moved?.to) == saved.moved?.to.person_id
+        and owner_of(@moved_from) == saved.moved_from?.person_id
+    }
+}
+
+spec fn owner_of(other: OtherTab?) -> Text? {
+  if other is some(:of(person_id, _)) { person_id } else { none }
 }
 
 fn signature(db: State, stamp: Stamp) -> Signature {

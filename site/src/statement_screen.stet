@@ -98,9 +98,7 @@ view Entries(lines: List<EntryLine>, standing: Standing, may_change: Bool) {
   >
     view cell(line, field) {
       match field {
-        "kind" => <span class="entry" class.struck={not counts(line)}>
-          {described(line)}
-        </span>
+        "kind" => <span class="entry" class.struck={not counts(line)}>{described(line)}</span>
         "note" => "{line.note}"
         "made" => if line.made is some(made) {
           if line.moved_from is some(other) {
@@ -119,11 +117,19 @@ view Entries(lines: List<EntryLine>, standing: Standing, may_change: Bool) {
         } else if may_change {
           <div class="row buttons">
             if line.kind is :payment {
-              <button class="small" aria-label="Move the {described(line)}" on.click={@moving = line}>
+              <button
+                class="small"
+                aria-label="Move the {described(line)}"
+                on.click={@moving = line}
+              >
                 "Move"
               </button>
             }
-            <button class="small" aria-label="Void the {described(line)}" on.click={await void(line)}>
+            <button
+              class="small"
+              aria-label="Void the {described(line)}"
+              on.click={await void(line)}
+            >
               "Void"
             </button>
           </div>
@@ -149,6 +155,7 @@ view MoveDialog(line: EntryLine, standing: Standing, on.choose: Text, on.close) 
   fn choose(payer_id: Text) { await on.choose(payer_id) }
 
   <dialog.Dialog aria-label="Move a payment" on.close={on.close()}>
+    // allow(unchecked-edit): its one field starts out blank, and the move is sent with a Seen
     <form data-never-store="" on.submit={await choose(form)}>
       <hgroup>
         <h2>"Move this {described(line)}"</h2>
