@@ -97,9 +97,16 @@ with tempfile.TemporaryDirectory() as data:
         assert mine["meal"]["dish"]["price"] == 15.50 and mine.get("earlier_price") is None
 
 
+def id_of(name):
+    return next(person["id"] for person in call("people/list") if person["name"] == name)
+
+
+def whole_statement(name, collector):
+    return call("tabs/statement", person_id=id_of(name), collector_id=id_of(collector))
+
+
 def statement(name, collector):
-    ids = {person["name"]: person["id"] for person in call("people/list")}
-    found = call("tabs/statement", person_id=ids[name], collector_id=ids[collector])
+    found = whole_statement(name, collector)
     return (
         found["tab"]["standing"]["balance"],
         [bill["left"] for bill in found["bills"]],
@@ -125,4 +132,44 @@ with tempfile.TemporaryDirectory() as data:
         call("entries/void", seen=receipt["standing"], number=0)
     with server(data):
         assert unsettled()[0] == ("Ann", -99976.75, *to_dana)
+
+
+def move(number, name, payer):
+    seen = whole_statement(name, "Dana")["tab"]["standing"]
+    call("entries/move", seen=seen, number=number, payer_id=id_of(payer))
+    return whole_statement(payer, "Dana")
+
+
+# The same data, with Monday's lunch canceled, leaves Ann a bill and a payment of 8.00 from before
+# tabs. That payment was really Eli's, who owes Dana 12.50.
+with tempfile.TemporaryDirectory() as data:
+    zipfile.ZipFile("test/data-before-tabs.zip").extractall(data)
+    with server(data):
+        sign_in("dana")
+        monday = whole_statement("Ann", "Dana")["bills"][0]["lunch_id"]
+        call("ordering/reopen", id=monday, placed=call("calling/sheet", id=monday)["lines"])
+        call("ordering/cancel", id=monday)
+        noodles = [{"id": 1, "name": "Pad thai", "description": "", "price": 12.50}]
+        lunch_id = call("menus/post", posted=menu | {"dishes": noodles, "cutoff": "9000-01-01T11:00:00Z"})
+        sign_in("eli")
+        picks = {"was": [], "now": [{"dish_id": 1, "note": ""}]}
+        call("picking/submit", id=lunch_id, dishes_seen=noodles, change=picks)
+        sign_in("dana")
+        call("menus/close_now", id=lunch_id)
+        lines = call("calling/sheet", id=lunch_id)["lines"]
+        call("ordering/place", id=lunch_id, read_aloud=lines, is_covering=False, extra=0)
+        assert statement("Ann", "Dana") == (0, [0, 0], [("payment", 8.00, None)])
+        move(0, "Ann", "Eli")
+    with server(data):
+        assert statement("Ann", "Dana") == (8.00, [0, 8.00], [("payment", 8.00, None)])
+        [left] = whole_statement("Ann", "Dana")["entries"]
+        assert left["moved"]["made"]["name"] == "Dana"
+        assert statement("Eli", "Dana") == (4.50, [4.50], [("payment", 8.00, left["moved"]["made"])])
+
+        # The largest payment moves with all of its note.
+        seen = whole_statement("Ann", "Dana")["tab"]["standing"]
+        call("entries/enter", seen=seen, kind="payment", amount=99999, note="🌶" * 200)
+        elis = move(1, "Ann", "Eli")
+        assert elis["tab"]["standing"]["balance"] == -99994.50
+        assert elis["entries"][1]["note"] == "🌶" * 200 and statement("Ann", "Dana")[0] == 8.00
 PYTHON
