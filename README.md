@@ -6,7 +6,7 @@ A daily office lunch order in which everyone names backups, so a sold-out dish i
 2. Coworkers **pick** a first choice and up to two backups, with a note for each.
 3. The coordinator phones the restaurant with the **call sheet** open. As they mark dishes sold out or limited, the list is redone, and flags each line that they've ticked and now have to say again.
 4. Everyone sees **what they're getting and what to pay** whoever first placed the order. The coordinator hands out the food.
-5. Each person has a **running tab** with each coordinator whom they pay, and can pay any amount at any time. Coordinators enter payments and refunds, which cover the oldest lunches first, and every tab has a statement.
+5. Each person has a **running tab** with each coordinator whom they pay, and can pay any amount at any time. Coordinators enter payments and refunds, which cover the oldest lunches first, and every tab has a statement. There they can void a mistake, or **move a payment** to the person who really paid.
 
 ## Starting it
 
@@ -28,7 +28,8 @@ NOTES.md has the rules and the open questions. The proofs take Stet's store and 
 - An order is first placed only once its cutoff has come. It then doesn't change until it's reopened, which changes nothing else about it and doesn't reopen picks. Canceling is final.
 - The coordinator who first places an order becomes the one who is paid for it, and no other change alters who that is.
 - A bill is only made for someone in line. What's due changes only as an order is placed or canceled.
-- An entry is never removed or altered, except that a coordinator can void it, once, which saves who and when.
+- An entry is never removed or altered, except that a coordinator can void it or move it, once, which saves who and when.
+- Only a payment is moved. As it leaves one tab, just one with its amount and note arrives on someone else's tab with the same coordinator, and each names the other. Neither half is saved alone.
 - Only a coordinator makes an entry, and it has their account and the time. The one change that carries over old data may instead make payments with no author. No entry is between a person and themselves.
 - Picks, bills and entries belong to the person they're filed under.
 
@@ -42,8 +43,10 @@ NOTES.md has the rules and the open questions. The proofs take Stet's store and 
 - A dish's limit is replaced only by a request that names the saved one, and nothing else about any lunch changes (src/calling.stet). A coordinator's request reopens a placed order just if it has the order's list. That the page sends what it showed is only tested.
 - Given who is asking, the reply for a lunch's screen has their own picks, meal and bill, what's left of that bill, their balance with whoever is paid, that person's name and the saved menu. It has the price at which they picked their dish just if that was saved and has changed (src/lunches.stet). For a coworker, neither that reply nor a refusal depends on anyone else's bill (src/privacy.stet).
 - A tab has each of that person's bills to that coordinator, oldest first, and each entry between the two, and nothing else. Nobody has one with themselves (src/access.stet). That no bill is on it twice, and the order of ties, are only tested.
-- Its balance is its bills, less its payments, plus its refunds, leaving out what's voided. What's left of its bills adds up to what's owed, and nothing goes to one while an older is unpaid, provided that no bill is below zero and refunds don't exceed payments (src/ledger.stet). A statement has those figures and each entry (src/tabs.stet). Its names, days and restaurants are only tested.
-- A coordinator's entry is accepted just if their page has the tab's balance and revision, the tab is open or may be opened, and any refund is within the credit. It's saved as sent, and touches no other entry. From such a page, an entry that stands is voided just if the refunds wouldn't then exceed the payments (src/entries.stet). That the revision changes with each new bill, entry and void, and that a retry counts once, are only tested.
+- Its balance is its bills, less its payments, plus its refunds, leaving out what's voided or moved away. What's left of its bills adds up to what's owed, and nothing goes to one while an older is unpaid, provided that no bill is below zero and refunds don't exceed payments (src/ledger.stet). A statement has those figures and each entry (src/tabs.stet). Its names, days and restaurants are only tested.
+- A coordinator's entry is accepted just if their page has the tab's balance and revision, the tab is open or may be opened, and any refund is within the credit. It's saved as sent, and touches no other entry. From such a page, an entry that stands is voided just if the refunds wouldn't then exceed the payments (src/entries.stet). That the revision changes with each new bill, entry, void and move, and that a retry counts once, are only tested.
+- A move is accepted just if it comes from a coordinator whose page has the first tab's balance and revision, the payment still counts, that tab's refunds wouldn't then exceed its payments, and the second person is someone else whose tab is open or may be opened (src/entries.stet). It raises the first balance and lowers the second by exactly the payment's amount, and no other tab changes (src/move_balances.stet). A refused one changes nothing. Which people the page offers is only tested.
+- A statement has who made each move and when. Its line for a move says whose the other tab is to a coordinator, and not to a coworker. The payment's note goes with it as it was typed, even if it names someone.
 - A coworker gets only their own statements (src/tabs.stet), and no tab that's read for them depends on anyone else's bills or entries (src/privacy.stet).
 - Closing picks early changes nothing about that lunch but its cutoff (src/menus.stet).
 - Of the lunches that are found for the first screen, just the canceled ones that are over a day away are left out (src/lunches.stet). Finding and dating them, and which comes first, are only tested.
@@ -81,5 +84,6 @@ For a hosting service, run `stet release --verify --target x86_64-linux-gnu` and
 - STET_BEHIND_PROXY=https says that a proxy in front of it handles TLS. With no proxy, as on a local network, set it to `none`. Passwords and cookies then travel unencrypted.
 - DATA is the folder that it saves in, which has to be on a disk that lasts. After the first start, set DATA_THERE=1, so that it won't start empty if that disk is missing. Back it up with `out/backup --from FOLDER --to NEW_FOLDER`, and never with cp.
 - The first start of a release that has tabs moves what was paid on each bill to its tab. Take a backup before it, since an earlier release won't start on that data.
+- Once a payment has been moved, a release from before moves won't start on that data. Don't force it to, since it would count the payment on both tabs.
 - ADMIN_EMAIL and ADMIN_PASSWORD add an admin. Use an address that's yours, since its mail can reset the password. If no admin can sign in, a new address adds another.
 - SMTP is the mail relay's HOST:PORT, and SMTP_LOGIN is user:password@HOST if it needs a login. MAIL_FROM is the sender's address, and SITE_URL is where a mail's links lead.
