@@ -54,6 +54,4 @@ proof fn adding_an_entry(was: Ledger, now: Ledger) {
   require now.bills == was.bills and now.entries.size == was.entries.size + 1
   require every number, entry in was.entries { now.entries[number] == entry }
   claim now.balance().units - was.balance().units == -now.entries[was.entries.size].paid().units
-
-  prove now.entries == was.entries + [now.entries[was.entries.size]]
 }
