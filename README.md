@@ -18,38 +18,59 @@ To check it, run `stet prove --thorough` and `stet test --thorough --scripts`. T
 
 ## What's proved, and what's tested
 
-NOTES.md has the rules and the open questions. The proofs take Stet's store and sign-in on trust. They stop at the server's replies, and say nothing of a request that panics.
+NOTES.md has the rules and the open questions. The proofs take Stet's store and sign-in on trust. They stop at the server's replies, so they don't cover the page, and they say nothing of a request that panics.
 
-**Proved of every change that the server can make,** and checked as it's saved (src/state.stet and src/rules.stet). They don't cover rows that another release saved, apart from the last, which a new release checks as it starts.
+**Proved of every change that the server can make,** and checked as it's saved (src/state.stet and src/rules.stet). Of data that another release saved, only the last rule in this list is checked, as the server starts.
 - Nobody makes, changes or withdraws someone else's picks.
 - No picks change at or after the cutoff, and a cutoff that has passed isn't moved. Lunchtime has no say in either, and is never put before the cutoff.
-- New picks, and picks whose dishes have changed, go to the back of the line. They're dishes from that lunch's menu, which can't then be removed or renamed.
-- Only a coordinator or an admin changes a lunch or a bill. Neither is ever removed, and a lunch stays with whoever posted it.
-- An order is first placed only once its cutoff has come. It then doesn't change until it's reopened, which changes nothing else about it and doesn't reopen picks. Canceling is final.
-- The coordinator who first places an order becomes the one who is paid for it, and no other change alters who that is.
+- New picks, and picks whose dishes have changed, go to the back of the line.
+- Picks are dishes from that lunch's menu, which can't then be removed or renamed.
+- Only a coordinator or an admin changes a lunch or a bill. Neither is ever removed, and who posted a lunch never changes.
+- No order is placed before its cutoff. A placed order doesn't change until it's reopened, and reopening changes nothing else and doesn't reopen picks. Canceling is final.
+- The coordinator who first places an order is the one who is paid for it, and nothing else changes who that is.
 - A bill is only made for someone in line. What's due changes only as an order is placed or canceled.
-- An entry is never removed or altered, except that a coordinator can void it or move it, once, which saves who and when.
-- Only a payment is moved. As it leaves one tab, just one with its amount and note arrives on someone else's tab with the same coordinator, and each names the other. Neither half is saved alone.
-- Only a coordinator makes an entry, and it has their account and the time. The one change that carries over old data may instead make payments with no author. No entry is between a person and themselves.
+- Only a coordinator makes an entry, meaning a payment or a refund, and it records who and when. Only payments that are carried over from before tabs have no author. No entry is between a person and themselves.
+- An entry is never removed or altered, except that a coordinator can void it or move it, once, which records who and when.
+- Only a payment is moved. It leaves one tab and arrives on someone else's with the same coordinator, once, with the same amount and note. Neither half is saved alone, and each names the other.
 - Picks, bills and entries belong to the person they're filed under.
 
-**Proved of today's queries and mutations,** for every input. One that's added later needs claims of its own.
-- The line has everyone who has picked, once, in order, with the dishes that they picked. A bill, a note, or who is in a place in line, is given out only to its owner or a coordinator (src/access.stet).
-- Each person gets their highest choice that's left, and goes without only if none is. No dish goes over its limit, and nobody gets a dish that they didn't pick, or loses one to someone behind them (src/portions.stet).
-- Each meal has the note that its owner wrote for that dish. The list to read aloud has each meal exactly once, with that note, give or take capitals and spaces at its ends (src/order.stet and src/calling.stet).
-- Placing an order bills each person for their own dish, and a share of delivery and tip that's even to within a cent. Someone with no lunch is billed nothing, and so is everyone in line for a canceled lunch (src/ordering.stet).
-- The first order for someone else's lunch is accepted only from a page that knew it to be so, and its instructions for paying replace the poster's (src/ordering.stet). That the page warns the coordinator is only tested.
-- Valid picks that come before the cutoff, from a page that's up to date, are accepted and saved as they were sent, with that page's prices. Changing only a note keeps your place (src/picking.stet). A valid withdrawal, limit or order from such a page isn't refused by its mutation either, and is saved as sent.
-- A dish's limit is replaced only by a request that names the saved one, and nothing else about any lunch changes (src/calling.stet). A coordinator's request reopens a placed order just if it has the order's list. That the page sends what it showed is only tested.
-- Given who is asking, the reply for a lunch's screen has their own picks, meal and bill, what's left of that bill, their balance with whoever is paid, that person's name and the saved menu. It has the price at which they picked their dish just if that was saved and has changed (src/lunches.stet). For a coworker, neither that reply nor a refusal depends on anyone else's bill (src/privacy.stet).
-- A tab has each of that person's bills to that coordinator, oldest first, and each entry between the two, and nothing else. Nobody has one with themselves (src/access.stet). That no bill is on it twice, and the order of ties, are only tested.
-- Its balance is its bills, less its payments, plus its refunds, leaving out what's voided or moved away. What's left of its bills adds up to what's owed, and nothing goes to one while an older is unpaid, provided that no bill is below zero and refunds don't exceed payments (src/ledger.stet). A statement has those figures and each entry (src/tabs.stet). Its names, days and restaurants are only tested.
-- A coordinator's entry is accepted just if their page has the tab's balance and revision, the tab is open or may be opened, and any refund is within the credit. It's saved as sent, and touches no other entry. From such a page, an entry that stands is voided just if the refunds wouldn't then exceed the payments (src/entries.stet). That the revision changes with each new bill, entry, void and move, and that a retry counts once, are only tested.
-- A move is accepted just if it comes from a coordinator whose page has the first tab's balance and revision, the payment still counts, that tab's refunds wouldn't then exceed its payments, and the second person is someone else whose tab is open or may be opened (src/entries.stet). It raises the first balance and lowers the second by exactly the payment's amount, and no other tab changes (src/move_balances.stet). A refused one changes nothing. Which people the page offers is only tested.
-- A statement has who made each move and when. Its line for a move says whose the other tab is to a coordinator, and not to a coworker. The payment's note goes with it as it was typed, even if it names someone.
-- A coworker gets only their own statements (src/tabs.stet), and no tab that's read for them depends on anyone else's bills or entries (src/privacy.stet).
-- Closing picks early changes nothing about that lunch but its cutoff (src/menus.stet).
-- Of the lunches that are found for the first screen, just the canceled ones that are over a day away are left out (src/lunches.stet). Finding and dating them, and which comes first, are only tested.
+**Proved of today's queries and mutations,** for every input. One that's added later needs claims of its own. A request that's "accepted" here still has to pass the checks in the next list.
+
+*Picking* (src/picking.stet and src/menus.stet)
+- Valid picks that come before the cutoff, from a page that's up to date, are accepted and saved as sent, with that page's prices. A withdrawal from such a page is accepted too.
+- Changing only a note keeps your place.
+- Closing picks early changes nothing about that lunch but its cutoff. That it does close them is only tested.
+
+*Who gets what* (src/access.stet, src/portions.stet, src/order.stet and src/calling.stet)
+- The line has everyone who has picked, once, in order, with the dishes that they picked.
+- Each person gets their highest choice that's left, and goes without only if none is. No dish goes over its limit, and nobody gets a dish that they didn't pick, or loses one to someone behind them.
+- The list to read aloud has each meal exactly once, with the note that its owner wrote for that dish, give or take capitals and spaces at its ends.
+- Until the order is placed, a coordinator's limit for a dish is saved as sent, but only if their page had the limit that it replaces. Nothing else about any lunch changes.
+
+*Ordering* (src/ordering.stet)
+- Once picks are closed, an order with something on it is accepted just if the coordinator's page has the list as it stands, and knows whether they're covering for the poster. If they are, their instructions for paying replace the poster's.
+- Placing an order bills each person for their own dish, and a share of delivery and tip that's even to within a cent. Someone with no lunch is billed nothing, and so is everyone in line for a canceled lunch.
+- A coordinator can reopen a placed order just if their page has its list.
+
+*Tabs* (src/access.stet, src/ledger.stet and src/tabs.stet)
+- A tab has each of that person's bills to that coordinator, oldest first, each entry between the two, and nothing else. Nobody has one with themselves. That no bill is on it twice, and the order of ties, are only tested.
+- Its balance is its bills, less its payments, plus its refunds, leaving out what's voided or moved away.
+- What's left of its bills adds up to what's owed, and nothing goes to one while an older is unpaid. This assumes that no bill is below zero, and that refunds don't exceed payments.
+- A statement has that balance, each bill with what's left of it, and each entry with who made, voided or moved it, and when.
+
+*Entering, voiding and moving* (src/entries.stet and src/move_balances.stet)
+- A coordinator's page has to have the tab's current balance and its revision, which is a count of its changes. That the count goes up with each new bill, entry, void and move is only tested, and so is that a retry counts once.
+- From such a page, an entry is accepted just if the tab is open or may be opened, and any refund is within the credit. It's saved as sent, and no other entry changes.
+- An entry that still counts can be voided just if the tab's refunds wouldn't then exceed its payments.
+- A payment can be moved on the same terms, to anyone else whose tab with that coordinator is open or may be opened. Only a coordinator can move one.
+- A move raises the first balance and lowers the second by exactly the payment's amount, and no other tab changes. A refused one changes nothing.
+
+*What each person sees* (src/lunches.stet, src/access.stet, src/tabs.stet and src/privacy.stet)
+- A lunch's screen is sent your own picks, meal and bill, what's left of that bill, who is paid, your balance with them, and the menu. If your dish's price has changed since you last sent your picks, it also gets the earlier price, where that was saved.
+- The first screen leaves out a canceled lunch that's over a day away, and no other lunch that was found for it.
+- The code that reads picks and bills gives a bill, a note for the kitchen, or who is at a place in line, only to that person or a coordinator.
+- A coworker gets only their own statements. What's on their tabs doesn't depend on anyone else's bills or entries, and their lunch's screen doesn't depend on anyone else's bill, even when it's refused.
+- A statement tells a coordinator whose tab a payment was moved to or from, and doesn't tell a coworker. But the payment's note goes with it as typed, even if it names someone.
 
 **Checked on every change, and not proved of all of them:**
 - A placed order's saved bills add up to its total. The arithmetic is proved (src/bill.stet), but not the sum of what's saved.
@@ -58,12 +79,13 @@ NOTES.md has the rules and the open questions. The proofs take Stet's store and 
 - Only a coordinator sets someone else's name.
 
 **Only tested:**
-- The hand-out list, the call sheet's list of who missed out, which tabs Bills lists and with what instructions, and the history. src/model.tests compares these, and the proved replies, with a plain model on generated days.
-- That lunches are dated, sorted and chosen by their lunchtimes, and which canceled ones get a notice. src/calendar.tests tries generated calendars.
+- Hand out, Bills and History, including the amounts on them, and the call sheet's list of who missed out. src/model.tests compares these, and the proved replies, with a plain model on generated days.
+- That the right name is shown for each person, the right lunch is found for a screen, and a statement has each bill's day and restaurant.
+- That lunches are dated, sorted and chosen by their lunchtimes, and which canceled ones get a notice. The proofs above take a lunch's date as given. src/calendar.tests tries generated calendars.
 - That earlier releases' data opens with the same bills and balances, and that what was paid on each bill becomes one payment (test/restart.sh and src/carry_over.tests).
 - That a valid menu, an early close or a cancellation is accepted, and that newcomers see no lunches.
-- That no reply gives away another's picks, and that no other reply gives away their tabs. These tests compare a coworker's replies in two worlds. Once a dish is limited, everyone can see how many portions are left, which in a very short line can give away who has one.
-- Accounts, and everything on the page. The tests play several people at once, with stale pages, lost replies, crashes and random requests. src/phone_call.tests plays generated calls, and checks how many of each dish the restaurant ends up with.
+- That nothing else in a coworker's replies gives away another's picks or tabs. These tests compare a coworker's replies in two worlds. Once a dish is limited, everyone can see how many portions are left, which in a very short line can give away who has one.
+- Accounts, and everything on the page. That includes sending back just what it showed, warning a coordinator who is covering, and which people Move offers. The tests play several people at once, with stale pages, lost replies, crashes and random requests. src/phone_call.tests plays generated calls, and checks how many of each dish the restaurant ends up with.
 
 ## The code
 
