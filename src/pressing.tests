@@ -1,0 +1,82 @@
+// Pressing something on the call sheet just after typing a dish's portions. The press is what sends
+// the number, so the server may answer before it ends.
+import test_tabs { BrowserTab, css }
+import server/scenarios { wait }
+import ../share/money { Money }
+import ./main { play }
+import ./menus
+import ./office { Office, coworker, curry, pad_thai }
+import ./payments
+
+with scenarios
+with test_tabs
+
+pub type Press = tap | click | held_mouse
+
+pub fn press(tab: BrowserTab, target: Str, how: Press) {
+  match how {
+    :tap => tab.tap(target)
+    :click => tab.click(target)
+    :held_mouse => {
+      tab.hover(target)
+      tab.pointer_down()
+      wait(600ms)
+      tab.pointer_up()
+    }
+  }
+
+  wait(1s)
+}
+
+// The list reads "1 × Pad thai" and "2 × Green curry", and picks have closed.
+pub fn two_want_curry() -> Office {
+  office = Office()
+  for name in ["Ann", "Bo"] { office.pick(coworker(name), [curry, pad_thai]) }
+  office.pick(coworker("Cy"), [pad_thai])
+  office.dana.send(Server.menus.close_now(office.id))
+  office
+}
+
+pub fn script(tab: BrowserTab) -> List<Text> { tab.texts(css(".script strong, .script p")) }
+
+fn bills(office: Office) -> List<Money> {
+  office.dana.send(Server.payments.diners(office.id)).filter_map(diner => diner.bill?.due)
+}
+
+test "a press that changes the list doesn't place it" {
+  set_time_limit(2m)
+  play(() => {
+    (office, how) = (two_want_curry(), each(Press.tap, :click, :held_mouse))
+    tab = office.dana.open_tab("/?section=call")
+    tab.type("Portions of Green curry", "1")
+    press(tab, "I've placed the order", how)
+    expect office.limit_of(curry) == 1 and bills(office).is_empty()
+    expect tab.has_text(css("body"), "The list has just changed.")
+    expect script(tab) == ["2 × Pad thai", "1 × Green curry"]
+
+    press(tab, "I've placed the order", how)
+    expect bills(office) == [14.25, 12.50, 12.50]
+  })
+}
+
+test "a press that leaves the list as it was places it" {
+  set_time_limit(2m)
+  play(() => {
+    office = two_want_curry()
+    tab = office.dana.open_tab("/?section=call")
+    tab.type("Portions of Green curry", "5")
+    press(tab, "I've placed the order", each(:tap, :click, :held_mouse))
+    expect office.limit_of(curry) == 5 and bills(office) == [14.25, 14.25, 12.50]
+  })
+}
+
+test "a press that changes a line ticks it as it was" {
+  set_time_limit(2m)
+  play(() => {
+    tab = two_want_curry().dana.open_tab("/?section=call")
+    tab.type("Portions of Green curry", "1")
+    press(tab, "Said Pad thai", each(:tap, :click, :held_mouse))
+    expect script(tab) == ["2 × Pad thai", "Say again: you asked for 1", "1 × Green curry"]
+    expect not tab.is_checked("Said Pad thai")
+  })
+}
