@@ -11,22 +11,40 @@ import ./payments
 with scenarios
 with test_tabs
 
-pub type Press = tap | click | held_mouse
+pub type Press = tap | click | held_mouse | held_finger | held_space
 
-pub fn press(tab: BrowserTab, target: Str, how: Press) {
+// `meanwhile` runs while it's held, or else just after it.
+pub fn press_while(tab: BrowserTab, target: Str, how: Press, meanwhile: fn()) {
   match how {
     :tap => tab.tap(target)
     :click => tab.click(target)
     :held_mouse => {
       tab.hover(target)
       tab.pointer_down()
-      wait(600ms)
-      tab.pointer_up()
+    }
+    :held_finger => tab.finger_down(target, 10.0, 10.0)
+    :held_space => {
+      tab.focus(target)
+      tab.key_down("space")
+    }
+  }
+
+  meanwhile()
+  wait(1s)
+  match how {
+    :tap | :click => {}
+    :held_mouse => tab.pointer_up()
+    :held_finger => tab.finger_up()
+    :held_space => {
+      tab.key_repeat("space")
+      tab.key_up("space")
     }
   }
 
   wait(1s)
 }
+
+fn press(tab: BrowserTab, target: Str, how: Press) { press_while(tab, target, how, () => {}) }
 
 // The list reads "1 × Pad thai" and "2 × Green curry", and picks have closed.
 pub fn two_want_curry() -> Office {
@@ -37,7 +55,7 @@ pub fn two_want_curry() -> Office {
   office
 }
 
-pub fn script(tab: BrowserTab) -> List<Text> { tab.texts(css(".script strong, .script p")) }
+fn script(tab: BrowserTab) -> List<Text> { tab.texts(css(".script strong, .script p")) }
 
 fn bills(office: Office) -> List<Money> {
   office.dana.send(Server.payments.diners(office.id)).filter_map(diner => diner.bill?.due)

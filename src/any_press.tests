@@ -1,0 +1,108 @@
+// Tries each kind of long press on the call sheet with each kind of change to the list. A press has
+// to act on what was showing when it began.
+import test_tabs { BrowserTab, css }
+import server/scenarios { wait }
+import ./account { signed_in }
+import ./calling
+import ./main { play }
+import ./office { Office, curry }
+import ./pressing { Press, press_while, two_want_curry }
+
+with scenarios
+with test_tabs
+
+// What a new limit for the curry does to the list, and a line that's worth pressing meanwhile.
+table Change      | earlier: Int? | later: Int | dish: Str {
+  moves_a_lunch   | none          | 1          | "Pad thai"
+  removes_a_line  | none          | 0          | "Green curry"
+  adds_a_line     | 0             | 2          | "Pad thai"
+  changes_nothing | none          | 2          | "Green curry"
+}
+
+// Dana types the new limit just before her press, or else another coordinator saves it meanwhile.
+data Trial { how: Press, change: Change, is_typed: Bool, has_ticks: Bool }
+
+fn each_trial() -> Trial {
+  Trial {
+    how: each(:held_mouse, :held_finger, :held_space),
+    change: each(:moves_a_lunch, :removes_a_line, :adds_a_line, :changes_nothing),
+    is_typed: each(true, false),
+    has_ticks: each(false, true),
+  }
+}
+
+// The number beside each dish on the screen.
+fn counts(tab: BrowserTab) -> Map<Text, Text> {
+  Map.of(tab.texts(css(".script strong")), line => {
+    (count, some(dish)) = line.cut_text(" × ") else panic("a line has a count and a dish")
+    (Text(dish), Text(count))
+  })
+}
+
+fn wanted(office: Office) -> Map<Text, Text> {
+  lines = office.dana.send(Server.calling.sheet(office.id)).lines
+  Map.of(lines, line => (line.name, "{line.count}"))
+}
+
+fn Trial.begin(self) -> (Office, BrowserTab) {
+  office = two_want_curry()
+  office.limit(curry, @change.earlier)
+  tab = office.dana.open_tab("/?section=call")
+  if @has_ticks {
+    for dish in counts(tab).keys() { tab.click("Said {dish}") }
+  }
+
+  wait(1s)
+  (office, tab)
+}
+
+fn Trial.press(self, office: Office, tab: BrowserTab, target: Str) {
+  if @is_typed { tab.type("Portions of Green curry", "{@change.later}") }
+
+  press_while(tab, target, @how, () => {
+    if not @is_typed {
+      signed_in("admin").send(office.limiting(curry, @change.later))
+    }
+  })
+
+  wait(2s)
+}
+
+test "an order is placed just if it's the one that was showing" {
+  set_time_limit(5m)
+  play(() => {
+    trial = each_trial()
+    (office, tab) = trial.begin()
+    shown = counts(tab)
+    trial.press(office, tab, "I've placed the order")
+    is_placed = office.seen_by(office.dana).phase is :ordered
+    expect is_placed == (wanted(office) == shown)
+    expect is_placed
+      or tab.has_text(css("body"), "has just changed")
+      or tab.has_text(css("body"), "has changed since")
+  })
+}
+
+test "a tick is for the line that was showing" {
+  set_time_limit(5m)
+  play(() => {
+    trial = each_trial()
+    (office, tab) = trial.begin()
+    (shown, pressed) = (counts(tab), trial.change.dish)
+    var said = if trial.has_ticks { copy shown } else { Map() }
+    if trial.has_ticks { _ = said.swap_remove(pressed) } else { said[pressed] = shown[pressed] }
+    trial.press(office, tab, "Said {pressed}")
+
+    var expected = List<Text>()
+    for dish in ["Pad thai", "Green curry"] {
+      (now, heard) = (wanted(office).get(dish), said.get(dish))
+      if now is none and heard is none { continue }
+      expected.push("{now else "0"} × {dish}")
+      if heard is some(asked) and heard != now { expected.push("Say again: you asked for {asked}") }
+
+      expect tab.is_checked("Said {dish}") == (heard == now)
+    }
+
+    expect tab.texts(css(".script strong, .script p")) == expected
+  })
+}
