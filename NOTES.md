@@ -52,6 +52,7 @@
 ### Orders
 - Only a coordinator can change a lunch or a bill, and neither is ever removed.
 - Nobody replaces a dish's limit, or places or reopens an order, without having been shown it as it stands.
+- No order is placed, and no line is ticked as said, other than as the coordinator saw it when they began to press, however long the press lasts.
 - An order is placed only once the cutoff has come.
 - While an order stands as placed, its dishes, prices and portions don't change. Reopening it changes none of those, and doesn't reopen picks.
 - Canceling is final, and nobody is charged for a canceled lunch.
@@ -72,6 +73,7 @@
 - An earlier person's backup comes before a later person's first choice.
 - Withdrawing gives up your place in line. A disabled account's picks still count, and its bills stay.
 - Notes that differ only in capitals or in spaces at their ends are read aloud together.
+- The list to read aloud holds still while anything on the call sheet is being pressed, and catches up as the press ends.
 - Ticks on the call sheet are only in that browser tab, and last until it's closed. A dish that was ticked stays listed so that it can be called off, even if it has left the menu.
 - Unsent picks and menus come back when their screen is next opened on that device. Signing out erases them.
 - A coordinator's lists show each person's email address, since names needn't differ.

@@ -80,6 +80,10 @@ test "an order is placed just if it's the one that was showing" {
     expect is_placed
       or tab.has_text(css("body"), "has just changed")
       or tab.has_text(css("body"), "has changed since")
+
+    // Once she has been told, one more press is enough.
+    if not is_placed { tab.click("I've placed the order") }
+    expect office.seen_by(office.dana).phase is :ordered
   })
 }
 

@@ -24,6 +24,8 @@ pub fn press_while(tab: BrowserTab, target: Str, how: Press, meanwhile: fn()) {
     }
     :held_finger => tab.finger_down(target, 10.0, 10.0)
     :held_space => {
+      // Moving the focus is what sends the number here, so its answer has to wait for the key.
+      tab.set_network(:late_reply(500ms), only: "set_limit", optional: true)
       tab.focus(target)
       tab.key_down("space")
     }
@@ -44,7 +46,9 @@ pub fn press_while(tab: BrowserTab, target: Str, how: Press, meanwhile: fn()) {
   wait(1s)
 }
 
-fn press(tab: BrowserTab, target: Str, how: Press) { press_while(tab, target, how, () => {}) }
+fn press(tab: BrowserTab, target: Str, how: Press) {
+  press_while(tab, target, how, () => {})
+}
 
 // The list reads "1 × Pad thai" and "2 × Green curry", and picks have closed.
 pub fn two_want_curry() -> Office {

@@ -4,11 +4,13 @@ import calls
 import icons { Icon }
 import locale
 import ../../share/money { Money }
+import ../../src/calling
 import ../../src/calling { Fallback }
 import ../../src/lunches { LunchView }
 import ../../src/order { OrderLine }
 import ../../src/ordering
 import ./layout { EmailOf, Field }
+import ./press { PressArea, held }
 import ./script { Script }
 import ./stock { StockPanel }
 import ./wording { amount }
@@ -22,7 +24,15 @@ pub view CallSheet(lunch: LunchView) {
   }
 
   sheet = @loaded else return
+  <PressArea><Sheet lunch={lunch} latest={sheet}/></PressArea>
+}
 
+// Nothing moves or changes under a press. A decision has to hear of each change as it comes, to know
+// whose it is, so it's given the latest sheet and holds its own Seen.
+view Sheet(lunch: LunchView, latest: calling.CallSheet) {
+  live shown = held(latest)
+
+  sheet = @shown.value
   <div class="call-sheet">
     <div class="card stack">
       <div class="row">
@@ -41,15 +51,15 @@ pub view CallSheet(lunch: LunchView) {
       if lunch.phase is :calling and not sheet.lines.is_empty() {
         <PlaceOrder
           lunch_id={lunch.id}
-          lines={sheet.lines}
+          lines={latest.lines}
           extra={sheet.extra}
-          is_covering={sheet.is_covering}
+          is_covering={latest.is_covering}
         />
       }
     </div>
     <div class="stack">
       if lunch.phase is :ordered {
-        <Placed lunch_id={lunch.id} lines={sheet.lines} extra={sheet.extra}/>
+        <Placed lunch_id={lunch.id} lines={latest.lines} extra={sheet.extra}/>
       } else {
         <StockPanel lunch={lunch} picked={sheet.picked}/>
       }
@@ -65,8 +75,9 @@ pub view CallSheet(lunch: LunchView) {
 view PlaceOrder(lunch_id: Str, lines: List<OrderLine>, extra: Money, is_covering: Bool) {
   live decision = calls.deciding_on(lines)
   live covering = calls.deciding_on(is_covering)
+  live seen = held((@decision.seen, @covering.seen))
 
-  <form on.submit={await Server.ordering.place(lunch_id, @decision.seen, @covering.seen, form)}>
+  <form on.submit={await Server.ordering.place(lunch_id, @seen.value.0, @seen.value.1, form)}>
     <Field label="Delivery and tip" name="extra" inputmode="decimal" value="{extra}" required/>
     <small class="muted">"It's shared evenly by everyone who gets a lunch."</small>
     if is_covering {
@@ -86,10 +97,11 @@ view PlaceOrder(lunch_id: Str, lines: List<OrderLine>, extra: Money, is_covering
 view Placed(lunch_id: Str, lines: List<OrderLine>, extra: Money) {
   live total = lines.sum(line => line.cost) + extra
   live decision = calls.deciding_on(lines)
+  live seen = held(@decision.seen)
 
   // The restaurant has heard all of this, so only what changes from here has to be said.
   fn reopen() {
-    placed = @decision.seen
+    placed = @seen.value
     await Server.ordering.reopen(lunch_id, placed)
     script.tick_all(lunch_id, placed.value)
   }
