@@ -102,3 +102,29 @@ test "a press that changes a line ticks it as it was" {
     expect not tab.is_checked("Said Pad thai")
   })
 }
+
+test "the number that's typed over a sold-out dish's 0 is its limit once it's brought back" {
+  set_time_limit(2m)
+  play(() => {
+    (office, is_typed) = (two_want_curry(), each(true, false))
+    office.limit(curry, 0)
+    tab = office.dana.open_tab("/?section=call")
+    if is_typed { tab.type("Portions of Green curry", "1") }
+    press(tab, "Green curry is sold out", each(:tap, :click, :held_mouse))
+    expect tab.value("Portions of Green curry") == if is_typed { "1" } else { "" }
+    expect office.limit_of(curry) == if is_typed { some(1) } else { none }
+    expect office.dana.send(Server.payments.diners(office.id)).filter_map(diner => diner.dish)
+      == ["Green curry", if is_typed { "Pad thai" } else { "Green curry" }, "Pad thai"]
+  })
+}
+
+test "marking a dish sold out wins over the number that was just typed" {
+  set_time_limit(2m)
+  play(() => {
+    office = two_want_curry()
+    tab = office.dana.open_tab("/?section=call")
+    tab.type("Portions of Green curry", "1")
+    press(tab, "Green curry is sold out", each(:tap, :click, :held_mouse))
+    expect office.limit_of(curry) == 0 and script(tab) == ["3 × Pad thai"]
+  })
+}
