@@ -1,11 +1,12 @@
-// Tries each kind of long press on the call sheet with each kind of change to the list. A press has
-// to act on what was showing when it began.
-import test_tabs { BrowserTab, css }
+// Tries each kind of long press on the call sheet with each kind of change that may come meanwhile.
+// A press has to act on what was showing when it began.
+import test_tabs { BrowserTab, css, role }
 import server/scenarios { wait }
 import ./account { signed_in }
 import ./calling
 import ./main { play }
 import ./office { Office, curry }
+import ./portions { Portions }
 import ./pressing { Press, press_while, two_want_curry }
 
 with scenarios
@@ -108,5 +109,67 @@ test "a tick is for the line that was showing" {
     }
 
     expect tab.texts(css(".script strong, .script p")) == expected
+  })
+}
+
+// Only Dana has picked, which makes for a quick start.
+fn stock_row(earlier: Portions?) -> (Office, BrowserTab) {
+  office = Office()
+  office.pick(office.dana, [curry])
+  office.limit(curry, earlier)
+  (copy office, office.dana.open_tab("/?section=call"))
+}
+
+test "a press of Sold out goes by how it was lit, and turning it off keeps what was typed" {
+  set_time_limit(5m)
+  play(() => {
+    (earlier, typed) = (each(none, some(0), some(2)), each(none, some(""), some("0"), some("1")))
+    (office, tab) = stock_row(earlier)
+    how = each(Press.tap, :click, :held_mouse, :held_finger)
+    if typed is some(text) { tab.type("Portions of Green curry", text) }
+    press_while(tab, "Green curry is sold out", how, () => {})
+
+    expected: Portions? = if earlier != 0 { 0 } else if typed == "1" { 1 } else { none }
+    expect office.limit_of(curry) == expected and tab.count(role(:alert)) == 0
+    expect tab.value("Portions of Green curry") == (expected.map(it => "{it}") else "")
+
+    // What was typed doesn't outlive that press.
+    tab.click("Green curry is sold out")
+    expect office.limit_of(curry) == if expected == 0 { none } else { some(0) }
+  })
+}
+
+test "a number that's slow to save, or is stopped, doesn't turn into Plenty" {
+  set_time_limit(2m)
+  play(() => {
+    (office, tab) = stock_row(none)
+    if each(true, false) {
+      tab.click("Green curry is sold out")
+      tab.set_network(each(:late_request(1.5s), :late_reply(500ms), :lost_reply(1)))
+    } else {
+      signed_in("admin").send(office.limiting(curry, 0))
+    }
+
+    wait(3s)
+    tab.type("Portions of Green curry", "1")
+    press_while(tab, "Green curry is sold out", each(:click, :held_mouse), () => {})
+    wait(45s)
+    expect office.limit_of(curry) == 1
+  })
+}
+
+// The refusal of her number brings the admin's, while the button is still down.
+test "a press doesn't replace a limit that wasn't showing when it began" {
+  set_time_limit(2m)
+  play(() => {
+    (office, tab) = stock_row(each(none, some(0)))
+    admin = signed_in("admin")
+    tab.set_network(:late_request(500ms))
+    tab.type("Portions of Green curry", "1")
+    press_while(tab, "Green curry is sold out", each(:click, :held_mouse), () => {
+      admin.send(office.limiting(curry, 2))
+    })
+
+    expect office.limit_of(curry) == 2 and tab.has_text(css("body"), "has just changed")
   })
 }
