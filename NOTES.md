@@ -69,6 +69,7 @@
 - If the dish that someone is getting costs more or less than when they last sent their picks, even to change a note, the lunch's screen has both prices beside what they pay. Picks that were saved without their prices show only the current one. Bills, History and statements don't repeat both prices.
 - A pasted price that has a mark for thousands, such as 1,250, is left for the coordinator to type.
 - A dish can be marked sold out from its own line of the list to read aloud, by a button that says "Mark sold out".
+- Turning off "Sold out" gives the dish the number that was typed over its 0, or no limit if there's none. Turning it on wins over a number that was just typed.
 - Dishes can be marked sold out or limited before the cutoff too. A sold-out dish can still be picked, in case it comes back. A renamed dish keeps its limit.
 - An earlier person's backup comes before a later person's first choice.
 - Withdrawing gives up your place in line. A disabled account's picks still count, and its bills stay.

@@ -139,21 +139,27 @@ test "a press of Sold out goes by how it was lit, and turning it off keeps what 
   })
 }
 
-test "a number that's slow to save, or is stopped, doesn't turn into Plenty" {
+test "a number that's slow to save doesn't turn into Plenty" {
   set_time_limit(2m)
   play(() => {
-    (office, tab) = stock_row(none)
-    if each(true, false) {
-      tab.click("Green curry is sold out")
-      tab.set_network(each(:late_request(1.5s), :late_reply(500ms), :lost_reply(1)))
-    } else {
-      signed_in("admin").send(office.limiting(curry, 0))
-    }
-
-    wait(3s)
+    (office, tab) = stock_row(0)
+    tab.set_network(each(:late_request(1.5s), :late_reply(500ms), :lost_reply(1)))
     tab.type("Portions of Green curry", "1")
     press_while(tab, "Green curry is sold out", each(:click, :held_mouse), () => {})
     wait(45s)
+    expect office.limit_of(curry) == 1
+  })
+}
+
+test "a number that's stopped by another coordinator's mark is saved by the next press" {
+  play(() => {
+    (office, tab) = stock_row(none)
+    signed_in("admin").send(office.limiting(curry, 0))
+    wait(3s)
+    tab.type("Portions of Green curry", "1")
+    press_while(tab, "Green curry is sold out", each(:click, :held_mouse), () => {})
+    expect office.limit_of(curry) == 0 and tab.has_text(role(:alert), "changed")
+    tab.click("Green curry is sold out")
     expect office.limit_of(curry) == 1
   })
 }

@@ -124,7 +124,31 @@ test "marking a dish sold out wins over the number that was just typed" {
     office = two_want_curry()
     tab = office.dana.open_tab("/?section=call")
     tab.type("Portions of Green curry", "1")
-    press(tab, "Green curry is sold out", each(:tap, :click, :held_mouse))
+    button = each("Green curry is sold out", "Mark sold out: Green curry")
+    press(tab, button, each(:tap, :click, :held_mouse))
     expect office.limit_of(curry) == 0 and script(tab) == ["3 × Pad thai"]
+  })
+}
+
+test "a press that's given up does nothing, and the list catches up" {
+  set_time_limit(2m)
+  play(() => {
+    office = two_want_curry()
+    tab = office.dana.open_tab("/?section=call")
+    for target in ["Said Green curry", "Mark sold out: Green curry"] { tab.click(target) }
+    wait(1s)
+    tab.type("Portions of Pad thai", "1")
+    tab.point_at("I've placed the order", 10.0, 10.0)
+    tab.pointer_down()
+    wait(1s)
+    expect script(tab)[0] == "3 × Pad thai"
+
+    // The first of these is disabled, and the second is outside the call sheet.
+    start = tab.bounding_box("I've placed the order")
+    end = tab.bounding_box(each("Mark sold out: Green curry", css("h1")))
+    tab.point_at("I've placed the order", end.x - start.x + 5.0, end.y - start.y + 5.0)
+    tab.pointer_up()
+    wait(1s)
+    expect script(tab)[0] == "1 × Pad thai" and bills(office).is_empty()
   })
 }

@@ -46,4 +46,9 @@ pub helper held<T: Copy + Owned>(latest: T) {
 
     @at_press = if @stage is :idle { none } else { latest }
   }
+
+  // For a change that the person has made themselves, and so needn't be shown first.
+  pub fn catch_up() {
+    if @at_press is not none { @at_press = latest }
+  }
 }

@@ -4,6 +4,7 @@ import ../../src/calling
 import ../../src/lunches { LunchView }
 import ../../src/menu { Dish }
 import ../../src/portions { Portions }
+import ./press { held }
 
 // `picked` has every dish that's someone's first choice or backup.
 pub view StockPanel(lunch: LunchView, picked: [Int]) {
@@ -28,21 +29,45 @@ pub view StockPanel(lunch: LunchView, picked: [Int]) {
 
 helper dish_stock(lunch: LunchView, dish: Dish) {
   pub live limit: Portions? = lunch.scarce.first_where(stock => stock.dish_id == dish.id)?.limit
+  live shown = held(@limit)
+  pub live is_sold_out = @shown.value == 0
   live decision = calls.deciding_on(@limit)
+  live on_its_way = Server.calling.set_limit.pending
+    .last_where(call => call.args.id == lunch.id and call.args.dish_id == dish.id)
+    // allow(unchecked-edit): a quick correction replaces our own last limit, which isn't drawn yet
+    .map(call => calls.Seen.of(call.args.limit))
+
+  // A press replaces the limit that was showing when it began, or one of our own that it sent.
+  live seen = held(@on_its_way else @decision.seen)
+
+  task follow_own_limits {
+    run while @on_its_way is not none
+    restart on @on_its_way.map(it => it.value)
+
+    @seen.catch_up()
+  }
 
   pub fn set_limit(new_limit: Portions?) {
-    on_its_way = Server.calling.set_limit.pending.last_where(
-      call => call.args.id == lunch.id and call.args.dish_id == dish.id
-    )
-
-    // allow(unchecked-edit): a quick correction replaces our own last limit, which isn't drawn yet
-    seen = if on_its_way is some(call) { calls.Seen.of(call.args.limit) } else { @decision.seen }
-    await Server.calling.set_limit(lunch.id, dish.id, seen, new_limit)
+    await Server.calling.set_limit(lunch.id, dish.id, @on_its_way else @seen.value, new_limit)
   }
 }
 
 view StockRow(lunch: LunchView, dish: Dish) {
   live stock = dish_stock(lunch, dish)
+
+  // The last entry since the button went on or off. One that's typed over the 0 isn't lost.
+  var typed: Portions? = none
+
+  task forget_typed {
+    restart on @stock.is_sold_out
+
+    @typed = none
+  }
+
+  fn toggle() {
+    brought_back = if @typed == 0 { none } else { @typed }
+    await @stock.set_limit(if @stock.is_sold_out { brought_back } else { some(0) })
+  }
 
   <div class="stock">
     <span>{dish.name}</span>
@@ -51,12 +76,15 @@ view StockRow(lunch: LunchView, dish: Dish) {
       aria-label="Portions of {dish.name}"
       placeholder="Plenty"
       value={@stock.limit}
-      on.change={await @stock.set_limit(value)}
+      on.change={
+        @typed = value
+        await @stock.set_limit(value)
+      }
     />
     <button
       aria-label="{dish.name} is sold out"
-      aria-pressed={@stock.limit == 0}
-      on.click={await @stock.set_limit(if @stock.limit == 0 { none } else { some(0) })}
+      aria-pressed={@stock.is_sold_out}
+      on.click={await toggle()}
     >
       "Sold out"
     </button>
@@ -70,7 +98,7 @@ pub view SoldOutButton(lunch: LunchView, dish: Dish) {
   <button
     class="small mark-sold-out"
     aria-label="Mark sold out: {dish.name}"
-    disabled={@stock.limit == 0}
+    disabled={@stock.is_sold_out}
     on.click={await @stock.set_limit(0)}
   >
     "Mark sold out"
