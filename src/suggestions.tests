@@ -1,11 +1,11 @@
 // What Post a menu suggests, from the menus that were posted before.
-import test_tabs { css }
+import test_tabs
 import server/scenarios { TestClient }
 import ../share/money { Price }
 import ./main { play }
 import ./menu { Menu }
 import ./menus
-import ./office { Office, monday_at, thai_menu }
+import ./office { Office, curry, monday_at, thai_menu }
 import ./ordering
 import ./people { invited }
 
@@ -44,5 +44,59 @@ test "a coordinator's instructions outlast any number of other people's menus" w
     _ = post(dana, menu_for(1, "Cash only", 15.00))
     for day in 2..63 { _ = post(eli, menu_for(day, "Eli's jar", 16.00)) }
     expect dana.open_tab("/post").value("How to pay") == "Cash only"
+  })
+}
+
+type Who = Int where 0 <= it <= 1
+type Few = Int where 0 <= it <= 2
+
+// Each of these happens to a menu after all of them have been posted, and the last is dealt with
+// first. A covered lunch is placed by the other coordinator.
+type Fate = untouched | corrected | canceled | covered
+data Plan { poster: Who, restaurant: Few, years_ahead: Few, fate: Fate }
+type Plans = List<Plan> where 2 <= it.size <= 6
+
+test "suggestions go by the order of posting, whatever becomes of each menu" (plans: Plans) {
+  set_time_limit(5m)
+  play(() => {
+    posters = ["Dana", "Eli"].map(name => invited(name, :coordinator).0)
+    var offices = List<Office>()
+    for index, plan in plans {
+      menu = menu_for(365 * plan.years_ahead, "Jar {index}", 10, "Cafe {plan.restaurant}")
+      offices.push(post(posters[plan.poster], menu))
+    }
+
+    for index, plan in reverse plans {
+      office = offices[index]
+      match plan.fate {
+        :untouched => {}
+        :corrected => office.edit_menu(it => {
+          it.how_to_pay += ", corrected"
+          it.dishes[0].price = 11
+        })
+        :canceled => office.dana.send(Server.ordering.cancel(office.id))
+        :covered => {
+          office.pick(office.dana, [curry])
+          office.run_by(posters[1 - plan.poster]).place_order(0, "The cover's jar")
+        }
+      }
+    }
+
+    var menus = List<Menu>()
+    for index, plan in reverse plans {
+      if plans[index + 1..].all(it => it.restaurant != plan.restaurant) {
+        menus.push(offices[index].menu())
+      }
+    }
+
+    for who, poster in posters {
+      how_to_pay = plans.find_last_where(it => it.poster == who).map(index => {
+        if plans[index].fate is :corrected { "Jar {index}, corrected" } else { "Jar {index}" }
+      })
+
+      suggested = poster.send(Server.menus.recent())
+      expect suggested.how_to_pay == (how_to_pay else "")
+      expect suggested.menus == menus
+    }
   })
 }
