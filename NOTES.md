@@ -80,7 +80,9 @@
 - A coordinator's lists show each person's email address, since names needn't differ.
 - An order can be placed only if someone gets a lunch. The odd cents of delivery and tip go to the front of the line.
 - Until an order is placed, the poster is named as the one who is ordering. While it's reopened, the menu editor has the instructions of whoever is paid.
-- A new menu suggests the instructions that its coordinator wrote on the last one that they posted, whoever placed it.
+- Suggestions for a new menu go by when each menu was posted, whatever its date, and even if it was canceled.
+- A new menu suggests the instructions that its coordinator wrote on the last one that they posted, whoever placed it, and however many others have been posted since.
+- It offers up to 10 restaurants, from the last 60 menus that were posted. Each has the dishes of the last menu that anyone posted for it, as corrected.
 - A placed order has to be reopened before it's canceled. Its bills stand while it's reopened.
 - Of two lunches with the same date and time, the one that was posted first is covered first.
 - Bills has a row for each tab that isn't at zero, with the paying instructions from its latest lunch that wasn't canceled. Credit isn't taken off the totals owed. Tabs at zero are folded away below, with their statements.

@@ -82,6 +82,7 @@ NOTES.md has the rules and the open questions. The proofs take Stet's store and 
 - Hand out, Bills and History, including the amounts on them, and the call sheet's list of who missed out. src/model.tests compares these, and the proved replies, with a plain model on generated days.
 - That the right name is shown for each person, the right lunch is found for a screen, and a statement has each bill's day and restaurant.
 - That lunches are dated, sorted and chosen by their lunchtimes, and which canceled ones get a notice. The proofs above take a lunch's date as given. src/calendar.tests tries generated calendars.
+- What a new menu suggests. src/suggestions.tests tries generated menus, which are corrected, canceled and covered.
 - That earlier releases' data opens with the same bills and balances, and that what was paid on each bill becomes one payment (test/restart.sh and src/carry_over.tests).
 - That a valid menu, an early close or a cancellation is accepted, and that newcomers see no lunches.
 - That nothing else in a coworker's replies gives away another's picks or tabs. These tests compare a coworker's replies in two worlds. Once a dish is limited, everyone can see how many portions are left, which in a very short line can give away who has one.

@@ -65,9 +65,18 @@ pub fn lunches_since(db: State, _viewer: Viewer, since: Moment) -> List<(Text, L
 
 pub fn lunch_count(db: State, _viewer: Viewer) -> Size { db.lunches.size() }
 
-// The newest comes first.
+// The latest date comes first.
 pub fn latest_lunches(db: State, _viewer: Viewer, count: Int) -> List<(Text, Lunch)> {
   db.lunches.all_by(it => it.day).reversed().limit(count).to_list()
+}
+
+// The last to be posted comes first, whatever its date.
+pub fn last_posted(db: State, _viewer: Viewer, count: Int) -> List<Lunch> {
+  db.lunches.all().reversed().limit(count).values()
+}
+
+pub fn own_last_posted(db: State, viewer: Viewer) -> Lunch? {
+  db.lunches.all_with_key(it => it.poster, viewer.id).reversed().limit(1).values().first()
 }
 
 // ## Picks

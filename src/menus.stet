@@ -14,23 +14,23 @@ export query one(staff: Staff, db: State, id: Text) -> Menu {
   access.lunch(db, access.coordinator(staff), id).menu
 }
 
-// What a new menu can start from: the latest from each recent restaurant, and how this coordinator
-// asked to be paid on the last one that they posted.
+// What a new menu can start from: the last that was posted for each recent restaurant, and how this
+// coordinator asked to be paid on the last one that they posted.
 pub data Recent { menus: List<Menu>, how_to_pay: menu.Remark }
 
 const lunches_to_look_back = 60
 const restaurants_to_offer = 10
 
 export query recent(staff: Staff, db: State) -> Recent {
-  lunches = access.latest_lunches(db, access.coordinator(staff), lunches_to_look_back)
+  viewer = access.coordinator(staff)
   var menus = Map<Text, Menu>()
-  for (_, lunch) in lunches {
+  for lunch in access.last_posted(db, viewer, lunches_to_look_back) {
     if menus.size == restaurants_to_offer { break }
     _ = menus.get_or_insert(unicode.name_key(lunch.menu.restaurant), lunch.menu)
   }
 
-  own = lunches.first_where(((_, lunch)) => lunch.coordinator_id == staff.id)
-  how_to_pay = own.map(((_, lunch)) => lunch.cover?.posters_how_to_pay else lunch.menu.how_to_pay)
+  own = access.own_last_posted(db, viewer)
+  how_to_pay = own.map(lunch => lunch.cover?.posters_how_to_pay else lunch.menu.how_to_pay)
   Recent { menus: menus.values(), how_to_pay: how_to_pay else "" }
 }
 

@@ -15,12 +15,17 @@ import ./rules
 pub type UserName = Text
   where not it.is_blank() and it.char_count() <= 100, "Enter a name of up to 100 characters."
 
-pub data LunchIndexes { day: store.Index<Moment>, collector_and_day: store.Index<(Text, Moment)> }
+pub data LunchIndexes {
+  day: store.Index<Moment>,
+  collector_and_day: store.Index<(Text, Moment)>,
+  poster: store.Index<Text>,
+}
 
 pub LunchIndexes is store.Indexes<Text, Lunch> {
   fn add_keys(edit self, _id: Text, lunch: Lunch) {
     @day.add(lunch.menu.day())
     @collector_and_day.add((lunch.collector_id(), lunch.menu.day()))
+    @poster.add(lunch.coordinator_id)
   }
 }
 
@@ -35,7 +40,7 @@ pub BillIndexes is store.Indexes<(Text, Text), Private<Bill>> {
 pub type State {
   // By user id. Show these to others, and not email addresses.
   pub names: store.Table<Text, UserName> = store.Table(),
-  pub lunches: Lunches = store.Table(),  // by id
+  pub lunches: Lunches = store.Table(),  // by id, which sorts in the order of posting
 
   // By lunch and person, who owns the row. A note may tell of an allergy or a faith.
   pub picks: store.Table<(Text, Text), Private<Picks>> = store.Table(),
