@@ -2,7 +2,7 @@
 import test_tabs { BrowserTab, css }
 import server/scenarios { TestClient, wait }
 import ./main { play }
-import ./office { Office, coworker }
+import ./office { Office, coworker, rolls }
 
 with scenarios
 with test_tabs
@@ -52,5 +52,121 @@ test "picks from the first screen are at the lunch's own address, until they're 
     }
 
     expect picks(tab) == ["Tom yum"] and tab.is_disabled("Save changes")
+  })
+}
+
+type Day = Int where 0 <= it <= 1
+type Way = link | address | first_screen | new_tab
+type Few = Int where 0 <= it <= 2
+
+const dishes = ["Green curry", "Tom yum", "Pad thai"]
+
+// What Ann does next. A second tab starts from her saved picks, and is closed again.
+type Step =
+  | go(Day, Way)
+  | press(Few)
+  | press_in_second_tab(Few)
+  | submit
+  | discard
+  | skip
+  | submit_on_another_device
+
+type Steps = List<Step> where 6 <= it.size <= 12
+
+// What a lunch should show is what she last made of it.
+data Expected { saved: List<Text> = [], shown: List<Text> = [] }
+
+fn toggled(take picked: List<Text>, dish: Str) -> List<Text> {
+  if picked.has(dish) { picked.retain(it => it != dish) } else { picked.push(dish) }
+  picked
+}
+
+// The first screen has Monday's lunch, with a link to Tuesday's.
+fn go(ann: TestClient, edit tab: BrowserTab, lunch: Office, day: Day, way: Way) {
+  match way {
+    :link => tab.click([to_monday, to_tuesday][day])
+    :address => tab.visit("/lunches/{lunch.id}")
+    :first_screen => tab.click("Today")
+    :new_tab => {
+      tab.close()
+      tab = ann.open_tab("/")
+    }
+  }
+
+  if day == 1 and way is :first_screen | :new_tab { tab.click(to_tuesday) }
+}
+
+fn check_steps(steps: [Step]) {
+  ((monday, tuesday), ann) = (two_lunches(), coworker("Ann"))
+  lunches = [monday, tuesday]
+  var tab = ann.open_tab("/"), day: Day = 0, expected = [Expected {}, Expected {}]
+  for step in steps {
+    Expected { saved, shown } = copy expected[day]
+    match step {
+      :go(to, way) => {
+        day = to
+        go(ann, edit tab, lunches[day], day, way)
+      }
+      :press(at) if shown.size < 3 => {
+        tab.click(dishes[at])
+        expected[day].shown = toggled(shown, dishes[at])
+      }
+      :press_in_second_tab(at) if saved.size < 3 and shown != saved => {
+        second = ann.open_tab("/lunches/{lunches[day].id}")
+        second.click(dishes[at])
+        wait(2s)
+        second.close()
+        go(ann, edit tab, lunches[day], day, :new_tab)
+        expected[day].shown = toggled(saved, dishes[at])
+      }
+      :submit if shown != saved and not shown.is_empty() => {
+        tab.click(if saved.is_empty() { "Submit my picks" } else { "Save changes" })
+        expected[day].saved = shown
+      }
+      :discard if shown != saved => {
+        if saved.is_empty() {
+          tab.reload()
+          tab.click("Discard")
+        } else {
+          tab.click("Undo changes")
+        }
+
+        expected[day].shown = saved
+      }
+      :skip if not saved.is_empty() => {
+        for target in ["Skip this lunch", "Withdraw my picks"] { tab.click(target) }
+        expected[day] = Expected {}
+      }
+      :submit_on_another_device if saved != ["Spring rolls"] => {
+        lunches[day].pick(ann, [rolls])
+        expected[day] = Expected { saved: ["Spring rolls"], shown: ["Spring rolls"] }
+      }
+      else => continue
+    }
+
+    wait(3s)
+    expect picks(tab) == expected[day].shown
+  }
+
+  for last_day in [0, 1] {
+    for way in [Way.new_tab, :address] {
+      go(ann, edit tab, lunches[last_day], last_day, way)
+      expect picks(tab) == expected[last_day].shown and not tab.is_visible("Continue here")
+    }
+  }
+}
+
+test "a lunch shows what was last made of its picks, however it's reached" (steps: Steps) {
+  set_time_limit(5m)
+  play(() => check_steps(steps))
+}
+
+test "older picks don't return once newer ones are submitted, discarded or withdrawn" {
+  set_time_limit(5m)
+  play(() => {
+    before = each(List<Step>(), [:press(2), :submit])
+    newer = each(Step.press_in_second_tab(1), :submit_on_another_device, :go(0, :link))
+    last: List<Step> = each([], [:submit], [:discard], [:skip], [:submit, :skip])
+    check_steps(before + [:press(0), newer] + last)
   })
 }
