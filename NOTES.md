@@ -20,6 +20,7 @@
 - A cutoff that has passed can't be moved.
 - Lunchtime is never before the cutoff, and setting or changing it never lets picks change after the cutoff.
 - Nobody jumps the line. Changing the dishes or their order goes to the back of it, even to add a backup. Changing only a note doesn't.
+- A lunch's unsent picks are the same however it's reached, and never turn up on another lunch or for another person.
 - A dish that someone has picked can't be removed or renamed.
 
 ### Who gets what
@@ -76,7 +77,9 @@
 - Notes that differ only in capitals or in spaces at their ends are read aloud together.
 - The list to read aloud holds still while anything on the call sheet is being pressed, and catches up as the press ends.
 - Ticks on the call sheet are only in that browser tab, and last until it's closed. A dish that was ticked stays listed so that it can be called off, even if it has left the menu.
-- Unsent picks and menus come back when their screen is next opened on that device. Signing out erases them.
+- Unsent picks come back when their lunch is next opened on that device, and an unsent menu when its screen is. Signing out erases them.
+- A device has one set of unsent picks for each lunch. A second tab offers to carry on with them, and picking afresh there replaces them.
+- Submitting, withdrawing or discarding picks ends any older unsent ones. Those on another device are dropped too, unless the saved picks are back to just what they were, as when there were none and they've been withdrawn again.
 - A coordinator's lists show each person's email address, since names needn't differ.
 - An order can be placed only if someone gets a lunch. The odd cents of delivery and tip go to the front of the line.
 - Until an order is placed, the poster is named as the one who is ordering. While it's reopened, the menu editor has the instructions of whoever is paid.

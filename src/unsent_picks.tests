@@ -1,8 +1,9 @@
 // A lunch's unsent picks, on the first screen and at the lunch's own address.
 import test_tabs { BrowserTab, css }
 import server/scenarios { TestClient, wait }
+import ./account { sign_in_by_form }
 import ./main { play }
-import ./office { Office, coworker, rolls }
+import ./office { Office, coworker, rolls, soup }
 
 with scenarios
 with test_tabs
@@ -52,6 +53,80 @@ test "picks from the first screen are at the lunch's own address, until they're 
     }
 
     expect picks(tab) == ["Tom yum"] and tab.is_disabled("Save changes")
+  })
+}
+
+test "picks that are open in one tab can be carried on in another" {
+  play(() => {
+    (office, ann) = (Office(), coworker("Ann"))
+    first = ann.open_tab("/")
+    first.click("Green curry")
+    wait(2s)
+    second = ann.open_tab("/lunches/{office.id}")
+    for target in ["Continue here", "Tom yum"] { second.click(target) }
+    wait(2s)
+    for tab in [first, second] { tab.close() }
+    expect picks(ann.open_tab("/")) == ["Green curry", "Tom yum"]
+  })
+}
+
+test "any edit in a second tab replaces the first one's, which doesn't return once it's undone" {
+  set_time_limit(2m)
+  play(() => {
+    (office, ann) = (Office(), coworker("Ann"))
+    office.pick(ann, [rolls, soup])
+    first = ann.open_tab("/")
+    first.click("Green curry")
+    wait(2s)
+    second = ann.open_tab("/")
+    if each(true, false) {
+      second.type("Note for Tom yum", "Mild")
+    } else {
+      second.press_in("Move Spring rolls", "space")
+      for key in ["down", "space"] { second.press(key) }
+    }
+
+    second.click("Undo changes")
+    wait(2s)
+    for tab in [first, second] { tab.close() }
+    expect picks(ann.open_tab("/")) == ["Spring rolls", "Tom yum"]
+  })
+}
+
+test "unsent picks aren't shown to the next person at the device" {
+  play(() => {
+    (office, _, tab) = (Office(), coworker("Bo"), coworker("Ann").open_tab("/"))
+    tab.click("Green curry")
+    wait(2s)
+    expect picks(tab) == ["Green curry"]
+    for target in ["Account", "Sign out"] { tab.click(target) }
+    sign_in_by_form(tab, "bo", "a-password")
+    for address in ["/", "/lunches/{office.id}"] {
+      tab.visit(address)
+      expect tab.is_disabled("Submit my picks") and picks(tab).is_empty()
+    }
+  })
+}
+
+test "picks that an earlier release kept under either screen come back on both" {
+  play(() => {
+    (office, ann) = (Office(), coworker("Ann"))
+    tab = ann.open_tab("/")
+    for target in ["Green curry", "Bills"] { tab.click(target) }
+    wait(2s)
+    [key] = tab.stored_keys(:unsent) else panic("there's one draft")
+    (place, earlier) =
+      ("/picks {office.id}", "{each("/", "/lunches/{office.id}")}#picks {office.id}")
+    stored = tab.stored(:unsent, key) else ""
+    expect stored.contains(place)
+    tab.store(:unsent, key, stored.replace(place, earlier), is_heard: false)
+    for address in ["/", "/lunches/{office.id}"] {
+      tab.visit(address)
+      expect picks(tab) == ["Green curry"]
+    }
+
+    for target in ["Submit my picks", "Today"] { tab.click(target) }
+    expect picks(tab) == ["Green curry"] and tab.is_disabled("Save changes")
   })
 }
 

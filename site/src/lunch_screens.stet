@@ -118,7 +118,7 @@ view MenuSection(lunch: LunchView) {
     <YourLunch lunch={lunch}/>
     <YourTab lunch={lunch}/>
     if lunch.phase is :picking {
-      <Picker lunch={lunch} key={lunch.id}/>
+      <Picker lunch={lunch}/>
     } else {
       <ClosedPicker lunch={lunch}/>
     }

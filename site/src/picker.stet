@@ -12,9 +12,16 @@ import ../../src/lunches { LunchView, OwnPicks }
 import ../../src/picking
 import ../../src/picks { Choices }
 import ./dish_card { DishCard }
+import ./unsent_picks
 import ./wording { rank_name }
 
+// The form starts over whenever the saved picks change.
 pub view Picker(lunch: LunchView) {
+  <PicksForm lunch={lunch} key={unsent_picks.draft_name(lunch)}/>
+}
+
+view PicksForm(lunch: LunchView) {
+  var draft_name = unsent_picks.earlier_draft_name(lunch.id) else unsent_picks.draft_name(lunch)
   live saved: Choices = lunch.mine?.choices else []
   live menu_read = calls.deciding_on(lunch.menu.dishes)
   var draft = Draft.of(@saved)
@@ -23,6 +30,7 @@ pub view Picker(lunch: LunchView) {
   live loses_place = not @saved.is_empty() and @picked != @saved.map(choice => choice.dish_id)
 
   fn toggle(dish_id: Int) {
+    unsent_picks.discard_others(lunch.id)
     if @picked.has(dish_id) {
       @draft.retain(choice => choice.dish_id.value() != dish_id)
     } else if @picked.size < max_choices {
@@ -36,8 +44,10 @@ pub view Picker(lunch: LunchView) {
     class="picker"
     edits={edit @draft}
     key={lunch.id}
+    on.input={unsent_picks.discard_others(lunch.id)}
     on.submit={
       await Server.picking.submit(lunch.id, @menu_read.seen, form)
+      unsent_picks.discard_all(lunch.id)
       toasts.show("Your picks are in.", kind: :success)
     }
   >
@@ -51,7 +61,7 @@ pub view Picker(lunch: LunchView) {
       if @loses_place {
         <p class="alert warning">"Changing your dishes moves you to the back of the line."</p>
       }
-      <drafts.Autosave name="picks {lunch.id}"/>
+      <drafts.Autosave name={@draft_name}/>
       <button class="primary" disabled={@picked.is_empty() or not @is_changed}>
         if @saved.is_empty() { "Submit my picks" } else { "Save changes" }
       </button>
@@ -101,6 +111,7 @@ view Ranking(lunch: LunchView, picked: List<Int>, edit choices: Draft<Choices>, 
     label="Your picks, best first"
     by_handle_only={true}
     on.move={
+      unsent_picks.discard_others(lunch.id)
       moved = @choices.remove(value.from.index)
       @choices.insert(value.to.index, moved)
     }
@@ -144,6 +155,7 @@ view Withdraw(lunch_id: Str, mine: OwnPicks) {
         is_destructive: true,
       ) {
         await Server.picking.withdraw(lunch_id, @decision.seen)
+        unsent_picks.discard_all(lunch_id)
       }
     }
   >
