@@ -1,10 +1,12 @@
 // Two coordinators who have one name, and the tabs that are owed to each.
 import calls { Edit }
-import test_tabs { BrowserTab, css }
+import test_tabs { BrowserTab, css, role }
 import server/scenarios
+import ../share/money { Amount, Money }
 import ./main { play }
+import ./office { curry }
 import ./statement_pages { open }
-import ./week { Week }
+import ./week { Account, Week }
 import ./account
 
 with scenarios
@@ -50,5 +52,71 @@ test "a coordinator is told which Dana each of Ann's tabs is with, and Ann isn't
     hers = week.ann.client.open_tab("/bills")
     hers.click("2 settled tabs")
     expect not hers.has_text(css("body"), "@example.com")
+  })
+}
+
+const long_name = "Elizabeth.Featherstonehaugh.Cholmondeley.Facilities"
+const parts = "main li, tbody tr, main > header hgroup, dialog form, [popover] label, [role=option]"
+
+// Wherever his name is on the screen, it's in a part that has his address, and all of that fits.
+fn expect_eli_to_be_known(page: BrowserTab, width: Int) {
+  email = "{long_name.lower_ascii()}@example.com"
+  naming = page.texts(css(parts, showing: "Eli"))
+  expect not naming.is_empty() and naming.all(text => text.contains(email))
+  expect naming.sum(times_named) >= page.texts(css("body")).sum(times_named)
+
+  holder = css(":is({parts}) :not(:has(*)), [role=option]", showing: email)
+  expect page.bounding_boxes(holder).all(box => 0.0 <= box.x and box.x + box.width <= F64(width))
+  expect not page.overflows_horizontally(holder) and not page.overflows_horizontally(css("html"))
+}
+
+fn times_named(text: Str) -> Int { text.split_text("Eli").list().size - 1 }
+
+test "whoever a tab is with is never named to a coordinator without their address" {
+  set_time_limit(5m)
+  play(() => {
+    (week, eli) = (Week(), Account(long_name, :coordinator))
+    _ = week.eli.client.send(Server.account.rename(Edit.of("Eli", "Flo")))
+    _ = eli.client.send(Server.account.rename(Edit.of(long_name, "Eli")))
+    (payer, name) = each((week.ann, "Ann"), (week.dana, "Dana"))
+    office = week.post(0)
+    office.pick(payer.client, [curry])
+    office.run_by(eli.client).place_order(0)
+    (tab, paid) = (week.tab(payer, eli), each(Money(0), 14.25, 20.00))
+    if Amount.of(paid) is some(amount) { tab.enter(:payment, amount) }
+
+    width = each(1280, 320)
+    page = week.dana.client.open_tab("/bills")
+    page.resize(width, 800)
+    if paid == 14.25 { page.click("1 settled tab") }
+    expect_eli_to_be_known(page, width)
+    if paid != 14.25 and name == "Ann" {
+      page.click(role(:button, "Pays"))
+      expect_eli_to_be_known(page, width)
+      page.press("escape")
+    }
+
+    page.click("Open a tab")
+    page.type("Which coordinator they pay", "eli")
+    expect_eli_to_be_known(page, width)
+
+    page.visit("/tabs/{payer.id}/{eli.id}")
+    expect_eli_to_be_known(page, width)
+    page.click("Type an amount: {name}")
+    expect_eli_to_be_known(page, width)
+  })
+}
+
+test "Bills can be narrowed to one of two namesakes, and says which one was paid" {
+  play(() => {
+    week = two_danas()
+    page = week.dana.client.open_tab("/bills")
+    page.click(role(:button, "Pays"))
+    page.click(css("[popover] label", showing: "eli@example.com"))
+    page.press("escape")
+    expect addresses(page, "tbody tr") == both_tabs[1..]
+    page.click("Collect $14.25: Ann")
+    expect page.is_visible("Ann paid Dana (eli@example.com) $14.25.")
+    expect [week.dana, week.eli].map(it => week.tab(week.ann, it).balance()) == [14.25, 0]
   })
 }
