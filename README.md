@@ -86,7 +86,7 @@ NOTES.md has the rules and the open questions. The proofs take Stet's store and 
 - That earlier releases' data opens with the same bills and balances, and that what was paid on each bill becomes one payment (test/restart.sh and src/carry_over.tests).
 - That a valid menu, an early close or a cancellation is accepted, and that newcomers see no lunches.
 - That nothing else in a coworker's replies gives away another's picks or tabs. These tests compare a coworker's replies in two worlds. Once a dish is limited, everyone can see how many portions are left, which in a very short line can give away who has one.
-- Accounts, and everything on the page. That includes sending back just what it showed, warning a coordinator who is covering, and which people Move offers. The tests play several people at once, with stale pages, lost replies, crashes and random requests. src/phone_call.tests plays generated calls, and checks how many of each dish the restaurant ends up with. src/any_press.tests holds a mouse, a finger or the space bar down while the list changes, and checks that the press acts on what was showing when it began. src/unsent_picks.tests compares unsent picks with a plain model, across screens, tabs and devices.
+- Accounts, and everything on the page. That includes sending back just what it showed, warning a coordinator who is covering, and which people Move offers. The tests play several people at once, with stale pages, lost replies, crashes and random requests. src/phone_call.tests plays generated calls, and checks how many of each dish the restaurant ends up with. src/any_press.tests holds a mouse, a finger or the space bar down while the list changes, and checks that the press acts on what was showing when it began. src/unsent_picks.tests compares unsent picks with a plain model, across screens, tabs and devices. src/namesakes.tests looks for an address wherever a coordinator is told whom a tab is with.
 
 ## The code
 

@@ -1,6 +1,6 @@
 // Two coordinators who have one name, and the tabs that are owed to each.
 import calls { Edit }
-import test_tabs { BrowserTab, css, role }
+import test_tabs { BrowserTab, css }
 import server/scenarios
 import ../share/money { Amount, Money }
 import ./main { play }
@@ -91,7 +91,7 @@ test "whoever a tab is with is never named to a coordinator without their addres
     if paid == 14.25 { page.click("1 settled tab") }
     expect_eli_to_be_known(page, width)
     if paid != 14.25 and name == "Ann" {
-      page.click(role(:button, "Pays"))
+      page.click("Filter by Pays")
       expect_eli_to_be_known(page, width)
       page.press("escape")
     }
@@ -111,12 +111,21 @@ test "Bills can be narrowed to one of two namesakes, and says which one was paid
   play(() => {
     week = two_danas()
     page = week.dana.client.open_tab("/bills")
-    page.click(role(:button, "Pays"))
+    page.click("Filter by Pays")
     page.click(css("[popover] label", showing: "eli@example.com"))
     page.press("escape")
     expect addresses(page, "tbody tr") == both_tabs[1..]
     page.click("Collect $14.25: Ann")
     expect page.is_visible("Ann paid Dana (eli@example.com) $14.25.")
     expect [week.dana, week.eli].map(it => week.tab(week.ann, it).balance()) == [14.25, 0]
+  })
+}
+
+test "on a phone, an ordinary address isn't broken over lines" {
+  play(() => {
+    page = two_danas().dana.client.open_tab("/bills")
+    page.resize(320, 800)
+    heights = page.bounding_boxes(css("tbody small", showing: "@example.com")).map(it => it.height)
+    expect heights.size == 4 and heights.all(height => height == heights[0])
   })
 }

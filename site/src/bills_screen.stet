@@ -1,12 +1,14 @@
 // Every tab that the user may see. Those at zero are folded away.
+import fields
 import extra/data_table { DataTable }
 import ../../share/money { Money }
 import ../../src/account
+import ../../src/people
 import ../../src/tabs { ListedTab }
-import ./layout { EmailOf, NameTag, Shell }
+import ./layout { CollectorEmail, EmailOf, NameTag, Shell }
 import ./new_tab { NewTabButton }
 import ./tab_buttons { TabButtons }
-import ./wording { amount, statement_of }
+import ./wording { amount, name_and_email, statement_of }
 
 view BillsScreen() at "/bills" in Shell {
   live me = await Server.account.me()
@@ -33,14 +35,14 @@ view BillsScreen() at "/bills" in Shell {
         <p class="muted">"You're all settled up."</p>
       } else {
         <ul class="list">
-          for row in @mine key id_of(row) { <OwnTab row={row} may_enter={@me.is_coordinator}/> }
+          for row in @mine key id_of(row) { <OwnTab row={row} is_coordinator={@me.is_coordinator}/> }
         </ul>
       }
     </section>
     if @me.is_coordinator {
       <section><h2>"Everyone else's"</h2><OthersTabs rows={@others}/></section>
     }
-    if not @settled.is_empty() { <SettledTabs rows={@settled}/> }
+    if not @settled.is_empty() { <SettledTabs rows={@settled} is_coordinator={@me.is_coordinator}/> }
   </main>
 }
 
@@ -53,10 +55,11 @@ fn id_of(row: ListedTab) -> Text {
 // Credit isn't taken off, since it never covers another tab.
 fn total_owed(rows: [ListedTab]) -> Money { rows.sum(row => max(balance(row), 0)) }
 
-view OwnTab(row: ListedTab, may_enter: Bool) {
+view OwnTab(row: ListedTab, is_coordinator: Bool) {
   <li class="own-tab">
     <div>
       <a href={statement_of(row.tab.standing)}>"Your tab with {row.tab.collector}"</a>
+      if is_coordinator { <CollectorEmail collector_id={row.tab.standing.collector_id}/> }
       if not row.how_to_pay.is_empty() { <small>{row.how_to_pay}</small> }
     </div>
     <strong class="balance">
@@ -66,11 +69,11 @@ view OwnTab(row: ListedTab, may_enter: Bool) {
         "{amount(-balance(row))} in credit"
       }
     </strong>
-    if may_enter { <TabButtons tab={row.tab}/> }
+    if is_coordinator { <TabButtons tab={row.tab}/> }
   </li>
 }
 
-view SettledTabs(rows: [ListedTab]) {
+view SettledTabs(rows: [ListedTab], is_coordinator: Bool) {
   <details>
     <summary>{rows.size.with_noun("settled tab", "settled tabs")}</summary>
     <ul class="list">
@@ -82,6 +85,7 @@ view SettledTabs(rows: [ListedTab]) {
               " tab with {row.tab.collector}"
             </a>
             if not row.is_mine { <EmailOf person_id={row.tab.standing.person_id}/> }
+            if is_coordinator { <CollectorEmail collector_id={row.tab.standing.collector_id} lead="with "/> }
           </div>
         </li>
       }
@@ -89,24 +93,37 @@ view SettledTabs(rows: [ListedTab]) {
   </details>
 }
 
+// `pays` is what the table sorts, searches and filters by, so it has to tell namesakes apart.
+data TableRow { listed: ListedTab, pays: Text }
+
+TableRow is fields.Fields
+
 view OthersTabs(rows: List<ListedTab>) {
+  live everyone = Server.people.list()
+  live labels = Map.of(@everyone else [], person => (person.id, name_and_email(person)))
+  live table_rows = rows.map(listed => TableRow {
+    listed,
+    pays: @labels.get(listed.tab.standing.collector_id) else listed.tab.collector,
+  })
   live columns = [
-    data_table.column("tab.name", "Name", width: 300),
-    data_table.column("tab.collector", "Pays", filter: true, cell_class: "wrap"),
-    data_table.column("tab.standing.balance", "Balance"),
+    data_table.column("listed.tab.name", "Name", width: 300),
+    data_table.column("pays", "Pays", filter: true, cell_class: "wrap"),
+    data_table.column("listed.tab.standing.balance", "Balance"),
     data_table.column("payment", "Payment", has_data: false),
   ]
-  live table = data_table.table(rows, row => id_of(row), @columns, default_sort: "tab.name")
+  live table = data_table.table(@table_rows, row => id_of(row.listed), @columns, default_sort: "listed.tab.name")
 
   <DataTable table={@table} label="Tabs" empty="Everyone has paid.">
-    view cell(row, field) {
+    view cell(table_row, field) {
+      row = table_row.listed
       match field {
-        "tab.name" => <NameTag name={row.tab.name} email_of={row.tab.standing.person_id}/>
-        "tab.collector" => <span>
+        "listed.tab.name" => <NameTag name={row.tab.name} email_of={row.tab.standing.person_id}/>
+        "pays" => <span>
           <span class="collector">{row.tab.collector}</span>
+          <CollectorEmail collector_id={row.tab.standing.collector_id}/>
           <small class="how muted">{row.how_to_pay}</small>
         </span>
-        "tab.standing.balance" => <a
+        "listed.tab.standing.balance" => <a
           class="owed"
           href={statement_of(row.tab.standing)}
           title="Open the statement"

@@ -99,6 +99,15 @@ pub view EmailOf(person_id: Str) {
   }
 }
 
+// The same for the coordinator whom a tab is with. `lead` sets it apart from the payer's address.
+pub view CollectorEmail(collector_id: Str, lead: Str = "") {
+  live everyone = Server.people.list()
+
+  for person in @everyone else [] if person.id == collector_id {
+    <small class="collector-email muted">"{lead}{person.email}"</small>
+  }
+}
+
 // Fills a screen that has nothing to list.
 pub view Placeholder(title: Str, children: view()) {
   <div class="placeholder">

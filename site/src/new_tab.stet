@@ -6,6 +6,7 @@ import text_search
 import widgets/combobox { Option, SearchableSelect }
 import widgets/dialog
 import ../../src/people { Person }
+import ./wording { name_and_email }
 
 pub view NewTabButton() {
   var is_asking = false
@@ -44,7 +45,7 @@ view NewTabDialog(on.close) {
 pub view PersonField(label: Str, name: HtmlName, people: [Person]) {
   var search = ""
   live options = people
-    .map(person => Option { value: person.id, label: "{person.name} ({person.email})" })
+    .map(person => Option { value: person.id, label: name_and_email(person) })
     .filter(option => text_search.contains(option.label, @search))
 
   <div>

@@ -6,7 +6,7 @@ import widgets/dialog
 import ../../src/account
 import ../../src/entries
 import ../../src/tabs { BillLine, EntryLine, OtherTab, Signature, Standing }
-import ./layout { EmailOf, Shell }
+import ./layout { CollectorEmail, EmailOf, Shell }
 import ./new_tab { PersonField }
 import ./tab_buttons { TabButtons }
 import ./wording { amount, who_owes }
@@ -24,7 +24,10 @@ view StatementScreen(
     <header>
       <hgroup>
         <h1>"{@tab.name}'s tab with {@tab.collector}"</h1>
-        if @me.is_coordinator { <EmailOf person_id={person_id}/> }
+        if @me.is_coordinator {
+          <EmailOf person_id={person_id}/>
+          <CollectorEmail collector_id={collector_id} lead="with "/>
+        }
         <p class="balance">{who_owes(@tab)}</p>
       </hgroup>
       if @me.is_coordinator { <TabButtons tab={@tab}/> }
