@@ -1,8 +1,7 @@
 # Notes
 
 ## Open questions
-- **May a coworker see whose tab a payment was moved to or from?** The ticket wants the money traced, but a coworker never learns anything of another person's tab. For now only coordinators get the name, and a coworker reads "another tab". The note does go with the payment, and the coordinator is told so first.
-- **Can a payment be moved once some of it has been refunded?** For now it can't if the first tab's refunds would then exceed its payments, as with voiding. The coordinator voids the refund first.
+None.
 
 ## Rules that always hold
 
@@ -46,7 +45,7 @@
 - A refund can't exceed the credit, and no entry is voided or moved if the tab's refunds would then exceed its payments.
 - A move raises one balance and lowers another by exactly the payment's amount, or changes nothing. No other tab changes. The amount, the note and the coordinator who was paid stay the same.
 - Any payment that still counts can be moved, even one from before tabs, to anyone else for whom a payment to that coordinator could be entered. That may open their tab, where it's a payment like any other. A refund can't be moved.
-- A moved payment stays on the first statement, where it can't be voided or moved again. Both statements say who moved it and when, and tell only a coordinator whose the other tab is.
+- A moved payment stays on the first statement, where it can't be voided or moved again. Both statements say who moved it and when, and tell only a coordinator whose the other tab is. A coworker reads "another tab".
 - Nobody makes or voids an entry from a page that's out of date about that tab. A move needs a page that's up to date about the tab that the payment leaves.
 - What was paid on each bill before there were tabs is one payment on its tab, with no author.
 
@@ -93,7 +92,7 @@
 - A lunch's screen shows your bill, what's left of it and your whole balance with that coordinator. With no bill, it shows the balance unless that's zero.
 - In Hand out and Bills, one press collects a tab's whole balance or refunds its whole credit. Undo voids that entry, unless the tab has changed since. Hand out offers this once the lunch has bills, and its totals are those of its own lunch.
 - A page is out of date about a tab once its balance has changed, it has a new bill, or an entry has been made, voided or moved.
-- On its new tab, a moved payment is listed as of the move. Who first entered it, and when, stay on the first statement. A move has no Undo, since the payment can be moved back.
+- On its new tab, a moved payment is listed as of the move. Who first entered it, and when, stay on the first statement. Its note goes with it, and the coordinator is told so first. A move has no Undo, since the payment can be moved back.
 - A disabled coworker counts as having been let in. A disabled coordinator isn't a current one.
 - A demoted coordinator no longer sees the tabs that are owed to them, which the others settle.
 - A coordinator opens a new tab from Bills, by entering its first payment on its empty statement.

@@ -8,6 +8,10 @@ A daily office lunch order in which everyone names backups, so a sold-out dish i
 4. Everyone sees **what they're getting and what to pay** whoever first placed the order. The coordinator hands out the food.
 5. Each person has a **running tab** with each coordinator whom they pay, and can pay any amount at any time. Coordinators enter payments and refunds, which cover the oldest lunches first, and every tab has a statement. There they can void a mistake, or **move a payment** to the person who really paid.
 
+It has two limits that are meant to stay.
+- If someone was really refunded a payment that wasn't theirs, their tab can't show that they owe it back.
+- Pasting a menu takes a line's last number for its price, even in "Combo 2". So check the dishes before you post them.
+
 ## Starting it
 
     ADMIN_EMAIL=you@example.com ADMIN_PASSWORD=a-long-password stet run --watch
