@@ -125,7 +125,7 @@ test "on a phone, an ordinary address isn't broken over lines" {
   play(() => {
     page = two_danas().dana.client.open_tab("/bills")
     page.resize(320, 800)
-    heights = page.bounding_boxes(css("tbody small", showing: "@example.com")).map(it => it.height)
-    expect heights.size == 4 and heights.all(height => height == heights[0])
+    line = page.bounding_box(css(".how", text: "Eli's jar")).height
+    expect page.bounding_boxes(css("tbody .collector-email")).map(it => it.height) == [line, line]
   })
 }
