@@ -97,7 +97,8 @@ test "a press that changes a line ticks it as it was" {
   play(() => {
     tab = two_want_curry().dana.open_tab("/?section=call")
     tab.type("Portions of Green curry", "1")
-    press(tab, "Said Pad thai", each(:tap, :click, :held_mouse))
+    tick = each("Said Pad thai", css(".script strong", text: "1 × Pad thai"))
+    press(tab, tick, each(:tap, :click, :held_mouse))
     expect script(tab) == ["2 × Pad thai", "Say again: you asked for 1", "1 × Green curry"]
     expect not tab.is_checked("Said Pad thai")
   })
