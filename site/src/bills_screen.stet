@@ -35,14 +35,18 @@ view BillsScreen() at "/bills" in Shell {
         <p class="muted">"You're all settled up."</p>
       } else {
         <ul class="list">
-          for row in @mine key id_of(row) { <OwnTab row={row} is_coordinator={@me.is_coordinator}/> }
+          for row in @mine key id_of(row) {
+            <OwnTab row={row} is_coordinator={@me.is_coordinator}/>
+          }
         </ul>
       }
     </section>
     if @me.is_coordinator {
       <section><h2>"Everyone else's"</h2><OthersTabs rows={@others}/></section>
     }
-    if not @settled.is_empty() { <SettledTabs rows={@settled} is_coordinator={@me.is_coordinator}/> }
+    if not @settled.is_empty() {
+      <SettledTabs rows={@settled} is_coordinator={@me.is_coordinator}/>
+    }
   </main>
 }
 
@@ -59,7 +63,9 @@ view OwnTab(row: ListedTab, is_coordinator: Bool) {
   <li class="own-tab">
     <div>
       <a href={statement_of(row.tab.standing)}>"Your tab with {row.tab.collector}"</a>
-      if is_coordinator { <CollectorEmail collector_id={row.tab.standing.collector_id}/> }
+      if is_coordinator {
+        <CollectorEmail collector_id={row.tab.standing.collector_id}/>
+      }
       if not row.how_to_pay.is_empty() { <small>{row.how_to_pay}</small> }
     </div>
     <strong class="balance">
@@ -85,7 +91,9 @@ view SettledTabs(rows: [ListedTab], is_coordinator: Bool) {
               " tab with {row.tab.collector}"
             </a>
             if not row.is_mine { <EmailOf person_id={row.tab.standing.person_id}/> }
-            if is_coordinator { <CollectorEmail collector_id={row.tab.standing.collector_id} lead="with "/> }
+            if is_coordinator {
+              <CollectorEmail collector_id={row.tab.standing.collector_id} lead="with "/>
+            }
           </div>
         </li>
       }
@@ -105,13 +113,19 @@ view OthersTabs(rows: List<ListedTab>) {
     listed,
     pays: @labels.get(listed.tab.standing.collector_id) else listed.tab.collector,
   })
+
   live columns = [
     data_table.column("listed.tab.name", "Name", width: 300),
     data_table.column("pays", "Pays", filter: true, cell_class: "wrap"),
     data_table.column("listed.tab.standing.balance", "Balance"),
     data_table.column("payment", "Payment", has_data: false),
   ]
-  live table = data_table.table(@table_rows, row => id_of(row.listed), @columns, default_sort: "listed.tab.name")
+  live table = data_table.table(
+    @table_rows,
+    row => id_of(row.listed),
+    @columns,
+    default_sort: "listed.tab.name",
+  )
 
   <DataTable table={@table} label="Tabs" empty="Everyone has paid.">
     view cell(table_row, field) {

@@ -24,15 +24,17 @@ pub view CallSheet(lunch: LunchView) {
   }
 
   sheet = @loaded else return
+
   <PressArea><Sheet lunch={lunch} latest={sheet}/></PressArea>
 }
 
-// Nothing moves or changes under a press. A decision has to hear of each change as it comes, to know
-// whose it is, so it's given the latest sheet and holds its own Seen.
+// Nothing moves or changes under a press. A decision has to hear of each change as it comes, to
+// know whose it is, so it's given the latest sheet and holds its own Seen.
 view Sheet(lunch: LunchView, latest: calling.CallSheet) {
   live shown = held(latest)
 
   sheet = @shown.value
+
   <div class="call-sheet">
     <div class="card stack">
       <div class="row">

@@ -25,7 +25,7 @@ task follow_press {
   @stage = if @stage is :released { :idle } else { :released }
 }
 
-// Goes around the controls whose presses are followed. Enter acts as it goes down, so it needn't be.
+// Goes around the controls whose presses are followed. Enter takes no time, as it acts going down.
 pub view PressArea(children: view()) {
   <div
     on.pointerdown={if event.button == 0 { @stage = :pointer_down }}

@@ -32,10 +32,13 @@ helper dish_stock(lunch: LunchView, dish: Dish) {
   live shown = held(@limit)
   pub live is_sold_out = @shown.value == 0
   live decision = calls.deciding_on(@limit)
-  live on_its_way = Server.calling.set_limit.pending
-    .last_where(call => call.args.id == lunch.id and call.args.dish_id == dish.id)
-    // allow(unchecked-edit): a quick correction replaces our own last limit, which isn't drawn yet
-    .map(call => calls.Seen.of(call.args.limit))
+
+  live last_call = Server.calling.set_limit.pending.last_where(
+    call => call.args.id == lunch.id and call.args.dish_id == dish.id
+  )
+
+  // allow(unchecked-edit): a quick correction replaces our own last limit, which isn't drawn yet
+  live on_its_way = @last_call.map(call => calls.Seen.of(call.args.limit))
 
   // A press replaces the limit that was showing when it began, or one of our own that it sent.
   live seen = held(@on_its_way else @decision.seen)

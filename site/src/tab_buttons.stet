@@ -69,7 +69,11 @@ pub view TabButtons(tab: Tab) {
 fn collector_in_brief(tab: Tab, everyone: [Person]) -> Text {
   namesakes = everyone.filter(person => person.name == tab.collector)
   collector = namesakes.first_where(person => person.id == tab.standing.collector_id)
-  if namesakes.size > 1 and collector is some(person) { wording.name_and_email(person) } else { tab.collector }
+  if namesakes.size > 1 and collector is some(person) {
+    wording.name_and_email(person)
+  } else {
+    tab.collector
+  }
 }
 
 view EntryFields(tab: Tab) {

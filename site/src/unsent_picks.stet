@@ -15,8 +15,8 @@ pub fn earlier_draft_name(lunch_id: Str) -> Text? {
   drafts.all.first_where(draft => draft.place.ends_with("#picks {lunch_id}"))?.place
 }
 
-// Each tab has a draft of its own, so an edit has to erase the ones that it replaces. Call this from
-// a handler, since `drafts.all` is behind while a draft is being put back.
+// Each tab has a draft of its own, so an edit has to erase the ones that it replaces. Call this
+// from a handler, since `drafts.all` is behind while a draft is being put back.
 pub fn discard_others(lunch_id: Str) {
   for draft in drafts_of(lunch_id) {
     if draft.can_continue or not draft.has_form { drafts.discard(draft) }
