@@ -124,6 +124,7 @@ with tempfile.TemporaryDirectory() as data:
             assert unsettled() == [("Ann", 14.25, *to_dana), ("Ann", -15.26, "Eli", "")]
             assert statement("Ann", "Dana") == (14.25, [6.25, 8.00], [("payment", 8.00, None)])
             assert statement("Ann", "Eli") == (-15.26, [0], [("payment", 15.26, None)])
+            assert call("menus/recent")["how_to_pay"] == "Dana's desk"
 
     # The largest payment, and voiding one from before tabs, outlast a restart.
     with server(data):
