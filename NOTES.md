@@ -78,7 +78,7 @@ None.
 - Ticks on the call sheet are only in that browser tab, and last until it's closed. A dish that was ticked stays listed so that it can be called off, even if it has left the menu.
 - Unsent picks come back when their lunch is next opened on that device, and an unsent menu when its screen is. Signing out erases them.
 - A device has one set of unsent picks for each lunch. A second tab offers to carry on with them, and picking afresh there replaces them.
-- Submitting, withdrawing or discarding picks ends any older unsent ones. Those on another device are dropped too, unless the saved picks are back to just what they were, as when there were none and they've been withdrawn again.
+- Submitting, withdrawing or discarding picks ends any older unsent ones on that device. Another device drops its own whenever the saved picks aren't the ones that they began from, so they can only return there if picks were submitted and then withdrawn, or a note was changed back.
 - A coordinator's lists show each person's email address, since names needn't differ. Bills and statements also show a coordinator the address of whoever a tab is with, and Bills can be searched and filtered by it. The toast after an entry has it only if someone else has that name. Coworkers are shown none of these.
 - An order can be placed only if someone gets a lunch. The odd cents of delivery and tip go to the front of the line.
 - Until an order is placed, the poster is named as the one who is ordering. While it's reopened, the menu editor has the instructions of whoever is paid.
