@@ -7,93 +7,77 @@ None.
 
 ### Who may see and do what
 - A visitor can only join or sign in. Someone who has joined sees no lunches until a coordinator lets them in.
-- A coworker sees the menus, how many people are in line, how many scarce portions are left, and their own picks, lunch, bills and tabs. They never see another person's picks, notes or bill, and never learn anything of another person's tab.
-- A coordinator orders lunch like anyone else. They also post menus, mark dishes as sold out or limited, place the order and let people in, and they see everyone's picks, bills and tabs.
-- Only a coordinator makes or voids an entry, or moves a payment. They may on any tab, including their own with another coordinator.
-- An admin is a coordinator who also gives out roles.
+- A coworker sees the menus, how many people are in line, how many scarce portions are left, and their own picks, lunch, bills and tabs. They never see another person's picks, notes or bill, and never learn anything of another person's tab, even one that was owed to them as a coordinator.
+- A coordinator orders lunch like anyone else, lets people in, and sees everyone's picks, bills and tabs. An admin is a coordinator who also gives out roles.
+- Only a coordinator posts or changes a lunch, changes a bill, or makes, voids or moves an entry. They may on any tab, including their own with another coordinator.
 
 ### Picks
-- Picks are a first choice and up to two backups. They're different dishes from that lunch's menu, and each has its own note.
+- Picks are a first choice and up to two backups. They're different dishes from that lunch's menu, and each has its own note. A dish that someone has picked can't be removed or renamed.
 - Nobody can make, change or withdraw someone else's picks, not even an admin.
-- Nobody's picks change at or after the cutoff, even from a page that was opened earlier. The server's clock decides.
-- A cutoff that has passed can't be moved.
-- Lunchtime is never before the cutoff, and setting or changing it never lets picks change after the cutoff.
-- Nobody jumps the line. Changing the dishes or their order goes to the back of it, even to add a backup. Changing only a note doesn't.
-- A lunch's unsent picks are the same however it's reached, and never turn up on another lunch or for another person.
-- A dish that someone has picked can't be removed or renamed.
+- Nobody's picks change at or after the cutoff, by the server's clock, even from a page that was opened earlier. A cutoff that has passed can't be moved. Lunchtime is never before the cutoff, and has no say in when picks close.
+- Nobody jumps the line. Withdrawing gives up your place, and changing the dishes or their order goes to the back, even to add a backup. Changing only a note doesn't.
+- A device has one set of unsent picks for each lunch, however the lunch is reached. They never turn up on another lunch or for another person.
 
 ### Who gets what
-- Portions go out in the order that people submitted. Each person gets their highest choice that's still available, or is listed as having no lunch.
-- No dish is ordered more often than the restaurant has portions.
-- Nobody gets a dish that they didn't pick, or loses one to someone behind them in line.
-
-### Money
-- A person pays for the dish that they get, and an even share of delivery and tip. Someone with no lunch pays nothing.
-- The bills add up to the order's total, to the cent.
-- A bill belongs to one person in line, and is owed to the coordinator who first placed the order. That coordinator's own bill counts as paid and is on no tab, and the poster is billed like anyone else. An order from before the app recorded who placed it is owed to its poster.
-- Once an order has been placed, who is paid for it never changes, and every screen that says whom to pay names that person.
-- A coordinator who is first to place someone else's lunch is told beforehand that everyone will pay them, and is asked how. Their answer replaces the poster's instructions, even if it's blank.
-- What's due changes only as an order is placed or canceled.
-
-### Tabs
-- A person has a tab with each coordinator whom they pay. Its balance is always its bills, less its payments, plus its refunds, to the cent, leaving out entries that were voided or moved away. Below zero it's credit.
-- Tabs never offset each other. Money paid to one coordinator never covers another's bill.
-- A tab's payments, less its refunds, cover its bills oldest first, by the lunch's date and time. If a bill changes or is canceled, the entries stay, and cover the bills afresh.
-- An entry is a payment or a refund of 0.01 to 99,999.00, with a note of up to 200 characters, and says who made it and when.
-- No entry is ever lost, altered or counted twice, whatever happens to a lunch. A mistake is voided, for good, and the entry then says by whom and when.
-- A payment may exceed the balance, or open a tab between anyone who has been let in and a current coordinator other than themselves. Disabling or demoting someone leaves their tabs, which can still be settled.
-- A refund can't exceed the credit, and no entry is voided or moved if the tab's refunds would then exceed its payments.
-- A move raises one balance and lowers another by exactly the payment's amount, or changes nothing. No other tab changes. The amount, the note and the coordinator who was paid stay the same.
-- Any payment that still counts can be moved, even one from before tabs, to anyone else for whom a payment to that coordinator could be entered. That may open their tab, where it's a payment like any other. A refund can't be moved.
-- A moved payment stays on the first statement, where it can't be voided or moved again. Both statements say who moved it and when, and tell only a coordinator whose the other tab is. A coworker reads "another tab".
-- Nobody makes or voids an entry from a page that's out of date about that tab. A move needs a page that's up to date about the tab that the payment leaves.
-- What was paid on each bill before there were tabs is one payment on its tab, with no author.
+- Portions go out in the order that people submitted, so an earlier person's backup comes before a later person's first choice. Each person gets their highest choice that's still available, or is listed as having no lunch.
+- No dish is ordered more often than the restaurant has portions. Nobody gets a dish that they didn't pick, or loses one to someone behind them in line.
 
 ### Orders
-- Only a coordinator can change a lunch or a bill, and neither is ever removed.
-- Nobody replaces a dish's limit, or places or reopens an order, without having been shown it as it stands.
-- No order is placed, and no line is ticked as said, other than as the coordinator saw it when they began to press, however long the press lasts.
-- An order is placed only once the cutoff has come.
-- While an order stands as placed, its dishes, prices and portions don't change. Reopening it changes none of those, and doesn't reopen picks.
-- Canceling is final, and nobody is charged for a canceled lunch.
+- An order is placed only once the cutoff has come, and only if someone gets a lunch.
+- Nobody replaces a dish's limit, places or reopens an order, or ticks a line as said, other than as they were shown it when they began to press, however long the press lasts.
+- While an order stands as placed, its dishes, prices and portions don't change, and it can't be canceled. Reopening it changes none of those, leaves its bills standing, and doesn't reopen picks.
+- Canceling is final, and nobody is charged for a canceled lunch. No lunch or bill is ever removed.
+
+### Money
+- A bill belongs to one person in line, and is for the dish that they get and an even share of delivery and tip. Someone with no lunch pays nothing. The bills add up to the order's total, to the cent, and change only as an order is placed or canceled.
+- Bills are owed for good to the coordinator who first placed the order, or to its poster if it's from before the app recorded that. Every screen that says whom to pay names that person. Their own bill counts as paid and is on no tab, and everyone else is billed alike, even the poster.
+- A coordinator who is first to place someone else's lunch is told beforehand that everyone will pay them, and is asked how. Their answer replaces the poster's instructions, even if it's blank.
+
+### Tabs
+- A person has a tab with each coordinator whom they pay, and tabs never offset each other. A tab's balance is its bills, less its payments, plus its refunds, to the cent, leaving out entries that were voided or moved away. Below zero it's credit.
+- A tab's payments, less its refunds, cover its bills oldest first, by the lunch's date and time and then by the order of posting. If a bill changes or is canceled, the entries stay, and cover the bills afresh.
+- An entry is a payment or a refund of 0.01 to 99,999.00, with a note of up to 200 characters, and says who made it and when. What was paid on each bill before there were tabs is one payment, with no author.
+- No entry is ever lost, altered or counted twice, whatever happens to a lunch. A mistake is voided, for good, and the entry then says by whom and when.
+- A payment may exceed the balance. It may open a tab between anyone who has been let in, even if they've since been disabled, and a current coordinator other than themselves, who mustn't be disabled. Neither may have an invitation that's still out. Disabling or demoting someone leaves their tabs, which can still be settled.
+- A refund can't exceed the credit, and no entry is voided or moved if the tab's refunds would then exceed its payments.
+- Any payment that still counts, but no refund, can be moved to anyone else for whom a payment to that coordinator could be entered. A move raises one balance and lowers the other by exactly the payment's amount, or changes nothing. The note and the coordinator who was paid stay the same, and no other tab changes.
+- A moved payment is a payment like any other on its new tab. It stays on the first statement, where it can't be voided or moved again. Both statements say who moved it and when, and tell only a coordinator whose the other tab is.
+- Nobody makes, voids or moves an entry from a page that's out of date about its tab. A page is out of date once the balance has changed, the tab has a new bill, or an entry has been made, voided or moved.
 
 ## Other rules that a user would notice
-- A menu may have a lunchtime, which can be corrected whenever the rest of it can. Reusing a menu doesn't copy it.
-- A lunch is dated and sorted by its lunchtime, or by its cutoff if it has none. A cutoff on another day is shown with its date. Times are shown in each reader's own zone.
-- The first screen has the earliest lunch that by that time is still to come or under 12 hours ago, and links to any others. It passes over a canceled one, and leaves one out until a day before it.
-- When the first screen passes over a canceled lunch to show one that's no earlier, a notice at its top gives the canceled one's restaurant and day.
-- A cutoff that's under a day away is given in hours and minutes, counting a part of a minute as a whole one.
-- A coordinator can close picks early, which brings the cutoff forward for good, and doesn't move lunchtime.
-- A menu has 1 to 100 dishes, with different names and prices of up to 9,999. Prices are taken to include tax. A note has up to 200 characters.
-- The restaurant, descriptions and prices can be corrected until the order is placed, and people pay the corrected price.
-- If the dish that someone is getting costs more or less than when they last sent their picks, even to change a note, the lunch's screen has both prices beside what they pay. Picks that were saved without their prices show only the current one. Bills, History and statements don't repeat both prices.
+
+### Menus
+- A menu has 1 to 100 dishes, with different names and prices of up to 9,999, which are taken to include tax. A note has up to 200 characters.
+- The restaurant, lunchtime, descriptions and prices can be corrected until the order is placed, and people pay the corrected price.
 - A pasted price that has a mark for thousands, such as 1,250, is left for the coordinator to type.
-- A dish can be marked sold out from its own line of the list to read aloud, by a button that says "Mark sold out".
+- A new menu's suggestions go by the order of posting, whatever a menu's date, and even if it was canceled. It has the paying instructions that its coordinator wrote on the last one that they posted, whoever placed it. It offers up to 10 restaurants from the last 60 menus, each with the dishes of the last menu that anyone posted for it, as corrected, and with no lunchtime.
+
+### Dates and the first screen
+- A lunch is dated and sorted by its lunchtime, or by its cutoff if it has none. Times are shown in each reader's own zone.
+- A cutoff on another day is shown with its date. One that's under a day away is given in hours and minutes, counting a part of a minute as a whole one.
+- Closing picks early brings the cutoff forward for good, and doesn't move lunchtime.
+- The first screen has the earliest lunch that's still to come or under 12 hours ago, and links to any others. It leaves a canceled one out until a day before it, and passes over it if there's another. If that other is no earlier, a notice at the top gives the canceled one's restaurant and day.
+- Until an order is placed, the poster is named as the one who is ordering.
+
+### Picking
+- A sold-out dish can still be picked, in case it comes back. A disabled account's picks still count.
+- If the dish that someone is getting costs more or less than when they last sent their picks, even to change a note, the lunch's screen has both prices beside what they pay. Picks that were saved without their prices show only the current one.
+- Unsent picks come back when their lunch is next opened on that device, and a second browser tab offers to carry on with them. They end with picking afresh there, submitting, withdrawing, discarding or signing out. They're hidden whenever the saved picks aren't the ones that they began from, as after a change on another device, and so return if a note there is changed back.
+- An unsent menu comes back when its screen is next opened on that device, until signing out erases it.
+
+### The call sheet
+- Dishes can be marked sold out or limited before the cutoff too, and a renamed dish keeps its limit. Each line of the list to read aloud has a button that says "Mark sold out".
 - Turning off "Sold out" gives the dish the number that was typed over its 0, or no limit if there's none. Turning it on wins over a number that was just typed.
-- Dishes can be marked sold out or limited before the cutoff too. A sold-out dish can still be picked, in case it comes back. A renamed dish keeps its limit.
-- An earlier person's backup comes before a later person's first choice.
-- Withdrawing gives up your place in line. A disabled account's picks still count, and its bills stay.
 - Notes that differ only in capitals or in spaces at their ends are read aloud together.
 - The list to read aloud holds still while anything on the call sheet is being pressed, and catches up as the press ends.
-- Ticks on the call sheet are only in that browser tab, and last until it's closed. A dish that was ticked stays listed so that it can be called off, even if it has left the menu.
-- Unsent picks come back when their lunch is next opened on that device, and an unsent menu when its screen is. Signing out erases them.
-- A device has one set of unsent picks for each lunch. A second tab offers to carry on with them, and picking afresh there replaces them.
-- Submitting, withdrawing or discarding picks ends any older unsent ones on that device. Another device drops its own whenever the saved picks aren't the ones that they began from, so they can only return there if picks were submitted and then withdrawn, or a note was changed back.
+- Ticks are only in that browser tab, and last until it's closed. A dish that was ticked stays listed so that it can be called off, even if it has left the menu.
+- The odd cents of delivery and tip go to the front of the line.
+
+### Bills and statements
 - A coordinator's lists show each person's email address, since names needn't differ. Bills and statements also show a coordinator the address of whoever a tab is with, and Bills can be searched and filtered by it. The toast after an entry has it only if someone else has that name. Coworkers are shown none of these.
-- An order can be placed only if someone gets a lunch. The odd cents of delivery and tip go to the front of the line.
-- Until an order is placed, the poster is named as the one who is ordering. While it's reopened, the menu editor has the instructions of whoever is paid.
-- Suggestions for a new menu go by when each menu was posted, whatever its date, and even if it was canceled.
-- A new menu suggests the instructions that its coordinator wrote on the last one that they posted, whoever placed it, and however many others have been posted since.
-- It offers up to 10 restaurants, from the last 60 menus that were posted. Each has the dishes of the last menu that anyone posted for it, as corrected.
-- A placed order has to be reopened before it's canceled. Its bills stand while it's reopened.
-- Of two lunches with the same date and time, the one that was posted first is covered first.
-- Bills has a row for each tab that isn't at zero, with the paying instructions from its latest lunch that wasn't canceled. Credit isn't taken off the totals owed. Tabs at zero are folded away below, with their statements.
+- Bills has a row for each tab that isn't at zero, and credit isn't taken off the totals owed. Tabs at zero are folded away below, with their statements. A canceled lunch never supplies a tab's paying instructions.
 - A statement lists every bill, even one of 0.00 for a lunch that was canceled or missed.
 - A lunch's screen shows your bill, what's left of it and your whole balance with that coordinator. With no bill, it shows the balance unless that's zero.
-- In Hand out and Bills, one press collects a tab's whole balance or refunds its whole credit. Undo voids that entry, unless the tab has changed since. Hand out offers this once the lunch has bills, and its totals are those of its own lunch.
-- A page is out of date about a tab once its balance has changed, it has a new bill, or an entry has been made, voided or moved.
-- On its new tab, a moved payment is listed as of the move. Who first entered it, and when, stay on the first statement. Its note goes with it, and the coordinator is told so first. A move has no Undo, since the payment can be moved back.
-- A disabled coworker counts as having been let in. A disabled coordinator isn't a current one.
-- A demoted coordinator no longer sees the tabs that are owed to them, which the others settle.
+- In Hand out and Bills, one press collects a tab's whole balance or refunds its whole credit, unless that's over 99,999.00 and has to go in parts. Undo voids that entry, unless the tab has changed since. Hand out offers this once the lunch has bills, and its totals are those of its own lunch.
 - A coordinator opens a new tab from Bills, by entering its first payment on its empty statement.
-- A tab of over 99,999.00 is settled in parts, and no tab is opened with someone whose invitation is still out.
+- Before a move, the coordinator is shown the note that will go with it. The new tab lists the payment as of the move, and only the first statement says who entered it. A coworker reads "another tab" for the other end. A move has no Undo, since the payment can be moved back.
