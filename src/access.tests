@@ -3,12 +3,12 @@ import server/access_test { Customer }
 import server/request_search
 import server/scenarios { TestClient, anonymous }
 import server/two_worlds
-import ./account { joined, signed_in }
 import ./main { play }
-import ./office { Office, coworker, curry, rolls, soup, thai_menu }
-import ./people { id_of, invited }
+import ./people
 import ./tabs
-import ./week { Account, TabKeeper, Week }
+import ./helpers/accounts { id_of, invited, joined, signed_in }
+import ./helpers/office { Office, coworker, curry, rolls, soup, thai_menu }
+import ./helpers/week { Account, TabKeeper, Week }
 
 // This fails if a user can see or change what's another's, or use what's only for staff. It finds
 // each export by itself. If the app is meant to share something, list that here.

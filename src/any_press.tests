@@ -2,12 +2,12 @@
 // A press has to act on what was showing when it began.
 import test_tabs { BrowserTab, css, role }
 import server/scenarios { wait }
-import ./account { signed_in }
 import ./calling
 import ./main { play }
-import ./office { Office, curry }
 import ./portions { Portions }
 import ./pressing { Press, press_while, two_want_curry }
+import ./helpers/accounts { signed_in }
+import ./helpers/office { Office, curry }
 
 with scenarios
 with test_tabs

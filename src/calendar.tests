@@ -6,10 +6,10 @@ import server/scenarios { TestClient, wait }
 import ./history
 import ./lunches
 import ./main { play }
-import ./office { Office, coworker, curry, monday_at }
 import ./ordering
-import ./people { invited }
 import ./tabs
+import ./helpers/accounts { invited }
+import ./helpers/office { Office, coworker, curry, monday_at }
 
 // In steps of six hours, so that ties are common.
 type Quarters = Int where 0 <= it <= 6

@@ -1,7 +1,7 @@
 import tasks
 import server/scenarios
 import ./main { play }
-import ./office { Office, coworker, curry, rolls, soup }
+import ./helpers/office { Office, coworker, curry, rolls, soup }
 
 with scenarios
 

@@ -1,22 +1,14 @@
 // Phoning the restaurant, through the page.
 import test_tabs { BrowserTab, css }
 import server/scenarios { wait }
-import ./account { signed_in }
 import ./main { play }
 import ./menu { Dish }
 import ./menus
-import ./office { Office, coworker, curry, soup, wait_until }
+import ./helpers/office { Office, coworker, curry, soup, wait_until }
+import ./helpers/screens { open_call_sheet, script }
 
 with scenarios
 with test_tabs
-
-fn open_call_sheet(office: Office) -> BrowserTab {
-  tab = office.dana.open_tab("/")
-  tab.click("Call sheet")
-  tab
-}
-
-fn script(tab: BrowserTab) -> List<Text> { tab.texts(css(".script strong, .script p")) }
 
 test "the coordinator marks what has run out, and reads the new list" {
   play(() => {
@@ -204,33 +196,6 @@ test "once the order is placed, each person sees what they get and what to pay" 
 
     tab.click("Reopen the order")
     expect tab.value("Delivery and tip") == "5.00" and tab.is_checked("Said Pad thai")
-  })
-}
-
-test "another coordinator's change stops the order from being placed unread" {
-  play(() => {
-    office = Office()
-    _ = office.crowd()
-    wait_until("11:05")
-    tab = open_call_sheet(office)
-    signed_in("admin").send(office.limiting(curry, 0))
-    wait(3s)
-    tab.click("I've placed the order")
-    expect tab.has_text(css("body"), "has changed since")
-    tab.click("I've placed the order")
-    expect tab.is_visible("It comes to $41.75, with $0.00 for delivery and tip.")
-  })
-}
-
-test "a dish stays sold out when two coordinators both mark it" {
-  play(() => {
-    office = Office()
-    _ = office.crowd()
-    (danas, admins) = (open_call_sheet(office), signed_in("admin").open_tab("/?section=call"))
-    admins.click("Green curry is sold out")
-    wait(1s)
-    danas.click("Green curry is sold out")
-    expect script(danas) == ["1 × Pad thai", "3 × Tom yum", "1 of them: “Extra lime”"]
   })
 }
 

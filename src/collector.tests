@@ -2,10 +2,9 @@
 import tasks
 import test_tabs { css }
 import server/scenarios { TestClient, wait }
-import ./account { signed_in }
 import ./main { play }
-import ./office { Office, coworker, curry, soup, wait_until }
-import ./people { invited }
+import ./helpers/accounts { invited, signed_in }
+import ./helpers/office { Office, coworker, curry, soup, wait_until }
 
 with scenarios
 with test_tabs

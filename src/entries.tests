@@ -1,13 +1,13 @@
 import tasks
 import server/scenarios { kill, start, wait }
 import ../share/money { Price }
-import ./account { joined, signed_in }
 import ./main { play }
-import ./office { curry, soup }
 import ./ordering
-import ./people { id_of, invited }
+import ./people
 import ./tabs
-import ./week { TabKeeper, Week }
+import ./helpers/accounts { id_of, invited, joined, signed_in }
+import ./helpers/office { curry, soup }
+import ./helpers/week { TabKeeper, Week }
 
 with scenarios
 

@@ -1,8 +1,8 @@
 import test_tabs { css }
 import server/scenarios { wait }
 import ./main { play }
-import ./office { Office, coworker, curry, soup }
 import ./ordering
+import ./helpers/office { Office, coworker, curry, soup }
 
 with scenarios
 

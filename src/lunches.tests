@@ -1,9 +1,9 @@
 import test_tabs { css }
 import server/scenarios { anonymous, wait }
 import ./main { play }
-import ./office { Office, coworker, wait_until }
 import ./ordering
-import ./people { invited }
+import ./helpers/accounts { invited }
+import ./helpers/office { Office, coworker, wait_until }
 
 test "a new office has no menu, and a visitor can't ask for one" with scenarios, test_tabs {
   play(() => {

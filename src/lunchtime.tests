@@ -3,8 +3,8 @@ import test_tabs { css }
 import server/scenarios { wait }
 import ./lunches
 import ./main { play }
-import ./office { Office, coworker, curry, monday_at, soup, wait_until }
 import ./menus
+import ./helpers/office { Office, coworker, curry, monday_at, soup, wait_until }
 
 with scenarios
 with test_tabs

@@ -4,8 +4,8 @@ import server/scenarios
 import ./lunches
 import ./main { play }
 import ./menus
-import ./office { Office, coworker, monday_at, thai_menu, wait_until }
-import ./people { invited }
+import ./helpers/accounts { invited }
+import ./helpers/office { Office, coworker, monday_at, thai_menu, wait_until }
 
 with scenarios
 with test_tabs

@@ -1,8 +1,8 @@
 import server/scenarios
 import ./lunches
 import ./main { play }
-import ./office { Office, coworker, monday_at, thai_menu, wait_until }
 import ./payments { BillView }
+import ./helpers/office { Office, coworker, monday_at, thai_menu, wait_until }
 
 with scenarios
 

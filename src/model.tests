@@ -9,12 +9,12 @@ import ./history
 import ./lunch { Stage }
 import ./main { play }
 import ./menus
-import ./office { Office, coworker, curry, soup, thai_menu }
 import ./ordering
 import ./payments
-import ./people { id_of, invited }
 import ./tabs { OtherTab }
-import ./week { TabKeeper }
+import ./helpers/accounts { id_of, invited }
+import ./helpers/office { Office, coworker, curry, soup, thai_menu }
+import ./helpers/week { TabKeeper }
 
 type Small = Int where 0 <= it <= 3
 type Who = Int where 0 <= it <= 4

@@ -1,11 +1,11 @@
 // Moving a payment that was entered for the wrong person.
 import tasks
 import server/scenarios { kill, start }
-import ./account { joined, signed_in }
 import ./main { play }
-import ./people { id_of }
-import ./week { Account, Week }
+import ./people
 import ./tabs
+import ./helpers/accounts { id_of, joined, signed_in }
+import ./helpers/week { Account, Week }
 
 with scenarios
 

@@ -2,12 +2,12 @@
 import test_tabs { BrowserTab, css }
 import server/scenarios { kill, start, wait }
 import ../share/money { Amount }
-import ./account { joined, signed_in }
 import ./main { play }
-import ./office { wait_until }
-import ./statement_pages { open, rows }
-import ./week { Account, Week }
 import ./people
+import ./helpers/accounts { joined, signed_in }
+import ./helpers/office { wait_until }
+import ./helpers/screens { open_statement, statement_rows }
+import ./helpers/week { Account, Week }
 
 with scenarios
 with test_tabs
@@ -25,7 +25,7 @@ test "both statements say who moved a payment and when, and tell only a coordina
     (anns, bos) = (week.tab(week.ann, week.dana), week.tab(week.bo, week.dana))
     anns.enter(:payment, 14.25, "cash")
     wait_until("09:30")
-    elis = open(week.eli, anns)
+    elis = open_statement(week.eli, anns)
     choose_payer(elis, "$14.25", "bo")
     expect elis.is_visible("They will see its note: “cash”")
     elis.click("Move it")
@@ -35,17 +35,18 @@ test "both statements say who moved a payment and when, and tell only a coordina
 
     (paid, entered, moved) =
       ("payment of $14.25 | cash", "Dana, Mar 1, 2027, 9:00 AM", "Eli, Mar 1, 2027, 9:30 AM")
-    expect rows(open(week.ann, anns), "entries")
+    expect statement_rows(open_statement(week.ann, anns), "entries")
       == ["{paid} | {entered} | Moved to another tab {moved}"]
-    expect rows(open(week.bo, bos), "entries") == ["{paid} | Moved from another tab {moved} | "]
+    expect statement_rows(open_statement(week.bo, bos), "entries")
+      == ["{paid} | Moved from another tab {moved} | "]
 
-    danas = open(week.dana, anns)
-    expect rows(danas, "entries")
+    danas = open_statement(week.dana, anns)
+    expect statement_rows(danas, "entries")
       == ["{paid} | {entered} dana@example.com | Moved to Bo's tab {moved} eli@example.com"]
     expect danas.texts(css(".struck")) == ["payment of $14.25"]
     danas.click("Bo's tab")
     expect danas.texts(css(".balance")) == ["Bo has $14.25 in credit"]
-    expect rows(danas, "entries")
+    expect statement_rows(danas, "entries")
       == ["{paid} | Moved from Ann's tab {moved} eli@example.com | Move Void"]
     expect danas.count(css(".struck")) == 0
     danas.click("Ann's tab")
@@ -62,7 +63,7 @@ test "Move is offered just beside the payments that count, and moves the one tha
     anns.enter(:refund, 0.50)
     anns.void(0)
     anns.move(1, week.bo)
-    page = open(week.dana, anns)
+    page = open_statement(week.dana, anns)
     expect page.texts(css(".entries tbody button")) == ["Void", "Move", "Void", "Move", "Void"]
     choose_payer(page, "$4.00", "bo")
     page.click("Cancel")
@@ -82,7 +83,7 @@ test "the choice is of everyone else for whom a payment to that coordinator coul
     is_current = each(true, false)
     if not is_current { admin.send(Server.people.set_disabled(week.eli.id, true)) }
 
-    page = open(week.dana, week.tab(week.ann, week.eli))
+    page = open_statement(week.dana, week.tab(week.ann, week.eli))
     page.click("Move the payment of $5.00")
     page.type("Who really paid", "example")
     expect page.texts(css("[role=option]"))
@@ -102,7 +103,7 @@ test "a payment isn't moved twice by a second try, or by a page that hasn't caug
     for person in [week.bo, cy] { _ = week.bill(person, 8.00, day: 1) }
     anns = week.tab(week.ann, week.dana)
     anns.enter(:payment, 8.00)
-    (danas, elis) = (open(week.dana, anns), open(week.eli, anns))
+    (danas, elis) = (open_statement(week.dana, anns), open_statement(week.eli, anns))
     choose_payer(danas, "$8.00", "bo")
     choose_payer(elis, "$8.00", "cy")
     is_behind = each(true, false)

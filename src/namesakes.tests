@@ -3,11 +3,11 @@ import calls { Edit }
 import test_tabs { BrowserTab, css }
 import server/scenarios
 import ../share/money { Amount, Money }
-import ./main { play }
-import ./office { curry }
-import ./statement_pages { open }
-import ./week { Account, Week }
 import ./account
+import ./main { play }
+import ./helpers/office { curry }
+import ./helpers/screens { open_statement }
+import ./helpers/week { Account, Week }
 
 with scenarios
 with test_tabs
@@ -41,9 +41,9 @@ test "a coordinator is told which Dana each of Ann's tabs is with, and Ann isn't
 
     for (collector, email) in [(week.dana, "dana@example.com"), (week.eli, "eli@example.com")] {
       tab = week.tab(week.ann, collector)
-      expect addresses(open(week.dana, tab), "main hgroup") == ["ann@example.com {email}"]
+      expect addresses(open_statement(week.dana, tab), "main hgroup") == ["ann@example.com {email}"]
       tab.enter(:payment, 14.25)
-      expect not open(week.ann, tab).has_text(css("body"), "@example.com")
+      expect not open_statement(week.ann, tab).has_text(css("body"), "@example.com")
     }
 
     bills.reload()

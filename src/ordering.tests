@@ -3,7 +3,7 @@ import server/scenarios { TestClient }
 import ./lunches { OwnBill }
 import ./main { play }
 import ./menus
-import ./office { Crowd, Office, coworker, curry, rolls, soup, wait_until }
+import ./helpers/office { Crowd, Office, coworker, curry, rolls, soup, wait_until }
 
 with scenarios
 

@@ -1,10 +1,10 @@
 import test_tabs { css }
 import server/scenarios
 import ./main { play }
-import ./office { Office, coworker, curry, rolls, soup }
 import ./ordering
-import ./statement_pages { type_amount }
-import ./week { Week }
+import ./helpers/office { Office, coworker, curry, rolls, soup }
+import ./helpers/screens { type_amount }
+import ./helpers/week { Week }
 
 with scenarios
 

@@ -4,7 +4,7 @@ import test_tabs { BrowserTab, css }
 import server/scenarios { wait }
 import ./calling
 import ./main { play }
-import ./office { Office, coworker, curry, rolls, soup }
+import ./helpers/office { Office, coworker, curry, rolls, soup }
 
 type Position = Int where 0 <= it <= 3
 type Few = Int where 0 <= it <= 1

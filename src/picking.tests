@@ -1,9 +1,9 @@
 import tasks
 import server/scenarios { TestClient, anonymous, kill, start }
-import ./account { joined }
 import ./main { play }
 import ./menus
-import ./office { Office, coworker, curry, pad_thai, rolls, soup, wait_until }
+import ./helpers/accounts { joined }
+import ./helpers/office { Office, coworker, curry, pad_thai, rolls, soup, wait_until }
 
 with scenarios
 

@@ -1,10 +1,12 @@
 // Picking a lunch, through the page.
 import test_tabs { BrowserTab, css, open_blank_tab }
 import server/scenarios { becomes_true, wait }
-import ./account { sign_in_by_form }
 import ./main { play }
 import ./menus
-import ./office { Office, coworker, curry, monday_at, pad_thai, rolls, soup, thai_menu, wait_until }
+import ./helpers/accounts { sign_in_by_form }
+import ./helpers/office {
+  Office, coworker, curry, monday_at, pad_thai, rolls, soup, thai_menu, wait_until,
+}
 
 with scenarios
 with test_tabs

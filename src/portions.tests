@@ -1,4 +1,4 @@
-import ./office { curry, pad_thai, rolls, soup }
+import ./helpers/office { curry, pad_thai, rolls, soup }
 
 fn limited(dishes: [(DishId, Portions)]) -> Limits { Map.of(dishes, it => it) }
 

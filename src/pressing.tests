@@ -5,8 +5,9 @@ import server/scenarios { wait }
 import ../share/money { Money }
 import ./main { play }
 import ./menus
-import ./office { Office, coworker, curry, pad_thai }
 import ./payments
+import ./helpers/office { Office, coworker, curry, pad_thai }
+import ./helpers/screens { script }
 
 with scenarios
 with test_tabs
@@ -58,8 +59,6 @@ pub fn two_want_curry() -> Office {
   office.dana.send(Server.menus.close_now(office.id))
   office
 }
-
-fn script(tab: BrowserTab) -> List<Text> { tab.texts(css(".script strong, .script p")) }
 
 fn bills(office: Office) -> List<Money> {
   office.dana.send(Server.payments.diners(office.id)).filter_map(diner => diner.bill?.due)

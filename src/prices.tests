@@ -2,7 +2,7 @@
 import test_tabs { css }
 import server/scenarios { TestClient }
 import ./main { play }
-import ./office { Office, coworker, curry, soup, wait_until }
+import ./helpers/office { Office, coworker, curry, soup, wait_until }
 
 with scenarios
 with test_tabs

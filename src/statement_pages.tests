@@ -2,25 +2,12 @@
 import test_tabs { BrowserTab, css }
 import server/scenarios { kill, start, wait }
 import ./main { play }
-import ./office { wait_until }
-import ./week { Account, TabKeeper, Week }
+import ./helpers/office { wait_until }
+import ./helpers/screens { open_statement, statement_rows, type_amount }
+import ./helpers/week { Account, TabKeeper, Week }
 
 with scenarios
 with test_tabs
-
-pub fn open(reader: Account, tab: TabKeeper) -> BrowserTab {
-  reader.client.open_tab("/tabs/{tab.person_id}/{tab.collector_id}")
-}
-
-pub fn rows(page: BrowserTab, section: Str) -> List<Text> {
-  cells = page.texts(css(".{section} tbody :is(th, td)"))
-  cells.chunks(4).map(row => row.join(" | ").replace("\u{202f}", " "))
-}
-
-pub fn type_amount(page: BrowserTab, name: Str, amount: Str) {
-  page.click("Type an amount: {name}")
-  page.type("Amount", amount)
-}
 
 test "a statement has what's left of each bill, and who made and voided each entry" {
   set_time_limit(2m)
@@ -28,31 +15,32 @@ test "a statement has what's left of each bill, and who made and voided each ent
     week = Week.with_anns_three_bills()
     tab = week.tab(week.ann, week.dana)
     wait_until("09:30")
-    elis = open(week.eli, tab)
+    elis = open_statement(week.eli, tab)
     type_amount(elis, "Ann", "20")
     elis.type("Note (optional)", "cash")
     elis.click("Enter it")
     expect elis.is_visible("Ann paid Dana $20.00.") and not elis.is_visible("Enter it")
 
-    hers = open(week.ann, tab)
+    hers = open_statement(week.ann, tab)
     expect hers.texts(css(".balance")) == ["Ann owes Dana $14.75"]
-    expect rows(hers, "bills") == [
+    expect statement_rows(hers, "bills") == [
       "Thai Garden | Mar 3, 2027 | $12.50 | $12.50",
       "Thai Garden | Mar 2, 2027 | $8.00 | $2.25",
       "Thai Garden | Mar 1, 2027 | $14.25 | $0.00",
     ]
-    expect rows(hers, "entries") == ["payment of $20.00 | cash | Eli, Mar 1, 2027, 9:30 AM | "]
+    expect statement_rows(hers, "entries")
+      == ["payment of $20.00 | cash | Eli, Mar 1, 2027, 9:30 AM | "]
     expect not hers.is_visible("Type an amount: Ann")
 
     wait_until("09:45")
-    danas = open(week.dana, tab)
+    danas = open_statement(week.dana, tab)
     for target in ["Void the payment of $20.00", "Void it"] { danas.click(target) }
     wait(3s)
     expect hers.texts(css(".balance")) == ["Ann owes Dana $34.75"]
-    expect rows(hers, "entries") == [
+    expect statement_rows(hers, "entries") == [
       "payment of $20.00 | cash | Eli, Mar 1, 2027, 9:30 AM | Voided Dana, Mar 1, 2027, 9:45 AM",
     ]
-    expect open(week.bo, tab).texts(css("h1")) == ["There's no such tab."]
+    expect open_statement(week.bo, tab).texts(css("h1")) == ["There's no such tab."]
   })
 }
 
@@ -61,7 +49,7 @@ test "an amount or a note that's out of range is refused at its field" {
     week = Week()
     tab = week.tab(week.bo, week.dana)
     tab.enter(:payment, 1.00)
-    page = open(week.dana, tab)
+    page = open_statement(week.dana, tab)
     page.click("Type an amount: Bo")
     page.type("Kind", "refund")
     for typed in ["0.00", "-5.00", "100000.00"] {
@@ -90,7 +78,7 @@ test "a payment isn't entered twice by two coordinators, or by a second try" {
     week = Week()
     _ = week.bill(week.ann, 14.25, day: 0)
     tab = week.tab(week.ann, week.dana)
-    (danas, elis) = (open(week.dana, tab), open(week.eli, tab))
+    (danas, elis) = (open_statement(week.dana, tab), open_statement(week.eli, tab))
     for page in [danas, elis] { type_amount(page, "Ann", "10.00") }
     elis.set_network(each(:ok, :offline))
     danas.click("Enter it")
@@ -116,7 +104,7 @@ test "Undo voids the entry that was just made, unless the tab has changed since"
     week = Week()
     tab = week.tab(week.bo, week.dana)
     tab.enter(:payment, 50.00)
-    page = open(week.dana, tab)
+    page = open_statement(week.dana, tab)
     page.click("Refund $50.00: Bo")
     is_changed = each(false, true)
     if is_changed { tab.kept_by(week.eli).enter(:payment, 5.00) }
@@ -133,7 +121,7 @@ test "a balance that's too large for one entry is settled in parts" {
     tab = week.tab(week.bo, week.dana)
     tab.enter(:payment, 99_999)
     tab.enter(:payment, 0.01)
-    page = open(week.dana, tab)
+    page = open_statement(week.dana, tab)
     expect page.texts(css(".tab-buttons > *")) == ["Bo has $99,999.01 in credit", "Type an amount"]
     type_amount(page, "Bo", "0.01")
     page.type("Kind", "refund")

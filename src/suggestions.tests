@@ -5,9 +5,9 @@ import ../share/money { Price }
 import ./main { play }
 import ./menu { Menu }
 import ./menus
-import ./office { Office, curry, monday_at, thai_menu }
 import ./ordering
-import ./people { invited }
+import ./helpers/accounts { invited }
+import ./helpers/office { Office, curry, monday_at, thai_menu }
 
 with scenarios
 

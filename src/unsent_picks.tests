@@ -1,9 +1,9 @@
 // A lunch's unsent picks, on the first screen and at the lunch's own address.
 import test_tabs { BrowserTab, css }
 import server/scenarios { TestClient, wait }
-import ./account { sign_in_by_form }
 import ./main { play }
-import ./office { Office, coworker, rolls, soup }
+import ./helpers/accounts { sign_in_by_form }
+import ./helpers/office { Office, coworker, rolls, soup }
 
 with scenarios
 with test_tabs

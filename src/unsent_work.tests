@@ -2,21 +2,11 @@
 import test_tabs { BrowserTab, css }
 import server/scenarios { wait }
 import ./main { play }
-import ./office { Office, curry, rolls, soup }
+import ./helpers/office { Office, curry, rolls, soup }
+import ./helpers/screens { interrupt }
 
 with scenarios
 with test_tabs
-
-fn interrupt(tab: BrowserTab) {
-  wait(2s)
-  if each(true, false) {
-    tab.reload()
-  } else {
-    tab.click("Account")
-    tab.click("Your account")
-    tab.back()
-  }
-}
 
 fn paste_dishes(tab: BrowserTab, text: Str) {
   tab.click("Paste a list")

@@ -1,15 +1,15 @@
 // An office with a week of lunches, for scenes about tabs. Day 0 is Monday.
 import calls { ExportCall, Seen }
 import server/scenarios { TestClient }
-import ../share/money { Amount, Money, Price }
-import ./entries { Receipt }
-import ./entry { Kind }
-import ./menu { Menu }
-import ./menus
+import ../../share/money { Amount, Money, Price }
+import ../entries { Receipt }
+import ../entry { Kind }
+import ../menu { Menu }
+import ../menus
+import ../roles { Role }
+import ../tabs { Statement }
+import ./accounts { invited }
 import ./office { Office, curry, monday_at, thai_menu }
-import ./people { invited }
-import ./roles { Role }
-import ./tabs { Statement }
 
 pub data Account { client: TestClient, id: Text }
 

@@ -2,18 +2,18 @@
 import calls { Edit, ExportCall, Seen }
 import time
 import server/scenarios { TestClient, wait }
-import ../share/money { Amount, Price }
-import ./calling
-import ./entries { Receipt }
-import ./lunches { LunchView }
-import ./menu { Dish, DishId, Menu }
-import ./menus
-import ./ordering
-import ./payments { Diner }
-import ./people { invited }
-import ./picking
-import ./picks { Choice, Choices }
-import ./portions { Portions }
+import ../../share/money { Amount, Price }
+import ../calling
+import ../entries { Receipt }
+import ../lunches { LunchView }
+import ../menu { Dish, DishId, Menu }
+import ../menus
+import ../ordering
+import ../payments { Diner }
+import ../picking
+import ../picks { Choice, Choices }
+import ../portions { Portions }
+import ./accounts { invited }
 
 pub const pad_thai = 1
 pub const curry = 2

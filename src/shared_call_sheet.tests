@@ -1,11 +1,12 @@
-// Two coordinators work on one order, and Dana acts just after the admin has changed it. Her screen
+// Two coordinators work on one order, and Dana acts just after the other has changed it. Her screen
 // may not have the change yet, or may have drawn it too recently for her to notice.
 import test_tabs { BrowserTab, css }
 import server/scenarios { wait }
-import ./account { signed_in }
 import ./main { play }
-import ./office { Office, coworker, curry, soup }
 import ./portions { Portions }
+import ./helpers/accounts { signed_in }
+import ./helpers/office { Office, coworker, curry, soup, wait_until }
+import ./helpers/screens { open_call_sheet, script }
 
 with scenarios
 with test_tabs
@@ -83,5 +84,32 @@ test "a coordinator's own quick changes are all taken, even on a slow network" {
     if last == 0 { tab.click("Green curry is sold out") } else { type_curry_limit(tab, "1") }
     wait(45s)
     expect office.limit_of(curry) == last
+  })
+}
+
+test "another coordinator's change stops the order from being placed unread" {
+  play(() => {
+    office = Office()
+    _ = office.crowd()
+    wait_until("11:05")
+    tab = open_call_sheet(office)
+    signed_in("admin").send(office.limiting(curry, 0))
+    wait(3s)
+    tab.click("I've placed the order")
+    expect tab.has_text(css("body"), "has changed since")
+    tab.click("I've placed the order")
+    expect tab.is_visible("It comes to $41.75, with $0.00 for delivery and tip.")
+  })
+}
+
+test "a dish stays sold out when two coordinators both mark it" {
+  play(() => {
+    office = Office()
+    _ = office.crowd()
+    (danas, admins) = (open_call_sheet(office), signed_in("admin").open_tab("/?section=call"))
+    admins.click("Green curry is sold out")
+    wait(1s)
+    danas.click("Green curry is sold out")
+    expect script(danas) == ["1 × Pad thai", "3 × Tom yum", "1 of them: “Extra lime”"]
   })
 }
