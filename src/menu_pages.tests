@@ -1,14 +1,21 @@
 // Posting and correcting a menu, through the page.
-import test_tabs { css }
-import server/scenarios
+import test_tabs { BrowserTab, css }
+import server/scenarios { wait }
 import ./lunches
 import ./main { play }
 import ./menus
 import ./helpers/accounts { invited }
 import ./helpers/office { Office, coworker, monday_at, thai_menu, wait_until }
+import ./helpers/screens { interrupt }
 
 with scenarios
 with test_tabs
+
+fn paste_dishes(tab: BrowserTab, text: Str) {
+  tab.click("Paste a list")
+  tab.type(css("textarea"), text)
+  tab.click("Add these dishes")
+}
 
 test "a coordinator types one dish, pastes two more and posts the menu" {
   play(() => {
@@ -18,9 +25,7 @@ test "a coordinator types one dish, pastes two more and posts the menu" {
     tab.type("Restaurant", "Deli")
     tab.type("Dish 1", "Reuben")
     tab.type("Price 1", "-1")
-    tab.click("Paste a list")
-    tab.type(css("textarea"), "Club sandwich $9.25\nSoup 5")
-    tab.click("Add these dishes")
+    paste_dishes(tab, "Club sandwich $9.25\nSoup 5")
     tab.click("Post menu")
     expect tab.is_visible("Enter an amount from 0 to 9,999.")
     tab.type("Price 1", "11")
@@ -30,7 +35,7 @@ test "a coordinator types one dish, pastes two more and posts the menu" {
     tab.type("Dish 3", "Soup")
     tab.set_network(each(:ok, :lost_reply(1)))
     tab.click("Post menu")
-    scenarios.wait(45s)
+    wait(45s)
 
     [posted] = dana.send(Server.lunches.current()) else panic("it's posted once")
     menu = dana.send(Server.menus.one(posted.id))
@@ -108,6 +113,42 @@ test "however picks close during an edit, the editor says so and saves everythin
     if is_closed_early { tab.click("Save menu") }  // Someone else's change stops the first press.
     tab.click("Save menu")
     expect office.menu() == expected and was_told
+  })
+}
+
+test "a menu is saved as it was entered before an interruption" {
+  play(() => {
+    (office, is_new) = (Office(), each(true, false))
+    tab = office.dana.open_tab(if is_new { "/post" } else { "/lunches/{office.id}/edit" })
+    if is_new { tab.click("Thai Garden") }
+    tab.click("Remove dish 1")
+    tab.type("Price 1", "15")
+    paste_dishes(tab, "Rice 3")
+    interrupt(tab)
+
+    tab.click(if is_new { "Post menu" } else { "Save menu" })
+    expect tab.texts(css(".dish strong")) == ["Green curry", "Spring rolls", "Tom yum", "Rice"]
+    expect tab.texts(css(".dish .price")) == ["$15.00", "$7.00", "$9.75", "$3.00"]
+  })
+}
+
+test "pasting dishes keeps a row that has anything in it" {
+  play(() => {
+    (tab, field) = (Office().dana.open_tab("/post"), each("Dish 1", "Description 1", "Price 1"))
+    tab.type(field, "11")
+    paste_dishes(tab, "Rice 3")
+    expect tab.value(field) == "11" and tab.value("Dish 2") == "Rice"
+  })
+}
+
+test "corrections to a menu that were canceled don't come back" {
+  play(() => {
+    office = Office()
+    tab = office.dana.open_tab("/lunches/{office.id}/edit")
+    tab.type("Price 1", "15")
+    wait(2s)
+    for target in ["Cancel", "Manage this lunch", "Edit the menu"] { tab.click(target) }
+    expect tab.value("Price 1") == "12.50"
   })
 }
 

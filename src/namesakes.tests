@@ -1,11 +1,11 @@
-// Two coordinators who have one name, and the tabs that are owed to each.
+// Names needn't differ, so a coordinator is shown addresses.
 import calls { Edit }
 import test_tabs { BrowserTab, css }
 import server/scenarios
 import ../share/money { Amount, Money }
 import ./account
 import ./main { play }
-import ./helpers/office { curry }
+import ./helpers/office { Office, coworker, curry, soup }
 import ./helpers/screens { open_statement }
 import ./helpers/week { Account, Week }
 
@@ -127,5 +127,30 @@ test "on a phone, an ordinary address isn't broken over lines" {
     page.resize(320, 800)
     line = page.bounding_box(css(".how", text: "Eli's jar")).height
     expect page.bounding_boxes(css("tbody .collector-email")).map(it => it.height) == [line, line]
+  })
+}
+
+test "two people who have one name can be told apart when one of them pays" {
+  play(() => {
+    (office, ann, bo) = (Office(), coworker("Ann"), coworker("Bo"))
+    for person in [ann, copy bo] { office.pick(person, [curry]) }
+    office.place_order(0)
+    _ = bo.send(Server.account.rename(Edit.of("Bo", "Ann")))
+    people = office.dana.open_tab("/bills").texts(css("table .person"))
+    expect people.size == 2 and people[0] != people[1]
+  })
+}
+
+// A name can be copied, or imitated with other letters, but an address has been confirmed.
+test "each of a coordinator's lists says whose account a row is for" {
+  play(() => {
+    (office, bo) = (Office(), coworker("Bo"))
+    office.pick(bo, [curry, soup])
+    office.limit(curry, 0)
+    office.place_order(0)
+    _ = bo.send(Server.account.rename(Edit.of("Bo", "Dana")))
+    for screen in ["/bills", "/?section=handout", "/?section=call"] {
+      expect office.dana.open_tab(screen).texts(css(".email")) == ["bo@example.com"]
+    }
   })
 }

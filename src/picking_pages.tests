@@ -48,14 +48,6 @@ test "picks are saved with no complaint, whatever the network does" {
   })
 }
 
-test "picks that haven't been submitted are still there after a look at the bills" {
-  play(() => {
-    (_, tab) = (Office(), coworker("Ann").open_tab("/"))
-    for target in ["Green curry", "Tom yum", "Bills", "Today"] { tab.click(target) }
-    expect ranking(tab) == ["First choice Green curry", "Backup 1 Tom yum"]
-  })
-}
-
 test "the screen follows a coworker's lunch down their backups" {
   play(() => {
     office = Office()

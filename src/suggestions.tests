@@ -6,8 +6,8 @@ import ./main { play }
 import ./menu { Menu }
 import ./menus
 import ./ordering
-import ./helpers/accounts { invited }
-import ./helpers/office { Office, curry, monday_at, thai_menu }
+import ./helpers/accounts { invited, signed_in }
+import ./helpers/office { Office, coworker, curry, monday_at, thai_menu }
 
 with scenarios
 
@@ -98,5 +98,17 @@ test "suggestions go by the order of posting, whatever becomes of each menu" (pl
       expect suggested.how_to_pay == (how_to_pay else "")
       expect suggested.menus == menus
     }
+  })
+}
+
+test "the poster's next menu starts with their own instructions, and not their cover's"
+    with test_tabs {
+  play(() => {
+    office = Office()
+    office.pick(coworker("Ann"), [curry])
+    office.run_by(signed_in("admin")).place_order(0, "The admin's jar")
+    tab = office.dana.open_tab("/post")
+    tab.click("Thai Garden")
+    expect tab.value("How to pay") == "Cash, or Venmo @dana"
   })
 }

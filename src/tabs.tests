@@ -116,28 +116,3 @@ test "a tab has the instructions of its latest lunch that wasn't canceled" {
     expect week.ann.client.send(Server.tabs.list()).map(it => it.how_to_pay) == ["Day 2"]
   })
 }
-
-test "two people who have one name can be told apart when one of them pays" with test_tabs {
-  play(() => {
-    (office, ann, bo) = (Office(), coworker("Ann"), coworker("Bo"))
-    for person in [ann, copy bo] { office.pick(person, [curry]) }
-    office.place_order(0)
-    _ = bo.send(Server.account.rename(Edit.of("Bo", "Ann")))
-    people = office.dana.open_tab("/bills").texts(css("table .person"))
-    expect people.size == 2 and people[0] != people[1]
-  })
-}
-
-// A name can be copied, or imitated with other letters, but an address has been confirmed.
-test "each of a coordinator's lists says whose account a row is for" with test_tabs {
-  play(() => {
-    (office, bo) = (Office(), coworker("Bo"))
-    office.pick(bo, [curry, soup])
-    office.limit(curry, 0)
-    office.place_order(0)
-    _ = bo.send(Server.account.rename(Edit.of("Bo", "Dana")))
-    for screen in ["/bills", "/?section=handout", "/?section=call"] {
-      expect office.dana.open_tab(screen).texts(css(".email")) == ["bo@example.com"]
-    }
-  })
-}

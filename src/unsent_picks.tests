@@ -3,7 +3,8 @@ import test_tabs { BrowserTab, css }
 import server/scenarios { TestClient, wait }
 import ./main { play }
 import ./helpers/accounts { sign_in_by_form }
-import ./helpers/office { Office, coworker, rolls, soup }
+import ./helpers/office { Office, coworker, curry, rolls, soup }
+import ./helpers/screens { interrupt }
 
 with scenarios
 with test_tabs
@@ -20,6 +21,46 @@ fn two_lunches() -> (Office, Office) {
 }
 
 fn picks(tab: BrowserTab) -> List<Text> { tab.texts(css(".choice strong")) }
+
+test "picks that haven't been submitted are still there after a look at the bills" {
+  play(() => {
+    (_, tab) = (Office(), coworker("Ann").open_tab("/"))
+    for target in ["Green curry", "Tom yum", "Bills", "Today"] { tab.click(target) }
+    expect tab.texts(css(".choice p")) == ["First choice Green curry", "Backup 1 Tom yum"]
+  })
+}
+
+test "picks are saved as they were entered before an interruption" {
+  play(() => {
+    (office, has_picked) = (Office(), each(false, true))
+    if has_picked { office.pick(office.dana, [rolls]) }
+    tab = office.dana.open_tab(each("/", "/lunches/{office.id}"))
+    if has_picked { tab.click("Remove Spring rolls") }
+    for dish in ["Tom yum", "Green curry"] { tab.click(dish) }
+    tab.type("Note for Green curry", "No nuts")
+    for section in ["Call sheet", "Menu"] { tab.click(section) }
+    interrupt(tab)
+
+    tab.click(if has_picked { "Save changes" } else { "Submit my picks" })
+    saved = office.seen_by(office.dana).mine?.choices else []
+    expect saved.map(it => "{it.dish_id}:{it.note}") == ["{soup}:", "{curry}:No nuts"]
+  })
+}
+
+test "picks that missed the cutoff aren't carried over to the next lunch" {
+  play(() => {
+    office = Office()
+    Office.led_by(office.dana).edit_menu(it => it.cutoff = it.cutoff + 24h)
+    tab = office.dana.open_tab("/")
+    tab.click("Tom yum")
+    expect tab.count(css(".choice")) == 1
+    wait(2s)
+    tab.close()
+    wait(24h)
+    next_day = office.dana.open_tab("/")
+    expect next_day.count(css(".choice")) == 0 and next_day.is_disabled("Submit my picks")
+  })
+}
 
 test "picks that were begun at a lunch's own address are on the first screen the next day" {
   play(() => {

@@ -124,14 +124,3 @@ test "of two coordinators who place an order at once, the one who isn't refused 
     })
   })
 }
-
-test "the poster's next menu starts with their own instructions, and not their cover's" {
-  play(() => {
-    office = Office()
-    office.pick(coworker("Ann"), [curry])
-    office.run_by(signed_in("admin")).place_order(0, "The admin's jar")
-    tab = office.dana.open_tab("/post")
-    tab.click("Thai Garden")
-    expect tab.value("How to pay") == "Cash, or Venmo @dana"
-  })
-}

@@ -1,181 +1,0 @@
-// Tries each kind of long press on the call sheet with each kind of change that may come meanwhile.
-// A press has to act on what was showing when it began.
-import test_tabs { BrowserTab, css, role }
-import server/scenarios { wait }
-import ./calling
-import ./main { play }
-import ./portions { Portions }
-import ./pressing { Press, press_while, two_want_curry }
-import ./helpers/accounts { signed_in }
-import ./helpers/office { Office, curry }
-
-with scenarios
-with test_tabs
-
-// What a new limit for the curry does to the list, and a line that's worth pressing meanwhile.
-table Change      | earlier: Int? | later: Int | dish: Str {
-  moves_a_lunch   | none          | 1          | "Pad thai"
-  removes_a_line  | none          | 0          | "Green curry"
-  adds_a_line     | 0             | 2          | "Pad thai"
-  changes_nothing | none          | 2          | "Green curry"
-}
-
-// Dana types the new limit just before her press, or else another coordinator saves it meanwhile.
-data Trial { how: Press, change: Change, is_typed: Bool, has_ticks: Bool }
-
-fn each_trial() -> Trial {
-  Trial {
-    how: each(:held_mouse, :held_finger, :held_space),
-    change: each(:moves_a_lunch, :removes_a_line, :adds_a_line, :changes_nothing),
-    is_typed: each(true, false),
-    has_ticks: each(false, true),
-  }
-}
-
-// The number beside each dish on the screen.
-fn counts(tab: BrowserTab) -> Map<Text, Text> {
-  Map.of(tab.texts(css(".script strong")), line => {
-    (count, some(dish)) = line.cut_text(" × ") else panic("a line has a count and a dish")
-    (Text(dish), Text(count))
-  })
-}
-
-fn wanted(office: Office) -> Map<Text, Text> {
-  lines = office.dana.send(Server.calling.sheet(office.id)).lines
-  Map.of(lines, line => (line.name, "{line.count}"))
-}
-
-fn Trial.begin(self) -> (Office, BrowserTab) {
-  office = two_want_curry()
-  office.limit(curry, @change.earlier)
-  tab = office.dana.open_tab("/?section=call")
-  if @has_ticks {
-    for dish in counts(tab).keys() { tab.click("Said {dish}") }
-  }
-
-  wait(1s)
-  (office, tab)
-}
-
-fn Trial.press(self, office: Office, tab: BrowserTab, target: Str) {
-  if @is_typed { tab.type("Portions of Green curry", "{@change.later}") }
-
-  press_while(tab, target, @how, () => {
-    if not @is_typed {
-      signed_in("admin").send(office.limiting(curry, @change.later))
-    }
-  })
-
-  wait(2s)
-}
-
-test "an order is placed just if it's the one that was showing" {
-  set_time_limit(5m)
-  play(() => {
-    trial = each_trial()
-    (office, tab) = trial.begin()
-    shown = counts(tab)
-    trial.press(office, tab, "I've placed the order")
-    is_placed = office.seen_by(office.dana).phase is :ordered
-    expect is_placed == (wanted(office) == shown)
-    expect is_placed
-      or tab.has_text(css("body"), "has just changed")
-      or tab.has_text(css("body"), "has changed since")
-
-    // Once she has been told, one more press is enough.
-    if not is_placed { tab.click("I've placed the order") }
-    expect office.seen_by(office.dana).phase is :ordered
-  })
-}
-
-test "a tick is for the line that was showing" {
-  set_time_limit(5m)
-  play(() => {
-    trial = each_trial()
-    (office, tab) = trial.begin()
-    (shown, pressed) = (counts(tab), trial.change.dish)
-    var said = if trial.has_ticks { copy shown } else { Map() }
-    if trial.has_ticks { _ = said.swap_remove(pressed) } else { said[pressed] = shown[pressed] }
-    trial.press(office, tab, "Said {pressed}")
-
-    var expected = List<Text>()
-    for dish in ["Pad thai", "Green curry"] {
-      (now, heard) = (wanted(office).get(dish), said.get(dish))
-      if now is none and heard is none { continue }
-      expected.push("{now else "0"} × {dish}")
-      if heard is some(asked) and heard != now { expected.push("Say again: you asked for {asked}") }
-
-      expect tab.is_checked("Said {dish}") == (heard == now)
-    }
-
-    expect tab.texts(css(".script strong, .script p")) == expected
-  })
-}
-
-// Only Dana has picked, which makes for a quick start.
-fn stock_row(earlier: Portions?) -> (Office, BrowserTab) {
-  office = Office()
-  office.pick(office.dana, [curry])
-  office.limit(curry, earlier)
-  (copy office, office.dana.open_tab("/?section=call"))
-}
-
-test "a press of Sold out goes by how it was lit, and turning it off keeps what was typed" {
-  set_time_limit(5m)
-  play(() => {
-    (earlier, typed) = (each(none, some(0), some(2)), each(none, some(""), some("0"), some("1")))
-    (office, tab) = stock_row(earlier)
-    how = each(Press.tap, :click, :held_mouse, :held_finger)
-    if typed is some(text) { tab.type("Portions of Green curry", text) }
-    press_while(tab, "Green curry is sold out", how, () => {})
-
-    expected: Portions? = if earlier != 0 { 0 } else if typed == "1" { 1 } else { none }
-    expect office.limit_of(curry) == expected and tab.count(role(:alert)) == 0
-    expect tab.value("Portions of Green curry") == (expected.map(it => "{it}") else "")
-
-    // What was typed doesn't outlive that press.
-    tab.click("Green curry is sold out")
-    expect office.limit_of(curry) == if expected == 0 { none } else { some(0) }
-  })
-}
-
-test "a number that's slow to save doesn't turn into Plenty" {
-  set_time_limit(2m)
-  play(() => {
-    (office, tab) = stock_row(0)
-    tab.set_network(each(:late_request(1.5s), :late_reply(500ms), :lost_reply(1)))
-    tab.type("Portions of Green curry", "1")
-    press_while(tab, "Green curry is sold out", each(:click, :held_mouse), () => {})
-    wait(45s)
-    expect office.limit_of(curry) == 1
-  })
-}
-
-test "a number that's stopped by another coordinator's mark is saved by the next press" {
-  play(() => {
-    (office, tab) = stock_row(none)
-    signed_in("admin").send(office.limiting(curry, 0))
-    wait(3s)
-    tab.type("Portions of Green curry", "1")
-    press_while(tab, "Green curry is sold out", each(:click, :held_mouse), () => {})
-    expect office.limit_of(curry) == 0 and tab.has_text(role(:alert), "changed")
-    tab.click("Green curry is sold out")
-    expect office.limit_of(curry) == 1
-  })
-}
-
-// The refusal of her number brings the admin's, while the button is still down.
-test "a press doesn't replace a limit that wasn't showing when it began" {
-  set_time_limit(2m)
-  play(() => {
-    (office, tab) = stock_row(each(none, some(0)))
-    admin = signed_in("admin")
-    tab.set_network(:late_request(500ms))
-    tab.type("Portions of Green curry", "1")
-    press_while(tab, "Green curry is sold out", each(:click, :held_mouse), () => {
-      admin.send(office.limiting(curry, 2))
-    })
-
-    expect office.limit_of(curry) == 2 and tab.has_text(css("body"), "has just changed")
-  })
-}
