@@ -1,14 +1,14 @@
 import calls { Edit }
 import server/access_test { Customer }
 import server/request_search
-import server/scenarios { TestClient, anonymous }
+import server/scenarios { anonymous }
 import server/two_worlds
 import ./main { play }
 import ./people
 import ./tabs
-import ./helpers/accounts { id_of, invited, joined, signed_in }
-import ./helpers/office { Office, coworker, curry, rolls, soup, thai_menu }
-import ./helpers/week { Account, TabKeeper, Week }
+import ./helpers/accounts { Account, invited, joined, signed_in }
+import ./helpers/office { Office, curry, rolls, soup }
+import ./helpers/week { TabKeeper, Week }
 
 // This fails if a user can see or change what's another's, or use what's only for staff. It finds
 // each export by itself. If the app is meant to share something, list that here.
@@ -40,16 +40,16 @@ test "no request breaks a rule or crashes" (seed: request_search.Seed) with scen
 test "only staff can tell what a member's email address is" with scenarios {
   set_time_limit(5m)
   two_worlds.run(play, worlds => {
-    (admin, (bo, _)) = (signed_in("admin"), invited("bo"))
+    (admin, bo) = (signed_in("admin"), invited("bo"))
     _ = worlds.secretly_either(
-      owner: admin,
-      outsiders: [bo, anonymous()],
+      owner: admin.client,
+      outsiders: [bo.client, anonymous()],
       () => admin.post_call(Server.people.invite("Ann", "ann@example.com", :coworker)),
       () => admin.post_call(Server.people.invite("Ann", "amy@example.com", :coworker)),
     )
     office = Office()
     office.pick(bo, [curry])
-    for outsider in [bo, anonymous()] {
+    for outsider in [bo.client, anonymous()] {
       for call in [office.placing(0), office.limiting(curry, 0), office.reopening()] {
         _ = outsider.post_call(call)
       }
@@ -60,11 +60,11 @@ test "only staff can tell what a member's email address is" with scenarios {
 test "a coworker can't tell what another has picked or noted" with scenarios {
   set_time_limit(5m)
   two_worlds.run(play, worlds => {
-    (office, ann, bo) = (Office(), coworker("Ann"), coworker("Bo"))
+    (office, ann, bo) = (Office(), invited("Ann"), invited("Bo"))
     (one, other) = (office.picking(ann, [curry], ["No nuts"]), office.picking(ann, [soup, rolls]))
     _ = worlds.secretly_either(
-      owner: ann,
-      outsiders: [copy bo, anonymous()],
+      owner: ann.client,
+      outsiders: [copy bo.client, anonymous()],
       () => ann.post_call(one),
       () => ann.post_call(other),
     )
@@ -75,12 +75,16 @@ test "a coworker can't tell what another has picked or noted" with scenarios {
 test "a coworker can't tell whether another has paid" with scenarios {
   set_time_limit(5m)
   two_worlds.run(play, worlds => {
-    (office, ann, bo) = (Office(), coworker("Ann"), coworker("Bo"))
+    (office, ann, bo) = (Office(), invited("Ann"), invited("Bo"))
     office.pick(ann, [curry])
     office.pick(bo, [soup])
     office.place_order(0)
     paying = office.recording_payment(14.25)
-    _ = worlds.secretly(owner: ann, outsiders: [copy bo], () => office.dana.post_call(paying))
+    _ = worlds.secretly(
+      owner: ann.client,
+      outsiders: [copy bo.client],
+      () => office.dana.post_call(paying),
+    )
     _ = bo.post_call(paying)
 
     // The test can't make up a withdrawal that works by itself.
@@ -101,22 +105,18 @@ test "a coworker can't tell whether another has a tab, or what has been voided o
     if is_voiding { anns.enter(:payment, 20.00, "cash") }
     (entering, voiding) = (anns.entering(:payment, 20.00, "cash"), anns.voiding(0))
     _ = worlds.secretly(owner: week.ann.client, outsiders: [copy week.bo.client], () => {
-      if is_voiding {
-        week.dana.client.post_call(voiding)
-      } else {
-        week.dana.client.post_call(entering)
-      }
+      if is_voiding { week.dana.post_call(voiding) } else { week.dana.post_call(entering) }
     })
 
     bos.enter(:payment, 5.00)
-    _ = week.bo.client.post_call(entering)
-    _ = week.bo.client.post_call(voiding)
-    _ = week.bo.client.post_call(Server.tabs.statement(week.ann.id, week.dana.id))
+    _ = week.bo.post_call(entering)
+    _ = week.bo.post_call(voiding)
+    _ = week.bo.post_call(Server.tabs.statement(week.ann.id, week.dana.id))
 
     // The test can't make up a withdrawal that works by itself.
     later = week.post(day: 1)
-    later.pick(week.bo.client, [curry])
-    week.bo.client.send(later.withdrawing(week.bo.client))
+    later.pick(week.bo, [curry])
+    week.bo.send(later.withdrawing(week.bo))
   })
 }
 
@@ -124,7 +124,7 @@ test "a coworker can't tell whose tab a payment was moved to or from" with scena
   set_time_limit(5m)
   is_leaving = each(false, true)
   two_worlds.run(play, worlds => {
-    (week, cy) = (Week(), Account("Cy", :coworker))
+    (week, cy) = (Week(), invited("Cy"))
     (anns, bos, cys) =
       (week.tab(week.ann, week.dana), week.tab(week.bo, week.dana), week.tab(cy, week.dana))
     for tab in [anns, bos, cys, cys] { tab.enter(:payment, 20.00, "cash") }
@@ -137,16 +137,16 @@ test "a coworker can't tell whose tab a payment was moved to or from" with scena
     _ = worlds.secretly_either(
       owner: week.dana.client,
       outsiders: [copy week.bo.client],
-      () => week.dana.client.post_call(one),
-      () => week.dana.client.post_call(other),
+      () => week.dana.post_call(one),
+      () => week.dana.post_call(other),
     )
     _ = bos.kept_by(week.bo).statement()
-    _ = week.bo.client.post_call(one)
+    _ = week.bo.post_call(one)
 
     // The test can't make up a withdrawal that works by itself.
     later = week.post(day: 1)
-    later.pick(week.bo.client, [curry])
-    week.bo.client.send(later.withdrawing(week.bo.client))
+    later.pick(week.bo, [curry])
+    week.bo.send(later.withdrawing(week.bo))
   })
 }
 
@@ -163,38 +163,38 @@ const only_once_let_in = """
 // This is called for each of two users, on one server. If the test can't make an export work, it
 // prints a line to add here, and a release waits for that.
 fn set_up_users(name: Str, has_entries: Bool) -> Customer {
-  ((user, user_id), signed_out, admin) = (invited(name), joined("old-{name}"), signed_in("admin"))
-  expect signed_out.post("/_calls/sign_out", "").status() == 204
-  ((coordinator, _), (leaver, leaver_id)) =
+  (user, signed_out, admin) = (invited(name), joined("old-{name}"), signed_in("admin"))
+  expect signed_out.client.post("/_calls/sign_out", "").status() == 204
+  (coordinator, leaver) =
     (invited("coordinator-{name}", :coordinator), invited("left-{name}", :coordinator))
   newcomer = joined("new-{name}")
   have_lunches(coordinator, user, name)
   if has_entries {
     have_entries(
-      TabKeeper { keeper: coordinator, person_id: user_id, collector_id: leaver_id },
+      TabKeeper { keeper: coordinator, person_id: user.id, collector_id: leaver.id },
       name,
-      id_of(admin, "coordinator-{name}"),
+      coordinator.id,
     )
   }
 
   Customer {
-    people: [user],
-    staff: [copy admin, copy coordinator],  // They may see every user's data.
+    people: [user.client],
+    staff: [copy admin.client, copy coordinator.client],  // They may see every user's data.
     staff_only: [
       "/_calls/calling/*", "/_calls/entries/*", "/_calls/menus/*", "/_calls/ordering/*",
       "/_calls/payments/*", "/_calls/people/*",
     ],
     refused: [
-      (signed_out, "/_calls/account/me"),
-      (coordinator, only_for_admins),
-      (newcomer, only_once_let_in),
+      (signed_out.client, "/_calls/account/me"),
+      (coordinator.client, only_for_admins),
+      (newcomer.client, only_once_let_in),
     ],
-    leavers: [(leaver, admin.new_call(Server.people.set_disabled(leaver_id, true)))],
+    leavers: [(leaver.client, admin.client.new_call(Server.people.set_disabled(leaver.id, true)))],
   }
 }
 
 // Leaves one lunch that has been ordered, and one that's still open.
-fn have_lunches(coordinator: TestClient, user: TestClient, name: Str) {
+fn have_lunches(coordinator: Account, user: Account, name: Str) {
   ordered = Office.led_by(coordinator)
   ordered.pick(user, [soup], ["An earlier note from {name}"])
   ordered.place_order(3.00)

@@ -2,14 +2,14 @@
 import test_tabs { css }
 import time
 import extra/data_table { Query }
-import server/scenarios { TestClient, wait }
+import server/scenarios { wait }
 import ./history
 import ./lunches
 import ./main { play }
 import ./ordering
 import ./tabs
-import ./helpers/accounts { invited }
-import ./helpers/office { Office, coworker, curry, monday_at }
+import ./helpers/accounts { Account, invited }
+import ./helpers/office { Office, curry, monday_at }
 
 // In steps of six hours, so that ties are common.
 type Quarters = Int where 0 <= it <= 6
@@ -22,8 +22,8 @@ type Plans = List<Plan> where it.size <= 5
 data Posted { restaurant: Text, day: Moment, fate: Fate }
 
 // Returns them soonest first.
-fn post_all(plans: [Plan], diner: TestClient) -> List<Posted> {
-  (dana, _) = invited("Dana", :coordinator)
+fn post_all(plans: [Plan], diner: Account) -> List<Posted> {
+  dana = invited("Dana", :coordinator)
   var posted = List<Posted>()
   for index, plan in plans {
     (office, restaurant) = (Office.led_by(dana), "Cafe {index}")
@@ -54,7 +54,7 @@ test "every list goes by lunchtime, or by the cutoff if there's none" (
 ) with scenarios, test_tabs {
   set_time_limit(5m)
   play(() => {
-    ann = coworker("Ann")
+    ann = invited("Ann")
     posted = post_all(plans, ann)
     wait(6h * later)
 

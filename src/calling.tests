@@ -1,7 +1,8 @@
 import tasks
 import server/scenarios
 import ./main { play }
-import ./helpers/office { Office, coworker, curry, rolls, soup }
+import ./helpers/accounts { invited }
+import ./helpers/office { Office, curry, rolls, soup }
 
 with scenarios
 
@@ -33,7 +34,7 @@ test "four people race for two portions, and the first two in line get them" {
   play(() => {
     office = Office()
     office.limit(curry, 2)
-    people = ["Ann", "Bo", "Cy", "Eli"].map(name => coworker(name))
+    people = ["Ann", "Bo", "Cy", "Eli"].map(name => invited(name))
     call = office.picking(people[0], [curry, rolls])
     simulate(only: [], () => {
       _ = tasks.map_index(people.size, it => people[it].send(call))
@@ -48,7 +49,7 @@ test "four people race for two portions, and the first two in line get them" {
 
 test "only a coordinator reads the call sheet or sets a limit, and only for a real dish" {
   play(() => {
-    (office, ann) = (Office(), coworker("Ann"))
+    (office, ann) = (Office(), invited("Ann"))
     expect ann.send(Server.calling.sheet(office.id)) fails e and e.kind is :forbidden
     expect ann.send(office.limiting(curry, 0)) fails e and e.kind is :forbidden
     expect office.limit(99, 0) fails e and e.message == "That dish is no longer on the menu."
@@ -60,7 +61,7 @@ test "each note is said with its own dish, and only notes that read the same are
     office = Office()
     office.limit(rolls, 0)
     for index, note in ["NO CRÈME", "\u{a0}no crème", "no creme", " \u{a0}"] {
-      office.pick(coworker("diner{index}"), [rolls, curry], ["For the rolls", note])
+      office.pick(invited("diner{index}"), [rolls, curry], ["For the rolls", note])
     }
 
     office.pick(office.dana, [soup], ["no crème"])

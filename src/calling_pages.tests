@@ -4,7 +4,8 @@ import server/scenarios { wait }
 import ./main { play }
 import ./menu { Dish }
 import ./menus
-import ./helpers/office { Office, coworker, curry, soup, wait_until }
+import ./helpers/accounts { invited }
+import ./helpers/office { Office, curry, soup, wait_until }
 import ./helpers/screens { open_call_sheet, script }
 
 with scenarios
@@ -42,7 +43,7 @@ test "on a phone, the first of 12 dishes is marked sold out from its own line" {
     office = Office()
     dishes = List.filled_by(13, id => Dish { id, name: "Dish {id}", price: 10 })
     office.edit_menu(it => it.dishes = dishes)
-    for id in 0..12 { office.pick(coworker("diner{id}"), [id, 12]) }
+    for id in 0..12 { office.pick(invited("diner{id}"), [id, 12]) }
     tab = office.dana.open_tab("/?section=call")
     tab.resize(390, 800)
     (line, button) = (tab.bounding_box("Said Dish 0"), tab.bounding_box("Mark sold out: Dish 0"))
@@ -58,7 +59,7 @@ test "on a phone, the first of 12 dishes is marked sold out from its own line" {
 test "a dish that was marked from its line is called off, and can be brought back in the panel" {
   play(() => {
     office = Office()
-    office.pick(coworker("Ann"), [curry, soup])
+    office.pick(invited("Ann"), [curry, soup])
     tab = open_call_sheet(office)
     for target in ["Said Green curry", "Mark sold out: Green curry"] { tab.click(target) }
     expect script(tab) == ["0 × Green curry", "Say again: you asked for 1", "1 × Tom yum"]
@@ -97,8 +98,8 @@ test "a line that changes after it was said has to be said again" {
 test "a line has to be said again if only its notes have changed" {
   play(() => {
     office = Office()
-    office.pick(coworker("Ann"), [curry, soup], ["", "No shrimp"])
-    office.pick(coworker("Bo"), [soup])
+    office.pick(invited("Ann"), [curry, soup], ["", "No shrimp"])
+    office.pick(invited("Bo"), [soup])
     office.limit(soup, 1)
     tab = open_call_sheet(office)
     tab.click("Said Tom yum")
@@ -110,7 +111,7 @@ test "a line has to be said again if only its notes have changed" {
 test "a dish that has to be called off is still on the list after a reload" {
   play(() => {
     office = Office()
-    office.pick(coworker("Ann"), [curry, soup])
+    office.pick(invited("Ann"), [curry, soup])
     office.limit(curry, 0)
     tab = open_call_sheet(office)
     tab.click("Said Tom yum")
@@ -132,7 +133,7 @@ test "every note for a dish is on the screen" {
 
 test "a tick can be taken back, and belongs to its own lunch" {
   play(() => {
-    (office, ann) = (Office(), coworker("Ann"))
+    (office, ann) = (Office(), invited("Ann"))
     deli = Office.led_by(office.dana)
     deli.edit_menu(it => it.restaurant = "Deli")
     office.pick(ann, [curry])
@@ -153,7 +154,7 @@ test "a tick can be taken back, and belongs to its own lunch" {
 
 test "nothing is shown as settled before it is" {
   play(() => {
-    (office, ann) = (Office(), coworker("Ann"))
+    (office, ann) = (Office(), invited("Ann"))
     office.pick(ann, [curry])
     (tab, hers) = (open_call_sheet(office), ann.open_tab("/"))
     warning = "People are still picking, so this list may change."
@@ -233,7 +234,7 @@ test "the coordinator closes picks early, with nobody in line" {
 test "a coworker is offered none of the coordinator's tools, even at their address" {
   play(() => {
     office = Office()
-    tab = coworker("Ann").open_tab("/lunches/{office.id}?section=call")
+    tab = invited("Ann").open_tab("/lunches/{office.id}?section=call")
     expect tab.is_visible("Your picks")
     expect not tab.is_visible("Call sheet") and not tab.is_visible("Manage this lunch")
   })

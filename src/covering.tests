@@ -1,10 +1,10 @@
 // Who is paid for a lunch when one coordinator covers for another.
 import tasks
 import test_tabs { css }
-import server/scenarios { TestClient, wait }
+import server/scenarios { wait }
 import ./main { play }
-import ./helpers/accounts { invited, signed_in }
-import ./helpers/office { Office, coworker, curry, soup, wait_until }
+import ./helpers/accounts { Account, invited }
+import ./helpers/office { Office, curry, soup, wait_until }
 
 with scenarios
 with test_tabs
@@ -12,13 +12,13 @@ with test_tabs
 const warning = "Someone else posted this menu. If you place the order, everyone will pay you."
 const question = "How do you want to be paid? (optional)"
 
-fn told_to_pay(person: TestClient, screen: Str) -> List<Text> {
+fn told_to_pay(person: Account, screen: Str) -> List<Text> {
   person.open_tab(screen).texts(css(".bill strong, .bill .how, .list small, .balance"))
 }
 
 test "people pay the coordinator who placed the order" {
   play(() => {
-    (office, (eli, _), ann) = (Office(), invited("Eli", :coordinator), coworker("Ann"))
+    (office, eli, ann) = (Office(), invited("Eli", :coordinator), invited("Ann"))
     office.pick(ann, [curry])
     office.run_by(eli).place_order(0)
     expect ann.open_tab("/").texts(css(".bill strong")) == ["Pay Eli $14.25"]
@@ -33,7 +33,7 @@ test "people pay the coordinator who placed the order" {
 test "Eli covers for Dana, and is still paid once she has placed the order again" {
   set_time_limit(2m)
   play(() => {
-    (office, (eli, _), ann) = (Office(), invited("Eli", :coordinator), coworker("Ann"))
+    (office, eli, ann) = (Office(), invited("Eli", :coordinator), invited("Ann"))
     office.edit_menu(it => {
       it.how_to_pay = "Dana's desk"
       it.dishes[3].price = 8.00
@@ -73,7 +73,7 @@ test "Eli covers for Dana, and is still paid once she has placed the order again
 
 test "an order that's owed to its poster stays so when another places it again" {
   play(() => {
-    (office, (eli, _), ann) = (Office(), invited("Eli", :coordinator), coworker("Ann"))
+    (office, eli, ann) = (Office(), invited("Eli", :coordinator), invited("Ann"))
     office.pick(ann, [curry])
     wait_until("11:00")
     danas = office.dana.open_tab("/?section=call")
@@ -90,7 +90,7 @@ test "an order that's owed to its poster stays so when another places it again" 
 
 test "someone who was told that they'd be paid is stopped if another has got there first" {
   play(() => {
-    (office, (eli, _), ann) = (Office(), invited("Eli", :coordinator), coworker("Ann"))
+    (office, eli, ann) = (Office(), invited("Eli", :coordinator), invited("Ann"))
     office.pick(ann, [curry])
     wait_until("11:00")
     tab = eli.open_tab("/?section=call")
@@ -111,10 +111,10 @@ test "someone who was told that they'd be paid is stopped if another has got the
 
 test "of two coordinators who place an order at once, the one who isn't refused is paid" {
   play(() => {
-    (office, ann, names) = (Office(), coworker("Ann"), ["Eli", "Fay"])
+    (office, ann, names) = (Office(), invited("Ann"), ["Eli", "Fay"])
     office.pick(ann, [curry])
     wait_until("11:00")
-    both = names.map(name => invited(name, :coordinator).0)
+    both = names.map(name => invited(name, :coordinator))
     placings = List.filled_by(2, it => office.run_by(both[it]).placing(0, "{names[it]}'s jar"))
     simulate(only: [], () => {
       replies = tasks.map_index(2, it => both[it].post_call(placings[it]))

@@ -5,7 +5,7 @@ import ./main { play }
 import ./ordering
 import ./people
 import ./tabs
-import ./helpers/accounts { id_of, invited, joined, signed_in }
+import ./helpers/accounts { id_of, joined, signed_in }
 import ./helpers/office { curry, soup }
 import ./helpers/week { TabKeeper, Week }
 
@@ -45,7 +45,7 @@ test "a payment stays, and covers the bills afresh, whatever happens to its lunc
   play(() => {
     week = Week()
     (monday, tab) = (week.post(day: 0), week.tab(week.bo, week.dana))
-    monday.pick(week.bo.client, [curry, soup])
+    monday.pick(week.bo, [curry, soup])
     monday.place_order(0)
     _ = week.bill(week.bo, 8.00, day: 1)
     tab.enter(:payment, 14.25)
@@ -83,7 +83,7 @@ test "someone who has never ordered can pay ahead, but only a coordinator" {
     expect tab.kept_by(week.bo).balance() == -50.00
 
     reading = Server.tabs.statement(week.bo.id, week.dana.id)
-    seen = week.dana.client.post_call(reading).json_at("tab.standing")
+    seen = week.dana.post_call(reading).json_at("tab.standing")
     for (amount, status) in [("0.00", 400), ("-5.00", 400), ("100000.00", 400), ("99999.00", 200)] {
       body = `{"kind":"payment","amount":` + amount + `,"seen":` + seen + "}"
       expect week.dana.client.post("/_calls/entries/enter", body).status() == status
@@ -137,9 +137,9 @@ test "a tab outlasts a role or an account, but a new one needs a current coordin
 test "no tab is opened for someone who is waiting, or whose invitation is still out" {
   play(() => {
     (week, admin) = (Week(), signed_in("admin"))
-    _ = joined("cy")
+    newcomer = joined("cy")
     admin.send(Server.people.invite("Fay", "fay@example.com", :coordinator))
-    (cy, fay, dana) = (id_of(admin, "cy"), id_of(admin, "fay"), week.dana.id)
+    (cy, fay, dana) = (newcomer.id, id_of("fay"), week.dana.id)
     for (person_id, collector_id) in [(cy, dana), (fay, dana), (dana, fay)] {
       tab = TabKeeper { keeper: admin, person_id, collector_id }
       expect tab.enter(:payment, 5) fails e and e.message.starts_with("A tab can only be opened")
@@ -167,8 +167,8 @@ test "an entry or a void is refused if the tab has changed, even if it has chang
     }
 
     stale = "That tab has just changed. Check it, and try again."
-    expect week.eli.client.send(entering) fails e and e.message == stale
-    expect week.eli.client.send(voiding) fails e and e.message == stale
+    expect week.eli.send(entering) fails e and e.message == stale
+    expect week.eli.send(voiding) fails e and e.message == stale
   })
 }
 
@@ -176,7 +176,7 @@ test "of two coordinators who enter one payment at once, the second is told" {
   play(() => {
     week = Week()
     tab = week.tab(week.ann, week.dana)
-    (both, call) = ([copy week.dana.client, copy week.eli.client], tab.entering(:payment, 14.25))
+    (both, call) = ([copy week.dana, copy week.eli], tab.entering(:payment, 14.25))
     simulate(only: [], () => {
       replies = tasks.map_index(2, it => both[it].post_call(call))
       expect replies.count(reply => reply.contains("That tab has just changed.")) == 1
@@ -190,8 +190,7 @@ test "a payment is saved once, even if the server crashes or its disk fails" {
   play(() => {
     week = Week()
     tab = week.tab(week.ann, week.dana)
-    (same_call, call) =
-      (week.dana.client.with_header("idempotency-key", "k1"), tab.entering(:payment, 4.25))
+    (same_call, call) = (week.dana.retrying(), tab.entering(:payment, 4.25))
     _ = simulate(() => same_call.post_call(call))
     _ = same_call.send(call)
     kill()

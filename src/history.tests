@@ -2,13 +2,14 @@ import test_tabs { css }
 import server/scenarios { wait }
 import ./main { play }
 import ./ordering
-import ./helpers/office { Office, coworker, curry, soup }
+import ./helpers/accounts { invited }
+import ./helpers/office { Office, curry, soup }
 
 with scenarios
 
 test "the history has what someone really got, and nothing for a canceled lunch" with test_tabs {
   play(() => {
-    (ordered, ann) = (Office(), coworker("Ann"))
+    (ordered, ann) = (Office(), invited("Ann"))
     ordered.pick(ann, [curry, soup])
     ordered.limit(curry, 0)
     ordered.place_order(1.00)

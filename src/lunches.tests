@@ -3,11 +3,11 @@ import server/scenarios { anonymous, wait }
 import ./main { play }
 import ./ordering
 import ./helpers/accounts { invited }
-import ./helpers/office { Office, coworker, wait_until }
+import ./helpers/office { Office, wait_until }
 
 test "a new office has no menu, and a visitor can't ask for one" with scenarios, test_tabs {
   play(() => {
-    expect invited("ann").0.open_tab("/").is_visible("No menu yet")
+    expect invited("ann").open_tab("/").is_visible("No menu yet")
     expect anonymous().send(Server.lunches.current()) fails e and e.kind is :signed_out
   })
 }
@@ -18,13 +18,13 @@ test "a menu for the wrong year leaves the first screen once it's canceled"
     office = Office()
     office.edit_menu(it => it.cutoff = it.cutoff + 24h * 366)
     office.dana.send(Server.ordering.cancel(office.id))
-    expect coworker("Ann").open_tab("/").is_visible("No menu yet")
+    expect invited("Ann").open_tab("/").is_visible("No menu yet")
   })
 }
 
 test "tomorrow's menu is shown under a notice that today's lunch is off" with scenarios, test_tabs {
   play(() => {
-    (thai, ann) = (Office(), coworker("Ann"))
+    (thai, ann) = (Office(), invited("Ann"))
     pizza = Office.led_by(thai.dana)
     pizza.edit_menu(it => {
       it.restaurant = "Pizza Place"

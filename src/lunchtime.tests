@@ -4,7 +4,8 @@ import server/scenarios { wait }
 import ./lunches
 import ./main { play }
 import ./menus
-import ./helpers/office { Office, coworker, curry, monday_at, soup, wait_until }
+import ./helpers/accounts { invited }
+import ./helpers/office { Office, curry, monday_at, soup, wait_until }
 
 with scenarios
 with test_tabs
@@ -12,7 +13,7 @@ with test_tabs
 test "a lunch that closes on Monday is shown on Tuesday, and dated Tuesday" {
   set_time_limit(2m)
   play(() => {
-    (office, ann, bo) = (Office(), coworker("Ann"), coworker("Bo"))
+    (office, ann, bo) = (Office(), invited("Ann"), invited("Bo"))
     editor = office.dana.open_tab("/lunches/{office.id}/edit")
     editor.type("Cutoff", "2027-03-01T16:00")
     editor.type("Lunchtime (optional)", "2027-03-02T12:30")
@@ -46,7 +47,7 @@ test "a lunch that closes on Monday is shown on Tuesday, and dated Tuesday" {
 
 test "a lunchtime before the cutoff is refused at its field, and it can be left blank" {
   play(() => {
-    (office, ann) = (Office(), coworker("Ann"))
+    (office, ann) = (Office(), invited("Ann"))
     (editor, refusal) = ("/lunches/{office.id}/edit", "Lunchtime can't be before the cutoff.")
     tab = office.dana.open_tab(editor)
     tab.type("Cutoff", "2027-03-01T16:00")
@@ -93,7 +94,7 @@ test "a reused menu has no lunchtime, and one that's refused can be mended at th
 
 test "closing picks doesn't move lunchtime, and correcting lunchtime doesn't reopen them" {
   play(() => {
-    (office, ann, tuesday) = (Office(), coworker("Ann"), monday_at("12:30") + 24h)
+    (office, ann, tuesday) = (Office(), invited("Ann"), monday_at("12:30") + 24h)
     office.edit_menu(it => it.lunchtime = tuesday)
     office.pick(ann, [curry])
     expect ann.open_tab("/").has_text(css(".progress"), "Picks close on Mon, Mar 1 at 11:00")

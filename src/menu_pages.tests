@@ -5,7 +5,7 @@ import ./lunches
 import ./main { play }
 import ./menus
 import ./helpers/accounts { invited }
-import ./helpers/office { Office, coworker, monday_at, thai_menu, wait_until }
+import ./helpers/office { Office, curry, monday_at, rolls, thai_menu, wait_until }
 import ./helpers/screens { interrupt }
 
 with scenarios
@@ -19,7 +19,7 @@ fn paste_dishes(tab: BrowserTab, text: Str) {
 
 test "a coordinator types one dish, pastes two more and posts the menu" {
   play(() => {
-    (dana, _) = invited("Dana", :coordinator)
+    dana = invited("Dana", :coordinator)
     tab = dana.open_tab("/")
     tab.click("Post a menu")
     tab.type("Restaurant", "Deli")
@@ -154,7 +154,7 @@ test "corrections to a menu that were canceled don't come back" {
 
 test "a coworker isn't offered the form for a menu" {
   play(() => {
-    tab = coworker("Ann").open_tab("/")
+    tab = invited("Ann").open_tab("/")
     expect tab.is_visible("No menu yet") and not tab.is_visible("Post a menu")
     tab.visit("/post")
     expect tab.texts(css("h1")) == ["You don't have permission to do that."]

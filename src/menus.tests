@@ -2,13 +2,14 @@ import server/scenarios
 import ./lunches
 import ./main { play }
 import ./payments { BillView }
-import ./helpers/office { Office, coworker, monday_at, thai_menu, wait_until }
+import ./helpers/accounts { invited }
+import ./helpers/office { Office, monday_at, thai_menu, wait_until }
 
 with scenarios
 
 test "a lunch is on the first screen from when it's posted until the evening" {
   play(() => {
-    (office, ann) = (Office(), coworker("Ann"))
+    (office, ann) = (Office(), invited("Ann"))
     earlier = Menu { ..thai_menu(), restaurant: "Deli", cutoff: monday_at("10:00") }
     _ = office.dana.send(Server.menus.post(earlier))
     expect ann.send(Server.lunches.current()).map(it => it.restaurant) == ["Deli", "Thai Garden"]
@@ -19,7 +20,7 @@ test "a lunch is on the first screen from when it's posted until the evening" {
 
 test "a coworker can't post, edit or close a lunch" {
   play(() => {
-    (office, ann) = (Office(), coworker("Ann"))
+    (office, ann) = (Office(), invited("Ann"))
     unchanged = Edit.of(thai_menu(), thai_menu())
     expect ann.send(Server.menus.post(thai_menu())) fails e and e.kind is :forbidden
     expect ann.send(Server.menus.update(office.id, unchanged)) fails e and e.kind is :forbidden
@@ -66,7 +67,7 @@ test "closing early brings the cutoff forward, and closing again leaves it there
 
 test "the largest menu can be posted, corrected, picked from and ordered" {
   play(() => {
-    (office, ann, remark) = (Office(), coworker("Ann"), "🌶".repeat(200))
+    (office, ann, remark) = (Office(), invited("Ann"), "🌶".repeat(200))
     dishes = List.filled_by(100, id => menu.Dish {
       id,
       name: "{id.zero_pad(2)}{"🍜".repeat(78)}",

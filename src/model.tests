@@ -1,7 +1,7 @@
 // Plays generated days on the server and on a plain model of NOTES.md, and compares every list and
 // figure after each step. The model shares no logic with the server, so keep it that way.
 import extra/data_table { Query }
-import server/scenarios { TestClient, kill, start }
+import server/scenarios { kill, start }
 import ../share/money { Money }
 import ./calling
 import ./entry { Kind }
@@ -12,8 +12,8 @@ import ./menus
 import ./ordering
 import ./payments
 import ./tabs { OtherTab }
-import ./helpers/accounts { id_of, invited }
-import ./helpers/office { Office, coworker, curry, soup, thai_menu }
+import ./helpers/accounts { Account, invited }
+import ./helpers/office { Office, curry, soup, thai_menu }
 import ./helpers/week { TabKeeper }
 
 type Small = Int where 0 <= it <= 3
@@ -243,12 +243,11 @@ fn dish_name(food: Int) -> Text { thai_menu().dishes[food - 1].name }
 
 // ## The server's side
 
-fn tab_of(office: Office, who: Int, payee: Int) -> TabKeeper {
-  (person_id, collector_id) = (id_of(office.dana, names[who]), id_of(office.dana, names[payee]))
-  TabKeeper { keeper: office.dana, person_id, collector_id }
+fn tab_of(people: [Account], who: Int, payee: Int) -> TabKeeper {
+  TabKeeper { keeper: people[dana], person_id: people[who].id, collector_id: people[payee].id }
 }
 
-fn send_step(office: Office, people: [TestClient], step: Step) {
+fn send_step(office: Office, people: [Account], step: Step) {
   match step {
     :pick(who, sent) => {
       wishes = without_repeats(sent)
@@ -270,14 +269,14 @@ fn send_step(office: Office, people: [TestClient], step: Step) {
     :reopen => office.dana.send(office.reopening())
     :cancel => office.dana.send(Server.ordering.cancel(office.id))
     :enter(who, is_with_eli, sum) => {
-      tab = tab_of(office, who, eli_or_dana(is_with_eli))
+      tab = tab_of(people, who, eli_or_dana(is_with_eli))
       cents = cents_of(sum, tab.balance().units)
       tab.enter(if cents < 0 { Kind.refund } else { Kind.payment }, Money.units(cents.abs()))
     }
-    :void(who, is_with_eli, number) => tab_of(office, who, eli_or_dana(is_with_eli)).void(number)
+    :void(who, is_with_eli, number) => tab_of(people, who, eli_or_dana(is_with_eli)).void(number)
     :move(who, is_with_eli, number, payer) => {
-      tab = tab_of(office, who, eli_or_dana(is_with_eli))
-      people[eli].send(tab.moving(number, id_of(office.dana, names[payer])))
+      tab = tab_of(people, who, eli_or_dana(is_with_eli))
+      people[eli].send(tab.moving(number, people[payer].id))
     }
     :restart => {
       kill()
@@ -333,13 +332,13 @@ fn check_handout(office: Office, books: Books, lunch: Int) {
   }
 }
 
-fn check_own_screens(office: Office, books: Books, lunch: Int, who: Int, client: TestClient) {
+fn check_own_screens(office: Office, books: Books, lunch: Int, who: Int, account: Account) {
   model = books.lunches[lunch]
   place = model.line.find_where(it => it.who == who)
   (person, plates) = (place.map(it => model.line[it]), model.plates())
   plate = if place is some(index) { plates[index] } else { none }
 
-  seen = office.seen_by(client)
+  seen = office.seen_by(account)
   expect seen.people_in_line == model.line.size and seen.mine?.place == place.map(it => it + 1)
   expect seen.mine?.meal?.dish.id == plate?.food and seen.mine?.meal?.note == plate?.note
   (price_then, price_now) =
@@ -357,7 +356,7 @@ fn check_own_screens(office: Office, books: Books, lunch: Int, who: Int, client:
   expect seen.coordinator == names[model.payee()]
     and seen.menu.how_to_pay == instructions(model.payee())
 
-  past = client.send(Server.history.page(Query {})).rows.first_where(it => it.id == office.id)
+  past = account.send(Server.history.page(Query {})).rows.first_where(it => it.id == office.id)
   eaten = if model.stage is :ordered { plate } else { none }
   expect past?.dish == eaten.map(it => dish_name(it.food))
   expect past?.cost?.units == if eaten is none { none } else { person?.due }
@@ -367,7 +366,7 @@ fn instructions(payee: Int) -> Text {
   if payee == eli { "Eli's jar" } else { "Cash, or Venmo @dana" }
 }
 
-fn check_tabs(offices: [Office], books: Books, reader: Int, client: TestClient) {
+fn check_tabs(offices: [Office], books: Books, reader: Int, account: Account) {
   var expected = List<(Text, Text, Bool, Int, Text)>()
   for who in 0..names.size {
     for payee in [dana, eli] {
@@ -382,7 +381,7 @@ fn check_tabs(offices: [Office], books: Books, reader: Int, client: TestClient) 
     }
   }
 
-  listed = client.send(Server.tabs.list())
+  listed = account.send(Server.tabs.list())
   expect listed.map(
     it => (
       it.tab.name,
@@ -396,7 +395,7 @@ fn check_tabs(offices: [Office], books: Books, reader: Int, client: TestClient) 
   for row in listed.filter(it => it.is_mine) {
     payee = eli_or_dana(row.tab.collector == "Eli")
     statement =
-      client.send(Server.tabs.statement(row.tab.standing.person_id, row.tab.standing.collector_id))
+      account.send(Server.tabs.statement(row.tab.standing.person_id, row.tab.standing.collector_id))
     expect statement.tab == row.tab
     expect statement.bills.map(it => (it.lunch_id, Int(it.due.units), Int(it.left.units)))
       == books.bills_of(reader, payee)
@@ -446,10 +445,10 @@ test "the server agrees with a plain model of the day" (
     office = Office()
     people = [
       copy office.dana,
-      coworker("Ann"),
-      coworker("Bo"),
-      coworker("Cy"),
-      invited("Eli", :coordinator).0,
+      invited("Ann"),
+      invited("Bo"),
+      invited("Cy"),
+      invited("Eli", :coordinator),
     ]
     var books = Books {}
     offices = [copy office, Office.led_by(office.dana)]
@@ -479,11 +478,11 @@ test "the server agrees with a plain model of the day" (
   })
 }
 
-fn compare(offices: [Office], people: [TestClient], books: Books, lunch: Int) {
+fn compare(offices: [Office], people: [Account], books: Books, lunch: Int) {
   check_call_sheet(offices[lunch], books.lunches[lunch])
   check_handout(offices[lunch], books, lunch)
-  for who, client in people {
-    check_own_screens(offices[lunch], books, lunch, who, client)
-    check_tabs(offices, books, who, client)
+  for who, account in people {
+    check_own_screens(offices[lunch], books, lunch, who, account)
+    check_tabs(offices, books, who, account)
   }
 }

@@ -4,8 +4,8 @@ import server/scenarios { kill, start }
 import ./main { play }
 import ./people
 import ./tabs
-import ./helpers/accounts { id_of, joined, signed_in }
-import ./helpers/week { Account, Week }
+import ./helpers/accounts { id_of, invited, joined, signed_in }
+import ./helpers/week { Week }
 
 with scenarios
 
@@ -41,7 +41,7 @@ test "a moved payment covers the second person's oldest bills, and can be voided
 
 test "a move opens the second person's tab, and the payment can be moved back" {
   play(() => {
-    (week, cy) = (Week(), Account("Cy", :coworker))
+    (week, cy) = (Week(), invited("Cy"))
     (anns, cys) = (week.tab(week.ann, week.dana), week.tab(cy, week.dana))
     anns.enter(:payment, 50.00)
     anns.move(0, cy)
@@ -54,19 +54,19 @@ test "a move opens the second person's tab, and the payment can be moved back" {
 test "only a coordinator moves a payment, and only to someone else who could have paid it" {
   play(() => {
     (week, admin) = (Week(), signed_in("admin"))
-    _ = joined("cy")
+    newcomer = joined("cy")
     admin.send(Server.people.invite("Fay", "fay@example.com", :coworker))
     anns = week.tab(week.ann, week.dana)
     anns.enter(:payment, 10.00)
     before = (anns.statement(), admin.send(Server.tabs.list()))
-    for payer_id in [week.ann.id, week.dana.id, id_of(admin, "cy"), id_of(admin, "fay")] {
+    for payer_id in [week.ann.id, week.dana.id, newcomer.id, id_of("fay")] {
       expect anns.keeper.send(anns.moving(0, payer_id)) fails e and e.kind is :invalid
     }
 
     expect anns.keeper.send(anns.moving(0, "nobody")) fails e and e.kind is :not_found
     expect anns.move(each(-1, 1), week.bo) fails e and e.kind is :not_found
     for coworker in [week.ann, week.bo] {
-      expect coworker.client.send(anns.moving(0, week.bo.id)) fails e and e.kind is :forbidden
+      expect coworker.send(anns.moving(0, week.bo.id)) fails e and e.kind is :forbidden
     }
 
     expect (anns.statement(), admin.send(Server.tabs.list())) == before
@@ -112,25 +112,23 @@ test "a move needs the first tab as it stands, and puts pages of both tabs out o
     too_early = anns.moving(0, week.bo.id)
     anns.enter(:payment, 1.00)
     anns.void(1)
-    expect week.eli.client.send(too_early) fails e and e.message == stale
+    expect week.eli.send(too_early) fails e and e.message == stale
 
     moving = anns.moving(0, week.bo.id)
     bos.enter(:payment, 3.00)
     entering = [anns.entering(:payment, 1.00), bos.entering(:payment, 1.00)]
-    week.eli.client.send(moving)
+    week.eli.send(moving)
     if each(false, true) { bos.move(1, week.ann) }
-    for call in entering {
-      expect week.eli.client.send(call) fails e and e.message == stale
-    }
+    for call in entering { expect week.eli.send(call) fails e and e.message == stale }
   })
 }
 
 test "of two coordinators who move one payment at once, the second is told" {
   play(() => {
-    (week, cy) = (Week(), Account("Cy", :coworker))
+    (week, cy) = (Week(), invited("Cy"))
     anns = week.tab(week.ann, week.dana)
     anns.enter(:payment, 8.00)
-    both = [copy week.dana.client, copy week.eli.client]
+    both = [copy week.dana, copy week.eli]
     moves = [anns.moving(0, week.bo.id), anns.moving(0, cy.id)]
     simulate(only: [], () => {
       replies = tasks.map_index(2, it => both[it].post_call(moves[it]))
@@ -147,8 +145,7 @@ test "a move is saved whole and once, even if the server crashes or its disk fai
     week = Week()
     (anns, bos) = (week.tab(week.ann, week.dana), week.tab(week.bo, week.dana))
     anns.enter(:payment, 4.25)
-    (same_call, call) =
-      (week.dana.client.with_header("idempotency-key", "k1"), anns.moving(0, week.bo.id))
+    (same_call, call) = (week.dana.retrying(), anns.moving(0, week.bo.id))
     _ = simulate(() => same_call.post_call(call))
     expect anns.balance() + bos.balance() == -4.25
     same_call.send(call)

@@ -4,10 +4,10 @@ import server/scenarios { kill, start, wait }
 import ../share/money { Amount }
 import ./main { play }
 import ./people
-import ./helpers/accounts { joined, signed_in }
+import ./helpers/accounts { invited, joined, signed_in }
 import ./helpers/office { wait_until }
 import ./helpers/screens { open_statement, statement_rows }
-import ./helpers/week { Account, Week }
+import ./helpers/week { Week }
 
 with scenarios
 with test_tabs
@@ -98,7 +98,7 @@ test "the choice is of everyone else for whom a payment to that coordinator coul
 test "a payment isn't moved twice by a second try, or by a page that hasn't caught up" {
   set_time_limit(2m)
   play(() => {
-    (week, cy) = (Week(), Account("Cy", :coworker))
+    (week, cy) = (Week(), invited("Cy"))
     _ = week.bill(week.ann, 14.25, day: 0)
     for person in [week.bo, cy] { _ = week.bill(person, 8.00, day: 1) }
     anns = week.tab(week.ann, week.dana)

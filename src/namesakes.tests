@@ -5,9 +5,10 @@ import server/scenarios
 import ../share/money { Amount, Money }
 import ./account
 import ./main { play }
-import ./helpers/office { Office, coworker, curry, soup }
+import ./helpers/accounts { invited }
+import ./helpers/office { Office, curry, soup }
 import ./helpers/screens { open_statement }
-import ./helpers/week { Account, Week }
+import ./helpers/week { Week }
 
 with scenarios
 with test_tabs
@@ -15,7 +16,7 @@ with test_tabs
 // Eli now calls himself Dana, and Ann owes each of the two 14.25.
 fn two_danas() -> Week {
   week = Week()
-  _ = week.eli.client.send(Server.account.rename(Edit.of("Eli", "Dana")))
+  _ = week.eli.send(Server.account.rename(Edit.of("Eli", "Dana")))
   for placer in [week.dana, week.eli] { _ = week.bill(week.ann, 14.25, day: 0, placer: placer) }
   week
 }
@@ -35,9 +36,9 @@ test "a coordinator is told which Dana each of Ann's tabs is with, and Ann isn't
   set_time_limit(2m)
   play(() => {
     week = two_danas()
-    bills = week.dana.client.open_tab("/bills")
+    bills = week.dana.open_tab("/bills")
     expect addresses(bills, "tbody tr") == both_tabs
-    expect not week.ann.client.open_tab("/bills").has_text(css("body"), "@example.com")
+    expect not week.ann.open_tab("/bills").has_text(css("body"), "@example.com")
 
     for (collector, email) in [(week.dana, "dana@example.com"), (week.eli, "eli@example.com")] {
       tab = week.tab(week.ann, collector)
@@ -49,7 +50,7 @@ test "a coordinator is told which Dana each of Ann's tabs is with, and Ann isn't
     bills.reload()
     bills.click("2 settled tabs")
     expect addresses(bills, "details li") == both_tabs
-    hers = week.ann.client.open_tab("/bills")
+    hers = week.ann.open_tab("/bills")
     hers.click("2 settled tabs")
     expect not hers.has_text(css("body"), "@example.com")
   })
@@ -75,18 +76,18 @@ fn times_named(text: Str) -> Int { text.split_text("Eli").list().size - 1 }
 test "whoever a tab is with is never named to a coordinator without their address" {
   set_time_limit(5m)
   play(() => {
-    (week, eli) = (Week(), Account(long_name, :coordinator))
-    _ = week.eli.client.send(Server.account.rename(Edit.of("Eli", "Flo")))
-    _ = eli.client.send(Server.account.rename(Edit.of(long_name, "Eli")))
+    (week, eli) = (Week(), invited(long_name, :coordinator))
+    _ = week.eli.send(Server.account.rename(Edit.of("Eli", "Flo")))
+    _ = eli.send(Server.account.rename(Edit.of(long_name, "Eli")))
     (payer, name) = each((week.ann, "Ann"), (week.dana, "Dana"))
     office = week.post(0)
-    office.pick(payer.client, [curry])
-    office.run_by(eli.client).place_order(0)
+    office.pick(payer, [curry])
+    office.run_by(eli).place_order(0)
     (tab, paid) = (week.tab(payer, eli), each(Money(0), 14.25, 20.00))
     if Amount.of(paid) is some(amount) { tab.enter(:payment, amount) }
 
     width = each(1280, 320)
-    page = week.dana.client.open_tab("/bills")
+    page = week.dana.open_tab("/bills")
     page.resize(width, 800)
     if paid == 14.25 { page.click("1 settled tab") }
     expect_eli_to_be_known(page, width)
@@ -110,7 +111,7 @@ test "whoever a tab is with is never named to a coordinator without their addres
 test "Bills can be narrowed to one of two namesakes, and says which one was paid" {
   play(() => {
     week = two_danas()
-    page = week.dana.client.open_tab("/bills")
+    page = week.dana.open_tab("/bills")
     page.click("Filter by Pays")
     page.click(css("[popover] label", showing: "eli@example.com"))
     page.press("escape")
@@ -123,7 +124,7 @@ test "Bills can be narrowed to one of two namesakes, and says which one was paid
 
 test "on a phone, an ordinary address isn't broken over lines" {
   play(() => {
-    page = two_danas().dana.client.open_tab("/bills")
+    page = two_danas().dana.open_tab("/bills")
     page.resize(320, 800)
     line = page.bounding_box(css(".how", text: "Eli's jar")).height
     expect page.bounding_boxes(css("tbody .collector-email")).map(it => it.height) == [line, line]
@@ -132,7 +133,7 @@ test "on a phone, an ordinary address isn't broken over lines" {
 
 test "two people who have one name can be told apart when one of them pays" {
   play(() => {
-    (office, ann, bo) = (Office(), coworker("Ann"), coworker("Bo"))
+    (office, ann, bo) = (Office(), invited("Ann"), invited("Bo"))
     for person in [ann, copy bo] { office.pick(person, [curry]) }
     office.place_order(0)
     _ = bo.send(Server.account.rename(Edit.of("Bo", "Ann")))
@@ -144,7 +145,7 @@ test "two people who have one name can be told apart when one of them pays" {
 // A name can be copied, or imitated with other letters, but an address has been confirmed.
 test "each of a coordinator's lists says whose account a row is for" {
   play(() => {
-    (office, bo) = (Office(), coworker("Bo"))
+    (office, bo) = (Office(), invited("Bo"))
     office.pick(bo, [curry, soup])
     office.limit(curry, 0)
     office.place_order(0)

@@ -1,13 +1,14 @@
 import tasks
-import server/scenarios { TestClient }
+import server/scenarios
 import ./lunches { OwnBill }
 import ./main { play }
 import ./menus
-import ./helpers/office { Crowd, Office, coworker, curry, rolls, soup, wait_until }
+import ./helpers/accounts { Account, invited }
+import ./helpers/office { Crowd, Office, curry, rolls, soup, wait_until }
 
 with scenarios
 
-fn dues(office: Office, people: [TestClient]) -> List<Money> {
+fn dues(office: Office, people: [Account]) -> List<Money> {
   people.filter_map(person => office.seen_by(person).bill?.due)
 }
 
@@ -18,7 +19,7 @@ test "those who eat share the delivery, even if the server crashes as the order 
     office.limit(curry, 1)
     office.limit(soup, 0)
     office.dana.send(Server.menus.close_now(office.id))
-    (same_call, call) = (office.dana.with_header("idempotency-key", "k1"), office.placing(5.00))
+    (same_call, call) = (office.dana.retrying(), office.placing(5.00))
     _ = simulate(() => same_call.post_call(call))
     same_call.send(call)
     expect dues(office, [eli, ann, cy, bo]) == [15.92, 14.17, 0, 14.16]
@@ -27,7 +28,7 @@ test "those who eat share the delivery, even if the server crashes as the order 
 
 test "the coordinator pays their share, and doesn't owe it to themselves" {
   play(() => {
-    (office, ann) = (Office(), coworker("Ann"))
+    (office, ann) = (Office(), invited("Ann"))
     office.pick(office.dana, [rolls])
     office.pick(ann, [soup])
     office.place_order(2.00)
@@ -39,7 +40,7 @@ test "the coordinator pays their share, and doesn't owe it to themselves" {
 test "an order isn't placed early, or empty, or from a list that's out of date" {
   play(() => {
     office = Office()
-    office.pick(coworker("Ann"), [curry, soup])
+    office.pick(invited("Ann"), [curry, soup])
     with_curry = office.placing(0)
     expect office.dana.send(with_curry) fails e
       and e.message.starts_with("People are still picking.")
@@ -54,7 +55,7 @@ test "an order isn't placed early, or empty, or from a list that's out of date" 
 
 test "a placed order has to be reopened to change, which doesn't reopen the picks" {
   play(() => {
-    (office, ann) = (Office(), coworker("Ann"))
+    (office, ann) = (Office(), invited("Ann"))
     office.pick(ann, [curry, soup])
     office.place_order(0)
     placed = "This order has already been placed. Reopen it to change it."
@@ -73,7 +74,7 @@ test "a placed order has to be reopened to change, which doesn't reopen the pick
 
 test "if a dish sells out just as the order is placed, only one of the two happens" {
   play(() => {
-    (office, ann) = (Office(), coworker("Ann"))
+    (office, ann) = (Office(), invited("Ann"))
     office.pick(ann, [curry, soup])
     office.dana.send(Server.menus.close_now(office.id))
     both = [office.placing(0), office.limiting(curry, 0)]
@@ -86,7 +87,7 @@ test "if a dish sells out just as the order is placed, only one of the two happe
 
 test "a canceled lunch takes no picks, and stays canceled" {
   play(() => {
-    (office, ann) = (Office(), coworker("Ann"))
+    (office, ann) = (Office(), invited("Ann"))
     office.pick(ann, [curry])
     office.dana.send(Server.ordering.cancel(office.id))
     canceled = "This lunch has been canceled."
@@ -99,7 +100,7 @@ test "a canceled lunch takes no picks, and stays canceled" {
 
 test "a coworker can't place, reopen or cancel an order" {
   play(() => {
-    (office, ann) = (Office(), coworker("Ann"))
+    (office, ann) = (Office(), invited("Ann"))
     for call in [office.placing(0), office.reopening(), Server.ordering.cancel(office.id)] {
       expect ann.send(call) fails e and e.kind is :forbidden
     }

@@ -2,7 +2,8 @@ import test_tabs { css }
 import server/scenarios
 import ./main { play }
 import ./ordering
-import ./helpers/office { Office, coworker, curry, rolls, soup }
+import ./helpers/accounts { invited }
+import ./helpers/office { Office, curry, rolls, soup }
 import ./helpers/screens { type_amount }
 import ./helpers/week { Week }
 
@@ -42,14 +43,13 @@ test "one press collects a whole tab, and the totals are those of the one lunch"
     anns = week.tab(week.ann, week.dana)
     anns.enter(:payment, 20.00)
     [_, tuesday, wednesday] = anns.statement().bills.map(it => it.lunch_id) else panic("three")
-    hers = week.ann.client.open_tab("/lunches/{tuesday}")
+    hers = week.ann.open_tab("/lunches/{tuesday}")
     expect hers.texts(css(".bill strong, .your-tab dd"))
       == ["Pay Dana $2.25 more", "$8.00", "$2.25", "$14.75"]
-    expect week.dana.client.open_tab("/lunches/{tuesday}?section=handout")
-        .texts(css(".stats dd, .left"))
+    expect week.dana.open_tab("/lunches/{tuesday}?section=handout").texts(css(".stats dd, .left"))
       == ["$5.75", "$2.25", "$2.25 left"]
 
-    tab = week.dana.client.open_tab("/lunches/{wednesday}?section=handout")
+    tab = week.dana.open_tab("/lunches/{wednesday}?section=handout")
     expect tab.texts(css(".stats dd, .left")) == ["$0.00", "$12.50"]
     tab.click("Collect $14.75: Ann")
     expect tab.texts(css(".stats dd, .left")) == ["$12.50", "$0.00", "Paid"]
@@ -59,7 +59,7 @@ test "one press collects a whole tab, and the totals are those of the one lunch"
 
 test "if an order changes after someone has paid, both sides see the difference" with test_tabs {
   play(() => {
-    (office, ann) = (Office(), coworker("Ann"))
+    (office, ann) = (Office(), invited("Ann"))
     office.pick(ann, [curry, soup])
     office.place_order(0)
     _ = office.dana.send(office.recording_payment(14.25))
@@ -89,7 +89,7 @@ test "if an order changes after someone has paid, both sides see the difference"
 
 test "a coworker can't read the hand-out list, and the collector's own lunch is on no tab" {
   play(() => {
-    (office, ann) = (Office(), coworker("Ann"))
+    (office, ann) = (Office(), invited("Ann"))
     office.pick(office.dana, [curry])
     office.place_order(0)
     expect ann.send(Server.payments.diners(office.id)) fails e and e.kind is :forbidden

@@ -1,5 +1,5 @@
 import test_tabs { css, open_tab }
-import server/scenarios { TestClient, anonymous, becomes_true, checkpoint }
+import server/scenarios { anonymous, becomes_true, checkpoint }
 import ./account
 import ./lunches
 import ./main { play }
@@ -32,7 +32,7 @@ test "an admin invites someone as a coordinator, demotes them, and disables them
 
 test "a coordinator can't give a role, or change their equals or an admin" with scenarios {
   play(() => {
-    ((ann, _), _) = (invited("ann", :coordinator), invited("bo", :coordinator))
+    (ann, _) = (invited("ann", :coordinator), invited("bo", :coordinator))
     inviting = Server.people.invite("cy", "cy@example.com", :coordinator)
     expect ann.send(inviting) fails e and e.kind is :forbidden
     for person in ann.send(Server.people.list()) {
@@ -43,30 +43,30 @@ test "a coordinator can't give a role, or change their equals or an admin" with 
 
 test "an admin can disable another, even the first, but not themselves" with scenarios {
   play(() => {
-    ((ann, ann_id), first) = (invited("ann", :admin), signed_in("admin"))
-    ann.send(Server.people.set_disabled(id_of(ann, "admin"), true))
+    (ann, first) = (invited("ann", :admin), signed_in("admin"))
+    ann.send(Server.people.set_disabled(first.id, true))
     expect first.send(Server.people.list()) fails e and e.kind is :signed_out
-    expect ann.send(Server.people.set_disabled(ann_id, true)) fails e and e.kind is :forbidden
+    expect ann.send(Server.people.set_disabled(ann.id, true)) fails e and e.kind is :forbidden
   })
 }
 
 test "an invitation can be withdrawn until it's accepted, and its link then stops working"
     with scenarios {
   play(() => {
-    ((dana, _), (_, ann_id), since) = (invited("dana", :coordinator), invited("ann"), checkpoint())
+    (dana, ann, since) = (invited("dana", :coordinator), invited("ann"), checkpoint())
     dana.send(Server.people.invite("cy", "cy@example.com", :coworker))
     accepting = Server.reset.set_password(mailed_code("cy", since), "a-password")
-    dana.send(Server.people.withdraw(id_of(dana, "cy")))
+    dana.send(Server.people.withdraw(id_of("cy")))
     expect anonymous().send(accepting) fails e and e.kind is :invalid
-    expect dana.send(Server.people.withdraw(ann_id)) fails e and e.code == "in_use"
+    expect dana.send(Server.people.withdraw(ann.id)) fails e and e.code == "in_use"
     expect dana.send(Server.people.list()).map(it => it.name) == ["Admin", "dana", "ann"]
   })
 }
 
 test "a newcomer sees nothing until a coordinator lets them in" with scenarios {
   play(() => {
-    (newcomer, (ann, _), (dana, _)) = (joined("cy"), invited("ann"), invited("dana", :coordinator))
-    letting_in = Server.people.let_in(id_of(dana, "cy"))
+    (newcomer, ann, dana) = (joined("cy"), invited("ann"), invited("dana", :coordinator))
+    letting_in = Server.people.let_in(newcomer.id)
     expect newcomer.send(letting_in) fails e and e.kind is :forbidden
     expect ann.send(letting_in) fails e and e.kind is :forbidden
     expect newcomer.send(Server.lunches.current()) fails e and e.kind is :forbidden
@@ -78,8 +78,8 @@ test "a newcomer sees nothing until a coordinator lets them in" with scenarios {
 
 test "letting in someone who has a role already doesn't demote them" with scenarios {
   play(() => {
-    (dana, dana_id) = invited("dana", :coordinator)
-    signed_in("admin").send(Server.people.let_in(dana_id))
+    dana = invited("dana", :coordinator)
+    signed_in("admin").send(Server.people.let_in(dana.id))
     expect dana.send(Server.account.me()).is_coordinator
   })
 }

@@ -4,7 +4,8 @@ import test_tabs { BrowserTab, css }
 import server/scenarios { wait }
 import ./calling
 import ./main { play }
-import ./helpers/office { Office, coworker, curry, rolls, soup }
+import ./helpers/accounts { invited }
+import ./helpers/office { Office, curry, rolls, soup }
 
 type Position = Int where 0 <= it <= 3
 type Few = Int where 0 <= it <= 1
@@ -28,7 +29,7 @@ fn read_aloud(tab: BrowserTab, edit written_down: Map<Text, Text>) {
 }
 
 fn check_call(events: [Event]) {
-  (office, ann) = (Office(), coworker("Ann"))
+  (office, ann) = (Office(), invited("Ann"))
   office.pick(office.dana, [curry, soup])
   office.pick(ann, [rolls])
   tab = office.dana.open_tab("/?section=call")

@@ -1,19 +1,19 @@
 import tasks
-import server/scenarios { TestClient, anonymous, kill, start }
+import server/scenarios { anonymous, kill, start }
 import ./main { play }
 import ./menus
-import ./helpers/accounts { joined }
-import ./helpers/office { Office, coworker, curry, pad_thai, rolls, soup, wait_until }
+import ./helpers/accounts { Account, invited, joined }
+import ./helpers/office { Office, curry, pad_thai, rolls, soup, wait_until }
 
 with scenarios
 
-fn places(office: Office, people: [TestClient]) -> List<Int> {
+fn places(office: Office, people: [Account]) -> List<Int> {
   people.map(person => office.seen_by(person).mine?.place else 0)
 }
 
 test "a new note keeps your place in line, and new dishes or a new order of them don't" {
   play(() => {
-    (office, ann, bo) = (Office(), coworker("Ann"), coworker("Bo"))
+    (office, ann, bo) = (Office(), invited("Ann"), invited("Bo"))
     office.pick(bo, [curry, soup])
     office.pick(ann, [curry])
     office.pick(bo, [curry, soup], ["mild"])
@@ -27,7 +27,7 @@ test "a new note keeps your place in line, and new dishes or a new order of them
 
 test "withdrawing removes only your own picks, and gives up your place" {
   play(() => {
-    (office, ann, bo) = (Office(), coworker("Ann"), coworker("Bo"))
+    (office, ann, bo) = (Office(), invited("Ann"), invited("Bo"))
     office.pick(ann, [curry])
     anns_call = office.withdrawing(ann)
     office.dana.send(anns_call)
@@ -42,7 +42,7 @@ test "withdrawing removes only your own picks, and gives up your place" {
 
 test "calls that were prepared before the cutoff are refused after it" {
   play(() => {
-    (office, ann) = (Office(), coworker("Ann"))
+    (office, ann) = (Office(), invited("Ann"))
     office.pick(ann, [curry])
     (change, leaving) = (office.picking(ann, [curry], ["mild"]), office.withdrawing(ann))
     danas_picks = office.picking(office.dana, [soup])
@@ -70,7 +70,7 @@ test "a visitor or someone who hasn't been let in can't pick" {
 
 test "picks need a dish, and it has to be on the menu" {
   play(() => {
-    (office, ann) = (Office(), coworker("Ann"))
+    (office, ann) = (Office(), invited("Ann"))
     expect office.pick(ann, []) fails e and e.message == "Pick a dish first."
     expect office.pick(ann, [curry, 99]) fails e and e.message.contains("no longer on the menu")
   })
@@ -78,7 +78,7 @@ test "picks need a dish, and it has to be on the menu" {
 
 test "picks from a page that has an old price or old picks are refused" {
   play(() => {
-    (office, ann) = (Office(), coworker("Ann"))
+    (office, ann) = (Office(), invited("Ann"))
     at_old_price = office.picking(ann, [pad_thai])
     office.edit_menu(it => it.dishes[0].price = 19.00)
     expect ann.send(at_old_price) fails e and e.message.contains("The menu has just changed.")
@@ -91,7 +91,7 @@ test "picks from a page that has an old price or old picks are refused" {
 
 test "a dish can't be removed or renamed once it's someone's backup" {
   play(() => {
-    (office, ann) = (Office(), coworker("Ann"))
+    (office, ann) = (Office(), invited("Ann"))
     office.pick(ann, [curry, rolls])
     office.edit_menu(it => it.dishes.truncate(3))
     refusal = "Someone has picked Spring rolls"
@@ -104,7 +104,7 @@ test "a dish can't be removed or renamed once it's someone's backup" {
 test "people who submit at the same moment each get a place of their own, which survives a restart" {
   play(() => {
     office = Office()
-    people = ["Ann", "Bo", "Cy", "Eli"].map(name => coworker(name))
+    people = ["Ann", "Bo", "Cy", "Eli"].map(name => invited(name))
     call = office.picking(people[0], [curry])
     simulate(only: [], () => {
       _ = tasks.map_index(people.size, index => people[index].send(call))
@@ -120,8 +120,8 @@ test "people who submit at the same moment each get a place of their own, which 
 
 test "picks are saved once, even if the server crashes or its disk fails" {
   play(() => {
-    (office, ann, bo) = (Office(), coworker("Ann"), coworker("Bo"))
-    (same_call, call) = (ann.with_header("idempotency-key", "k1"), office.picking(ann, [curry]))
+    (office, ann, bo) = (Office(), invited("Ann"), invited("Bo"))
+    (same_call, call) = (ann.retrying(), office.picking(ann, [curry]))
     _ = simulate(() => same_call.post_call(call))
     _ = same_call.send(call)
     office.pick(bo, [curry])

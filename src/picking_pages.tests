@@ -3,10 +3,8 @@ import test_tabs { BrowserTab, css, open_blank_tab }
 import server/scenarios { becomes_true, wait }
 import ./main { play }
 import ./menus
-import ./helpers/accounts { sign_in_by_form }
-import ./helpers/office {
-  Office, coworker, curry, monday_at, pad_thai, rolls, soup, thai_menu, wait_until,
-}
+import ./helpers/accounts { invited, sign_in_by_form }
+import ./helpers/office { Office, curry, monday_at, pad_thai, rolls, soup, thai_menu, wait_until }
 
 with scenarios
 with test_tabs
@@ -15,7 +13,7 @@ fn ranking(tab: BrowserTab) -> List<Text> { tab.texts(css(".choice p")) }
 
 test "a coworker picks three dishes, reorders them with their notes, and submits" {
   play(() => {
-    (office, ann) = (Office(), coworker("Ann"))
+    (office, ann) = (Office(), invited("Ann"))
     tab = ann.open_tab("/")
     expect tab.texts(css(".dish .price")) == ["$12.50", "$14.25", "$7.00", "$9.75"]
     expect tab.is_disabled("Submit my picks")
@@ -37,7 +35,7 @@ test "a coworker picks three dishes, reorders them with their notes, and submits
 
 test "picks are saved with no complaint, whatever the network does" {
   play(() => {
-    (_, tab) = (Office(), coworker("Ann").open_tab("/"))
+    (_, tab) = (Office(), invited("Ann").open_tab("/"))
     tab.click("Tom yum")
     tab.set_network(each(:lost_request(1), :lost_reply(1), :repeat(5s)))
     tab.click("Submit my picks")
@@ -71,7 +69,7 @@ test "the screen follows a coworker's lunch down their backups" {
 
 test "a coworker is warned before a change costs their place, and can undo it or withdraw" {
   play(() => {
-    (office, ann) = (Office(), coworker("Ann"))
+    (office, ann) = (Office(), invited("Ann"))
     office.pick(ann, [curry, rolls])
     (tab, warning) = (ann.open_tab("/"), "Changing your dishes moves you to the back of the line.")
     tab.type("Note for Green curry", "Mild")
@@ -89,7 +87,7 @@ test "a coworker is warned before a change costs their place, and can undo it or
 
 test "a price that changes while someone is picking stops them once" {
   play(() => {
-    (office, ann) = (Office(), coworker("Ann"))
+    (office, ann) = (Office(), invited("Ann"))
     tab = ann.open_tab("/")
     tab.click("Pad thai")
     office.edit_menu(it => it.dishes[0].price = 19.00)
@@ -103,7 +101,7 @@ test "a price that changes while someone is picking stops them once" {
 
 test "picks that leave the page before the cutoff and arrive after it are refused" {
   play(() => {
-    (office, ann) = (Office(), coworker("Ann"))
+    (office, ann) = (Office(), invited("Ann"))
     wait_until("10:59")
     tab = ann.open_tab("/")
     tab.click("Green curry")
@@ -119,7 +117,7 @@ test "picks that leave the page before the cutoff and arrive after it are refuse
 
 test "a page that's left open locks itself at the cutoff, which it shows in local time" {
   play(() => {
-    (office, ann) = (Office(), coworker("Ann"))
+    (office, ann) = (Office(), invited("Ann"))
     office.pick(ann, [curry, rolls], ["Mild", "No sauce"])
     wait_until("10:59")
     tab = open_blank_tab()
@@ -138,7 +136,7 @@ test "a page that's left open locks itself at the cutoff, which it shows in loca
 
 test "a cutoff that's under a day away is given in hours and minutes, which keep up" {
   play(() => {
-    (office, ann) = (Office(), coworker("Ann"))
+    (office, ann) = (Office(), invited("Ann"))
     wait_until("09:15")
     tab = ann.open_tab("/")
     expect tab.has_text(css(".progress"), "in 1 hour 45 minutes")
@@ -152,7 +150,7 @@ test "a cutoff that's under a day away is given in hours and minutes, which keep
 
 test "tomorrow's menu is a link from today's, and has picks of its own" {
   play(() => {
-    (office, ann) = (Office(), coworker("Ann"))
+    (office, ann) = (Office(), invited("Ann"))
     office.pick(ann, [curry])
     tomorrows = menus.Menu { ..thai_menu(), restaurant: "Deli", cutoff: monday_at("11:00") + 24h }
     _ = office.dana.send(Server.menus.post(tomorrows))

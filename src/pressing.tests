@@ -8,8 +8,8 @@ import ./main { play }
 import ./menus
 import ./payments
 import ./portions { Portions }
-import ./helpers/accounts { signed_in }
-import ./helpers/office { Office, coworker, curry, pad_thai }
+import ./helpers/accounts { invited, signed_in }
+import ./helpers/office { Office, curry, pad_thai }
 import ./helpers/screens { script }
 
 with scenarios
@@ -57,8 +57,8 @@ fn press(tab: BrowserTab, target: Str, how: Press) {
 // The list reads "1 × Pad thai" and "2 × Green curry", and picks have closed.
 fn two_want_curry() -> Office {
   office = Office()
-  for name in ["Ann", "Bo"] { office.pick(coworker(name), [curry, pad_thai]) }
-  office.pick(coworker("Cy"), [pad_thai])
+  for name in ["Ann", "Bo"] { office.pick(invited(name), [curry, pad_thai]) }
+  office.pick(invited("Cy"), [pad_thai])
   office.dana.send(Server.menus.close_now(office.id))
   office
 }

@@ -1,19 +1,20 @@
 // What people are told when a price is corrected after they've picked.
 import test_tabs { css }
-import server/scenarios { TestClient }
+import server/scenarios
 import ./main { play }
-import ./helpers/office { Office, coworker, curry, soup, wait_until }
+import ./helpers/accounts { Account, invited }
+import ./helpers/office { Office, curry, soup, wait_until }
 
 with scenarios
 with test_tabs
 
-fn bill_of(person: TestClient) -> List<Text> {
+fn bill_of(person: Account) -> List<Text> {
   person.open_tab("/").texts(css(".bill strong, .bill .repriced"))
 }
 
 test "whoever gets a dish whose price was corrected sees both prices, and pays the new one" {
   play(() => {
-    (office, ann, bo) = (Office(), coworker("Ann"), coworker("Bo"))
+    (office, ann, bo) = (Office(), invited("Ann"), invited("Bo"))
     office.pick(ann, [curry])
     office.pick(bo, [soup, curry])
     wait_until("11:05")
@@ -30,7 +31,7 @@ test "whoever gets a dish whose price was corrected sees both prices, and pays t
 
 test "a price is compared with the one when picks were last sent, even to change a note" {
   play(() => {
-    (office, ann) = (Office(), coworker("Ann"))
+    (office, ann) = (Office(), invited("Ann"))
     office.pick(ann, [curry])
     office.edit_menu(it => it.dishes[1].price = 15.50)
     office.pick(ann, [curry], ["Mild"])

@@ -4,8 +4,8 @@ import test_tabs { BrowserTab, css }
 import server/scenarios { wait }
 import ./main { play }
 import ./portions { Portions }
-import ./helpers/accounts { signed_in }
-import ./helpers/office { Office, coworker, curry, soup, wait_until }
+import ./helpers/accounts { invited, signed_in }
+import ./helpers/office { Office, curry, soup, wait_until }
 import ./helpers/screens { open_call_sheet, script }
 
 with scenarios
@@ -30,7 +30,7 @@ test "whatever another coordinator has just marked stands until it has been read
     (earlier, latest) = (limits[each(0..3)], limits[each(0..3)])
     if earlier == latest { return }
     office = Office()
-    office.pick(coworker("Ann"), [curry, soup])
+    office.pick(invited("Ann"), [curry, soup])
     office.limit(curry, earlier)
     tab = office.dana.open_tab("/?section=call")
     tab.set_network(each(:ok, :offline))
@@ -55,7 +55,7 @@ test "whatever another coordinator has just marked stands until it has been read
 test "an order that has just been placed again stands until it has been read" {
   play(() => {
     office = Office()
-    office.pick(coworker("Ann"), [curry, soup])
+    office.pick(invited("Ann"), [curry, soup])
     office.place_order(0)
     tab = office.dana.open_tab("/?section=call")
     tab.set_network(:offline)
@@ -76,7 +76,7 @@ test "an order that has just been placed again stands until it has been read" {
 test "a coordinator's own quick changes are all taken, even on a slow network" {
   play(() => {
     office = Office()
-    office.pick(coworker("Ann"), [curry, soup])
+    office.pick(invited("Ann"), [curry, soup])
     tab = office.dana.open_tab("/?section=call")
     tab.set_network(each(:ok, :late_request(2s), :lost_reply(1)))
     type_curry_limit(tab, "3")

@@ -4,7 +4,7 @@ import server/scenarios { kill, start, wait }
 import ./main { play }
 import ./helpers/office { wait_until }
 import ./helpers/screens { open_statement, statement_rows, type_amount }
-import ./helpers/week { Account, TabKeeper, Week }
+import ./helpers/week { Week }
 
 with scenarios
 with test_tabs

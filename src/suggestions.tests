@@ -1,13 +1,13 @@
 // What Post a menu suggests, from the menus that were posted before.
 import test_tabs
-import server/scenarios { TestClient }
+import server/scenarios
 import ../share/money { Price }
 import ./main { play }
 import ./menu { Menu }
 import ./menus
 import ./ordering
-import ./helpers/accounts { invited, signed_in }
-import ./helpers/office { Office, coworker, curry, monday_at, thai_menu }
+import ./helpers/accounts { Account, invited, signed_in }
+import ./helpers/office { Office, curry, monday_at, thai_menu }
 
 with scenarios
 
@@ -18,13 +18,13 @@ fn menu_for(day: Int, how_to_pay: Str, price: Price, restaurant: Str = "Thai Gar
   menu
 }
 
-fn post(poster: TestClient, menu: Menu) -> Office {
+fn post(poster: Account, menu: Menu) -> Office {
   Office { dana: poster, id: poster.send(Server.menus.post(menu)) }
 }
 
 test "a new menu starts from the last that was posted, whatever its date" with test_tabs {
   play(() => {
-    (dana, _) = invited("Dana", :coordinator)
+    dana = invited("Dana", :coordinator)
     (day, is_canceled) = each((365, true), (4, false))
     first = post(dana, menu_for(day, "Venmo @old", 12.50))
     if is_canceled { dana.send(Server.ordering.cancel(first.id)) }
@@ -40,7 +40,7 @@ test "a new menu starts from the last that was posted, whatever its date" with t
 test "a coordinator's instructions outlast any number of other people's menus" with test_tabs {
   set_time_limit(2m)
   play(() => {
-    ((dana, _), (eli, _)) = (invited("Dana", :coordinator), invited("Eli", :coordinator))
+    (dana, eli) = (invited("Dana", :coordinator), invited("Eli", :coordinator))
     _ = post(dana, menu_for(1, "Cash only", 15.00))
     for day in 2..63 { _ = post(eli, menu_for(day, "Eli's jar", 16.00)) }
     expect dana.open_tab("/post").value("How to pay") == "Cash only"
@@ -59,7 +59,7 @@ type Plans = List<Plan> where 2 <= it.size <= 6
 test "suggestions go by the order of posting, whatever becomes of each menu" (plans: Plans) {
   set_time_limit(5m)
   play(() => {
-    posters = ["Dana", "Eli"].map(name => invited(name, :coordinator).0)
+    posters = ["Dana", "Eli"].map(name => invited(name, :coordinator))
     var offices = List<Office>()
     for index, plan in plans {
       menu = menu_for(365 * plan.years_ahead, "Jar {index}", 10, "Cafe {plan.restaurant}")
@@ -105,7 +105,7 @@ test "the poster's next menu starts with their own instructions, and not their c
     with test_tabs {
   play(() => {
     office = Office()
-    office.pick(coworker("Ann"), [curry])
+    office.pick(invited("Ann"), [curry])
     office.run_by(signed_in("admin")).place_order(0, "The admin's jar")
     tab = office.dana.open_tab("/post")
     tab.click("Thai Garden")

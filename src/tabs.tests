@@ -3,7 +3,8 @@ import test_tabs { css }
 import server/scenarios { wait }
 import ./main { play }
 import ./ordering
-import ./helpers/office { Office, coworker, curry, rolls, soup }
+import ./helpers/accounts { invited }
+import ./helpers/office { Office, curry, rolls, soup }
 import ./helpers/screens { type_amount }
 import ./helpers/week { Week }
 
@@ -11,7 +12,7 @@ with scenarios
 
 test "unpaid bills add up across lunches, and a coworker sees only their own" with test_tabs {
   play(() => {
-    (first, ann, bo) = (Office(), coworker("Ann"), coworker("Bo"))
+    (first, ann, bo) = (Office(), invited("Ann"), invited("Bo"))
     first.pick(ann, [curry])
     first.pick(bo, [soup])
     first.place_order(0)
@@ -40,13 +41,13 @@ test "unpaid bills add up across lunches, and a coworker sees only their own" wi
 test "credit with one coordinator isn't taken off what's owed to another" with test_tabs {
   play(() => {
     week = Week.with_anns_three_bills()
-    expect week.ann.client.open_tab("/bills").texts(css(".balance")) == ["Pay Dana $34.75"]
-    danas = week.dana.client.open_tab("/bills")
+    expect week.ann.open_tab("/bills").texts(css(".balance")) == ["Pay Dana $34.75"]
+    danas = week.dana.open_tab("/bills")
     type_amount(danas, "Ann", "50")
     danas.click("Enter it")
     _ = week.bill(week.ann, 9.00, day: 3, placer: week.eli)
     _ = week.bill(week.dana, 2.00, day: 3, placer: week.eli)
-    expect week.ann.client.open_tab("/bills").texts(css(".stats dd, .balance"))
+    expect week.ann.open_tab("/bills").texts(css(".stats dd, .balance"))
       == ["$9.00", "$15.25 in credit", "Pay Eli $9.00"]
 
     wait(3s)
@@ -62,9 +63,9 @@ test "a tab at zero has no row, and its statement can still be opened" with test
   play(() => {
     week = Week.with_anns_three_bills()
     week.tab(week.ann, week.dana).enter(:payment, 34.75)
-    expect not week.bo.client.open_tab("/bills").is_visible("1 settled tab")
+    expect not week.bo.open_tab("/bills").is_visible("1 settled tab")
     for (reader, link) in [(week.ann, "Your tab with Dana"), (week.eli, "Ann's tab with Dana")] {
-      page = reader.client.open_tab("/bills")
+      page = reader.open_tab("/bills")
       expect page.count(css(".balance, .owed")) == 0
       for target in ["1 settled tab", link] { page.click(target) }
       expect page.texts(css("h1, .balance, .entry"))
@@ -77,8 +78,8 @@ test "a coordinator opens a tab for someone who has never ordered" with test_tab
   set_time_limit(2m)
   play(() => {
     week = Week()
-    expect not week.bo.client.open_tab("/bills").is_visible("Open a tab")
-    page = week.eli.client.open_tab("/bills")
+    expect not week.bo.open_tab("/bills").is_visible("Open a tab")
+    page = week.eli.open_tab("/bills")
     page.click("Open a tab")
     (payer, payee) = ("Who is paying", "Which coordinator they pay")
     for (field, typed) in [(payer, "dana"), (payee, "dana")] {
@@ -93,7 +94,7 @@ test "a coordinator opens a tab for someone who has never ordered" with test_tab
     page.click("Continue")
     type_amount(page, "Bo", "50")
     page.click("Enter it")
-    expect week.bo.client.open_tab("/bills").texts(css(".list a, .stats dd, .balance"))
+    expect week.bo.open_tab("/bills").texts(css(".list a, .stats dd, .balance"))
       == ["$0.00", "Your tab with Dana", "$50.00 in credit"]
   })
 }
@@ -104,7 +105,7 @@ test "a tab has the instructions of its latest lunch that wasn't canceled" {
     for day in [0, 2, 1, 366] {
       office = week.post(day)
       office.edit_menu(it => it.how_to_pay = "Day {day}")
-      office.pick(week.ann.client, [curry])
+      office.pick(week.ann, [curry])
       if day == 366 {
         office.dana.send(Server.ordering.cancel(office.id))
       } else {
@@ -113,6 +114,6 @@ test "a tab has the instructions of its latest lunch that wasn't canceled" {
     }
 
     _ = week.bill(week.bo, 8.00, day: 3)
-    expect week.ann.client.send(Server.tabs.list()).map(it => it.how_to_pay) == ["Day 2"]
+    expect week.ann.send(Server.tabs.list()).map(it => it.how_to_pay) == ["Day 2"]
   })
 }

@@ -1,9 +1,9 @@
 // A lunch's unsent picks, on the first screen and at the lunch's own address.
 import test_tabs { BrowserTab, css }
-import server/scenarios { TestClient, wait }
+import server/scenarios { wait }
 import ./main { play }
-import ./helpers/accounts { sign_in_by_form }
-import ./helpers/office { Office, coworker, curry, rolls, soup }
+import ./helpers/accounts { Account, invited, sign_in_by_form }
+import ./helpers/office { Office, curry, rolls, soup }
 import ./helpers/screens { interrupt }
 
 with scenarios
@@ -24,7 +24,7 @@ fn picks(tab: BrowserTab) -> List<Text> { tab.texts(css(".choice strong")) }
 
 test "picks that haven't been submitted are still there after a look at the bills" {
   play(() => {
-    (_, tab) = (Office(), coworker("Ann").open_tab("/"))
+    (_, tab) = (Office(), invited("Ann").open_tab("/"))
     for target in ["Green curry", "Tom yum", "Bills", "Today"] { tab.click(target) }
     expect tab.texts(css(".choice p")) == ["First choice Green curry", "Backup 1 Tom yum"]
   })
@@ -64,7 +64,7 @@ test "picks that missed the cutoff aren't carried over to the next lunch" {
 
 test "picks that were begun at a lunch's own address are on the first screen the next day" {
   play(() => {
-    (_, ann) = (two_lunches(), coworker("Ann"))
+    (_, ann) = (two_lunches(), invited("Ann"))
     tab = ann.open_tab("/")
     for target in [to_tuesday, "Green curry"] { tab.click(target) }
     tab.type("Note for Green curry", "No peanuts")
@@ -83,7 +83,7 @@ test "picks that were begun at a lunch's own address are on the first screen the
 
 test "picks from the first screen are at the lunch's own address, until they're replaced" {
   play(() => {
-    (_, tab) = (two_lunches(), coworker("Ann").open_tab("/"))
+    (_, tab) = (two_lunches(), invited("Ann").open_tab("/"))
     for target in ["Green curry", to_tuesday] { tab.click(target) }
     expect picks(tab).is_empty()
     tab.click(to_monday)
@@ -99,7 +99,7 @@ test "picks from the first screen are at the lunch's own address, until they're 
 
 test "picks that are open in one tab can be carried on in another" {
   play(() => {
-    (office, ann) = (Office(), coworker("Ann"))
+    (office, ann) = (Office(), invited("Ann"))
     first = ann.open_tab("/")
     first.click("Green curry")
     wait(2s)
@@ -114,7 +114,7 @@ test "picks that are open in one tab can be carried on in another" {
 test "any edit in a second tab replaces the first one's, which doesn't return once it's undone" {
   set_time_limit(2m)
   play(() => {
-    (office, ann) = (Office(), coworker("Ann"))
+    (office, ann) = (Office(), invited("Ann"))
     office.pick(ann, [rolls, soup])
     first = ann.open_tab("/")
     first.click("Green curry")
@@ -136,7 +136,7 @@ test "any edit in a second tab replaces the first one's, which doesn't return on
 
 test "unsent picks aren't shown to the next person at the device" {
   play(() => {
-    (office, _, tab) = (Office(), coworker("Bo"), coworker("Ann").open_tab("/"))
+    (office, _, tab) = (Office(), invited("Bo"), invited("Ann").open_tab("/"))
     tab.click("Green curry")
     wait(2s)
     expect picks(tab) == ["Green curry"]
@@ -151,7 +151,7 @@ test "unsent picks aren't shown to the next person at the device" {
 
 test "picks that an earlier release kept under either screen come back on both" {
   play(() => {
-    (office, ann) = (Office(), coworker("Ann"))
+    (office, ann) = (Office(), invited("Ann"))
     tab = ann.open_tab("/")
     for target in ["Green curry", "Bills"] { tab.click(target) }
     wait(2s)
@@ -198,7 +198,7 @@ fn toggled(take picked: List<Text>, dish: Str) -> List<Text> {
 }
 
 // The first screen has Monday's lunch, with a link to Tuesday's.
-fn go(ann: TestClient, edit tab: BrowserTab, lunch: Office, day: Day, way: Way) {
+fn go(ann: Account, edit tab: BrowserTab, lunch: Office, day: Day, way: Way) {
   match way {
     :link => tab.click([to_monday, to_tuesday][day])
     :address => tab.visit("/lunches/{lunch.id}")
@@ -213,7 +213,7 @@ fn go(ann: TestClient, edit tab: BrowserTab, lunch: Office, day: Day, way: Way) 
 }
 
 fn check_steps(steps: [Step]) {
-  ((monday, tuesday), ann) = (two_lunches(), coworker("Ann"))
+  ((monday, tuesday), ann) = (two_lunches(), invited("Ann"))
   lunches = [monday, tuesday]
   var tab = ann.open_tab("/"), day: Day = 0, expected = [Expected {}, Expected {}]
   for step in steps {

@@ -1,4 +1,5 @@
-// How people get their accounts, and sign in.
+// Everyone in a scene is an Account, apart from a visitor, who is `anonymous()`.
+import calls { ExportCall }
 import test_tabs { BrowserTab }
 import server/scenarios {
   Checkpoint, Reply, TestClient, anonymous, as_user, becomes_true, checkpoint, last_as_reply,
@@ -9,27 +10,54 @@ import ../people
 import ../reset
 import ../roles { Role }
 
-// Returns someone whom the admin has invited, and their account's id.
-pub fn invited(name: Str, role: Role = :coworker) -> (TestClient, Text) {
-  (admin, since) = (signed_in("admin"), checkpoint())
-  admin.send(Server.people.invite(name, "{name.lower_ascii()}@example.com", role))
-  anonymous().send(Server.reset.set_password(mailed_code(name, since), "a-password"))
-  (signed_in(name), id_of(admin, name))
+pub data Account { client: TestClient, id: Text }
+
+// `Server.FILE.NAME(…)` makes the call that the page would. This sends it and returns the result,
+// or fails as it would on the page.
+pub fn Account.send<T: Owned>(self, call: ExportCall<T>) -> T { @client.send(call) }
+
+// The same, but it returns the whole reply, even a refusal.
+pub fn Account.post_call<T: Owned>(self, call: ExportCall<T>) -> Reply { @client.post_call(call) }
+
+pub fn Account.open_tab(self, address: Str) -> BrowserTab { @client.open_tab(address) }
+
+// Whatever this sends counts as another try at one call.
+pub fn Account.retrying(self) -> Account {
+  Account { ..self, client: @client.with_header("idempotency-key", "k1") }
 }
 
-pub fn id_of(staff: TestClient, name: Str) -> Text {
-  everyone = staff.send(Server.people.list())
+// Someone who has an account already. The settings in `play` add `signed_in("admin")`.
+pub fn signed_in(name: Str) -> Account { Account { client: sign_in(name), id: id_of(name) } }
+
+// Someone whom the admin has invited, and who has accepted.
+pub fn invited(name: Str, role: Role = :coworker) -> Account {
+  (admin, since) = (sign_in("admin"), checkpoint())
+  admin.send(Server.people.invite(name, "{name.lower_ascii()}@example.com", role))
+  anonymous().send(Server.reset.set_password(mailed_code(name, since), "a-password"))
+  Account { client: sign_in(name), id: listed_id(admin, name) }
+}
+
+// Someone who has made their own account, and hasn't been let in.
+pub fn joined(name: Str) -> Account {
+  if not anyone_may_join { return invited(name) }
+  since = checkpoint()
+  _ = post_join(name, none)
+  client = as_user(name).with_login(post_join(name, mailed_code(name, since)))
+  Account { client, id: id_of(name) }
+}
+
+// For someone who has no Account yet, since their invitation is still out.
+pub fn id_of(name: Str) -> Text { listed_id(sign_in("admin"), name) }
+
+fn listed_id(admin: TestClient, name: Str) -> Text {
+  everyone = admin.send(Server.people.list())
   copy (everyone.first_where(it => it.email == "{name.lower_ascii()}@example.com")
     else panic("not listed")).id
 }
 
-// `Server.FILE.NAME(…)` makes the call that the page would. A client's `send` sends it and returns
-// the result, or fails as it would on the page. `post_call` returns the whole reply.
-pub fn joined(name: Str) -> TestClient {
-  if not anyone_may_join { return invited(name).0 }
-  since = checkpoint()
-  _ = post_join(name, none)
-  as_user(name).with_login(post_join(name, mailed_code(name, since)))
+fn sign_in(name: Str) -> TestClient {
+  signing_in = Server.account.sign_in("{name}@example.com", "a-password")
+  as_user(name).with_login(anonymous().post_call(signing_in))
 }
 
 pub fn post_join(name: Str, code: Text?) -> Reply {
@@ -43,12 +71,6 @@ pub fn mailed_code(name: Str, since: Checkpoint) -> Text {
   expect becomes_true(20s, () => not since.outgoing_calls(to_them).is_empty())
   line = copy last_as_reply(since.outgoing_calls(to_them)).body.lines()[0]
   Text(line.cut('#').1 else line)
-}
-
-// The settings in `play` add an admin, who is `signed_in("admin")`.
-pub fn signed_in(name: Str) -> TestClient {
-  signing_in = Server.account.sign_in("{name}@example.com", "a-password")
-  as_user(name).with_login(anonymous().post_call(signing_in))
 }
 
 pub fn join_by_form(tab: BrowserTab, name: Str) {

@@ -1,7 +1,7 @@
 // The office in which most scenes play. A scene starts on Monday 2027-03-01, just after 09:00 UTC.
 import calls { Edit, ExportCall, Seen }
 import time
-import server/scenarios { TestClient, wait }
+import server/scenarios { wait }
 import ../../share/money { Amount, Price }
 import ../calling
 import ../entries { Receipt }
@@ -13,7 +13,7 @@ import ../payments { Diner }
 import ../picking
 import ../picks { Choice, Choices }
 import ../portions { Portions }
-import ./accounts { invited }
+import ./accounts { Account, invited }
 
 pub const pad_thai = 1
 pub const curry = 2
@@ -40,20 +40,16 @@ pub fn thai_menu() -> Menu {
 }
 
 // Dana is a coordinator, and has posted `thai_menu` as the lunch that has this id.
-pub data Office { dana: TestClient, id: Text }
+pub data Office { dana: Account, id: Text }
 
-pub fn Office.new() -> Office { Office.led_by(invited("Dana", :coordinator).0) }
+pub fn Office.new() -> Office { Office.led_by(invited("Dana", :coordinator)) }
 
-pub fn Office.led_by(dana: TestClient) -> Office {
+pub fn Office.led_by(dana: Account) -> Office {
   Office { dana, id: dana.send(Server.menus.post(thai_menu())) }
 }
 
 // The same lunch, with another coordinator doing Dana's part.
-pub fn Office.run_by(self, coordinator: TestClient) -> Office {
-  Office { dana: coordinator, id: @id }
-}
-
-pub fn coworker(name: Str) -> TestClient { invited(name).0 }
+pub fn Office.run_by(self, coordinator: Account) -> Office { Office { dana: coordinator, id: @id } }
 
 pub fn wait_until(clock: Str) { wait(monday_at(clock) - Clock.now()) }
 
@@ -66,14 +62,12 @@ pub fn Office.edit_menu(self, make_edit: fn(edit Menu)) {
   _ = @dana.send(Server.menus.update(@id, Edit.of(saved, edited)))
 }
 
-pub fn Office.seen_by(self, person: TestClient) -> LunchView {
-  person.send(Server.lunches.one(@id))
-}
+pub fn Office.seen_by(self, person: Account) -> LunchView { person.send(Server.lunches.one(@id)) }
 
 // The call that this person's page would make now. `notes` go with the first of the dishes.
 pub fn Office.picking(
   self,
-  person: TestClient,
+  person: Account,
   dishes: [DishId],
   notes: [Str] = [],
 ) -> ExportCall<Choices> {
@@ -90,11 +84,11 @@ pub fn Office.picking(
   )
 }
 
-pub fn Office.pick(self, person: TestClient, dishes: [DishId], notes: [Str] = []) {
+pub fn Office.pick(self, person: Account, dishes: [DishId], notes: [Str] = []) {
   _ = person.send(@picking(person, dishes, notes))
 }
 
-pub fn Office.withdrawing(self, person: TestClient) -> ExportCall<()> {
+pub fn Office.withdrawing(self, person: Account) -> ExportCall<()> {
   Server.picking.withdraw(@id, Seen.of(@seen_by(person).mine?.choices else []))
 }
 
@@ -136,11 +130,11 @@ pub fn Office.recording_payment(self, amount: Amount) -> ExportCall<Receipt> {
   Server.entries.enter(Seen.of(tab.standing), :payment, amount, "")
 }
 
-pub data Crowd { eli: TestClient, ann: TestClient, cy: TestClient, bo: TestClient }
+pub data Crowd { eli: Account, ann: Account, cy: Account, bo: Account }
 
 // Four coworkers submit, in an order that isn't that of their names or their accounts.
 pub fn Office.crowd(self) -> Crowd {
-  (ann, bo, cy, eli) = (coworker("Ann"), coworker("Bo"), coworker("Cy"), coworker("Eli"))
+  (ann, bo, cy, eli) = (invited("Ann"), invited("Bo"), invited("Cy"), invited("Eli"))
   @pick(eli, [curry, soup], ["Mild"])
   @pick(ann, [curry, soup, pad_thai], ["mild ", "Extra lime", "No peanuts"])
   @pick(cy, [curry, soup])

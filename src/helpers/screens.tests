@@ -1,8 +1,9 @@
 // Opening, reading and using the screens that several files of scenes share.
 import test_tabs { BrowserTab, css }
 import server/scenarios { wait }
+import ./accounts { Account }
 import ./office { Office }
-import ./week { Account, TabKeeper }
+import ./week { TabKeeper }
 
 pub fn open_call_sheet(office: Office) -> BrowserTab {
   tab = office.dana.open_tab("/")
@@ -14,7 +15,7 @@ pub fn open_call_sheet(office: Office) -> BrowserTab {
 pub fn script(tab: BrowserTab) -> List<Text> { tab.texts(css(".script strong, .script p")) }
 
 pub fn open_statement(reader: Account, tab: TabKeeper) -> BrowserTab {
-  reader.client.open_tab("/tabs/{tab.person_id}/{tab.collector_id}")
+  reader.open_tab("/tabs/{tab.person_id}/{tab.collector_id}")
 }
 
 pub fn statement_rows(page: BrowserTab, section: Str) -> List<Text> {

@@ -1,32 +1,23 @@
 // An office with a week of lunches, for scenes about tabs. Day 0 is Monday.
 import calls { ExportCall, Seen }
-import server/scenarios { TestClient }
 import ../../share/money { Amount, Money, Price }
 import ../entries { Receipt }
 import ../entry { Kind }
 import ../menu { Menu }
 import ../menus
-import ../roles { Role }
 import ../tabs { Statement }
-import ./accounts { invited }
+import ./accounts { Account, invited }
 import ./office { Office, curry, monday_at, thai_menu }
-
-pub data Account { client: TestClient, id: Text }
-
-pub fn Account.new(name: Str, role: Role) -> Account {
-  (client, id) = invited(name, role)
-  Account { client, id }
-}
 
 // Dana and Eli are coordinators, and Ann and Bo are coworkers.
 pub data Week { dana: Account, eli: Account, ann: Account, bo: Account }
 
 pub fn Week.new() -> Week {
   Week {
-    dana: Account("Dana", :coordinator),
-    eli: Account("Eli", :coordinator),
-    ann: Account("Ann", :coworker),
-    bo: Account("Bo", :coworker),
+    dana: invited("Dana", :coordinator),
+    eli: invited("Eli", :coordinator),
+    ann: invited("Ann"),
+    bo: invited("Bo"),
   }
 }
 
@@ -40,28 +31,26 @@ pub fn Week.with_anns_three_bills() -> Week {
 
 pub fn Week.post(self, day: Int) -> Office {
   menu = Menu { ..thai_menu(), lunchtime: monday_at("12:30") + 24h * day }
-  Office { dana: @dana.client, id: @dana.client.send(Server.menus.post(menu)) }
+  Office { dana: @dana, id: @dana.send(Server.menus.post(menu)) }
 }
 
 // Orders a lunch for just this person. Dana places it, unless another `placer` is given.
 pub fn Week.bill(self, diner: Account, due: Price, day: Int, placer: Account? = none) -> Office {
   office = @post(day)
   office.edit_menu(it => it.dishes[1].price = due)
-  office.pick(diner.client, [curry])
-  office.run_by(placer?.client else @dana.client).place_order(0, "Eli's jar")
+  office.pick(diner, [curry])
+  office.run_by(placer else @dana).place_order(0, "Eli's jar")
   office
 }
 
 // A tab, and who reads it and makes its entries.
-pub data TabKeeper { keeper: TestClient, person_id: Text, collector_id: Text }
+pub data TabKeeper { keeper: Account, person_id: Text, collector_id: Text }
 
 pub fn Week.tab(self, person: Account, collector: Account) -> TabKeeper {
-  TabKeeper { keeper: @dana.client, person_id: person.id, collector_id: collector.id }
+  TabKeeper { keeper: @dana, person_id: person.id, collector_id: collector.id }
 }
 
-pub fn TabKeeper.kept_by(self, keeper: Account) -> TabKeeper {
-  TabKeeper { ..self, keeper: keeper.client }
-}
+pub fn TabKeeper.kept_by(self, keeper: Account) -> TabKeeper { TabKeeper { ..self, keeper } }
 
 pub fn TabKeeper.statement(self) -> Statement {
   @keeper.send(Server.tabs.statement(@person_id, @collector_id))
