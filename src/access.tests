@@ -79,7 +79,8 @@ test "a coworker can't tell whether another has paid" with scenarios {
     office.pick(ann, [curry])
     office.pick(bo, [soup])
     office.place_order(0)
-    paying = office.recording_payment(14.25)
+    anns = TabKeeper { keeper: office.dana, person_id: ann.id, collector_id: office.dana.id }
+    paying = anns.entering(:payment, 14.25)
     _ = worlds.secretly(
       owner: ann.client,
       outsiders: [copy bo.client],

@@ -6,7 +6,6 @@ import server/scenarios { wait }
 import ./history
 import ./lunches
 import ./main { play }
-import ./ordering
 import ./tabs
 import ./helpers/accounts { Account, invited }
 import ./helpers/office { Office, curry, monday_at }
@@ -39,7 +38,7 @@ fn post_all(plans: [Plan], diner: Account) -> List<Posted> {
     match plan.fate {
       :open => {}
       :ordered => office.place_order(0)
-      :canceled => dana.send(Server.ordering.cancel(office.id))
+      :canceled => office.cancel()
     }
 
     posted.push(Posted { restaurant, day: lunchtime else office.menu().cutoff, fate: plan.fate })

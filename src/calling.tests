@@ -7,7 +7,7 @@ import ./helpers/office { Office, curry, rolls, soup }
 with scenarios
 
 fn read_aloud(office: Office) -> List<Text> {
-  office.dana.send(Server.calling.sheet(office.id)).lines.map(line => {
+  office.sheet().lines.map(line => {
     notes = line.variations.map(it => ", {it.count} {it.note}").join("")
     "{line.count} {line.name}{notes}: {line.cost}"
   })

@@ -3,7 +3,6 @@ import test_tabs { BrowserTab, css }
 import server/scenarios { wait }
 import ./main { play }
 import ./menu { Dish }
-import ./menus
 import ./helpers/accounts { invited }
 import ./helpers/office { Office, curry, soup, wait_until }
 import ./helpers/screens { open_call_sheet, script }
@@ -160,13 +159,13 @@ test "nothing is shown as settled before it is" {
     warning = "People are still picking, so this list may change."
     expect tab.is_visible(warning)
 
-    office.dana.send(Server.menus.close_now(office.id))
+    office.close()
     wait(3s)
     expect not tab.is_visible(warning) and hers.is_visible("As things stand, you're getting")
     office.place_order(1.00)
     wait(3s)
     expect hers.is_visible("You're getting") and hers.is_visible("Pay Dana $15.25")
-    office.dana.send(office.reopening())
+    office.reopen()
     wait(3s)
     expect hers.is_visible("As things stand, you're getting")
   })

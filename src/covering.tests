@@ -98,7 +98,7 @@ test "someone who was told that they'd be paid is stopped if another has got the
     tab.set_network(:late_request(5s))
     tab.click("I've placed the order")
     office.place_order(0)
-    office.dana.send(office.reopening())
+    office.reopen()
     tab.set_network(:ok)
     wait(20s)
     expect tab.has_text(css("body"), "Who is paid for this lunch has just changed.")

@@ -2,7 +2,6 @@ import tasks
 import server/scenarios { kill, start, wait }
 import ../share/money { Price }
 import ./main { play }
-import ./ordering
 import ./people
 import ./tabs
 import ./helpers/accounts { id_of, joined, signed_in }
@@ -51,13 +50,13 @@ test "a payment stays, and covers the bills afresh, whatever happens to its lunc
     tab.enter(:payment, 14.25)
     entries = tab.statement().entries
 
-    monday.dana.send(monday.reopening())
+    monday.reopen()
     expect tab.balance() == 8.00 and tab.statement().entries == entries
     monday.limit(curry, 0)
     monday.place_order(0)
     expect tab.balance() == 3.50 and tab.left() == [0, 3.50] and tab.statement().entries == entries
-    monday.dana.send(monday.reopening())
-    monday.dana.send(Server.ordering.cancel(monday.id))
+    monday.reopen()
+    monday.cancel()
     expect tab.balance() == -6.25 and tab.left() == [0, 0] and tab.statement().entries == entries
   })
 }
@@ -161,7 +160,7 @@ test "an entry or a void is refused if the tab has changed, even if it has chang
       }
       "billed" => _ = week.bill(week.ann, 8.00, day: 1)
       else => {
-        monday.dana.send(monday.reopening())
+        monday.reopen()
         monday.place_order(0.01)
       }
     }

@@ -1,7 +1,6 @@
 import test_tabs { css }
 import server/scenarios { wait }
 import ./main { play }
-import ./ordering
 import ./helpers/accounts { invited }
 import ./helpers/office { Office, curry, soup }
 
@@ -16,7 +15,7 @@ test "the history has what someone really got, and nothing for a canceled lunch"
     canceled = Office.led_by(ordered.dana)
     canceled.pick(ann, [curry])
     canceled.edit_menu(it => it.restaurant = "Deli")
-    canceled.dana.send(Server.ordering.cancel(canceled.id))
+    canceled.cancel()
     wait(48h)
 
     tab = ann.open_tab("/history")

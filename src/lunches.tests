@@ -1,7 +1,6 @@
 import test_tabs { css }
 import server/scenarios { anonymous, wait }
 import ./main { play }
-import ./ordering
 import ./helpers/accounts { invited }
 import ./helpers/office { Office, wait_until }
 
@@ -17,7 +16,7 @@ test "a menu for the wrong year leaves the first screen once it's canceled"
   play(() => {
     office = Office()
     office.edit_menu(it => it.cutoff = it.cutoff + 24h * 366)
-    office.dana.send(Server.ordering.cancel(office.id))
+    office.cancel()
     expect invited("Ann").open_tab("/").is_visible("No menu yet")
   })
 }
@@ -31,7 +30,7 @@ test "tomorrow's menu is shown under a notice that today's lunch is off" with sc
       it.cutoff = it.cutoff + 24h
     })
 
-    thai.dana.send(Server.ordering.cancel(thai.id))
+    thai.cancel()
     wait_until("12:00")
     (tab, top) = (ann.open_tab("/"), css(".passed-over, h1"))
     expect tab.texts(top) == ["Lunch from Thai Garden on Mon, Mar 1 was canceled.", "Pizza Place"]

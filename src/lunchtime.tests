@@ -3,7 +3,6 @@ import test_tabs { css }
 import server/scenarios { wait }
 import ./lunches
 import ./main { play }
-import ./menus
 import ./helpers/accounts { invited }
 import ./helpers/office { Office, curry, monday_at, soup, wait_until }
 
@@ -98,11 +97,7 @@ test "closing picks doesn't move lunchtime, and correcting lunchtime doesn't reo
     office.edit_menu(it => it.lunchtime = tuesday)
     office.pick(ann, [curry])
     expect ann.open_tab("/").has_text(css(".progress"), "Picks close on Mon, Mar 1 at 11:00")
-    if each(true, false) {
-      office.dana.send(Server.menus.close_now(office.id))
-    } else {
-      wait_until("11:00")
-    }
+    if each(true, false) { office.close() } else { wait_until("11:00") }
 
     expect office.menu().lunchtime == tuesday
 

@@ -73,7 +73,7 @@ test "an earlier menu replaces dishes that were typed only if the coordinator ag
 test "a price is corrected after the lunch was closed early" {
   play(() => {
     office = Office()
-    office.dana.send(Server.menus.close_now(office.id))
+    office.close()
     tab = office.dana.open_tab("/lunches/{office.id}/edit")
     expect tab.is_disabled("Cutoff")
     tab.type("Price 2", "15")
@@ -106,7 +106,7 @@ test "however picks close during an edit, the editor says so and saves everythin
     expect not tab.is_visible(notice)
 
     is_closed_early = each(false, true)
-    if is_closed_early { office.dana.send(Server.menus.close_now(office.id)) }
+    if is_closed_early { office.close() }
     wait_until("11:01")
     expected = menus.Menu { ..office.menu(), phone: "555-0199" }
     was_told = tab.is_visible(notice)

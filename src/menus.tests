@@ -4,6 +4,7 @@ import ./main { play }
 import ./payments { BillView }
 import ./helpers/accounts { invited }
 import ./helpers/office { Office, monday_at, thai_menu, wait_until }
+import ./helpers/week { TabKeeper }
 
 with scenarios
 
@@ -11,7 +12,7 @@ test "a lunch is on the first screen from when it's posted until the evening" {
   play(() => {
     (office, ann) = (Office(), invited("Ann"))
     earlier = Menu { ..thai_menu(), restaurant: "Deli", cutoff: monday_at("10:00") }
-    _ = office.dana.send(Server.menus.post(earlier))
+    _ = Office.led_by(office.dana, earlier)
     expect ann.send(Server.lunches.current()).map(it => it.restaurant) == ["Deli", "Thai Garden"]
     wait_until("22:30")
     expect ann.send(Server.lunches.current()).map(it => it.restaurant) == ["Thai Garden"]
@@ -56,11 +57,11 @@ test "a cutoff can be moved until it passes, and a price can be corrected afterw
 test "closing early brings the cutoff forward, and closing again leaves it there" {
   play(() => {
     office = Office()
-    office.dana.send(Server.menus.close_now(office.id))
+    office.close()
     closed_at = office.menu().cutoff
     expect monday_at("09:00") <= closed_at <= Clock.now()
     wait_until("10:00")
-    office.dana.send(Server.menus.close_now(office.id))
+    office.close()
     expect office.menu().cutoff == closed_at
   })
 }
@@ -79,7 +80,8 @@ test "the largest menu can be posted, corrected, picked from and ordered" {
     office.edit_menu(it => it.how_to_pay = remark)
     office.pick(ann, [99, 98, 97], [remark, remark, remark])
     office.place_order(9_999)
-    _ = office.dana.send(office.recording_payment(19_998))
-    expect office.first_diner().bill == BillView { due: 19_998, left: 0 }
+    anns = TabKeeper { keeper: office.dana, person_id: ann.id, collector_id: office.dana.id }
+    anns.enter(:payment, 19_998)
+    expect office.diners()[0].bill == BillView { due: 19_998, left: 0 }
   })
 }

@@ -3,14 +3,10 @@
 import extra/data_table { Query }
 import server/scenarios { kill, start }
 import ../share/money { Money }
-import ./calling
 import ./entry { Kind }
 import ./history
 import ./lunch { Stage }
 import ./main { play }
-import ./menus
-import ./ordering
-import ./payments
 import ./tabs { OtherTab }
 import ./helpers/accounts { Account, invited }
 import ./helpers/office { Office, curry, soup, thai_menu }
@@ -259,15 +255,15 @@ fn send_step(office: Office, people: [Account], step: Step) {
       office.edit_menu(it => it.dishes[food - 1].price += if is_up { 0.21 } else { -0.21 })
     :set_lunchtime(days) =>
       office.edit_menu(it => it.lunchtime = days.map(count => it.cutoff + 24h * count))
-    :close => office.dana.send(Server.menus.close_now(office.id))
+    :close => office.close()
     :place(odd_cents, is_by_eli) => {
       who = eli_or_dana(is_by_eli)
       people[who].send(
         office.run_by(people[who]).placing(Money.units(300 + odd_cents), "{names[who]}'s jar")
       )
     }
-    :reopen => office.dana.send(office.reopening())
-    :cancel => office.dana.send(Server.ordering.cancel(office.id))
+    :reopen => office.reopen()
+    :cancel => office.cancel()
     :enter(who, is_with_eli, sum) => {
       tab = tab_of(people, who, eli_or_dana(is_with_eli))
       cents = cents_of(sum, tab.balance().units)
@@ -286,7 +282,7 @@ fn send_step(office: Office, people: [Account], step: Step) {
 }
 
 fn check_call_sheet(office: Office, model: Model) {
-  (sheet, plates) = (office.dana.send(Server.calling.sheet(office.id)), model.plates())
+  (sheet, plates) = (office.sheet(), model.plates())
 
   // The kitchen makes a box for each portion that it hears.
   var boxes = List<Text>()
@@ -318,7 +314,7 @@ fn check_call_sheet(office: Office, model: Model) {
 
 fn check_handout(office: Office, books: Books, lunch: Int) {
   model = books.lunches[lunch]
-  diners = office.dana.send(Server.payments.diners(office.id))
+  diners = office.diners()
   expect diners.size == model.line.size
   for place, person in model.line {
     (diner, plate) =

@@ -2,7 +2,6 @@ import tasks
 import server/scenarios
 import ./lunches { OwnBill }
 import ./main { play }
-import ./menus
 import ./helpers/accounts { Account, invited }
 import ./helpers/office { Crowd, Office, curry, rolls, soup, wait_until }
 
@@ -18,7 +17,7 @@ test "those who eat share the delivery, even if the server crashes as the order 
     Crowd { eli, ann, cy, bo } = office.crowd()
     office.limit(curry, 1)
     office.limit(soup, 0)
-    office.dana.send(Server.menus.close_now(office.id))
+    office.close()
     (same_call, call) = (office.dana.retrying(), office.placing(5.00))
     _ = simulate(() => same_call.post_call(call))
     same_call.send(call)
@@ -62,9 +61,9 @@ test "a placed order has to be reopened to change, which doesn't reopen the pick
     expect office.limit(curry, 0) fails e and e.message == placed
     expect office.edit_menu(it => it.dishes[1].price = 20) fails e and e.message == placed
     expect office.place_order(9.00) fails e and e.message == placed
-    expect office.dana.send(Server.ordering.cancel(office.id)) fails e and e.message == placed
+    expect office.cancel() fails e and e.message == placed
 
-    office.dana.send(office.reopening())
+    office.reopen()
     expect office.pick(ann, [rolls]) fails e and e.message.starts_with("The cutoff has passed")
     office.limit(curry, 0)
     office.place_order(0)
@@ -76,7 +75,7 @@ test "if a dish sells out just as the order is placed, only one of the two happe
   play(() => {
     (office, ann) = (Office(), invited("Ann"))
     office.pick(ann, [curry, soup])
-    office.dana.send(Server.menus.close_now(office.id))
+    office.close()
     both = [office.placing(0), office.limiting(curry, 0)]
     simulate(only: [], () => {
       replies = tasks.map_index(2, it => office.dana.post_call(both[it]))
@@ -89,11 +88,11 @@ test "a canceled lunch takes no picks, and stays canceled" {
   play(() => {
     (office, ann) = (Office(), invited("Ann"))
     office.pick(ann, [curry])
-    office.dana.send(Server.ordering.cancel(office.id))
+    office.cancel()
     canceled = "This lunch has been canceled."
     expect office.pick(ann, [soup]) fails e and e.message == canceled
     expect office.place_order(0) fails e and e.message == canceled
-    expect office.dana.send(office.reopening()) fails e and e.message == canceled
+    expect office.reopen() fails e and e.message == canceled
     expect dues(office, [ann]) == [0]
   })
 }

@@ -1,11 +1,10 @@
 import test_tabs { css }
 import server/scenarios
 import ./main { play }
-import ./ordering
 import ./helpers/accounts { invited }
 import ./helpers/office { Office, curry, rolls, soup }
 import ./helpers/screens { type_amount }
-import ./helpers/week { Week }
+import ./helpers/week { TabKeeper, Week }
 
 with scenarios
 
@@ -62,22 +61,23 @@ test "if an order changes after someone has paid, both sides see the difference"
     (office, ann) = (Office(), invited("Ann"))
     office.pick(ann, [curry, soup])
     office.place_order(0)
-    _ = office.dana.send(office.recording_payment(14.25))
+    anns = TabKeeper { keeper: office.dana, person_id: ann.id, collector_id: office.dana.id }
+    anns.enter(:payment, 14.25)
 
-    office.dana.send(office.reopening())
+    office.reopen()
     expect ann.open_tab("/").texts(css(".your-tab dd")) == ["$14.25", "$0.00", "$0.00"]
     office.place_order(2.00)
     expect ann.open_tab("/").is_visible("Pay Dana $2.00 more")
 
-    office.dana.send(office.reopening())
+    office.reopen()
     office.limit(curry, 0)
     office.place_order(0)
     expect ann.open_tab("/").texts(css(".your-tab > :last-child > *"))
       == ["Your credit with Dana", "$4.50"]
     expect ann.open_tab("/bills").texts(css(".stats dd, .balance")) == ["$0.00", "$4.50 in credit"]
 
-    office.dana.send(office.reopening())
-    office.dana.send(Server.ordering.cancel(office.id))
+    office.reopen()
+    office.cancel()
     expect ann.open_tab("/").texts(css(".your-tab > :last-child > *"))
       == ["Your credit with Dana", "$14.25"]
     tab = office.dana.open_tab("/?section=handout")
@@ -93,7 +93,7 @@ test "a coworker can't read the hand-out list, and the collector's own lunch is 
     office.pick(office.dana, [curry])
     office.place_order(0)
     expect ann.send(Server.payments.diners(office.id)) fails e and e.kind is :forbidden
-    expect office.first_diner().bill?.left == 0 and office.first_diner().tab is none
+    expect office.diners()[0].bill?.left == 0 and office.diners()[0].tab is none
     expect office.dana.send(Server.tabs.list()).is_empty()
   })
 }

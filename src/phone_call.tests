@@ -2,7 +2,6 @@
 // the restaurant writes down the last that it hears of each dish.
 import test_tabs { BrowserTab, css }
 import server/scenarios { wait }
-import ./calling
 import ./main { play }
 import ./helpers/accounts { invited }
 import ./helpers/office { Office, curry, rolls, soup }
@@ -38,7 +37,7 @@ fn check_call(events: [Event]) {
 
   for event in events {
     ids = office.menu().dishes.map(dish => dish.id)
-    picked = office.dana.send(Server.calling.sheet(office.id)).picked
+    picked = office.sheet().picked
     match event {
       :read_aloud => read_aloud(tab, edit written_down)
       :reload => tab.reload()
@@ -53,7 +52,7 @@ fn check_call(events: [Event]) {
   }
 
   read_aloud(tab, edit written_down)
-  wanted = office.dana.send(Server.calling.sheet(office.id)).lines
+  wanted = office.sheet().lines
   expect written_down == Map.of(wanted, line => (line.name, "{line.count}"))
 }
 

@@ -1,7 +1,6 @@
 import tasks
 import server/scenarios { anonymous, kill, start }
 import ./main { play }
-import ./menus
 import ./helpers/accounts { Account, invited, joined }
 import ./helpers/office { Office, curry, pad_thai, rolls, soup, wait_until }
 
@@ -46,11 +45,7 @@ test "calls that were prepared before the cutoff are refused after it" {
     office.pick(ann, [curry])
     (change, leaving) = (office.picking(ann, [curry], ["mild"]), office.withdrawing(ann))
     danas_picks = office.picking(office.dana, [soup])
-    if each(true, false) {
-      wait_until("11:00")
-    } else {
-      office.dana.send(Server.menus.close_now(office.id))
-    }
+    if each(true, false) { wait_until("11:00") } else { office.close() }
 
     too_late = "The cutoff has passed, so your picks weren't changed."
     expect ann.send(change) fails e and e.message == too_late

@@ -153,7 +153,7 @@ test "tomorrow's menu is a link from today's, and has picks of its own" {
     (office, ann) = (Office(), invited("Ann"))
     office.pick(ann, [curry])
     tomorrows = menus.Menu { ..thai_menu(), restaurant: "Deli", cutoff: monday_at("11:00") + 24h }
-    _ = office.dana.send(Server.menus.post(tomorrows))
+    _ = Office.led_by(office.dana, tomorrows)
     tab = ann.open_tab("/")
     expect tab.texts(css("h1")) == ["Thai Garden"]
     tab.click("Tue, Mar 2 · Deli")

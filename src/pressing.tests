@@ -3,10 +3,7 @@
 import test_tabs { BrowserTab, css, role }
 import server/scenarios { wait }
 import ../share/money { Money }
-import ./calling
 import ./main { play }
-import ./menus
-import ./payments
 import ./portions { Portions }
 import ./helpers/accounts { invited, signed_in }
 import ./helpers/office { Office, curry, pad_thai }
@@ -59,13 +56,11 @@ fn two_want_curry() -> Office {
   office = Office()
   for name in ["Ann", "Bo"] { office.pick(invited(name), [curry, pad_thai]) }
   office.pick(invited("Cy"), [pad_thai])
-  office.dana.send(Server.menus.close_now(office.id))
+  office.close()
   office
 }
 
-fn bills(office: Office) -> List<Money> {
-  office.dana.send(Server.payments.diners(office.id)).filter_map(diner => diner.bill?.due)
-}
+fn bills(office: Office) -> List<Money> { office.diners().filter_map(diner => diner.bill?.due) }
 
 // ## A press just after typing
 
@@ -118,7 +113,7 @@ test "the number that's typed over a sold-out dish's 0 is its limit once it's br
     press(tab, "Green curry is sold out", each(:tap, :click, :held_mouse))
     expect tab.value("Portions of Green curry") == if is_typed { "1" } else { "" }
     expect office.limit_of(curry) == if is_typed { some(1) } else { none }
-    expect office.dana.send(Server.payments.diners(office.id)).filter_map(diner => diner.dish)
+    expect office.diners().filter_map(diner => diner.dish)
       == ["Green curry", if is_typed { "Pad thai" } else { "Green curry" }, "Pad thai"]
   })
 }
@@ -189,7 +184,7 @@ fn counts(tab: BrowserTab) -> Map<Text, Text> {
 }
 
 fn wanted(office: Office) -> Map<Text, Text> {
-  lines = office.dana.send(Server.calling.sheet(office.id)).lines
+  lines = office.sheet().lines
   Map.of(lines, line => (line.name, "{line.count}"))
 }
 

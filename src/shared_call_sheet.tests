@@ -60,7 +60,7 @@ test "an order that has just been placed again stands until it has been read" {
     tab = office.dana.open_tab("/?section=call")
     tab.set_network(:offline)
     admins = office.run_by(signed_in("admin"))
-    admins.dana.send(office.reopening())
+    admins.reopen()
     admins.limit(curry, 0)
     admins.place_order(0)
 

@@ -5,8 +5,7 @@ import ../share/money { Price }
 import ./main { play }
 import ./menu { Menu }
 import ./menus
-import ./ordering
-import ./helpers/accounts { Account, invited, signed_in }
+import ./helpers/accounts { invited, signed_in }
 import ./helpers/office { Office, curry, monday_at, thai_menu }
 
 with scenarios
@@ -18,17 +17,13 @@ fn menu_for(day: Int, how_to_pay: Str, price: Price, restaurant: Str = "Thai Gar
   menu
 }
 
-fn post(poster: Account, menu: Menu) -> Office {
-  Office { dana: poster, id: poster.send(Server.menus.post(menu)) }
-}
-
 test "a new menu starts from the last that was posted, whatever its date" with test_tabs {
   play(() => {
     dana = invited("Dana", :coordinator)
     (day, is_canceled) = each((365, true), (4, false))
-    first = post(dana, menu_for(day, "Venmo @old", 12.50))
-    if is_canceled { dana.send(Server.ordering.cancel(first.id)) }
-    _ = post(dana, menu_for(1, "Cash only", 15.00))
+    first = Office.led_by(dana, menu_for(day, "Venmo @old", 12.50))
+    if is_canceled { first.cancel() }
+    _ = Office.led_by(dana, menu_for(1, "Cash only", 15.00))
 
     tab = dana.open_tab("/post")
     expect tab.value("How to pay") == "Cash only"
@@ -41,8 +36,8 @@ test "a coordinator's instructions outlast any number of other people's menus" w
   set_time_limit(2m)
   play(() => {
     (dana, eli) = (invited("Dana", :coordinator), invited("Eli", :coordinator))
-    _ = post(dana, menu_for(1, "Cash only", 15.00))
-    for day in 2..63 { _ = post(eli, menu_for(day, "Eli's jar", 16.00)) }
+    _ = Office.led_by(dana, menu_for(1, "Cash only", 15.00))
+    for day in 2..63 { _ = Office.led_by(eli, menu_for(day, "Eli's jar", 16.00)) }
     expect dana.open_tab("/post").value("How to pay") == "Cash only"
   })
 }
@@ -63,7 +58,7 @@ test "suggestions go by the order of posting, whatever becomes of each menu" (pl
     var offices = List<Office>()
     for index, plan in plans {
       menu = menu_for(365 * plan.years_ahead, "Jar {index}", 10, "Cafe {plan.restaurant}")
-      offices.push(post(posters[plan.poster], menu))
+      offices.push(Office.led_by(posters[plan.poster], menu))
     }
 
     for index, plan in reverse plans {
@@ -74,7 +69,7 @@ test "suggestions go by the order of posting, whatever becomes of each menu" (pl
           it.how_to_pay += ", corrected"
           it.dishes[0].price = 11
         })
-        :canceled => office.dana.send(Server.ordering.cancel(office.id))
+        :canceled => office.cancel()
         :covered => {
           office.pick(office.dana, [curry])
           office.run_by(posters[1 - plan.poster]).place_order(0, "The cover's jar")

@@ -2,7 +2,6 @@ import calls { Edit }
 import test_tabs { css }
 import server/scenarios { wait }
 import ./main { play }
-import ./ordering
 import ./helpers/accounts { invited }
 import ./helpers/office { Office, curry, rolls, soup }
 import ./helpers/screens { type_amount }
@@ -106,11 +105,7 @@ test "a tab has the instructions of its latest lunch that wasn't canceled" {
       office = week.post(day)
       office.edit_menu(it => it.how_to_pay = "Day {day}")
       office.pick(week.ann, [curry])
-      if day == 366 {
-        office.dana.send(Server.ordering.cancel(office.id))
-      } else {
-        office.place_order(0)
-      }
+      if day == 366 { office.cancel() } else { office.place_order(0) }
     }
 
     _ = week.bill(week.bo, 8.00, day: 3)

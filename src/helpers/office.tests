@@ -3,8 +3,7 @@ import calls { Edit, ExportCall, Seen }
 import time
 import server/scenarios { wait }
 import ../../share/money { Amount, Price }
-import ../calling
-import ../entries { Receipt }
+import ../calling { CallSheet }
 import ../lunches { LunchView }
 import ../menu { Dish, DishId, Menu }
 import ../menus
@@ -44,8 +43,8 @@ pub data Office { dana: Account, id: Text }
 
 pub fn Office.new() -> Office { Office.led_by(invited("Dana", :coordinator)) }
 
-pub fn Office.led_by(dana: Account) -> Office {
-  Office { dana, id: dana.send(Server.menus.post(thai_menu())) }
+pub fn Office.led_by(dana: Account, menu: Menu = thai_menu()) -> Office {
+  Office { dana, id: dana.send(Server.menus.post(menu)) }
 }
 
 // The same lunch, with another coordinator doing Dana's part.
@@ -102,8 +101,12 @@ pub fn Office.limiting(self, dish: DishId, limit: Portions?) -> ExportCall<()> {
 
 pub fn Office.limit(self, dish: DishId, limit: Portions?) { @dana.send(@limiting(dish, limit)) }
 
+pub fn Office.close(self) { @dana.send(Server.menus.close_now(@id)) }
+
+pub fn Office.sheet(self) -> CallSheet { @dana.send(Server.calling.sheet(@id)) }
+
 pub fn Office.placing(self, extra: Price, how_to_pay: Str = "") -> ExportCall<()> {
-  sheet = @dana.send(Server.calling.sheet(@id))
+  sheet = @sheet()
   Server.ordering.place(
     @id,
     Seen.of(sheet.lines),
@@ -114,21 +117,19 @@ pub fn Office.placing(self, extra: Price, how_to_pay: Str = "") -> ExportCall<()
 }
 
 pub fn Office.place_order(self, extra: Price, how_to_pay: Str = "") {
-  @dana.send(Server.menus.close_now(@id))
+  @close()
   @dana.send(@placing(extra, how_to_pay))
 }
 
 pub fn Office.reopening(self) -> ExportCall<()> {
-  Server.ordering.reopen(@id, Seen.of(@dana.send(Server.calling.sheet(@id)).lines))
+  Server.ordering.reopen(@id, Seen.of(@sheet().lines))
 }
 
-pub fn Office.first_diner(self) -> Diner { copy @dana.send(Server.payments.diners(@id))[0] }
+pub fn Office.reopen(self) { @dana.send(@reopening()) }
 
-// A payment on the tab of whoever is first in line.
-pub fn Office.recording_payment(self, amount: Amount) -> ExportCall<Receipt> {
-  tab = @first_diner().tab else panic("the coordinator who is paid has no tab")
-  Server.entries.enter(Seen.of(tab.standing), :payment, amount, "")
-}
+pub fn Office.cancel(self) { @dana.send(Server.ordering.cancel(@id)) }
+
+pub fn Office.diners(self) -> List<Diner> { @dana.send(Server.payments.diners(@id)) }
 
 pub data Crowd { eli: Account, ann: Account, cy: Account, bo: Account }
 

@@ -4,7 +4,6 @@ import ../../share/money { Amount, Money, Price }
 import ../entries { Receipt }
 import ../entry { Kind }
 import ../menu { Menu }
-import ../menus
 import ../tabs { Statement }
 import ./accounts { Account, invited }
 import ./office { Office, curry, monday_at, thai_menu }
@@ -31,7 +30,7 @@ pub fn Week.with_anns_three_bills() -> Week {
 
 pub fn Week.post(self, day: Int) -> Office {
   menu = Menu { ..thai_menu(), lunchtime: monday_at("12:30") + 24h * day }
-  Office { dana: @dana, id: @dana.send(Server.menus.post(menu)) }
+  Office.led_by(@dana, menu)
 }
 
 // Orders a lunch for just this person. Dana places it, unless another `placer` is given.
