@@ -7,7 +7,7 @@ import ./main { play }
 import ./people
 import ./tabs
 import ./helpers/accounts { Account, invited, joined, signed_in }
-import ./helpers/office { Office, curry, rolls, soup }
+import ./helpers/posted_lunch { PostedLunch, curry, rolls, soup }
 import ./helpers/week { TabKeeper, Week }
 
 // This fails if a user can see or change what's another's, or use what's only for staff. It finds
@@ -47,10 +47,10 @@ test "only staff can tell what a member's email address is" with scenarios {
       () => admin.post_call(Server.people.invite("Ann", "ann@example.com", :coworker)),
       () => admin.post_call(Server.people.invite("Ann", "amy@example.com", :coworker)),
     )
-    office = Office()
-    office.pick(bo, [curry])
+    lunch = PostedLunch()
+    lunch.pick(bo, [curry])
     for outsider in [bo.client, anonymous()] {
-      for call in [office.placing(0), office.limiting(curry, 0), office.reopening()] {
+      for call in [lunch.placing(0), lunch.limiting(curry, 0), lunch.reopening()] {
         _ = outsider.post_call(call)
       }
     }
@@ -60,36 +60,41 @@ test "only staff can tell what a member's email address is" with scenarios {
 test "a coworker can't tell what another has picked or noted" with scenarios {
   set_time_limit(5m)
   two_worlds.run(play, worlds => {
-    (office, ann, bo) = (Office(), invited("Ann"), invited("Bo"))
-    (one, other) = (office.picking(ann, [curry], ["No nuts"]), office.picking(ann, [soup, rolls]))
+    (lunch, ann, bo) = (PostedLunch(), invited("Ann"), invited("Bo"))
+    (one, other) = (lunch.picking(ann, [curry], ["No nuts"]), lunch.picking(ann, [soup, rolls]))
     _ = worlds.secretly_either(
       owner: ann.client,
       outsiders: [copy bo.client, anonymous()],
       () => ann.post_call(one),
       () => ann.post_call(other),
     )
-    office.pick(bo, [curry])
+    lunch.pick(bo, [curry])
   })
 }
 
 test "a coworker can't tell whether another has paid" with scenarios {
   set_time_limit(5m)
   two_worlds.run(play, worlds => {
-    (office, ann, bo) = (Office(), invited("Ann"), invited("Bo"))
-    office.pick(ann, [curry])
-    office.pick(bo, [soup])
-    office.place_order(0)
-    anns = TabKeeper { keeper: office.dana, person_id: ann.id, collector_id: office.dana.id }
+    (lunch, ann, bo) = (PostedLunch(), invited("Ann"), invited("Bo"))
+    lunch.pick(ann, [curry])
+    lunch.pick(bo, [soup])
+    lunch.place_order(0)
+    anns = TabKeeper {
+      keeper: lunch.coordinator,
+      person_id: ann.id,
+      collector_id: lunch.coordinator.id,
+    }
+
     paying = anns.entering(:payment, 14.25)
     _ = worlds.secretly(
       owner: ann.client,
       outsiders: [copy bo.client],
-      () => office.dana.post_call(paying),
+      () => lunch.coordinator.post_call(paying),
     )
     _ = bo.post_call(paying)
 
     // The test can't make up a withdrawal that works by itself.
-    later = Office.led_by(office.dana)
+    later = PostedLunch.led_by(lunch.coordinator)
     later.pick(bo, [curry])
     bo.send(later.withdrawing(bo))
   })
@@ -196,11 +201,11 @@ fn set_up_users(name: Str, has_entries: Bool) -> Customer {
 
 // Leaves one lunch that has been ordered, and one that's still open.
 fn have_lunches(coordinator: Account, user: Account, name: Str) {
-  ordered = Office.led_by(coordinator)
+  ordered = PostedLunch.led_by(coordinator)
   ordered.pick(user, [soup], ["An earlier note from {name}"])
   ordered.place_order(3.00)
 
-  open = Office.led_by(coordinator)
+  open = PostedLunch.led_by(coordinator)
   open.edit_menu(it => it.phone = "555-0143")
   open.edit_menu(it => it.lunchtime = it.cutoff + 24h)
   open.limit(rolls, 2)

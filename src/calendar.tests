@@ -8,7 +8,7 @@ import ./lunches
 import ./main { play }
 import ./tabs
 import ./helpers/accounts { Account, invited }
-import ./helpers/office { Office, curry, monday_at }
+import ./helpers/posted_lunch { PostedLunch, curry, monday_at }
 
 // In steps of six hours, so that ties are common.
 type Quarters = Int where 0 <= it <= 6
@@ -25,23 +25,23 @@ fn post_all(plans: [Plan], diner: Account) -> List<Posted> {
   dana = invited("Dana", :coordinator)
   var posted = List<Posted>()
   for index, plan in plans {
-    (office, restaurant) = (Office.led_by(dana), "Cafe {index}")
+    (lunch, restaurant) = (PostedLunch.led_by(dana), "Cafe {index}")
     cutoff = monday_at("11:00") + 6h * plan.until_cutoff
     lunchtime = plan.then_until_lunch.map(quarters => cutoff + 6h * quarters)
-    office.edit_menu(it => {
+    lunch.edit_menu(it => {
       it.restaurant = restaurant
       it.cutoff = cutoff
       it.lunchtime = lunchtime
     })
 
-    office.pick(diner, [curry])
+    lunch.pick(diner, [curry])
     match plan.fate {
       :open => {}
-      :ordered => office.place_order(0)
-      :canceled => office.cancel()
+      :ordered => lunch.place_order(0)
+      :canceled => lunch.cancel()
     }
 
-    posted.push(Posted { restaurant, day: lunchtime else office.menu().cutoff, fate: plan.fate })
+    posted.push(Posted { restaurant, day: lunchtime else lunch.menu().cutoff, fate: plan.fate })
   }
 
   posted.sorted_by(it => it.day)

@@ -2,12 +2,12 @@ import tasks
 import server/scenarios
 import ./main { play }
 import ./helpers/accounts { invited }
-import ./helpers/office { Office, curry, rolls, soup }
+import ./helpers/posted_lunch { PostedLunch, curry, rolls, soup }
 
 with scenarios
 
-fn read_aloud(office: Office) -> List<Text> {
-  office.sheet().lines.map(line => {
+fn read_aloud(lunch: PostedLunch) -> List<Text> {
+  lunch.sheet().lines.map(line => {
     notes = line.variations.map(it => ", {it.count} {it.note}").join("")
     "{line.count} {line.name}{notes}: {line.cost}"
   })
@@ -15,33 +15,33 @@ fn read_aloud(office: Office) -> List<Text> {
 
 test "the list is redone as dishes run out, and as they come back" {
   play(() => {
-    office = Office()
-    _ = office.crowd()
+    lunch = PostedLunch()
+    _ = lunch.crowd()
     as_picked: List<Text> = ["1 Pad thai: 12.50", "3 Green curry, 2 Mild: 42.75"]
-    expect read_aloud(office) == as_picked
+    expect read_aloud(lunch) == as_picked
 
-    office.limit(curry, 1)
-    expect read_aloud(office)
+    lunch.limit(curry, 1)
+    expect read_aloud(lunch)
       == ["1 Pad thai: 12.50", "1 Green curry, 1 Mild: 14.25", "2 Tom yum, 1 Extra lime: 19.50"]
-    office.limit(soup, 0)
-    expect read_aloud(office) == ["2 Pad thai, 1 No peanuts: 25.00", "1 Green curry, 1 Mild: 14.25"]
-    office.limit(curry, none)
-    expect read_aloud(office) == as_picked
+    lunch.limit(soup, 0)
+    expect read_aloud(lunch) == ["2 Pad thai, 1 No peanuts: 25.00", "1 Green curry, 1 Mild: 14.25"]
+    lunch.limit(curry, none)
+    expect read_aloud(lunch) == as_picked
   })
 }
 
 test "four people race for two portions, and the first two in line get them" {
   play(() => {
-    office = Office()
-    office.limit(curry, 2)
+    lunch = PostedLunch()
+    lunch.limit(curry, 2)
     people = ["Ann", "Bo", "Cy", "Eli"].map(name => invited(name))
-    call = office.picking(people[0], [curry, rolls])
+    call = lunch.picking(people[0], [curry, rolls])
     simulate(only: [], () => {
       _ = tasks.map_index(people.size, it => people[it].send(call))
     })
 
     for person in people {
-      mine = office.seen_by(person).mine else panic("everyone has picked")
+      mine = lunch.seen_by(person).mine else panic("everyone has picked")
       expect mine.meal?.dish.id == if mine.place <= 2 { curry } else { rolls }
     }
   })
@@ -49,23 +49,23 @@ test "four people race for two portions, and the first two in line get them" {
 
 test "only a coordinator reads the call sheet or sets a limit, and only for a real dish" {
   play(() => {
-    (office, ann) = (Office(), invited("Ann"))
-    expect ann.send(Server.calling.sheet(office.id)) fails e and e.kind is :forbidden
-    expect ann.send(office.limiting(curry, 0)) fails e and e.kind is :forbidden
-    expect office.limit(99, 0) fails e and e.message == "That dish is no longer on the menu."
+    (lunch, ann) = (PostedLunch(), invited("Ann"))
+    expect ann.send(Server.calling.sheet(lunch.id)) fails e and e.kind is :forbidden
+    expect ann.send(lunch.limiting(curry, 0)) fails e and e.kind is :forbidden
+    expect lunch.limit(99, 0) fails e and e.message == "That dish is no longer on the menu."
   })
 }
 
 test "each note is said with its own dish, and only notes that read the same are said together" {
   play(() => {
-    office = Office()
-    office.limit(rolls, 0)
+    lunch = PostedLunch()
+    lunch.limit(rolls, 0)
     for index, note in ["NO CRÈME", "\u{a0}no crème", "no creme", " \u{a0}"] {
-      office.pick(invited("diner{index}"), [rolls, curry], ["For the rolls", note])
+      lunch.pick(invited("diner{index}"), [rolls, curry], ["For the rolls", note])
     }
 
-    office.pick(office.dana, [soup], ["no crème"])
-    expect read_aloud(office)
+    lunch.pick(lunch.coordinator, [soup], ["no crème"])
+    expect read_aloud(lunch)
       == ["4 Green curry, 2 NO CRÈME, 1 no creme: 57.00", "1 Tom yum, 1 no crème: 9.75"]
   })
 }

@@ -4,7 +4,7 @@ import server/scenarios { wait }
 import ./main { play }
 import ./menu { Dish }
 import ./helpers/accounts { invited }
-import ./helpers/office { Office, curry, soup, wait_until }
+import ./helpers/posted_lunch { PostedLunch, curry, soup, wait_until }
 import ./helpers/screens { open_call_sheet, script }
 
 with scenarios
@@ -12,9 +12,9 @@ with test_tabs
 
 test "the coordinator marks what has run out, and reads the new list" {
   play(() => {
-    office = Office()
-    _ = office.crowd()
-    tab = open_call_sheet(office)
+    lunch = PostedLunch()
+    _ = lunch.crowd()
+    tab = open_call_sheet(lunch)
     expect script(tab) == ["1 × Pad thai", "3 × Green curry", "2 of them: “Mild”"]
     expect tab.texts(css(".total span")) == ["4 lunches", "$55.25"]
 
@@ -39,11 +39,11 @@ test "the coordinator marks what has run out, and reads the new list" {
 test "on a phone, the first of 12 dishes is marked sold out from its own line" {
   set_time_limit(2m)
   play(() => {
-    office = Office()
+    lunch = PostedLunch()
     dishes = List.filled_by(13, id => Dish { id, name: "Dish {id}", price: 10 })
-    office.edit_menu(it => it.dishes = dishes)
-    for id in 0..12 { office.pick(invited("diner{id}"), [id, 12]) }
-    tab = office.dana.open_tab("/?section=call")
+    lunch.edit_menu(it => it.dishes = dishes)
+    for id in 0..12 { lunch.pick(invited("diner{id}"), [id, 12]) }
+    tab = lunch.coordinator.open_tab("/?section=call")
     tab.resize(390, 800)
     (line, button) = (tab.bounding_box("Said Dish 0"), tab.bounding_box("Mark sold out: Dish 0"))
     expect (button.y - line.y).abs() < line.height and button.x + button.width <= 390
@@ -51,23 +51,23 @@ test "on a phone, the first of 12 dishes is marked sold out from its own line" {
 
     tab.click("Mark sold out: Dish 0")
     expect script(tab) == dishes[1..].map(dish => "1 × {dish.name}")
-    expect office.limit_of(0) == 0
+    expect lunch.limit_of(0) == 0
   })
 }
 
 test "a dish that was marked from its line is called off, and can be brought back in the panel" {
   play(() => {
-    office = Office()
-    office.pick(invited("Ann"), [curry, soup])
-    tab = open_call_sheet(office)
+    lunch = PostedLunch()
+    lunch.pick(invited("Ann"), [curry, soup])
+    tab = open_call_sheet(lunch)
     for target in ["Said Green curry", "Mark sold out: Green curry"] { tab.click(target) }
     expect script(tab) == ["0 × Green curry", "Say again: you asked for 1", "1 × Tom yum"]
     tab.click("Green curry is sold out")
     expect script(tab) == ["1 × Green curry"]
     tab.click("Mark sold out: Green curry")
-    expect office.limit_of(curry) == 0
+    expect lunch.limit_of(curry) == 0
 
-    office.place_order(0)
+    lunch.place_order(0)
     wait(3s)
     expect not tab.is_visible("Mark sold out: Tom yum")
   })
@@ -75,13 +75,13 @@ test "a dish that was marked from its line is called off, and can be brought bac
 
 test "a line that changes after it was said has to be said again" {
   play(() => {
-    office = Office()
-    _ = office.crowd()
-    office.limit(curry, 1)
-    tab = open_call_sheet(office)
+    lunch = PostedLunch()
+    _ = lunch.crowd()
+    lunch.limit(curry, 1)
+    tab = open_call_sheet(lunch)
     expect tab.value("Portions of Green curry") == "1"
     for dish in ["Pad thai", "Green curry", "Tom yum"] { tab.click("Said {dish}") }
-    office.limit(soup, 0)
+    lunch.limit(soup, 0)
     wait(3s)
     expect tab.texts(css(".script strong, .script .badge")) == [
       "2 × Pad thai",
@@ -96,11 +96,11 @@ test "a line that changes after it was said has to be said again" {
 
 test "a line has to be said again if only its notes have changed" {
   play(() => {
-    office = Office()
-    office.pick(invited("Ann"), [curry, soup], ["", "No shrimp"])
-    office.pick(invited("Bo"), [soup])
-    office.limit(soup, 1)
-    tab = open_call_sheet(office)
+    lunch = PostedLunch()
+    lunch.pick(invited("Ann"), [curry, soup], ["", "No shrimp"])
+    lunch.pick(invited("Bo"), [soup])
+    lunch.limit(soup, 1)
+    tab = open_call_sheet(lunch)
     tab.click("Said Tom yum")
     tab.click("Green curry is sold out")
     expect script(tab) == ["1 × Tom yum", "“No shrimp”", "Say again: the notes have changed"]
@@ -109,10 +109,10 @@ test "a line has to be said again if only its notes have changed" {
 
 test "a dish that has to be called off is still on the list after a reload" {
   play(() => {
-    office = Office()
-    office.pick(invited("Ann"), [curry, soup])
-    office.limit(curry, 0)
-    tab = open_call_sheet(office)
+    lunch = PostedLunch()
+    lunch.pick(invited("Ann"), [curry, soup])
+    lunch.limit(curry, 0)
+    tab = open_call_sheet(lunch)
     tab.click("Said Tom yum")
     tab.click("Green curry is sold out")
     tab.reload()
@@ -122,23 +122,23 @@ test "a dish that has to be called off is still on the list after a reload" {
 
 test "every note for a dish is on the screen" {
   play(() => {
-    office = Office()
-    _ = office.crowd()
-    office.pick(office.dana, [curry], ["Shellfish allergy"])
-    expect script(open_call_sheet(office))
+    lunch = PostedLunch()
+    _ = lunch.crowd()
+    lunch.pick(lunch.coordinator, [curry], ["Shellfish allergy"])
+    expect script(open_call_sheet(lunch))
       == ["1 × Pad thai", "4 × Green curry", "2 of them: “Mild”", "1 of them: “Shellfish allergy”"]
   })
 }
 
 test "a tick can be taken back, and belongs to its own lunch" {
   play(() => {
-    (office, ann) = (Office(), invited("Ann"))
-    deli = Office.led_by(office.dana)
+    (lunch, ann) = (PostedLunch(), invited("Ann"))
+    deli = PostedLunch.led_by(lunch.coordinator)
     deli.edit_menu(it => it.restaurant = "Deli")
-    office.pick(ann, [curry])
+    lunch.pick(ann, [curry])
     deli.pick(ann, [curry])
     deli.place_order(0)
-    tab = office.dana.open_tab("/lunches/{office.id}?section=call")
+    tab = lunch.coordinator.open_tab("/lunches/{lunch.id}?section=call")
     tab.click("Said Green curry")
     is_said = each(true, false)
     if not is_said { tab.click("Said Green curry") }
@@ -153,19 +153,19 @@ test "a tick can be taken back, and belongs to its own lunch" {
 
 test "nothing is shown as settled before it is" {
   play(() => {
-    (office, ann) = (Office(), invited("Ann"))
-    office.pick(ann, [curry])
-    (tab, hers) = (open_call_sheet(office), ann.open_tab("/"))
+    (lunch, ann) = (PostedLunch(), invited("Ann"))
+    lunch.pick(ann, [curry])
+    (tab, hers) = (open_call_sheet(lunch), ann.open_tab("/"))
     warning = "People are still picking, so this list may change."
     expect tab.is_visible(warning)
 
-    office.close()
+    lunch.close()
     wait(3s)
     expect not tab.is_visible(warning) and hers.is_visible("As things stand, you're getting")
-    office.place_order(1.00)
+    lunch.place_order(1.00)
     wait(3s)
     expect hers.is_visible("You're getting") and hers.is_visible("Pay Dana $15.25")
-    office.reopen()
+    lunch.reopen()
     wait(3s)
     expect hers.is_visible("As things stand, you're getting")
   })
@@ -173,11 +173,11 @@ test "nothing is shown as settled before it is" {
 
 test "once the order is placed, each person sees what they get and what to pay" {
   play(() => {
-    office = Office()
-    crowd = office.crowd()
-    office.limit(curry, 1)
+    lunch = PostedLunch()
+    crowd = lunch.crowd()
+    lunch.limit(curry, 1)
     wait_until("11:05")
-    (tab, ann) = (open_call_sheet(office), crowd.ann.open_tab("/"))
+    (tab, ann) = (open_call_sheet(lunch), crowd.ann.open_tab("/"))
     tab.click("Tom yum is sold out")
     tab.type("Delivery and tip", "5")
     tab.set_network(each(:ok, :lost_reply(1)))
@@ -201,8 +201,8 @@ test "once the order is placed, each person sees what they get and what to pay" 
 
 test "a canceled lunch says so, and gives way to the one that replaces it" {
   play(() => {
-    office = Office()
-    (tab, ann) = (open_call_sheet(office), office.crowd().ann.open_tab("/"))
+    lunch = PostedLunch()
+    (tab, ann) = (open_call_sheet(lunch), lunch.crowd().ann.open_tab("/"))
     wait(3s)
     tab.click("Manage this lunch")
     tab.click("Cancel this lunch")
@@ -210,7 +210,7 @@ test "a canceled lunch says so, and gives way to the one that replaces it" {
     wait(3s)
     expect ann.texts(css(".passed-over, .verdict h2, .bill")) == ["This lunch was canceled"]
     expect script(tab).is_empty()
-    _ = Office.led_by(office.dana)
+    _ = PostedLunch.led_by(lunch.coordinator)
     wait(3s)
     expect ann.is_visible("Submit my picks")
       and ann.is_visible("Mon, Mar 1 · Thai Garden (canceled)")
@@ -220,8 +220,8 @@ test "a canceled lunch says so, and gives way to the one that replaces it" {
 
 test "the coordinator closes picks early, with nobody in line" {
   play(() => {
-    office = Office()
-    tab = open_call_sheet(office)
+    lunch = PostedLunch()
+    tab = open_call_sheet(lunch)
     expect tab.is_visible("There's nothing to order.")
     tab.click("Manage this lunch")
     tab.click("Close picks now")
@@ -232,8 +232,8 @@ test "the coordinator closes picks early, with nobody in line" {
 
 test "a coworker is offered none of the coordinator's tools, even at their address" {
   play(() => {
-    office = Office()
-    tab = invited("Ann").open_tab("/lunches/{office.id}?section=call")
+    lunch = PostedLunch()
+    tab = invited("Ann").open_tab("/lunches/{lunch.id}?section=call")
     expect tab.is_visible("Your picks")
     expect not tab.is_visible("Call sheet") and not tab.is_visible("Manage this lunch")
   })

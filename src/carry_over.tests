@@ -3,7 +3,7 @@ import server/saved_state
 import ../share/money { Money }
 import ./bill { Bill }
 import ./lunch { Cover, Lunch }
-import ./helpers/office { monday_at, thai_menu }
+import ./helpers/posted_lunch { monday_at, thai_menu }
 
 const people: [Str] = ["ann", "dana", "eli"]
 

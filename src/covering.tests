@@ -4,7 +4,7 @@ import test_tabs { css }
 import server/scenarios { wait }
 import ./main { play }
 import ./helpers/accounts { Account, invited }
-import ./helpers/office { Office, curry, soup, wait_until }
+import ./helpers/posted_lunch { PostedLunch, curry, soup, wait_until }
 
 with scenarios
 with test_tabs
@@ -18,9 +18,9 @@ fn told_to_pay(person: Account, screen: Str) -> List<Text> {
 
 test "people pay the coordinator who placed the order" {
   play(() => {
-    (office, eli, ann) = (Office(), invited("Eli", :coordinator), invited("Ann"))
-    office.pick(ann, [curry])
-    office.run_by(eli).place_order(0)
+    (lunch, eli, ann) = (PostedLunch(), invited("Eli", :coordinator), invited("Ann"))
+    lunch.pick(ann, [curry])
+    lunch.run_by(eli).place_order(0)
     expect ann.open_tab("/").texts(css(".bill strong")) == ["Pay Eli $14.25"]
 
     // He left his instructions blank, which doesn't bring Dana's back.
@@ -33,15 +33,15 @@ test "people pay the coordinator who placed the order" {
 test "Eli covers for Dana, and is still paid once she has placed the order again" {
   set_time_limit(2m)
   play(() => {
-    (office, eli, ann) = (Office(), invited("Eli", :coordinator), invited("Ann"))
-    office.edit_menu(it => {
+    (lunch, eli, ann) = (PostedLunch(), invited("Eli", :coordinator), invited("Ann"))
+    lunch.edit_menu(it => {
       it.how_to_pay = "Dana's desk"
       it.dishes[3].price = 8.00
     })
 
-    office.pick(ann, [curry])
-    office.pick(eli, [soup])
-    office.pick(office.dana, [soup])
+    lunch.pick(ann, [curry])
+    lunch.pick(eli, [soup])
+    lunch.pick(lunch.coordinator, [soup])
     elis = eli.open_tab("/?section=call")
     for target in ["Manage this lunch", "Close picks now", "Close picks"] { elis.click(target) }
     expect elis.is_visible(warning)
@@ -51,7 +51,7 @@ test "Eli covers for Dana, and is still paid once she has placed the order again
 
     expect told_to_pay(ann, "/") == ["Pay Eli $15.26", "Eli's jar"]
     expect told_to_pay(ann, "/bills") == ["Eli's jar", "Pay Eli $15.26"]
-    expect told_to_pay(office.dana, "/") == ["Pay Eli $9.00", "Eli's jar"]
+    expect told_to_pay(lunch.coordinator, "/") == ["Pay Eli $9.00", "Eli's jar"]
     expect told_to_pay(eli, "/") == ["Paid $9.00"]
     expect eli.open_tab("/bills").texts(css(".collector")) == ["Eli", "Eli"]
     elis.click("Hand out")
@@ -59,24 +59,24 @@ test "Eli covers for Dana, and is still paid once she has placed the order again
       == ["Collect $15.26", "Pays the restaurant", "Collect $9.00"]
     elis.click("Collect $15.26: Ann")
 
-    danas = office.dana.open_tab("/?section=call")
+    danas = lunch.coordinator.open_tab("/?section=call")
     for target in ["Reopen the order", "Green curry is sold out"] { danas.click(target) }
     expect not danas.is_visible(warning) and not danas.is_visible(question)
     danas.click("I've placed the order")
     expect ann.open_tab("/").texts(css(".your-tab > :last-child > *"))
       == ["Your credit with Eli", "$15.26"]
     expect told_to_pay(ann, "/bills") == ["Eli's jar", "$15.26 in credit"]
-    expect told_to_pay(office.dana, "/") == ["Pay Eli $9.50", "Eli's jar"]
+    expect told_to_pay(lunch.coordinator, "/") == ["Pay Eli $9.50", "Eli's jar"]
     expect told_to_pay(eli, "/") == ["Paid $9.51"]
   })
 }
 
 test "an order that's owed to its poster stays so when another places it again" {
   play(() => {
-    (office, eli, ann) = (Office(), invited("Eli", :coordinator), invited("Ann"))
-    office.pick(ann, [curry])
+    (lunch, eli, ann) = (PostedLunch(), invited("Eli", :coordinator), invited("Ann"))
+    lunch.pick(ann, [curry])
     wait_until("11:00")
-    danas = office.dana.open_tab("/?section=call")
+    danas = lunch.coordinator.open_tab("/?section=call")
     expect not danas.is_visible(warning) and not danas.is_visible(question)
     danas.click("I've placed the order")
 
@@ -90,19 +90,19 @@ test "an order that's owed to its poster stays so when another places it again" 
 
 test "someone who was told that they'd be paid is stopped if another has got there first" {
   play(() => {
-    (office, eli, ann) = (Office(), invited("Eli", :coordinator), invited("Ann"))
-    office.pick(ann, [curry])
+    (lunch, eli, ann) = (PostedLunch(), invited("Eli", :coordinator), invited("Ann"))
+    lunch.pick(ann, [curry])
     wait_until("11:00")
     tab = eli.open_tab("/?section=call")
     tab.type(question, "Eli's jar")
     tab.set_network(:late_request(5s))
     tab.click("I've placed the order")
-    office.place_order(0)
-    office.reopen()
+    lunch.place_order(0)
+    lunch.reopen()
     tab.set_network(:ok)
     wait(20s)
     expect tab.has_text(css("body"), "Who is paid for this lunch has just changed.")
-    expect not tab.is_visible(warning) and office.seen_by(ann).phase is :calling
+    expect not tab.is_visible(warning) and lunch.seen_by(ann).phase is :calling
 
     tab.click("I've placed the order")
     expect told_to_pay(ann, "/") == ["Pay Dana $14.25", "Cash, or Venmo @dana"]
@@ -111,15 +111,15 @@ test "someone who was told that they'd be paid is stopped if another has got the
 
 test "of two coordinators who place an order at once, the one who isn't refused is paid" {
   play(() => {
-    (office, ann, names) = (Office(), invited("Ann"), ["Eli", "Fay"])
-    office.pick(ann, [curry])
+    (lunch, ann, names) = (PostedLunch(), invited("Ann"), ["Eli", "Fay"])
+    lunch.pick(ann, [curry])
     wait_until("11:00")
     both = names.map(name => invited(name, :coordinator))
-    placings = List.filled_by(2, it => office.run_by(both[it]).placing(0, "{names[it]}'s jar"))
+    placings = List.filled_by(2, it => lunch.run_by(both[it]).placing(0, "{names[it]}'s jar"))
     simulate(only: [], () => {
       replies = tasks.map_index(2, it => both[it].post_call(placings[it]))
       [first] = [0, 1].filter(it => replies[it].status() == 200) else panic("just one is accepted")
-      seen = office.seen_by(ann)
+      seen = lunch.seen_by(ann)
       expect seen.coordinator == names[first] and seen.menu.how_to_pay == "{names[first]}'s jar"
     })
   })

@@ -5,7 +5,7 @@ import ./main { play }
 import ./people
 import ./tabs
 import ./helpers/accounts { id_of, joined, signed_in }
-import ./helpers/office { curry, soup }
+import ./helpers/posted_lunch { curry, soup }
 import ./helpers/week { TabKeeper, Week }
 
 with scenarios

@@ -2,17 +2,17 @@ import test_tabs { css }
 import server/scenarios { wait }
 import ./main { play }
 import ./helpers/accounts { invited }
-import ./helpers/office { Office, curry, soup }
+import ./helpers/posted_lunch { PostedLunch, curry, soup }
 
 with scenarios
 
 test "the history has what someone really got, and nothing for a canceled lunch" with test_tabs {
   play(() => {
-    (ordered, ann) = (Office(), invited("Ann"))
+    (ordered, ann) = (PostedLunch(), invited("Ann"))
     ordered.pick(ann, [curry, soup])
     ordered.limit(curry, 0)
     ordered.place_order(1.00)
-    canceled = Office.led_by(ordered.dana)
+    canceled = PostedLunch.led_by(ordered.coordinator)
     canceled.pick(ann, [curry])
     canceled.edit_menu(it => it.restaurant = "Deli")
     canceled.cancel()
@@ -30,13 +30,13 @@ test "the history has what someone really got, and nothing for a canceled lunch"
 
 test "each page starts where the last one ends" {
   play(() => {
-    first = Office()
-    for _ in 0..25 { _ = Office.led_by(first.dana) }
+    first = PostedLunch()
+    for _ in 0..25 { _ = PostedLunch.led_by(first.coordinator) }
 
     // A Query takes a number that no page could have for the first page.
-    pages = [1, 2, 3, Int.max_value()].map(number => first.dana.send(Server.history.page(Query {
-      page: number,
-    })))
+    pages = [1, 2, 3, Int.max_value()].map(
+      number => first.coordinator.send(Server.history.page(Query { page: number }))
+    )
 
     expect pages.map(it => it.rows.size) == [25, 1, 0, 25]
     expect pages[1].rows[0].id == first.id and pages[1].total == 26

@@ -2,7 +2,7 @@ import test_tabs { css }
 import server/scenarios { anonymous, wait }
 import ./main { play }
 import ./helpers/accounts { invited }
-import ./helpers/office { Office, wait_until }
+import ./helpers/posted_lunch { PostedLunch, wait_until }
 
 test "a new office has no menu, and a visitor can't ask for one" with scenarios, test_tabs {
   play(() => {
@@ -14,17 +14,17 @@ test "a new office has no menu, and a visitor can't ask for one" with scenarios,
 test "a menu for the wrong year leaves the first screen once it's canceled"
     with scenarios, test_tabs {
   play(() => {
-    office = Office()
-    office.edit_menu(it => it.cutoff = it.cutoff + 24h * 366)
-    office.cancel()
+    lunch = PostedLunch()
+    lunch.edit_menu(it => it.cutoff = it.cutoff + 24h * 366)
+    lunch.cancel()
     expect invited("Ann").open_tab("/").is_visible("No menu yet")
   })
 }
 
 test "tomorrow's menu is shown under a notice that today's lunch is off" with scenarios, test_tabs {
   play(() => {
-    (thai, ann) = (Office(), invited("Ann"))
-    pizza = Office.led_by(thai.dana)
+    (thai, ann) = (PostedLunch(), invited("Ann"))
+    pizza = PostedLunch.led_by(thai.coordinator)
     pizza.edit_menu(it => {
       it.restaurant = "Pizza Place"
       it.cutoff = it.cutoff + 24h

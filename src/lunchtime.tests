@@ -4,7 +4,7 @@ import server/scenarios { wait }
 import ./lunches
 import ./main { play }
 import ./helpers/accounts { invited }
-import ./helpers/office { Office, curry, monday_at, soup, wait_until }
+import ./helpers/posted_lunch { PostedLunch, curry, monday_at, soup, wait_until }
 
 with scenarios
 with test_tabs
@@ -12,19 +12,19 @@ with test_tabs
 test "a lunch that closes on Monday is shown on Tuesday, and dated Tuesday" {
   set_time_limit(2m)
   play(() => {
-    (office, ann, bo) = (Office(), invited("Ann"), invited("Bo"))
-    editor = office.dana.open_tab("/lunches/{office.id}/edit")
+    (lunch, ann, bo) = (PostedLunch(), invited("Ann"), invited("Bo"))
+    editor = lunch.coordinator.open_tab("/lunches/{lunch.id}/edit")
     editor.type("Cutoff", "2027-03-01T16:00")
     editor.type("Lunchtime (optional)", "2027-03-02T12:30")
     editor.click("Save menu")
     editor.close()
 
     wait_until("15:59")
-    office.pick(ann, [curry])
+    lunch.pick(ann, [curry])
     wait_until("16:00")
-    expect office.pick(bo, [soup]) fails e and e.message.starts_with("The cutoff has passed")
+    expect lunch.pick(bo, [soup]) fails e and e.message.starts_with("The cutoff has passed")
     wait_until("16:05")
-    office.place_order(0)
+    lunch.place_order(0)
 
     wait(monday_at("09:00") + 24h - Clock.now())
     tab = ann.open_tab("/")
@@ -46,16 +46,16 @@ test "a lunch that closes on Monday is shown on Tuesday, and dated Tuesday" {
 
 test "a lunchtime before the cutoff is refused at its field, and it can be left blank" {
   play(() => {
-    (office, ann) = (Office(), invited("Ann"))
-    (editor, refusal) = ("/lunches/{office.id}/edit", "Lunchtime can't be before the cutoff.")
-    tab = office.dana.open_tab(editor)
+    (lunch, ann) = (PostedLunch(), invited("Ann"))
+    (editor, refusal) = ("/lunches/{lunch.id}/edit", "Lunchtime can't be before the cutoff.")
+    tab = lunch.coordinator.open_tab(editor)
     tab.type("Cutoff", "2027-03-01T16:00")
     tab.type("Lunchtime (optional)", "2027-03-01T15:59")
     tab.click("Save menu")
     expect tab.texts(css(".field-error")) == [refusal] and tab.is_focused("Lunchtime (optional)")
     tab.type("Lunchtime (optional)", "2027-03-01T16:00")
     tab.click("Save menu")
-    expect office.menu().lunchtime == monday_at("16:00")
+    expect lunch.menu().lunchtime == monday_at("16:00")
 
     tab.visit(editor)
     tab.type("Cutoff", "2027-03-01T16:01")
@@ -76,9 +76,9 @@ test "a lunchtime before the cutoff is refused at its field, and it can be left 
 
 test "a reused menu has no lunchtime, and one that's refused can be mended at the cutoff" {
   play(() => {
-    office = Office()
-    office.edit_menu(it => it.lunchtime = monday_at("12:30"))
-    tab = office.dana.open_tab("/post")
+    lunch = PostedLunch()
+    lunch.edit_menu(it => it.lunchtime = monday_at("12:30"))
+    tab = lunch.coordinator.open_tab("/post")
     tab.click("Thai Garden")
     expect tab.value("Lunchtime (optional)") == ""
     tab.type("Lunchtime (optional)", "2027-03-01T10:30")
@@ -86,27 +86,27 @@ test "a reused menu has no lunchtime, and one that's refused can be mended at th
     expect tab.texts(css(".field-error")) == ["Lunchtime can't be before the cutoff."]
     tab.type("Cutoff", "2027-03-01T10:00")
     tab.click("Post menu")
-    expect office.dana.send(Server.lunches.current()).map(it => it.day)
+    expect lunch.coordinator.send(Server.lunches.current()).map(it => it.day)
       == [monday_at("10:30"), monday_at("12:30")]
   })
 }
 
 test "closing picks doesn't move lunchtime, and correcting lunchtime doesn't reopen them" {
   play(() => {
-    (office, ann, tuesday) = (Office(), invited("Ann"), monday_at("12:30") + 24h)
-    office.edit_menu(it => it.lunchtime = tuesday)
-    office.pick(ann, [curry])
+    (lunch, ann, tuesday) = (PostedLunch(), invited("Ann"), monday_at("12:30") + 24h)
+    lunch.edit_menu(it => it.lunchtime = tuesday)
+    lunch.pick(ann, [curry])
     expect ann.open_tab("/").has_text(css(".progress"), "Picks close on Mon, Mar 1 at 11:00")
-    if each(true, false) { office.close() } else { wait_until("11:00") }
+    if each(true, false) { lunch.close() } else { wait_until("11:00") }
 
-    expect office.menu().lunchtime == tuesday
+    expect lunch.menu().lunchtime == tuesday
 
-    tab = office.dana.open_tab("/lunches/{office.id}/edit")
+    tab = lunch.coordinator.open_tab("/lunches/{lunch.id}/edit")
     tab.type("Lunchtime (optional)", "2027-03-03T13:00")
     tab.click("Save menu")
     expect tab.has_text(css("hgroup p"), "Wed, Mar 3 · Lunch at 1:00")
-    expect office.pick(ann, [soup]) fails e and e.message.starts_with("The cutoff has passed")
-    expect ann.send(office.withdrawing(ann)) fails e
+    expect lunch.pick(ann, [soup]) fails e and e.message.starts_with("The cutoff has passed")
+    expect ann.send(lunch.withdrawing(ann)) fails e
       and e.message.starts_with("The cutoff has passed")
   })
 }

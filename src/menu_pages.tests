@@ -5,7 +5,7 @@ import ./lunches
 import ./main { play }
 import ./menus
 import ./helpers/accounts { invited }
-import ./helpers/office { Office, curry, monday_at, rolls, thai_menu, wait_until }
+import ./helpers/posted_lunch { PostedLunch, curry, monday_at, rolls, thai_menu, wait_until }
 import ./helpers/screens { interrupt }
 
 with scenarios
@@ -47,20 +47,20 @@ test "a coordinator types one dish, pastes two more and posts the menu" {
 
 test "after today's cutoff, an earlier menu is posted again for tomorrow" {
   play(() => {
-    office = Office()
+    lunch = PostedLunch()
     wait_until("15:00")
-    tab = office.dana.open_tab("/post")
+    tab = lunch.coordinator.open_tab("/post")
     tab.click("Thai Garden")
     tab.click("Post menu")
-    tomorrows = office.dana.send(Server.lunches.current())[1].id
-    expect office.dana.send(Server.menus.one(tomorrows))
+    tomorrows = lunch.coordinator.send(Server.lunches.current())[1].id
+    expect lunch.coordinator.send(Server.menus.one(tomorrows))
       == menus.Menu { ..thai_menu(), cutoff: monday_at("11:00") + 24h }
   })
 }
 
 test "an earlier menu replaces dishes that were typed only if the coordinator agrees" {
   play(() => {
-    tab = Office().dana.open_tab("/post")
+    tab = PostedLunch().coordinator.open_tab("/post")
     tab.type("Dish 1", "Reuben")
     tab.click("Thai Garden")
     expect tab.value("Dish 1") == "Reuben"
@@ -72,54 +72,54 @@ test "an earlier menu replaces dishes that were typed only if the coordinator ag
 
 test "a price is corrected after the lunch was closed early" {
   play(() => {
-    office = Office()
-    office.close()
-    tab = office.dana.open_tab("/lunches/{office.id}/edit")
+    lunch = PostedLunch()
+    lunch.close()
+    tab = lunch.coordinator.open_tab("/lunches/{lunch.id}/edit")
     expect tab.is_disabled("Cutoff")
     tab.type("Price 2", "15")
     tab.click("Save menu")
-    expect office.menu().dishes[1].price == 15.00
+    expect lunch.menu().dishes[1].price == 15.00
   })
 }
 
 test "a price is still saved if a later cutoff, typed beside it, comes too late" {
   play(() => {
-    office = Office()
+    lunch = PostedLunch()
     wait_until("10:59")
-    tab = office.dana.open_tab("/lunches/{office.id}/edit")
+    tab = lunch.coordinator.open_tab("/lunches/{lunch.id}/edit")
     tab.type("Cutoff", "2027-03-01T11:30")
     tab.type("Price 2", "15")
     wait_until("11:01")
     tab.click("Save menu")
-    expect office.menu().dishes[1].price == 15.00 and office.menu().cutoff == monday_at("11:00")
+    expect lunch.menu().dishes[1].price == 15.00 and lunch.menu().cutoff == monday_at("11:00")
   })
 }
 
 test "however picks close during an edit, the editor says so and saves everything else" {
   play(() => {
-    office = Office()
+    lunch = PostedLunch()
     wait_until("10:58")
-    tab = office.dana.open_tab("/lunches/{office.id}/edit")
+    tab = lunch.coordinator.open_tab("/lunches/{lunch.id}/edit")
     tab.type("Cutoff", each("2027-03-01T10:59", "2027-03-01T11:00", "2027-03-02T11:00", ""))
     tab.type("Their phone", "555-0199")
     notice = "Picks have closed, so the cutoff can't be moved."
     expect not tab.is_visible(notice)
 
     is_closed_early = each(false, true)
-    if is_closed_early { office.close() }
+    if is_closed_early { lunch.close() }
     wait_until("11:01")
-    expected = menus.Menu { ..office.menu(), phone: "555-0199" }
+    expected = menus.Menu { ..lunch.menu(), phone: "555-0199" }
     was_told = tab.is_visible(notice)
     if is_closed_early { tab.click("Save menu") }  // Someone else's change stops the first press.
     tab.click("Save menu")
-    expect office.menu() == expected and was_told
+    expect lunch.menu() == expected and was_told
   })
 }
 
 test "a menu is saved as it was entered before an interruption" {
   play(() => {
-    (office, is_new) = (Office(), each(true, false))
-    tab = office.dana.open_tab(if is_new { "/post" } else { "/lunches/{office.id}/edit" })
+    (lunch, is_new) = (PostedLunch(), each(true, false))
+    tab = lunch.coordinator.open_tab(if is_new { "/post" } else { "/lunches/{lunch.id}/edit" })
     if is_new { tab.click("Thai Garden") }
     tab.click("Remove dish 1")
     tab.type("Price 1", "15")
@@ -134,7 +134,8 @@ test "a menu is saved as it was entered before an interruption" {
 
 test "pasting dishes keeps a row that has anything in it" {
   play(() => {
-    (tab, field) = (Office().dana.open_tab("/post"), each("Dish 1", "Description 1", "Price 1"))
+    (tab, field) =
+      (PostedLunch().coordinator.open_tab("/post"), each("Dish 1", "Description 1", "Price 1"))
     tab.type(field, "11")
     paste_dishes(tab, "Rice 3")
     expect tab.value(field) == "11" and tab.value("Dish 2") == "Rice"
@@ -143,8 +144,8 @@ test "pasting dishes keeps a row that has anything in it" {
 
 test "corrections to a menu that were canceled don't come back" {
   play(() => {
-    office = Office()
-    tab = office.dana.open_tab("/lunches/{office.id}/edit")
+    lunch = PostedLunch()
+    tab = lunch.coordinator.open_tab("/lunches/{lunch.id}/edit")
     tab.type("Price 1", "15")
     wait(2s)
     for target in ["Cancel", "Manage this lunch", "Edit the menu"] { tab.click(target) }

@@ -3,16 +3,16 @@ import ./lunches
 import ./main { play }
 import ./payments { BillView }
 import ./helpers/accounts { invited }
-import ./helpers/office { Office, monday_at, thai_menu, wait_until }
+import ./helpers/posted_lunch { PostedLunch, monday_at, thai_menu, wait_until }
 import ./helpers/week { TabKeeper }
 
 with scenarios
 
 test "a lunch is on the first screen from when it's posted until the evening" {
   play(() => {
-    (office, ann) = (Office(), invited("Ann"))
+    (lunch, ann) = (PostedLunch(), invited("Ann"))
     earlier = Menu { ..thai_menu(), restaurant: "Deli", cutoff: monday_at("10:00") }
-    _ = Office.led_by(office.dana, earlier)
+    _ = PostedLunch.led_by(lunch.coordinator, earlier)
     expect ann.send(Server.lunches.current()).map(it => it.restaurant) == ["Deli", "Thai Garden"]
     wait_until("22:30")
     expect ann.send(Server.lunches.current()).map(it => it.restaurant) == ["Thai Garden"]
@@ -21,54 +21,54 @@ test "a lunch is on the first screen from when it's posted until the evening" {
 
 test "a coworker can't post, edit or close a lunch" {
   play(() => {
-    (office, ann) = (Office(), invited("Ann"))
+    (lunch, ann) = (PostedLunch(), invited("Ann"))
     unchanged = Edit.of(thai_menu(), thai_menu())
     expect ann.send(Server.menus.post(thai_menu())) fails e and e.kind is :forbidden
-    expect ann.send(Server.menus.update(office.id, unchanged)) fails e and e.kind is :forbidden
-    expect ann.send(Server.menus.close_now(office.id)) fails e and e.kind is :forbidden
+    expect ann.send(Server.menus.update(lunch.id, unchanged)) fails e and e.kind is :forbidden
+    expect ann.send(Server.menus.close_now(lunch.id)) fails e and e.kind is :forbidden
   })
 }
 
 test "a menu can't have a cutoff in the past, or the same dish twice" {
   play(() => {
-    office = Office()
+    lunch = PostedLunch()
     late = Menu { ..thai_menu(), cutoff: monday_at("08:59") }
-    expect office.dana.send(Server.menus.post(late)) fails e
+    expect lunch.coordinator.send(Server.menus.post(late)) fails e
       and e.message == "That time has already passed."
-    expect office.edit_menu(it => it.cutoff = late.cutoff) fails e
+    expect lunch.edit_menu(it => it.cutoff = late.cutoff) fails e
       and e.message == "That time has already passed."
-    expect office.edit_menu(it => it.dishes[3].name = " PAD THAI") fails e
+    expect lunch.edit_menu(it => it.dishes[3].name = " PAD THAI") fails e
       and e.message == "That dish is already on the menu."
   })
 }
 
 test "a cutoff can be moved until it passes, and a price can be corrected afterward" {
   play(() => {
-    office = Office()
-    office.edit_menu(it => it.cutoff = monday_at("11:30"))
+    lunch = PostedLunch()
+    lunch.edit_menu(it => it.cutoff = monday_at("11:30"))
     wait_until("11:30")
-    expect office.edit_menu(it => it.cutoff = monday_at("12:00")) fails e
+    expect lunch.edit_menu(it => it.cutoff = monday_at("12:00")) fails e
       and e.message == "The cutoff has passed, so it can't be moved."
-    office.edit_menu(it => it.dishes[0].price = 13.00)
-    expect office.menu().dishes[0].price == 13.00
+    lunch.edit_menu(it => it.dishes[0].price = 13.00)
+    expect lunch.menu().dishes[0].price == 13.00
   })
 }
 
 test "closing early brings the cutoff forward, and closing again leaves it there" {
   play(() => {
-    office = Office()
-    office.close()
-    closed_at = office.menu().cutoff
+    lunch = PostedLunch()
+    lunch.close()
+    closed_at = lunch.menu().cutoff
     expect monday_at("09:00") <= closed_at <= Clock.now()
     wait_until("10:00")
-    office.close()
-    expect office.menu().cutoff == closed_at
+    lunch.close()
+    expect lunch.menu().cutoff == closed_at
   })
 }
 
 test "the largest menu can be posted, corrected, picked from and ordered" {
   play(() => {
-    (office, ann, remark) = (Office(), invited("Ann"), "🌶".repeat(200))
+    (lunch, ann, remark) = (PostedLunch(), invited("Ann"), "🌶".repeat(200))
     dishes = List.filled_by(100, id => menu.Dish {
       id,
       name: "{id.zero_pad(2)}{"🍜".repeat(78)}",
@@ -76,12 +76,17 @@ test "the largest menu can be posted, corrected, picked from and ordered" {
       price: 9_999,
     })
 
-    office.edit_menu(it => it.dishes = dishes)
-    office.edit_menu(it => it.how_to_pay = remark)
-    office.pick(ann, [99, 98, 97], [remark, remark, remark])
-    office.place_order(9_999)
-    anns = TabKeeper { keeper: office.dana, person_id: ann.id, collector_id: office.dana.id }
+    lunch.edit_menu(it => it.dishes = dishes)
+    lunch.edit_menu(it => it.how_to_pay = remark)
+    lunch.pick(ann, [99, 98, 97], [remark, remark, remark])
+    lunch.place_order(9_999)
+    anns = TabKeeper {
+      keeper: lunch.coordinator,
+      person_id: ann.id,
+      collector_id: lunch.coordinator.id,
+    }
+
     anns.enter(:payment, 19_998)
-    expect office.diners()[0].bill == BillView { due: 19_998, left: 0 }
+    expect lunch.diners()[0].bill == BillView { due: 19_998, left: 0 }
   })
 }

@@ -9,7 +9,7 @@ import ./lunch { Stage }
 import ./main { play }
 import ./tabs { OtherTab }
 import ./helpers/accounts { Account, invited }
-import ./helpers/office { Office, curry, soup, thai_menu }
+import ./helpers/posted_lunch { PostedLunch, curry, soup, thai_menu }
 import ./helpers/week { TabKeeper }
 
 type Small = Int where 0 <= it <= 3
@@ -243,27 +243,27 @@ fn tab_of(people: [Account], who: Int, payee: Int) -> TabKeeper {
   TabKeeper { keeper: people[dana], person_id: people[who].id, collector_id: people[payee].id }
 }
 
-fn send_step(office: Office, people: [Account], step: Step) {
+fn send_step(posted: PostedLunch, people: [Account], step: Step) {
   match step {
     :pick(who, sent) => {
       wishes = without_repeats(sent)
-      office.pick(people[who], foods(wishes), wishes.map(((_, note)) => notes[note]))
+      posted.pick(people[who], foods(wishes), wishes.map(((_, note)) => notes[note]))
     }
-    :withdraw(who) => people[who].send(office.withdrawing(people[who]))
-    :limit(food, portions) => office.limit(food, portions)
+    :withdraw(who) => people[who].send(posted.withdrawing(people[who]))
+    :limit(food, portions) => posted.limit(food, portions)
     :correct_price(food, is_up) =>
-      office.edit_menu(it => it.dishes[food - 1].price += if is_up { 0.21 } else { -0.21 })
+      posted.edit_menu(it => it.dishes[food - 1].price += if is_up { 0.21 } else { -0.21 })
     :set_lunchtime(days) =>
-      office.edit_menu(it => it.lunchtime = days.map(count => it.cutoff + 24h * count))
-    :close => office.close()
+      posted.edit_menu(it => it.lunchtime = days.map(count => it.cutoff + 24h * count))
+    :close => posted.close()
     :place(odd_cents, is_by_eli) => {
       who = eli_or_dana(is_by_eli)
       people[who].send(
-        office.run_by(people[who]).placing(Money.units(300 + odd_cents), "{names[who]}'s jar")
+        posted.run_by(people[who]).placing(Money.units(300 + odd_cents), "{names[who]}'s jar")
       )
     }
-    :reopen => office.reopen()
-    :cancel => office.cancel()
+    :reopen => posted.reopen()
+    :cancel => posted.cancel()
     :enter(who, is_with_eli, sum) => {
       tab = tab_of(people, who, eli_or_dana(is_with_eli))
       cents = cents_of(sum, tab.balance().units)
@@ -281,8 +281,8 @@ fn send_step(office: Office, people: [Account], step: Step) {
   }
 }
 
-fn check_call_sheet(office: Office, model: Model) {
-  (sheet, plates) = (office.sheet(), model.plates())
+fn check_call_sheet(posted: PostedLunch, model: Model) {
+  (sheet, plates) = (posted.sheet(), model.plates())
 
   // The kitchen makes a box for each portion that it hears.
   var boxes = List<Text>()
@@ -312,9 +312,9 @@ fn check_call_sheet(office: Office, model: Model) {
   expect sheet.fallbacks.map(it => (it.name, it.missed, it.meal?.dish.id)) == fallbacks
 }
 
-fn check_handout(office: Office, books: Books, lunch: Int) {
+fn check_handout(posted: PostedLunch, books: Books, lunch: Int) {
   model = books.lunches[lunch]
-  diners = office.diners()
+  diners = posted.diners()
   expect diners.size == model.line.size
   for place, person in model.line {
     (diner, plate) =
@@ -328,13 +328,13 @@ fn check_handout(office: Office, books: Books, lunch: Int) {
   }
 }
 
-fn check_own_screens(office: Office, books: Books, lunch: Int, who: Int, account: Account) {
+fn check_own_screens(posted: PostedLunch, books: Books, lunch: Int, who: Int, account: Account) {
   model = books.lunches[lunch]
   place = model.line.find_where(it => it.who == who)
   (person, plates) = (place.map(it => model.line[it]), model.plates())
   plate = if place is some(index) { plates[index] } else { none }
 
-  seen = office.seen_by(account)
+  seen = posted.seen_by(account)
   expect seen.people_in_line == model.line.size and seen.mine?.place == place.map(it => it + 1)
   expect seen.mine?.meal?.dish.id == plate?.food and seen.mine?.meal?.note == plate?.note
   (price_then, price_now) =
@@ -352,7 +352,7 @@ fn check_own_screens(office: Office, books: Books, lunch: Int, who: Int, account
   expect seen.coordinator == names[model.payee()]
     and seen.menu.how_to_pay == instructions(model.payee())
 
-  past = account.send(Server.history.page(Query {})).rows.first_where(it => it.id == office.id)
+  past = account.send(Server.history.page(Query {})).rows.first_where(it => it.id == posted.id)
   eaten = if model.stage is :ordered { plate } else { none }
   expect past?.dish == eaten.map(it => dish_name(it.food))
   expect past?.cost?.units == if eaten is none { none } else { person?.due }
@@ -362,7 +362,7 @@ fn instructions(payee: Int) -> Text {
   if payee == eli { "Eli's jar" } else { "Cash, or Venmo @dana" }
 }
 
-fn check_tabs(offices: [Office], books: Books, reader: Int, account: Account) {
+fn check_tabs(both: [PostedLunch], books: Books, reader: Int, account: Account) {
   var expected = List<(Text, Text, Bool, Int, Text)>()
   for who in 0..names.size {
     for payee in [dana, eli] {
@@ -395,7 +395,7 @@ fn check_tabs(offices: [Office], books: Books, reader: Int, account: Account) {
     expect statement.tab == row.tab
     expect statement.bills.map(it => (it.lunch_id, Int(it.due.units), Int(it.left.units)))
       == books.bills_of(reader, payee)
-        .map(((it, due)) => (offices[it].id, due, books.left_of(it, reader)))
+        .map(((it, due)) => (both[it].id, due, books.left_of(it, reader)))
     expect statement.entries.map(
       it => (it.kind is :refund, Int(it.amount.units), it.voided is not none)
     ) == books.entries_of(reader, payee).map(it => (it.cents < 0, it.cents.abs(), it.is_voided))
@@ -438,16 +438,16 @@ test "the server agrees with a plain model of the day" (
   day += once_reopened + [Step.place(2, are_placed_by_eli.1)] + at_the_end
 
   play(() => {
-    office = Office()
+    posted = PostedLunch()
     people = [
-      copy office.dana,
+      copy posted.coordinator,
       invited("Ann"),
       invited("Bo"),
       invited("Cy"),
       invited("Eli", :coordinator),
     ]
     var books = Books {}
-    offices = [copy office, Office.led_by(office.dana)]
+    both = [copy posted, PostedLunch.led_by(posted.coordinator)]
     for step in [
       Step.pick(1, [(soup, 3)]),
       :pick(dana, [(curry, 0)]),
@@ -457,28 +457,28 @@ test "the server agrees with a plain model of the day" (
       :enter(1, false, :small_payment),
     ] {
       expect books.take_step(1, step)
-      send_step(offices[1], people, step)
+      send_step(both[1], people, step)
     }
 
     for step in day {
       if books.take_step(0, step) {
-        send_step(office, people, step)
+        send_step(posted, people, step)
       } else {
-        expect send_step(office, people, step) fails e and e.kind is :invalid | :not_found
+        expect send_step(posted, people, step) fails e and e.kind is :invalid | :not_found
       }
 
-      compare(offices, people, books, lunch: 0)
+      compare(both, people, books, lunch: 0)
     }
 
-    compare(offices, people, books, lunch: 1)
+    compare(both, people, books, lunch: 1)
   })
 }
 
-fn compare(offices: [Office], people: [Account], books: Books, lunch: Int) {
-  check_call_sheet(offices[lunch], books.lunches[lunch])
-  check_handout(offices[lunch], books, lunch)
+fn compare(both: [PostedLunch], people: [Account], books: Books, lunch: Int) {
+  check_call_sheet(both[lunch], books.lunches[lunch])
+  check_handout(both[lunch], books, lunch)
   for who, account in people {
-    check_own_screens(offices[lunch], books, lunch, who, account)
-    check_tabs(offices, books, who, account)
+    check_own_screens(both[lunch], books, lunch, who, account)
+    check_tabs(both, books, who, account)
   }
 }

@@ -5,7 +5,7 @@ import ../share/money { Amount }
 import ./main { play }
 import ./people
 import ./helpers/accounts { invited, joined, signed_in }
-import ./helpers/office { wait_until }
+import ./helpers/posted_lunch { wait_until }
 import ./helpers/screens { open_statement, statement_rows }
 import ./helpers/week { Week }
 

@@ -6,7 +6,7 @@ import ../share/money { Amount, Money }
 import ./account
 import ./main { play }
 import ./helpers/accounts { invited }
-import ./helpers/office { Office, curry, soup }
+import ./helpers/posted_lunch { PostedLunch, curry, soup }
 import ./helpers/screens { open_statement }
 import ./helpers/week { Week }
 
@@ -80,9 +80,9 @@ test "whoever a tab is with is never named to a coordinator without their addres
     _ = week.eli.send(Server.account.rename(Edit.of("Eli", "Flo")))
     _ = eli.send(Server.account.rename(Edit.of(long_name, "Eli")))
     (payer, name) = each((week.ann, "Ann"), (week.dana, "Dana"))
-    office = week.post(0)
-    office.pick(payer, [curry])
-    office.run_by(eli).place_order(0)
+    lunch = week.post(0)
+    lunch.pick(payer, [curry])
+    lunch.run_by(eli).place_order(0)
     (tab, paid) = (week.tab(payer, eli), each(Money(0), 14.25, 20.00))
     if Amount.of(paid) is some(amount) { tab.enter(:payment, amount) }
 
@@ -133,11 +133,11 @@ test "on a phone, an ordinary address isn't broken over lines" {
 
 test "two people who have one name can be told apart when one of them pays" {
   play(() => {
-    (office, ann, bo) = (Office(), invited("Ann"), invited("Bo"))
-    for person in [ann, copy bo] { office.pick(person, [curry]) }
-    office.place_order(0)
+    (lunch, ann, bo) = (PostedLunch(), invited("Ann"), invited("Bo"))
+    for person in [ann, copy bo] { lunch.pick(person, [curry]) }
+    lunch.place_order(0)
     _ = bo.send(Server.account.rename(Edit.of("Bo", "Ann")))
-    people = office.dana.open_tab("/bills").texts(css("table .person"))
+    people = lunch.coordinator.open_tab("/bills").texts(css("table .person"))
     expect people.size == 2 and people[0] != people[1]
   })
 }
@@ -145,13 +145,13 @@ test "two people who have one name can be told apart when one of them pays" {
 // A name can be copied, or imitated with other letters, but an address has been confirmed.
 test "each of a coordinator's lists says whose account a row is for" {
   play(() => {
-    (office, bo) = (Office(), invited("Bo"))
-    office.pick(bo, [curry, soup])
-    office.limit(curry, 0)
-    office.place_order(0)
+    (lunch, bo) = (PostedLunch(), invited("Bo"))
+    lunch.pick(bo, [curry, soup])
+    lunch.limit(curry, 0)
+    lunch.place_order(0)
     _ = bo.send(Server.account.rename(Edit.of("Bo", "Dana")))
     for screen in ["/bills", "/?section=handout", "/?section=call"] {
-      expect office.dana.open_tab(screen).texts(css(".email")) == ["bo@example.com"]
+      expect lunch.coordinator.open_tab(screen).texts(css(".email")) == ["bo@example.com"]
     }
   })
 }

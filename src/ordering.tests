@@ -3,82 +3,82 @@ import server/scenarios
 import ./lunches { OwnBill }
 import ./main { play }
 import ./helpers/accounts { Account, invited }
-import ./helpers/office { Crowd, Office, curry, rolls, soup, wait_until }
+import ./helpers/posted_lunch { Crowd, PostedLunch, curry, rolls, soup, wait_until }
 
 with scenarios
 
-fn dues(office: Office, people: [Account]) -> List<Money> {
-  people.filter_map(person => office.seen_by(person).bill?.due)
+fn dues(lunch: PostedLunch, people: [Account]) -> List<Money> {
+  people.filter_map(person => lunch.seen_by(person).bill?.due)
 }
 
 test "those who eat share the delivery, even if the server crashes as the order is placed" {
   play(() => {
-    office = Office()
-    Crowd { eli, ann, cy, bo } = office.crowd()
-    office.limit(curry, 1)
-    office.limit(soup, 0)
-    office.close()
-    (same_call, call) = (office.dana.retrying(), office.placing(5.00))
+    lunch = PostedLunch()
+    Crowd { eli, ann, cy, bo } = lunch.crowd()
+    lunch.limit(curry, 1)
+    lunch.limit(soup, 0)
+    lunch.close()
+    (same_call, call) = (lunch.coordinator.retrying(), lunch.placing(5.00))
     _ = simulate(() => same_call.post_call(call))
     same_call.send(call)
-    expect dues(office, [eli, ann, cy, bo]) == [15.92, 14.17, 0, 14.16]
+    expect dues(lunch, [eli, ann, cy, bo]) == [15.92, 14.17, 0, 14.16]
   })
 }
 
 test "the coordinator pays their share, and doesn't owe it to themselves" {
   play(() => {
-    (office, ann) = (Office(), invited("Ann"))
-    office.pick(office.dana, [rolls])
-    office.pick(ann, [soup])
-    office.place_order(2.00)
-    expect office.seen_by(office.dana).bill == OwnBill { due: 8.00, left: 0 }
-    expect office.seen_by(ann).bill == OwnBill { due: 10.75, left: 10.75 }
+    (lunch, ann) = (PostedLunch(), invited("Ann"))
+    lunch.pick(lunch.coordinator, [rolls])
+    lunch.pick(ann, [soup])
+    lunch.place_order(2.00)
+    expect lunch.seen_by(lunch.coordinator).bill == OwnBill { due: 8.00, left: 0 }
+    expect lunch.seen_by(ann).bill == OwnBill { due: 10.75, left: 10.75 }
   })
 }
 
 test "an order isn't placed early, or empty, or from a list that's out of date" {
   play(() => {
-    office = Office()
-    office.pick(invited("Ann"), [curry, soup])
-    with_curry = office.placing(0)
-    expect office.dana.send(with_curry) fails e
+    lunch = PostedLunch()
+    lunch.pick(invited("Ann"), [curry, soup])
+    with_curry = lunch.placing(0)
+    expect lunch.coordinator.send(with_curry) fails e
       and e.message.starts_with("People are still picking.")
     wait_until("11:00")
-    office.limit(curry, 0)
-    expect office.dana.send(with_curry) fails e
+    lunch.limit(curry, 0)
+    expect lunch.coordinator.send(with_curry) fails e
       and e.message.starts_with("The list has just changed.")
-    office.limit(soup, 0)
-    expect office.place_order(0) fails e and e.message.starts_with("There's nothing to order.")
+    lunch.limit(soup, 0)
+    expect lunch.place_order(0) fails e and e.message.starts_with("There's nothing to order.")
   })
 }
 
 test "a placed order has to be reopened to change, which doesn't reopen the picks" {
   play(() => {
-    (office, ann) = (Office(), invited("Ann"))
-    office.pick(ann, [curry, soup])
-    office.place_order(0)
+    (lunch, ann) = (PostedLunch(), invited("Ann"))
+    lunch.pick(ann, [curry, soup])
+    lunch.place_order(0)
     placed = "This order has already been placed. Reopen it to change it."
-    expect office.limit(curry, 0) fails e and e.message == placed
-    expect office.edit_menu(it => it.dishes[1].price = 20) fails e and e.message == placed
-    expect office.place_order(9.00) fails e and e.message == placed
-    expect office.cancel() fails e and e.message == placed
+    expect lunch.limit(curry, 0) fails e and e.message == placed
+    expect lunch.edit_menu(it => it.dishes[1].price = 20) fails e and e.message == placed
+    expect lunch.place_order(9.00) fails e and e.message == placed
+    expect lunch.cancel() fails e and e.message == placed
 
-    office.reopen()
-    expect office.pick(ann, [rolls]) fails e and e.message.starts_with("The cutoff has passed")
-    office.limit(curry, 0)
-    office.place_order(0)
-    expect dues(office, [ann]) == [9.75]
+    lunch.reopen()
+    expect lunch.pick(ann, [rolls]) fails e and e.message.starts_with("The cutoff has passed")
+    lunch.limit(curry, 0)
+    lunch.place_order(0)
+    expect dues(lunch, [ann]) == [9.75]
   })
 }
 
 test "if a dish sells out just as the order is placed, only one of the two happens" {
   play(() => {
-    (office, ann) = (Office(), invited("Ann"))
-    office.pick(ann, [curry, soup])
-    office.close()
-    both = [office.placing(0), office.limiting(curry, 0)]
+    (lunch, ann) = (PostedLunch(), invited("Ann"))
+    lunch.pick(ann, [curry, soup])
+    lunch.close()
+    both = [lunch.placing(0), lunch.limiting(curry, 0)]
     simulate(only: [], () => {
-      replies = tasks.map_index(2, it => office.dana.post_call(both[it]))
+      replies = tasks.map_index(2, it => lunch.coordinator.post_call(both[it]))
       expect replies.count(reply => reply.status() == 200) == 1
     })
   })
@@ -86,21 +86,21 @@ test "if a dish sells out just as the order is placed, only one of the two happe
 
 test "a canceled lunch takes no picks, and stays canceled" {
   play(() => {
-    (office, ann) = (Office(), invited("Ann"))
-    office.pick(ann, [curry])
-    office.cancel()
+    (lunch, ann) = (PostedLunch(), invited("Ann"))
+    lunch.pick(ann, [curry])
+    lunch.cancel()
     canceled = "This lunch has been canceled."
-    expect office.pick(ann, [soup]) fails e and e.message == canceled
-    expect office.place_order(0) fails e and e.message == canceled
-    expect office.reopen() fails e and e.message == canceled
-    expect dues(office, [ann]) == [0]
+    expect lunch.pick(ann, [soup]) fails e and e.message == canceled
+    expect lunch.place_order(0) fails e and e.message == canceled
+    expect lunch.reopen() fails e and e.message == canceled
+    expect dues(lunch, [ann]) == [0]
   })
 }
 
 test "a coworker can't place, reopen or cancel an order" {
   play(() => {
-    (office, ann) = (Office(), invited("Ann"))
-    for call in [office.placing(0), office.reopening(), Server.ordering.cancel(office.id)] {
+    (lunch, ann) = (PostedLunch(), invited("Ann"))
+    for call in [lunch.placing(0), lunch.reopening(), Server.ordering.cancel(lunch.id)] {
       expect ann.send(call) fails e and e.kind is :forbidden
     }
   })

@@ -2,7 +2,7 @@ import test_tabs { css }
 import server/scenarios
 import ./main { play }
 import ./helpers/accounts { invited }
-import ./helpers/office { Office, curry, rolls, soup }
+import ./helpers/posted_lunch { PostedLunch, curry, rolls, soup }
 import ./helpers/screens { type_amount }
 import ./helpers/week { TabKeeper, Week }
 
@@ -10,13 +10,13 @@ with scenarios
 
 test "the coordinator hands out the food, and ticks off who has paid" with test_tabs {
   play(() => {
-    office = Office()
-    crowd = office.crowd()
-    office.pick(office.dana, [rolls])
-    office.limit(curry, 1)
-    office.limit(soup, 0)
-    office.place_order(4.01)
-    tab = office.dana.open_tab("/")
+    lunch = PostedLunch()
+    crowd = lunch.crowd()
+    lunch.pick(lunch.coordinator, [rolls])
+    lunch.limit(curry, 1)
+    lunch.limit(soup, 0)
+    lunch.place_order(4.01)
+    tab = lunch.coordinator.open_tab("/")
     tab.click("Hand out")
     expect tab.texts(css("table .name")) == ["Eli", "Ann", "Cy", "Bo", "Dana"]
     expect tab.texts(css(".meal"))
@@ -58,29 +58,34 @@ test "one press collects a whole tab, and the totals are those of the one lunch"
 
 test "if an order changes after someone has paid, both sides see the difference" with test_tabs {
   play(() => {
-    (office, ann) = (Office(), invited("Ann"))
-    office.pick(ann, [curry, soup])
-    office.place_order(0)
-    anns = TabKeeper { keeper: office.dana, person_id: ann.id, collector_id: office.dana.id }
+    (lunch, ann) = (PostedLunch(), invited("Ann"))
+    lunch.pick(ann, [curry, soup])
+    lunch.place_order(0)
+    anns = TabKeeper {
+      keeper: lunch.coordinator,
+      person_id: ann.id,
+      collector_id: lunch.coordinator.id,
+    }
+
     anns.enter(:payment, 14.25)
 
-    office.reopen()
+    lunch.reopen()
     expect ann.open_tab("/").texts(css(".your-tab dd")) == ["$14.25", "$0.00", "$0.00"]
-    office.place_order(2.00)
+    lunch.place_order(2.00)
     expect ann.open_tab("/").is_visible("Pay Dana $2.00 more")
 
-    office.reopen()
-    office.limit(curry, 0)
-    office.place_order(0)
+    lunch.reopen()
+    lunch.limit(curry, 0)
+    lunch.place_order(0)
     expect ann.open_tab("/").texts(css(".your-tab > :last-child > *"))
       == ["Your credit with Dana", "$4.50"]
     expect ann.open_tab("/bills").texts(css(".stats dd, .balance")) == ["$0.00", "$4.50 in credit"]
 
-    office.reopen()
-    office.cancel()
+    lunch.reopen()
+    lunch.cancel()
     expect ann.open_tab("/").texts(css(".your-tab > :last-child > *"))
       == ["Your credit with Dana", "$14.25"]
-    tab = office.dana.open_tab("/?section=handout")
+    tab = lunch.coordinator.open_tab("/?section=handout")
     expect tab.texts(css(".stats dd, .meal")) == ["$0.00", "$0.00", "No lunch"]
     tab.click("Refund $14.25: Ann")
     expect ann.open_tab("/").texts(css(".your-tab dd")) == ["$0.00", "$0.00", "$0.00"]
@@ -89,11 +94,11 @@ test "if an order changes after someone has paid, both sides see the difference"
 
 test "a coworker can't read the hand-out list, and the collector's own lunch is on no tab" {
   play(() => {
-    (office, ann) = (Office(), invited("Ann"))
-    office.pick(office.dana, [curry])
-    office.place_order(0)
-    expect ann.send(Server.payments.diners(office.id)) fails e and e.kind is :forbidden
-    expect office.diners()[0].bill?.left == 0 and office.diners()[0].tab is none
-    expect office.dana.send(Server.tabs.list()).is_empty()
+    (lunch, ann) = (PostedLunch(), invited("Ann"))
+    lunch.pick(lunch.coordinator, [curry])
+    lunch.place_order(0)
+    expect ann.send(Server.payments.diners(lunch.id)) fails e and e.kind is :forbidden
+    expect lunch.diners()[0].bill?.left == 0 and lunch.diners()[0].tab is none
+    expect lunch.coordinator.send(Server.tabs.list()).is_empty()
   })
 }

@@ -10,22 +10,22 @@ import ./helpers/accounts { id_of, invited, join_by_form, joined, mailed_code, s
 test "an admin invites someone as a coordinator, demotes them, and disables them"
     with scenarios, test_tabs {
   play(() => {
-    (office, since) = (signed_in("admin").open_tab("/"), checkpoint())
-    office.click("People")
-    office.click("Invite someone")
-    office.type("Their name", "ann")
-    office.type("Their email", "ann@example.com")
-    office.type("Their role", "coordinator")
-    office.click("Invite")
+    (admins, since) = (signed_in("admin").open_tab("/"), checkpoint())
+    admins.click("People")
+    admins.click("Invite someone")
+    admins.type("Their name", "ann")
+    admins.type("Their email", "ann@example.com")
+    admins.type("Their role", "coordinator")
+    admins.click("Invite")
     anonymous().send(Server.reset.set_password(mailed_code("ann", since), "a-password"))
 
     ann = signed_in("ann")
     expect ann.send(Server.people.list()).size == 2
-    office.click("Manage ann@example.com")
-    office.click("Make coworker")
+    admins.click("Manage ann@example.com")
+    admins.click("Make coworker")
     expect ann.send(Server.people.list()) fails e and e.kind is :forbidden
-    office.click("Manage ann@example.com")
-    office.click("Disable")
+    admins.click("Manage ann@example.com")
+    admins.click("Disable")
     expect ann.send(Server.people.list()) fails e and e.kind is :signed_out
   })
 }
@@ -90,10 +90,10 @@ test "a newcomer's page opens by itself when they're let in" with scenarios, tes
     join_by_form(newcomer, "cy")
     expect newcomer.is_visible("You're nearly in")
 
-    office = signed_in("admin").open_tab("/people")
-    expect office.texts(css("nav .badge")) == ["1"]
-    office.click("Let in cy@example.com")
-    expect office.count(css("nav .badge")) == 0
+    admins = signed_in("admin").open_tab("/people")
+    expect admins.texts(css("nav .badge")) == ["1"]
+    admins.click("Let in cy@example.com")
+    expect admins.count(css("nav .badge")) == 0
     expect becomes_true(5s, () => newcomer.is_visible("No menu yet"))
   })
 }

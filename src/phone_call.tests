@@ -4,7 +4,7 @@ import test_tabs { BrowserTab, css }
 import server/scenarios { wait }
 import ./main { play }
 import ./helpers/accounts { invited }
-import ./helpers/office { Office, curry, rolls, soup }
+import ./helpers/posted_lunch { PostedLunch, curry, rolls, soup }
 
 type Position = Int where 0 <= it <= 3
 type Few = Int where 0 <= it <= 1
@@ -28,31 +28,31 @@ fn read_aloud(tab: BrowserTab, edit written_down: Map<Text, Text>) {
 }
 
 fn check_call(events: [Event]) {
-  (office, ann) = (Office(), invited("Ann"))
-  office.pick(office.dana, [curry, soup])
-  office.pick(ann, [rolls])
-  tab = office.dana.open_tab("/?section=call")
+  (lunch, ann) = (PostedLunch(), invited("Ann"))
+  lunch.pick(lunch.coordinator, [curry, soup])
+  lunch.pick(ann, [rolls])
+  tab = lunch.coordinator.open_tab("/?section=call")
   var written_down = Map<Text, Text>()
   read_aloud(tab, edit written_down)
 
   for event in events {
-    ids = office.menu().dishes.map(dish => dish.id)
-    picked = office.sheet().picked
+    ids = lunch.menu().dishes.map(dish => dish.id)
+    picked = lunch.sheet().picked
     match event {
       :read_aloud => read_aloud(tab, edit written_down)
       :reload => tab.reload()
-      :pick(at) => office.pick(ann, [ids[at % ids.size]])
-      :limit(at, portions) => office.limit(ids[at % ids.size], portions)
+      :pick(at) => lunch.pick(ann, [ids[at % ids.size]])
+      :limit(at, portions) => lunch.limit(ids[at % ids.size], portions)
       :rename(at) | :remove(at) if picked.has(ids[at % ids.size]) => {}
-      :rename(at) => office.edit_menu(it => it.dishes[at % ids.size].name += " special")
-      :remove(at) => office.edit_menu(it => _ = it.dishes.remove(at % ids.size))
+      :rename(at) => lunch.edit_menu(it => it.dishes[at % ids.size].name += " special")
+      :remove(at) => lunch.edit_menu(it => _ = it.dishes.remove(at % ids.size))
     }
 
     wait(3s)
   }
 
   read_aloud(tab, edit written_down)
-  wanted = office.sheet().lines
+  wanted = lunch.sheet().lines
   expect written_down == Map.of(wanted, line => (line.name, "{line.count}"))
 }
 

@@ -1,4 +1,4 @@
-import ./helpers/office { curry, pad_thai, rolls, soup }
+import ./helpers/posted_lunch { curry, pad_thai, rolls, soup }
 
 fn limited(dishes: [(DishId, Portions)]) -> Limits { Map.of(dishes, it => it) }
 

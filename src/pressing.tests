@@ -6,7 +6,7 @@ import ../share/money { Money }
 import ./main { play }
 import ./portions { Portions }
 import ./helpers/accounts { invited, signed_in }
-import ./helpers/office { Office, curry, pad_thai }
+import ./helpers/posted_lunch { PostedLunch, curry, pad_thai }
 import ./helpers/screens { script }
 
 with scenarios
@@ -52,49 +52,49 @@ fn press(tab: BrowserTab, target: Str, how: Press) {
 }
 
 // The list reads "1 × Pad thai" and "2 × Green curry", and picks have closed.
-fn two_want_curry() -> Office {
-  office = Office()
-  for name in ["Ann", "Bo"] { office.pick(invited(name), [curry, pad_thai]) }
-  office.pick(invited("Cy"), [pad_thai])
-  office.close()
-  office
+fn two_want_curry() -> PostedLunch {
+  lunch = PostedLunch()
+  for name in ["Ann", "Bo"] { lunch.pick(invited(name), [curry, pad_thai]) }
+  lunch.pick(invited("Cy"), [pad_thai])
+  lunch.close()
+  lunch
 }
 
-fn bills(office: Office) -> List<Money> { office.diners().filter_map(diner => diner.bill?.due) }
+fn bills(lunch: PostedLunch) -> List<Money> { lunch.diners().filter_map(diner => diner.bill?.due) }
 
 // ## A press just after typing
 
 test "a press that changes the list doesn't place it" {
   set_time_limit(2m)
   play(() => {
-    (office, how) = (two_want_curry(), each(Press.tap, :click, :held_mouse))
-    tab = office.dana.open_tab("/?section=call")
+    (lunch, how) = (two_want_curry(), each(Press.tap, :click, :held_mouse))
+    tab = lunch.coordinator.open_tab("/?section=call")
     tab.type("Portions of Green curry", "1")
     press(tab, "I've placed the order", how)
-    expect office.limit_of(curry) == 1 and bills(office).is_empty()
+    expect lunch.limit_of(curry) == 1 and bills(lunch).is_empty()
     expect tab.has_text(css("body"), "The list has just changed.")
     expect script(tab) == ["2 × Pad thai", "1 × Green curry"]
 
     press(tab, "I've placed the order", how)
-    expect bills(office) == [14.25, 12.50, 12.50]
+    expect bills(lunch) == [14.25, 12.50, 12.50]
   })
 }
 
 test "a press that leaves the list as it was places it" {
   set_time_limit(2m)
   play(() => {
-    office = two_want_curry()
-    tab = office.dana.open_tab("/?section=call")
+    lunch = two_want_curry()
+    tab = lunch.coordinator.open_tab("/?section=call")
     tab.type("Portions of Green curry", "5")
     press(tab, "I've placed the order", each(:tap, :click, :held_mouse))
-    expect office.limit_of(curry) == 5 and bills(office) == [14.25, 14.25, 12.50]
+    expect lunch.limit_of(curry) == 5 and bills(lunch) == [14.25, 14.25, 12.50]
   })
 }
 
 test "a press that changes a line ticks it as it was" {
   set_time_limit(2m)
   play(() => {
-    tab = two_want_curry().dana.open_tab("/?section=call")
+    tab = two_want_curry().coordinator.open_tab("/?section=call")
     tab.type("Portions of Green curry", "1")
     tick = each("Said Pad thai", css(".script strong", text: "1 × Pad thai"))
     press(tab, tick, each(:tap, :click, :held_mouse))
@@ -106,14 +106,14 @@ test "a press that changes a line ticks it as it was" {
 test "the number that's typed over a sold-out dish's 0 is its limit once it's brought back" {
   set_time_limit(2m)
   play(() => {
-    (office, is_typed) = (two_want_curry(), each(true, false))
-    office.limit(curry, 0)
-    tab = office.dana.open_tab("/?section=call")
+    (lunch, is_typed) = (two_want_curry(), each(true, false))
+    lunch.limit(curry, 0)
+    tab = lunch.coordinator.open_tab("/?section=call")
     if is_typed { tab.type("Portions of Green curry", "1") }
     press(tab, "Green curry is sold out", each(:tap, :click, :held_mouse))
     expect tab.value("Portions of Green curry") == if is_typed { "1" } else { "" }
-    expect office.limit_of(curry) == if is_typed { some(1) } else { none }
-    expect office.diners().filter_map(diner => diner.dish)
+    expect lunch.limit_of(curry) == if is_typed { some(1) } else { none }
+    expect lunch.diners().filter_map(diner => diner.dish)
       == ["Green curry", if is_typed { "Pad thai" } else { "Green curry" }, "Pad thai"]
   })
 }
@@ -121,20 +121,20 @@ test "the number that's typed over a sold-out dish's 0 is its limit once it's br
 test "marking a dish sold out wins over the number that was just typed" {
   set_time_limit(2m)
   play(() => {
-    office = two_want_curry()
-    tab = office.dana.open_tab("/?section=call")
+    lunch = two_want_curry()
+    tab = lunch.coordinator.open_tab("/?section=call")
     tab.type("Portions of Green curry", "1")
     button = each("Green curry is sold out", "Mark sold out: Green curry")
     press(tab, button, each(:tap, :click, :held_mouse))
-    expect office.limit_of(curry) == 0 and script(tab) == ["3 × Pad thai"]
+    expect lunch.limit_of(curry) == 0 and script(tab) == ["3 × Pad thai"]
   })
 }
 
 test "a press that's given up does nothing, and the list catches up" {
   set_time_limit(2m)
   play(() => {
-    office = two_want_curry()
-    tab = office.dana.open_tab("/?section=call")
+    lunch = two_want_curry()
+    tab = lunch.coordinator.open_tab("/?section=call")
     for target in ["Said Green curry", "Mark sold out: Green curry"] { tab.click(target) }
     wait(1s)
     tab.type("Portions of Pad thai", "1")
@@ -149,7 +149,7 @@ test "a press that's given up does nothing, and the list catches up" {
     tab.point_at("I've placed the order", end.x - start.x + 5.0, end.y - start.y + 5.0)
     tab.pointer_up()
     wait(1s)
-    expect script(tab)[0] == "1 × Pad thai" and bills(office).is_empty()
+    expect script(tab)[0] == "1 × Pad thai" and bills(lunch).is_empty()
   })
 }
 
@@ -183,29 +183,29 @@ fn counts(tab: BrowserTab) -> Map<Text, Text> {
   })
 }
 
-fn wanted(office: Office) -> Map<Text, Text> {
-  lines = office.sheet().lines
+fn wanted(lunch: PostedLunch) -> Map<Text, Text> {
+  lines = lunch.sheet().lines
   Map.of(lines, line => (line.name, "{line.count}"))
 }
 
-fn Trial.begin(self) -> (Office, BrowserTab) {
-  office = two_want_curry()
-  office.limit(curry, @change.earlier)
-  tab = office.dana.open_tab("/?section=call")
+fn Trial.begin(self) -> (PostedLunch, BrowserTab) {
+  lunch = two_want_curry()
+  lunch.limit(curry, @change.earlier)
+  tab = lunch.coordinator.open_tab("/?section=call")
   if @has_ticks {
     for dish in counts(tab).keys() { tab.click("Said {dish}") }
   }
 
   wait(1s)
-  (office, tab)
+  (lunch, tab)
 }
 
-fn Trial.press(self, office: Office, tab: BrowserTab, target: Str) {
+fn Trial.press(self, lunch: PostedLunch, tab: BrowserTab, target: Str) {
   if @is_typed { tab.type("Portions of Green curry", "{@change.later}") }
 
   press_while(tab, target, @how, () => {
     if not @is_typed {
-      signed_in("admin").send(office.limiting(curry, @change.later))
+      signed_in("admin").send(lunch.limiting(curry, @change.later))
     }
   })
 
@@ -216,18 +216,18 @@ test "an order is placed just if it's the one that was showing" {
   set_time_limit(5m)
   play(() => {
     trial = each_trial()
-    (office, tab) = trial.begin()
+    (lunch, tab) = trial.begin()
     shown = counts(tab)
-    trial.press(office, tab, "I've placed the order")
-    is_placed = office.seen_by(office.dana).phase is :ordered
-    expect is_placed == (wanted(office) == shown)
+    trial.press(lunch, tab, "I've placed the order")
+    is_placed = lunch.seen_by(lunch.coordinator).phase is :ordered
+    expect is_placed == (wanted(lunch) == shown)
     expect is_placed
       or tab.has_text(css("body"), "has just changed")
       or tab.has_text(css("body"), "has changed since")
 
     // Once she has been told, one more press is enough.
     if not is_placed { tab.click("I've placed the order") }
-    expect office.seen_by(office.dana).phase is :ordered
+    expect lunch.seen_by(lunch.coordinator).phase is :ordered
   })
 }
 
@@ -235,15 +235,15 @@ test "a tick is for the line that was showing" {
   set_time_limit(5m)
   play(() => {
     trial = each_trial()
-    (office, tab) = trial.begin()
+    (lunch, tab) = trial.begin()
     (shown, pressed) = (counts(tab), trial.change.dish)
     var said = if trial.has_ticks { copy shown } else { Map() }
     if trial.has_ticks { _ = said.swap_remove(pressed) } else { said[pressed] = shown[pressed] }
-    trial.press(office, tab, "Said {pressed}")
+    trial.press(lunch, tab, "Said {pressed}")
 
     var expected = List<Text>()
     for dish in ["Pad thai", "Green curry"] {
-      (now, heard) = (wanted(office).get(dish), said.get(dish))
+      (now, heard) = (wanted(lunch).get(dish), said.get(dish))
       if now is none and heard is none { continue }
       expected.push("{now else "0"} × {dish}")
       if heard is some(asked) and heard != now { expected.push("Say again: you asked for {asked}") }
@@ -256,54 +256,54 @@ test "a tick is for the line that was showing" {
 }
 
 // Only Dana has picked, which makes for a quick start.
-fn stock_row(earlier: Portions?) -> (Office, BrowserTab) {
-  office = Office()
-  office.pick(office.dana, [curry])
-  office.limit(curry, earlier)
-  (copy office, office.dana.open_tab("/?section=call"))
+fn stock_row(earlier: Portions?) -> (PostedLunch, BrowserTab) {
+  lunch = PostedLunch()
+  lunch.pick(lunch.coordinator, [curry])
+  lunch.limit(curry, earlier)
+  (copy lunch, lunch.coordinator.open_tab("/?section=call"))
 }
 
 test "a press of Sold out goes by how it was lit, and turning it off keeps what was typed" {
   set_time_limit(5m)
   play(() => {
     (earlier, typed) = (each(none, some(0), some(2)), each(none, some(""), some("0"), some("1")))
-    (office, tab) = stock_row(earlier)
+    (lunch, tab) = stock_row(earlier)
     how = each(Press.tap, :click, :held_mouse, :held_finger)
     if typed is some(text) { tab.type("Portions of Green curry", text) }
     press_while(tab, "Green curry is sold out", how, () => {})
 
     expected: Portions? = if earlier != 0 { 0 } else if typed == "1" { 1 } else { none }
-    expect office.limit_of(curry) == expected and tab.count(role(:alert)) == 0
+    expect lunch.limit_of(curry) == expected and tab.count(role(:alert)) == 0
     expect tab.value("Portions of Green curry") == (expected.map(it => "{it}") else "")
 
     // What was typed doesn't outlive that press.
     tab.click("Green curry is sold out")
-    expect office.limit_of(curry) == if expected == 0 { none } else { some(0) }
+    expect lunch.limit_of(curry) == if expected == 0 { none } else { some(0) }
   })
 }
 
 test "a number that's slow to save doesn't turn into Plenty" {
   set_time_limit(2m)
   play(() => {
-    (office, tab) = stock_row(0)
+    (lunch, tab) = stock_row(0)
     tab.set_network(each(:late_request(1.5s), :late_reply(500ms), :lost_reply(1)))
     tab.type("Portions of Green curry", "1")
     press_while(tab, "Green curry is sold out", each(:click, :held_mouse), () => {})
     wait(45s)
-    expect office.limit_of(curry) == 1
+    expect lunch.limit_of(curry) == 1
   })
 }
 
 test "a number that's stopped by another coordinator's mark is saved by the next press" {
   play(() => {
-    (office, tab) = stock_row(none)
-    signed_in("admin").send(office.limiting(curry, 0))
+    (lunch, tab) = stock_row(none)
+    signed_in("admin").send(lunch.limiting(curry, 0))
     wait(3s)
     tab.type("Portions of Green curry", "1")
     press_while(tab, "Green curry is sold out", each(:click, :held_mouse), () => {})
-    expect office.limit_of(curry) == 0 and tab.has_text(role(:alert), "changed")
+    expect lunch.limit_of(curry) == 0 and tab.has_text(role(:alert), "changed")
     tab.click("Green curry is sold out")
-    expect office.limit_of(curry) == 1
+    expect lunch.limit_of(curry) == 1
   })
 }
 
@@ -311,14 +311,14 @@ test "a number that's stopped by another coordinator's mark is saved by the next
 test "a press doesn't replace a limit that wasn't showing when it began" {
   set_time_limit(2m)
   play(() => {
-    (office, tab) = stock_row(each(none, some(0)))
+    (lunch, tab) = stock_row(each(none, some(0)))
     admin = signed_in("admin")
     tab.set_network(:late_request(500ms))
     tab.type("Portions of Green curry", "1")
     press_while(tab, "Green curry is sold out", each(:click, :held_mouse), () => {
-      admin.send(office.limiting(curry, 2))
+      admin.send(lunch.limiting(curry, 2))
     })
 
-    expect office.limit_of(curry) == 2 and tab.has_text(css("body"), "has just changed")
+    expect lunch.limit_of(curry) == 2 and tab.has_text(css("body"), "has just changed")
   })
 }

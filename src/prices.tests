@@ -3,7 +3,7 @@ import test_tabs { css }
 import server/scenarios
 import ./main { play }
 import ./helpers/accounts { Account, invited }
-import ./helpers/office { Office, curry, soup, wait_until }
+import ./helpers/posted_lunch { PostedLunch, curry, soup, wait_until }
 
 with scenarios
 with test_tabs
@@ -14,32 +14,32 @@ fn bill_of(person: Account) -> List<Text> {
 
 test "whoever gets a dish whose price was corrected sees both prices, and pays the new one" {
   play(() => {
-    (office, ann, bo) = (Office(), invited("Ann"), invited("Bo"))
-    office.pick(ann, [curry])
-    office.pick(bo, [soup, curry])
+    (lunch, ann, bo) = (PostedLunch(), invited("Ann"), invited("Bo"))
+    lunch.pick(ann, [curry])
+    lunch.pick(bo, [soup, curry])
     wait_until("11:05")
-    office.edit_menu(it => it.dishes[1].price = 15.50)
+    lunch.edit_menu(it => it.dishes[1].price = 15.50)
     remark = "This dish is now $15.50. It was $14.25 when you picked."
     expect bill_of(ann) == ["$15.50", remark] and bill_of(bo) == ["$9.75"]
 
-    office.limit(soup, 0)
+    lunch.limit(soup, 0)
     expect bill_of(bo) == ["$15.50", remark]
-    office.place_order(0)
+    lunch.place_order(0)
     for person in [ann, bo] { expect bill_of(person) == ["Pay Dana $15.50", remark] }
   })
 }
 
 test "a price is compared with the one when picks were last sent, even to change a note" {
   play(() => {
-    (office, ann) = (Office(), invited("Ann"))
-    office.pick(ann, [curry])
-    office.edit_menu(it => it.dishes[1].price = 15.50)
-    office.pick(ann, [curry], ["Mild"])
+    (lunch, ann) = (PostedLunch(), invited("Ann"))
+    lunch.pick(ann, [curry])
+    lunch.edit_menu(it => it.dishes[1].price = 15.50)
+    lunch.pick(ann, [curry], ["Mild"])
     expect bill_of(ann) == ["$15.50"]
 
-    office.edit_menu(it => it.dishes[1].price = 14.25)
+    lunch.edit_menu(it => it.dishes[1].price = 14.25)
     expect bill_of(ann) == ["$14.25", "This dish is now $14.25. It was $15.50 when you picked."]
-    office.edit_menu(it => it.dishes[1].price = 15.50)
+    lunch.edit_menu(it => it.dishes[1].price = 15.50)
     expect bill_of(ann) == ["$15.50"]
   })
 }

@@ -5,7 +5,7 @@ import server/scenarios { wait }
 import ./main { play }
 import ./portions { Portions }
 import ./helpers/accounts { invited, signed_in }
-import ./helpers/office { Office, curry, soup, wait_until }
+import ./helpers/posted_lunch { PostedLunch, curry, soup, wait_until }
 import ./helpers/screens { open_call_sheet, script }
 
 with scenarios
@@ -29,12 +29,12 @@ test "whatever another coordinator has just marked stands until it has been read
     limits: [Portions?] = [none, 0, 2]
     (earlier, latest) = (limits[each(0..3)], limits[each(0..3)])
     if earlier == latest { return }
-    office = Office()
-    office.pick(invited("Ann"), [curry, soup])
-    office.limit(curry, earlier)
-    tab = office.dana.open_tab("/?section=call")
+    lunch = PostedLunch()
+    lunch.pick(invited("Ann"), [curry, soup])
+    lunch.limit(curry, earlier)
+    tab = lunch.coordinator.open_tab("/?section=call")
     tab.set_network(each(:ok, :offline))
-    signed_in("admin").send(office.limiting(curry, latest))
+    signed_in("admin").send(lunch.limiting(curry, latest))
     wait(1s)
 
     if each(true, false) {
@@ -44,29 +44,29 @@ test "whatever another coordinator has just marked stands until it has been read
     }
 
     expect_to_be_told(tab)
-    expect office.limit_of(curry) == latest
+    expect lunch.limit_of(curry) == latest
 
     type_curry_limit(tab, "7")
-    expect office.limit_of(curry) == 7
+    expect lunch.limit_of(curry) == 7
   })
 }
 
 // Reopening ticks the lines that the restaurant has heard, so they have to be the latest ones.
 test "an order that has just been placed again stands until it has been read" {
   play(() => {
-    office = Office()
-    office.pick(invited("Ann"), [curry, soup])
-    office.place_order(0)
-    tab = office.dana.open_tab("/?section=call")
+    lunch = PostedLunch()
+    lunch.pick(invited("Ann"), [curry, soup])
+    lunch.place_order(0)
+    tab = lunch.coordinator.open_tab("/?section=call")
     tab.set_network(:offline)
-    admins = office.run_by(signed_in("admin"))
+    admins = lunch.run_by(signed_in("admin"))
     admins.reopen()
     admins.limit(curry, 0)
     admins.place_order(0)
 
     tab.click("Reopen the order")
     expect_to_be_told(tab)
-    expect office.seen_by(office.dana).phase is :ordered
+    expect lunch.seen_by(lunch.coordinator).phase is :ordered
 
     tab.click("Reopen the order")
     expect tab.texts(css(".script strong")) == ["1 × Tom yum"] and tab.is_checked("Said Tom yum")
@@ -75,25 +75,25 @@ test "an order that has just been placed again stands until it has been read" {
 
 test "a coordinator's own quick changes are all taken, even on a slow network" {
   play(() => {
-    office = Office()
-    office.pick(invited("Ann"), [curry, soup])
-    tab = office.dana.open_tab("/?section=call")
+    lunch = PostedLunch()
+    lunch.pick(invited("Ann"), [curry, soup])
+    tab = lunch.coordinator.open_tab("/?section=call")
     tab.set_network(each(:ok, :late_request(2s), :lost_reply(1)))
     type_curry_limit(tab, "3")
     last = each(0, 1)
     if last == 0 { tab.click("Green curry is sold out") } else { type_curry_limit(tab, "1") }
     wait(45s)
-    expect office.limit_of(curry) == last
+    expect lunch.limit_of(curry) == last
   })
 }
 
 test "another coordinator's change stops the order from being placed unread" {
   play(() => {
-    office = Office()
-    _ = office.crowd()
+    lunch = PostedLunch()
+    _ = lunch.crowd()
     wait_until("11:05")
-    tab = open_call_sheet(office)
-    signed_in("admin").send(office.limiting(curry, 0))
+    tab = open_call_sheet(lunch)
+    signed_in("admin").send(lunch.limiting(curry, 0))
     wait(3s)
     tab.click("I've placed the order")
     expect tab.has_text(css("body"), "has changed since")
@@ -104,9 +104,9 @@ test "another coordinator's change stops the order from being placed unread" {
 
 test "a dish stays sold out when two coordinators both mark it" {
   play(() => {
-    office = Office()
-    _ = office.crowd()
-    (danas, admins) = (open_call_sheet(office), signed_in("admin").open_tab("/?section=call"))
+    lunch = PostedLunch()
+    _ = lunch.crowd()
+    (danas, admins) = (open_call_sheet(lunch), signed_in("admin").open_tab("/?section=call"))
     admins.click("Green curry is sold out")
     wait(1s)
     danas.click("Green curry is sold out")

@@ -4,7 +4,7 @@ import ../share/money { Amount, Money, Price }
 import ./entry { Kind, Link, Move, Stamp }
 import ./lunch { Cover, Stage }
 import ./picks { Choice }
-import ./helpers/office { curry, monday_at, soup, thai_menu }
+import ./helpers/posted_lunch { curry, monday_at, soup, thai_menu }
 
 // Monday's lunch has its cutoff at 11:00, and Ann has picked the curry.
 fn monday() -> State {

@@ -2,7 +2,7 @@
 import test_tabs { BrowserTab, css }
 import server/scenarios { kill, start, wait }
 import ./main { play }
-import ./helpers/office { wait_until }
+import ./helpers/posted_lunch { wait_until }
 import ./helpers/screens { open_statement, statement_rows, type_amount }
 import ./helpers/week { Week }
 

@@ -6,7 +6,7 @@ import ./main { play }
 import ./menu { Menu }
 import ./menus
 import ./helpers/accounts { invited, signed_in }
-import ./helpers/office { Office, curry, monday_at, thai_menu }
+import ./helpers/posted_lunch { PostedLunch, curry, monday_at, thai_menu }
 
 with scenarios
 
@@ -21,9 +21,9 @@ test "a new menu starts from the last that was posted, whatever its date" with t
   play(() => {
     dana = invited("Dana", :coordinator)
     (day, is_canceled) = each((365, true), (4, false))
-    first = Office.led_by(dana, menu_for(day, "Venmo @old", 12.50))
+    first = PostedLunch.led_by(dana, menu_for(day, "Venmo @old", 12.50))
     if is_canceled { first.cancel() }
-    _ = Office.led_by(dana, menu_for(1, "Cash only", 15.00))
+    _ = PostedLunch.led_by(dana, menu_for(1, "Cash only", 15.00))
 
     tab = dana.open_tab("/post")
     expect tab.value("How to pay") == "Cash only"
@@ -36,8 +36,11 @@ test "a coordinator's instructions outlast any number of other people's menus" w
   set_time_limit(2m)
   play(() => {
     (dana, eli) = (invited("Dana", :coordinator), invited("Eli", :coordinator))
-    _ = Office.led_by(dana, menu_for(1, "Cash only", 15.00))
-    for day in 2..63 { _ = Office.led_by(eli, menu_for(day, "Eli's jar", 16.00)) }
+    _ = PostedLunch.led_by(dana, menu_for(1, "Cash only", 15.00))
+    for day in 2..63 {
+      _ = PostedLunch.led_by(eli, menu_for(day, "Eli's jar", 16.00))
+    }
+
     expect dana.open_tab("/post").value("How to pay") == "Cash only"
   })
 }
@@ -55,24 +58,24 @@ test "suggestions go by the order of posting, whatever becomes of each menu" (pl
   set_time_limit(5m)
   play(() => {
     posters = ["Dana", "Eli"].map(name => invited(name, :coordinator))
-    var offices = List<Office>()
+    var posted = List<PostedLunch>()
     for index, plan in plans {
       menu = menu_for(365 * plan.years_ahead, "Jar {index}", 10, "Cafe {plan.restaurant}")
-      offices.push(Office.led_by(posters[plan.poster], menu))
+      posted.push(PostedLunch.led_by(posters[plan.poster], menu))
     }
 
     for index, plan in reverse plans {
-      office = offices[index]
+      lunch = posted[index]
       match plan.fate {
         :untouched => {}
-        :corrected => office.edit_menu(it => {
+        :corrected => lunch.edit_menu(it => {
           it.how_to_pay += ", corrected"
           it.dishes[0].price = 11
         })
-        :canceled => office.cancel()
+        :canceled => lunch.cancel()
         :covered => {
-          office.pick(office.dana, [curry])
-          office.run_by(posters[1 - plan.poster]).place_order(0, "The cover's jar")
+          lunch.pick(lunch.coordinator, [curry])
+          lunch.run_by(posters[1 - plan.poster]).place_order(0, "The cover's jar")
         }
       }
     }
@@ -80,7 +83,7 @@ test "suggestions go by the order of posting, whatever becomes of each menu" (pl
     var menus = List<Menu>()
     for index, plan in reverse plans {
       if plans[index + 1..].all(it => it.restaurant != plan.restaurant) {
-        menus.push(offices[index].menu())
+        menus.push(posted[index].menu())
       }
     }
 
@@ -99,10 +102,10 @@ test "suggestions go by the order of posting, whatever becomes of each menu" (pl
 test "the poster's next menu starts with their own instructions, and not their cover's"
     with test_tabs {
   play(() => {
-    office = Office()
-    office.pick(invited("Ann"), [curry])
-    office.run_by(signed_in("admin")).place_order(0, "The admin's jar")
-    tab = office.dana.open_tab("/post")
+    lunch = PostedLunch()
+    lunch.pick(invited("Ann"), [curry])
+    lunch.run_by(signed_in("admin")).place_order(0, "The admin's jar")
+    tab = lunch.coordinator.open_tab("/post")
     tab.click("Thai Garden")
     expect tab.value("How to pay") == "Cash, or Venmo @dana"
   })

@@ -3,7 +3,7 @@ import test_tabs { css }
 import server/scenarios { wait }
 import ./main { play }
 import ./helpers/accounts { invited }
-import ./helpers/office { Office, curry, rolls, soup }
+import ./helpers/posted_lunch { PostedLunch, curry, rolls, soup }
 import ./helpers/screens { type_amount }
 import ./helpers/week { Week }
 
@@ -11,17 +11,17 @@ with scenarios
 
 test "unpaid bills add up across lunches, and a coworker sees only their own" with test_tabs {
   play(() => {
-    (first, ann, bo) = (Office(), invited("Ann"), invited("Bo"))
+    (first, ann, bo) = (PostedLunch(), invited("Ann"), invited("Bo"))
     first.pick(ann, [curry])
     first.pick(bo, [soup])
     first.place_order(0)
     wait(1m)
-    second = Office.led_by(first.dana)
+    second = PostedLunch.led_by(first.coordinator)
     second.pick(ann, [rolls])
     second.place_order(1.00)
     wait(48h)
 
-    (hers, danas) = (ann.open_tab("/bills"), first.dana.open_tab("/bills"))
+    (hers, danas) = (ann.open_tab("/bills"), first.coordinator.open_tab("/bills"))
     expect hers.texts(css(".stats dd, .balance")) == ["$22.25", "Pay Dana $22.25"]
     expect hers.texts(css(".list small")) == ["Cash, or Venmo @dana"]
     expect not hers.is_visible("Owed by others") and danas.is_visible("Owed by others")
@@ -102,10 +102,10 @@ test "a tab has the instructions of its latest lunch that wasn't canceled" {
   play(() => {
     week = Week()
     for day in [0, 2, 1, 366] {
-      office = week.post(day)
-      office.edit_menu(it => it.how_to_pay = "Day {day}")
-      office.pick(week.ann, [curry])
-      if day == 366 { office.cancel() } else { office.place_order(0) }
+      lunch = week.post(day)
+      lunch.edit_menu(it => it.how_to_pay = "Day {day}")
+      lunch.pick(week.ann, [curry])
+      if day == 366 { lunch.cancel() } else { lunch.place_order(0) }
     }
 
     _ = week.bill(week.bo, 8.00, day: 3)

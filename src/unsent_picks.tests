@@ -3,7 +3,7 @@ import test_tabs { BrowserTab, css }
 import server/scenarios { wait }
 import ./main { play }
 import ./helpers/accounts { Account, invited, sign_in_by_form }
-import ./helpers/office { Office, curry, rolls, soup }
+import ./helpers/posted_lunch { PostedLunch, curry, rolls, soup }
 import ./helpers/screens { interrupt }
 
 with scenarios
@@ -13,9 +13,9 @@ const to_monday = "Mon, Mar 1 · Thai Garden"
 const to_tuesday = "Tue, Mar 2 · Thai Garden"
 
 // Monday's and Tuesday's, which are both open.
-fn two_lunches() -> (Office, Office) {
-  monday = Office()
-  tuesday = Office.led_by(monday.dana)
+fn two_lunches() -> (PostedLunch, PostedLunch) {
+  monday = PostedLunch()
+  tuesday = PostedLunch.led_by(monday.coordinator)
   tuesday.edit_menu(it => it.cutoff = it.cutoff + 24h)
   (monday, tuesday)
 }
@@ -24,7 +24,7 @@ fn picks(tab: BrowserTab) -> List<Text> { tab.texts(css(".choice strong")) }
 
 test "picks that haven't been submitted are still there after a look at the bills" {
   play(() => {
-    (_, tab) = (Office(), invited("Ann").open_tab("/"))
+    (_, tab) = (PostedLunch(), invited("Ann").open_tab("/"))
     for target in ["Green curry", "Tom yum", "Bills", "Today"] { tab.click(target) }
     expect tab.texts(css(".choice p")) == ["First choice Green curry", "Backup 1 Tom yum"]
   })
@@ -32,9 +32,9 @@ test "picks that haven't been submitted are still there after a look at the bill
 
 test "picks are saved as they were entered before an interruption" {
   play(() => {
-    (office, has_picked) = (Office(), each(false, true))
-    if has_picked { office.pick(office.dana, [rolls]) }
-    tab = office.dana.open_tab(each("/", "/lunches/{office.id}"))
+    (lunch, has_picked) = (PostedLunch(), each(false, true))
+    if has_picked { lunch.pick(lunch.coordinator, [rolls]) }
+    tab = lunch.coordinator.open_tab(each("/", "/lunches/{lunch.id}"))
     if has_picked { tab.click("Remove Spring rolls") }
     for dish in ["Tom yum", "Green curry"] { tab.click(dish) }
     tab.type("Note for Green curry", "No nuts")
@@ -42,22 +42,22 @@ test "picks are saved as they were entered before an interruption" {
     interrupt(tab)
 
     tab.click(if has_picked { "Save changes" } else { "Submit my picks" })
-    saved = office.seen_by(office.dana).mine?.choices else []
+    saved = lunch.seen_by(lunch.coordinator).mine?.choices else []
     expect saved.map(it => "{it.dish_id}:{it.note}") == ["{soup}:", "{curry}:No nuts"]
   })
 }
 
 test "picks that missed the cutoff aren't carried over to the next lunch" {
   play(() => {
-    office = Office()
-    Office.led_by(office.dana).edit_menu(it => it.cutoff = it.cutoff + 24h)
-    tab = office.dana.open_tab("/")
+    lunch = PostedLunch()
+    PostedLunch.led_by(lunch.coordinator).edit_menu(it => it.cutoff = it.cutoff + 24h)
+    tab = lunch.coordinator.open_tab("/")
     tab.click("Tom yum")
     expect tab.count(css(".choice")) == 1
     wait(2s)
     tab.close()
     wait(24h)
-    next_day = office.dana.open_tab("/")
+    next_day = lunch.coordinator.open_tab("/")
     expect next_day.count(css(".choice")) == 0 and next_day.is_disabled("Submit my picks")
   })
 }
@@ -99,11 +99,11 @@ test "picks from the first screen are at the lunch's own address, until they're 
 
 test "picks that are open in one tab can be carried on in another" {
   play(() => {
-    (office, ann) = (Office(), invited("Ann"))
+    (lunch, ann) = (PostedLunch(), invited("Ann"))
     first = ann.open_tab("/")
     first.click("Green curry")
     wait(2s)
-    second = ann.open_tab("/lunches/{office.id}")
+    second = ann.open_tab("/lunches/{lunch.id}")
     for target in ["Continue here", "Tom yum"] { second.click(target) }
     wait(2s)
     for tab in [first, second] { tab.close() }
@@ -114,8 +114,8 @@ test "picks that are open in one tab can be carried on in another" {
 test "any edit in a second tab replaces the first one's, which doesn't return once it's undone" {
   set_time_limit(2m)
   play(() => {
-    (office, ann) = (Office(), invited("Ann"))
-    office.pick(ann, [rolls, soup])
+    (lunch, ann) = (PostedLunch(), invited("Ann"))
+    lunch.pick(ann, [rolls, soup])
     first = ann.open_tab("/")
     first.click("Green curry")
     wait(2s)
@@ -136,13 +136,13 @@ test "any edit in a second tab replaces the first one's, which doesn't return on
 
 test "unsent picks aren't shown to the next person at the device" {
   play(() => {
-    (office, _, tab) = (Office(), invited("Bo"), invited("Ann").open_tab("/"))
+    (lunch, _, tab) = (PostedLunch(), invited("Bo"), invited("Ann").open_tab("/"))
     tab.click("Green curry")
     wait(2s)
     expect picks(tab) == ["Green curry"]
     for target in ["Account", "Sign out"] { tab.click(target) }
     sign_in_by_form(tab, "bo", "a-password")
-    for address in ["/", "/lunches/{office.id}"] {
+    for address in ["/", "/lunches/{lunch.id}"] {
       tab.visit(address)
       expect tab.is_disabled("Submit my picks") and picks(tab).is_empty()
     }
@@ -151,17 +151,16 @@ test "unsent picks aren't shown to the next person at the device" {
 
 test "picks that an earlier release kept under either screen come back on both" {
   play(() => {
-    (office, ann) = (Office(), invited("Ann"))
+    (lunch, ann) = (PostedLunch(), invited("Ann"))
     tab = ann.open_tab("/")
     for target in ["Green curry", "Bills"] { tab.click(target) }
     wait(2s)
     [key] = tab.stored_keys(:unsent) else panic("there's one draft")
-    (place, earlier) =
-      ("/picks {office.id}", "{each("/", "/lunches/{office.id}")}#picks {office.id}")
+    (place, earlier) = ("/picks {lunch.id}", "{each("/", "/lunches/{lunch.id}")}#picks {lunch.id}")
     stored = tab.stored(:unsent, key) else ""
     expect stored.contains(place)
     tab.store(:unsent, key, stored.replace(place, earlier), is_heard: false)
-    for address in ["/", "/lunches/{office.id}"] {
+    for address in ["/", "/lunches/{lunch.id}"] {
       tab.visit(address)
       expect picks(tab) == ["Green curry"]
     }
@@ -198,7 +197,7 @@ fn toggled(take picked: List<Text>, dish: Str) -> List<Text> {
 }
 
 // The first screen has Monday's lunch, with a link to Tuesday's.
-fn go(ann: Account, edit tab: BrowserTab, lunch: Office, day: Day, way: Way) {
+fn go(ann: Account, edit tab: BrowserTab, lunch: PostedLunch, day: Day, way: Way) {
   match way {
     :link => tab.click([to_monday, to_tuesday][day])
     :address => tab.visit("/lunches/{lunch.id}")

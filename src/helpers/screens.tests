@@ -2,11 +2,11 @@
 import test_tabs { BrowserTab, css }
 import server/scenarios { wait }
 import ./accounts { Account }
-import ./office { Office }
+import ./posted_lunch { PostedLunch }
 import ./week { TabKeeper }
 
-pub fn open_call_sheet(office: Office) -> BrowserTab {
-  tab = office.dana.open_tab("/")
+pub fn open_call_sheet(lunch: PostedLunch) -> BrowserTab {
+  tab = lunch.coordinator.open_tab("/")
   tab.click("Call sheet")
   tab
 }

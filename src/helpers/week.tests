@@ -6,7 +6,7 @@ import ../entry { Kind }
 import ../menu { Menu }
 import ../tabs { Statement }
 import ./accounts { Account, invited }
-import ./office { Office, curry, monday_at, thai_menu }
+import ./posted_lunch { PostedLunch, curry, monday_at, thai_menu }
 
 // Dana and Eli are coordinators, and Ann and Bo are coworkers.
 pub data Week { dana: Account, eli: Account, ann: Account, bo: Account }
@@ -28,18 +28,24 @@ pub fn Week.with_anns_three_bills() -> Week {
   week
 }
 
-pub fn Week.post(self, day: Int) -> Office {
+pub fn Week.post(self, day: Int) -> PostedLunch {
   menu = Menu { ..thai_menu(), lunchtime: monday_at("12:30") + 24h * day }
-  Office.led_by(@dana, menu)
+  PostedLunch.led_by(@dana, menu)
 }
 
 // Orders a lunch for just this person. Dana places it, unless another `placer` is given.
-pub fn Week.bill(self, diner: Account, due: Price, day: Int, placer: Account? = none) -> Office {
-  office = @post(day)
-  office.edit_menu(it => it.dishes[1].price = due)
-  office.pick(diner, [curry])
-  office.run_by(placer else @dana).place_order(0, "Eli's jar")
-  office
+pub fn Week.bill(
+  self,
+  diner: Account,
+  due: Price,
+  day: Int,
+  placer: Account? = none,
+) -> PostedLunch {
+  lunch = @post(day)
+  lunch.edit_menu(it => it.dishes[1].price = due)
+  lunch.pick(diner, [curry])
+  lunch.run_by(placer else @dana).place_order(0, "Eli's jar")
+  lunch
 }
 
 // A tab, and who reads it and makes its entries.

@@ -1,4 +1,5 @@
-// The office in which most scenes play. A scene starts on Monday 2027-03-01, just after 09:00 UTC.
+// A lunch that has been posted, and the calls that people make about it.
+// A scene starts on Monday 2027-03-01, just after 09:00 UTC.
 import calls { Edit, ExportCall, Seen }
 import time
 import server/scenarios { wait }
@@ -38,33 +39,36 @@ pub fn thai_menu() -> Menu {
   }
 }
 
-// Dana is a coordinator, and has posted `thai_menu` as the lunch that has this id.
-pub data Office { dana: Account, id: Text }
+// `coordinator` runs it, and is its poster unless `run_by` names another.
+pub data PostedLunch { coordinator: Account, id: Text }
 
-pub fn Office.new() -> Office { Office.led_by(invited("Dana", :coordinator)) }
+pub fn PostedLunch.new() -> PostedLunch { PostedLunch.led_by(invited("Dana", :coordinator)) }
 
-pub fn Office.led_by(dana: Account, menu: Menu = thai_menu()) -> Office {
-  Office { dana, id: dana.send(Server.menus.post(menu)) }
+pub fn PostedLunch.led_by(poster: Account, menu: Menu = thai_menu()) -> PostedLunch {
+  PostedLunch { coordinator: poster, id: poster.send(Server.menus.post(menu)) }
 }
 
-// The same lunch, with another coordinator doing Dana's part.
-pub fn Office.run_by(self, coordinator: Account) -> Office { Office { dana: coordinator, id: @id } }
+pub fn PostedLunch.run_by(self, coordinator: Account) -> PostedLunch {
+  PostedLunch { coordinator, id: @id }
+}
 
 pub fn wait_until(clock: Str) { wait(monday_at(clock) - Clock.now()) }
 
-pub fn Office.menu(self) -> Menu { @dana.send(Server.menus.one(@id)) }
+pub fn PostedLunch.menu(self) -> Menu { @coordinator.send(Server.menus.one(@id)) }
 
-pub fn Office.edit_menu(self, make_edit: fn(edit Menu)) {
+pub fn PostedLunch.edit_menu(self, make_edit: fn(edit Menu)) {
   saved = @menu()
   var edited = copy saved
   make_edit(edit edited)
-  _ = @dana.send(Server.menus.update(@id, Edit.of(saved, edited)))
+  _ = @coordinator.send(Server.menus.update(@id, Edit.of(saved, edited)))
 }
 
-pub fn Office.seen_by(self, person: Account) -> LunchView { person.send(Server.lunches.one(@id)) }
+pub fn PostedLunch.seen_by(self, person: Account) -> LunchView {
+  person.send(Server.lunches.one(@id))
+}
 
 // The call that this person's page would make now. `notes` go with the first of the dishes.
-pub fn Office.picking(
+pub fn PostedLunch.picking(
   self,
   person: Account,
   dishes: [DishId],
@@ -83,29 +87,31 @@ pub fn Office.picking(
   )
 }
 
-pub fn Office.pick(self, person: Account, dishes: [DishId], notes: [Str] = []) {
+pub fn PostedLunch.pick(self, person: Account, dishes: [DishId], notes: [Str] = []) {
   _ = person.send(@picking(person, dishes, notes))
 }
 
-pub fn Office.withdrawing(self, person: Account) -> ExportCall<()> {
+pub fn PostedLunch.withdrawing(self, person: Account) -> ExportCall<()> {
   Server.picking.withdraw(@id, Seen.of(@seen_by(person).mine?.choices else []))
 }
 
-pub fn Office.limit_of(self, dish: DishId) -> Portions? {
-  @seen_by(@dana).scarce.first_where(it => it.dish_id == dish)?.limit
+pub fn PostedLunch.limit_of(self, dish: DishId) -> Portions? {
+  @seen_by(@coordinator).scarce.first_where(it => it.dish_id == dish)?.limit
 }
 
-pub fn Office.limiting(self, dish: DishId, limit: Portions?) -> ExportCall<()> {
+pub fn PostedLunch.limiting(self, dish: DishId, limit: Portions?) -> ExportCall<()> {
   Server.calling.set_limit(@id, dish, Seen.of(@limit_of(dish)), limit)
 }
 
-pub fn Office.limit(self, dish: DishId, limit: Portions?) { @dana.send(@limiting(dish, limit)) }
+pub fn PostedLunch.limit(self, dish: DishId, limit: Portions?) {
+  @coordinator.send(@limiting(dish, limit))
+}
 
-pub fn Office.close(self) { @dana.send(Server.menus.close_now(@id)) }
+pub fn PostedLunch.close(self) { @coordinator.send(Server.menus.close_now(@id)) }
 
-pub fn Office.sheet(self) -> CallSheet { @dana.send(Server.calling.sheet(@id)) }
+pub fn PostedLunch.sheet(self) -> CallSheet { @coordinator.send(Server.calling.sheet(@id)) }
 
-pub fn Office.placing(self, extra: Price, how_to_pay: Str = "") -> ExportCall<()> {
+pub fn PostedLunch.placing(self, extra: Price, how_to_pay: Str = "") -> ExportCall<()> {
   sheet = @sheet()
   Server.ordering.place(
     @id,
@@ -116,25 +122,25 @@ pub fn Office.placing(self, extra: Price, how_to_pay: Str = "") -> ExportCall<()
   )
 }
 
-pub fn Office.place_order(self, extra: Price, how_to_pay: Str = "") {
+pub fn PostedLunch.place_order(self, extra: Price, how_to_pay: Str = "") {
   @close()
-  @dana.send(@placing(extra, how_to_pay))
+  @coordinator.send(@placing(extra, how_to_pay))
 }
 
-pub fn Office.reopening(self) -> ExportCall<()> {
+pub fn PostedLunch.reopening(self) -> ExportCall<()> {
   Server.ordering.reopen(@id, Seen.of(@sheet().lines))
 }
 
-pub fn Office.reopen(self) { @dana.send(@reopening()) }
+pub fn PostedLunch.reopen(self) { @coordinator.send(@reopening()) }
 
-pub fn Office.cancel(self) { @dana.send(Server.ordering.cancel(@id)) }
+pub fn PostedLunch.cancel(self) { @coordinator.send(Server.ordering.cancel(@id)) }
 
-pub fn Office.diners(self) -> List<Diner> { @dana.send(Server.payments.diners(@id)) }
+pub fn PostedLunch.diners(self) -> List<Diner> { @coordinator.send(Server.payments.diners(@id)) }
 
 pub data Crowd { eli: Account, ann: Account, cy: Account, bo: Account }
 
 // Four coworkers submit, in an order that isn't that of their names or their accounts.
-pub fn Office.crowd(self) -> Crowd {
+pub fn PostedLunch.crowd(self) -> Crowd {
   (ann, bo, cy, eli) = (invited("Ann"), invited("Bo"), invited("Cy"), invited("Eli"))
   @pick(eli, [curry, soup], ["Mild"])
   @pick(ann, [curry, soup, pad_thai], ["mild ", "Extra lime", "No peanuts"])
