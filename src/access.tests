@@ -7,8 +7,9 @@ import ./main { play }
 import ./people
 import ./tabs
 import ./helpers/accounts { Account, invited, joined, signed_in }
-import ./helpers/posted_lunch { PostedLunch, curry, rolls, soup }
-import ./helpers/week { TabKeeper, Week }
+import ./helpers/office { Office }
+import ./helpers/posted_lunch { PostedLunch, curry, rolls, soup, thai_menu_on }
+import ./helpers/tab_keeper { TabKeeper }
 
 // This fails if a user can see or change what's another's, or use what's only for staff. It finds
 // each export by itself. If the app is meant to share something, list that here.
@@ -40,16 +41,17 @@ test "no request breaks a rule or crashes" (seed: request_search.Seed) with scen
 test "only staff can tell what a member's email address is" with scenarios {
   set_time_limit(5m)
   two_worlds.run(play, worlds => {
-    (admin, bo) = (signed_in("admin"), invited("bo"))
+    office = Office()
+    admin = signed_in("admin")
     _ = worlds.secretly_either(
       owner: admin.client,
-      outsiders: [bo.client, anonymous()],
-      () => admin.post_call(Server.people.invite("Ann", "ann@example.com", :coworker)),
-      () => admin.post_call(Server.people.invite("Ann", "amy@example.com", :coworker)),
+      outsiders: [office.bo.client, anonymous()],
+      () => admin.post_call(Server.people.invite("Fay", "fay@example.com", :coworker)),
+      () => admin.post_call(Server.people.invite("Fay", "flo@example.com", :coworker)),
     )
-    lunch = PostedLunch()
-    lunch.pick(bo, [curry])
-    for outsider in [bo.client, anonymous()] {
+    lunch = PostedLunch(office.dana)
+    lunch.pick(office.bo, [curry])
+    for outsider in [office.bo.client, anonymous()] {
       for call in [lunch.placing(0), lunch.limiting(curry, 0), lunch.reopening()] {
         _ = outsider.post_call(call)
       }
@@ -60,43 +62,41 @@ test "only staff can tell what a member's email address is" with scenarios {
 test "a coworker can't tell what another has picked or noted" with scenarios {
   set_time_limit(5m)
   two_worlds.run(play, worlds => {
-    (lunch, ann, bo) = (PostedLunch(), invited("Ann"), invited("Bo"))
-    (one, other) = (lunch.picking(ann, [curry], ["No nuts"]), lunch.picking(ann, [soup, rolls]))
+    office = Office()
+    lunch = PostedLunch(office.dana)
+    (one, other) =
+      (lunch.picking(office.ann, [curry], ["No nuts"]), lunch.picking(office.ann, [soup, rolls]))
     _ = worlds.secretly_either(
-      owner: ann.client,
-      outsiders: [copy bo.client, anonymous()],
-      () => ann.post_call(one),
-      () => ann.post_call(other),
+      owner: office.ann.client,
+      outsiders: [office.bo.client, anonymous()],
+      () => office.ann.post_call(one),
+      () => office.ann.post_call(other),
     )
-    lunch.pick(bo, [curry])
+    lunch.pick(office.bo, [curry])
   })
 }
 
 test "a coworker can't tell whether another has paid" with scenarios {
   set_time_limit(5m)
   two_worlds.run(play, worlds => {
-    (lunch, ann, bo) = (PostedLunch(), invited("Ann"), invited("Bo"))
-    lunch.pick(ann, [curry])
-    lunch.pick(bo, [soup])
+    office = Office()
+    lunch = PostedLunch(office.dana)
+    lunch.pick(office.ann, [curry])
+    lunch.pick(office.bo, [soup])
     lunch.place_order(0)
-    anns = TabKeeper {
-      keeper: lunch.coordinator,
-      person_id: ann.id,
-      collector_id: lunch.coordinator.id,
-    }
-
+    anns = office.tab(office.ann, office.dana)
     paying = anns.entering(:payment, 14.25)
     _ = worlds.secretly(
-      owner: ann.client,
-      outsiders: [copy bo.client],
-      () => lunch.coordinator.post_call(paying),
+      owner: office.ann.client,
+      outsiders: [office.bo.client],
+      () => office.dana.post_call(paying),
     )
-    _ = bo.post_call(paying)
+    _ = office.bo.post_call(paying)
 
     // The test can't make up a withdrawal that works by itself.
-    later = PostedLunch.led_by(lunch.coordinator)
-    later.pick(bo, [curry])
-    bo.send(later.withdrawing(bo))
+    later = PostedLunch(office.dana)
+    later.pick(office.bo, [curry])
+    office.bo.send(later.withdrawing(office.bo))
   })
 }
 
@@ -105,24 +105,24 @@ test "a coworker can't tell whether another has a tab, or what has been voided o
   set_time_limit(5m)
   is_voiding = each(false, true)
   two_worlds.run(play, worlds => {
-    week = Week()
-    (anns, bos) = (week.tab(week.ann, week.dana), week.tab(week.bo, week.dana))
-    _ = week.bill(week.bo, 8.00, day: 0)
+    office = Office()
+    (anns, bos) = (office.tab(office.ann, office.dana), office.tab(office.bo, office.dana))
+    _ = office.bill(office.bo, 8.00, day: 0)
     if is_voiding { anns.enter(:payment, 20.00, "cash") }
     (entering, voiding) = (anns.entering(:payment, 20.00, "cash"), anns.voiding(0))
-    _ = worlds.secretly(owner: week.ann.client, outsiders: [copy week.bo.client], () => {
-      if is_voiding { week.dana.post_call(voiding) } else { week.dana.post_call(entering) }
+    _ = worlds.secretly(owner: office.ann.client, outsiders: [office.bo.client], () => {
+      if is_voiding { office.dana.post_call(voiding) } else { office.dana.post_call(entering) }
     })
 
     bos.enter(:payment, 5.00)
-    _ = week.bo.post_call(entering)
-    _ = week.bo.post_call(voiding)
-    _ = week.bo.post_call(Server.tabs.statement(week.ann.id, week.dana.id))
+    _ = office.bo.post_call(entering)
+    _ = office.bo.post_call(voiding)
+    _ = office.bo.post_call(Server.tabs.statement(office.ann.id, office.dana.id))
 
     // The test can't make up a withdrawal that works by itself.
-    later = week.post(day: 1)
-    later.pick(week.bo, [curry])
-    week.bo.send(later.withdrawing(week.bo))
+    later = PostedLunch(office.dana, thai_menu_on(1))
+    later.pick(office.bo, [curry])
+    office.bo.send(later.withdrawing(office.bo))
   })
 }
 
@@ -130,29 +130,32 @@ test "a coworker can't tell whose tab a payment was moved to or from" with scena
   set_time_limit(5m)
   is_leaving = each(false, true)
   two_worlds.run(play, worlds => {
-    (week, cy) = (Week(), invited("Cy"))
-    (anns, bos, cys) =
-      (week.tab(week.ann, week.dana), week.tab(week.bo, week.dana), week.tab(cy, week.dana))
+    (office, cy) = (Office(), invited("Cy"))
+    (anns, bos, cys) = (
+      office.tab(office.ann, office.dana),
+      office.tab(office.bo, office.dana),
+      office.tab(cy, office.dana),
+    )
     for tab in [anns, bos, cys, cys] { tab.enter(:payment, 20.00, "cash") }
     (one, other) = if is_leaving {
-      (bos.moving(0, week.ann.id), bos.moving(0, cy.id))
+      (bos.moving(0, office.ann.id), bos.moving(0, cy.id))
     } else {
-      (anns.moving(0, week.bo.id), cys.moving(1, week.bo.id))
+      (anns.moving(0, office.bo.id), cys.moving(1, office.bo.id))
     }
 
     _ = worlds.secretly_either(
-      owner: week.dana.client,
-      outsiders: [copy week.bo.client],
-      () => week.dana.post_call(one),
-      () => week.dana.post_call(other),
+      owner: office.dana.client,
+      outsiders: [office.bo.client],
+      () => office.dana.post_call(one),
+      () => office.dana.post_call(other),
     )
-    _ = bos.kept_by(week.bo).statement()
-    _ = week.bo.post_call(one)
+    _ = bos.kept_by(office.bo).statement()
+    _ = office.bo.post_call(one)
 
     // The test can't make up a withdrawal that works by itself.
-    later = week.post(day: 1)
-    later.pick(week.bo, [curry])
-    week.bo.send(later.withdrawing(week.bo))
+    later = PostedLunch(office.dana, thai_menu_on(1))
+    later.pick(office.bo, [curry])
+    office.bo.send(later.withdrawing(office.bo))
   })
 }
 
@@ -201,11 +204,11 @@ fn set_up_users(name: Str, has_entries: Bool) -> Customer {
 
 // Leaves one lunch that has been ordered, and one that's still open.
 fn have_lunches(coordinator: Account, user: Account, name: Str) {
-  ordered = PostedLunch.led_by(coordinator)
+  ordered = PostedLunch(coordinator)
   ordered.pick(user, [soup], ["An earlier note from {name}"])
   ordered.place_order(3.00)
 
-  open = PostedLunch.led_by(coordinator)
+  open = PostedLunch(coordinator)
   open.edit_menu(it => it.phone = "555-0143")
   open.edit_menu(it => it.lunchtime = it.cutoff + 24h)
   open.limit(rolls, 2)

@@ -7,7 +7,7 @@ import ./history
 import ./lunches
 import ./main { play }
 import ./tabs
-import ./helpers/accounts { Account, invited }
+import ./helpers/office { Office }
 import ./helpers/posted_lunch { PostedLunch, curry, monday_at }
 
 // In steps of six hours, so that ties are common.
@@ -21,11 +21,10 @@ type Plans = List<Plan> where it.size <= 5
 data Posted { restaurant: Text, day: Moment, fate: Fate }
 
 // Returns them soonest first.
-fn post_all(plans: [Plan], diner: Account) -> List<Posted> {
-  dana = invited("Dana", :coordinator)
+fn post_all(office: Office, plans: [Plan]) -> List<Posted> {
   var posted = List<Posted>()
   for index, plan in plans {
-    (lunch, restaurant) = (PostedLunch.led_by(dana), "Cafe {index}")
+    (lunch, restaurant) = (PostedLunch(office.dana), "Cafe {index}")
     cutoff = monday_at("11:00") + 6h * plan.until_cutoff
     lunchtime = plan.then_until_lunch.map(quarters => cutoff + 6h * quarters)
     lunch.edit_menu(it => {
@@ -34,7 +33,7 @@ fn post_all(plans: [Plan], diner: Account) -> List<Posted> {
       it.lunchtime = lunchtime
     })
 
-    lunch.pick(diner, [curry])
+    lunch.pick(office.ann, [curry])
     match plan.fate {
       :open => {}
       :ordered => lunch.place_order(0)
@@ -53,14 +52,14 @@ test "every list goes by lunchtime, or by the cutoff if there's none" (
 ) with scenarios, test_tabs {
   set_time_limit(5m)
   play(() => {
-    ann = invited("Ann")
-    posted = post_all(plans, ann)
+    office = Office()
+    posted = post_all(office, plans)
     wait(6h * later)
 
-    expect ann.send(Server.history.page(Query {})).rows.map(it => (it.restaurant, it.day))
+    expect office.ann.send(Server.history.page(Query {})).rows.map(it => (it.restaurant, it.day))
       == posted.reversed().map(it => (it.restaurant, it.day))
-    bills = ann.send(Server.tabs.list()).flat_map(row => {
-      ann.send(
+    bills = office.ann.send(Server.tabs.list()).flat_map(row => {
+      office.ann.send(
         Server.tabs.statement(row.tab.standing.person_id, row.tab.standing.collector_id)
       ).bills
     })
@@ -73,11 +72,11 @@ test "every list goes by lunchtime, or by the cutoff if there's none" (
     now = Clock.now()
     current =
       posted.filter(it => now < it.day + 12h and (it.fate is not :canceled or it.day - 24h <= now))
-    expect ann.send(Server.lunches.current()).map(it => it.restaurant)
+    expect office.ann.send(Server.lunches.current()).map(it => it.restaurant)
       == current.map(it => it.restaurant)
 
     first = current.find_where(it => it.fate is not :canceled) else 0
-    shown = ann.send(Server.lunches.today())
+    shown = office.ann.send(Server.lunches.today())
     expect shown?.menu.restaurant == current.get(first)?.restaurant
 
     // There's a notice of each canceled lunch that's passed over for one that's no earlier.
@@ -89,6 +88,6 @@ test "every list goes by lunchtime, or by the cutoff if there's none" (
       notices.push("Lunch from {restaurant} on {weekday}, Mar {date} was canceled.")
     }
 
-    expect ann.open_tab("/").texts(css(".passed-over")) == notices
+    expect office.ann.open_tab("/").texts(css(".passed-over")) == notices
   })
 }

@@ -2,6 +2,7 @@ import tasks
 import server/scenarios
 import ./main { play }
 import ./helpers/accounts { invited }
+import ./helpers/office { Office }
 import ./helpers/posted_lunch { PostedLunch, curry, rolls, soup }
 
 with scenarios
@@ -15,8 +16,9 @@ fn read_aloud(lunch: PostedLunch) -> List<Text> {
 
 test "the list is redone as dishes run out, and as they come back" {
   play(() => {
-    lunch = PostedLunch()
-    _ = lunch.crowd()
+    office = Office()
+    lunch = PostedLunch(office.dana)
+    _ = office.crowd(lunch)
     as_picked: List<Text> = ["1 Pad thai: 12.50", "3 Green curry, 2 Mild: 42.75"]
     expect read_aloud(lunch) == as_picked
 
@@ -32,9 +34,10 @@ test "the list is redone as dishes run out, and as they come back" {
 
 test "four people race for two portions, and the first two in line get them" {
   play(() => {
-    lunch = PostedLunch()
+    office = Office()
+    lunch = PostedLunch(office.dana)
     lunch.limit(curry, 2)
-    people = ["Ann", "Bo", "Cy", "Eli"].map(name => invited(name))
+    people = [office.ann, office.bo, invited("Cy"), invited("Gus")]
     call = lunch.picking(people[0], [curry, rolls])
     simulate(only: [], () => {
       _ = tasks.map_index(people.size, it => people[it].send(call))
@@ -49,22 +52,24 @@ test "four people race for two portions, and the first two in line get them" {
 
 test "only a coordinator reads the call sheet or sets a limit, and only for a real dish" {
   play(() => {
-    (lunch, ann) = (PostedLunch(), invited("Ann"))
-    expect ann.send(Server.calling.sheet(lunch.id)) fails e and e.kind is :forbidden
-    expect ann.send(lunch.limiting(curry, 0)) fails e and e.kind is :forbidden
+    office = Office()
+    lunch = PostedLunch(office.dana)
+    expect office.ann.send(Server.calling.sheet(lunch.id)) fails e and e.kind is :forbidden
+    expect office.ann.send(lunch.limiting(curry, 0)) fails e and e.kind is :forbidden
     expect lunch.limit(99, 0) fails e and e.message == "That dish is no longer on the menu."
   })
 }
 
 test "each note is said with its own dish, and only notes that read the same are said together" {
   play(() => {
-    lunch = PostedLunch()
+    office = Office()
+    lunch = PostedLunch(office.dana)
     lunch.limit(rolls, 0)
     for index, note in ["NO CRÈME", "\u{a0}no crème", "no creme", " \u{a0}"] {
       lunch.pick(invited("diner{index}"), [rolls, curry], ["For the rolls", note])
     }
 
-    lunch.pick(lunch.coordinator, [soup], ["no crème"])
+    lunch.pick(office.dana, [soup], ["no crème"])
     expect read_aloud(lunch)
       == ["4 Green curry, 2 NO CRÈME, 1 no creme: 57.00", "1 Tom yum, 1 no crème: 9.75"]
   })

@@ -4,6 +4,7 @@ import server/scenarios { wait }
 import ./main { play }
 import ./menu { Dish }
 import ./helpers/accounts { invited }
+import ./helpers/office { Office }
 import ./helpers/posted_lunch { PostedLunch, curry, soup, wait_until }
 import ./helpers/screens { open_call_sheet, script }
 
@@ -12,8 +13,9 @@ with test_tabs
 
 test "the coordinator marks what has run out, and reads the new list" {
   play(() => {
-    lunch = PostedLunch()
-    _ = lunch.crowd()
+    office = Office()
+    lunch = PostedLunch(office.dana)
+    _ = office.crowd(lunch)
     tab = open_call_sheet(lunch)
     expect script(tab) == ["1 × Pad thai", "3 × Green curry", "2 of them: “Mild”"]
     expect tab.texts(css(".total span")) == ["4 lunches", "$55.25"]
@@ -39,11 +41,12 @@ test "the coordinator marks what has run out, and reads the new list" {
 test "on a phone, the first of 12 dishes is marked sold out from its own line" {
   set_time_limit(2m)
   play(() => {
-    lunch = PostedLunch()
+    office = Office()
+    lunch = PostedLunch(office.dana)
     dishes = List.filled_by(13, id => Dish { id, name: "Dish {id}", price: 10 })
     lunch.edit_menu(it => it.dishes = dishes)
     for id in 0..12 { lunch.pick(invited("diner{id}"), [id, 12]) }
-    tab = lunch.coordinator.open_tab("/?section=call")
+    tab = office.dana.open_tab("/?section=call")
     tab.resize(390, 800)
     (line, button) = (tab.bounding_box("Said Dish 0"), tab.bounding_box("Mark sold out: Dish 0"))
     expect (button.y - line.y).abs() < line.height and button.x + button.width <= 390
@@ -57,8 +60,9 @@ test "on a phone, the first of 12 dishes is marked sold out from its own line" {
 
 test "a dish that was marked from its line is called off, and can be brought back in the panel" {
   play(() => {
-    lunch = PostedLunch()
-    lunch.pick(invited("Ann"), [curry, soup])
+    office = Office()
+    lunch = PostedLunch(office.dana)
+    lunch.pick(office.ann, [curry, soup])
     tab = open_call_sheet(lunch)
     for target in ["Said Green curry", "Mark sold out: Green curry"] { tab.click(target) }
     expect script(tab) == ["0 × Green curry", "Say again: you asked for 1", "1 × Tom yum"]
@@ -75,8 +79,9 @@ test "a dish that was marked from its line is called off, and can be brought bac
 
 test "a line that changes after it was said has to be said again" {
   play(() => {
-    lunch = PostedLunch()
-    _ = lunch.crowd()
+    office = Office()
+    lunch = PostedLunch(office.dana)
+    _ = office.crowd(lunch)
     lunch.limit(curry, 1)
     tab = open_call_sheet(lunch)
     expect tab.value("Portions of Green curry") == "1"
@@ -96,9 +101,10 @@ test "a line that changes after it was said has to be said again" {
 
 test "a line has to be said again if only its notes have changed" {
   play(() => {
-    lunch = PostedLunch()
-    lunch.pick(invited("Ann"), [curry, soup], ["", "No shrimp"])
-    lunch.pick(invited("Bo"), [soup])
+    office = Office()
+    lunch = PostedLunch(office.dana)
+    lunch.pick(office.ann, [curry, soup], ["", "No shrimp"])
+    lunch.pick(office.bo, [soup])
     lunch.limit(soup, 1)
     tab = open_call_sheet(lunch)
     tab.click("Said Tom yum")
@@ -109,8 +115,9 @@ test "a line has to be said again if only its notes have changed" {
 
 test "a dish that has to be called off is still on the list after a reload" {
   play(() => {
-    lunch = PostedLunch()
-    lunch.pick(invited("Ann"), [curry, soup])
+    office = Office()
+    lunch = PostedLunch(office.dana)
+    lunch.pick(office.ann, [curry, soup])
     lunch.limit(curry, 0)
     tab = open_call_sheet(lunch)
     tab.click("Said Tom yum")
@@ -122,9 +129,10 @@ test "a dish that has to be called off is still on the list after a reload" {
 
 test "every note for a dish is on the screen" {
   play(() => {
-    lunch = PostedLunch()
-    _ = lunch.crowd()
-    lunch.pick(lunch.coordinator, [curry], ["Shellfish allergy"])
+    office = Office()
+    lunch = PostedLunch(office.dana)
+    _ = office.crowd(lunch)
+    lunch.pick(office.dana, [curry], ["Shellfish allergy"])
     expect script(open_call_sheet(lunch))
       == ["1 × Pad thai", "4 × Green curry", "2 of them: “Mild”", "1 of them: “Shellfish allergy”"]
   })
@@ -132,13 +140,14 @@ test "every note for a dish is on the screen" {
 
 test "a tick can be taken back, and belongs to its own lunch" {
   play(() => {
-    (lunch, ann) = (PostedLunch(), invited("Ann"))
-    deli = PostedLunch.led_by(lunch.coordinator)
+    office = Office()
+    lunch = PostedLunch(office.dana)
+    deli = PostedLunch(office.dana)
     deli.edit_menu(it => it.restaurant = "Deli")
-    lunch.pick(ann, [curry])
-    deli.pick(ann, [curry])
+    lunch.pick(office.ann, [curry])
+    deli.pick(office.ann, [curry])
     deli.place_order(0)
-    tab = lunch.coordinator.open_tab("/lunches/{lunch.id}?section=call")
+    tab = office.dana.open_tab("/lunches/{lunch.id}?section=call")
     tab.click("Said Green curry")
     is_said = each(true, false)
     if not is_said { tab.click("Said Green curry") }
@@ -153,9 +162,10 @@ test "a tick can be taken back, and belongs to its own lunch" {
 
 test "nothing is shown as settled before it is" {
   play(() => {
-    (lunch, ann) = (PostedLunch(), invited("Ann"))
-    lunch.pick(ann, [curry])
-    (tab, hers) = (open_call_sheet(lunch), ann.open_tab("/"))
+    office = Office()
+    lunch = PostedLunch(office.dana)
+    lunch.pick(office.ann, [curry])
+    (tab, hers) = (open_call_sheet(lunch), office.ann.open_tab("/"))
     warning = "People are still picking, so this list may change."
     expect tab.is_visible(warning)
 
@@ -173,11 +183,12 @@ test "nothing is shown as settled before it is" {
 
 test "once the order is placed, each person sees what they get and what to pay" {
   play(() => {
-    lunch = PostedLunch()
-    crowd = lunch.crowd()
+    office = Office()
+    lunch = PostedLunch(office.dana)
+    crowd = office.crowd(lunch)
     lunch.limit(curry, 1)
     wait_until("11:05")
-    (tab, ann) = (open_call_sheet(lunch), crowd.ann.open_tab("/"))
+    (tab, ann) = (open_call_sheet(lunch), office.ann.open_tab("/"))
     tab.click("Tom yum is sold out")
     tab.type("Delivery and tip", "5")
     tab.set_network(each(:ok, :lost_reply(1)))
@@ -201,8 +212,9 @@ test "once the order is placed, each person sees what they get and what to pay" 
 
 test "a canceled lunch says so, and gives way to the one that replaces it" {
   play(() => {
-    lunch = PostedLunch()
-    (tab, ann) = (open_call_sheet(lunch), lunch.crowd().ann.open_tab("/"))
+    office = Office()
+    lunch = PostedLunch(office.dana)
+    (tab, ann) = (open_call_sheet(lunch), office.crowd(lunch).ann.open_tab("/"))
     wait(3s)
     tab.click("Manage this lunch")
     tab.click("Cancel this lunch")
@@ -210,7 +222,7 @@ test "a canceled lunch says so, and gives way to the one that replaces it" {
     wait(3s)
     expect ann.texts(css(".passed-over, .verdict h2, .bill")) == ["This lunch was canceled"]
     expect script(tab).is_empty()
-    _ = PostedLunch.led_by(lunch.coordinator)
+    _ = PostedLunch(office.dana)
     wait(3s)
     expect ann.is_visible("Submit my picks")
       and ann.is_visible("Mon, Mar 1 · Thai Garden (canceled)")
@@ -220,7 +232,8 @@ test "a canceled lunch says so, and gives way to the one that replaces it" {
 
 test "the coordinator closes picks early, with nobody in line" {
   play(() => {
-    lunch = PostedLunch()
+    office = Office()
+    lunch = PostedLunch(office.dana)
     tab = open_call_sheet(lunch)
     expect tab.is_visible("There's nothing to order.")
     tab.click("Manage this lunch")
@@ -232,8 +245,9 @@ test "the coordinator closes picks early, with nobody in line" {
 
 test "a coworker is offered none of the coordinator's tools, even at their address" {
   play(() => {
-    lunch = PostedLunch()
-    tab = invited("Ann").open_tab("/lunches/{lunch.id}?section=call")
+    office = Office()
+    lunch = PostedLunch(office.dana)
+    tab = office.ann.open_tab("/lunches/{lunch.id}?section=call")
     expect tab.is_visible("Your picks")
     expect not tab.is_visible("Call sheet") and not tab.is_visible("Manage this lunch")
   })

@@ -5,30 +5,32 @@ import ./main { play }
 import ./people
 import ./tabs
 import ./helpers/accounts { id_of, joined, signed_in }
-import ./helpers/posted_lunch { curry, soup }
-import ./helpers/week { TabKeeper, Week }
+import ./helpers/office { Office }
+import ./helpers/posted_lunch { PostedLunch, curry, soup, thai_menu_on }
+import ./helpers/tab_keeper { TabKeeper }
 
 with scenarios
 
 test "payments of any size cover the oldest lunches, and only those of their own coordinator" {
   play(() => {
-    week = Week.with_anns_three_bills()
-    (with_dana, with_eli) = (week.tab(week.ann, week.dana), week.tab(week.ann, week.eli))
+    office = Office.with_anns_three_bills()
+    (with_dana, with_eli) =
+      (office.tab(office.ann, office.dana), office.tab(office.ann, office.eli))
     expect with_dana.balance() == 34.75
-    with_dana.kept_by(week.eli).enter(:payment, 20.00, "cash")
+    with_dana.kept_by(office.eli).enter(:payment, 20.00, "cash")
     expect with_dana.balance() == 14.75 and with_dana.left() == [0, 2.25, 12.50]
 
     with_dana.enter(:payment, 30.00)
     expect with_dana.balance() == -15.25
-    _ = week.bill(week.ann, 9.00, day: 3, placer: week.eli)
+    _ = office.bill(office.ann, 9.00, day: 3, placer: office.eli)
     expect with_eli.left() == [9.00] and with_dana.balance() == -15.25
-    _ = week.bill(week.ann, 14.25, day: 4)
+    _ = office.bill(office.ann, 14.25, day: 4)
     expect with_dana.balance() == -1.00 and with_dana.left() == [0, 0, 0, 0]
 
     expect with_dana.enter(:refund, 1.01) fails e
       and e.message == "A refund can't be more than the credit."
     with_dana.enter(:refund, 1.00)
-    expect with_dana.kept_by(week.ann).balance() == 0
+    expect with_dana.kept_by(office.ann).balance() == 0
     with_dana.void(1)
     expect with_dana.balance() == 30.00 and with_dana.left() == [0, 3.25, 12.50, 14.25]
     expect with_dana.void(0) fails e and e.message.ends_with("Void the refund first.")
@@ -42,11 +44,11 @@ test "payments of any size cover the oldest lunches, and only those of their own
 
 test "a payment stays, and covers the bills afresh, whatever happens to its lunch" {
   play(() => {
-    week = Week()
-    (monday, tab) = (week.post(day: 0), week.tab(week.bo, week.dana))
-    monday.pick(week.bo, [curry, soup])
+    office = Office()
+    (monday, tab) = (PostedLunch(office.dana, thai_menu_on(0)), office.tab(office.bo, office.dana))
+    monday.pick(office.bo, [curry, soup])
     monday.place_order(0)
-    _ = week.bill(week.bo, 8.00, day: 1)
+    _ = office.bill(office.bo, 8.00, day: 1)
     tab.enter(:payment, 14.25)
     entries = tab.statement().entries
 
@@ -63,11 +65,11 @@ test "a payment stays, and covers the bills afresh, whatever happens to its lunc
 
 test "bills are covered by their lunches' dates, and then in the order that they were posted" {
   play(() => {
-    week = Week()
+    office = Office()
     lunches: [(Price, Int)] = [(3.00, 2), (4.00, 1), (2.00, 1), (1.00, 0)]
-    for (due, day) in lunches { _ = week.bill(week.ann, due, day) }
+    for (due, day) in lunches { _ = office.bill(office.ann, due, day) }
 
-    tab = week.tab(week.ann, week.dana)
+    tab = office.tab(office.ann, office.dana)
     tab.enter(:payment, 5.50)
     expect tab.statement().bills.map(it => (it.due, it.left))
       == [(1.00, 0), (4.00, 0), (2.00, 1.50), (3.00, 3.00)]
@@ -76,69 +78,69 @@ test "bills are covered by their lunches' dates, and then in the order that they
 
 test "someone who has never ordered can pay ahead, but only a coordinator" {
   play(() => {
-    week = Week()
-    tab = week.tab(week.bo, week.dana)
+    office = Office()
+    tab = office.tab(office.bo, office.dana)
     tab.enter(:payment, 50.00)
-    expect tab.kept_by(week.bo).balance() == -50.00
+    expect tab.kept_by(office.bo).balance() == -50.00
 
-    reading = Server.tabs.statement(week.bo.id, week.dana.id)
-    seen = week.dana.post_call(reading).json_at("tab.standing")
+    reading = Server.tabs.statement(office.bo.id, office.dana.id)
+    seen = office.dana.post_call(reading).json_at("tab.standing")
     for (amount, status) in [("0.00", 400), ("-5.00", 400), ("100000.00", 400), ("99999.00", 200)] {
       body = `{"kind":"payment","amount":` + amount + `,"seen":` + seen + "}"
-      expect week.dana.client.post("/_calls/entries/enter", body).status() == status
+      expect office.dana.client.post("/_calls/entries/enter", body).status() == status
     }
 
-    expect week.tab(week.dana, week.dana).enter(:payment, 5) fails e and e.kind is :not_found
-    expect week.tab(week.bo, week.ann).enter(:payment, 5) fails e
+    expect office.tab(office.dana, office.dana).enter(:payment, 5) fails e and e.kind is :not_found
+    expect office.tab(office.bo, office.ann).enter(:payment, 5) fails e
       and e.message == "A tab can only be opened with a current coordinator."
-    expect week.tab(week.ann, week.dana).enter(:refund, 5) fails e and e.kind is :invalid
+    expect office.tab(office.ann, office.dana).enter(:refund, 5) fails e and e.kind is :invalid
 
-    expect tab.kept_by(week.bo).enter(:payment, 5) fails e and e.kind is :forbidden
-    expect tab.kept_by(week.bo).void(0) fails e and e.kind is :forbidden
-    expect tab.kept_by(week.ann).statement() fails e and e.kind is :not_found
+    expect tab.kept_by(office.bo).enter(:payment, 5) fails e and e.kind is :forbidden
+    expect tab.kept_by(office.bo).void(0) fails e and e.kind is :forbidden
+    expect tab.kept_by(office.ann).statement() fails e and e.kind is :not_found
   })
 }
 
 test "two coordinators who owe each other have two tabs, and none with themselves" {
   play(() => {
-    week = Week()
-    _ = week.bill(week.eli, 8.00, day: 0)
-    _ = week.bill(week.dana, 9.00, day: 1, placer: week.eli)
-    _ = week.bill(week.dana, 7.00, day: 2)
-    expect week.tab(week.eli, week.dana).left() == [8.00]
-    expect week.tab(week.dana, week.eli).left() == [9.00]
-    expect week.tab(week.dana, week.dana).statement() fails e and e.kind is :not_found
+    office = Office()
+    _ = office.bill(office.eli, 8.00, day: 0)
+    _ = office.bill(office.dana, 9.00, day: 1, placer: office.eli)
+    _ = office.bill(office.dana, 7.00, day: 2)
+    expect office.tab(office.eli, office.dana).left() == [8.00]
+    expect office.tab(office.dana, office.eli).left() == [9.00]
+    expect office.tab(office.dana, office.dana).statement() fails e and e.kind is :not_found
   })
 }
 
 test "a tab outlasts a role or an account, but a new one needs a current coordinator" {
   play(() => {
-    (week, admin) = (Week(), signed_in("admin"))
-    _ = week.bill(week.ann, 9.00, day: 0, placer: week.eli)
-    admin.send(Server.people.set_disabled(week.ann.id, true))
+    (office, admin) = (Office(), signed_in("admin"))
+    _ = office.bill(office.ann, 9.00, day: 0, placer: office.eli)
+    admin.send(Server.people.set_disabled(office.ann.id, true))
     if each(true, false) {
-      admin.send(Server.people.set_disabled(week.eli.id, true))
+      admin.send(Server.people.set_disabled(office.eli.id, true))
     } else {
-      admin.send(Server.people.set_role(week.eli.id, :coworker))
-      expect week.tab(week.ann, week.eli).kept_by(week.eli).statement() fails e
+      admin.send(Server.people.set_role(office.eli.id, :coworker))
+      expect office.tab(office.ann, office.eli).kept_by(office.eli).statement() fails e
         and e.kind is :not_found
     }
 
-    tab = week.tab(week.ann, week.eli)
+    tab = office.tab(office.ann, office.eli)
     tab.enter(:payment, 10.00)
     tab.enter(:refund, 1.00)
     expect tab.balance() == 0
-    expect week.tab(week.bo, week.eli).enter(:payment, 5) fails e and e.kind is :invalid
-    week.tab(week.ann, week.dana).enter(:payment, 5)
+    expect office.tab(office.bo, office.eli).enter(:payment, 5) fails e and e.kind is :invalid
+    office.tab(office.ann, office.dana).enter(:payment, 5)
   })
 }
 
 test "no tab is opened for someone who is waiting, or whose invitation is still out" {
   play(() => {
-    (week, admin) = (Week(), signed_in("admin"))
+    (office, admin) = (Office(), signed_in("admin"))
     newcomer = joined("cy")
     admin.send(Server.people.invite("Fay", "fay@example.com", :coordinator))
-    (cy, fay, dana) = (newcomer.id, id_of("fay"), week.dana.id)
+    (cy, fay, dana) = (newcomer.id, id_of("fay"), office.dana.id)
     for (person_id, collector_id) in [(cy, dana), (fay, dana), (dana, fay)] {
       tab = TabKeeper { keeper: admin, person_id, collector_id }
       expect tab.enter(:payment, 5) fails e and e.message.starts_with("A tab can only be opened")
@@ -148,8 +150,8 @@ test "no tab is opened for someone who is waiting, or whose invitation is still 
 
 test "an entry or a void is refused if the tab has changed, even if it has changed back" {
   play(() => {
-    week = Week()
-    (monday, tab) = (week.bill(week.ann, 14.25, day: 0), week.tab(week.ann, week.dana))
+    office = Office()
+    (monday, tab) = (office.bill(office.ann, 14.25, day: 0), office.tab(office.ann, office.dana))
     tab.enter(:payment, 1.00)
     (entering, voiding) = (tab.entering(:payment, 10.00), tab.voiding(0))
     match each("paid", "paid and voided", "billed", "billed again") {
@@ -158,7 +160,7 @@ test "an entry or a void is refused if the tab has changed, even if it has chang
         tab.enter(:payment, 10.00)
         tab.void(1)
       }
-      "billed" => _ = week.bill(week.ann, 8.00, day: 1)
+      "billed" => _ = office.bill(office.ann, 8.00, day: 1)
       else => {
         monday.reopen()
         monday.place_order(0.01)
@@ -166,16 +168,16 @@ test "an entry or a void is refused if the tab has changed, even if it has chang
     }
 
     stale = "That tab has just changed. Check it, and try again."
-    expect week.eli.send(entering) fails e and e.message == stale
-    expect week.eli.send(voiding) fails e and e.message == stale
+    expect office.eli.send(entering) fails e and e.message == stale
+    expect office.eli.send(voiding) fails e and e.message == stale
   })
 }
 
 test "of two coordinators who enter one payment at once, the second is told" {
   play(() => {
-    week = Week()
-    tab = week.tab(week.ann, week.dana)
-    (both, call) = ([copy week.dana, copy week.eli], tab.entering(:payment, 14.25))
+    office = Office()
+    tab = office.tab(office.ann, office.dana)
+    (both, call) = ([office.dana, office.eli], tab.entering(:payment, 14.25))
     simulate(only: [], () => {
       replies = tasks.map_index(2, it => both[it].post_call(call))
       expect replies.count(reply => reply.contains("That tab has just changed.")) == 1
@@ -187,9 +189,9 @@ test "of two coordinators who enter one payment at once, the second is told" {
 
 test "a payment is saved once, even if the server crashes or its disk fails" {
   play(() => {
-    week = Week()
-    tab = week.tab(week.ann, week.dana)
-    (same_call, call) = (week.dana.retrying(), tab.entering(:payment, 4.25))
+    office = Office()
+    tab = office.tab(office.ann, office.dana)
+    (same_call, call) = (office.dana.retrying(), tab.entering(:payment, 4.25))
     _ = simulate(() => same_call.post_call(call))
     _ = same_call.send(call)
     kill()

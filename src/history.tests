@@ -1,24 +1,25 @@
 import test_tabs { css }
 import server/scenarios { wait }
 import ./main { play }
-import ./helpers/accounts { invited }
+import ./helpers/office { Office }
 import ./helpers/posted_lunch { PostedLunch, curry, soup }
 
 with scenarios
 
 test "the history has what someone really got, and nothing for a canceled lunch" with test_tabs {
   play(() => {
-    (ordered, ann) = (PostedLunch(), invited("Ann"))
-    ordered.pick(ann, [curry, soup])
+    office = Office()
+    ordered = PostedLunch(office.dana)
+    ordered.pick(office.ann, [curry, soup])
     ordered.limit(curry, 0)
     ordered.place_order(1.00)
-    canceled = PostedLunch.led_by(ordered.coordinator)
-    canceled.pick(ann, [curry])
+    canceled = PostedLunch(office.dana)
+    canceled.pick(office.ann, [curry])
     canceled.edit_menu(it => it.restaurant = "Deli")
     canceled.cancel()
     wait(48h)
 
-    tab = ann.open_tab("/history")
+    tab = office.ann.open_tab("/history")
     expect tab.texts(css("tbody :is(th, td)")).chunks(5).map(row => row.join(" | ")) == [
       "Deli | Mar 1, 2027 | Canceled | – | –",
       "Thai Garden | Mar 1, 2027 | Ordered | Tom yum | $10.75",
@@ -30,13 +31,14 @@ test "the history has what someone really got, and nothing for a canceled lunch"
 
 test "each page starts where the last one ends" {
   play(() => {
-    first = PostedLunch()
-    for _ in 0..25 { _ = PostedLunch.led_by(first.coordinator) }
+    office = Office()
+    first = PostedLunch(office.dana)
+    for _ in 0..25 { _ = PostedLunch(office.dana) }
 
     // A Query takes a number that no page could have for the first page.
-    pages = [1, 2, 3, Int.max_value()].map(
-      number => first.coordinator.send(Server.history.page(Query { page: number }))
-    )
+    pages = [1, 2, 3, Int.max_value()].map(number => office.dana.send(Server.history.page(Query {
+      page: number,
+    })))
 
     expect pages.map(it => it.rows.size) == [25, 1, 0, 25]
     expect pages[1].rows[0].id == first.id and pages[1].total == 26

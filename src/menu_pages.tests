@@ -4,7 +4,7 @@ import server/scenarios { wait }
 import ./lunches
 import ./main { play }
 import ./menus
-import ./helpers/accounts { invited }
+import ./helpers/office { Office }
 import ./helpers/posted_lunch { PostedLunch, curry, monday_at, rolls, thai_menu, wait_until }
 import ./helpers/screens { interrupt }
 
@@ -19,8 +19,8 @@ fn paste_dishes(tab: BrowserTab, text: Str) {
 
 test "a coordinator types one dish, pastes two more and posts the menu" {
   play(() => {
-    dana = invited("Dana", :coordinator)
-    tab = dana.open_tab("/")
+    office = Office()
+    tab = office.dana.open_tab("/")
     tab.click("Post a menu")
     tab.type("Restaurant", "Deli")
     tab.type("Dish 1", "Reuben")
@@ -37,8 +37,8 @@ test "a coordinator types one dish, pastes two more and posts the menu" {
     tab.click("Post menu")
     wait(45s)
 
-    [posted] = dana.send(Server.lunches.current()) else panic("it's posted once")
-    menu = dana.send(Server.menus.one(posted.id))
+    [posted] = office.dana.send(Server.lunches.current()) else panic("it's posted once")
+    menu = office.dana.send(Server.menus.one(posted.id))
     expect menu.cutoff == monday_at("11:00")
     expect menu.dishes.map(it => "{it.name} {it.price}")
       == ["Reuben 11.00", "Club sandwich 9.25", "Soup 5.00"]
@@ -47,20 +47,23 @@ test "a coordinator types one dish, pastes two more and posts the menu" {
 
 test "after today's cutoff, an earlier menu is posted again for tomorrow" {
   play(() => {
-    lunch = PostedLunch()
+    office = Office()
+    lunch = PostedLunch(office.dana)
     wait_until("15:00")
-    tab = lunch.coordinator.open_tab("/post")
+    tab = office.dana.open_tab("/post")
     tab.click("Thai Garden")
     tab.click("Post menu")
-    tomorrows = lunch.coordinator.send(Server.lunches.current())[1].id
-    expect lunch.coordinator.send(Server.menus.one(tomorrows))
+    tomorrows = office.dana.send(Server.lunches.current())[1].id
+    expect office.dana.send(Server.menus.one(tomorrows))
       == menus.Menu { ..thai_menu(), cutoff: monday_at("11:00") + 24h }
   })
 }
 
 test "an earlier menu replaces dishes that were typed only if the coordinator agrees" {
   play(() => {
-    tab = PostedLunch().coordinator.open_tab("/post")
+    office = Office()
+    _ = PostedLunch(office.dana)
+    tab = office.dana.open_tab("/post")
     tab.type("Dish 1", "Reuben")
     tab.click("Thai Garden")
     expect tab.value("Dish 1") == "Reuben"
@@ -72,9 +75,10 @@ test "an earlier menu replaces dishes that were typed only if the coordinator ag
 
 test "a price is corrected after the lunch was closed early" {
   play(() => {
-    lunch = PostedLunch()
+    office = Office()
+    lunch = PostedLunch(office.dana)
     lunch.close()
-    tab = lunch.coordinator.open_tab("/lunches/{lunch.id}/edit")
+    tab = office.dana.open_tab("/lunches/{lunch.id}/edit")
     expect tab.is_disabled("Cutoff")
     tab.type("Price 2", "15")
     tab.click("Save menu")
@@ -84,9 +88,10 @@ test "a price is corrected after the lunch was closed early" {
 
 test "a price is still saved if a later cutoff, typed beside it, comes too late" {
   play(() => {
-    lunch = PostedLunch()
+    office = Office()
+    lunch = PostedLunch(office.dana)
     wait_until("10:59")
-    tab = lunch.coordinator.open_tab("/lunches/{lunch.id}/edit")
+    tab = office.dana.open_tab("/lunches/{lunch.id}/edit")
     tab.type("Cutoff", "2027-03-01T11:30")
     tab.type("Price 2", "15")
     wait_until("11:01")
@@ -97,9 +102,10 @@ test "a price is still saved if a later cutoff, typed beside it, comes too late"
 
 test "however picks close during an edit, the editor says so and saves everything else" {
   play(() => {
-    lunch = PostedLunch()
+    office = Office()
+    lunch = PostedLunch(office.dana)
     wait_until("10:58")
-    tab = lunch.coordinator.open_tab("/lunches/{lunch.id}/edit")
+    tab = office.dana.open_tab("/lunches/{lunch.id}/edit")
     tab.type("Cutoff", each("2027-03-01T10:59", "2027-03-01T11:00", "2027-03-02T11:00", ""))
     tab.type("Their phone", "555-0199")
     notice = "Picks have closed, so the cutoff can't be moved."
@@ -118,8 +124,10 @@ test "however picks close during an edit, the editor says so and saves everythin
 
 test "a menu is saved as it was entered before an interruption" {
   play(() => {
-    (lunch, is_new) = (PostedLunch(), each(true, false))
-    tab = lunch.coordinator.open_tab(if is_new { "/post" } else { "/lunches/{lunch.id}/edit" })
+    office = Office()
+    lunch = PostedLunch(office.dana)
+    is_new = each(true, false)
+    tab = office.dana.open_tab(if is_new { "/post" } else { "/lunches/{lunch.id}/edit" })
     if is_new { tab.click("Thai Garden") }
     tab.click("Remove dish 1")
     tab.type("Price 1", "15")
@@ -134,8 +142,9 @@ test "a menu is saved as it was entered before an interruption" {
 
 test "pasting dishes keeps a row that has anything in it" {
   play(() => {
-    (tab, field) =
-      (PostedLunch().coordinator.open_tab("/post"), each("Dish 1", "Description 1", "Price 1"))
+    office = Office()
+    _ = PostedLunch(office.dana)
+    (tab, field) = (office.dana.open_tab("/post"), each("Dish 1", "Description 1", "Price 1"))
     tab.type(field, "11")
     paste_dishes(tab, "Rice 3")
     expect tab.value(field) == "11" and tab.value("Dish 2") == "Rice"
@@ -144,8 +153,9 @@ test "pasting dishes keeps a row that has anything in it" {
 
 test "corrections to a menu that were canceled don't come back" {
   play(() => {
-    lunch = PostedLunch()
-    tab = lunch.coordinator.open_tab("/lunches/{lunch.id}/edit")
+    office = Office()
+    lunch = PostedLunch(office.dana)
+    tab = office.dana.open_tab("/lunches/{lunch.id}/edit")
     tab.type("Price 1", "15")
     wait(2s)
     for target in ["Cancel", "Manage this lunch", "Edit the menu"] { tab.click(target) }
@@ -155,7 +165,8 @@ test "corrections to a menu that were canceled don't come back" {
 
 test "a coworker isn't offered the form for a menu" {
   play(() => {
-    tab = invited("Ann").open_tab("/")
+    office = Office()
+    tab = office.ann.open_tab("/")
     expect tab.is_visible("No menu yet") and not tab.is_visible("Post a menu")
     tab.visit("/post")
     expect tab.texts(css("h1")) == ["You don't have permission to do that."]

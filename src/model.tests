@@ -9,8 +9,9 @@ import ./lunch { Stage }
 import ./main { play }
 import ./tabs { OtherTab }
 import ./helpers/accounts { Account, invited }
+import ./helpers/office { Office }
 import ./helpers/posted_lunch { PostedLunch, curry, soup, thai_menu }
-import ./helpers/week { TabKeeper }
+import ./helpers/tab_keeper { TabKeeper }
 
 type Small = Int where 0 <= it <= 3
 type Who = Int where 0 <= it <= 4
@@ -362,7 +363,7 @@ fn instructions(payee: Int) -> Text {
   if payee == eli { "Eli's jar" } else { "Cash, or Venmo @dana" }
 }
 
-fn check_tabs(both: [PostedLunch], books: Books, reader: Int, account: Account) {
+fn check_tabs(posted_lunches: [PostedLunch], books: Books, reader: Int, account: Account) {
   var expected = List<(Text, Text, Bool, Int, Text)>()
   for who in 0..names.size {
     for payee in [dana, eli] {
@@ -395,7 +396,7 @@ fn check_tabs(both: [PostedLunch], books: Books, reader: Int, account: Account) 
     expect statement.tab == row.tab
     expect statement.bills.map(it => (it.lunch_id, Int(it.due.units), Int(it.left.units)))
       == books.bills_of(reader, payee)
-        .map(((it, due)) => (both[it].id, due, books.left_of(it, reader)))
+        .map(((it, due)) => (posted_lunches[it].id, due, books.left_of(it, reader)))
     expect statement.entries.map(
       it => (it.kind is :refund, Int(it.amount.units), it.voided is not none)
     ) == books.entries_of(reader, payee).map(it => (it.cents < 0, it.cents.abs(), it.is_voided))
@@ -438,16 +439,11 @@ test "the server agrees with a plain model of the day" (
   day += once_reopened + [Step.place(2, are_placed_by_eli.1)] + at_the_end
 
   play(() => {
-    posted = PostedLunch()
-    people = [
-      copy posted.coordinator,
-      invited("Ann"),
-      invited("Bo"),
-      invited("Cy"),
-      invited("Eli", :coordinator),
-    ]
+    office = Office()
+    posted = PostedLunch(office.dana)
+    people = [office.dana, office.ann, office.bo, invited("Cy"), office.eli]
     var books = Books {}
-    both = [copy posted, PostedLunch.led_by(posted.coordinator)]
+    posted_lunches = [copy posted, PostedLunch(office.dana)]
     for step in [
       Step.pick(1, [(soup, 3)]),
       :pick(dana, [(curry, 0)]),
@@ -457,7 +453,7 @@ test "the server agrees with a plain model of the day" (
       :enter(1, false, :small_payment),
     ] {
       expect books.take_step(1, step)
-      send_step(both[1], people, step)
+      send_step(posted_lunches[1], people, step)
     }
 
     for step in day {
@@ -467,18 +463,18 @@ test "the server agrees with a plain model of the day" (
         expect send_step(posted, people, step) fails e and e.kind is :invalid | :not_found
       }
 
-      compare(both, people, books, lunch: 0)
+      compare(posted_lunches, people, books, lunch: 0)
     }
 
-    compare(both, people, books, lunch: 1)
+    compare(posted_lunches, people, books, lunch: 1)
   })
 }
 
-fn compare(both: [PostedLunch], people: [Account], books: Books, lunch: Int) {
-  check_call_sheet(both[lunch], books.lunches[lunch])
-  check_handout(both[lunch], books, lunch)
+fn compare(posted_lunches: [PostedLunch], people: [Account], books: Books, lunch: Int) {
+  check_call_sheet(posted_lunches[lunch], books.lunches[lunch])
+  check_handout(posted_lunches[lunch], books, lunch)
   for who, account in people {
-    check_own_screens(both[lunch], books, lunch, who, account)
-    check_tabs(both, books, who, account)
+    check_own_screens(posted_lunches[lunch], books, lunch, who, account)
+    check_tabs(posted_lunches, books, who, account)
   }
 }

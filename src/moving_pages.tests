@@ -5,9 +5,9 @@ import ../share/money { Amount }
 import ./main { play }
 import ./people
 import ./helpers/accounts { invited, joined, signed_in }
+import ./helpers/office { Office }
 import ./helpers/posted_lunch { wait_until }
 import ./helpers/screens { open_statement, statement_rows }
-import ./helpers/week { Week }
 
 with scenarios
 with test_tabs
@@ -21,11 +21,11 @@ fn choose_payer(page: BrowserTab, amount: Str, name: Str) {
 test "both statements say who moved a payment and when, and tell only a coordinator where" {
   set_time_limit(2m)
   play(() => {
-    week = Week()
-    (anns, bos) = (week.tab(week.ann, week.dana), week.tab(week.bo, week.dana))
+    office = Office()
+    (anns, bos) = (office.tab(office.ann, office.dana), office.tab(office.bo, office.dana))
     anns.enter(:payment, 14.25, "cash")
     wait_until("09:30")
-    elis = open_statement(week.eli, anns)
+    elis = open_statement(office.eli, anns)
     choose_payer(elis, "$14.25", "bo")
     expect elis.is_visible("They will see its note: “cash”")
     elis.click("Move it")
@@ -35,12 +35,12 @@ test "both statements say who moved a payment and when, and tell only a coordina
 
     (paid, entered, moved) =
       ("payment of $14.25 | cash", "Dana, Mar 1, 2027, 9:00 AM", "Eli, Mar 1, 2027, 9:30 AM")
-    expect statement_rows(open_statement(week.ann, anns), "entries")
+    expect statement_rows(open_statement(office.ann, anns), "entries")
       == ["{paid} | {entered} | Moved to another tab {moved}"]
-    expect statement_rows(open_statement(week.bo, bos), "entries")
+    expect statement_rows(open_statement(office.bo, bos), "entries")
       == ["{paid} | Moved from another tab {moved} | "]
 
-    danas = open_statement(week.dana, anns)
+    danas = open_statement(office.dana, anns)
     expect statement_rows(danas, "entries")
       == ["{paid} | {entered} dana@example.com | Moved to Bo's tab {moved} eli@example.com"]
     expect danas.texts(css(".struck")) == ["payment of $14.25"]
@@ -56,34 +56,34 @@ test "both statements say who moved a payment and when, and tell only a coordina
 
 test "Move is offered just beside the payments that count, and moves the one that it's beside" {
   play(() => {
-    week = Week()
-    anns = week.tab(week.ann, week.dana)
+    office = Office()
+    anns = office.tab(office.ann, office.dana)
     amounts: [Amount] = [1.00, 2.00, 3.00, 4.00]
     for amount in amounts { anns.enter(:payment, amount) }
     anns.enter(:refund, 0.50)
     anns.void(0)
-    anns.move(1, week.bo)
-    page = open_statement(week.dana, anns)
+    anns.move(1, office.bo)
+    page = open_statement(office.dana, anns)
     expect page.texts(css(".entries tbody button")) == ["Void", "Move", "Void", "Move", "Void"]
     choose_payer(page, "$4.00", "bo")
     page.click("Cancel")
     choose_payer(page, "$3.00", "eli")
     page.click("Move it")
-    expect anns.balance() == -3.50 and week.tab(week.eli, week.dana).balance() == -3.00
+    expect anns.balance() == -3.50 and office.tab(office.eli, office.dana).balance() == -3.00
   })
 }
 
 test "the choice is of everyone else for whom a payment to that coordinator could be entered" {
   play(() => {
-    (week, admin) = (Week(), signed_in("admin"))
+    (office, admin) = (Office(), signed_in("admin"))
     _ = joined("cy")
     admin.send(Server.people.invite("Fay", "fay@example.com", :coworker))
-    for person in [week.ann, week.bo] { week.tab(person, week.eli).enter(:payment, 5.00) }
-    admin.send(Server.people.set_role(week.bo.id, :waiting))
+    for person in [office.ann, office.bo] { office.tab(person, office.eli).enter(:payment, 5.00) }
+    admin.send(Server.people.set_role(office.bo.id, :waiting))
     is_current = each(true, false)
-    if not is_current { admin.send(Server.people.set_disabled(week.eli.id, true)) }
+    if not is_current { admin.send(Server.people.set_disabled(office.eli.id, true)) }
 
-    page = open_statement(week.dana, week.tab(week.ann, week.eli))
+    page = open_statement(office.dana, office.tab(office.ann, office.eli))
     page.click("Move the payment of $5.00")
     page.type("Who really paid", "example")
     expect page.texts(css("[role=option]"))
@@ -98,12 +98,12 @@ test "the choice is of everyone else for whom a payment to that coordinator coul
 test "a payment isn't moved twice by a second try, or by a page that hasn't caught up" {
   set_time_limit(2m)
   play(() => {
-    (week, cy) = (Week(), invited("Cy"))
-    _ = week.bill(week.ann, 14.25, day: 0)
-    for person in [week.bo, cy] { _ = week.bill(person, 8.00, day: 1) }
-    anns = week.tab(week.ann, week.dana)
+    (office, cy) = (Office(), invited("Cy"))
+    _ = office.bill(office.ann, 14.25, day: 0)
+    for person in [office.bo, cy] { _ = office.bill(person, 8.00, day: 1) }
+    anns = office.tab(office.ann, office.dana)
     anns.enter(:payment, 8.00)
-    (danas, elis) = (open_statement(week.dana, anns), open_statement(week.eli, anns))
+    (danas, elis) = (open_statement(office.dana, anns), open_statement(office.eli, anns))
     choose_payer(danas, "$8.00", "bo")
     choose_payer(elis, "$8.00", "cy")
     is_behind = each(true, false)
@@ -121,6 +121,7 @@ test "a payment isn't moved twice by a second try, or by a page that hasn't caug
       css("dialog"),
       if is_behind { "That tab has just changed." } else { "has changed since" },
     )
-    expect [week.ann, week.bo, cy].map(it => week.tab(it, week.dana).balance()) == [14.25, 0, 8.00]
+    expect [office.ann, office.bo, cy].map(it => office.tab(it, office.dana).balance())
+      == [14.25, 0, 8.00]
   })
 }

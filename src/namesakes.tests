@@ -6,19 +6,22 @@ import ../share/money { Amount, Money }
 import ./account
 import ./main { play }
 import ./helpers/accounts { invited }
-import ./helpers/posted_lunch { PostedLunch, curry, soup }
+import ./helpers/office { Office }
+import ./helpers/posted_lunch { PostedLunch, curry, soup, thai_menu_on }
 import ./helpers/screens { open_statement }
-import ./helpers/week { Week }
 
 with scenarios
 with test_tabs
 
 // Eli now calls himself Dana, and Ann owes each of the two 14.25.
-fn two_danas() -> Week {
-  week = Week()
-  _ = week.eli.send(Server.account.rename(Edit.of("Eli", "Dana")))
-  for placer in [week.dana, week.eli] { _ = week.bill(week.ann, 14.25, day: 0, placer: placer) }
-  week
+fn two_danas() -> Office {
+  office = Office()
+  _ = office.eli.send(Server.account.rename(Edit.of("Eli", "Dana")))
+  for placer in [office.dana, office.eli] {
+    _ = office.bill(office.ann, 14.25, day: 0, placer: placer)
+  }
+
+  office
 }
 
 const both_tabs: List<Text> = [
@@ -35,22 +38,23 @@ fn addresses(page: BrowserTab, selector: Str) -> List<Text> {
 test "a coordinator is told which Dana each of Ann's tabs is with, and Ann isn't" {
   set_time_limit(2m)
   play(() => {
-    week = two_danas()
-    bills = week.dana.open_tab("/bills")
+    office = two_danas()
+    bills = office.dana.open_tab("/bills")
     expect addresses(bills, "tbody tr") == both_tabs
-    expect not week.ann.open_tab("/bills").has_text(css("body"), "@example.com")
+    expect not office.ann.open_tab("/bills").has_text(css("body"), "@example.com")
 
-    for (collector, email) in [(week.dana, "dana@example.com"), (week.eli, "eli@example.com")] {
-      tab = week.tab(week.ann, collector)
-      expect addresses(open_statement(week.dana, tab), "main hgroup") == ["ann@example.com {email}"]
+    for (collector, email) in [(office.dana, "dana@example.com"), (office.eli, "eli@example.com")] {
+      tab = office.tab(office.ann, collector)
+      expect addresses(open_statement(office.dana, tab), "main hgroup")
+        == ["ann@example.com {email}"]
       tab.enter(:payment, 14.25)
-      expect not open_statement(week.ann, tab).has_text(css("body"), "@example.com")
+      expect not open_statement(office.ann, tab).has_text(css("body"), "@example.com")
     }
 
     bills.reload()
     bills.click("2 settled tabs")
     expect addresses(bills, "details li") == both_tabs
-    hers = week.ann.open_tab("/bills")
+    hers = office.ann.open_tab("/bills")
     hers.click("2 settled tabs")
     expect not hers.has_text(css("body"), "@example.com")
   })
@@ -76,18 +80,18 @@ fn times_named(text: Str) -> Int { text.split_text("Eli").list().size - 1 }
 test "whoever a tab is with is never named to a coordinator without their address" {
   set_time_limit(5m)
   play(() => {
-    (week, eli) = (Week(), invited(long_name, :coordinator))
-    _ = week.eli.send(Server.account.rename(Edit.of("Eli", "Flo")))
+    (office, eli) = (Office(), invited(long_name, :coordinator))
+    _ = office.eli.send(Server.account.rename(Edit.of("Eli", "Flo")))
     _ = eli.send(Server.account.rename(Edit.of(long_name, "Eli")))
-    (payer, name) = each((week.ann, "Ann"), (week.dana, "Dana"))
-    lunch = week.post(0)
+    (payer, name) = each((office.ann, "Ann"), (office.dana, "Dana"))
+    lunch = PostedLunch(office.dana, thai_menu_on(0))
     lunch.pick(payer, [curry])
     lunch.run_by(eli).place_order(0)
-    (tab, paid) = (week.tab(payer, eli), each(Money(0), 14.25, 20.00))
+    (tab, paid) = (office.tab(payer, eli), each(Money(0), 14.25, 20.00))
     if Amount.of(paid) is some(amount) { tab.enter(:payment, amount) }
 
     width = each(1280, 320)
-    page = week.dana.open_tab("/bills")
+    page = office.dana.open_tab("/bills")
     page.resize(width, 800)
     if paid == 14.25 { page.click("1 settled tab") }
     expect_eli_to_be_known(page, width)
@@ -110,15 +114,15 @@ test "whoever a tab is with is never named to a coordinator without their addres
 
 test "Bills can be narrowed to one of two namesakes, and says which one was paid" {
   play(() => {
-    week = two_danas()
-    page = week.dana.open_tab("/bills")
+    office = two_danas()
+    page = office.dana.open_tab("/bills")
     page.click("Filter by Pays")
     page.click(css("[popover] label", showing: "eli@example.com"))
     page.press("escape")
     expect addresses(page, "tbody tr") == both_tabs[1..]
     page.click("Collect $14.25: Ann")
     expect page.is_visible("Ann paid Dana (eli@example.com) $14.25.")
-    expect [week.dana, week.eli].map(it => week.tab(week.ann, it).balance()) == [14.25, 0]
+    expect [office.dana, office.eli].map(it => office.tab(office.ann, it).balance()) == [14.25, 0]
   })
 }
 
@@ -133,11 +137,12 @@ test "on a phone, an ordinary address isn't broken over lines" {
 
 test "two people who have one name can be told apart when one of them pays" {
   play(() => {
-    (lunch, ann, bo) = (PostedLunch(), invited("Ann"), invited("Bo"))
-    for person in [ann, copy bo] { lunch.pick(person, [curry]) }
+    office = Office()
+    lunch = PostedLunch(office.dana)
+    for person in [office.ann, office.bo] { lunch.pick(person, [curry]) }
     lunch.place_order(0)
-    _ = bo.send(Server.account.rename(Edit.of("Bo", "Ann")))
-    people = lunch.coordinator.open_tab("/bills").texts(css("table .person"))
+    _ = office.bo.send(Server.account.rename(Edit.of("Bo", "Ann")))
+    people = office.dana.open_tab("/bills").texts(css("table .person"))
     expect people.size == 2 and people[0] != people[1]
   })
 }
@@ -145,13 +150,14 @@ test "two people who have one name can be told apart when one of them pays" {
 // A name can be copied, or imitated with other letters, but an address has been confirmed.
 test "each of a coordinator's lists says whose account a row is for" {
   play(() => {
-    (lunch, bo) = (PostedLunch(), invited("Bo"))
-    lunch.pick(bo, [curry, soup])
+    office = Office()
+    lunch = PostedLunch(office.dana)
+    lunch.pick(office.bo, [curry, soup])
     lunch.limit(curry, 0)
     lunch.place_order(0)
-    _ = bo.send(Server.account.rename(Edit.of("Bo", "Dana")))
+    _ = office.bo.send(Server.account.rename(Edit.of("Bo", "Dana")))
     for screen in ["/bills", "/?section=handout", "/?section=call"] {
-      expect lunch.coordinator.open_tab(screen).texts(css(".email")) == ["bo@example.com"]
+      expect office.dana.open_tab(screen).texts(css(".email")) == ["bo@example.com"]
     }
   })
 }

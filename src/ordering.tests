@@ -2,8 +2,9 @@ import tasks
 import server/scenarios
 import ./lunches { OwnBill }
 import ./main { play }
-import ./helpers/accounts { Account, invited }
-import ./helpers/posted_lunch { Crowd, PostedLunch, curry, rolls, soup, wait_until }
+import ./helpers/accounts { Account }
+import ./helpers/office { Crowd, Office }
+import ./helpers/posted_lunch { PostedLunch, curry, rolls, soup, wait_until }
 
 with scenarios
 
@@ -13,39 +14,42 @@ fn dues(lunch: PostedLunch, people: [Account]) -> List<Money> {
 
 test "those who eat share the delivery, even if the server crashes as the order is placed" {
   play(() => {
-    lunch = PostedLunch()
-    Crowd { eli, ann, cy, bo } = lunch.crowd()
+    office = Office()
+    lunch = PostedLunch(office.dana)
+    Crowd { gus, ann, cy, bo } = office.crowd(lunch)
     lunch.limit(curry, 1)
     lunch.limit(soup, 0)
     lunch.close()
-    (same_call, call) = (lunch.coordinator.retrying(), lunch.placing(5.00))
+    (same_call, call) = (office.dana.retrying(), lunch.placing(5.00))
     _ = simulate(() => same_call.post_call(call))
     same_call.send(call)
-    expect dues(lunch, [eli, ann, cy, bo]) == [15.92, 14.17, 0, 14.16]
+    expect dues(lunch, [gus, ann, cy, bo]) == [15.92, 14.17, 0, 14.16]
   })
 }
 
 test "the coordinator pays their share, and doesn't owe it to themselves" {
   play(() => {
-    (lunch, ann) = (PostedLunch(), invited("Ann"))
-    lunch.pick(lunch.coordinator, [rolls])
-    lunch.pick(ann, [soup])
+    office = Office()
+    lunch = PostedLunch(office.dana)
+    lunch.pick(office.dana, [rolls])
+    lunch.pick(office.ann, [soup])
     lunch.place_order(2.00)
-    expect lunch.seen_by(lunch.coordinator).bill == OwnBill { due: 8.00, left: 0 }
-    expect lunch.seen_by(ann).bill == OwnBill { due: 10.75, left: 10.75 }
+    expect lunch.seen_by(office.dana).bill == OwnBill { due: 8.00, left: 0 }
+    expect lunch.seen_by(office.ann).bill == OwnBill { due: 10.75, left: 10.75 }
   })
 }
 
 test "an order isn't placed early, or empty, or from a list that's out of date" {
   play(() => {
-    lunch = PostedLunch()
-    lunch.pick(invited("Ann"), [curry, soup])
+    office = Office()
+    lunch = PostedLunch(office.dana)
+    lunch.pick(office.ann, [curry, soup])
     with_curry = lunch.placing(0)
-    expect lunch.coordinator.send(with_curry) fails e
+    expect office.dana.send(with_curry) fails e
       and e.message.starts_with("People are still picking.")
     wait_until("11:00")
     lunch.limit(curry, 0)
-    expect lunch.coordinator.send(with_curry) fails e
+    expect office.dana.send(with_curry) fails e
       and e.message.starts_with("The list has just changed.")
     lunch.limit(soup, 0)
     expect lunch.place_order(0) fails e and e.message.starts_with("There's nothing to order.")
@@ -54,8 +58,9 @@ test "an order isn't placed early, or empty, or from a list that's out of date" 
 
 test "a placed order has to be reopened to change, which doesn't reopen the picks" {
   play(() => {
-    (lunch, ann) = (PostedLunch(), invited("Ann"))
-    lunch.pick(ann, [curry, soup])
+    office = Office()
+    lunch = PostedLunch(office.dana)
+    lunch.pick(office.ann, [curry, soup])
     lunch.place_order(0)
     placed = "This order has already been placed. Reopen it to change it."
     expect lunch.limit(curry, 0) fails e and e.message == placed
@@ -64,21 +69,23 @@ test "a placed order has to be reopened to change, which doesn't reopen the pick
     expect lunch.cancel() fails e and e.message == placed
 
     lunch.reopen()
-    expect lunch.pick(ann, [rolls]) fails e and e.message.starts_with("The cutoff has passed")
+    expect lunch.pick(office.ann, [rolls]) fails e
+      and e.message.starts_with("The cutoff has passed")
     lunch.limit(curry, 0)
     lunch.place_order(0)
-    expect dues(lunch, [ann]) == [9.75]
+    expect dues(lunch, [office.ann]) == [9.75]
   })
 }
 
 test "if a dish sells out just as the order is placed, only one of the two happens" {
   play(() => {
-    (lunch, ann) = (PostedLunch(), invited("Ann"))
-    lunch.pick(ann, [curry, soup])
+    office = Office()
+    lunch = PostedLunch(office.dana)
+    lunch.pick(office.ann, [curry, soup])
     lunch.close()
     both = [lunch.placing(0), lunch.limiting(curry, 0)]
     simulate(only: [], () => {
-      replies = tasks.map_index(2, it => lunch.coordinator.post_call(both[it]))
+      replies = tasks.map_index(2, it => office.dana.post_call(both[it]))
       expect replies.count(reply => reply.status() == 200) == 1
     })
   })
@@ -86,22 +93,24 @@ test "if a dish sells out just as the order is placed, only one of the two happe
 
 test "a canceled lunch takes no picks, and stays canceled" {
   play(() => {
-    (lunch, ann) = (PostedLunch(), invited("Ann"))
-    lunch.pick(ann, [curry])
+    office = Office()
+    lunch = PostedLunch(office.dana)
+    lunch.pick(office.ann, [curry])
     lunch.cancel()
     canceled = "This lunch has been canceled."
-    expect lunch.pick(ann, [soup]) fails e and e.message == canceled
+    expect lunch.pick(office.ann, [soup]) fails e and e.message == canceled
     expect lunch.place_order(0) fails e and e.message == canceled
     expect lunch.reopen() fails e and e.message == canceled
-    expect dues(lunch, [ann]) == [0]
+    expect dues(lunch, [office.ann]) == [0]
   })
 }
 
 test "a coworker can't place, reopen or cancel an order" {
   play(() => {
-    (lunch, ann) = (PostedLunch(), invited("Ann"))
+    office = Office()
+    lunch = PostedLunch(office.dana)
     for call in [lunch.placing(0), lunch.reopening(), Server.ordering.cancel(lunch.id)] {
-      expect ann.send(call) fails e and e.kind is :forbidden
+      expect office.ann.send(call) fails e and e.kind is :forbidden
     }
   })
 }

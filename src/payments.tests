@@ -1,24 +1,24 @@
 import test_tabs { css }
 import server/scenarios
 import ./main { play }
-import ./helpers/accounts { invited }
+import ./helpers/office { Office }
 import ./helpers/posted_lunch { PostedLunch, curry, rolls, soup }
 import ./helpers/screens { type_amount }
-import ./helpers/week { TabKeeper, Week }
 
 with scenarios
 
 test "the coordinator hands out the food, and ticks off who has paid" with test_tabs {
   play(() => {
-    lunch = PostedLunch()
-    crowd = lunch.crowd()
-    lunch.pick(lunch.coordinator, [rolls])
+    office = Office()
+    lunch = PostedLunch(office.dana)
+    crowd = office.crowd(lunch)
+    lunch.pick(office.dana, [rolls])
     lunch.limit(curry, 1)
     lunch.limit(soup, 0)
     lunch.place_order(4.01)
-    tab = lunch.coordinator.open_tab("/")
+    tab = office.dana.open_tab("/")
     tab.click("Hand out")
-    expect tab.texts(css("table .name")) == ["Eli", "Ann", "Cy", "Bo", "Dana"]
+    expect tab.texts(css("table .name")) == ["Gus", "Ann", "Cy", "Bo", "Dana"]
     expect tab.texts(css(".meal"))
       == ["Green curry Mild", "Pad thai No peanuts", "No lunch", "Pad thai", "Spring rolls"]
     expect tab.texts(css(".due")) == ["$15.26", "$13.50", "$0.00", "$13.50", "$8.00"]
@@ -26,7 +26,7 @@ test "the coordinator hands out the food, and ticks off who has paid" with test_
 
     tab.click("Collect $13.50: Ann")
     expect tab.texts(css(".stats dd")) == ["$13.50", "$28.76"]
-    expect crowd.ann.open_tab("/").texts(css(".bill strong")) == ["Paid $13.50"]
+    expect office.ann.open_tab("/").texts(css(".bill strong")) == ["Paid $13.50"]
     tab.click("Undo")
     expect tab.texts(css(".stats dd")) == ["$0.00", "$42.26"]
     type_amount(tab, "Ann", "20")
@@ -38,17 +38,17 @@ test "the coordinator hands out the food, and ticks off who has paid" with test_
 
 test "one press collects a whole tab, and the totals are those of the one lunch" with test_tabs {
   play(() => {
-    week = Week.with_anns_three_bills()
-    anns = week.tab(week.ann, week.dana)
+    office = Office.with_anns_three_bills()
+    anns = office.tab(office.ann, office.dana)
     anns.enter(:payment, 20.00)
     [_, tuesday, wednesday] = anns.statement().bills.map(it => it.lunch_id) else panic("three")
-    hers = week.ann.open_tab("/lunches/{tuesday}")
+    hers = office.ann.open_tab("/lunches/{tuesday}")
     expect hers.texts(css(".bill strong, .your-tab dd"))
       == ["Pay Dana $2.25 more", "$8.00", "$2.25", "$14.75"]
-    expect week.dana.open_tab("/lunches/{tuesday}?section=handout").texts(css(".stats dd, .left"))
+    expect office.dana.open_tab("/lunches/{tuesday}?section=handout").texts(css(".stats dd, .left"))
       == ["$5.75", "$2.25", "$2.25 left"]
 
-    tab = week.dana.open_tab("/lunches/{wednesday}?section=handout")
+    tab = office.dana.open_tab("/lunches/{wednesday}?section=handout")
     expect tab.texts(css(".stats dd, .left")) == ["$0.00", "$12.50"]
     tab.click("Collect $14.75: Ann")
     expect tab.texts(css(".stats dd, .left")) == ["$12.50", "$0.00", "Paid"]
@@ -58,47 +58,45 @@ test "one press collects a whole tab, and the totals are those of the one lunch"
 
 test "if an order changes after someone has paid, both sides see the difference" with test_tabs {
   play(() => {
-    (lunch, ann) = (PostedLunch(), invited("Ann"))
-    lunch.pick(ann, [curry, soup])
+    office = Office()
+    lunch = PostedLunch(office.dana)
+    lunch.pick(office.ann, [curry, soup])
     lunch.place_order(0)
-    anns = TabKeeper {
-      keeper: lunch.coordinator,
-      person_id: ann.id,
-      collector_id: lunch.coordinator.id,
-    }
-
+    anns = office.tab(office.ann, office.dana)
     anns.enter(:payment, 14.25)
 
     lunch.reopen()
-    expect ann.open_tab("/").texts(css(".your-tab dd")) == ["$14.25", "$0.00", "$0.00"]
+    expect office.ann.open_tab("/").texts(css(".your-tab dd")) == ["$14.25", "$0.00", "$0.00"]
     lunch.place_order(2.00)
-    expect ann.open_tab("/").is_visible("Pay Dana $2.00 more")
+    expect office.ann.open_tab("/").is_visible("Pay Dana $2.00 more")
 
     lunch.reopen()
     lunch.limit(curry, 0)
     lunch.place_order(0)
-    expect ann.open_tab("/").texts(css(".your-tab > :last-child > *"))
+    expect office.ann.open_tab("/").texts(css(".your-tab > :last-child > *"))
       == ["Your credit with Dana", "$4.50"]
-    expect ann.open_tab("/bills").texts(css(".stats dd, .balance")) == ["$0.00", "$4.50 in credit"]
+    expect office.ann.open_tab("/bills").texts(css(".stats dd, .balance"))
+      == ["$0.00", "$4.50 in credit"]
 
     lunch.reopen()
     lunch.cancel()
-    expect ann.open_tab("/").texts(css(".your-tab > :last-child > *"))
+    expect office.ann.open_tab("/").texts(css(".your-tab > :last-child > *"))
       == ["Your credit with Dana", "$14.25"]
-    tab = lunch.coordinator.open_tab("/?section=handout")
+    tab = office.dana.open_tab("/?section=handout")
     expect tab.texts(css(".stats dd, .meal")) == ["$0.00", "$0.00", "No lunch"]
     tab.click("Refund $14.25: Ann")
-    expect ann.open_tab("/").texts(css(".your-tab dd")) == ["$0.00", "$0.00", "$0.00"]
+    expect office.ann.open_tab("/").texts(css(".your-tab dd")) == ["$0.00", "$0.00", "$0.00"]
   })
 }
 
 test "a coworker can't read the hand-out list, and the collector's own lunch is on no tab" {
   play(() => {
-    (lunch, ann) = (PostedLunch(), invited("Ann"))
-    lunch.pick(lunch.coordinator, [curry])
+    office = Office()
+    lunch = PostedLunch(office.dana)
+    lunch.pick(office.dana, [curry])
     lunch.place_order(0)
-    expect ann.send(Server.payments.diners(lunch.id)) fails e and e.kind is :forbidden
+    expect office.ann.send(Server.payments.diners(lunch.id)) fails e and e.kind is :forbidden
     expect lunch.diners()[0].bill?.left == 0 and lunch.diners()[0].tab is none
-    expect lunch.coordinator.send(Server.tabs.list()).is_empty()
+    expect office.dana.send(Server.tabs.list()).is_empty()
   })
 }

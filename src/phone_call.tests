@@ -3,7 +3,7 @@
 import test_tabs { BrowserTab, css }
 import server/scenarios { wait }
 import ./main { play }
-import ./helpers/accounts { invited }
+import ./helpers/office { Office }
 import ./helpers/posted_lunch { PostedLunch, curry, rolls, soup }
 
 type Position = Int where 0 <= it <= 3
@@ -28,10 +28,11 @@ fn read_aloud(tab: BrowserTab, edit written_down: Map<Text, Text>) {
 }
 
 fn check_call(events: [Event]) {
-  (lunch, ann) = (PostedLunch(), invited("Ann"))
-  lunch.pick(lunch.coordinator, [curry, soup])
-  lunch.pick(ann, [rolls])
-  tab = lunch.coordinator.open_tab("/?section=call")
+  office = Office()
+  lunch = PostedLunch(office.dana)
+  lunch.pick(office.dana, [curry, soup])
+  lunch.pick(office.ann, [rolls])
+  tab = office.dana.open_tab("/?section=call")
   var written_down = Map<Text, Text>()
   read_aloud(tab, edit written_down)
 
@@ -41,7 +42,7 @@ fn check_call(events: [Event]) {
     match event {
       :read_aloud => read_aloud(tab, edit written_down)
       :reload => tab.reload()
-      :pick(at) => lunch.pick(ann, [ids[at % ids.size]])
+      :pick(at) => lunch.pick(office.ann, [ids[at % ids.size]])
       :limit(at, portions) => lunch.limit(ids[at % ids.size], portions)
       :rename(at) | :remove(at) if picked.has(ids[at % ids.size]) => {}
       :rename(at) => lunch.edit_menu(it => it.dishes[at % ids.size].name += " special")

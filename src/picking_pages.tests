@@ -3,7 +3,8 @@ import test_tabs { BrowserTab, css, open_blank_tab }
 import server/scenarios { becomes_true, wait }
 import ./main { play }
 import ./menus
-import ./helpers/accounts { invited, sign_in_by_form }
+import ./helpers/accounts { sign_in_by_form }
+import ./helpers/office { Office }
 import ./helpers/posted_lunch {
   PostedLunch, curry, monday_at, pad_thai, rolls, soup, thai_menu, wait_until,
 }
@@ -15,8 +16,9 @@ fn ranking(tab: BrowserTab) -> List<Text> { tab.texts(css(".choice p")) }
 
 test "a coworker picks three dishes, reorders them with their notes, and submits" {
   play(() => {
-    (lunch, ann) = (PostedLunch(), invited("Ann"))
-    tab = ann.open_tab("/")
+    office = Office()
+    lunch = PostedLunch(office.dana)
+    tab = office.ann.open_tab("/")
     expect tab.texts(css(".dish .price")) == ["$12.50", "$14.25", "$7.00", "$9.75"]
     expect tab.is_disabled("Submit my picks")
     for dish in ["Tom yum", "Green curry", "Pad thai", "Spring rolls"] { tab.click(dish) }
@@ -29,7 +31,7 @@ test "a coworker picks three dishes, reorders them with their notes, and submits
     expect tab.texts(css(".dish .rank")) == ["Backup 2", "First choice", "Backup 1"]
 
     tab.click("Submit my picks")
-    saved = lunch.seen_by(ann).mine?.choices else []
+    saved = lunch.seen_by(office.ann).mine?.choices else []
     expect saved.map(it => "{it.dish_id}:{it.note}")
       == ["{curry}:", "{soup}:Extra lime", "{pad_thai}:"]
   })
@@ -37,7 +39,9 @@ test "a coworker picks three dishes, reorders them with their notes, and submits
 
 test "picks are saved with no complaint, whatever the network does" {
   play(() => {
-    (_, tab) = (PostedLunch(), invited("Ann").open_tab("/"))
+    office = Office()
+    _ = PostedLunch(office.dana)
+    tab = office.ann.open_tab("/")
     tab.click("Tom yum")
     tab.set_network(each(:lost_request(1), :lost_reply(1), :repeat(5s)))
     tab.click("Submit my picks")
@@ -50,9 +54,10 @@ test "picks are saved with no complaint, whatever the network does" {
 
 test "the screen follows a coworker's lunch down their backups" {
   play(() => {
-    lunch = PostedLunch()
-    crowd = lunch.crowd()
-    (ann, cy) = (crowd.ann.open_tab("/"), crowd.cy.open_tab("/"))
+    office = Office()
+    lunch = PostedLunch(office.dana)
+    crowd = office.crowd(lunch)
+    (ann, cy) = (office.ann.open_tab("/"), crowd.cy.open_tab("/"))
     expect ann.texts(css(".verdict h2, .verdict q, .bill strong"))
       == ["Green curry", "mild", "$14.25"]
     expect ann.is_visible("First choice · Number 2 of 4 in line")
@@ -71,9 +76,11 @@ test "the screen follows a coworker's lunch down their backups" {
 
 test "a coworker is warned before a change costs their place, and can undo it or withdraw" {
   play(() => {
-    (lunch, ann) = (PostedLunch(), invited("Ann"))
-    lunch.pick(ann, [curry, rolls])
-    (tab, warning) = (ann.open_tab("/"), "Changing your dishes moves you to the back of the line.")
+    office = Office()
+    lunch = PostedLunch(office.dana)
+    lunch.pick(office.ann, [curry, rolls])
+    (tab, warning) =
+      (office.ann.open_tab("/"), "Changing your dishes moves you to the back of the line.")
     tab.type("Note for Green curry", "Mild")
     expect not tab.is_visible(warning)
     tab.click("Remove Green curry")
@@ -83,19 +90,20 @@ test "a coworker is warned before a change costs their place, and can undo it or
 
     tab.click("Skip this lunch")
     tab.click("Withdraw my picks")
-    expect ranking(tab).is_empty() and lunch.seen_by(ann).mine is none
+    expect ranking(tab).is_empty() and lunch.seen_by(office.ann).mine is none
   })
 }
 
 test "a price that changes while someone is picking stops them once" {
   play(() => {
-    (lunch, ann) = (PostedLunch(), invited("Ann"))
-    tab = ann.open_tab("/")
+    office = Office()
+    lunch = PostedLunch(office.dana)
+    tab = office.ann.open_tab("/")
     tab.click("Pad thai")
     lunch.edit_menu(it => it.dishes[0].price = 19.00)
     wait(3s)
     tab.click("Submit my picks")
-    expect tab.has_text(css("body"), "has changed since") and lunch.seen_by(ann).mine is none
+    expect tab.has_text(css("body"), "has changed since") and lunch.seen_by(office.ann).mine is none
     tab.click("Submit my picks")
     expect tab.texts(css(".bill strong")) == ["$19.00"]
   })
@@ -103,9 +111,10 @@ test "a price that changes while someone is picking stops them once" {
 
 test "picks that leave the page before the cutoff and arrive after it are refused" {
   play(() => {
-    (lunch, ann) = (PostedLunch(), invited("Ann"))
+    office = Office()
+    lunch = PostedLunch(office.dana)
     wait_until("10:59")
-    tab = ann.open_tab("/")
+    tab = office.ann.open_tab("/")
     tab.click("Green curry")
     wait(58s)
     tab.set_network(:late_request(5s))
@@ -113,14 +122,15 @@ test "picks that leave the page before the cutoff and arrive after it are refuse
     wait(15s)
     expect tab.has_text(css("body"), "The cutoff has passed, so your picks weren't changed.")
     expect tab.is_visible("You're not in this order")
-    expect lunch.seen_by(ann).mine is none
+    expect lunch.seen_by(office.ann).mine is none
   })
 }
 
 test "a page that's left open locks itself at the cutoff, which it shows in local time" {
   play(() => {
-    (lunch, ann) = (PostedLunch(), invited("Ann"))
-    lunch.pick(ann, [curry, rolls], ["Mild", "No sauce"])
+    office = Office()
+    lunch = PostedLunch(office.dana)
+    lunch.pick(office.ann, [curry, rolls], ["Mild", "No sauce"])
     wait_until("10:59")
     tab = open_blank_tab()
     tab.set_time_zone("Europe/Berlin")
@@ -138,9 +148,10 @@ test "a page that's left open locks itself at the cutoff, which it shows in loca
 
 test "a cutoff that's under a day away is given in hours and minutes, which keep up" {
   play(() => {
-    (lunch, ann) = (PostedLunch(), invited("Ann"))
+    office = Office()
+    lunch = PostedLunch(office.dana)
     wait_until("09:15")
-    tab = ann.open_tab("/")
+    tab = office.ann.open_tab("/")
     expect tab.has_text(css(".progress"), "in 1 hour 45 minutes")
     wait(62s)
     expect tab.has_text(css(".progress"), "in 1 hour 44 minutes")
@@ -152,11 +163,12 @@ test "a cutoff that's under a day away is given in hours and minutes, which keep
 
 test "tomorrow's menu is a link from today's, and has picks of its own" {
   play(() => {
-    (lunch, ann) = (PostedLunch(), invited("Ann"))
-    lunch.pick(ann, [curry])
+    office = Office()
+    lunch = PostedLunch(office.dana)
+    lunch.pick(office.ann, [curry])
     tomorrows = menus.Menu { ..thai_menu(), restaurant: "Deli", cutoff: monday_at("11:00") + 24h }
-    _ = PostedLunch.led_by(lunch.coordinator, tomorrows)
-    tab = ann.open_tab("/")
+    _ = PostedLunch(office.dana, tomorrows)
+    tab = office.ann.open_tab("/")
     expect tab.texts(css("h1")) == ["Thai Garden"]
     tab.click("Tue, Mar 2 · Deli")
     expect tab.texts(css("h1")) == ["Deli"] and ranking(tab).is_empty()
@@ -166,13 +178,10 @@ test "tomorrow's menu is a link from today's, and has picks of its own" {
 test "pressing and typing at random never breaks the page" {
   set_time_limit(5m)
   play(() => {
-    lunch = PostedLunch()
-    ann = lunch.crowd().ann
-    tab = if each(true, false) {
-      ann.open_tab("/")
-    } else {
-      lunch.coordinator.open_tab("/?section=call")
-    }
+    office = Office()
+    lunch = PostedLunch(office.dana)
+    ann = office.crowd(lunch).ann
+    tab = if each(true, false) { ann.open_tab("/") } else { office.dana.open_tab("/?section=call") }
 
     tab.run_random_steps(60)
   })

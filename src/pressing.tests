@@ -6,6 +6,7 @@ import ../share/money { Money }
 import ./main { play }
 import ./portions { Portions }
 import ./helpers/accounts { invited, signed_in }
+import ./helpers/office { Office }
 import ./helpers/posted_lunch { PostedLunch, curry, pad_thai }
 import ./helpers/screens { script }
 
@@ -53,8 +54,9 @@ fn press(tab: BrowserTab, target: Str, how: Press) {
 
 // The list reads "1 × Pad thai" and "2 × Green curry", and picks have closed.
 fn two_want_curry() -> PostedLunch {
-  lunch = PostedLunch()
-  for name in ["Ann", "Bo"] { lunch.pick(invited(name), [curry, pad_thai]) }
+  office = Office()
+  lunch = PostedLunch(office.dana)
+  for person in [office.ann, office.bo] { lunch.pick(person, [curry, pad_thai]) }
   lunch.pick(invited("Cy"), [pad_thai])
   lunch.close()
   lunch
@@ -257,10 +259,11 @@ test "a tick is for the line that was showing" {
 
 // Only Dana has picked, which makes for a quick start.
 fn stock_row(earlier: Portions?) -> (PostedLunch, BrowserTab) {
-  lunch = PostedLunch()
-  lunch.pick(lunch.coordinator, [curry])
+  office = Office()
+  lunch = PostedLunch(office.dana)
+  lunch.pick(office.dana, [curry])
   lunch.limit(curry, earlier)
-  (copy lunch, lunch.coordinator.open_tab("/?section=call"))
+  (copy lunch, office.dana.open_tab("/?section=call"))
 }
 
 test "a press of Sold out goes by how it was lit, and turning it off keeps what was typed" {

@@ -4,7 +4,8 @@ import test_tabs { BrowserTab, css }
 import server/scenarios { wait }
 import ./main { play }
 import ./portions { Portions }
-import ./helpers/accounts { invited, signed_in }
+import ./helpers/accounts { signed_in }
+import ./helpers/office { Office }
 import ./helpers/posted_lunch { PostedLunch, curry, soup, wait_until }
 import ./helpers/screens { open_call_sheet, script }
 
@@ -29,10 +30,11 @@ test "whatever another coordinator has just marked stands until it has been read
     limits: [Portions?] = [none, 0, 2]
     (earlier, latest) = (limits[each(0..3)], limits[each(0..3)])
     if earlier == latest { return }
-    lunch = PostedLunch()
-    lunch.pick(invited("Ann"), [curry, soup])
+    office = Office()
+    lunch = PostedLunch(office.dana)
+    lunch.pick(office.ann, [curry, soup])
     lunch.limit(curry, earlier)
-    tab = lunch.coordinator.open_tab("/?section=call")
+    tab = office.dana.open_tab("/?section=call")
     tab.set_network(each(:ok, :offline))
     signed_in("admin").send(lunch.limiting(curry, latest))
     wait(1s)
@@ -54,10 +56,11 @@ test "whatever another coordinator has just marked stands until it has been read
 // Reopening ticks the lines that the restaurant has heard, so they have to be the latest ones.
 test "an order that has just been placed again stands until it has been read" {
   play(() => {
-    lunch = PostedLunch()
-    lunch.pick(invited("Ann"), [curry, soup])
+    office = Office()
+    lunch = PostedLunch(office.dana)
+    lunch.pick(office.ann, [curry, soup])
     lunch.place_order(0)
-    tab = lunch.coordinator.open_tab("/?section=call")
+    tab = office.dana.open_tab("/?section=call")
     tab.set_network(:offline)
     admins = lunch.run_by(signed_in("admin"))
     admins.reopen()
@@ -66,7 +69,7 @@ test "an order that has just been placed again stands until it has been read" {
 
     tab.click("Reopen the order")
     expect_to_be_told(tab)
-    expect lunch.seen_by(lunch.coordinator).phase is :ordered
+    expect lunch.seen_by(office.dana).phase is :ordered
 
     tab.click("Reopen the order")
     expect tab.texts(css(".script strong")) == ["1 × Tom yum"] and tab.is_checked("Said Tom yum")
@@ -75,9 +78,10 @@ test "an order that has just been placed again stands until it has been read" {
 
 test "a coordinator's own quick changes are all taken, even on a slow network" {
   play(() => {
-    lunch = PostedLunch()
-    lunch.pick(invited("Ann"), [curry, soup])
-    tab = lunch.coordinator.open_tab("/?section=call")
+    office = Office()
+    lunch = PostedLunch(office.dana)
+    lunch.pick(office.ann, [curry, soup])
+    tab = office.dana.open_tab("/?section=call")
     tab.set_network(each(:ok, :late_request(2s), :lost_reply(1)))
     type_curry_limit(tab, "3")
     last = each(0, 1)
@@ -89,8 +93,9 @@ test "a coordinator's own quick changes are all taken, even on a slow network" {
 
 test "another coordinator's change stops the order from being placed unread" {
   play(() => {
-    lunch = PostedLunch()
-    _ = lunch.crowd()
+    office = Office()
+    lunch = PostedLunch(office.dana)
+    _ = office.crowd(lunch)
     wait_until("11:05")
     tab = open_call_sheet(lunch)
     signed_in("admin").send(lunch.limiting(curry, 0))
@@ -104,8 +109,9 @@ test "another coordinator's change stops the order from being placed unread" {
 
 test "a dish stays sold out when two coordinators both mark it" {
   play(() => {
-    lunch = PostedLunch()
-    _ = lunch.crowd()
+    office = Office()
+    lunch = PostedLunch(office.dana)
+    _ = office.crowd(lunch)
     (danas, admins) = (open_call_sheet(lunch), signed_in("admin").open_tab("/?section=call"))
     admins.click("Green curry is sold out")
     wait(1s)

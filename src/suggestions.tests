@@ -5,7 +5,8 @@ import ../share/money { Price }
 import ./main { play }
 import ./menu { Menu }
 import ./menus
-import ./helpers/accounts { invited, signed_in }
+import ./helpers/accounts { signed_in }
+import ./helpers/office { Office }
 import ./helpers/posted_lunch { PostedLunch, curry, monday_at, thai_menu }
 
 with scenarios
@@ -19,13 +20,13 @@ fn menu_for(day: Int, how_to_pay: Str, price: Price, restaurant: Str = "Thai Gar
 
 test "a new menu starts from the last that was posted, whatever its date" with test_tabs {
   play(() => {
-    dana = invited("Dana", :coordinator)
+    office = Office()
     (day, is_canceled) = each((365, true), (4, false))
-    first = PostedLunch.led_by(dana, menu_for(day, "Venmo @old", 12.50))
+    first = PostedLunch(office.dana, menu_for(day, "Venmo @old", 12.50))
     if is_canceled { first.cancel() }
-    _ = PostedLunch.led_by(dana, menu_for(1, "Cash only", 15.00))
+    _ = PostedLunch(office.dana, menu_for(1, "Cash only", 15.00))
 
-    tab = dana.open_tab("/post")
+    tab = office.dana.open_tab("/post")
     expect tab.value("How to pay") == "Cash only"
     tab.click("Thai Garden")
     expect tab.value("Price 1") == "15.00" and tab.value("How to pay") == "Cash only"
@@ -35,13 +36,13 @@ test "a new menu starts from the last that was posted, whatever its date" with t
 test "a coordinator's instructions outlast any number of other people's menus" with test_tabs {
   set_time_limit(2m)
   play(() => {
-    (dana, eli) = (invited("Dana", :coordinator), invited("Eli", :coordinator))
-    _ = PostedLunch.led_by(dana, menu_for(1, "Cash only", 15.00))
+    office = Office()
+    _ = PostedLunch(office.dana, menu_for(1, "Cash only", 15.00))
     for day in 2..63 {
-      _ = PostedLunch.led_by(eli, menu_for(day, "Eli's jar", 16.00))
+      _ = PostedLunch(office.eli, menu_for(day, "Eli's jar", 16.00))
     }
 
-    expect dana.open_tab("/post").value("How to pay") == "Cash only"
+    expect office.dana.open_tab("/post").value("How to pay") == "Cash only"
   })
 }
 
@@ -57,11 +58,12 @@ type Plans = List<Plan> where 2 <= it.size <= 6
 test "suggestions go by the order of posting, whatever becomes of each menu" (plans: Plans) {
   set_time_limit(5m)
   play(() => {
-    posters = ["Dana", "Eli"].map(name => invited(name, :coordinator))
+    office = Office()
+    posters = [office.dana, office.eli]
     var posted = List<PostedLunch>()
     for index, plan in plans {
       menu = menu_for(365 * plan.years_ahead, "Jar {index}", 10, "Cafe {plan.restaurant}")
-      posted.push(PostedLunch.led_by(posters[plan.poster], menu))
+      posted.push(PostedLunch(posters[plan.poster], menu))
     }
 
     for index, plan in reverse plans {
@@ -102,10 +104,11 @@ test "suggestions go by the order of posting, whatever becomes of each menu" (pl
 test "the poster's next menu starts with their own instructions, and not their cover's"
     with test_tabs {
   play(() => {
-    lunch = PostedLunch()
-    lunch.pick(invited("Ann"), [curry])
+    office = Office()
+    lunch = PostedLunch(office.dana)
+    lunch.pick(office.ann, [curry])
     lunch.run_by(signed_in("admin")).place_order(0, "The admin's jar")
-    tab = lunch.coordinator.open_tab("/post")
+    tab = office.dana.open_tab("/post")
     tab.click("Thai Garden")
     expect tab.value("How to pay") == "Cash, or Venmo @dana"
   })

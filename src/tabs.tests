@@ -2,26 +2,26 @@ import calls { Edit }
 import test_tabs { css }
 import server/scenarios { wait }
 import ./main { play }
-import ./helpers/accounts { invited }
-import ./helpers/posted_lunch { PostedLunch, curry, rolls, soup }
+import ./helpers/office { Office }
+import ./helpers/posted_lunch { PostedLunch, curry, rolls, soup, thai_menu_on }
 import ./helpers/screens { type_amount }
-import ./helpers/week { Week }
 
 with scenarios
 
 test "unpaid bills add up across lunches, and a coworker sees only their own" with test_tabs {
   play(() => {
-    (first, ann, bo) = (PostedLunch(), invited("Ann"), invited("Bo"))
-    first.pick(ann, [curry])
-    first.pick(bo, [soup])
+    office = Office()
+    first = PostedLunch(office.dana)
+    first.pick(office.ann, [curry])
+    first.pick(office.bo, [soup])
     first.place_order(0)
     wait(1m)
-    second = PostedLunch.led_by(first.coordinator)
-    second.pick(ann, [rolls])
+    second = PostedLunch(office.dana)
+    second.pick(office.ann, [rolls])
     second.place_order(1.00)
     wait(48h)
 
-    (hers, danas) = (ann.open_tab("/bills"), first.coordinator.open_tab("/bills"))
+    (hers, danas) = (office.ann.open_tab("/bills"), office.dana.open_tab("/bills"))
     expect hers.texts(css(".stats dd, .balance")) == ["$22.25", "Pay Dana $22.25"]
     expect hers.texts(css(".list small")) == ["Cash, or Venmo @dana"]
     expect not hers.is_visible("Owed by others") and danas.is_visible("Owed by others")
@@ -39,14 +39,14 @@ test "unpaid bills add up across lunches, and a coworker sees only their own" wi
 
 test "credit with one coordinator isn't taken off what's owed to another" with test_tabs {
   play(() => {
-    week = Week.with_anns_three_bills()
-    expect week.ann.open_tab("/bills").texts(css(".balance")) == ["Pay Dana $34.75"]
-    danas = week.dana.open_tab("/bills")
+    office = Office.with_anns_three_bills()
+    expect office.ann.open_tab("/bills").texts(css(".balance")) == ["Pay Dana $34.75"]
+    danas = office.dana.open_tab("/bills")
     type_amount(danas, "Ann", "50")
     danas.click("Enter it")
-    _ = week.bill(week.ann, 9.00, day: 3, placer: week.eli)
-    _ = week.bill(week.dana, 2.00, day: 3, placer: week.eli)
-    expect week.ann.open_tab("/bills").texts(css(".stats dd, .balance"))
+    _ = office.bill(office.ann, 9.00, day: 3, placer: office.eli)
+    _ = office.bill(office.dana, 2.00, day: 3, placer: office.eli)
+    expect office.ann.open_tab("/bills").texts(css(".stats dd, .balance"))
       == ["$9.00", "$15.25 in credit", "Pay Eli $9.00"]
 
     wait(3s)
@@ -60,10 +60,13 @@ test "credit with one coordinator isn't taken off what's owed to another" with t
 
 test "a tab at zero has no row, and its statement can still be opened" with test_tabs {
   play(() => {
-    week = Week.with_anns_three_bills()
-    week.tab(week.ann, week.dana).enter(:payment, 34.75)
-    expect not week.bo.open_tab("/bills").is_visible("1 settled tab")
-    for (reader, link) in [(week.ann, "Your tab with Dana"), (week.eli, "Ann's tab with Dana")] {
+    office = Office.with_anns_three_bills()
+    office.tab(office.ann, office.dana).enter(:payment, 34.75)
+    expect not office.bo.open_tab("/bills").is_visible("1 settled tab")
+    for (reader, link) in [
+      (office.ann, "Your tab with Dana"),
+      (office.eli, "Ann's tab with Dana"),
+    ] {
       page = reader.open_tab("/bills")
       expect page.count(css(".balance, .owed")) == 0
       for target in ["1 settled tab", link] { page.click(target) }
@@ -76,9 +79,9 @@ test "a tab at zero has no row, and its statement can still be opened" with test
 test "a coordinator opens a tab for someone who has never ordered" with test_tabs {
   set_time_limit(2m)
   play(() => {
-    week = Week()
-    expect not week.bo.open_tab("/bills").is_visible("Open a tab")
-    page = week.eli.open_tab("/bills")
+    office = Office()
+    expect not office.bo.open_tab("/bills").is_visible("Open a tab")
+    page = office.eli.open_tab("/bills")
     page.click("Open a tab")
     (payer, payee) = ("Who is paying", "Which coordinator they pay")
     for (field, typed) in [(payer, "dana"), (payee, "dana")] {
@@ -93,22 +96,22 @@ test "a coordinator opens a tab for someone who has never ordered" with test_tab
     page.click("Continue")
     type_amount(page, "Bo", "50")
     page.click("Enter it")
-    expect week.bo.open_tab("/bills").texts(css(".list a, .stats dd, .balance"))
+    expect office.bo.open_tab("/bills").texts(css(".list a, .stats dd, .balance"))
       == ["$0.00", "Your tab with Dana", "$50.00 in credit"]
   })
 }
 
 test "a tab has the instructions of its latest lunch that wasn't canceled" {
   play(() => {
-    week = Week()
+    office = Office()
     for day in [0, 2, 1, 366] {
-      lunch = week.post(day)
+      lunch = PostedLunch(office.dana, thai_menu_on(day))
       lunch.edit_menu(it => it.how_to_pay = "Day {day}")
-      lunch.pick(week.ann, [curry])
+      lunch.pick(office.ann, [curry])
       if day == 366 { lunch.cancel() } else { lunch.place_order(0) }
     }
 
-    _ = week.bill(week.bo, 8.00, day: 3)
-    expect week.ann.send(Server.tabs.list()).map(it => it.how_to_pay) == ["Day 2"]
+    _ = office.bill(office.bo, 8.00, day: 3)
+    expect office.ann.send(Server.tabs.list()).map(it => it.how_to_pay) == ["Day 2"]
   })
 }

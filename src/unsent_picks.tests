@@ -2,7 +2,8 @@
 import test_tabs { BrowserTab, css }
 import server/scenarios { wait }
 import ./main { play }
-import ./helpers/accounts { Account, invited, sign_in_by_form }
+import ./helpers/accounts { Account, sign_in_by_form }
+import ./helpers/office { Office }
 import ./helpers/posted_lunch { PostedLunch, curry, rolls, soup }
 import ./helpers/screens { interrupt }
 
@@ -13,9 +14,8 @@ const to_monday = "Mon, Mar 1 · Thai Garden"
 const to_tuesday = "Tue, Mar 2 · Thai Garden"
 
 // Monday's and Tuesday's, which are both open.
-fn two_lunches() -> (PostedLunch, PostedLunch) {
-  monday = PostedLunch()
-  tuesday = PostedLunch.led_by(monday.coordinator)
+fn two_lunches(office: Office) -> (PostedLunch, PostedLunch) {
+  (monday, tuesday) = (PostedLunch(office.dana), PostedLunch(office.dana))
   tuesday.edit_menu(it => it.cutoff = it.cutoff + 24h)
   (monday, tuesday)
 }
@@ -24,7 +24,9 @@ fn picks(tab: BrowserTab) -> List<Text> { tab.texts(css(".choice strong")) }
 
 test "picks that haven't been submitted are still there after a look at the bills" {
   play(() => {
-    (_, tab) = (PostedLunch(), invited("Ann").open_tab("/"))
+    office = Office()
+    _ = PostedLunch(office.dana)
+    tab = office.ann.open_tab("/")
     for target in ["Green curry", "Tom yum", "Bills", "Today"] { tab.click(target) }
     expect tab.texts(css(".choice p")) == ["First choice Green curry", "Backup 1 Tom yum"]
   })
@@ -32,9 +34,11 @@ test "picks that haven't been submitted are still there after a look at the bill
 
 test "picks are saved as they were entered before an interruption" {
   play(() => {
-    (lunch, has_picked) = (PostedLunch(), each(false, true))
-    if has_picked { lunch.pick(lunch.coordinator, [rolls]) }
-    tab = lunch.coordinator.open_tab(each("/", "/lunches/{lunch.id}"))
+    office = Office()
+    lunch = PostedLunch(office.dana)
+    has_picked = each(false, true)
+    if has_picked { lunch.pick(office.dana, [rolls]) }
+    tab = office.dana.open_tab(each("/", "/lunches/{lunch.id}"))
     if has_picked { tab.click("Remove Spring rolls") }
     for dish in ["Tom yum", "Green curry"] { tab.click(dish) }
     tab.type("Note for Green curry", "No nuts")
@@ -42,40 +46,42 @@ test "picks are saved as they were entered before an interruption" {
     interrupt(tab)
 
     tab.click(if has_picked { "Save changes" } else { "Submit my picks" })
-    saved = lunch.seen_by(lunch.coordinator).mine?.choices else []
+    saved = lunch.seen_by(office.dana).mine?.choices else []
     expect saved.map(it => "{it.dish_id}:{it.note}") == ["{soup}:", "{curry}:No nuts"]
   })
 }
 
 test "picks that missed the cutoff aren't carried over to the next lunch" {
   play(() => {
-    lunch = PostedLunch()
-    PostedLunch.led_by(lunch.coordinator).edit_menu(it => it.cutoff = it.cutoff + 24h)
-    tab = lunch.coordinator.open_tab("/")
+    office = Office()
+    lunch = PostedLunch(office.dana)
+    PostedLunch(office.dana).edit_menu(it => it.cutoff = it.cutoff + 24h)
+    tab = office.dana.open_tab("/")
     tab.click("Tom yum")
     expect tab.count(css(".choice")) == 1
     wait(2s)
     tab.close()
     wait(24h)
-    next_day = lunch.coordinator.open_tab("/")
+    next_day = office.dana.open_tab("/")
     expect next_day.count(css(".choice")) == 0 and next_day.is_disabled("Submit my picks")
   })
 }
 
 test "picks that were begun at a lunch's own address are on the first screen the next day" {
   play(() => {
-    (_, ann) = (two_lunches(), invited("Ann"))
-    tab = ann.open_tab("/")
+    office = Office()
+    _ = two_lunches(office)
+    tab = office.ann.open_tab("/")
     for target in [to_tuesday, "Green curry"] { tab.click(target) }
     tab.type("Note for Green curry", "No peanuts")
     wait(2s)
     tab.close()
 
-    mondays = ann.open_tab("/")
+    mondays = office.ann.open_tab("/")
     expect picks(mondays).is_empty()
     mondays.close()
     wait(24h)
-    next_day = ann.open_tab("/")
+    next_day = office.ann.open_tab("/")
     expect picks(next_day) == ["Green curry"]
     expect next_day.value("Note for Green curry") == "No peanuts"
   })
@@ -83,7 +89,8 @@ test "picks that were begun at a lunch's own address are on the first screen the
 
 test "picks from the first screen are at the lunch's own address, until they're replaced" {
   play(() => {
-    (_, tab) = (two_lunches(), invited("Ann").open_tab("/"))
+    office = Office()
+    (_, tab) = (two_lunches(office), office.ann.open_tab("/"))
     for target in ["Green curry", to_tuesday] { tab.click(target) }
     expect picks(tab).is_empty()
     tab.click(to_monday)
@@ -99,27 +106,29 @@ test "picks from the first screen are at the lunch's own address, until they're 
 
 test "picks that are open in one tab can be carried on in another" {
   play(() => {
-    (lunch, ann) = (PostedLunch(), invited("Ann"))
-    first = ann.open_tab("/")
+    office = Office()
+    lunch = PostedLunch(office.dana)
+    first = office.ann.open_tab("/")
     first.click("Green curry")
     wait(2s)
-    second = ann.open_tab("/lunches/{lunch.id}")
+    second = office.ann.open_tab("/lunches/{lunch.id}")
     for target in ["Continue here", "Tom yum"] { second.click(target) }
     wait(2s)
     for tab in [first, second] { tab.close() }
-    expect picks(ann.open_tab("/")) == ["Green curry", "Tom yum"]
+    expect picks(office.ann.open_tab("/")) == ["Green curry", "Tom yum"]
   })
 }
 
 test "any edit in a second tab replaces the first one's, which doesn't return once it's undone" {
   set_time_limit(2m)
   play(() => {
-    (lunch, ann) = (PostedLunch(), invited("Ann"))
-    lunch.pick(ann, [rolls, soup])
-    first = ann.open_tab("/")
+    office = Office()
+    lunch = PostedLunch(office.dana)
+    lunch.pick(office.ann, [rolls, soup])
+    first = office.ann.open_tab("/")
     first.click("Green curry")
     wait(2s)
-    second = ann.open_tab("/")
+    second = office.ann.open_tab("/")
     if each(true, false) {
       second.type("Note for Tom yum", "Mild")
     } else {
@@ -130,13 +139,15 @@ test "any edit in a second tab replaces the first one's, which doesn't return on
     second.click("Undo changes")
     wait(2s)
     for tab in [first, second] { tab.close() }
-    expect picks(ann.open_tab("/")) == ["Spring rolls", "Tom yum"]
+    expect picks(office.ann.open_tab("/")) == ["Spring rolls", "Tom yum"]
   })
 }
 
 test "unsent picks aren't shown to the next person at the device" {
   play(() => {
-    (lunch, _, tab) = (PostedLunch(), invited("Bo"), invited("Ann").open_tab("/"))
+    office = Office()
+    lunch = PostedLunch(office.dana)
+    tab = office.ann.open_tab("/")
     tab.click("Green curry")
     wait(2s)
     expect picks(tab) == ["Green curry"]
@@ -151,8 +162,9 @@ test "unsent picks aren't shown to the next person at the device" {
 
 test "picks that an earlier release kept under either screen come back on both" {
   play(() => {
-    (lunch, ann) = (PostedLunch(), invited("Ann"))
-    tab = ann.open_tab("/")
+    office = Office()
+    lunch = PostedLunch(office.dana)
+    tab = office.ann.open_tab("/")
     for target in ["Green curry", "Bills"] { tab.click(target) }
     wait(2s)
     [key] = tab.stored_keys(:unsent) else panic("there's one draft")
@@ -212,26 +224,27 @@ fn go(ann: Account, edit tab: BrowserTab, lunch: PostedLunch, day: Day, way: Way
 }
 
 fn check_steps(steps: [Step]) {
-  ((monday, tuesday), ann) = (two_lunches(), invited("Ann"))
+  office = Office()
+  (monday, tuesday) = two_lunches(office)
   lunches = [monday, tuesday]
-  var tab = ann.open_tab("/"), day: Day = 0, expected = [Expected {}, Expected {}]
+  var tab = office.ann.open_tab("/"), day: Day = 0, expected = [Expected {}, Expected {}]
   for step in steps {
     Expected { saved, shown } = copy expected[day]
     match step {
       :go(to, way) => {
         day = to
-        go(ann, edit tab, lunches[day], day, way)
+        go(office.ann, edit tab, lunches[day], day, way)
       }
       :press(at) if shown.size < 3 => {
         tab.click(dishes[at])
         expected[day].shown = toggled(shown, dishes[at])
       }
       :press_in_second_tab(at) if saved.size < 3 and shown != saved => {
-        second = ann.open_tab("/lunches/{lunches[day].id}")
+        second = office.ann.open_tab("/lunches/{lunches[day].id}")
         second.click(dishes[at])
         wait(2s)
         second.close()
-        go(ann, edit tab, lunches[day], day, :new_tab)
+        go(office.ann, edit tab, lunches[day], day, :new_tab)
         expected[day].shown = toggled(saved, dishes[at])
       }
       :submit if shown != saved and not shown.is_empty() => {
@@ -253,7 +266,7 @@ fn check_steps(steps: [Step]) {
         expected[day] = Expected {}
       }
       :submit_on_another_device if saved != ["Spring rolls"] => {
-        lunches[day].pick(ann, [rolls])
+        lunches[day].pick(office.ann, [rolls])
         expected[day] = Expected { saved: ["Spring rolls"], shown: ["Spring rolls"] }
       }
       else => continue
@@ -265,7 +278,7 @@ fn check_steps(steps: [Step]) {
 
   for last_day in [0, 1] {
     for way in [Way.new_tab, :address] {
-      go(ann, edit tab, lunches[last_day], last_day, way)
+      go(office.ann, edit tab, lunches[last_day], last_day, way)
       expect picks(tab) == expected[last_day].shown and not tab.is_visible("Continue here")
     }
   }

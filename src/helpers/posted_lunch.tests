@@ -13,7 +13,7 @@ import ../payments { Diner }
 import ../picking
 import ../picks { Choice, Choices }
 import ../portions { Portions }
-import ./accounts { Account, invited }
+import ./accounts { Account }
 
 pub const pad_thai = 1
 pub const curry = 2
@@ -39,12 +39,15 @@ pub fn thai_menu() -> Menu {
   }
 }
 
+// The same, for lunch at 12:30 on a day of that week. Day 0 is Monday.
+pub fn thai_menu_on(day: Int) -> Menu {
+  Menu { ..thai_menu(), lunchtime: monday_at("12:30") + 24h * day }
+}
+
 // `coordinator` runs it, and is its poster unless `run_by` names another.
 pub data PostedLunch { coordinator: Account, id: Text }
 
-pub fn PostedLunch.new() -> PostedLunch { PostedLunch.led_by(invited("Dana", :coordinator)) }
-
-pub fn PostedLunch.led_by(poster: Account, menu: Menu = thai_menu()) -> PostedLunch {
+pub fn PostedLunch.new(poster: Account, menu: Menu = thai_menu()) -> PostedLunch {
   PostedLunch { coordinator: poster, id: poster.send(Server.menus.post(menu)) }
 }
 
@@ -136,15 +139,3 @@ pub fn PostedLunch.reopen(self) { @coordinator.send(@reopening()) }
 pub fn PostedLunch.cancel(self) { @coordinator.send(Server.ordering.cancel(@id)) }
 
 pub fn PostedLunch.diners(self) -> List<Diner> { @coordinator.send(Server.payments.diners(@id)) }
-
-pub data Crowd { eli: Account, ann: Account, cy: Account, bo: Account }
-
-// Four coworkers submit, in an order that isn't that of their names or their accounts.
-pub fn PostedLunch.crowd(self) -> Crowd {
-  (ann, bo, cy, eli) = (invited("Ann"), invited("Bo"), invited("Cy"), invited("Eli"))
-  @pick(eli, [curry, soup], ["Mild"])
-  @pick(ann, [curry, soup, pad_thai], ["mild ", "Extra lime", "No peanuts"])
-  @pick(cy, [curry, soup])
-  @pick(bo, [pad_thai])
-  Crowd { eli, ann, cy, bo }
-}

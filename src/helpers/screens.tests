@@ -3,7 +3,7 @@ import test_tabs { BrowserTab, css }
 import server/scenarios { wait }
 import ./accounts { Account }
 import ./posted_lunch { PostedLunch }
-import ./week { TabKeeper }
+import ./tab_keeper { TabKeeper }
 
 pub fn open_call_sheet(lunch: PostedLunch) -> BrowserTab {
   tab = lunch.coordinator.open_tab("/")
