@@ -5,7 +5,7 @@ import ./main { play }
 import ./menu { Dish }
 import ./helpers/accounts { invited }
 import ./helpers/office { Office }
-import ./helpers/posted_lunch { PostedLunch, curry, soup, wait_until }
+import ./helpers/posted_lunch { PostedLunch, curry, rolls, soup, wait_until }
 import ./helpers/screens { open_call_sheet, script }
 
 with scenarios
@@ -74,6 +74,27 @@ test "a dish that was marked from its line is called off, and can be brought bac
     lunch.place_order(0)
     wait(3s)
     expect not tab.is_visible("Mark sold out: Tom yum")
+  })
+}
+
+test "a dish that nobody has picked is folded away, and can be marked sold out there" {
+  play(() => {
+    office = Office()
+    lunch = PostedLunch(office.dana)
+    for person in [office.bo, office.eli] { lunch.pick(person, [curry], ["Mild"]) }
+    tab = open_call_sheet(lunch)
+    expect script(tab) == ["2 × Green curry", "All of them: “Mild”"]
+    expect not tab.is_visible("Spring rolls is sold out")
+    for target in ["3 dishes that nobody has picked", "Spring rolls is sold out"] {
+      tab.click(target)
+    }
+
+    lunch.pick(office.ann, [rolls, soup])
+    wait(3s)
+    expect script(tab) == ["2 × Green curry", "All of them: “Mild”", "1 × Tom yum"]
+    expect tab.texts(css("[aria-label='Getting a backup'] div"))
+      == ["Ann gets Tom yum ann@example.com Missed out on Spring rolls"]
+    expect tab.texts(css("summary")) == ["1 dish that nobody has picked"]
   })
 }
 

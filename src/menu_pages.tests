@@ -45,6 +45,16 @@ test "a coordinator types one dish, pastes two more and posts the menu" {
   })
 }
 
+test "the last number on a pasted line is its price, even if it was meant as part of the name" {
+  play(() => {
+    tab = Office().dana.open_tab("/post")
+    tab.type("Restaurant", "Deli")
+    paste_dishes(tab, "Combo 2\nCombo 3 9.50")
+    tab.click("Post menu")
+    expect tab.texts(css(".dish strong, .dish .price")) == ["Combo", "$2.00", "Combo 3", "$9.50"]
+  })
+}
+
 test "after today's cutoff, an earlier menu is posted again for tomorrow" {
   play(() => {
     office = Office()

@@ -109,6 +109,28 @@ test "a price that changes while someone is picking stops them once" {
   })
 }
 
+test "an unsent pick that has left the menu has to be removed before the rest are submitted" {
+  play(() => {
+    office = Office()
+    lunch = PostedLunch(office.dana)
+    tab = office.ann.open_tab("/")
+    for dish in ["Spring rolls", "Tom yum"] { tab.click(dish) }
+    lunch.edit_menu(it => it.dishes.retain(dish => dish.id != rolls))
+    wait(3s)
+    expect ranking(tab) == ["First choice No longer on the menu", "Backup 1 Tom yum"]
+
+    tab.click("Submit my picks")
+    expect tab.has_text(css("body"), "has changed since")
+    tab.click("Submit my picks")
+    expect tab.is_visible("One of your picks is no longer on the menu. Remove it, and try again.")
+    expect lunch.seen_by(office.ann).people_in_line == 0
+
+    for target in ["Remove No longer on the menu", "Submit my picks"] { tab.click(target) }
+    expect tab.texts(css(".verdict h2")) == ["Tom yum"]
+    expect tab.is_visible("First choice · Number 1 of 1 in line")
+  })
+}
+
 test "picks that leave the page before the cutoff and arrive after it are refused" {
   play(() => {
     office = Office()

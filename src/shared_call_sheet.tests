@@ -6,7 +6,7 @@ import ./main { play }
 import ./portions { Portions }
 import ./helpers/accounts { signed_in }
 import ./helpers/office { Office }
-import ./helpers/posted_lunch { PostedLunch, curry, soup, wait_until }
+import ./helpers/posted_lunch { PostedLunch, curry, pad_thai, soup, wait_until }
 import ./helpers/screens { open_call_sheet, script }
 
 with scenarios
@@ -117,5 +117,21 @@ test "a dish stays sold out when two coordinators both mark it" {
     wait(1s)
     danas.click("Green curry is sold out")
     expect script(danas) == ["1 × Pad thai", "3 × Tom yum", "1 of them: “Extra lime”"]
+  })
+}
+
+test "only the browser tab that pressed Reopen knows what the restaurant has heard" {
+  play(() => {
+    office = Office()
+    lunch = PostedLunch(office.dana)
+    lunch.pick(office.ann, [curry, pad_thai])
+    lunch.place_order(0)
+    (danas, elis) = (open_call_sheet(lunch), open_call_sheet(lunch.run_by(office.eli)))
+    elis.click("Reopen the order")
+    wait(3s)
+    danas.click("Green curry is sold out")
+    wait(3s)
+    expect script(elis) == ["1 × Pad thai", "0 × Green curry", "Say again: you asked for 1"]
+    expect script(danas) == ["1 × Pad thai"]
   })
 }

@@ -1,11 +1,11 @@
 // What Post a menu suggests, from the menus that were posted before.
-import test_tabs
+import test_tabs { css }
 import server/scenarios
 import ../share/money { Price }
 import ./main { play }
 import ./menu { Menu }
 import ./menus
-import ./helpers/accounts { signed_in }
+import ./helpers/accounts { Account, signed_in }
 import ./helpers/office { Office }
 import ./helpers/posted_lunch { PostedLunch, curry, monday_at, thai_menu }
 
@@ -43,6 +43,26 @@ test "a coordinator's instructions outlast any number of other people's menus" w
     }
 
     expect office.dana.open_tab("/post").value("How to pay") == "Cash only"
+  })
+}
+
+fn restaurants_offered(coordinator: Account) -> List<Text> {
+  coordinator.open_tab("/post").texts(css("form > .row:first-child button"))
+}
+
+fn cafes(numbers: [Int]) -> List<Text> { numbers.map(number => Text("Cafe {number}")) }
+
+test "the last ten restaurants are offered, each once, however it's capitalized" with test_tabs {
+  play(() => {
+    office = Office()
+    for number in 1..=11 {
+      _ = PostedLunch(office.dana, Menu { ..thai_menu(), restaurant: "Cafe {number}" })
+    }
+
+    expect restaurants_offered(office.dana) == cafes([11, 10, 9, 8, 7, 6, 5, 4, 3, 2])
+    _ = PostedLunch(office.eli, Menu { ..thai_menu(), restaurant: "CAFE 5" })
+    expect restaurants_offered(office.dana)
+      == [Text("CAFE 5")] + cafes([11, 10, 9, 8, 7, 6, 4, 3, 2])
   })
 }
 

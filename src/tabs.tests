@@ -58,6 +58,19 @@ test "credit with one coordinator isn't taken off what's owed to another" with t
   })
 }
 
+test "searching Bills for a coordinator's address leaves the total as it was" with test_tabs {
+  play(() => {
+    office = Office()
+    _ = office.bill(office.ann, 14.25, day: 0)
+    _ = office.bill(office.bo, 8.00, day: 0, placer: office.eli)
+    page = office.dana.open_tab("/bills")
+    page.type(css("input[type=search]"), "eli@")
+    wait(1s)
+    expect page.texts(css("table .name")) == ["Bo"]
+    expect page.texts(css(".stats > :last-child > *")) == ["Owed by others", "$22.25"]
+  })
+}
+
 test "a tab at zero has no row, and its statement can still be opened" with test_tabs {
   play(() => {
     office = Office.with_anns_three_bills()
