@@ -3,14 +3,12 @@ import avatar { Avatar }
 import calls
 import icons { Icon }
 import locale
-import ../../share/money { Money }
 import ../../src/calling
 import ../../src/calling { Fallback }
 import ../../src/lunches { LunchView }
-import ../../src/order { OrderLine }
 import ../../src/ordering
 import ./layout { EmailOf, Field }
-import ./press { PressArea, held }
+import ./press { PressArea, decision_on, held }
 import ./script { Script }
 import ./stock { StockPanel }
 import ./wording { amount }
@@ -25,15 +23,15 @@ pub view CallSheet(lunch: LunchView) {
 
   sheet = @loaded else return
 
-  <PressArea><Sheet lunch={lunch} latest={sheet}/></PressArea>
+  <PressArea><Sheet lunch={lunch} loaded={sheet}/></PressArea>
 }
 
-// Nothing moves or changes under a press. A decision has to hear of each change as it comes, to
-// know whose it is, so it's given the latest sheet and holds its own Seen.
-view Sheet(lunch: LunchView, latest: calling.CallSheet) {
-  live shown = held(latest)
+// The sheet holds still under a press. A part that decides on it is given all of `sheet`, so that
+// there's no choosing which version to pass.
+view Sheet(lunch: LunchView, loaded: calling.CallSheet) {
+  live sheet = held(loaded)
 
-  sheet = @shown.value
+  shown = @sheet.shown
 
   <div class="call-sheet">
     <div class="card stack">
@@ -44,45 +42,40 @@ view Sheet(lunch: LunchView, latest: calling.CallSheet) {
       if lunch.phase is :picking {
         <p class="alert warning">"People are still picking, so this list may change."</p>
       }
-      if sheet.lines.is_empty() { <p class="empty">"There's nothing to order."</p> }
-      <Script lunch={lunch} lines={sheet.lines}/>
+      if shown.lines.is_empty() { <p class="empty">"There's nothing to order."</p> }
+      <Script lunch={lunch} lines={shown.lines}/>
       <p class="total">
-        <span>{sheet.lines.sum(line => line.count).with_noun("lunch", "lunches")}</span>
-        <span>{amount(sheet.lines.sum(line => line.cost))}</span>
+        <span>{shown.lines.sum(line => line.count).with_noun("lunch", "lunches")}</span>
+        <span>{amount(shown.lines.sum(line => line.cost))}</span>
       </p>
-      if lunch.phase is :calling and not sheet.lines.is_empty() {
-        <PlaceOrder
-          lunch_id={lunch.id}
-          lines={latest.lines}
-          extra={sheet.extra}
-          is_covering={latest.is_covering}
-        />
+      if lunch.phase is :calling and not shown.lines.is_empty() {
+        <PlaceOrder lunch_id={lunch.id} sheet={@sheet}/>
       }
     </div>
     <div class="stack">
       if lunch.phase is :ordered {
-        <Placed lunch_id={lunch.id} lines={latest.lines} extra={sheet.extra}/>
+        <Placed lunch_id={lunch.id} sheet={@sheet}/>
       } else {
-        <StockPanel lunch={lunch} picked={sheet.picked}/>
+        <StockPanel lunch={lunch} picked={shown.picked}/>
       }
-      <Fallbacks title="No lunch" people={sheet.fallbacks.filter(it => it.meal is none)}/>
+      <Fallbacks title="No lunch" people={shown.fallbacks.filter(it => it.meal is none)}/>
       <Fallbacks
         title="Getting a backup"
-        people={sheet.fallbacks.filter(it => it.meal is not none)}
+        people={shown.fallbacks.filter(it => it.meal is not none)}
       />
     </div>
   </div>
 }
 
-view PlaceOrder(lunch_id: Str, lines: List<OrderLine>, extra: Money, is_covering: Bool) {
-  live decision = calls.deciding_on(lines)
-  live covering = calls.deciding_on(is_covering)
-  live seen = held((@decision.seen, @covering.seen))
+view PlaceOrder(lunch_id: Str, sheet: held<calling.CallSheet>) {
+  live lines = decision_on(sheet, it => it.lines)
+  live is_covering = decision_on(sheet, it => it.is_covering)
+  live extra = sheet.shown.extra
 
-  <form on.submit={await Server.ordering.place(lunch_id, @seen.value.0, @seen.value.1, form)}>
-    <Field label="Delivery and tip" name="extra" inputmode="decimal" value="{extra}" required/>
+  <form on.submit={await Server.ordering.place(lunch_id, @lines.seen, @is_covering.seen, form)}>
+    <Field label="Delivery and tip" name="extra" inputmode="decimal" value="{@extra}" required/>
     <small class="muted">"It's shared evenly by everyone who gets a lunch."</small>
-    if is_covering {
+    if @is_covering.latest {
       <p class="alert warning">
         "Someone else posted this menu. If you place the order, everyone will pay you."
       </p>
@@ -96,21 +89,21 @@ view PlaceOrder(lunch_id: Str, lines: List<OrderLine>, extra: Money, is_covering
   </form>
 }
 
-view Placed(lunch_id: Str, lines: List<OrderLine>, extra: Money) {
-  live total = lines.sum(line => line.cost) + extra
-  live decision = calls.deciding_on(lines)
-  live seen = held(@decision.seen)
+view Placed(lunch_id: Str, sheet: held<calling.CallSheet>) {
+  live lines = decision_on(sheet, it => it.lines)
+  live extra = sheet.shown.extra
+  live total = @lines.latest.sum(line => line.cost) + @extra
 
   // The restaurant has heard all of this, so only what changes from here has to be said.
   fn reopen() {
-    placed = @seen.value
+    placed = @lines.seen
     await Server.ordering.reopen(lunch_id, placed)
     script.tick_all(lunch_id, placed.value)
   }
 
   <div class="card stack placed" role="status">
     <h2>"The order is placed"</h2>
-    <p>"It comes to {amount(@total)}, with {amount(extra)} for delivery and tip."</p>
+    <p>"It comes to {amount(@total)}, with {amount(@extra)} for delivery and tip."</p>
     <p class="muted">"If the restaurant calls back, reopen it and mark what has changed."</p>
     <button on.click={await reopen()}>"Reopen the order"</button>
   </div>

@@ -1,6 +1,7 @@
 // A press takes time, and the server may answer before it ends. That's usual on the call sheet,
 // where pressing anything sends the number that was just typed. So what a press acts on is held
 // still from when it begins until its handler has run.
+import calls { Seen }
 
 type Stage = idle | pointer_down | space_down | released
 
@@ -36,19 +37,46 @@ pub view PressArea(children: view()) {
   </div>
 }
 
-// `value` follows `latest`, except that during a press it stays as it was when that began.
-pub helper held<T: Copy + Owned>(latest: T) {
+// A value that changes, and holds still for a press. To send it back, use `decision_on`.
+pub helper held<T: Copy + Owned>(source: T) {
   var at_press: T? = none
-  pub live value: T = @at_press else latest
+
+  // Both follow `source`, but during a press `shown` stays as it was when that began.
+  pub live shown: T = @at_press else source
+  pub live latest: T = source
 
   task hold {
     restart on @stage is :idle
 
-    @at_press = if @stage is :idle { none } else { latest }
+    @at_press = if @stage is :idle { none } else { source }
   }
 
   // For a change that the person has made themselves, and so needn't be shown first.
   pub fn catch_up() {
-    if @at_press is not none { @at_press = latest }
+    if @at_press is not none { @at_press = source }
+  }
+}
+
+// What a press sends back, to say what it saw of one part of a held value. `own_change` is a new
+// value for that part, which this page has sent and hasn't yet had an answer to.
+pub helper decision_on<Whole: Copy + Owned, Part: Copy + Owned + Equal>(
+  whole: held<Whole>,
+  part: fn(Whole) -> Part,
+  own_change: Seen<Part>? = none,
+) {
+  // A decision has to hear of each change as it comes, to know whose it is. So it follows the part
+  // as it stands, and what's held is its Seen.
+  pub live latest: Part = part(whole.latest)
+  live decision = calls.deciding_on(@latest)
+  live held_seen = held(own_change else @decision.seen)
+
+  // The part as it was showing when the press began, or else the last that this page sent.
+  pub live seen: Seen<Part> = @held_seen.shown
+
+  task follow_own_change {
+    run while own_change is not none
+    restart on own_change.map(it => it.value)
+
+    @held_seen.catch_up()
   }
 }

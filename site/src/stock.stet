@@ -4,7 +4,7 @@ import ../../src/calling
 import ../../src/lunches { LunchView }
 import ../../src/menu { Dish }
 import ../../src/portions { Portions }
-import ./press { held }
+import ./press { decision_on, held }
 
 // `picked` has every dish that's someone's first choice or backup.
 pub view StockPanel(lunch: LunchView, picked: [Int]) {
@@ -28,30 +28,22 @@ pub view StockPanel(lunch: LunchView, picked: [Int]) {
 }
 
 helper dish_stock(lunch: LunchView, dish: Dish) {
-  pub live limit: Portions? = lunch.scarce.first_where(stock => stock.dish_id == dish.id)?.limit
-  live shown = held(@limit)
-  pub live is_sold_out = @shown.value == 0
-  live decision = calls.deciding_on(@limit)
+  live limit = held(lunch.scarce.first_where(stock => stock.dish_id == dish.id)?.limit)
 
-  live last_call = Server.calling.set_limit.pending.last_where(
+  // The field isn't held, since a press is what sends the number that was typed there.
+  pub live portions: Portions? = @limit.latest
+  pub live is_sold_out = @limit.shown == 0
+
+  live unanswered = Server.calling.set_limit.pending.last_where(
     call => call.args.id == lunch.id and call.args.dish_id == dish.id
   )
 
   // allow(unchecked-edit): a quick correction replaces our own last limit, which isn't drawn yet
-  live on_its_way = @last_call.map(call => calls.Seen.of(call.args.limit))
-
-  // A press replaces the limit that was showing when it began, or one of our own that it sent.
-  live seen = held(@on_its_way else @decision.seen)
-
-  task follow_own_limits {
-    run while @on_its_way is not none
-    restart on @on_its_way.map(it => it.value)
-
-    @seen.catch_up()
-  }
+  live own_change = @unanswered.map(call => calls.Seen.of(call.args.limit))
+  live decision = decision_on(@limit, it => it, own_change: @own_change)
 
   pub fn set_limit(new_limit: Portions?) {
-    await Server.calling.set_limit(lunch.id, dish.id, @on_its_way else @seen.value, new_limit)
+    await Server.calling.set_limit(lunch.id, dish.id, @decision.seen, new_limit)
   }
 }
 
@@ -78,7 +70,7 @@ view StockRow(lunch: LunchView, dish: Dish) {
       inputmode="numeric"
       aria-label="Portions of {dish.name}"
       placeholder="Plenty"
-      value={@stock.limit}
+      value={@stock.portions}
       on.change={
         @typed = value
         await @stock.set_limit(value)
