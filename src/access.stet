@@ -4,8 +4,8 @@ import calls
 import server/backend { Staff, User }
 import server/private_rows { Private }
 import ./bill { Bill }
-import ./entry { Link }
-import ./ledger { Charge, Ledger }
+import ./entry { Entry, Link }
+import ./ledger { Ledger, TabBill }
 import ./lunch { Lunch }
 import ./menu { DishId }
 import ./picks { Picks }
@@ -95,11 +95,11 @@ pub fn own_picks(db: State, viewer: Viewer, lunch_id: Str) -> Picks? {
   open(viewer, try db.picks.get((lunch_id, viewer.id)))
 }
 
-pub data Entry { person_id: Text, picks: Picks }
+pub data Occupant { person_id: Text, picks: Picks }
 
 // A place in line. Everyone's lunch depends on the dishes that were picked ahead of them, but who
 // is in the place, and their notes, are none unless the viewer may see them.
-pub data Place { ticket: Int, dish_ids: List<DishId>, entry: Entry? }
+pub data Place { ticket: Int, dish_ids: List<DishId>, occupant: Occupant? }
 
 // A place has its row's ticket and dishes, and shows the rest just to its owner or a coordinator.
 pub spec fn Place.is_for(self, viewer: Viewer, stored: Private<Picks>) -> Bool {
@@ -107,8 +107,8 @@ pub spec fn Place.is_for(self, viewer: Viewer, stored: Private<Picks>) -> Bool {
   may_see = viewer.is_coordinator or stored.owner == viewer.id
   @ticket == saved.ticket
     and @dish_ids == saved.choices.map(choice => choice.dish_id)
-    and if @entry is some(entry) {
-      may_see and entry.person_id == stored.owner and entry.picks == saved
+    and if @occupant is some(occupant) {
+      may_see and occupant.person_id == stored.owner and occupant.picks == saved
     } else {
       not may_see
     }
@@ -121,7 +121,8 @@ pub fn place(viewer: Viewer, stored: Private<Picks>) -> Place {
   Place {
     ticket: saved.ticket,
     dish_ids: picks.dish_ids(saved.choices),
-    entry: open(viewer, stored).map(visible => Entry { person_id: stored.owner, picks: visible }),
+    occupant: open(viewer, stored)
+      .map(visible => Occupant { person_id: stored.owner, picks: visible }),
   }
 }
 
@@ -142,7 +143,7 @@ pub fn line(db: State, viewer: Viewer, lunch_id: Str) -> List<Place> {
 
   claim result.size == db.picks.count_in(:under(lunch_id))
   claim if db.is_valid() and viewer.is_coordinator {
-    result.all_distinct(it => it.entry?.person_id)
+    result.all_distinct(it => it.occupant?.person_id)
   }
 
   rows = db.picks.all().under(lunch_id).to_list()
@@ -153,11 +154,11 @@ pub fn line(db: State, viewer: Viewer, lunch_id: Str) -> List<Place> {
   }
 
   prove if db.is_valid() and viewer.is_coordinator {
-    every index, row in rows { places[index].entry?.person_id == row.0.1 }
+    every index, row in rows { places[index].occupant?.person_id == row.0.1 }
   }
 
   prove if db.is_valid() and viewer.is_coordinator {
-    places.all_distinct(it => it.entry?.person_id)
+    places.all_distinct(it => it.occupant?.person_id)
   }
 
   places.sorted_by(it => it.ticket)
@@ -174,7 +175,7 @@ pub fn bill(db: State, viewer: Viewer, lunch_id: Str, person_id: Str) -> Bill? {
 // ## Tabs
 // A coworker sees only their own, even if they once were the coordinator to whom another is owed.
 
-pub spec fn saved_entry(db: State, key: (Text, Text, Int)) -> entry.Entry? {
+pub spec fn saved_entry(db: State, key: (Text, Text, Int)) -> Entry? {
   inside(try db.entries.row(key))
 }
 
@@ -220,7 +221,7 @@ pub fn ledger(db: State, viewer: Viewer, person_id: Str, collector_id: Str) -> L
   }
 
   Ledger {
-    bills: charges(db, viewer, person_id, collector_id),
+    bills: bills_on_tab(db, viewer, person_id, collector_id),
     entries: entries(db, viewer, person_id, collector_id),
   }
 }
@@ -245,15 +246,15 @@ pub fn tab(db: State, viewer: Viewer, person_id: Str, collector_id: Str) -> Ledg
 }
 
 // Each of their bills to this coordinator is there, oldest first, and no other bill is.
-spec fn are_bills_of(db: State, person_id: Text, collector_id: Text, bills: [Charge]) -> Bool {
-  (every charge in bills {
-    db.lunches.row(charge.lunch_id)?.collector_id() == collector_id
-      and saved_bill(db, (charge.lunch_id, person_id))?.due == charge.due
+spec fn are_bills_of(db: State, person_id: Text, collector_id: Text, bills: [TabBill]) -> Bool {
+  (every billed in bills {
+    db.lunches.row(billed.lunch_id)?.collector_id() == collector_id
+      and saved_bill(db, (billed.lunch_id, person_id))?.due == billed.due
   })
     and (every lunch_id: Text {
       if db.lunches.row(lunch_id)?.collector_id() == collector_id
           and db.bills.row((lunch_id, person_id)) is not none {
-        any charge in bills { charge.lunch_id == lunch_id }
+        any billed in bills { billed.lunch_id == lunch_id }
       }
     })
     and every later in 0..bills.size {
@@ -269,12 +270,7 @@ spec fn is_no_later(lunches: Lunches, lunch_id: Text, other_id: Text) -> Bool {
     and one.menu.day() <= other.menu.day()
 }
 
-spec fn are_entries_of(
-  db: State,
-  person_id: Text,
-  collector_id: Text,
-  found: [entry.Entry],
-) -> Bool {
+spec fn are_entries_of(db: State, person_id: Text, collector_id: Text, found: [Entry]) -> Bool {
   found.size == db.entries.count_in(:under((person_id, collector_id)))
     and every number, listed in found {
       saved_entry(db, (person_id, collector_id, number)) == listed
@@ -295,29 +291,29 @@ fn lunches_owed_to(lunches: Lunches, collector_id: Str) -> List<Text> {
   lunches.all_by(it => it.collector_and_day).under(collector_id).keys()
 }
 
-fn charges(db: State, viewer: Viewer, person_id: Str, collector_id: Str) -> List<Charge> {
+fn bills_on_tab(db: State, viewer: Viewer, person_id: Str, collector_id: Str) -> List<TabBill> {
   claim if db.is_valid() and (viewer.is_coordinator or person_id == viewer.id) {
     are_bills_of(db, person_id, collector_id, result)
   }
 
   // A proof doesn't know that a walk in an index's order finds each row just once.
-  tested claim result.all_distinct(charge => charge.lunch_id)
+  tested claim result.all_distinct(billed => billed.lunch_id)
 
   lunch_ids = lunches_owed_to(db.lunches, collector_id)
   lunch_ids
     .map(lunch_id => bill(db, viewer, lunch_id, person_id)
-      .map(it => Charge { lunch_id, due: it.due }))
+      .map(it => TabBill { lunch_id, due: it.due }))
     .filter_map(found => found)
 }
 
-fn entries(db: State, viewer: Viewer, person_id: Str, collector_id: Str) -> List<entry.Entry> {
+fn entries(db: State, viewer: Viewer, person_id: Str, collector_id: Str) -> List<Entry> {
   claim are_entries_of(db, person_id, collector_id, result)
 
   entry_rows(db, viewer, person_id, collector_id)
     .map(found => copy (found else panic("they have no gaps, and the viewer may see this tab")))
 }
 
-fn entry_rows(db: State, viewer: Viewer, person_id: Str, collector_id: Str) -> List<entry.Entry?> {
+fn entry_rows(db: State, viewer: Viewer, person_id: Str, collector_id: Str) -> List<Entry?> {
   numbers = List.filled_by(db.entries.count_under((person_id, collector_id)), number => number)
   numbers.map(number => open(viewer, try db.entries.get((person_id, collector_id, number))))
 }
@@ -325,8 +321,8 @@ fn entry_rows(db: State, viewer: Viewer, person_id: Str, collector_id: Str) -> L
 // Whether the viewer's own tab is read from the same rows in both.
 pub spec fn reads_alike(one: State, other: State, viewer: Viewer, collector_id: Text) -> Bool {
   identical(
-    charges(one, viewer, viewer.id, collector_id),
-    charges(other, viewer, viewer.id, collector_id),
+    bills_on_tab(one, viewer, viewer.id, collector_id),
+    bills_on_tab(other, viewer, viewer.id, collector_id),
   )
     and identical(
       entry_rows(one, viewer, viewer.id, collector_id),

@@ -190,8 +190,8 @@ fn set_up_users(name: Str, has_entries: Bool) -> Customer {
     people: [user.client],
     staff: [copy admin.client, copy coordinator.client],  // They may see every user's data.
     staff_only: [
-      "/_calls/calling/*", "/_calls/entries/*", "/_calls/menus/*", "/_calls/ordering/*",
-      "/_calls/payments/*", "/_calls/people/*",
+      "/_calls/calling/*", "/_calls/entries/*", "/_calls/handout/*", "/_calls/menus/*",
+      "/_calls/ordering/*", "/_calls/people/*",
     ],
     refused: [
       (signed_out.client, "/_calls/account/me"),

@@ -59,7 +59,7 @@ spec fn is_whole_order(lines: [OrderLine], lunch: Lunch, line: [access.Place]) -
     and (every asked in lines { asked.count == shares.count(it => it == asked.dish_id) })
     and every index, place in line {
       if shares[index] is some(dish_id) {
-        place.entry is some(entry) and any choice in entry.picks.choices {
+        place.occupant is some(occupant) and any choice in occupant.picks.choices {
           choice.dish_id == dish_id
             and order.is_asked_for(dish_id, unicode.trim(choice.note), lines)
         }

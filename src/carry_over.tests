@@ -16,7 +16,7 @@ test "what was paid on each bill becomes one payment on its tab, once" (lunches:
   var before = State {}, expected = List<(Text, Text, Int)>()
   for index, old_lunch in lunches {
     (id, collector) = ("{index}", if old_lunch.is_elis { "eli" } else { "dana" })
-    var lunch = Lunch { coordinator_id: "dana", menu: thai_menu(), stage: :reopened }
+    var lunch = Lunch { poster_id: "dana", menu: thai_menu(), stage: :reopened }
     if old_lunch.is_elis {
       lunch.cover = Cover { person_id: "eli", posters_how_to_pay: "" }
     }

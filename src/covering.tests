@@ -127,7 +127,7 @@ test "of two coordinators who place an order at once, the one who isn't refused 
       replies = tasks.map_index(2, it => both[it].post_call(placings[it]))
       [first] = [0, 1].filter(it => replies[it].status() == 200) else panic("just one is accepted")
       seen = lunch.seen_by(office.ann)
-      expect seen.coordinator == names[first] and seen.menu.how_to_pay == "{names[first]}'s jar"
+      expect seen.collector == names[first] and seen.menu.how_to_pay == "{names[first]}'s jar"
     })
   })
 }

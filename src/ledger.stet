@@ -4,11 +4,11 @@ import ../share/money { Money }
 import ./entry { Entry }
 
 // What's due for one lunch.
-pub data Charge { lunch_id: Text, due: Money }
+pub data TabBill { lunch_id: Text, due: Money }
 
 // One person's bills to one coordinator, oldest first, and the entries between the two. An entry's
 // number is its position.
-pub data Ledger { bills: List<Charge> = [], entries: List<Entry> = [] }
+pub data Ledger { bills: List<TabBill> = [], entries: List<Entry> = [] }
 
 pub fn Ledger.is_empty(self) -> Bool { @bills.is_empty() and @entries.is_empty() }
 

@@ -7,7 +7,7 @@ fn entered(kind: Kind, amount: Amount, is_voided: Bool = false) -> Entry {
 }
 
 fn ledger_of(dues: [Money], entries: [Entry]) -> Ledger {
-  Ledger { bills: dues.map(due => Charge { lunch_id: "", due }), entries }
+  Ledger { bills: dues.map(due => TabBill { lunch_id: "", due }), entries }
 }
 
 test "a payment covers the oldest bills, and the rest of it is credit" {

@@ -1,5 +1,6 @@
 // One day's order from one restaurant, as it's saved.
 import calls
+import server/store
 import ../share/money { Price }
 import ./menu { Menu, Remark }
 import ./portions { Limits }
@@ -15,7 +16,7 @@ pub type Phase = picking | calling | ordered | canceled
 pub data Cover { person_id: Text, posters_how_to_pay: Remark }
 
 pub data Lunch {
-  coordinator_id: Text,  // who posted it
+  poster_id: Text,
   menu: Menu,
   limits: Limits = Map(),
   stage: Stage = :posted,
@@ -23,8 +24,11 @@ pub data Lunch {
   cover: Cover? = none,
 }
 
+// Saved lunches have this field under its first name.
+pub Lunch is store.Row { poster_id as "coordinator_id" }
+
 // Who pays the restaurant, and is owed the bills.
-pub fn Lunch.collector_id(self) -> Text { @cover?.person_id else @coordinator_id }
+pub fn Lunch.collector_id(self) -> Text { @cover?.person_id else @poster_id }
 
 // Whether this coordinator would take the poster's place by placing the order.
 pub fn Lunch.would_be_covered_by(self, person_id: Str) -> Bool {

@@ -1,4 +1,5 @@
 // The lunches that have been posted, as everyone in the office sees them.
+import json { Json }
 import server/backend { Now, User }
 import ../share/money { Money }
 import ./access
@@ -10,7 +11,7 @@ import ./menu { Menu }
 import ./order { Meal, Outcome, Stock }
 import ./picks { Choices }
 import ./state { State }
-import ./tabs { Standing }
+import ./tabs { BillView, Standing }
 
 pub data Listing { key id: Text, restaurant: Text, day: Moment, is_canceled: Bool }
 
@@ -56,22 +57,23 @@ pub data OwnPicks {
   earlier_price: Money?,
 }
 
-pub data OwnBill { due: Money, left: Money }
-
 // A lunch as one person sees it.
 pub data LunchView {
   key id: Text,
   menu: Menu,
   day: Moment,
-  coordinator: Text,  // who is paid
+  collector: Text,  // who is paid
   may_manage: Bool,
   phase: Phase,
   people_in_line: Int,
   scarce: List<Stock>,
   mine: OwnPicks?,
-  bill: OwnBill?,
+  bill: BillView?,
   tab: Standing?,  // their own with the coordinator who is paid, unless that's them
 }
+
+// Pages from earlier releases, which may still be open, know it by this name.
+pub LunchView is Json { collector as "coordinator" }
 
 export query one(user: User, now: Now, db: State, id: Text) -> LunchView {
   viewer = access.viewer(user)
@@ -114,8 +116,7 @@ fn view_of(db: State, viewer: access.Viewer, now: Moment, id: Str, lunch: Lunch)
   }
 
   // They're told to pay whoever the bills are owed to, as the saved menu says.
-  claim result.coordinator == account.name_of(db, lunch.collector_id())
-    and result.menu == lunch.menu
+  claim result.collector == account.name_of(db, lunch.collector_id()) and result.menu == lunch.menu
 
   line = access.line(db, viewer, id)
   outcome = Outcome(lunch, line)
@@ -132,7 +133,7 @@ fn view_of(db: State, viewer: access.Viewer, now: Moment, id: Str, lunch: Lunch)
     id,
     menu: lunch.menu,
     day: lunch.menu.day(),
-    coordinator: account.name_of(db, lunch.collector_id()),
+    collector: account.name_of(db, lunch.collector_id()),
     may_manage: viewer.is_coordinator,
     phase: lunch.phase(now),
     people_in_line: line.size,
@@ -155,9 +156,9 @@ fn own_money(
   id: Str,
   person_id: Str,
   collector_id: Str,
-) -> (OwnBill?, Standing?) {
+) -> (BillView?, Standing?) {
   (
-    saved.map(it => OwnBill { due: it.due, left: ledger?.left_of(id) else 0 }),
+    saved.map(it => BillView(id, it, ledger)),
     ledger.map(it => Standing(person_id, collector_id, it)),
   )
 }

@@ -40,7 +40,7 @@ export mutation post(_: Staff, edit db: State, edit tx: Tx, posted: Menu) -> Tex
   posted.check_lunchtime()
   check_is_ahead(posted.cutoff, tx.now)
   id = tx.new_id()
-  db.lunches.insert(id, Lunch { coordinator_id: tx.user_id, menu: posted })
+  db.lunches.insert(id, Lunch { poster_id: tx.user_id, menu: posted })
   id
 }
 

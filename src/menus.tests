@@ -1,7 +1,7 @@
 import server/scenarios
 import ./lunches
 import ./main { play }
-import ./payments { BillView }
+import ./tabs { BillView }
 import ./helpers/office { Office }
 import ./helpers/posted_lunch { PostedLunch, monday_at, thai_menu, wait_until }
 

@@ -350,7 +350,7 @@ fn check_own_screens(posted: PostedLunch, books: Books, lunch: Int, who: Int, ac
     it => (it.dish_id, it.left + plates.count(got => got?.food == it.dish_id)),
   ) == model.limits
 
-  expect seen.coordinator == names[model.payee()]
+  expect seen.collector == names[model.payee()]
     and seen.menu.how_to_pay == instructions(model.payee())
 
   past = account.send(Server.history.page(Query {})).rows.first_where(it => it.id == posted.id)

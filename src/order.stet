@@ -29,7 +29,7 @@ pub fn Outcome.new(lunch: Lunch, line: [Place]) -> Outcome {
 
   // Everyone whom the viewer may see is served, once, and in order.
   claim every index, place in line {
-    place.entry is none or any serving in result.servings { serving.place == index + 1 }
+    place.occupant is none or any serving in result.servings { serving.place == index + 1 }
   }
 
   claim every later in 0..result.servings.size {
@@ -39,7 +39,7 @@ pub fn Outcome.new(lunch: Lunch, line: [Place]) -> Outcome {
   }
 
   // A viewer who sees everyone sees every portion that's shared out.
-  claim if line.all(place => place.entry is not none) {
+  claim if line.all(place => place.occupant is not none) {
     result.servings.map(serving => serving.meal?.dish.id) == shares
       and every index, serving in result.servings { serving.place == index + 1 }
   }
@@ -57,7 +57,7 @@ pub fn Outcome.new(lunch: Lunch, line: [Place]) -> Outcome {
   given = portions.share_out(line.map(place => place.dish_ids), lunch.limits)
   var outcome = Outcome {}
   for index, place in line {
-    access.Entry { person_id, picks } = place.entry else continue
+    access.Occupant { person_id, picks } = place.occupant else continue
     meal = given[index].map(dish_id => meal_of(dish_id, picks.choices, lunch.menu))
     outcome.servings.push(Serving { person_id, place: index + 1, picks, meal })
   }
@@ -72,11 +72,11 @@ pub fn Outcome.new(lunch: Lunch, line: [Place]) -> Outcome {
 spec fn Serving.is_right(self, line: [Place], shares: [DishId?], menu: Menu) -> Bool {
   1 <= @place <= line.size
     and @place <= shares.size
-    and line[@place - 1].entry is some(entry)
-    and @person_id == entry.person_id
-    and @picks == entry.picks
+    and line[@place - 1].occupant is some(occupant)
+    and @person_id == occupant.person_id
+    and @picks == occupant.picks
     and @meal?.dish.id == shares[@place - 1]
-    and if @meal is some(meal) { meal.is_as_asked(entry.picks.choices, menu) }
+    and if @meal is some(meal) { meal.is_as_asked(occupant.picks.choices, menu) }
 }
 
 // The dish has the menu's name and price, and the note is the one that they wrote for that dish.

@@ -1,7 +1,7 @@
 import tasks
 import server/scenarios
-import ./lunches { OwnBill }
 import ./main { play }
+import ./tabs { BillView }
 import ./helpers/accounts { Account }
 import ./helpers/office { Crowd, Office }
 import ./helpers/posted_lunch { PostedLunch, curry, rolls, soup, wait_until }
@@ -34,8 +34,8 @@ test "the coordinator pays their share, and doesn't owe it to themselves" {
     lunch.pick(office.dana, [rolls])
     lunch.pick(office.ann, [soup])
     lunch.place_order(2.00)
-    expect lunch.seen_by(office.dana).bill == OwnBill { due: 8.00, left: 0 }
-    expect lunch.seen_by(office.ann).bill == OwnBill { due: 10.75, left: 10.75 }
+    expect lunch.seen_by(office.dana).bill == BillView { due: 8.00, left: 0 }
+    expect lunch.seen_by(office.ann).bill == BillView { due: 10.75, left: 10.75 }
   })
 }
 

@@ -5,11 +5,11 @@ import ./account
 import ./account_mail
 import ./calling
 import ./entries
+import ./handout
 import ./history
 import ./lunches
 import ./menus
 import ./ordering
-import ./payments
 import ./people
 import ./picking
 import ./reset
@@ -28,11 +28,11 @@ pub fn add(edit router: backend.Router) {
   account.add_routes(edit router)
   calling.add_routes(edit router)
   entries.add_routes(edit router)
+  handout.add_routes(edit router)
   history.add_routes(edit router)
   lunches.add_routes(edit router)
   menus.add_routes(edit router)
   ordering.add_routes(edit router)
-  payments.add_routes(edit router)
   people.add_routes(edit router)
   picking.add_routes(edit router)
   reset.add_routes(edit router)

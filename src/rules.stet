@@ -60,7 +60,7 @@ fn is_too_early(row: Lunch?) -> Bool {
 // A lunch is never removed, and always says who posted it.
 pub fn lunches_stay_with_their_posters(before: State, after: State, tx: Tx) -> Bool {
   after.lunches.all_changes(before.lunches, (_, old_lunch, new_lunch) => {
-    new_lunch?.coordinator_id == (old_lunch?.coordinator_id else tx.user_id)
+    new_lunch?.poster_id == (old_lunch?.poster_id else tx.user_id)
   })
 }
 

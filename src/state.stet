@@ -25,7 +25,7 @@ pub LunchIndexes is store.Indexes<Text, Lunch> {
   fn add_keys(edit self, _id: Text, lunch: Lunch) {
     @day.add(lunch.menu.day())
     @collector_and_day.add((lunch.collector_id(), lunch.menu.day()))
-    @poster.add(lunch.coordinator_id)
+    @poster.add(lunch.poster_id)
   }
 }
 

@@ -9,7 +9,7 @@ import ./helpers/posted_lunch { curry, monday_at, soup, thai_menu }
 // Monday's lunch has its cutoff at 11:00, and Ann has picked the curry.
 fn monday() -> State {
   var db = State {}
-  db.lunches.insert("monday", Lunch { coordinator_id: "dana", menu: thai_menu() })
+  db.lunches.insert("monday", Lunch { poster_id: "dana", menu: thai_menu() })
   submit(edit db, "ann", curry)
   db
 }
@@ -183,7 +183,7 @@ test "a lunch's stages go in order" {
   expect broken_by("dana", "10:00", db => set_stage(edit db, :reopened)) == rule
   expect broken_by("dana", "12:00", reopened, db => set_stage(edit db, :posted)) == rule
 
-  born_ordered = Lunch { coordinator_id: "dana", menu: thai_menu(), stage: :ordered }
+  born_ordered = Lunch { poster_id: "dana", menu: thai_menu(), stage: :ordered }
   expect broken_by("dana", "10:00", db => db.lunches.insert("other", born_ordered)) == rule
 }
 
@@ -196,8 +196,8 @@ test "no order is placed before the cutoff" {
 
 test "a lunch stays with whoever posted it" {
   rule = "a lunch stays with whoever posted it"
-  danas = Lunch { coordinator_id: "dana", menu: thai_menu() }
-  anns = Lunch { ..danas, coordinator_id: "ann" }
+  danas = Lunch { poster_id: "dana", menu: thai_menu() }
+  anns = Lunch { ..danas, poster_id: "ann" }
   expect broken_by("dana", "10:00", db => db.lunches.put("other", danas)) is none
   expect broken_by("dana", "10:00", db => db.lunches.put("other", anns)) == rule
   expect broken_by("dana", "10:00", db => db.lunches.put("monday", anns)) == rule

@@ -4,6 +4,7 @@ import server/backend { User }
 import ../share/money { Money }
 import ./access { Viewer }
 import ./account
+import ./bill { Bill }
 import ./entry { Kind, Link, Stamp }
 import ./ledger { Ledger }
 import ./roles { Role }
@@ -16,6 +17,16 @@ pub Standing is fields.Fields
 
 pub fn Standing.new(person_id: Str, collector_id: Str, ledger: Ledger) -> Standing {
   Standing { person_id, collector_id, balance: ledger.balance(), revision: ledger.revision() }
+}
+
+// One lunch's bill, and what's left to pay of it.
+pub data BillView { due: Money, left: Money }
+
+pub BillView is fields.Fields
+
+// `ledger` is the tab that it's on. The collector's own bill is on none, and counts as paid.
+pub fn BillView.new(lunch_id: Str, saved: Bill, ledger: Ledger?) -> BillView {
+  BillView { due: saved.due, left: ledger?.left_of(lunch_id) else 0 }
 }
 
 pub data Tab { name: Text, collector: Text, standing: Standing }

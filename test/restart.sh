@@ -93,7 +93,9 @@ with tempfile.TemporaryDirectory() as data:
 
         # Ann's picks were saved without their prices.
         sign_in("ann")
-        mine = call("lunches/one", id=lunch_id)["mine"]
+        seen = call("lunches/one", id=lunch_id)
+        assert seen["coordinator"] == "Dana"
+        mine = seen["mine"]
         assert mine["meal"]["dish"]["price"] == 15.50 and mine.get("earlier_price") is None
 
 

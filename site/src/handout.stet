@@ -1,13 +1,14 @@
 // Who gets which box when the food comes, and who has paid.
 import extra/data_table
+import ../../src/handout { Diner }
 import ../../src/lunches { LunchView }
-import ../../src/payments { BillView, Diner }
+import ../../src/tabs { BillView }
 import ./layout { NameTag }
 import ./tab_buttons { TabButtons }
 import ./wording { amount }
 
 pub view Handout(lunch: LunchView) {
-  live diners = Server.payments.diners(lunch.id)
+  live diners = Server.handout.diners(lunch.id)
   live bills = (@diners else []).filter(it => it.tab is not none).filter_map(it => it.bill)
   live columns = [
     data_table.column("name", "Name", width: 260),

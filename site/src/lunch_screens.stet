@@ -77,7 +77,7 @@ view LunchPage(
           if lunch.menu.lunchtime is some(lunchtime) {
             "Lunch at {locale.moment_time(lunchtime)} · "
           }
-          "{lunch.coordinator} is ordering · "
+          "{lunch.collector} is ordering · "
           "{lunch.people_in_line.with_noun("person", "people")} in line"
         </p>
       </hgroup>

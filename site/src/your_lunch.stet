@@ -1,6 +1,7 @@
 // The answer to "what am I getting, and what do I pay?", at the top of a lunch's screen.
 import icons { Icon }
-import ../../src/lunches { LunchView, OwnBill }
+import ../../src/lunches { LunchView }
+import ../../src/tabs { BillView }
 import ./wording { amount, rank_name, statement_of }
 
 pub view YourLunch(lunch: LunchView) {
@@ -58,14 +59,14 @@ view NoLunch(title: Str, reason: Str) {
   </div>
 }
 
-view ToPay(lunch: LunchView, bill: OwnBill) {
+view ToPay(lunch: LunchView, bill: BillView) {
   <strong>
     if bill.left == 0 {
       "Paid {amount(bill.due)}"
     } else if bill.left < bill.due {
-      "Pay {lunch.coordinator} {amount(bill.left)} more"
+      "Pay {lunch.collector} {amount(bill.left)} more"
     } else {
-      "Pay {lunch.coordinator} {amount(bill.due)}"
+      "Pay {lunch.collector} {amount(bill.due)}"
     }
   </strong>
 }
@@ -84,9 +85,9 @@ pub view YourTab(lunch: LunchView) {
     <div>
       <dt>
         if tab.balance < 0 {
-          "Your credit with {lunch.coordinator}"
+          "Your credit with {lunch.collector}"
         } else {
-          "All that you owe {lunch.coordinator}"
+          "All that you owe {lunch.collector}"
         }
       </dt>
       <dd>

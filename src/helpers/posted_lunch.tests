@@ -5,11 +5,11 @@ import time
 import server/scenarios { wait }
 import ../../share/money { Amount, Price }
 import ../calling { CallSheet }
+import ../handout { Diner }
 import ../lunches { LunchView }
 import ../menu { Dish, DishId, Menu }
 import ../menus
 import ../ordering
-import ../payments { Diner }
 import ../picking
 import ../picks { Choice, Choices }
 import ../portions { Portions }
@@ -138,4 +138,4 @@ pub fn PostedLunch.reopen(self) { @coordinator.send(@reopening()) }
 
 pub fn PostedLunch.cancel(self) { @coordinator.send(Server.ordering.cancel(@id)) }
 
-pub fn PostedLunch.diners(self) -> List<Diner> { @coordinator.send(Server.payments.diners(@id)) }
+pub fn PostedLunch.diners(self) -> List<Diner> { @coordinator.send(Server.handout.diners(@id)) }

@@ -1,14 +1,11 @@
-// Handing out the food and collecting the money.
+// The list by which a coordinator hands out the food, with each person's bill and tab.
 import fields
 import server/backend { Staff }
-import ../share/money { Money }
 import ./access
 import ./account
 import ./order { Outcome }
 import ./state { State }
-import ./tabs { Tab }
-
-pub data BillView { due: Money, left: Money }
+import ./tabs { BillView, Tab }
 
 // `dish` is none for someone with no lunch, `bill` until the order has been placed, and `tab` for
 // the coordinator who is paid.
@@ -22,7 +19,6 @@ pub data Diner {
   tab: Tab?,
 }
 
-pub BillView is fields.Fields
 pub Diner is fields.Fields
 
 // Everyone in line, in order.
@@ -38,8 +34,7 @@ export query diners(staff: Staff, db: State, id: Text) -> List<Diner> {
       name: account.name_of(db, serving.person_id),
       dish: meal.map(it => Text(it.dish.name)),
       note: meal?.note else "",
-      bill: access.bill(db, viewer, id, serving.person_id)
-        .map(bill => BillView { due: bill.due, left: ledger?.left_of(id) else 0 }),
+      bill: access.bill(db, viewer, id, serving.person_id).map(bill => BillView(id, bill, ledger)),
       tab: ledger.map(it => Tab(db, serving.person_id, lunch.collector_id(), it)),
     }
   })

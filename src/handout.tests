@@ -95,7 +95,7 @@ test "a coworker can't read the hand-out list, and the collector's own lunch is 
     lunch = PostedLunch(office.dana)
     lunch.pick(office.dana, [curry])
     lunch.place_order(0)
-    expect office.ann.send(Server.payments.diners(lunch.id)) fails e and e.kind is :forbidden
+    expect office.ann.send(Server.handout.diners(lunch.id)) fails e and e.kind is :forbidden
     expect lunch.diners()[0].bill?.left == 0 and lunch.diners()[0].tab is none
     expect office.dana.send(Server.tabs.list()).is_empty()
   })
