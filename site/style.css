@@ -13,7 +13,7 @@ h1, h2, h3, p, li { overflow-wrap: anywhere }
 .brand { font-family: var(--font-heading); font-size: 1.15rem }
 .person { display: inline-flex; align-items: center; gap: .6rem }
 .person > :last-child { white-space: normal; overflow-wrap: anywhere }
-.email, .collector-email { display: block; white-space: normal; overflow-wrap: anywhere }
+.email { display: block; white-space: normal; overflow-wrap: anywhere }
 
 /* A choice of person has their address, which may be wider than a phone. */
 [role=option], [popover] label { white-space: normal; overflow-wrap: anywhere }

@@ -131,7 +131,8 @@ test "on a phone, an ordinary address isn't broken over lines" {
     page = two_danas().dana.open_tab("/bills")
     page.resize(320, 800)
     line = page.bounding_box(css(".how", text: "Eli's jar")).height
-    expect page.bounding_boxes(css("tbody .collector-email")).map(it => it.height) == [line, line]
+    expect page.bounding_boxes(css("tbody .collector + .email")).map(it => it.height)
+      == [line, line]
   })
 }
 
@@ -156,7 +157,9 @@ test "each of a coordinator's lists says whose account a row is for" {
     lunch.limit(curry, 0)
     lunch.place_order(0)
     _ = office.bo.send(Server.account.rename(Edit.of("Bo", "Dana")))
-    for screen in ["/bills", "/?section=handout", "/?section=call"] {
+    expect office.dana.open_tab("/bills").texts(css(".email"))
+      == ["bo@example.com", "dana@example.com"]
+    for screen in ["/?section=handout", "/?section=call"] {
       expect office.dana.open_tab(screen).texts(css(".email")) == ["bo@example.com"]
     }
   })

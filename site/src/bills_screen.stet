@@ -3,12 +3,12 @@ import fields
 import extra/data_table { DataTable }
 import ../../share/money { Money }
 import ../../src/account
-import ../../src/people
 import ../../src/tabs { ListedTab }
-import ./layout { CollectorEmail, EmailOf, NameTag, Shell }
+import ./directory { EmailOf, directory }
+import ./layout { NameTag, Shell }
 import ./new_tab { NewTabButton }
 import ./tab_buttons { TabButtons }
-import ./wording { amount, name_and_email, statement_of }
+import ./wording { amount, statement_of }
 
 view BillsScreen() at "/bills" in Shell {
   live me = await Server.account.me()
@@ -64,7 +64,7 @@ view OwnTab(row: ListedTab, is_coordinator: Bool) {
     <div>
       <a href={statement_of(row.tab.standing)}>"Your tab with {row.tab.collector}"</a>
       if is_coordinator {
-        <CollectorEmail collector_id={row.tab.standing.collector_id}/>
+        <EmailOf person_id={row.tab.standing.collector_id}/>
       }
       if not row.how_to_pay.is_empty() { <small>{row.how_to_pay}</small> }
     </div>
@@ -92,7 +92,7 @@ view SettledTabs(rows: [ListedTab], is_coordinator: Bool) {
             </a>
             if not row.is_mine { <EmailOf person_id={row.tab.standing.person_id}/> }
             if is_coordinator {
-              <CollectorEmail collector_id={row.tab.standing.collector_id} lead="with "/>
+              <EmailOf person_id={row.tab.standing.collector_id} lead="with "/>
             }
           </div>
         </li>
@@ -107,11 +107,10 @@ data TableRow { listed: ListedTab, pays: Text }
 TableRow is fields.Fields
 
 view OthersTabs(rows: List<ListedTab>) {
-  live everyone = Server.people.list()
-  live labels = Map.of(@everyone else [], person => (person.id, name_and_email(person)))
+  live people = directory()
   live table_rows = rows.map(listed => TableRow {
     listed,
-    pays: @labels.get(listed.tab.standing.collector_id) else listed.tab.collector,
+    pays: @people.in_full(listed.tab.standing.collector_id, listed.tab.collector),
   })
 
   live columns = [
@@ -134,7 +133,7 @@ view OthersTabs(rows: List<ListedTab>) {
         "listed.tab.name" => <NameTag name={row.tab.name} email_of={row.tab.standing.person_id}/>
         "pays" => <span>
           <span class="collector">{row.tab.collector}</span>
-          <CollectorEmail collector_id={row.tab.standing.collector_id}/>
+          <EmailOf person_id={row.tab.standing.collector_id}/>
           <small class="how muted">{row.how_to_pay}</small>
         </span>
         "listed.tab.standing.balance" => <a

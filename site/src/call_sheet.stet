@@ -7,7 +7,8 @@ import ../../src/calling
 import ../../src/calling { Fallback }
 import ../../src/lunches { LunchView }
 import ../../src/ordering
-import ./layout { EmailOf, Field }
+import ./directory { EmailOf }
+import ./layout { Field }
 import ./press { PressArea, decision_on, held }
 import ./script { Script }
 import ./stock { StockPanel }

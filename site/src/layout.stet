@@ -7,6 +7,7 @@ import widgets/menus
 import widgets/toasts
 import ../../src/account
 import ../../src/people
+import ./directory { EmailOf }
 import ./sign_in { SignInAgain }
 
 // Goes around every screen.
@@ -88,24 +89,6 @@ pub view NameTag(name: Str, email_of: Str? = none) {
       if email_of is some(person_id) { <EmailOf person_id={person_id}/> }
     </span>
   </span>
-}
-
-// Tells a coordinator who is who, since two people may have one name. All rows share one request.
-pub view EmailOf(person_id: Str) {
-  live everyone = Server.people.list()
-
-  for person in @everyone else [] if person.id == person_id {
-    <small class="email muted">{person.email}</small>
-  }
-}
-
-// The same for the coordinator whom a tab is with. `lead` sets it apart from the payer's address.
-pub view CollectorEmail(collector_id: Str, lead: Str = "") {
-  live everyone = Server.people.list()
-
-  for person in @everyone else [] if person.id == collector_id {
-    <small class="collector-email muted">"{lead}{person.email}"</small>
-  }
 }
 
 // Fills a screen that has nothing to list.

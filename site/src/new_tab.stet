@@ -2,11 +2,9 @@
 import calls
 import icons { Icon }
 import router
-import text_search
-import widgets/combobox { Option, SearchableSelect }
 import widgets/dialog
-import ../../src/people { Person }
-import ./wording { name_and_email }
+import ../../src/people
+import ./person_field { PersonField }
 
 pub view NewTabButton() {
   var is_asking = false
@@ -40,24 +38,4 @@ view NewTabDialog(on.close) {
       </footer>
     </form>
   </dialog.Dialog>
-}
-
-pub view PersonField(label: Str, name: HtmlName, people: [Person]) {
-  var search = ""
-  live options = people
-    .map(person => Option { value: person.id, label: name_and_email(person) })
-    .filter(option => text_search.contains(option.label, @search))
-
-  <div>
-    <label>
-      {label}
-      <SearchableSelect
-        name={name}
-        options={@options}
-        mode={:auto_highlight}
-        required
-        on.search={@search = value}
-      />
-    </label>
-  </div>
 }

@@ -6,10 +6,12 @@ import widgets/dialog
 import ../../src/account
 import ../../src/entries
 import ../../src/tabs { BillLine, EntryLine, OtherTab, Signature, Standing }
-import ./layout { CollectorEmail, EmailOf, Shell }
-import ./new_tab { PersonField }
+import ./directory { EmailOf }
+import ./layout { Shell }
+import ./person_field { PersonField }
 import ./tab_buttons { TabButtons }
-import ./wording { amount, who_owes }
+import ./tab_heading { TabHeading }
+import ./wording { amount }
 
 view StatementScreen(
   person_id: Text,
@@ -22,14 +24,7 @@ view StatementScreen(
   <title>"Statement"</title>
   <main class="flow">
     <header>
-      <hgroup>
-        <h1>"{@tab.name}'s tab with {@tab.collector}"</h1>
-        if @me.is_coordinator {
-          <EmailOf person_id={person_id}/>
-          <CollectorEmail collector_id={collector_id} lead="with "/>
-        }
-        <p class="balance">{who_owes(@tab)}</p>
-      </hgroup>
+      <TabHeading tab={@tab} shows_emails={@me.is_coordinator}/>
       if @me.is_coordinator { <TabButtons tab={@tab}/> }
     </header>
     <section class="bills"><h2>"Bills"</h2><Bills bills={@statement.bills}/></section>

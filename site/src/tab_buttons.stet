@@ -6,19 +6,20 @@ import ../../share/money { Amount }
 import ../../src/entries { Receipt }
 import ../../src/entry { Kind }
 import ../../src/menu { Remark }
-import ../../src/people { Person }
 import ../../src/tabs { Tab }
-import ./layout { CollectorEmail, EmailOf, Field }
+import ./directory { directory }
+import ./layout { Field }
+import ./tab_heading { TabHeading }
 import ./wording
 
 pub view TabButtons(tab: Tab) {
   live decision = calls.deciding_on(tab.standing)
   live balance = tab.standing.balance
-  live everyone = Server.people.list()
+  live people = directory()
   var is_typing = false
 
   fn enter(kind: Kind, amount: Amount, note: Remark) {
-    collector = collector_in_brief(tab, @everyone else [])
+    collector = @people.in_brief(tab.standing.collector_id, tab.collector)
     news = match kind {
       :payment => "{tab.name} paid {collector} {wording.amount(amount)}."
       :refund => "{collector} refunded {tab.name} {wording.amount(amount)}."
@@ -65,24 +66,8 @@ pub view TabButtons(tab: Tab) {
   }
 }
 
-// A toast is short, so it only has the address of someone whose name isn't enough.
-fn collector_in_brief(tab: Tab, everyone: [Person]) -> Text {
-  namesakes = everyone.filter(person => person.name == tab.collector)
-  collector = namesakes.first_where(person => person.id == tab.standing.collector_id)
-  if namesakes.size > 1 and collector is some(person) {
-    wording.name_and_email(person)
-  } else {
-    tab.collector
-  }
-}
-
 view EntryFields(tab: Tab) {
-  <hgroup>
-    <h2>"{tab.name}'s tab with {tab.collector}"</h2>
-    <EmailOf person_id={tab.standing.person_id}/>
-    <CollectorEmail collector_id={tab.standing.collector_id} lead="with "/>
-    <p>{wording.who_owes(tab)}</p>
-  </hgroup>
+  <TabHeading tab={tab} is_in_dialog={true}/>
   <label>
     "Kind"
     <select name="kind" value="payment">

@@ -1,7 +1,6 @@
 // Words and figures that several screens show.
 import locale
 import ../../share/money { Money, currency }
-import ../../src/people { Person }
 import ../../src/tabs { Standing, Tab }
 
 pub fn amount(sum: Money) -> Text { locale.money(sum, currency) }
@@ -11,8 +10,6 @@ pub fn who_owes(tab: Tab) -> Text {
   if balance > 0 { return "{tab.name} owes {tab.collector} {amount(balance)}" }
   if balance < 0 { "{tab.name} has {amount(-balance)} in credit" } else { "Settled up" }
 }
-
-pub fn name_and_email(person: Person) -> Text { "{person.name} ({person.email})" }
 
 pub fn statement_of(tab: Standing) -> Href { "/tabs/{tab.person_id}/{tab.collector_id}" }
 

@@ -1,0 +1,1 @@
+.balance { font-size: 1.15rem; font-weight: 600; color: var(--foreground) }
