@@ -1,5 +1,12 @@
 // Who may see and do what. Queries and mutations get their rows from these functions, and don't
 // test the user themselves.
+//
+//                               A coworker     A coordinator
+//   Lunches and their menus     all            all
+//   Picks, bills and entries    their own      everyone's
+//   The other end of a move     no             yes
+//
+// Someone who hasn't been let in gets no Viewer, and so sees none of these.
 import calls
 import server/backend { Staff, User }
 import server/private_rows { Private }
@@ -172,6 +179,12 @@ pub fn bill(db: State, viewer: Viewer, lunch_id: Str, person_id: Str) -> Bill? {
   open(viewer, try db.bills.get((lunch_id, person_id)))
 }
 
+// Those of every bill that the viewer may see.
+pub fn bill_keys(db: State, viewer: Viewer) -> List<(Text, Text)> {
+  if viewer.is_coordinator { return db.bills.all().keys() }
+  db.bills.all_with_key(it => it.person, viewer.id).keys()
+}
+
 // ## Tabs
 // A coworker sees only their own, even if they once were the coordinator to whom another is owed.
 
@@ -179,153 +192,24 @@ pub spec fn saved_entry(db: State, key: (Text, Text, Int)) -> Entry? {
   inside(try db.entries.row(key))
 }
 
+pub fn may_see_tabs_of(viewer: Viewer, person_id: Str) -> Bool {
+  viewer.is_coordinator or person_id == viewer.id
+}
+
+// A coordinator goes to a tab's empty statement to open it.
+pub fn may_see_empty_tabs(viewer: Viewer) -> Bool { viewer.is_coordinator }
+
+pub fn entry(db: State, viewer: Viewer, key: (Text, Text, Int)) -> Entry? {
+  open(viewer, try db.entries.get(key))
+}
+
+// Those of every entry that the viewer may see.
+pub fn entry_keys(db: State, viewer: Viewer) -> List<(Text, Text, Int)> {
+  if viewer.is_coordinator { return db.entries.all().keys() }
+  db.entries.all().under(viewer.id).keys()
+}
+
 // Whose tab a payment was moved to or from. Even that there is such a tab is private.
 pub fn person_at(viewer: Viewer, link: Link) -> Text? {
   if viewer.is_coordinator { link.person_id } else { none }
-}
-
-// The person and the coordinator of each tab that has a bill or an entry.
-pub fn tab_ids(db: State, viewer: Viewer) -> Set<(Text, Text)> {
-  (bill_keys, entry_keys) = if viewer.is_coordinator {
-    (db.bills.all().keys(), db.entries.all().keys())
-  } else {
-    (
-      db.bills.all_with_key(it => it.person, viewer.id).keys(),
-      db.entries.all().under(viewer.id).keys(),
-    )
-  }
-
-  var ids = Set<(Text, Text)>()
-  for (lunch_id, person_id) in bill_keys {
-    collector_id = db.lunches.read(lunch_id, it => it.collector_id()) else panic("lunches stay")
-    if person_id != collector_id { ids.add((person_id, collector_id)) }
-  }
-
-  for (person_id, collector_id, _) in entry_keys { ids.add((person_id, collector_id)) }
-  ids
-}
-
-// Returns none if the viewer may not see it. Nobody has one with themselves.
-pub fn ledger(db: State, viewer: Viewer, person_id: Str, collector_id: Str) -> Ledger? {
-  claim (result is not none)
-    == (person_id != collector_id and (viewer.is_coordinator or person_id == viewer.id))
-
-  claim if db.is_valid() and result is some(found) {
-    are_bills_of(db, person_id, collector_id, found.bills)
-  }
-
-  claim if result is some(found) { are_entries_of(db, person_id, collector_id, found.entries) }
-
-  if person_id == collector_id or not (viewer.is_coordinator or person_id == viewer.id) {
-    return none
-  }
-
-  Ledger {
-    bills: bills_on_tab(db, viewer, person_id, collector_id),
-    entries: entries(db, viewer, person_id, collector_id),
-  }
-}
-
-// The same for a tab that a request names. To a coordinator, any two accounts have an empty one.
-pub fn tab(db: State, viewer: Viewer, person_id: Str, collector_id: Str) -> Ledger {
-  claim if succeeds { ledger(db, viewer, person_id, collector_id) == result }
-  claim succeeds
-    == (ledger(db, viewer, person_id, collector_id) is some(saved)
-      and (saved.bills.size + saved.entries.size > 0
-        or (viewer.is_coordinator
-          and db.names.row(person_id) is not none
-          and db.names.row(collector_id) is not none)))
-
-  may_be_new = viewer.is_coordinator and db.names.has(person_id) and db.names.has(collector_id)
-  if ledger(db, viewer, person_id, collector_id) is some(found)
-      and (may_be_new or not found.is_empty()) {
-    return found
-  }
-
-  fail calls.not_found("There's no such tab.")
-}
-
-// Each of their bills to this coordinator is there, oldest first, and no other bill is.
-spec fn are_bills_of(db: State, person_id: Text, collector_id: Text, bills: [TabBill]) -> Bool {
-  (every billed in bills {
-    db.lunches.row(billed.lunch_id)?.collector_id() == collector_id
-      and saved_bill(db, (billed.lunch_id, person_id))?.due == billed.due
-  })
-    and (every lunch_id: Text {
-      if db.lunches.row(lunch_id)?.collector_id() == collector_id
-          and db.bills.row((lunch_id, person_id)) is not none {
-        any billed in bills { billed.lunch_id == lunch_id }
-      }
-    })
-    and every later in 0..bills.size {
-      every earlier in 0..later {
-        is_no_later(db.lunches, bills[earlier].lunch_id, bills[later].lunch_id)
-      }
-    }
-}
-
-spec fn is_no_later(lunches: Lunches, lunch_id: Text, other_id: Text) -> Bool {
-  lunches.row(lunch_id) is some(one)
-    and lunches.row(other_id) is some(other)
-    and one.menu.day() <= other.menu.day()
-}
-
-spec fn are_entries_of(db: State, person_id: Text, collector_id: Text, found: [Entry]) -> Bool {
-  found.size == db.entries.count_in(:under((person_id, collector_id)))
-    and every number, listed in found {
-      saved_entry(db, (person_id, collector_id, number)) == listed
-    }
-}
-
-// Their ids, oldest first.
-fn lunches_owed_to(lunches: Lunches, collector_id: Str) -> List<Text> {
-  claim every id in result { lunches.row(id)?.collector_id() == collector_id }
-  claim every id: Text {
-    if lunches.row(id)?.collector_id() == collector_id { result.has(id) }
-  }
-
-  claim every later in 0..result.size {
-    every earlier in 0..later { is_no_later(lunches, result[earlier], result[later]) }
-  }
-
-  lunches.all_by(it => it.collector_and_day).under(collector_id).keys()
-}
-
-fn bills_on_tab(db: State, viewer: Viewer, person_id: Str, collector_id: Str) -> List<TabBill> {
-  claim if db.is_valid() and (viewer.is_coordinator or person_id == viewer.id) {
-    are_bills_of(db, person_id, collector_id, result)
-  }
-
-  // A proof doesn't know that a walk in an index's order finds each row just once.
-  tested claim result.all_distinct(billed => billed.lunch_id)
-
-  lunch_ids = lunches_owed_to(db.lunches, collector_id)
-  lunch_ids
-    .map(lunch_id => bill(db, viewer, lunch_id, person_id)
-      .map(it => TabBill { lunch_id, due: it.due }))
-    .filter_map(found => found)
-}
-
-fn entries(db: State, viewer: Viewer, person_id: Str, collector_id: Str) -> List<Entry> {
-  claim are_entries_of(db, person_id, collector_id, result)
-
-  entry_rows(db, viewer, person_id, collector_id)
-    .map(found => copy (found else panic("they have no gaps, and the viewer may see this tab")))
-}
-
-fn entry_rows(db: State, viewer: Viewer, person_id: Str, collector_id: Str) -> List<Entry?> {
-  numbers = List.filled_by(db.entries.count_under((person_id, collector_id)), number => number)
-  numbers.map(number => open(viewer, try db.entries.get((person_id, collector_id, number))))
-}
-
-// Whether the viewer's own tab is read from the same rows in both.
-pub spec fn reads_alike(one: State, other: State, viewer: Viewer, collector_id: Text) -> Bool {
-  identical(
-    bills_on_tab(one, viewer, viewer.id, collector_id),
-    bills_on_tab(other, viewer, viewer.id, collector_id),
-  )
-    and identical(
-      entry_rows(one, viewer, viewer.id, collector_id),
-      entry_rows(other, viewer, viewer.id, collector_id),
-    )
 }

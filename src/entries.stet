@@ -13,6 +13,7 @@ import ./people { Person }
 import ./roles { Role }
 import ./state { State, database }
 import ./tabs { Standing }
+import ./saved_tabs
 
 // What it takes to void the entry that was just made.
 pub data Receipt { standing: Standing, number: Int }
@@ -32,7 +33,7 @@ export mutation enter(
   // for a refund.
   claim if staff.role >= Role.coordinator.rank() {
     succeeds
-      == (access.tab(old db, access.coordinator(staff), tab_id.0, tab_id.1) returns was
+      == (saved_tabs.tab(old db, access.coordinator(staff), tab_id.0, tab_id.1) returns was
         and is_as_seen(was, seen.value)
         and (not was.is_empty()
           or may_open((old tx.members).get(tab_id.0), (old tx.members).get(tab_id.1)))
@@ -73,7 +74,7 @@ export mutation void(staff: Staff, edit db: State, edit tx: Tx, seen: Seen<Stand
   // It's voided just if the page is up to date, and the refunds wouldn't then exceed the payments.
   claim if staff.role >= Role.coordinator.rank() {
     succeeds
-      == (access.tab(old db, access.coordinator(staff), key.0, key.1) returns was
+      == (saved_tabs.tab(old db, access.coordinator(staff), key.0, key.1) returns was
         and is_as_seen(was, seen.value)
         and was.entries.get(number) is some(mistake)
         and mistake.counts()
@@ -116,14 +117,14 @@ export mutation move(
   // on, and a payment could be entered for the second person.
   claim if staff.role >= Role.coordinator.rank() {
     succeeds
-      == (access.tab(old db, access.coordinator(staff), key.0, key.1) returns was
+      == (saved_tabs.tab(old db, access.coordinator(staff), key.0, key.1) returns was
         and is_as_seen(was, seen.value)
         and was.entries.get(number) is some(mistake)
         and mistake.kind == :payment
         and mistake.counts()
         and was.total_of(:refund) <= was.total_of(:payment) - mistake.amount.units
         and payer_id != key.0
-        and access.tab(old db, access.coordinator(staff), payer_id, key.1) returns other
+        and saved_tabs.tab(old db, access.coordinator(staff), payer_id, key.1) returns other
         and (not other.is_empty()
           or may_open((old tx.members).get(payer_id), (old tx.members).get(key.1))))
   }
@@ -169,7 +170,7 @@ export mutation move(
     fail calls.invalid("Choose someone other than the two people on this tab.", field: "payer_id")
   }
 
-  payers_tab = access.tab(db, viewer, payer_id, collector_id)
+  payers_tab = saved_tabs.tab(db, viewer, payer_id, collector_id)
   if payers_tab.is_empty() {
     check_may_open(tx.members.get(payer_id), tx.members.get(collector_id))
   }
@@ -186,7 +187,7 @@ export mutation move(
 
 // Everyone for whom a payment to this coordinator could be entered, and so moved.
 export query payers(staff: Staff, collector_id: Text) -> List<Person> {
-  open_tabs = access.tab_ids(database.state(), access.coordinator(staff))
+  open_tabs = saved_tabs.tab_ids(database.state(), access.coordinator(staff))
   takes_new_tabs = is_current_coordinator(database.members().get(collector_id))
   people.list(staff).filter(person => {
     may_be_opened = takes_new_tabs and may_start_paying(database.members().get(person.id))
@@ -208,7 +209,7 @@ spec fn may_open(person: Member?, collector: Member?) -> Bool {
 
 fn ledger_as_seen(db: State, viewer: Viewer, seen: Seen<Standing>) -> Ledger {
   Standing { person_id, collector_id, .. } = seen.value
-  ledger = access.tab(db, viewer, person_id, collector_id)
+  ledger = saved_tabs.tab(db, viewer, person_id, collector_id)
   seen.check_unchanged(
     Standing(person_id, collector_id, ledger),
     "That tab has just changed. Check it, and try again.",

@@ -6,6 +6,7 @@ import ./account
 import ./order { Outcome }
 import ./state { State }
 import ./tabs { BillView, Tab }
+import ./saved_tabs
 
 // `dish` is none for someone with no lunch, `bill` until the order has been placed, and `tab` for
 // the coordinator who is paid.
@@ -27,7 +28,7 @@ export query diners(staff: Staff, db: State, id: Text) -> List<Diner> {
   lunch = access.lunch(db, viewer, id)
   Outcome(lunch, access.line(db, viewer, id)).servings.map(serving => {
     meal = if lunch.stage is :canceled { none } else { serving.meal }
-    ledger = access.ledger(db, viewer, serving.person_id, lunch.collector_id())
+    ledger = saved_tabs.ledger(db, viewer, serving.person_id, lunch.collector_id())
     Diner {
       id: serving.person_id,
       place: serving.place,

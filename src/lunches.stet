@@ -12,6 +12,7 @@ import ./order { Meal, Outcome, Stock }
 import ./picks { Choices }
 import ./state { State }
 import ./tabs { BillView, Standing }
+import ./saved_tabs
 
 pub data Listing { key id: Text, restaurant: Text, day: Moment, is_canceled: Bool }
 
@@ -108,7 +109,7 @@ fn view_of(db: State, viewer: access.Viewer, now: Moment, id: Str, lunch: Lunch)
   }
 
   // What's left of it and their balance are those of their own tab with whoever is paid.
-  claim if access.ledger(db, viewer, viewer.id, lunch.collector_id()) is some(own) {
+  claim if saved_tabs.ledger(db, viewer, viewer.id, lunch.collector_id()) is some(own) {
     result.tab?.balance == own.balance()
       and if result.bill is some(billed) { billed.left == own.left_of(id) }
   } else {
@@ -126,7 +127,7 @@ fn view_of(db: State, viewer: access.Viewer, now: Moment, id: Str, lunch: Lunch)
     }
   }
 
-  ledger = access.ledger(db, viewer, viewer.id, lunch.collector_id())
+  ledger = saved_tabs.ledger(db, viewer, viewer.id, lunch.collector_id())
   (bill, tab) =
     own_money(access.bill(db, viewer, id, viewer.id), ledger, id, viewer.id, lunch.collector_id())
   LunchView {

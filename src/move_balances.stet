@@ -6,6 +6,7 @@ import ./entries
 import ./ledger { Ledger }
 import ./state { State }
 import ./tabs { Standing }
+import ./saved_tabs
 
 // `asked` may be any tab.
 pub fn only_two_balances_change(
@@ -22,9 +23,9 @@ pub fn only_two_balances_change(
   Standing { person_id, collector_id, .. } = seen.value
   viewer = access.coordinator(staff)
   stored = db.entries.get((person_id, collector_id, number))
-  before = access.ledger(db, viewer, asked.0, asked.1) else return proof_only(true)
+  before = saved_tabs.ledger(db, viewer, asked.0, asked.1) else return proof_only(true)
   entries.move(staff, edit db, edit tx, seen, number, payer_id)
-  after = access.ledger(db, viewer, asked.0, asked.1) else return proof_only(false)
+  after = saved_tabs.ledger(db, viewer, asked.0, asked.1) else return proof_only(false)
   payment = access.open(viewer, stored else return proof_only(false)) else return proof_only(false)
 
   rise = after.balance() - before.balance()

@@ -10,6 +10,7 @@ import ./entry { Entry }
 import ./lunches { LunchView }
 import ./roles { Role }
 import ./state { State }
+import ./saved_tabs
 
 type Reply = shown(LunchView?) | refused(CallError) | failed(error.Error)
 
@@ -45,7 +46,7 @@ pub fn others_bills_change_no_reply(
   db.bills.put((lunch_id, person_id), Private(person_id, other_bill))
   prove every viewer: Viewer {
     every collector_id: Text {
-      if viewer.id == user.id { access.reads_alike(old db, db, viewer, collector_id) }
+      if viewer.id == user.id { saved_tabs.reads_alike(old db, db, viewer, collector_id) }
     }
   }
 
@@ -66,13 +67,13 @@ pub fn others_rows_change_no_tab(
   claim if (old db).is_valid() { result }
 
   if viewer.id == person_id or viewer.is_coordinator { return proof_only(true) }
-  before = access.ledger(db, viewer, asked.0, asked.1)
+  before = saved_tabs.ledger(db, viewer, asked.0, asked.1)
   match secret {
     :bill(lunch_id, other) => db.bills.put((lunch_id, person_id), Private(person_id, other))
     :entry(collector_id, number, other) =>
       db.entries.put((person_id, collector_id, number), Private(person_id, other))
   }
 
-  after = access.ledger(db, viewer, asked.0, asked.1)
+  after = saved_tabs.ledger(db, viewer, asked.0, asked.1)
   proof_only(identical(before, after))
 }

@@ -9,6 +9,7 @@ import ./entry { Kind, Link, Stamp }
 import ./ledger { Ledger }
 import ./roles { Role }
 import ./state { State }
+import ./saved_tabs
 
 // Where a tab stands. A page sends this back with an entry, to show that it's up to date.
 pub data Standing { person_id: Text, collector_id: Text, balance: Money, revision: Int }
@@ -49,8 +50,8 @@ pub ListedTab is fields.Fields
 export query list(user: User, db: State) -> List<ListedTab> {
   viewer = access.viewer(user)
   var listed = List<ListedTab>()
-  for (person_id, collector_id) in access.tab_ids(db, viewer) {
-    ledger = access.ledger(db, viewer, person_id, collector_id) else panic("they may see these")
+  for (person_id, collector_id) in saved_tabs.tab_ids(db, viewer) {
+    ledger = saved_tabs.ledger(db, viewer, person_id, collector_id) else panic("they may see these")
     listed.push(ListedTab {
       tab: Tab(db, person_id, collector_id, ledger),
       is_mine: person_id == viewer.id,
@@ -116,7 +117,7 @@ export query statement(user: User, db: State, person_id: Text, collector_id: Tex
 
   // It has the tab's balance, each bill with what's left of it, and each entry.
   claim if succeeds {
-    access.ledger(db, access.viewer(user), person_id, collector_id) is some(saved)
+    saved_tabs.ledger(db, access.viewer(user), person_id, collector_id) is some(saved)
       and result.is_of(saved, user.role >= Role.coordinator.rank())
   }
 
@@ -128,7 +129,7 @@ export query statement(user: User, db: State, person_id: Text, collector_id: Tex
   }
 
   viewer = access.viewer(user)
-  ledger = access.tab(db, viewer, person_id, collector_id)
+  ledger = saved_tabs.tab(db, viewer, person_id, collector_id)
   left = ledger.left_to_pay()
   Statement {
     tab: Tab(db, person_id, collector_id, ledger),
