@@ -179,7 +179,7 @@ pub fn bill(db: State, viewer: Viewer, lunch_id: Str, person_id: Str) -> Bill? {
   open(viewer, try db.bills.get((lunch_id, person_id)))
 }
 
-// Those of every bill that the viewer may see.
+// The key of each bill that the viewer may see.
 pub fn bill_keys(db: State, viewer: Viewer) -> List<(Text, Text)> {
   if viewer.is_coordinator { return db.bills.all().keys() }
   db.bills.all_with_key(it => it.person, viewer.id).keys()
@@ -203,7 +203,7 @@ pub fn entry(db: State, viewer: Viewer, key: (Text, Text, Int)) -> Entry? {
   open(viewer, try db.entries.get(key))
 }
 
-// Those of every entry that the viewer may see.
+// The key of each entry that the viewer may see.
 pub fn entry_keys(db: State, viewer: Viewer) -> List<(Text, Text, Int)> {
   if viewer.is_coordinator { return db.entries.all().keys() }
   db.entries.all().under(viewer.id).keys()

@@ -4,7 +4,6 @@ import server/backend { Now, User }
 import ../share/money { Money }
 import ./access
 import ./account
-import ./bill { Bill }
 import ./ledger { Ledger }
 import ./lunch { Lunch, Phase }
 import ./menu { Menu }
@@ -128,8 +127,6 @@ fn view_of(db: State, viewer: access.Viewer, now: Moment, id: Str, lunch: Lunch)
   }
 
   ledger = saved_tabs.ledger(db, viewer, viewer.id, lunch.collector_id())
-  (bill, tab) =
-    own_money(access.bill(db, viewer, id, viewer.id), ledger, id, viewer.id, lunch.collector_id())
   LunchView {
     id,
     menu: lunch.menu,
@@ -146,20 +143,7 @@ fn view_of(db: State, viewer: access.Viewer, now: Moment, id: Str, lunch: Lunch)
       meal: serving.meal,
       earlier_price: serving.earlier_price(),
     }),
-    bill,
-    tab,
+    bill: access.bill(db, viewer, id, viewer.id).map(saved => BillView(id, saved, ledger)),
+    tab: ledger.map(it => Standing(viewer.id, lunch.collector_id(), it)),
   }
-}
-
-fn own_money(
-  saved: Bill?,
-  ledger: Ledger?,
-  id: Str,
-  person_id: Str,
-  collector_id: Str,
-) -> (BillView?, Standing?) {
-  (
-    saved.map(it => BillView(id, it, ledger)),
-    ledger.map(it => Standing(person_id, collector_id, it)),
-  )
 }

@@ -114,6 +114,8 @@ fn bills_on_tab(db: State, viewer: Viewer, person_id: Str, collector_id: Str) ->
   // A proof doesn't know that a walk in an index's order finds each row just once.
   tested claim result.all_distinct(billed => billed.lunch_id)
 
+  // The proofs in privacy.stet compare two States' bills lunch by lunch. They can follow that
+  // through a `map`, but not through one `filter_map` that also does the reading.
   lunch_ids = lunches_owed_to(db.lunches, collector_id)
   lunch_ids
     .map(lunch_id => access.bill(db, viewer, lunch_id, person_id)
@@ -128,12 +130,14 @@ fn entries(db: State, viewer: Viewer, person_id: Str, collector_id: Str) -> List
     .map(found => copy (found else panic("they have no gaps, and the viewer may see this tab")))
 }
 
+// This is apart from `entries` for `reads_alike`, since a proof can't suppose that a function that
+// may panic returns. That proof also fails if the rows are read inside `filled_by`.
 fn entry_rows(db: State, viewer: Viewer, person_id: Str, collector_id: Str) -> List<Entry?> {
   numbers = List.filled_by(db.entries.count_under((person_id, collector_id)), number => number)
   numbers.map(number => access.entry(db, viewer, (person_id, collector_id, number)))
 }
 
-// Whether the viewer's own tab is read from the same rows in both.
+// Whether the viewer's own tab is read from the same rows in both. It's a step in privacy.stet.
 pub spec fn reads_alike(one: State, other: State, viewer: Viewer, collector_id: Text) -> Bool {
   identical(
     bills_on_tab(one, viewer, viewer.id, collector_id),
