@@ -29,7 +29,7 @@ aside > :global(button) { width: 100%; justify-content: center }
 .choice small { display: block; font-weight: 600; color: var(--primary-text) }
 .closed .choice { gap: 0; padding: 0 }
 .note { grid-column: 1 / -1; overflow-wrap: anywhere }
-.note input { width: 100% }
+.note :global(input) { width: 100% }
 
 .next {
   padding: 1rem;

@@ -7,7 +7,6 @@ import locale
 import extra/sortable { Sortable }
 import widgets/dialog
 import widgets/toasts
-import ../../share/choosing { max_choices }
 import ../../src/lunches { LunchView, OwnPicks }
 import ../../src/picking
 import ../../src/picks { Choices }
@@ -21,30 +20,20 @@ pub view Picker(lunch: LunchView) {
 }
 
 view PicksForm(lunch: LunchView) {
-  var draft_name = unsent_picks.earlier_draft_name(lunch.id) else unsent_picks.draft_name(lunch)
+  var draft_name = unsent_picks.name_for_form(lunch)
   live saved: Choices = lunch.mine?.choices else []
   live menu_read = calls.deciding_on(lunch.menu.dishes)
   var draft = Draft.of(@saved)
-  live picked: List<Int> = @draft.filter_map(choice => choice.dish_id.value())
+  live picked = unsent_picks.dish_ids(@draft)
   live is_changed = @draft.value() != @saved
   live loses_place = not @saved.is_empty() and @picked != @saved.map(choice => choice.dish_id)
 
-  fn toggle(dish_id: Int) {
-    unsent_picks.discard_others(lunch.id)
-    if @picked.has(dish_id) {
-      @draft.retain(choice => choice.dish_id.value() != dish_id)
-    } else if @picked.size < max_choices {
-      @draft.add().dish_id.set(dish_id)
-    } else {
-      toasts.show("You have two backups already. Remove one first.")
-    }
-  }
+  fn toggle(dish_id: Int) { unsent_picks.toggle(lunch.id, edit @draft, dish_id) }
 
   <form
     class="picker"
     edits={edit @draft}
     key={lunch.id}
-    on.input={unsent_picks.discard_others(lunch.id)}
     on.submit={
       await Server.picking.submit(lunch.id, @menu_read.seen, form)
       unsent_picks.discard_all(lunch.id)
@@ -55,7 +44,13 @@ view PicksForm(lunch: LunchView) {
     <aside id="picks" class="card stack">
       <h2>"Your picks"</h2>
       if not @picked.is_empty() {
-        <Ranking lunch={lunch} picked={@picked} choices={edit @draft} on.remove={toggle(value)}/>
+        <Ranking
+          lunch={lunch}
+          picked={@picked}
+          choices={edit @draft}
+          on.remove={toggle(value)}
+          on.move={unsent_picks.move(lunch.id, edit @draft, from: value.0, to: value.1)}
+        />
       }
       if next_step(@picked.size) is some(hint) { <p class="next">{hint}</p> }
       if @loses_place {
@@ -103,18 +98,20 @@ view Dishes(lunch: LunchView, picked: [Int], on.press: Int) {
   </div>
 }
 
-view Ranking(lunch: LunchView, picked: List<Int>, edit choices: Draft<Choices>, on.remove: Int) {
+view Ranking(
+  lunch: LunchView,
+  picked: List<Int>,
+  edit choices: Draft<Choices>,
+  on.remove: Int,
+  on.move: (Int, Int),
+) {
   <Sortable
     items={picked}
     id={dish_id => dish_id}
     name={dish_id => dish_name(lunch, dish_id)}
     label="Your picks, best first"
     by_handle_only={true}
-    on.move={
-      unsent_picks.discard_others(lunch.id)
-      moved = @choices.remove(value.from.index)
-      @choices.insert(value.to.index, moved)
-    }
+    on.move={on.move((value.from.index, value.to.index))}
   >
     view row(dish_id) {
       rank = picked.find(dish_id) else return
@@ -130,10 +127,11 @@ view Ranking(lunch: LunchView, picked: List<Int>, edit choices: Draft<Choices>, 
           <Icon name={icons.x}/>
         </button>
         <div class="note">
-          <input
+          <unsent_picks.NoteInput
+            lunch_id={lunch.id}
+            note={edit @choices[rank].note}
             aria-label="Note for {name}"
             placeholder="Note for the kitchen"
-            value={edit @choices[rank].note}
           />
         </div>
       </div>
