@@ -24,7 +24,7 @@ None.
 
 ### Orders
 - An order is placed only once the cutoff has come, and only if someone gets a lunch.
-- Nobody replaces a dish's limit, places or reopens an order, or ticks a line as said, other than as they were shown it when they began to press, however long the press lasts.
+- Nobody replaces a dish's limit, or places or reopens an order, without having been shown it as it stands. A press on the call sheet acts on what was showing when it began, however long it lasts.
 - While an order stands as placed, its dishes, prices and portions don't change, and it can't be canceled. Reopening it changes none of those, leaves its bills standing, and doesn't reopen picks.
 - Canceling is final, and nobody is charged for a canceled lunch. No lunch or bill is ever removed.
 

@@ -1,100 +1,73 @@
 # Office Lunch With Backups
 
-A daily office lunch order in which everyone names backups, so a sold-out dish is settled without chasing anyone down.
+This is a web app for an office's daily lunch order. Everyone names backups along with their first choice, so a sold-out dish is settled without chasing anyone down.
 
-1. A coordinator **posts a menu** with a cutoff and, if they like, a lunchtime. They can type it, paste it or reuse an earlier one.
-2. Coworkers **pick** a first choice and up to two backups, with a note for each.
-3. The coordinator phones the restaurant with the **call sheet** open. As they mark dishes sold out or limited, the list is redone, and flags each line that they've ticked and now have to say again.
-4. Everyone sees **what they're getting and what to pay** whoever first placed the order. The coordinator hands out the food.
-5. Each person has a **running tab** with each coordinator whom they pay, and can pay any amount at any time. Coordinators enter payments and refunds, which cover the oldest lunches first, and every tab has a statement. There they can void a mistake, or **move a payment** to the person who really paid.
+A coordinator posts the day's menu with a cutoff, and each coworker picks a first choice and up to two backups. The coordinator then phones the restaurant with the call sheet open. As they mark dishes sold out or limited, the app redoes the list to read aloud, and flags the lines that they have to say again. Scarce portions go out in the order that people submitted.
 
-It has two limits that are meant to stay.
-- If someone was really refunded a payment that wasn't theirs, their tab can't show that they owe it back.
-- Pasting a menu takes a line's last number for its price, even in "Combo 2". So check the dishes before you post them.
+Once the order is placed, everyone sees what they're getting and what to pay. Bills go on a running tab with whoever first placed the order, and people can pay any amount at any time. The app moves no money, so a coordinator enters each payment or refund. They can also void a mistake, or move a payment to the person who really paid.
 
-## Starting it
+## Your first lunch
+
+With Stet installed, start the server from this folder. It saves its data in data/.
 
     ADMIN_EMAIL=you@example.com ADMIN_PASSWORD=a-long-password stet run --watch
 
-Open http://127.0.0.1:8081, sign in, set your name under Your account, and post a menu. Others create an account, with a code that `stet run` prints in place of mailing it, and you let them in under People. There an admin also makes coordinators, and can demote or disable any other admin. Prices are in dollars, which share/money.stet can change.
+1. Open http://127.0.0.1:8081, and sign in with that address and password. You're called Admin until you change that under **Your account**.
+2. Press **Post a menu**, and type `Thai Garden` for the restaurant. Press **Paste a list**, paste these two lines, and press **Add these dishes** and then **Post menu**.
 
-To check it, run `stet prove --thorough` and `stet test --thorough --scripts`. They need Node 22.15 or later, Chromium and Python 3.
+       Pad thai 12.50
+       Green curry 14.25
 
-## What's proved, and what's tested
+3. Open the same address in a private window, which will be Ann's. Press **Create an account**, enter `ann@example.com`, `Ann` and a password, and press **Join**. The server prints a code in your terminal, in place of mailing it. Enter that, and press **Join** again.
+4. In your own window, open **People** and press **Let in**.
+5. In Ann's window, press **Green curry**, then **Pad thai**, and then **Submit my picks**. The curry is her first choice, and the Pad thai is her backup.
+6. In your window, open **Today**. Under **Manage**, choose **Close picks now**, and confirm it. Then open **Call sheet**, which reads "1 × Green curry".
+7. Say that the restaurant has no curry, and press **Mark sold out**. The list now reads "1 × Pad thai", and Ann is listed as getting a backup.
+8. Type `2.00` for delivery and tip, and press **I've placed the order**. Ann's window says that she's getting Pad thai, and "Pay Admin $14.50".
+9. When she has paid you, open **Bills** and press **Collect $14.50**. Her window now says "Paid $14.50".
 
-NOTES.md has the rules and the open questions. The proofs take Stet's store and sign-in on trust. They stop at the server's replies, so they don't cover the page, and they say nothing of a request that panics.
+An admin can make others coordinators under People, and can demote or disable any other admin. Prices are in dollars, which share/money.stet can change. NOTES.md has all of the rules.
 
-**Proved of every change that the server can make,** and checked as it's saved (src/state.stet and src/rules.stet). Of data that another release saved, only the last rule in this list is checked, as the server starts.
-- Nobody makes, changes or withdraws someone else's picks.
-- No picks change at or after the cutoff, and a cutoff that has passed isn't moved. Lunchtime has no say in either, and is never put before the cutoff.
-- New picks, and picks whose dishes have changed, go to the back of the line.
-- Picks are dishes from that lunch's menu, which can't then be removed or renamed.
-- Only a coordinator or an admin changes a lunch or a bill. Neither is ever removed, and who posted a lunch never changes.
-- No order is placed before its cutoff. A placed order doesn't change until it's reopened, and reopening changes nothing else and doesn't reopen picks. Canceling is final.
-- The coordinator who first places an order is the one who is paid for it, and nothing else changes who that is.
-- A bill is only made for someone in line. What's due changes only as an order is placed or canceled.
-- Only a coordinator makes an entry, meaning a payment or a refund, and it records who and when. Only payments that are carried over from before tabs have no author. No entry is between a person and themselves.
-- An entry is never removed or altered, except that a coordinator can void it or move it, once, which records who and when.
-- Only a payment is moved. It leaves one tab and arrives on someone else's with the same coordinator, once, with the same amount and note. Neither half is saved alone, and each names the other.
-- Picks, bills and entries belong to the person they're filed under.
+## Its limits
 
-**Proved of today's queries and mutations,** for every input. One that's added later needs claims of its own. A request that's "accepted" here still has to pass the checks in the next list.
+These are meant to stay as they are.
 
-*Picking* (src/picking.stet and src/menus.stet)
-- Valid picks that come before the cutoff, from a page that's up to date, are accepted and saved as sent, with that page's prices. A withdrawal from such a page is accepted too.
-- Changing only a note keeps your place.
-- Closing picks early changes nothing about that lunch but its cutoff. That it does close them is only tested.
+- Pasting a menu takes a line's last number for its price, even in "Combo 2". So check the dishes before you post them.
+- The first screen doesn't warn that another lunch's picks are about to close.
+- Old unsent picks can return on a device, if picks were submitted and then withdrawn on another.
+- After an order is reopened, only the browser tab that pressed Reopen knows what the restaurant has already heard. History hides the bill meanwhile, though it's still owed. The menu editor has the paying instructions of whoever is paid, and doesn't say whose they are.
+- Bills gives the paying instructions from that tab's latest lunch, even if the coordinator has since changed them.
+- A moved payment takes its note along, and a coordinator can move one to their own tab. A payment to a former coordinator can only move to a tab that's already open.
+- If someone was really refunded a payment that wasn't theirs, their tab can't show that they owe it back.
 
-*Who gets what* (src/access.stet, src/portions.stet, src/order.stet and src/calling.stet)
-- The line has everyone who has picked, once, in order, with the dishes that they picked.
-- Each person gets their highest choice that's left, and goes without only if none is. No dish goes over its limit, and nobody gets a dish that they didn't pick, or loses one to someone behind them.
-- The list to read aloud has each meal exactly once, with the note that its owner wrote for that dish, give or take capitals and spaces at its ends.
-- Until the order is placed, a coordinator's limit for a dish is saved as sent, but only if their page had the limit that it replaces. Nothing else about any lunch changes.
+## What's proved, and what's only tested
 
-*Ordering* (src/ordering.stet)
-- Once picks are closed, an order with something on it is accepted just if the coordinator's page has the list as it stands, and knows whether they're covering for the poster. If they are, their instructions for paying replace the poster's.
-- Placing an order bills each person for their own dish, and a share of delivery and tip that's even to within a cent. Someone with no lunch is billed nothing, and so is everyone in line for a canceled lunch.
-- A coordinator can reopen a placed order just if their page has its list.
+To check it all, run `stet prove --thorough` and then `stet test --thorough --scripts`. They take about 15 minutes, and need Node 22.15 or later, Chromium and Python 3.
 
-*Tabs* (src/access.stet, src/ledger.stet and src/tabs.stet)
-- A tab has each of that person's bills to that coordinator, oldest first, each entry between the two, and nothing else. Nobody has one with themselves. That no bill is on it twice, and the order of ties, are only tested.
-- Its balance is its bills, less its payments, plus its refunds, leaving out what's voided or moved away.
-- What's left of its bills adds up to what's owed, and nothing goes to one while an older is unpaid. This assumes that no bill is below zero, and that refunds don't exceed payments.
-- A statement has that balance, each bill with what's left of it, and each entry with who made, voided or moved it, and when.
+**These are proved of the server, for every input.** The claims in the files that are named say them exactly, and add some smaller points.
 
-*Entering, voiding and moving* (src/entries.stet and src/move_balances.stet)
-- A coordinator's page has to have the tab's current balance and its revision, which is a count of its changes. That the count goes up with each new bill, entry, void and move is only tested, and so is that a retry counts once.
-- From such a page, an entry is accepted just if the tab is open or may be opened, and any refund is within the credit. It's saved as sent, and no other entry changes.
-- An entry that still counts can be voided just if the tab's refunds wouldn't then exceed its payments.
-- A payment can be moved on the same terms, to anyone else whose tab with that coordinator is open or may be opened. Only a coordinator can move one.
-- A move raises the first balance and lowers the second by exactly the payment's amount, and no other tab changes. A refused one changes nothing.
+- Nobody can change someone else's picks, and no picks change at or after the cutoff. Changing your dishes sends you to the back of the line, and changing only a note doesn't. Valid picks that come in time, from a page that's up to date, are saved as they were sent (src/rules.stet and src/picking.stet).
+- Each person gets their highest choice that those ahead of them have left, and no dish goes over its limit. The list to read aloud has each of those meals once, with its note, give or take capitals and spaces (src/portions.stet and src/calling.stet).
+- An order is only placed once picks have closed, and only if the list that the coordinator's page sends is still right. It then doesn't change until it's reopened (src/ordering.stet and src/rules.stet).
+- Placing an order bills each person for their own dish, and a share of delivery and tip that's even to within a cent. Nobody is billed if they get no lunch, or if it's canceled. Whoever first placed the order stays the one who is paid (src/ordering.stet and src/rules.stet).
+- A tab's balance is its bills, less its payments, plus its refunds, leaving out what was voided or moved away. What was paid covers the oldest bills first, provided that no bill is below zero and refunds don't exceed payments (src/saved_tabs.stet and src/ledger.stet).
+- Only a coordinator enters, voids or moves a payment, and none is ever removed or otherwise altered. A move changes two balances by just its amount, and no other tab (src/rules.stet and src/move_balances.stet).
+- The code that reads picks and bills gives a bill, a note for the kitchen, or who is at a place in line, only to that person or a coordinator. A coworker gets only their own statements, and isn't told whose tab a payment was moved to or from (src/access.stet and src/tabs.stet).
 
-*What each person sees* (src/lunches.stet, src/access.stet, src/tabs.stet and src/privacy.stet)
-- A lunch's screen is sent your own picks, meal and bill, what's left of that bill, who is paid, your balance with them, and the menu. If your dish's price has changed since you last sent your picks, it also gets the earlier price, where that was saved.
-- The first screen leaves out a canceled lunch that's over a day away, and no other lunch that was found for it.
-- The code that reads picks and bills gives a bill, a note for the kitchen, or who is at a place in line, only to that person or a coordinator.
-- A coworker gets only their own statements. What's on their tabs doesn't depend on anyone else's bills or entries, and their lunch's screen doesn't depend on anyone else's bill, even when it's refused.
-- A statement tells a coordinator whose tab a payment was moved to or from, and doesn't tell a coworker. But the payment's note goes with it as typed, even if it names someone.
+The proofs take Stet's store and sign-in on trust. They don't cover the page, or a request that panics, and data that an earlier release saved isn't checked against them.
 
-**Checked on every change, and not proved of all of them:**
-- A placed order's saved bills add up to its total. The arithmetic is proved (src/bill.stet), but not the sum of what's saved.
-- Each person is billed for their own lunch, whichever mutation places or cancels it.
-- A tab's refunds don't exceed its payments, and its entries are numbered with no gaps.
-- Only a coordinator sets someone else's name.
+**These are checked each time something is saved,** and a change that would break one is refused. A placed order's saved bills add up to its total, a tab's refunds don't exceed its payments, and only a coordinator sets someone else's name.
 
-**Only tested:**
-- Hand out, Bills and History, including the amounts on them, and the call sheet's list of who missed out. src/model.tests compares these, and the proved replies, with a plain model on generated days.
-- That the right name is shown for each person, the right lunch is found for a screen, and a statement has each bill's day and restaurant.
-- That lunches are dated, sorted and chosen by their lunchtimes, and which canceled ones get a notice. The proofs above take a lunch's date as given. src/calendar.tests tries generated calendars.
-- What a new menu suggests. src/suggestions.tests tries generated menus, which are corrected, canceled and covered.
-- That earlier releases' data opens with the same bills and balances, and that what was paid on each bill becomes one payment (test/restart.sh and src/carry_over.tests).
-- That a valid menu, an early close or a cancellation is accepted, and that newcomers see no lunches.
-- That nothing else in a coworker's replies gives away another's picks or tabs. These tests compare a coworker's replies in two worlds. Once a dish is limited, everyone can see how many portions are left, which in a very short line can give away who has one.
-- Accounts, and everything on the page. That includes sending back just what it showed, warning a coordinator who is covering, and which people Move offers. The tests play several people at once, with stale pages, lost replies, crashes and random requests. src/phone_call.tests plays generated calls, and checks how many of each dish the restaurant ends up with. src/any_press.tests holds a mouse, a finger or the space bar down while the list changes, and checks that the press acts on what was showing when it began. src/unsent_picks.tests compares unsent picks with a plain model, across screens, tabs and devices. src/namesakes.tests looks for an address wherever a coordinator is told whom a tab is with.
+**The rest is only tested.** The tests play several people at once, with stale pages, lost replies and crashes, and compare the server with a plain model on generated days.
+
+- Nothing on the page is proved. That includes unsent picks, the ticks on the call sheet, and that a press acts on what was showing when it began.
+- The lists in Hand out, Bills and History are only tested, and so is the list of who missed out. So are accounts, the names that are shown, a lunch's date, which lunch the first screen has, closing picks early and what a new menu suggests.
+- Only tests show that no bill is on a tab twice, that a retried payment counts once, that every change to a tab puts older pages out of date, and that earlier releases' data opens with the same balances.
+- That nothing else gives away a coworker's picks or tabs is only tested too. Everyone can see how many portions of a limited dish are left, which in a very short line can give away who has one.
 
 ## The code
 
-Start with src/portions.stet, which shares out the dishes, and src/state.stet, which has what's saved. src/access.stet says who may see what, and src/ledger.stet what a tab comes to. The page is in site/src/, and src/office.tests sets up the office in which the tests play.
+Start with src/portions.stet, which shares out the dishes, and src/state.stet, which has what's saved. src/access.stet says who may see what, and src/ledger.stet what a tab comes to. The page is in site/src/. The tests are in src/, by subject, and src/helpers/ has the office in which they play. AGENTS.md says how to add to it.
 
 The page uses Stet's look, data_table, sortable, icons, avatar, dialog, toasts, tabs, menus, combobox and relative_time. These parts might have fitted, and were left:
 - **data_table, for the list to read aloud and the menu editor.** The first is a script whose order mustn't change, and the second is a form whose rows are saved together.

@@ -6,16 +6,10 @@ import ./main { play }
 import ./menus
 import ./helpers/office { Office }
 import ./helpers/posted_lunch { PostedLunch, curry, monday_at, rolls, thai_menu, wait_until }
-import ./helpers/screens { interrupt }
+import ./helpers/screens { interrupt, paste_dishes }
 
 with scenarios
 with test_tabs
-
-fn paste_dishes(tab: BrowserTab, text: Str) {
-  tab.click("Paste a list")
-  tab.type(css("textarea"), text)
-  tab.click("Add these dishes")
-}
 
 test "a coordinator types one dish, pastes two more and posts the menu" {
   play(() => {

@@ -39,3 +39,9 @@ pub fn interrupt(tab: BrowserTab) {
     tab.back()
   }
 }
+
+pub fn paste_dishes(tab: BrowserTab, text: Str) {
+  tab.click("Paste a list")
+  tab.type(css("textarea"), text)
+  tab.click("Add these dishes")
+}
