@@ -12,12 +12,11 @@ import server/backend { Staff, User }
 import server/private_rows { Private }
 import ./bill { Bill }
 import ./entry { Entry, Link }
-import ./ledger { Ledger, TabBill }
 import ./lunch { Lunch }
 import ./menu { DishId }
 import ./picks { Picks }
 import ./roles { Role }
-import ./state { Lunches, State }
+import ./state { State }
 
 // A caller who has been let in. Only this module can make one, so an export can't skip the check,
 // or ask as someone else.

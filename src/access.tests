@@ -1,4 +1,3 @@
-import calls { Edit }
 import server/access_test { Customer }
 import server/request_search
 import server/scenarios { anonymous }

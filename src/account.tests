@@ -1,9 +1,7 @@
-import test_tabs { BrowserTab, open_tab }
-import server/scenarios {
-  Checkpoint, Reply, anonymous, as_user, becomes_true, checkpoint, last_as_reply,
-}
+import test_tabs { open_tab }
+import server/scenarios { anonymous, checkpoint }
 import ./main { play }
-import ./helpers/accounts { Account, joined, mailed_code, post_join, sign_in_by_form, signed_in }
+import ./helpers/accounts { joined, mailed_code, post_join, sign_in_by_form, signed_in }
 
 test "signing in takes the right password, which its owner can change" with scenarios, test_tabs {
   play(() => {

@@ -1,5 +1,5 @@
 // Phoning the restaurant, through the page.
-import test_tabs { BrowserTab, css }
+import test_tabs { css }
 import server/scenarios { wait }
 import ./main { play }
 import ./menu { Dish }

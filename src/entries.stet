@@ -11,9 +11,9 @@ import ./ledger { Ledger }
 import ./menu { Remark }
 import ./people { Person }
 import ./roles { Role }
+import ./saved_tabs
 import ./state { State, database }
 import ./tabs { Standing }
-import ./saved_tabs
 
 // What it takes to void the entry that was just made.
 pub data Receipt { standing: Standing, number: Int }

@@ -4,9 +4,9 @@ import server/backend { Staff }
 import ./access
 import ./account
 import ./order { Outcome }
+import ./saved_tabs
 import ./state { State }
 import ./tabs { BillView, Tab }
-import ./saved_tabs
 
 // `dish` is none for someone with no lunch, `bill` until the order has been placed, and `tab` for
 // the coordinator who is paid.

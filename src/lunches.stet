@@ -4,14 +4,13 @@ import server/backend { Now, User }
 import ../share/money { Money }
 import ./access
 import ./account
-import ./ledger { Ledger }
 import ./lunch { Lunch, Phase }
 import ./menu { Menu }
 import ./order { Meal, Outcome, Stock }
 import ./picks { Choices }
+import ./saved_tabs
 import ./state { State }
 import ./tabs { BillView, Standing }
-import ./saved_tabs
 
 pub data Listing { key id: Text, restaurant: Text, day: Moment, is_canceled: Bool }
 

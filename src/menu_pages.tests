@@ -1,5 +1,5 @@
 // Posting and correcting a menu, through the page.
-import test_tabs { BrowserTab, css }
+import test_tabs { css }
 import server/scenarios { wait }
 import ./lunches
 import ./main { play }

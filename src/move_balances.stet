@@ -1,12 +1,12 @@
 // Proves what a move does to every tab, as a coordinator reads it. Nothing calls this code.
 import calls { Seen }
 import server/backend { Staff, Tx }
-import ./access { Viewer }
+import ./access
 import ./entries
 import ./ledger { Ledger }
+import ./saved_tabs
 import ./state { State }
 import ./tabs { Standing }
-import ./saved_tabs
 
 // `asked` may be any tab.
 pub fn only_two_balances_change(

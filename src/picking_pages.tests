@@ -1,6 +1,6 @@
 // Picking a lunch, through the page.
 import test_tabs { BrowserTab, css, open_blank_tab }
-import server/scenarios { becomes_true, wait }
+import server/scenarios { wait }
 import ./main { play }
 import ./menus
 import ./helpers/accounts { sign_in_by_form }

@@ -9,8 +9,8 @@ import ./bill { Bill }
 import ./entry { Entry }
 import ./lunches { LunchView }
 import ./roles { Role }
-import ./state { State }
 import ./saved_tabs
+import ./state { State }
 
 type Reply = shown(LunchView?) | refused(CallError) | failed(error.Error)
 

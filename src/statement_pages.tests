@@ -1,5 +1,5 @@
 // A tab's statement, and entering and voiding there, through the page.
-import test_tabs { BrowserTab, css }
+import test_tabs { css }
 import server/scenarios { kill, start, wait }
 import ./main { play }
 import ./helpers/office { Office }

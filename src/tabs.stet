@@ -8,8 +8,8 @@ import ./bill { Bill }
 import ./entry { Kind, Link, Stamp }
 import ./ledger { Ledger }
 import ./roles { Role }
-import ./state { State }
 import ./saved_tabs
+import ./state { State }
 
 // Where a tab stands. A page sends this back with an entry, to show that it's up to date.
 pub data Standing { person_id: Text, collector_id: Text, balance: Money, revision: Int }

@@ -1,6 +1,5 @@
 // What the coordinator has open while they phone the restaurant.
 import avatar { Avatar }
-import calls
 import icons { Icon }
 import locale
 import ../../src/calling

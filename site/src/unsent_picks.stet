@@ -7,13 +7,13 @@ import ../../src/lunches { LunchView }
 import ../../src/menu { Remark }
 import ../../src/picks { Choices }
 
-// ## Edits
-// Each browser tab has a draft of its own, so every edit has to erase the ones that it replaces. A
-// task can't do that for them, since `drafts.all` is behind while a draft is being put back.
-
 pub fn dish_ids(draft: Draft<Choices>) -> List<Int> {
   draft.filter_map(choice => choice.dish_id.value())
 }
+
+// ## Edits
+// Each browser tab has a draft of its own, so every edit has to erase the ones that it replaces. A
+// task can't do that for them, since `drafts.all` is behind while a draft is being put back.
 
 pub fn toggle(lunch_id: Str, edit draft: Draft<Choices>, dish_id: Int) {
   discard_others(lunch_id)

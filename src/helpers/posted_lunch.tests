@@ -3,7 +3,7 @@
 import calls { Edit, ExportCall, Seen }
 import time
 import server/scenarios { wait }
-import ../../share/money { Amount, Price }
+import ../../share/money { Price }
 import ../calling { CallSheet }
 import ../handout { Diner }
 import ../lunches { LunchView }
