@@ -37,7 +37,7 @@ test "four people race for two portions, and the first two in line get them" {
     office = Office()
     lunch = PostedLunch(office.dana)
     lunch.limit(curry, 2)
-    people = [office.ann, office.bo, invited("Cy"), invited("Gus")]
+    people = [office.ann, office.bo, invited("Cy"), office.eli]
     call = lunch.picking(people[0], [curry, rolls])
     simulate(only: [], () => {
       _ = tasks.map_index(people.size, it => people[it].send(call))

@@ -2,7 +2,7 @@ import tasks
 import server/scenarios
 import ./main { play }
 import ./tabs { BillView }
-import ./helpers/accounts { Account }
+import ./helpers/accounts { Account, invited }
 import ./helpers/office { Crowd, Office }
 import ./helpers/posted_lunch { PostedLunch, curry, rolls, soup, wait_until }
 
@@ -79,13 +79,14 @@ test "a placed order has to be reopened to change, which doesn't reopen the pick
 
 test "if a dish sells out just as the order is placed, only one of the two happens" {
   play(() => {
-    office = Office()
-    lunch = PostedLunch(office.dana)
-    lunch.pick(office.ann, [curry, soup])
+    // A whole office would make each run longer, and so fewer orders of the two would be tried.
+    (dana, ann) = (invited("Dana", :coordinator), invited("Ann"))
+    lunch = PostedLunch(dana)
+    lunch.pick(ann, [curry, soup])
     lunch.close()
     both = [lunch.placing(0), lunch.limiting(curry, 0)]
     simulate(only: [], () => {
-      replies = tasks.map_index(2, it => office.dana.post_call(both[it]))
+      replies = tasks.map_index(2, it => dana.post_call(both[it]))
       expect replies.count(reply => reply.status() == 200) == 1
     })
   })

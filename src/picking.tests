@@ -111,7 +111,7 @@ test "people who submit at the same moment each get a place of their own, which 
   play(() => {
     office = Office()
     lunch = PostedLunch(office.dana)
-    people = [office.ann, office.bo, invited("Cy"), invited("Gus")]
+    people = [office.ann, office.bo, invited("Cy"), office.eli]
     call = lunch.picking(people[0], [curry])
     simulate(only: [], () => {
       _ = tasks.map_index(people.size, index => people[index].send(call))
